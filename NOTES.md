@@ -1,0 +1,47 @@
+# Notes
+
+## Open questions
+The brief is silent on these. Each says what the app does today.
+
+- **Do broken eggs count against an incubator?** They do, since the brief lets off only infertile eggs, and a machine's turner can break eggs. So a hatch rate is ducklings ÷ (eggs set − infertile eggs). The grid can show breakage by itself, in case careless handling is the real cause.
+- **Is accepting final?** No. A manager can return an accepted sheet, with a reason, and it leaves the results until it's accepted again. Otherwise one slip would stay in the grid for good.
+- **May a manager accept a sheet of their own?** Yes, since a small hatchery has only one manager. The sheet's history shows who did what.
+- **May workers see the results?** No. A square of the grid can be one colleague's tray.
+- **How large a gap matters?** Five percentage points. Someone who knows the hatchery should confirm that.
+
+## Rules that always hold
+Who may see and do what:
+
+- A visitor sees only the sign-in screens. Nobody joins without an invitation.
+- A **worker** hands in sheets, and sees their own sheets and the lists of flocks and incubators.
+- A **manager** also sees every sheet and the results, accepts or returns sheets, keeps the lists of flocks and incubators, and invites or disables workers.
+- An **admin** is a manager who also gives out roles.
+
+Sheets:
+
+- Removed, broken and hatched eggs never add up to more than the eggs set.
+- Nobody hands in a sheet in someone else's name.
+- Only the person who handed a sheet in can change or withdraw it, and only while it isn't accepted. Not even a manager can change someone else's counts.
+- Only a manager accepts or returns a sheet, and what they accept is what they saw.
+- No tray is counted twice.
+- A sheet always names a flock and an incubator that are on the lists.
+- A sheet's history is never rewritten.
+
+Results:
+
+- Only accepted sheets count.
+- Infertile eggs never count against an incubator.
+- Two incubators are compared only on the flocks that they've shared. With no flock in common, they get no comparison.
+- A weak flock never makes a good incubator look bad: one that does at least as well as another on each shared flock is never rated below it.
+
+## Other rules
+- A tray is known by its incubator, its hatch date and its label, whatever the label's case. A second sheet for it is refused, unless the first has been returned. That refusal does tell a worker that someone has handed the tray in.
+- A tray holds 1 to 10,000 eggs. Its hatch date is from 2000 up to today, in Thailand.
+- Returning a sheet takes a reason. Saving a returned sheet hands it in again, even unchanged, and it can't be accepted before that.
+- No two flocks have the same name, and nor do two incubators. They're retired and never deleted. A retired one stays in the results and on its sheets, but can't be chosen for another.
+- A flock is shared only if both incubators have had fertile eggs from it in the chosen period.
+- In a comparison, each shared flock weighs the same on both sides: the smaller of its two counts of fertile eggs. These are the *matched eggs*.
+- One side is *clearly behind* if the gap is at least 5 points, on at least 50 matched eggs, and is more than chance would explain, which is √(2 ÷ matched eggs). The two are *about level* if the gap is under 5 points on at least 200 matched eggs. Anything else is *too early to tell*.
+- Flocks are compared in the same way, on the incubators that they've shared, but by all the eggs set, since infertility is the flock's.
+- Poor hatches are said to follow each flock or incubator that's clearly behind another.
+- The grid has no total for an incubator, since that would compare machines on different flocks.
