@@ -1,0 +1,35 @@
+// The register lists the hatchery's flocks and incubators. Everyone chooses from it, and managers
+// keep it.
+import calls
+import server/backend { Staff, Tx, User }
+import ./state { Entry, EntryDetails, Kind, State }
+
+pub data Listing { key id: Text, kind: Kind, details: EntryDetails, is_retired: Bool }
+
+export query list(_: User, db: State, kind: Kind) -> List<Listing> {
+  db.register.all().map(row => listing(row.key(), row.value())).filter(it => it.kind == kind)
+}
+
+export mutation add(
+  _: Staff,
+  edit db: State,
+  edit tx: Tx,
+  kind: Kind,
+  details: EntryDetails,
+) -> Text {
+  id = tx.new_id()
+  save(edit db, id, Entry { kind, details })
+  id
+}
+
+fn save(edit db: State, id: Str, entry: Entry) {
+  if db.register.find(it => it.name, entry.name_key()) is some((other_id, _)) and other_id != id {
+    fail calls.invalid("That name is already on the list.", field: "name")
+  }
+
+  db.register.put(id, entry)
+}
+
+fn listing(id: Str, entry: Entry) -> Listing {
+  Listing { id, kind: entry.kind, details: entry.details, is_retired: entry.is_retired }
+}
