@@ -1,6 +1,6 @@
 import test_tabs { css }
 import server/scenarios
-import ./account { joined, signed_in }
+import ./account { worker, signed_in }
 import ./main { play }
 
 fn named(name: Str) -> EntryDetails { EntryDetails { name, note: "" } }
@@ -33,7 +33,7 @@ test "two flocks can't share a name, though a flock and an incubator can" with s
 
 test "a worker can't add to the register" with scenarios {
   play(() => {
-    expect joined("nok").send(Server.register.add(:flock, named("North"))) fails e
+    expect worker("nok").send(Server.register.add(:flock, named("North"))) fails e
       and e.kind is :forbidden
   })
 }
