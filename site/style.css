@@ -1,9 +1,26 @@
 @import "stet/look";
 
-/* The build works out the page's colors from this one. `stet doc PAGE-PARTS.look` has the other settings, and the classes. */
-@palette { color: #0f766e }
+/* The colors are a mallard's green and a yolk's yellow, on eggshell. */
+@palette { color: #14695c; gray: warm }
 
-.sign-in { width: 100%; max-width: 24rem; margin-inline: auto }
+:root {
+  --radius: 10px;
+  --font-size: 15px;
+  --eggshell: light-dark(#fbf6e9, #1d1b16);
+  --yolk: #f5b31b;
+}
+
+.shell > header { background: var(--eggshell) }
+.brand { display: flex; align-items: center; gap: .5rem; color: inherit; font-weight: 700; text-decoration: none }
+.brand svg { width: 1.6rem; height: 1.6rem; fill: var(--yolk); color: var(--foreground) }
+.own-name { max-width: 10rem; overflow: hidden; text-overflow: ellipsis }
+.columns { align-items: start }
+.slim { max-width: 26rem }
+
+/* Signing in */
+:root:has(.doorway) body { background: var(--eggshell) }
+.doorway { display: grid; align-content: center; gap: 1.25rem; max-width: 26rem; min-height: 90dvh; margin-inline: auto; padding: 1rem }
+.doorway h1 { font-size: 2rem; line-height: 1.25 }
 .signed-out { visibility: hidden }
 .sign-in-again { width: 26rem; border: 0; background: none; box-shadow: none }
 .sign-in-again[open] { display: grid; gap: 1rem }

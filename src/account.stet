@@ -8,10 +8,15 @@ pub type UserName = state.UserName
 
 pub fn name_of(db: State, user_id: Str) -> Text { db.names.get(user_id) else "" }
 
-export query my_name(user: User, db: State) -> Text { name_of(db, user.id) }
+pub data Profile { name: Text, is_manager: Bool, is_admin: Bool }
 
-export query is_manager(user: User) -> Bool { user.role >= Role.manager.rank() }
-export query is_admin(user: User) -> Bool { user.role >= Role.admin.rank() }
+export query profile(user: User, db: State) -> Profile {
+  Profile {
+    name: name_of(db, user.id),
+    is_manager: user.role >= Role.manager.rank(),
+    is_admin: user.role >= Role.admin.rank(),
+  }
+}
 
 export mutation sign_in(edit session: Session, email: Text, password: Password) by anyone {
   safe to repeat

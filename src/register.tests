@@ -7,7 +7,7 @@ fn named(name: Str) -> EntryDetails { EntryDetails { name, note: "" } }
 
 test "flocks and incubators are listed apart, by name" with scenarios, test_tabs {
   play(() => {
-    tab = signed_in("admin").open_tab("/")
+    tab = signed_in("admin").open_tab("/setup")
     expect tab.is_visible("No flocks yet.")
     for name in ["Suphan", "Bang Len"] {
       tab.type("Flock name", name)

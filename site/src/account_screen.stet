@@ -1,44 +1,44 @@
 // A user's own account.
+import messages
+import widgets/toasts
 import ../../src/account
-import ./layout { Field }
+import ./layout { Field, Heading }
 import ./shell { Shell }
 
-view AccountScreen() at "/account" in Shell {
-  live is_manager = await Server.account.is_manager()
-  var is_changed = false
+table Say      | text: Literal? {
+  title        | `Your account`
+  old_password | `Current password`
+  new_password | `New password`
+  change       | `Change password`
+  changed      | `Your password has been changed.`
+}
 
-  <title>"Your account"</title>
-  <nav class="row">
-    <a href="/">"Back"</a>
-    if @is_manager { <a href="/people">"People"</a> }
-  </nav>
-  <h1>"Your account"</h1>
+Say is translated
+
+view AccountScreen() at "/account" in Shell {
+  <Heading title={say(:title)}/>
   <form
-    class="card"
+    class="card slim"
     on.submit={
-      @is_changed = false
       await Server.account.change_password(form)
       form.reset()
-      @is_changed = true
+      toasts.show(say(:changed), kind: :success)
     }
   >
     <Field
-      label="Current password"
+      label={say(:old_password)}
       name="old_password"
       type="password"
       required
       autocomplete="current-password"
     />
     <Field
-      label="New password"
+      label={say(:new_password)}
       name="new_password"
       type="password"
       required
       autocomplete="new-password"
     />
-    <button class="primary">"Change password"</button>
-    <p role="status">
-      if @is_changed { "Your password has been changed." }
-    </p>
+    <button class="primary">{say(:change)}</button>
   </form>
 }

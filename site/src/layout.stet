@@ -1,16 +1,49 @@
 // What the screens share.
+import icons { Icon }
+import messages
 import ./sign_in { SignInAgain }
+
+table Say  | text: Literal? {
+  app_name | `Flock or Incubator`
+}
+
+Say is translated
 
 // Goes around every screen.
 pub view Layout(children: view()) {
-  <title>"Flock or Incubator"</title>
+  <title>{say(:app_name)}</title>
   if Server.session_ended { <SignInAgain/> }
 
   // An invisible screen keeps its typing and its scroll position.
   <div class.signed-out={Server.session_ended}>children()</div>
 
   // The last title wins, and the screen's may be private.
-  if Server.session_ended { <title>"Sign in again"</title> }
+  if Server.session_ended { <title>{say(:app_name)}</title> }
+}
+
+// The frame around what a visitor can see.
+pub view Doorway(heading: Str, children: view()) {
+  <main class="doorway">
+    <Brand/>
+    <h1>{heading}</h1>
+    children()
+  </main>
+}
+
+pub view Brand() {
+  <a class="brand" href="/"><Icon name={icons.egg}/>{say(:app_name)}</a>
+}
+
+// A screen's title and heading. Its children are the screen's main controls.
+pub view Heading(title: Str, subtitle: Str = "", children: view()) {
+  <title>{title}</title>
+  <header>
+    <hgroup>
+      <h1>{title}</h1>
+      if not subtitle.is_empty() { <p>{subtitle}</p> }
+    </hgroup>
+    children()
+  </header>
 }
 
 // An input and its label. If what's typed is refused, Stet puts the reason after the label, inside

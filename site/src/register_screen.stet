@@ -3,7 +3,7 @@ import locale
 import messages
 import ../../src/register { Listing }
 import ../../src/state { Kind }
-import ./layout { Field }
+import ./layout { Field, Heading }
 import ./shell { Shell }
 
 table Say             | text: Literal? {
@@ -18,12 +18,11 @@ table Say             | text: Literal? {
 
 Say is translated
 
-view RegisterScreen() at "/" in Shell {
+view RegisterScreen() at "/setup" in Shell {
   live flocks = await Server.register.list(:flock)
   live incubators = await Server.register.list(:incubator)
 
-  <title>{say(:title)}</title>
-  <header><hgroup><h1>{say(:title)}</h1><p>{say(:subtitle)}</p></hgroup></header>
+  <Heading title={say(:title)} subtitle={say(:subtitle)}/>
   <div class="columns">
     <Listings kind={:flock} listings={@flocks}/>
     <Listings kind={:incubator} listings={@incubators}/>

@@ -2,30 +2,60 @@
 import avatar { Avatar }
 import icons { Icon }
 import messages
-import ../../src/account
-import ./layout { Layout }
+import router
+import widgets/dialog
+import widgets/menus
+import widgets/toasts
+import ../../src/account { Profile }
+import ./layout { Brand, Layout }
 
 table Say  | text: Literal? {
-  app_name | `Flock or Incubator`
+  register | `Setup`
+  people   | `People`
+  account  | `Your account`
   sign_out | `Sign out`
 }
 
 Say is translated
 
 pub view Shell(children: view()) in Layout {
-  live name = await Server.account.my_name()
+  live profile = await Server.account.profile()
 
   // Shows what colleagues do meanwhile.
   task live { await Server.follow_changes() }
 
   <div class="shell">
     <header>
-      <a class="brand" href="/"><Icon name={icons.egg}/>{say(:app_name)}</a>
-      <div class="row">
-        <a href="/account" aria-label={@name}><Avatar name={@name}/></a>
-        <button on.click={Server.sign_out("/")}>{say(:sign_out)}</button>
-      </div>
+      <Brand/>
+      <nav>
+        if @profile.is_manager {
+          <NavLink section="setup"><Icon name={icons.warehouse}/>{say(:register)}</NavLink>
+        }
+      </nav>
+      <div class="row"><AccountMenu profile={@profile}/></div>
     </header>
     <main class="flow">children()</main>
   </div>
+  <dialog.ConfirmDialog/>
+  <toasts.ToastList/>
+}
+
+view NavLink(section: Str, children: view()) {
+  <a href="/{section}" aria-current={if router.segments().first() == section { "page" }}>
+    children()
+  </a>
+}
+
+view AccountMenu(profile: Profile) {
+  <menus.Menu class="ghost" aria-label={profile.name}>
+    view label() {
+      <Avatar name={profile.name}/>
+      <span class="wide-only own-name">{profile.name}</span>
+    }
+    if profile.is_manager {
+      <menus.MenuLink href="/people">{say(:people)}</menus.MenuLink>
+    }
+    <menus.MenuLink href="/account">{say(:account)}</menus.MenuLink>
+    <menus.MenuItem on.click={Server.sign_out("/")}>{say(:sign_out)}</menus.MenuItem>
+  </menus.Menu>
 }
