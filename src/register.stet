@@ -1,6 +1,6 @@
 // The register lists the hatchery's flocks and incubators. Everyone chooses from it, and managers
 // keep it.
-import calls
+import calls { Edit, Seen }
 import server/backend { Staff, Tx, User }
 import ./state { Entry, EntryDetails, Kind, State }
 
@@ -20,6 +20,26 @@ export mutation add(
   id = tx.new_id()
   save(edit db, id, Entry { kind, details })
   id
+}
+
+export mutation update(
+  _: Staff,
+  edit db: State,
+  id: Text,
+  change: Edit<EntryDetails>,
+) -> EntryDetails {
+  var entry = db.register.get(id) else fail calls.not_found()
+  entry.details = change.over(entry.details)
+  save(edit db, id, entry)
+  entry.details
+}
+
+// Sheets refer to entries, so one that's no longer used is retired, and not deleted.
+export mutation set_retired(_: Staff, edit db: State, seen: Seen<Listing>, is_retired: Bool) {
+  id = seen.value.id
+  entry = db.register.get(id) else fail calls.not_found()
+  seen.check_unchanged(listing(id, entry))
+  db.register.put(id, Entry { ..entry, is_retired })
 }
 
 fn save(edit db: State, id: Str, entry: Entry) {

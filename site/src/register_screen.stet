@@ -1,6 +1,9 @@
 // The lists of flocks and incubators, which managers keep.
+import calls
+import editing { Draft }
 import locale
 import messages
+import widgets/dialog
 import ../../src/register { Listing }
 import ../../src/state { Kind }
 import ./layout { Field, Heading }
@@ -14,6 +17,12 @@ table Say             | text: Literal? {
   name(kind: Kind)    | `{kind, select, flock {Flock name} other {Incubator name}}`
   note(kind: Kind)    | `{kind, select, flock {Farm or breed} other {Model or room}}`
   add(kind: Kind)     | `{kind, select, flock {Add flock} other {Add incubator}}`
+  retired             | `Retired`
+  change              | `Edit`
+  retire              | `Retire`
+  restore             | `Restore`
+  save                | `Save`
+  cancel              | `Cancel`
 }
 
 Say is translated
@@ -34,9 +43,7 @@ view Listings(kind: Kind, listings: [Listing]) {
     <h2>{say(:heading(kind))}</h2>
     if listings.is_empty() { <p class="empty">{say(:empty(kind))}</p> }
     <ul class="list">
-      for listing in by_name(listings) {
-        <li><div><b>{listing.details.name}</b><small>{listing.details.note}</small></div></li>
-      }
+      for listing in by_name(listings) { <ListingRow listing={listing}/> }
     </ul>
     <form
       class="card"
@@ -50,6 +57,51 @@ view Listings(kind: Kind, listings: [Listing]) {
       <footer><button>{say(:add(kind))}</button></footer>
     </form>
   </section>
+}
+
+view ListingRow(listing: Listing) {
+  live decision = calls.deciding_on(listing)
+  var is_editing = false
+
+  <li>
+    <div class.muted={listing.is_retired}>
+      <b>{listing.details.name}</b>
+      <small>{listing.details.note}</small>
+    </div>
+    if listing.is_retired { <span class="badge">{say(:retired)}</span> }
+    <button class="ghost small" on.click={@is_editing = true}>{say(:change)}</button>
+    <button
+      class="ghost small"
+      on.click={await Server.register.set_retired(@decision.seen, not listing.is_retired)}
+    >
+      {say(if listing.is_retired { :restore } else { :retire })}
+    </button>
+    if @is_editing {
+      <ListingEditor listing={listing} on.close={@is_editing = false}/>
+    }
+  </li>
+}
+
+view ListingEditor(listing: Listing, on.close) {
+  var draft = Draft.of(listing.details)
+
+  <dialog.Dialog aria-label={listing.details.name} on.close={on.close()}>
+    <form
+      edits={edit @draft}
+      key={listing.id}
+      on.submit={
+        await Server.register.update(listing.id, form)
+        on.close()
+      }
+    >
+      <Field label={say(:name(listing.kind))} value={edit @draft.name} required/>
+      <Field label={say(:note(listing.kind))} value={edit @draft.note}/>
+      <footer>
+        <button class="primary">{say(:save)}</button>
+        <button type="button" on.click={on.close()}>{say(:cancel)}</button>
+      </footer>
+    </form>
+  </dialog.Dialog>
 }
 
 pub fn by_name(listings: [Listing]) -> List<Listing> {
