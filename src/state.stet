@@ -1,10 +1,13 @@
 // What the server saves, and the rules that it follows. Rows are held in memory, and each change is
 // synced to a log on disk before the reply is sent.
+import time
 import unicode
 import server/members
+import server/private_rows { Private }
 import server/saved_state
 import server/store
 import ./roles { Role }
+import ./sheet { Sheet, TrayKey }
 
 // A form shows the message that follows each `where`.
 pub type UserName = Text
@@ -30,11 +33,34 @@ pub RegisterIndexes is store.Indexes<Text, Entry> {
   fn add_keys(edit self, _id: Text, entry: Entry) { @name.add_unique(entry.name_key()) }
 }
 
+// A sheet's owner is the person who handed it in. Queries can only open one through access.stet.
+pub type SavedSheet = Private<Sheet>
+
+pub data SheetIndexes {
+  owner: store.Index<Text>,
+  tray: store.Index<TrayKey>,
+  waiting: store.Index<time.Date>,
+  accepted: store.Index<time.Date>,
+}
+
+pub SheetIndexes is store.Indexes<Text, SavedSheet> {
+  fn add_keys(edit self, _id: Text, saved: SavedSheet) {
+    Sheet { tray, status, .. } = saved.read_for_index(@tray)
+    @owner.add(saved.owner)
+    if status is :waiting { @waiting.add(tray.hatched_on) }
+    if status is :accepted { @accepted.add(tray.hatched_on) }
+
+    // A returned sheet gives up its tray, or a worker who had left would hold it for good.
+    if status is not :returned { @tray.add_unique(tray.identity()) }
+  }
+}
+
 // Each table is keyed by id.
 pub type State {
   // Colleagues are shown these, and not email addresses.
   pub names: store.Table<Text, UserName> = store.Table(),
   pub register: store.Table<Text, Entry, store.InMemory, RegisterIndexes> = store.Table(),
+  pub sheets: store.Table<Text, SavedSheet, store.InMemory, SheetIndexes> = store.Table(),
 }
 
 pub State is store.Tables
@@ -57,23 +83,96 @@ pub State is saved_state.Stored {
   keeps_jobs = true
   staff_role = Role.manager.rank()  // The lowest rank for an export that takes `Staff`.
 
-  // This runs after every change, whichever mutation, job or sign-up made it. If a rule is broken,
-  // nothing is saved. To add a rule, copy one of these, and test it in state.tests.
+  // These run after every change. Those that say `keeps_rule` are also proved for every mutation.
   fn rules(before: State, after: State, edit tx: saved_state.Tx) {
-    // A new table won't compile until it's listed here. Give it a rule, or write `name: _`.
-    State { names, register } = after
+    State { names, register, sheets } = after
+    is_manager = tx.role >= Role.manager.rank()
 
     only_own_name = names.all_changes(before.names, (member_id, _, _) => member_id == tx.user_id)
-    tx.guard_rule(
-      "only a manager can set someone else's name",
-      only_own_name or tx.role >= Role.manager.rank(),
-    )
+    tx.guard_rule("only a manager can set someone else's name", only_own_name or is_manager)
 
-    is_unchanged = register.all_changes(before.register, (_, _, _) => false)
-    kept_register = tx.keeps_rule(
-      "only a manager changes the register",
-      is_unchanged or tx.role >= Role.manager.rank(),
-    )
+    same_register = register.all_changes(before.register, (_, _, _) => false)
+    kept_register =
+      tx.keeps_rule("only a manager changes the register", same_register or is_manager)
     proved require kept_register
+
+    in_own_name = sheets.all_changes(before.sheets, (_, old_row, new_row) => {
+      saved = new_row else return true
+      if old_row is some(earlier) {
+        saved.owner == earlier.owner
+      } else {
+        saved.owner == tx.user_id
+      }
+    })
+
+    kept_owners = tx.keeps_rule("a sheet is in the name of whoever handed it in", in_own_name)
+    proved require kept_owners
+
+    only_own_unaccepted = sheets.all_changes(before.sheets, (_, old_row, new_row) => {
+      earlier = old_row else return true
+      if new_row is some(saved) and inside(saved).tray == inside(earlier).tray { return true }
+      earlier.owner == tx.user_id and inside(earlier).status != :accepted
+    })
+
+    kept_trays =
+      tx.keeps_rule("people change only their own unaccepted sheets", only_own_unaccepted)
+    proved require kept_trays
+
+    decides_nothing = sheets.all_changes(before.sheets, (_, old_row, new_row) => {
+      if old_row is some(earlier) and inside(earlier).status == :accepted { return false }
+      inside(new_row else return true).status == :waiting
+    })
+
+    kept_decisions =
+      tx.keeps_rule("only a manager accepts or returns a sheet", decides_nothing or is_manager)
+    proved require kept_decisions
+
+    accepted_as_it_waited = sheets.all_changes(before.sheets, (_, old_row, new_row) => {
+      now = inside(new_row else return true)
+      if now.status != :accepted { return true }
+      was = inside(old_row else return false)
+      was.status == :waiting and was.tray == now.tray
+    })
+
+    kept_acceptance =
+      tx.keeps_rule("a sheet is only accepted as it was handed in", accepted_as_it_waited)
+    proved require kept_acceptance
+
+    history_only_grows = sheets.all_changes(before.sheets, (_, old_row, new_row) => {
+      was = inside(old_row else return true).history
+      now = inside(new_row else return true).history
+      was.size < now.size and now[..was.size] == was
+    })
+
+    kept_history = tx.keeps_rule("each change adds to a sheet's history", history_only_grows)
+    proved require kept_history
   }
+
+  fn invariants(before: State, after: State, edit checks: saved_state.Checks) {
+    State { register, sheets, .. } = after
+
+    are_listed = sheets.all_new_values(
+      before.sheets,
+      saved => (copy inside(saved).tray.flock_id, copy inside(saved).tray.incubator_id),
+      ((flock_id, incubator_id)) => {
+        register.get(flock_id)?.kind == :flock and register.get(incubator_id)?.kind == :incubator
+      },
+    )
+    kept_listed = checks.keeps_rule("a sheet names a listed flock and incubator", are_listed)
+    proved require kept_listed
+
+    entries_stay = register.all_changes(before.register, (_, old_entry, new_entry) => {
+      old_entry is none or new_entry?.kind == old_entry?.kind
+    })
+
+    kept_entries = checks.keeps_rule("a flock or an incubator stays on its list", entries_stay)
+    proved require kept_entries
+  }
+}
+
+// This is only for the rules, which show nothing to anyone.
+fn inside(saved: SavedSheet) -> read Sheet {
+  from saved
+
+  saved.read(private_rows.read_as(saved.owner)) else never
 }
