@@ -1,58 +1,98 @@
+import calls { Edit, Seen }
 import server/access_test { Customer }
-import server/scenarios { anonymous }
+import server/scenarios { TestClient, anonymous }
 import server/two_worlds
-import ./account { worker, signed_in }
+import ./account { signed_in, worker }
+import ./helpers { Hatchery, counts, open_hatchery }
 import ./main { play }
 import ./people { invited }
+import ./register
+import ./sheets
 
-// This fails if a user can see or change what's another's, or use what's only for staff. It finds
-// each export by itself, so keep it when you replace the example. If the app is meant to share
-// something, list that here.
-test "each route keeps users apart" with scenarios {
+// This fails if a worker can see or change what's another's, or use what's only for managers. It
+// finds each export by itself.
+test "each route keeps workers apart" with scenarios {
   set_time_limit(5m)
   access_test.run(play, set_up_users, [
     :shared("/_calls/reset/*"),
+
+    // All the workers choose from the same flocks and incubators.
     :shared("/_calls/register/list"),
+    :shared_input("/_calls/sheets/*", "flock_id"),
+    :shared_input("/_calls/sheets/*", "incubator_id"),
   ])
 }
 
-// The test above lets a `:shared` route send anything. This one plays a scene twice, changing only
-// a secret, and fails if any route then sends an outsider something different. Copy it for each
-// thing that your app hides, such as a private title or a bid.
-test "only staff can tell what a member's email address is" with scenarios {
+// This plays a scene twice, changing only a secret, and fails if any route then sends an outsider
+// something different.
+test "a worker can't tell what a colleague counted, or what their email address is" with scenarios {
   set_time_limit(5m)
+  is_about_counts = each(true, false)
   two_worlds.run(play, worlds => {
-    (admin, (bo, _)) = (signed_in("admin"), invited("bo"))
-    _ = worlds.secretly_either(
-      owner: admin,
-      outsiders: [bo, anonymous()],
-      () => admin.post_call(Server.people.invite("Ann", "ann@example.com", :worker)),
-      () => admin.post_call(Server.people.invite("Ann", "amy@example.com", :worker)),
-    )
+    (farm, lek) = (open_hatchery(), worker("lek"))
+    if is_about_counts {
+      _ = worlds.secretly_either(
+        owner: farm.nok,
+        outsiders: [lek, anonymous()],
+        () => farm.nok.post_call(
+          Server.sheets.hand_in(farm.tray("A1", eggs: counts(90, 5, 1, 70)))
+        ),
+        () => farm.nok.post_call(
+          Server.sheets.hand_in(farm.tray("A1", eggs: counts(80, 9, 7, 20)))
+        ),
+      )
+    } else {
+      _ = worlds.secretly_either(
+        owner: farm.malee,
+        outsiders: [lek, anonymous()],
+        () => farm.malee.post_call(Server.people.invite("Ann", "ann@example.com", :worker)),
+        () => farm.malee.post_call(Server.people.invite("Ann", "amy@example.com", :worker)),
+      )
+    }
+
+    try_to_write(farm, lek)
+    try_to_write(farm, anonymous())
   })
 }
 
-// List what a lower role may use after `except`, so that a route that's added later is refused too.
+// two_worlds can't make up the arguments for these calls.
+fn try_to_write(farm: Hatchery, outsider: TestClient) {
+  id = outsider.send(Server.sheets.hand_in(farm.tray("B1"))) catch _ { "" }
+  _ = outsider.post_call(Server.sheets.correct(id, Edit.of(farm.tray("B1"), farm.tray("A1"))))
+  north = Seen.of(farm.malee.send(Server.register.list(:flock))[0])
+  _ = outsider.post_call(Server.register.set_retired(north, true))
+}
+
+// What a manager may use comes after `except`, so that a route that's added later is refused too.
 const only_for_admins = """
   /_calls/people/* except /_calls/people/list /_calls/people/invite /_calls/people/withdraw
   /_calls/people/set_disabled
   """
 
-// This is called for each of two users, on one server. If the test can't make an export work, it
-// prints a line to add here, and a release waits for that.
+// This is called for each of two workers, on one server.
 fn set_up_users(name: Str) -> Customer {
   (user, signed_out, admin) = (worker(name), worker("old-{name}"), signed_in("admin"))
   expect signed_out.post("/_calls/sign_out", "").status() == 204
-  ((clerk, _), (leaver, leaver_id)) =
-    (invited("clerk-{name}", :manager), invited("left-{name}", :manager))
+  ((boss, _), (leaver, leaver_id)) =
+    (invited("boss-{name}", :manager), invited("left-{name}", :manager))
+  write_sheets(Hatchery { malee: boss, nok: user }, name)
   Customer {
     people: [user],
-    staff: [copy admin, copy clerk],  // They may see every user's data.
+    staff: [copy admin, copy boss],
     staff_only: [
       "/_calls/people/*", "/_calls/register/add", "/_calls/register/update",
       "/_calls/register/set_retired",
     ],
-    refused: [(signed_out, "/_calls/account/profile"), (clerk, only_for_admins)],
+    refused: [(signed_out, "/_calls/account/profile"), (boss, only_for_admins)],
     leavers: [(leaver, admin.new_call(Server.people.set_disabled(leaver_id, true)))],
   }
+}
+
+// The test knows a leak by the worker's name, so that's on their sheets, but not in the register.
+fn write_sheets(take farm: Hatchery, name: Str) {
+  (flock, incubator) = ("Flock {name.first_bytes(1)}", "Machine {name.first_bytes(1)}")
+  farm.add(:flock, flock)
+  farm.add(:incubator, incubator)
+  id = farm.hand_in(farm.tray("{name} 1", flock, incubator))
+  farm.correct(id, farm.tray("{name} 2", flock, incubator))
 }

@@ -1,6 +1,7 @@
 // Signing in, and a user's own account. Accounts are made by invitation, in people.stet.
 import calls
 import server/backend { Password, Session, User }
+import ./access
 import ./roles { Role }
 import ./state { database, State }
 
@@ -13,7 +14,7 @@ pub data Profile { name: Text, is_manager: Bool, is_admin: Bool }
 export query profile(user: User, db: State) -> Profile {
   Profile {
     name: name_of(db, user.id),
-    is_manager: user.role >= Role.manager.rank(),
+    is_manager: access.is_manager(user),
     is_admin: user.role >= Role.admin.rank(),
   }
 }

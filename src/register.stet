@@ -6,6 +6,10 @@ import ./state { Entry, EntryDetails, Kind, State }
 
 pub data Listing { key id: Text, kind: Kind, details: EntryDetails, is_retired: Bool }
 
+pub fn name_of(db: State, id: Str) -> Text {
+  (db.register.get(id) else panic("an entry is never removed")).details.name
+}
+
 export query list(_: User, db: State, kind: Kind) -> List<Listing> {
   db.register.all().map(row => listing(row.key(), row.value())).filter(it => it.kind == kind)
 }
@@ -17,8 +21,9 @@ export mutation add(
   kind: Kind,
   details: EntryDetails,
 ) -> Text {
-  id = tx.new_id()
-  save(edit db, id, Entry { kind, details })
+  (id, entry) = (tx.new_id(), Entry { kind, details })
+  check_name_is_free(db, id, entry)
+  db.register.insert(id, entry)
   id
 }
 
@@ -30,7 +35,8 @@ export mutation update(
 ) -> EntryDetails {
   var entry = db.register.get(id) else fail calls.not_found()
   entry.details = change.over(entry.details)
-  save(edit db, id, entry)
+  check_name_is_free(db, id, entry)
+  db.register.put(id, entry)
   entry.details
 }
 
@@ -42,12 +48,10 @@ export mutation set_retired(_: Staff, edit db: State, seen: Seen<Listing>, is_re
   db.register.put(id, Entry { ..entry, is_retired })
 }
 
-fn save(edit db: State, id: Str, entry: Entry) {
+fn check_name_is_free(db: State, id: Str, entry: Entry) {
   if db.register.find(it => it.name, entry.name_key()) is some((other_id, _)) and other_id != id {
     fail calls.invalid("That name is already on the list.", field: "name")
   }
-
-  db.register.put(id, entry)
 }
 
 fn listing(id: Str, entry: Entry) -> Listing {

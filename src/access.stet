@@ -1,0 +1,53 @@
+// Who may see a sheet, and do what with it. Queries and mutations get their sheets from here.
+import calls
+import server/backend { User }
+import server/private_rows
+import ./roles { Role }
+import ./sheet { Sheet, Status }
+import ./state { SavedSheet, State }
+
+pub data OpenSheet { id: Text, owner: Text, sheet: Sheet }
+
+pub fn is_manager(user: User) -> Bool { user.role >= Role.manager.rank() }
+
+// This is the only way for a query to look inside a sheet.
+pub fn open(user: User, id: Str, saved: SavedSheet) -> OpenSheet? {
+  claim (result is not none) == (saved.owner == user.id or user.role >= Role.manager.rank())
+
+  if saved.owner != user.id and not is_manager(user) { return none }
+  OpenSheet { id, owner: saved.owner, sheet: try saved.read(private_rows.read_as(saved.owner)) }
+}
+
+// A worker gets the same answer for someone else's sheet as for one that doesn't exist.
+pub fn find(db: State, user: User, id: Str) -> OpenSheet {
+  if db.sheets.get(id) is some(saved) and open(user, id, saved) is some(found) { return found }
+  fail calls.not_found("That sheet has been withdrawn, or isn't yours.")
+}
+
+pub type Action = change | accept | send_back
+
+pub fn find_to(action: Action, db: State, user: User, id: Str) -> OpenSheet {
+  found = find(db, user, id)
+  if refusal(user, found, action) is some(reason) { fail calls.forbidden(reason) }
+  found
+}
+
+// The page's buttons follow this, so they offer only what the server would allow.
+pub fn may(user: User, found: OpenSheet, action: Action) -> Bool {
+  refusal(user, found, action) is none
+}
+
+fn refusal(user: User, found: OpenSheet, action: Action) -> Str? {
+  refusals(action, found.sheet.status, is_own: found.owner == user.id, by_manager: is_manager(user))
+}
+
+// The first row that matches wins.
+table refusals(action: Action, status: Status, is_own: Bool, by_manager: Bool) -> Str? {
+  :change | _         | false | _     => "Only whoever handed in a sheet can change it."
+  :change | :accepted | _     | _     => "This sheet has been accepted, so it can't be changed."
+  :change | _         | _     | _     => none
+  _       | _         | _     | false => "Only a manager can accept or return a sheet."
+  _       | :returned | _     | _     => "This sheet has already been returned."
+  :accept | :accepted | _     | _     => "This sheet has already been accepted."
+  _       | _         | _     | _     => none
+}

@@ -1,0 +1,73 @@
+// A small hatchery for the scenes to work in.
+import calls { Edit, Seen }
+import time
+import server/scenarios { TestClient }
+import ../share/eggs { Counts }
+import ./account { manager, worker }
+import ./register
+import ./sheet { Status, Tray }
+import ./sheets
+import ./shown_sheet { Revision }
+import ./state { EntryDetails, Kind }
+
+// Malee is the manager, and Nok is a worker. `ids` has each flock's and incubator's, by name.
+pub data Hatchery { malee: TestClient, nok: TestClient, ids: Map<Text, Text> = Map() }
+
+pub fn open_hatchery() -> Hatchery {
+  var hatchery = Hatchery { malee: manager("malee"), nok: worker("nok") }
+  for name in ["North", "South", "West"] { hatchery.add(:flock, name) }
+  for name in ["M1", "M2", "M3"] { hatchery.add(:incubator, name) }
+  hatchery
+}
+
+pub fn Hatchery.add(edit self, kind: Kind, name: Str) {
+  @ids[name] = @malee.send(Server.register.add(kind, EntryDetails { name, note: "" }))
+}
+
+pub fn Hatchery.id(self, name: Str) -> Text { @ids.get(name) else panic("not in the register") }
+
+pub fn day(text: Str) -> time.Date { time.Date.parse(text) else panic("not a date") }
+
+pub fn counts(set: Int, infertile: Int, broken: Int, hatched: Int) -> Counts {
+  Counts { set, infertile, broken, hatched }
+}
+
+// A scene starts on 2027-03-01.
+pub fn Hatchery.tray(
+  self,
+  label: Str,
+  flock: Str = "North",
+  incubator: Str = "M1",
+  eggs: Counts = Counts { set: 120, infertile: 20, broken: 3, hatched: 80 },
+  on: Str = "2027-03-01",
+) -> Tray {
+  Tray {
+    flock_id: @id(flock),
+    incubator_id: @id(incubator),
+    label,
+    hatched_on: day(on),
+    counts: eggs,
+    remark: "",
+  }
+}
+
+pub fn Hatchery.hand_in(self, tray: Tray) -> Text { @nok.send(Server.sheets.hand_in(tray)) }
+
+pub fn Hatchery.correct(self, id: Str, tray: Tray) {
+  saved = @nok.send(Server.sheets.one(id)).written.tray
+  _ = @nok.send(Server.sheets.correct(id, Edit.of(saved, tray)))
+}
+
+pub fn Hatchery.seen(self, id: Str) -> Seen<Revision> {
+  Seen.of(@malee.send(Server.sheets.one(id)).revision)
+}
+
+pub fn Hatchery.status(self, id: Str) -> Status { @malee.send(Server.sheets.one(id)).status }
+
+pub fn Hatchery.retire(self, kind: Kind, name: Str) {
+  for listing in @malee.send(Server.register.list(kind)) {
+    if listing.details.name == name {
+      @malee.send(Server.register.set_retired(Seen.of(listing), true))
+    }
+  }
+}

@@ -1,0 +1,83 @@
+// Handing in a sheet, reading it, correcting it and withdrawing it.
+import calls { Edit, Seen }
+import server/backend { Tx, User }
+import server/private_rows { Private }
+import ../share/calendar
+import ./access { OpenSheet }
+import ./sheet { Event, Sheet, Step, Tray }
+import ./shown_sheet { Revision, ShownSheet }
+import ./state { Kind, State }
+
+export query one(user: User, db: State, id: Text) -> ShownSheet {
+  shown_sheet.of(db, user, access.find(db, user, id))
+}
+
+export mutation hand_in(user: User, edit db: State, edit tx: Tx, tray: Tray) -> Text {
+  id = tx.new_id()
+  check_tray(db, id, tray, earlier: none, now: tx.now)
+  db.sheets.insert(id, Private(user.id, Sheet(tray, user.id, tx.now)))
+  id
+}
+
+// This also hands a returned sheet in again, even if a recount has found nothing to change.
+export mutation correct(
+  user: User,
+  edit db: State,
+  edit tx: Tx,
+  id: Text,
+  change: Edit<Tray>,
+) -> Tray {
+  found = access.find_to(:change, db, user, id)
+  tray = change.over(found.sheet.tray)
+  if tray == found.sheet.tray and found.sheet.status is :waiting { return tray }
+
+  check_tray(db, id, tray, earlier: found.sheet.tray, now: tx.now)
+  record(edit db, tx, found, :handed_in(tray))
+  tray
+}
+
+export mutation withdraw(user: User, edit db: State, seen: Seen<Revision>) {
+  found = access.find_to(:change, db, user, seen.value.id)
+  seen.check_unchanged(Revision(found))
+  db.sheets.remove(found.id)
+}
+
+pub fn record(edit db: State, tx: Tx, take found: OpenSheet, event: Event) {
+  found.sheet.record(Step { event, user_id: tx.user_id, at: tx.now })
+  db.sheets.put(found.id, Private(found.owner, found.sheet))
+}
+
+fn check_tray(db: State, id: Str, tray: Tray, earlier: Tray?, now: Moment) {
+  if not can_choose(db, :flock, tray.flock_id, is_kept: earlier?.flock_id == tray.flock_id) {
+    fail calls.invalid("Choose a flock that's still in use.", field: "flock_id")
+  }
+
+  if not can_choose(
+    db,
+    :incubator,
+    tray.incubator_id,
+    is_kept: earlier?.incubator_id == tray.incubator_id,
+  ) {
+    fail calls.invalid("Choose an incubator that's still in use.", field: "incubator_id")
+  }
+
+  if tray.hatched_on > calendar.today(now) {
+    fail calls.invalid("The hatch date can't be after today.", field: "hatched_on")
+  }
+
+  if tray.hatched_on.year < 2000 {
+    fail calls.invalid("That's too long ago. Check the year.", field: "hatched_on")
+  }
+
+  if db.sheets.find(it => it.tray, tray.identity()) is some((other_id, _)) and other_id != id {
+    fail calls.invalid(
+      "This tray already has a sheet, for that incubator and date.",
+      field: "label",
+    )
+  }
+}
+
+// A sheet may keep a flock or an incubator that has been retired since it was handed in.
+fn can_choose(db: State, kind: Kind, id: Str, is_kept: Bool) -> Bool {
+  db.register.get(id) is some(entry) and entry.kind == kind and (is_kept or not entry.is_retired)
+}

@@ -1,0 +1,123 @@
+// These call the server directly, as anyone could.
+import tasks
+import server/scenarios { anonymous, kill, start, wait }
+import ./account { worker }
+import ./helpers { counts, open_hatchery }
+import ./main { play }
+
+with scenarios
+
+test "removed, broken and hatched eggs can use up a tray, but can't exceed it" {
+  play(() => {
+    farm = open_hatchery()
+    (set, infertile, broken, hatched, is_valid) = each(
+      (100, 10, 5, 85, true),
+      (100, 10, 5, 86, false),
+      (100, -10, 5, 105, false),
+      (0, 0, 0, 0, false),
+    )
+    body = """
+      \{"tray": \{
+        "flock_id": "{farm.id("North")}", "incubator_id": "{farm.id("M1")}",
+        "label": "A1", "hatched_on": "2027-03-01", "remark": "",
+        "counts": \{"set": {set}, "infertile": {infertile}, "broken": {broken}, "hatched": {hatched}}
+      }}
+      """
+    expect farm.nok.post("/_calls/sheets/hand_in", body).status()
+      == if is_valid { 200 } else { 400 }
+  })
+}
+
+test "a hatch date can't be after today in Thailand, or long ago" {
+  play(() => {
+    farm = open_hatchery()
+    expect farm.hand_in(farm.tray("A1", on: "1927-03-01")) fails e
+      and e.message == "That's too long ago. Check the year."
+
+    // It's 16:00 there when a scene starts.
+    wait(7h + 50m)
+    tomorrows = farm.tray("A1", on: "2027-03-02")
+    expect farm.hand_in(tomorrows) fails e and e.message == "The hatch date can't be after today."
+    wait(10m)
+    _ = farm.hand_in(tomorrows)
+  })
+}
+
+test "a sheet can keep a retired flock, but can't choose one" {
+  play(() => {
+    farm = open_hatchery()
+    id = farm.hand_in(farm.tray("A1"))
+    farm.retire(:flock, "North")
+    farm.retire(:incubator, "M2")
+    farm.correct(id, farm.tray("A2"))
+    expect farm.correct(id, farm.tray("A2", incubator: "M2")) fails e
+      and e.message == "Choose an incubator that's still in use."
+    expect farm.hand_in(farm.tray("A3", flock: each("North", "M1"))) fails e
+      and e.message == "Choose a flock that's still in use."
+  })
+}
+
+test "of three workers who hand in the same tray at once, one succeeds" {
+  play(() => {
+    farm = open_hatchery()
+    (workers, labels) = ([copy farm.nok, worker("lek"), worker("dao")], ["A1", "a1", " A1 "])
+    simulate(only: [], () => {
+      replies =
+        tasks.map_index(3, i => workers[i].post_call(Server.sheets.hand_in(farm.tray(labels[i]))))
+      expect replies.count(reply => reply.status() == 200) == 1
+      expect replies.count(reply => reply.contains("This tray already has a sheet")) == 2
+    })
+  })
+}
+
+test "a label can be used again in another incubator, or on another day" {
+  play(() => {
+    farm = open_hatchery()
+    _ = farm.hand_in(farm.tray("A1"))
+    _ = farm.hand_in(farm.tray("A1", incubator: "M2"))
+    id = farm.hand_in(farm.tray("A1", on: "2027-02-01"))
+    expect farm.correct(id, farm.tray("A1")) fails e and e.message.contains("already has a sheet")
+  })
+}
+
+test "nobody else can change a sheet, and only a manager can even see it" {
+  play(() => {
+    (farm, lek) = (open_hatchery(), worker("lek"))
+    id = farm.hand_in(farm.tray("A1"))
+    correcting = Server.sheets.correct(id, Edit.of(farm.tray("A1"), farm.tray("A2")))
+    withdrawing = Server.sheets.withdraw(farm.seen(id))
+    expect anonymous().send(Server.sheets.one(id)) fails e and e.kind is :signed_out
+    expect lek.send(Server.sheets.one(id)) fails e and e.kind is :not_found
+    expect lek.send(correcting) fails e and e.kind is :not_found
+    expect lek.send(withdrawing) fails e and e.kind is :not_found
+    expect farm.malee.send(correcting) fails e and e.kind is :forbidden
+    expect farm.malee.send(withdrawing) fails e and e.kind is :forbidden
+    farm.nok.send(withdrawing)
+    expect farm.status(id) fails e and e.kind is :not_found
+  })
+}
+
+test "a screen that's out of date can't overwrite or withdraw a newer correction" {
+  play(() => {
+    farm = open_hatchery()
+    id = farm.hand_in(farm.tray("A1"))
+    as_it_was = farm.seen(id)
+    farm.correct(id, farm.tray("A1", eggs: counts(120, 20, 3, 81)))
+    late = Server.sheets.correct(id, Edit.of(farm.tray("A1"), farm.tray("A2")))
+    expect farm.nok.send(late) fails e and e.code == "changed_elsewhere"
+    expect farm.nok.send(Server.sheets.withdraw(as_it_was)) fails e
+      and e.code == "changed_elsewhere"
+  })
+}
+
+test "a sheet is saved once, even if it's sent again after the server is killed" {
+  play(() => {
+    farm = open_hatchery()
+    same_call = farm.nok.with_header("idempotency-key", "first-sheet")
+    id = same_call.send(Server.sheets.hand_in(farm.tray("A1")))
+    kill()
+    start([])
+    expect same_call.send(Server.sheets.hand_in(farm.tray("A1"))) == id
+    expect farm.nok.send(Server.sheets.one(id)).written.tray == farm.tray("A1")
+  })
+}

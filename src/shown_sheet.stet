@@ -1,0 +1,62 @@
+// A sheet as the page gets it.
+import server/backend { User }
+import ./access { OpenSheet }
+import ./account
+import ./register
+import ./sheet { Event, Status, Step, Tray }
+import ./state { State }
+
+// The page sends this back with a decision, which is refused if the sheet has changed since.
+pub data Revision { id: Text, step_count: Int }
+
+pub fn Revision.new(found: OpenSheet) -> Revision {
+  Revision { id: found.id, step_count: found.sheet.history.size }
+}
+
+pub data NamedTray { tray: Tray, flock: Text, incubator: Text }
+pub type ShownEvent = handed_in(NamedTray) | returned(Text) | accepted
+pub data ShownStep { event: ShownEvent, person: Text, at: Moment }
+
+pub data ShownSheet {
+  key id: Text,
+  revision: Revision,
+  written: NamedTray,
+  status: Status,
+  author: Text,
+  history: List<ShownStep>,
+  may_change: Bool,
+  may_accept: Bool,
+  may_send_back: Bool,
+}
+
+pub fn of(db: State, user: User, found: OpenSheet) -> ShownSheet {
+  ShownSheet {
+    id: found.id,
+    revision: Revision(found),
+    written: with_names(db, found.sheet.tray),
+    status: found.sheet.status,
+    author: account.name_of(db, found.owner),
+    history: found.sheet.history.map(step => shown_step(db, step)),
+    may_change: access.may(user, found, :change),
+    may_accept: access.may(user, found, :accept),
+    may_send_back: access.may(user, found, :send_back),
+  }
+}
+
+fn with_names(db: State, tray: Tray) -> NamedTray {
+  NamedTray {
+    tray,
+    flock: register.name_of(db, tray.flock_id),
+    incubator: register.name_of(db, tray.incubator_id),
+  }
+}
+
+fn shown_step(db: State, step: Step) -> ShownStep {
+  event: ShownEvent = match step.event {
+    :handed_in(tray) => :handed_in(with_names(db, tray))
+    :returned(reason) => :returned(reason)
+    :accepted => :accepted
+  }
+
+  ShownStep { event, person: account.name_of(db, step.user_id), at: step.at }
+}
