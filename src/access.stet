@@ -10,6 +10,10 @@ pub data OpenSheet { id: Text, owner: Text, sheet: Sheet }
 
 pub fn is_manager(user: User) -> Bool { user.role >= Role.manager.rank() }
 
+fn check_is_manager(user: User) {
+  if not is_manager(user) { fail calls.forbidden("Only a manager can see this.") }
+}
+
 // This is the only way for a query to look inside a sheet.
 pub fn open(user: User, id: Str, saved: SavedSheet) -> OpenSheet? {
   claim (result is not none) == (saved.owner == user.id or user.role >= Role.manager.rank())
@@ -22,6 +26,15 @@ pub fn open(user: User, id: Str, saved: SavedSheet) -> OpenSheet? {
 pub fn find(db: State, user: User, id: Str) -> OpenSheet {
   if db.sheets.get(id) is some(saved) and open(user, id, saved) is some(found) { return found }
   fail calls.not_found("That sheet has been withdrawn, or isn't yours.")
+}
+
+pub fn waiting(db: State, user: User, limit: Size) -> List<OpenSheet> {
+  check_is_manager(user)
+  db.sheets.all_by(it => it.waiting).limit(limit).keys().map(id => find(db, user, id))
+}
+
+pub fn waiting_count(db: State, user: User) -> Int {
+  if is_manager(user) { db.sheets.all_by(it => it.waiting).count() } else { 0 }
 }
 
 pub type Action = change | accept | send_back

@@ -5,6 +5,7 @@ import server/scenarios { TestClient }
 import ../share/eggs { Counts }
 import ./account { manager, worker }
 import ./register
+import ./review
 import ./sheet { Status, Tray }
 import ./sheets
 import ./shown_sheet { Revision }
@@ -56,6 +57,19 @@ pub fn Hatchery.hand_in(self, tray: Tray) -> Text { @nok.send(Server.sheets.hand
 pub fn Hatchery.correct(self, id: Str, tray: Tray) {
   saved = @nok.send(Server.sheets.one(id)).written.tray
   _ = @nok.send(Server.sheets.correct(id, Edit.of(saved, tray)))
+}
+
+pub fn Hatchery.accept(self, id: Str) { @malee.send(Server.review.accept(@seen(id))) }
+
+pub fn Hatchery.send_back(self, id: Str) {
+  @malee.send(Server.review.send_back(@seen(id), "Count again"))
+}
+
+// Hands a tray in, accepts it, and returns its sheet's id.
+pub fn Hatchery.accepted(self, tray: Tray) -> Text {
+  id = @hand_in(tray)
+  @accept(id)
+  id
 }
 
 pub fn Hatchery.seen(self, id: Str) -> Seen<Revision> {
