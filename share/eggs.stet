@@ -7,3 +7,42 @@ pub type EggCount = Int where 0 <= it <= 10_000, "Enter a number from 0 to 10,00
 pub data Counts { set: EggsSet, infertile: EggCount, broken: EggCount, hatched: EggCount }
   where infertile + broken + hatched <= set,
     "Infertile, broken and hatched eggs can't add up to more than the eggs set."
+
+// The counts of any number of trays, added up.
+pub data Tally { trays: Size = 0, set: Size = 0, infertile: Size = 0, broken: Size = 0, hatched: Size = 0 }
+  where infertile + broken + hatched <= set
+
+pub fn Tally.of(counts: Counts) -> Tally { Tally {}.plus(counts) }
+
+pub fn Tally.plus(self, counts: Counts) -> Tally {
+  Tally {
+    trays: @trays + 1,
+    set: @set + counts.set,
+    infertile: @infertile + counts.infertile,
+    broken: @broken + counts.broken,
+    hatched: @hatched + counts.hatched,
+  }
+}
+
+// An unhatched egg was fertile and stayed whole, but gave no duckling.
+pub type Fate = hatched | unhatched | broken | infertile
+
+pub fn Tally.count(self, fate: Fate) -> Size {
+  match fate {
+    :hatched => @hatched
+    :unhatched => @set - @infertile - @broken - @hatched
+    :broken => @broken
+    :infertile => @infertile
+  }
+}
+
+// So many eggs out of so many. With a `whole` of 0, there's no rate to speak of.
+pub data Rate { part: Size, whole: Size } where part <= whole
+
+// An incubator is judged by these two, so they leave the infertile eggs out.
+pub fn Tally.hatch_rate(self) -> Rate { Rate { part: @hatched, whole: @set - @infertile } }
+pub fn Tally.breakage(self) -> Rate { Rate { part: @broken, whole: @set - @infertile } }
+
+// A flock is judged by these two.
+pub fn Tally.fertility(self) -> Rate { Rate { part: @set - @infertile, whole: @set } }
+pub fn Tally.hatch_of_set(self) -> Rate { Rate { part: @hatched, whole: @set } }

@@ -9,6 +9,7 @@ import ./account_screen
 import ./people_screen
 import ./register_screen
 import ./reset_screens
+import ./sheet_form
 import ./shell { Shell }
 import ./sign_in { SignInForm }
 
@@ -27,7 +28,7 @@ view Home() at "/" in Shell {
   live profile = await Server.account.profile()
 
   task go_to_work {
-    router.replace(if @profile.is_manager { "/setup" } else { "/account" })
+    router.replace(if @profile.is_manager { "/setup" } else { "/new" })
   }
 }
 

@@ -10,6 +10,7 @@ import ../../src/account { Profile }
 import ./layout { Brand, Layout }
 
 table Say  | text: Literal? {
+  new_sheet | `New sheet`
   register | `Setup`
   people   | `People`
   account  | `Your account`
@@ -28,6 +29,7 @@ pub view Shell(children: view()) in Layout {
     <header>
       <Brand/>
       <nav>
+        <NavLink section="new"><Icon name={icons.circle_plus}/>{say(:new_sheet)}</NavLink>
         if @profile.is_manager {
           <NavLink section="setup"><Icon name={icons.warehouse}/>{say(:register)}</NavLink>
         }

@@ -1,0 +1,134 @@
+// The screens on which a worker writes a sheet.
+import drafts
+import editing { Draft }
+import messages
+import widgets/toasts
+import ../../share/calendar
+import ../../share/eggs { Counts, Tally }
+import ../../src/register { Listing }
+import ../../src/sheet { Tray }
+import ../../src/sheets
+import ./figures { EggTray, Legend, Rates }
+import ./layout { Field, Heading }
+import ./register_screen { by_name }
+import ./shell { Shell }
+
+table Say | text: Literal? {
+  new_title | `New sheet`
+  new_subtitle | `Fill in one for each tray, once its ducklings are counted.`
+  nothing_listed | `A manager has to add a flock and an incubator, under Setup, before sheets can be handed in.`
+  hand_in | `Hand in`
+  handed_in(label: Text) | `Tray {label} is handed in.`
+  flock | `Flock`
+  incubator | `Incubator`
+  choose | `Choose…`
+  label | `Tray label`
+  hatched_on | `Hatch date`
+  set | `Eggs set`
+  infertile | `Infertile removed`
+  broken | `Eggs broken`
+  hatched | `Ducklings hatched`
+  remark | `Remarks (optional)`
+  no_counts | `Fill in the four counts to see the tray.`
+  too_many(count: Int) | `That’s {count, plural, one {# egg} other {# eggs}} more than were set.`
+}
+
+Say is translated
+
+view NewSheet() at "/new" in Shell {
+  live flocks = await Server.register.list(:flock)
+  live incubators = await Server.register.list(:incubator)
+
+  <Heading title={say(:new_title)} subtitle={say(:new_subtitle)}/>
+  if @flocks.all(it => it.is_retired) or @incubators.all(it => it.is_retired) {
+    <p class="empty">{say(:nothing_listed)}</p>
+  } else {
+    <NewSheetForm flocks={@flocks} incubators={@incubators}/>
+  }
+}
+
+view NewSheetForm(flocks: [Listing], incubators: [Listing]) {
+  // A machine's trays come out together, so the next sheet starts with the last one's machine and
+  // date. It doesn't keep the flock, where an oversight would spoil the comparison unnoticed.
+  var hatched_on = calendar.today(Clock.now())
+  var incubator_id = ""
+  var draft = Draft<Tray>.blank().preset((edit tray) => {
+    tray.hatched_on.set(@hatched_on)
+    tray.incubator_id.set(@incubator_id)
+  })
+
+  <form
+    class="sheet-form"
+    edits={edit @draft}
+    key={1}
+    on.submit={
+      _ = await Server.sheets.hand_in(form)
+      toasts.show(say(:handed_in(@draft.label.text())), kind: :success)
+      @hatched_on = @draft.hatched_on.value() else @hatched_on
+      @incubator_id = @draft.incubator_id.text()
+      form.reset()
+    }
+  >
+    <TrayFields tray={edit @draft} flocks={flocks} incubators={incubators}/>
+    <drafts.Autosave name="new sheet"/>
+    <footer><button class="primary">{say(:hand_in)}</button></footer>
+  </form>
+}
+
+view TrayFields(edit tray: Draft<Tray>, flocks: [Listing], incubators: [Listing]) {
+  <div class="columns">
+    <div class="tray-fields">
+      <Choice label={say(:flock)} id={edit @tray.flock_id} listings={flocks}/>
+      <Choice label={say(:incubator)} id={edit @tray.incubator_id} listings={incubators}/>
+      <Field label={say(:label)} value={edit @tray.label} required autocomplete="off"/>
+      <Field label={say(:hatched_on)} type="date" value={edit @tray.hatched_on} required/>
+      <CountField label={say(:set)} value={edit @tray.counts.set}/>
+      <CountField label={say(:infertile)} value={edit @tray.counts.infertile}/>
+      <CountField label={say(:broken)} value={edit @tray.counts.broken}/>
+      <CountField label={say(:hatched)} value={edit @tray.counts.hatched}/>
+      <div class="remark"><label>{say(:remark)}<textarea value={edit @tray.remark}></textarea></label></div>
+    </div>
+    <Preview counts={@tray.counts}/>
+  </div>
+}
+
+view Choice(label: Str, edit id: Draft<Text>, listings: [Listing]) {
+  <div>
+    <label>
+      {label}
+      <select value={edit @id} required>
+        <option value="">{say(:choose)}</option>
+        for listing in by_name(listings) if not listing.is_retired or listing.id == @id.text() {
+          <option value={listing.id}>{listing.details.name}</option>
+        }
+      </select>
+    </label>
+  </div>
+}
+
+view CountField(label: Str, ...input) {
+  <div class="count">
+    <label>{label}<input inputmode="numeric" autocomplete="off" required .../></label>
+  </div>
+}
+
+// Shows the counts as they're typed, so that a slip stands out before it's handed in.
+view Preview(counts: Draft<Counts>) {
+  <aside class="card stack preview">
+    if counts.value() is some(valid) {
+      <Rates tally={Tally.of(valid)}/>
+      <EggTray tally={Tally.of(valid)}/>
+      <Legend tally={Tally.of(valid)}/>
+    } else if excess(counts) > 0 {
+      <p class="alert danger" role="alert">{say(:too_many(excess(counts)))}</p>
+    } else {
+      <p class="muted">{say(:no_counts)}</p>
+    }
+  </aside>
+}
+
+// How many more eggs have been accounted for so far than were set.
+fn excess(counts: Draft<Counts>) -> Int {
+  set = counts.set.value() else return 0
+  [counts.infertile.value(), counts.broken.value(), counts.hatched.value()].sum(it => Int(it else 0)) - set
+}

@@ -1,0 +1,84 @@
+import test_tabs { BrowserTab, css }
+import server/scenarios { wait }
+import ./account { worker }
+import ./helpers { counts, open_hatchery }
+import ./main { play }
+import ./review
+
+with scenarios
+
+fn fill_in(tab: BrowserTab, hatched: Str) {
+  tab.type("Flock", "South")
+  tab.type("Incubator", "M2")
+  tab.type("Tray label", "A1")
+  tab.type("Eggs set", "125")
+  tab.type("Infertile removed", "25")
+  tab.type("Eggs broken", "3")
+  tab.type("Ducklings hatched", hatched)
+}
+
+test "a worker sees the tray as they count it, and hands it in" with test_tabs {
+  play(() => {
+    farm = open_hatchery()
+    tab = farm.nok.open_tab("/new")
+    fill_in(tab, hatched: "90")
+    expect tab.texts(css(".rates dd")) == ["125", "80.0%", "90.0%"]
+    expect tab.texts(css(".fates li"))
+      == ["Hatched 90", "Didn’t hatch 7", "Broken 3", "Infertile 25"]
+    drawn =
+      ["hatched", "unhatched", "broken", "infertile"].map(fate => tab.count(css("path.{fate}")))
+    expect drawn == [90, 7, 3, 25]
+
+    tab.click("Hand in")
+    expect tab.is_visible("Tray A1 is handed in.")
+    expect farm.malee.send(Server.review.queue()).map(it => it.written.tray)
+      == [farm.tray("A1", "South", "M2", counts(125, 25, 3, 90))]
+    expect tab.value("Incubator") == farm.id("M2") and tab.value("Hatch date") == "2027-03-01"
+    expect tab.value("Flock") == "" and tab.value("Ducklings hatched") == ""
+  })
+}
+
+test "a worker's mistakes are explained, and what they typed stays" with test_tabs {
+  play(() => {
+    farm = open_hatchery()
+    tab = farm.nok.open_tab("/new")
+    fill_in(tab, hatched: "99")
+    expect tab.is_visible("That’s 2 eggs more than were set.")
+    tab.click("Hand in")
+    expect tab.has_text(css("form"), "can't add up to more than the eggs set")
+
+    tab.type("Ducklings hatched", "97")
+    tab.type("Hatch date", "2570-03-01")  // This is today, by the Buddhist calendar.
+    tab.click("Hand in")
+    expect tab.is_visible("The hatch date can't be after today.")
+    expect tab.value("Eggs set") == "125" and farm.malee.send(Server.review.queue()).is_empty()
+  })
+}
+
+test "a sheet survives a reload, and is handed in once, whatever the network does" with test_tabs {
+  play(() => {
+    farm = open_hatchery()
+    tab = farm.nok.open_tab("/new")
+    fill_in(tab, hatched: "90")
+    tab.reload()
+    tab.set_network(each(:lost_request(1), :lost_reply(1), :repeat(5s)))
+    tab.click("Hand in")
+    wait(45s)
+    expect farm.malee.send(Server.review.queue()).size == 1 and tab.value("Tray label") == ""
+  })
+}
+
+test "the form offers no retired flock" with test_tabs {
+  play(() => {
+    farm = open_hatchery()
+    farm.retire(:flock, "South")
+    tab = farm.nok.open_tab("/new")
+    expect tab.texts(css("option")) == ["Choose…", "North", "West", "Choose…", "M1", "M2", "M3"]
+  })
+}
+
+test "with nothing in the register, a worker is told whom they're waiting for" with test_tabs {
+  play(() => {
+    expect worker("nok").open_tab("/new").has_text(css("main"), "A manager has to add")
+  })
+}
