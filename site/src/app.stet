@@ -10,6 +10,7 @@ import ./people_screen
 import ./register_screen
 import ./reset_screens
 import ./sheet_form
+import ./sheet_screen
 import ./shell { Shell }
 import ./sign_in { SignInForm }
 

@@ -2,6 +2,7 @@
 import drafts
 import editing { Draft }
 import messages
+import router
 import widgets/toasts
 import ../../share/calendar
 import ../../share/eggs { Counts, Tally }
@@ -11,6 +12,7 @@ import ../../src/sheets
 import ./figures { EggTray, Legend, Rates }
 import ./layout { Field, Heading }
 import ./register_screen { by_name }
+import ./sheet_parts { ReturnNotice }
 import ./shell { Shell }
 
 table Say | text: Literal? {
@@ -31,6 +33,11 @@ table Say | text: Literal? {
   remark | `Remarks (optional)`
   no_counts | `Fill in the four counts to see the tray.`
   too_many(count: Int) | `That’s {count, plural, one {# egg} other {# eggs}} more than were set.`
+  correct_title(label: Text) | `Correct tray {label}`
+  is_accepted | `This sheet has been accepted. To change it, ask a manager to return it.`
+  not_yours | `Only whoever handed in a sheet can change it.`
+  hand_in_again | `Hand in again`
+  cancel | `Cancel`
 }
 
 Say is translated
@@ -72,6 +79,34 @@ view NewSheetForm(flocks: [Listing], incubators: [Listing]) {
     <TrayFields tray={edit @draft} flocks={flocks} incubators={incubators}/>
     <drafts.Autosave name="new sheet"/>
     <footer><button class="primary">{say(:hand_in)}</button></footer>
+  </form>
+}
+
+view CorrectSheet(id: Text) at "/sheets/{id}/correct" in Shell {
+  live sheet = await Server.sheets.one(id)
+  live flocks = await Server.register.list(:flock)
+  live incubators = await Server.register.list(:incubator)
+  var draft = Draft.of(@sheet.written.tray)
+
+  <Heading title={say(:correct_title(@sheet.written.tray.label))}/>
+  <ReturnNotice sheet={@sheet}/>
+  if not @sheet.may_change {
+    <p class="alert warning">{say(if @sheet.status is :accepted { :is_accepted } else { :not_yours })}</p>
+  }
+  <form
+    class="sheet-form"
+    edits={edit @draft}
+    key={id}
+    on.submit={
+      await Server.sheets.correct(id, form)
+      router.return_to("/sheets/{id}")
+    }
+  >
+    <TrayFields tray={edit @draft} flocks={@flocks} incubators={@incubators}/>
+    <footer>
+      <button class="primary" disabled={not @sheet.may_change}>{say(:hand_in_again)}</button>
+      <button type="button" on.click={router.return_to("/sheets/{id}")}>{say(:cancel)}</button>
+    </footer>
   </form>
 }
 
