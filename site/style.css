@@ -13,6 +13,7 @@
 .shell > header { background: var(--eggshell) }
 .brand { display: flex; align-items: center; gap: .5rem; color: inherit; font-weight: 700; text-decoration: none }
 .brand svg { width: 1.6rem; height: 1.6rem; fill: var(--yolk); color: var(--foreground) }
+.to-do { margin-inline-start: .35rem; background: var(--yolk); color: #2b2104 }
 .own-name { max-width: 10rem; overflow: hidden; text-overflow: ellipsis }
 .columns { align-items: start }
 .slim { max-width: 26rem }

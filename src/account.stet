@@ -9,13 +9,14 @@ pub type UserName = state.UserName
 
 pub fn name_of(db: State, user_id: Str) -> Text { db.names.get(user_id) else "" }
 
-pub data Profile { name: Text, is_manager: Bool, is_admin: Bool }
+pub data Profile { name: Text, is_manager: Bool, is_admin: Bool, sheets_to_review: Int }
 
 export query profile(user: User, db: State) -> Profile {
   Profile {
     name: name_of(db, user.id),
     is_manager: access.is_manager(user),
     is_admin: user.role >= Role.admin.rank(),
+    sheets_to_review: access.waiting_count(db, user),
   }
 }
 

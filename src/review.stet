@@ -15,9 +15,6 @@ export query queue(user: User, db: State) -> List<ShownSheet> {
   access.waiting(db, user, limit: queue_size).map(found => shown_sheet.of(db, user, found))
 }
 
-// Every screen's header asks for this, so a worker gets 0 and not a refusal.
-export query waiting_count(user: User, db: State) -> Int { access.waiting_count(db, user) }
-
 export mutation accept(user: User, edit db: State, edit tx: Tx, seen: Seen<Revision>) {
   found = access.find_to(:accept, db, user, seen.value.id)
   seen.check_unchanged(Revision(found))

@@ -15,7 +15,7 @@ test "a worker can't review, even their own sheet" {
       and e.message == "Only a manager can accept or return a sheet."
     expect farm.nok.send(Server.review.send_back(seen, "No")) fails e and e.kind is :forbidden
     expect farm.nok.send(Server.review.queue()) fails e and e.kind is :forbidden
-    expect farm.nok.send(Server.review.waiting_count()) == 0
+    expect farm.nok.send(Server.account.profile()).sheets_to_review == 0
   })
 }
 

@@ -9,6 +9,7 @@ import ./account_screen
 import ./people_screen
 import ./register_screen
 import ./reset_screens
+import ./review_screen
 import ./sheet_form
 import ./sheet_screen
 import ./shell { Shell }

@@ -9,6 +9,7 @@ import ../../src/sheets
 import ../../src/shown_sheet { ShownSheet, ShownStep }
 import ./figures { EggTray, Legend, Rates }
 import ./layout { Heading }
+import ./review_screen { DecisionButtons }
 import ./sheet_parts { ReturnNotice, StatusBadge, origin, tray_title }
 import ./shell { Shell }
 
@@ -31,6 +32,7 @@ view SheetScreen(id: Text) at "/sheets/{id}" in Shell {
 
   <Heading title={tray_title(@sheet.written.tray.label)} subtitle={origin(@sheet.written)}>
     if @sheet.may_change { <OwnerButtons sheet={@sheet}/> }
+    <DecisionButtons sheet={@sheet}/>
   </Heading>
   <ReturnNotice sheet={@sheet}/>
   <div class="columns">

@@ -11,6 +11,7 @@ import ./layout { Brand, Layout }
 
 table Say  | text: Literal? {
   new_sheet | `New sheet`
+  review | `Review`
   register | `Setup`
   people   | `People`
   account  | `Your account`
@@ -31,6 +32,13 @@ pub view Shell(children: view()) in Layout {
       <nav>
         <NavLink section="new"><Icon name={icons.circle_plus}/>{say(:new_sheet)}</NavLink>
         if @profile.is_manager {
+          <NavLink section="review">
+            <Icon name={icons.clipboard_check}/>
+            <span>
+              {say(:review)}
+              if @profile.sheets_to_review > 0 { <b class="badge to-do">"{@profile.sheets_to_review}"</b> }
+            </span>
+          </NavLink>
           <NavLink section="setup"><Icon name={icons.warehouse}/>{say(:register)}</NavLink>
         }
       </nav>
