@@ -9,8 +9,13 @@ pub data Counts { set: EggsSet, infertile: EggCount, broken: EggCount, hatched: 
     "Infertile, broken and hatched eggs can't add up to more than the eggs set."
 
 // The counts of any number of trays, added up.
-pub data Tally { trays: Size = 0, set: Size = 0, infertile: Size = 0, broken: Size = 0, hatched: Size = 0 }
-  where infertile + broken + hatched <= set
+pub data Tally {
+  trays: Size = 0,
+  set: Size = 0,
+  infertile: Size = 0,
+  broken: Size = 0,
+  hatched: Size = 0,
+} where infertile + broken + hatched <= set
 
 pub fn Tally.of(counts: Counts) -> Tally { Tally {}.plus(counts) }
 
@@ -38,6 +43,13 @@ pub fn Tally.count(self, fate: Fate) -> Size {
 
 // So many eggs out of so many. With a `whole` of 0, there's no rate to speak of.
 pub data Rate { part: Size, whole: Size } where part <= whole
+
+// Rates are compared as whole numbers, which proofs can be exact about.
+pub const million = 1_000_000
+
+pub fn Rate.per_million(self) -> Int {
+  if @whole == 0 { 0 } else { @part * million / @whole }
+}
 
 // An incubator is judged by these two, so they leave the infertile eggs out.
 pub fn Tally.hatch_rate(self) -> Rate { Rate { part: @hatched, whole: @set - @infertile } }

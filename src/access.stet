@@ -28,6 +28,20 @@ pub fn find(db: State, user: User, id: Str) -> OpenSheet {
   fail calls.not_found("That sheet has been withdrawn, or isn't yours.")
 }
 
+pub fn visible(db: State, user: User) -> List<OpenSheet> {
+  ids = if is_manager(user) {
+    db.sheets.all().keys()
+  } else {
+    db.sheets.all_with_key(it => it.owner, user.id).keys()
+  }
+
+  ids.map(id => find(db, user, id))
+}
+
+pub fn own_returned(db: State, user: User) -> List<OpenSheet> {
+  db.sheets.all_with_key(it => it.returned_to, user.id).keys().map(id => find(db, user, id))
+}
+
 pub fn waiting(db: State, user: User, limit: Size) -> List<OpenSheet> {
   check_is_manager(user)
   db.sheets.all_by(it => it.waiting).limit(limit).keys().map(id => find(db, user, id))

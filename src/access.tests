@@ -96,4 +96,5 @@ fn write_sheets(take farm: Hatchery, name: Str) {
   farm.add(:incubator, incubator)
   id = farm.hand_in(farm.tray("{name} 1", flock, incubator))
   farm.correct(id, farm.tray("{name} 2", flock, incubator))
+  farm.send_back(farm.hand_in(farm.tray("{name} 3", flock, incubator)))
 }

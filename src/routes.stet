@@ -7,6 +7,7 @@ import ./people
 import ./register
 import ./reset
 import ./review
+import ./sheet_list
 import ./sheets
 import ./state { database }
 
@@ -24,6 +25,7 @@ pub fn add(edit router: backend.Router) {
   register.add_routes(edit router)
   reset.add_routes(edit router)
   review.add_routes(edit router)
+  sheet_list.add_routes(edit router)
   sheets.add_routes(edit router)
   backend.add_sign_out(edit router, database)
   router.background(() => account_mail.send_links(database))

@@ -41,14 +41,18 @@ pub data SheetIndexes {
   tray: store.Index<TrayKey>,
   waiting: store.Index<time.Date>,
   accepted: store.Index<time.Date>,
+  returned_to: store.Index<Text>,
 }
 
 pub SheetIndexes is store.Indexes<Text, SavedSheet> {
   fn add_keys(edit self, _id: Text, saved: SavedSheet) {
     Sheet { tray, status, .. } = saved.read_for_index(@tray)
     @owner.add(saved.owner)
-    if status is :waiting { @waiting.add(tray.hatched_on) }
-    if status is :accepted { @accepted.add(tray.hatched_on) }
+    match status {
+      :waiting => @waiting.add(tray.hatched_on)
+      :accepted => @accepted.add(tray.hatched_on)
+      :returned => @returned_to.add(saved.owner)
+    }
 
     // A returned sheet gives up its tray, or a worker who had left would hold it for good.
     if status is not :returned { @tray.add_unique(tray.identity()) }

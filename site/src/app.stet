@@ -12,6 +12,7 @@ import ./reset_screens
 import ./review_screen
 import ./sheet_form
 import ./sheet_screen
+import ./sheets_screen
 import ./shell { Shell }
 import ./sign_in { SignInForm }
 
@@ -30,7 +31,7 @@ view Home() at "/" in Shell {
   live profile = await Server.account.profile()
 
   task go_to_work {
-    router.replace(if @profile.is_manager { "/setup" } else { "/new" })
+    router.replace(if @profile.is_manager { "/setup" } else { "/sheets" })
   }
 }
 

@@ -3,11 +3,11 @@ import locale
 import messages
 import ../../share/eggs { Fate, Rate, Tally }
 
-table Say | text: Literal? {
+table Say          | text: Literal? {
   fate(fate: Fate) | `{fate, select, hatched {Hatched} unhatched {Didn’t hatch} broken {Broken} other {Infertile}}`
-  eggs_set | `Eggs set`
-  fertility | `Fertile`
-  hatch_rate | `Fertile eggs hatched`
+  eggs_set         | `Eggs set`
+  fertility        | `Fertile`
+  hatch_rate       | `Fertile eggs hatched`
 }
 
 Say is translated
@@ -29,7 +29,9 @@ pub view Rates(tally: Tally) {
 pub view Legend(tally: Tally) {
   <ul class="fates">
     for fate in Fate.all {
-      <li><i class={fate.name}></i>"{say(:fate(fate))} " <b>{locale.number(tally.count(fate))}</b></li>
+      <li>
+        <i class={fate.name}></i>"{say(:fate(fate))} " <b>{locale.number(tally.count(fate))}</b>
+      </li>
     }
   </ul>
 }
@@ -50,7 +52,11 @@ pub view EggTray(tally: Tally) {
   if tally.set > most_eggs_drawn {
     <EggBar tally={tally}/>
   } else {
-    <svg class="egg-tray" viewBox="0 0 {eggs_in_a_row * 10} {tally.set.ceil_div(eggs_in_a_row) * 12}" aria-hidden="true">
+    <svg
+      class="egg-tray"
+      viewBox="0 0 {eggs_in_a_row * 10} {tally.set.ceil_div(eggs_in_a_row) * 12}"
+      aria-hidden="true"
+    >
       for i, fate in Fate.all.flat_map(it => List.filled(tally.count(it), it)) key i {
         <path
           class={fate.name}

@@ -11,20 +11,20 @@ import ./layout { Heading }
 import ./sheet_parts { origin, tray_title }
 import ./shell { Shell }
 
-table Say | text: Literal? {
-  title | `Sheets to review`
-  subtitle | `A sheet counts in the results once you’ve accepted it. The earliest hatches come first.`
-  empty | `Nothing is waiting. New sheets appear here as they’re handed in.`
-  counted_by(person: Text) | `Counted by {person}`
+table Say                    | text: Literal? {
+  title                      | `Sheets to review`
+  subtitle                   | `A sheet counts in the results once you’ve accepted it. The earliest hatches come first.`
+  empty                      | `Nothing is waiting. New sheets appear here as they’re handed in.`
+  counted_by(person: Text)   | `Counted by {person}`
   was_returned(reason: Text) | `Returned before: {reason}`
-  accept | `Accept`
-  accepted(label: Text) | `Tray {label} is accepted.`
-  send_back | `Return`
-  ask_reason(person: Text) | `What should {person} check?`
-  leaves_results | `The sheet will leave the results until it’s accepted again.`
-  confirm_return | `Return the sheet`
-  returned(label: Text) | `Tray {label} is returned.`
-  cancel | `Cancel`
+  accept                     | `Accept`
+  accepted(label: Text)      | `Tray {label} is accepted.`
+  send_back                  | `Return`
+  ask_reason(person: Text)   | `What should {person} check?`
+  leaves_results             | `The sheet will leave the results until it’s accepted again.`
+  confirm_return             | `Return the sheet`
+  returned(label: Text)      | `Tray {label} is returned.`
+  cancel                     | `Cancel`
 }
 
 Say is translated
@@ -81,7 +81,9 @@ pub view DecisionButtons(sheet: ShownSheet) {
       {say(:accept)}
     </button>
   }
-  if sheet.may_send_back { <button on.click={@is_asking = true}>{say(:send_back)}</button> }
+  if sheet.may_send_back {
+    <button on.click={@is_asking = true}>{say(:send_back)}</button>
+  }
   if @is_asking {
     <dialog.Dialog aria-label={say(:confirm_return)} on.close={@is_asking = false}>
       <form
@@ -92,7 +94,9 @@ pub view DecisionButtons(sheet: ShownSheet) {
         }
       >
         <h2>{tray_title(sheet.written.tray.label)}</h2>
-        <label>{say(:ask_reason(sheet.author))}<textarea name="reason" required autofocus></textarea></label>
+        <label>
+          {say(:ask_reason(sheet.author))}<textarea name="reason" required autofocus></textarea>
+        </label>
         if sheet.status is :accepted { <p class="muted">{say(:leaves_results)}</p> }
         <footer>
           <button class="primary">{say(:confirm_return)}</button>

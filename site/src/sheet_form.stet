@@ -15,29 +15,29 @@ import ./register_screen { by_name }
 import ./sheet_parts { ReturnNotice }
 import ./shell { Shell }
 
-table Say | text: Literal? {
-  new_title | `New sheet`
-  new_subtitle | `Fill in one for each tray, once its ducklings are counted.`
-  nothing_listed | `A manager has to add a flock and an incubator, under Setup, before sheets can be handed in.`
-  hand_in | `Hand in`
-  handed_in(label: Text) | `Tray {label} is handed in.`
-  flock | `Flock`
-  incubator | `Incubator`
-  choose | `Choose…`
-  label | `Tray label`
-  hatched_on | `Hatch date`
-  set | `Eggs set`
-  infertile | `Infertile removed`
-  broken | `Eggs broken`
-  hatched | `Ducklings hatched`
-  remark | `Remarks (optional)`
-  no_counts | `Fill in the four counts to see the tray.`
-  too_many(count: Int) | `That’s {count, plural, one {# egg} other {# eggs}} more than were set.`
+table Say                    | text: Literal? {
+  new_title                  | `New sheet`
+  new_subtitle               | `Fill in one for each tray, once its ducklings are counted.`
+  nothing_listed             | `A manager has to add a flock and an incubator, under Setup, before sheets can be handed in.`
+  hand_in                    | `Hand in`
+  handed_in(label: Text)     | `Tray {label} is handed in.`
+  flock                      | `Flock`
+  incubator                  | `Incubator`
+  choose                     | `Choose…`
+  label                      | `Tray label`
+  hatched_on                 | `Hatch date`
+  set                        | `Eggs set`
+  infertile                  | `Infertile removed`
+  broken                     | `Eggs broken`
+  hatched                    | `Ducklings hatched`
+  remark                     | `Remarks (optional)`
+  no_counts                  | `Fill in the four counts to see the tray.`
+  too_many(count: Int)       | `That’s {count, plural, one {# egg} other {# eggs}} more than were set.`
   correct_title(label: Text) | `Correct tray {label}`
-  is_accepted | `This sheet has been accepted. To change it, ask a manager to return it.`
-  not_yours | `Only whoever handed in a sheet can change it.`
-  hand_in_again | `Hand in again`
-  cancel | `Cancel`
+  is_accepted                | `This sheet has been accepted. To change it, ask a manager to return it.`
+  not_yours                  | `Only whoever handed in a sheet can change it.`
+  hand_in_again              | `Hand in again`
+  cancel                     | `Cancel`
 }
 
 Say is translated
@@ -91,7 +91,9 @@ view CorrectSheet(id: Text) at "/sheets/{id}/correct" in Shell {
   <Heading title={say(:correct_title(@sheet.written.tray.label))}/>
   <ReturnNotice sheet={@sheet}/>
   if not @sheet.may_change {
-    <p class="alert warning">{say(if @sheet.status is :accepted { :is_accepted } else { :not_yours })}</p>
+    <p class="alert warning">
+      {say(if @sheet.status is :accepted { :is_accepted } else { :not_yours })}
+    </p>
   }
   <form
     class="sheet-form"
@@ -121,7 +123,9 @@ view TrayFields(edit tray: Draft<Tray>, flocks: [Listing], incubators: [Listing]
       <CountField label={say(:infertile)} value={edit @tray.counts.infertile}/>
       <CountField label={say(:broken)} value={edit @tray.counts.broken}/>
       <CountField label={say(:hatched)} value={edit @tray.counts.hatched}/>
-      <div class="remark"><label>{say(:remark)}<textarea value={edit @tray.remark}></textarea></label></div>
+      <div class="remark">
+        <label>{say(:remark)}<textarea value={edit @tray.remark}></textarea></label>
+      </div>
     </div>
     <Preview counts={@tray.counts}/>
   </div>
@@ -165,5 +169,7 @@ view Preview(counts: Draft<Counts>) {
 // How many more eggs have been accounted for so far than were set.
 fn excess(counts: Draft<Counts>) -> Int {
   set = counts.set.value() else return 0
-  [counts.infertile.value(), counts.broken.value(), counts.hatched.value()].sum(it => Int(it else 0)) - set
+  [counts.infertile.value(), counts.broken.value(), counts.hatched.value()].sum(
+    it => Int(it else 0)
+  ) - set
 }

@@ -4,11 +4,11 @@ import messages
 import ../../src/sheet { Status }
 import ../../src/shown_sheet { NamedTray, ShownSheet }
 
-table Say | text: Literal? {
-  status(status: Status) | `{status, select, waiting {Waiting} returned {Returned} other {Accepted}}`
-  tray(label: Text) | `Tray {label}`
+table Say                                         | text: Literal? {
+  status(status: Status)                          | `{status, select, waiting {Waiting} returned {Returned} other {Accepted}}`
+  tray(label: Text)                               | `Tray {label}`
   origin(flock: Text, incubator: Text, day: Text) | `{flock} in {incubator}, hatched {day}`
-  returned_by(person: Text, reason: Text) | `{person} returned this: {reason}`
+  returned_by(person: Text, reason: Text)         | `{person} returned this: {reason}`
 }
 
 Say is translated
@@ -21,12 +21,14 @@ pub fn origin(written: NamedTray) -> Text {
 }
 
 table tone(status: Status) -> Literal {
-  :waiting => "warning"
+  :waiting  => "warning"
   :returned => "danger"
   :accepted => "success"
 }
 
-pub view StatusBadge(status: Status) {<span class="badge {tone(status)}">{status_name(status)}</span>}
+pub view StatusBadge(status: Status) {
+  <span class="badge {tone(status)}">{status_name(status)}</span>
+}
 
 pub view ReturnNotice(sheet: ShownSheet) {
   if sheet.history.last() is some(step) and step.event is :returned(reason) {

@@ -13,15 +13,15 @@ import ./review_screen { DecisionButtons }
 import ./sheet_parts { ReturnNotice, StatusBadge, origin, tray_title }
 import ./shell { Shell }
 
-table Say | text: Literal? {
-  correct | `Correct`
-  withdraw | `Withdraw`
-  confirm_withdrawal | `Withdraw this sheet?`
-  withdrawal_detail | `It will be deleted, along with its history.`
-  history | `History`
+table Say                 | text: Literal? {
+  correct                 | `Correct`
+  withdraw                | `Withdraw`
+  confirm_withdrawal      | `Withdraw this sheet?`
+  withdrawal_detail       | `It will be deleted, along with its history.`
+  history                 | `History`
   handed_in(person: Text) | `{person} handed it in`
-  returned(person: Text) | `{person} returned it`
-  accepted(person: Text) | `{person} accepted it`
+  returned(person: Text)  | `{person} returned it`
+  accepted(person: Text)  | `{person} accepted it`
 }
 
 Say is translated
@@ -54,11 +54,18 @@ view SheetScreen(id: Text) at "/sheets/{id}" in Shell {
 view OwnerButtons(sheet: ShownSheet) {
   live decision = calls.deciding_on(sheet.revision)
 
-  <a class="button" class.primary={sheet.status is :returned} href="/sheets/{sheet.id}/correct">{say(:correct)}</a>
+  <a class="button" class.primary={sheet.status is :returned} href="/sheets/{sheet.id}/correct">
+    {say(:correct)}
+  </a>
   <button
     class="ghost"
     on.click={
-      is_sure = await dialog.confirm(say(:confirm_withdrawal), detail: say(:withdrawal_detail), accept: say(:withdraw), is_destructive: true)
+      is_sure = await dialog.confirm(
+        say(:confirm_withdrawal),
+        detail: say(:withdrawal_detail),
+        accept: say(:withdraw),
+        is_destructive: true,
+      )
       if not is_sure { return }
       await Server.sheets.withdraw(@decision.seen)
       router.replace("/")

@@ -9,13 +9,14 @@ import widgets/toasts
 import ../../src/account { Profile }
 import ./layout { Brand, Layout }
 
-table Say  | text: Literal? {
+table Say   | text: Literal? {
   new_sheet | `New sheet`
-  review | `Review`
-  register | `Setup`
-  people   | `People`
-  account  | `Your account`
-  sign_out | `Sign out`
+  review    | `Review`
+  sheets    | `Sheets`
+  register  | `Setup`
+  people    | `People`
+  account   | `Your account`
+  sign_out  | `Sign out`
 }
 
 Say is translated
@@ -30,13 +31,16 @@ pub view Shell(children: view()) in Layout {
     <header>
       <Brand/>
       <nav>
+        <NavLink section="sheets"><Icon name={icons.files}/>{say(:sheets)}</NavLink>
         <NavLink section="new"><Icon name={icons.circle_plus}/>{say(:new_sheet)}</NavLink>
         if @profile.is_manager {
           <NavLink section="review">
             <Icon name={icons.clipboard_check}/>
             <span>
               {say(:review)}
-              if @profile.sheets_to_review > 0 { <b class="badge to-do">"{@profile.sheets_to_review}"</b> }
+              if @profile.sheets_to_review > 0 {
+                <b class="badge to-do">"{@profile.sheets_to_review}"</b>
+              }
             </span>
           </NavLink>
           <NavLink section="setup"><Icon name={icons.warehouse}/>{say(:register)}</NavLink>
