@@ -1,0 +1,103 @@
+// Compares two incubators on the flocks that they've shared. Two flocks are compared in just the
+// same way, on the incubators that they've shared.
+import ../share/eggs { Rate, million }
+
+// How each of the two sides did with one flock.
+pub data Pairing { name: Text, first: Rate, second: Rate }
+
+pub type Verdict = first_behind | second_behind | level | too_early
+
+// `first` and `second` are the two sides' hatches, per million eggs.
+pub data Comparison {
+  shared: List<Pairing>,
+  matched_eggs: Int,
+  first: Int,
+  second: Int,
+  verdict: Verdict,
+}
+
+pub fn compare(pairings: [Pairing]) -> Comparison? {
+  // There's a comparison exactly when the two have something in common, and only that is in it.
+  claim (result is none) == every it in pairings { it.first.whole == 0 or it.second.whole == 0 }
+  claim result == weigh(pairings.filter(it => it.first.whole > 0 and it.second.whole > 0))
+
+  // A side that does at least as well on each shared flock is never rated lower, however many of a
+  // weak flock's eggs it was given.
+  claim if result is some(found) and every it in pairings { is_at_least(it.first, it.second) } {
+    found.first >= found.second and found.verdict != :first_behind
+  }
+
+  claim if result is some(found) and every it in pairings { is_at_least(it.second, it.first) } {
+    found.second >= found.first and found.verdict != :second_behind
+  }
+
+  shared = pairings.filter(pairing => pairing.weight() > 0)
+  prove every it in shared {
+    keeps_order(it.first, it.second) and keeps_order(it.second, it.first)
+  } by {
+    rounding_keeps_order(it.first, it.second)
+    rounding_keeps_order(it.second, it.first)
+  }
+
+  weigh(shared)
+}
+
+spec fn is_at_least(a: Rate, b: Rate) -> Bool { a.part * b.whole >= b.part * a.whole }
+
+spec fn keeps_order(a: Rate, b: Rate) -> Bool {
+  not is_at_least(a, b) or a.per_million() >= b.per_million()
+}
+
+proof fn rounding_keeps_order(a: Rate, b: Rate) {
+  require a.whole > 0 and b.whole > 0
+  claim keeps_order(a, b)
+
+  if is_at_least(a, b) {
+    lower = b.per_million()
+    prove lower * b.whole <= b.part * million
+    prove lower * b.whole * a.whole <= b.part * a.whole * million
+    prove lower * a.whole * b.whole <= a.part * million * b.whole
+    prove lower * a.whole <= a.part * million
+  }
+}
+
+// A flock weighs the same on both sides, so it doesn't matter which of them got more of its eggs.
+fn Pairing.weight(self) -> Int { min(@first.whole, @second.whole) }
+
+fn weigh(shared: [Pairing]) -> Comparison? {
+  claim if result is some(found)
+      and every it in shared { it.first.per_million() >= it.second.per_million() } {
+    found.first >= found.second
+  }
+
+  claim if result is some(found)
+      and every it in shared { it.second.per_million() >= it.first.per_million() } {
+    found.second >= found.first
+  }
+
+  matched_eggs = shared.sum(it => it.weight())
+  if matched_eggs == 0 { return none }
+
+  first = shared.sum(it => it.weight() * it.first.per_million()) / matched_eggs
+  second = shared.sum(it => it.weight() * it.second.per_million()) / matched_eggs
+  Comparison { shared, matched_eggs, first, second, verdict: judge(first - second, matched_eggs) }
+}
+
+const gap_that_matters = 5 * million / 100
+const least_eggs_to_blame = 50
+const least_eggs_to_call_level = 200
+
+fn judge(gap: Int, matched_eggs: Int) -> Verdict {
+  if gap.abs() < gap_that_matters {
+    return if matched_eggs >= least_eggs_to_call_level { :level } else { :too_early }
+  }
+
+  if matched_eggs < least_eggs_to_blame or could_be_chance(gap, matched_eggs) { return :too_early }
+  if gap < 0 { :first_behind } else { :second_behind }
+}
+
+// If each egg hatches or fails by itself, the standard error of a gap is at most
+// √(1 / (2 × matched eggs)). This asks whether the gap is within two of those.
+fn could_be_chance(gap: Int, matched_eggs: Int) -> Bool {
+  gap * gap <= 2 * million * million / matched_eggs
+}
