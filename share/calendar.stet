@@ -5,3 +5,14 @@ import time
 const utc_offset = 7h
 
 pub fn today(now: Moment) -> time.Date { time.date(now + utc_offset) }
+
+// How far back the results look.
+pub table Period | days: Int? {
+  month | 30
+  quarter | 90
+  year | 365
+  all_time | none
+}
+
+// A period's days include today.
+pub fn Period.first_day(self, now: Moment) -> time.Date? { today(now).plus_days(1 - (try @days)) }

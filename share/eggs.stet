@@ -17,16 +17,25 @@ pub data Tally {
   hatched: Size = 0,
 } where infertile + broken + hatched <= set
 
-pub fn Tally.of(counts: Counts) -> Tally { Tally {}.plus(counts) }
+pub fn Tally.of(counts: Counts) -> Tally {
+  Counts { set, infertile, broken, hatched } = counts
+  Tally { trays: 1, set, infertile, broken, hatched }
+}
 
-pub fn Tally.plus(self, counts: Counts) -> Tally {
+pub fn Tally.plus(self, other: Tally) -> Tally {
   Tally {
-    trays: @trays + 1,
-    set: @set + counts.set,
-    infertile: @infertile + counts.infertile,
-    broken: @broken + counts.broken,
-    hatched: @hatched + counts.hatched,
+    trays: @trays + other.trays,
+    set: @set + other.set,
+    infertile: @infertile + other.infertile,
+    broken: @broken + other.broken,
+    hatched: @hatched + other.hatched,
   }
+}
+
+pub fn Tally.sum(tallies: [Tally]) -> Tally {
+  var total = Tally {}
+  for tally in tallies { total = total.plus(tally) }
+  total
 }
 
 // An unhatched egg was fertile and stayed whole, but gave no duckling.

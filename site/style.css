@@ -16,6 +16,8 @@
 .to-do { margin-inline-start: .35rem; background: var(--yolk); color: #2b2104 }
 .own-name { max-width: 10rem; overflow: hidden; text-overflow: ellipsis }
 .columns { align-items: start }
+.period { width: auto }
+.first-steps { display: grid; gap: .5rem; text-align: start }
 .slim { max-width: 26rem }
 
 /* Signing in */

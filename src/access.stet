@@ -1,5 +1,6 @@
 // Who may see a sheet, and do what with it. Queries and mutations get their sheets from here.
 import calls
+import time
 import server/backend { User }
 import server/private_rows
 import ./roles { Role }
@@ -40,6 +41,13 @@ pub fn visible(db: State, user: User) -> List<OpenSheet> {
 
 pub fn own_returned(db: State, user: User) -> List<OpenSheet> {
   db.sheets.all_with_key(it => it.returned_to, user.id).keys().map(id => find(db, user, id))
+}
+
+pub fn accepted(db: State, user: User, since: time.Date?) -> List<OpenSheet> {
+  check_is_manager(user)
+  by_date = db.sheets.all_by(it => it.accepted)
+  ids = if since is some(first_day) { by_date.from(first_day).keys() } else { by_date.keys() }
+  ids.map(id => find(db, user, id))
 }
 
 pub fn waiting(db: State, user: User, limit: Size) -> List<OpenSheet> {

@@ -21,7 +21,7 @@ pub fn Grid.of(trays: [Tray]) -> Grid {
     }
 
     grid.squares[(tray.flock_id, tray.incubator_id)] =
-      grid.at(tray.flock_id, tray.incubator_id).plus(tray.counts)
+      grid.at(tray.flock_id, tray.incubator_id).plus(Tally.of(tray.counts))
   }
 
   grid

@@ -85,3 +85,21 @@ pub fn Hatchery.retire(self, kind: Kind, name: Str) {
     }
   }
 }
+
+// South is a weak flock, and M2 is a poor machine. M3 shares no flock with the others. These are
+// the ducklings, out of the fertile eggs:
+//
+//            M1          M2          M3
+//     North  180 of 200  280 of 400
+//     South  240 of 300   50 of 100
+//     West                           100 of 100
+pub fn with_results() -> Hatchery {
+  farm = open_hatchery()
+  _ = farm.accepted(farm.tray("A1", "North", "M1", counts(160, 10, 2, 141), on: "2027-02-20"))
+  _ = farm.accepted(farm.tray("A2", "North", "M1", counts(60, 10, 0, 39)))
+  _ = farm.accepted(farm.tray("A3", "South", "M1", counts(600, 300, 6, 240)))
+  _ = farm.accepted(farm.tray("B1", "North", "M2", counts(430, 30, 32, 280)))
+  _ = farm.accepted(farm.tray("B2", "South", "M2", counts(200, 100, 5, 50)))
+  _ = farm.accepted(farm.tray("C1", "West", "M3", counts(100, 0, 0, 100)))
+  farm
+}

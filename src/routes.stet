@@ -6,6 +6,7 @@ import ./account_mail
 import ./people
 import ./register
 import ./reset
+import ./results
 import ./review
 import ./sheet_list
 import ./sheets
@@ -24,6 +25,7 @@ pub fn add(edit router: backend.Router) {
   people.add_routes(edit router)
   register.add_routes(edit router)
   reset.add_routes(edit router)
+  results.add_routes(edit router)
   review.add_routes(edit router)
   sheet_list.add_routes(edit router)
   sheets.add_routes(edit router)

@@ -9,6 +9,7 @@ import ./account_screen
 import ./people_screen
 import ./register_screen
 import ./reset_screens
+import ./results_screen
 import ./review_screen
 import ./sheet_form
 import ./sheet_screen
@@ -31,7 +32,7 @@ view Home() at "/" in Shell {
   live profile = await Server.account.profile()
 
   task go_to_work {
-    router.replace(if @profile.is_manager { "/setup" } else { "/sheets" })
+    router.replace(if @profile.is_manager { "/results" } else { "/sheets" })
   }
 }
 

@@ -16,6 +16,7 @@ import ./shell { Shell }
 table Say                              | text: Literal? {
   all_sheets                           | `All sheets`
   own_sheets                           | `Your sheets`
+  new_sheet | `New sheet`
   empty                                | `No sheets have been handed in yet.`
   was_returned(label: Text, day: Text) | `Tray {label}, hatched {day}, was returned to you.`
   correct                              | `Correct it`
@@ -71,7 +72,7 @@ view SheetsScreen(
   )
   live title = say(if @profile.is_manager { :all_sheets } else { :own_sheets })
 
-  <Heading title={@title}/>
+  <Heading title={@title}><a class="button primary" href="/new">{say(:new_sheet)}</a></Heading>
   for row in @returned key row.id {
     <p class="alert danger">
       <span>

@@ -13,6 +13,7 @@ table Say   | text: Literal? {
   new_sheet | `New sheet`
   review    | `Review`
   sheets    | `Sheets`
+  results | `Results`
   register  | `Setup`
   people    | `People`
   account   | `Your account`
@@ -30,28 +31,32 @@ pub view Shell(children: view()) in Layout {
   <div class="shell">
     <header>
       <Brand/>
-      <nav>
-        <NavLink section="sheets"><Icon name={icons.files}/>{say(:sheets)}</NavLink>
-        <NavLink section="new"><Icon name={icons.circle_plus}/>{say(:new_sheet)}</NavLink>
-        if @profile.is_manager {
-          <NavLink section="review">
-            <Icon name={icons.clipboard_check}/>
-            <span>
-              {say(:review)}
-              if @profile.sheets_to_review > 0 {
-                <b class="badge to-do">"{@profile.sheets_to_review}"</b>
-              }
-            </span>
-          </NavLink>
-          <NavLink section="setup"><Icon name={icons.warehouse}/>{say(:register)}</NavLink>
-        }
-      </nav>
+      <Navigation profile={@profile}/>
       <div class="row"><AccountMenu profile={@profile}/></div>
     </header>
     <main class="flow">children()</main>
   </div>
   <dialog.ConfirmDialog/>
   <toasts.ToastList/>
+}
+
+view Navigation(profile: Profile) {
+  <nav>
+    if profile.is_manager {
+      <NavLink section="results"><Icon name={icons.layout_grid}/>{say(:results)}</NavLink>
+      <NavLink section="review">
+        <Icon name={icons.clipboard_check}/>
+        {say(:review)}
+        if profile.sheets_to_review > 0 { <b class="badge to-do">"{profile.sheets_to_review}"</b> }
+      </NavLink>
+    }
+    <NavLink section="sheets"><Icon name={icons.files}/>{say(:sheets)}</NavLink>
+    if profile.is_manager {
+      <NavLink section="setup"><Icon name={icons.warehouse}/>{say(:register)}</NavLink>
+    } else {
+      <NavLink section="new"><Icon name={icons.circle_plus}/>{say(:new_sheet)}</NavLink>
+    }
+  </nav>
 }
 
 view NavLink(section: Str, children: view()) {

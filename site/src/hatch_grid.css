@@ -1,0 +1,19 @@
+[data-shade] { print-color-adjust: exact }
+[data-shade=best] { --shade: light-dark(#8fd0be, #17604f) }
+[data-shade=good] { --shade: light-dark(#d3ece3, #223f38) }
+[data-shade=fair] { --shade: light-dark(#fbe6b4, #544213) }
+[data-shade=poor] { --shade: light-dark(#f5a783, #83391a) }
+[data-shade=worst] { --shade: #b8372a; --on-shade: white }
+
+.hatch-grid { max-height: 80vh; border: 0 }
+.hatch-grid :global(td) { padding: 2px; border: 0 }
+.hatch-grid :global(th:not(:first-child)) { text-align: center }
+.flock { display: grid; padding-inline: .6rem }
+
+.square { display: grid; place-content: center; min-width: 5rem; height: 3.9rem; border-radius: 8px; background: var(--shade, var(--secondary)); color: var(--on-shade, inherit); text-align: center; text-decoration: none }
+.square b { font-size: 1.2rem; font-variant-numeric: tabular-nums }
+.square small { color: inherit }
+.untried { border: 1px dashed var(--border); background: none; color: var(--muted-foreground) }
+
+.scale { display: flex; align-items: center; justify-content: end; gap: .4rem; color: var(--muted-foreground); font-size: .8125rem }
+.scale i { width: 1.5rem; height: .75rem; border-radius: 3px; background: var(--shade) }

@@ -1,0 +1,94 @@
+// The grid of flocks against incubators.
+import messages
+import extra/data_table { Column }
+import ../../share/eggs { Rate, Tally }
+import ../../src/grid { Named }
+import ../../src/results { Overview }
+import ./figures { percent }
+
+// `limits` are the percentages at which one shade gives way to the next.
+table Measure | limits: [Int] {
+  hatched | [55, 65, 75, 85]
+  broken | [2, 4, 6, 8]
+}
+
+table Say | text: Literal? {
+  title | `Flocks against incubators`
+  how_to_read | `A red column points to the machine, and a red row to the eggs. Each square is a share of the fertile eggs alone.`
+  measure(measure: Measure) | `{measure, select, hatched {Hatched} other {Broken}}`
+  flock | `Flock`
+  fertile(share: Text) | `{share} fertile`
+  trays(count: Int) | `{count, plural, one {# tray} other {# trays}}`
+  not_tried | `Not tried`
+}
+
+Say is translated
+
+pub view HatchGrid(overview: Overview) {
+  var measure = Measure.hatched
+  live table = data_table.table(overview.rows, row => row.flock.id, columns(overview.incubators), is_paged: false)
+
+  <section>
+    <header>
+      <hgroup><h2>{say(:title)}</h2><p>{say(:how_to_read)}</p></hgroup>
+      <div class="segmented">
+        for choice in Measure.all {
+          <button aria-pressed={choice == @measure} on.click={@measure = choice}>{say(:measure(choice))}</button>
+        }
+      </div>
+    </header>
+    <data_table.Table table={@table} label={say(:title)} cards={false} class="hatch-grid pin-first">
+      view cell(row, field) {
+        if overview.incubators.find_where(it => it.id == field) is some(column) {
+          <Square tally={row.squares.get(column) else Tally {}} measure={@measure}/>
+        } else {
+          <div class="flock">
+            <b>{row.flock.name}</b>
+            <small class="muted">{say(:fertile(percent(row.total.fertility())))}</small>
+          </div>
+        }
+      }
+    </data_table.Table>
+    <Scale measure={@measure}/>
+  </section>
+}
+
+fn columns(incubators: [Named]) -> List<Column> {
+  var all: List<Column> = [data_table.column("flock.name", say(:flock), sortable: false)]
+  for incubator in incubators { all.push(data_table.column(incubator.id, incubator.name, has_data: false)) }
+  all
+}
+
+view Square(tally: Tally, measure: Measure) {
+  live rate = if measure is :hatched { tally.hatch_rate() } else { tally.breakage() }
+
+  if tally.trays == 0 {
+    <div class="square untried"><small>{say(:not_tried)}</small></div>
+  } else {
+    <div class="square" data-shade={shade_of(@rate, measure)}>
+      <b>{percent(@rate)}</b>
+      <small>{say(:trays(tally.trays))}</small>
+    </div>
+  }
+}
+
+view Scale(measure: Measure) {
+  <div class="scale" aria-hidden="true">
+    <i data-shade={shade(0, measure)}></i>
+    for i, limit in measure.limits key i {
+      "{limit}%"
+      <i data-shade={shade(i + 1, measure)}></i>
+    }
+  </div>
+}
+
+fn shade_of(rate: Rate, measure: Measure) -> Literal? {
+  if rate.whole == 0 { return none }
+  shade(measure.limits.count(limit => rate.part * 100 >= limit * rate.whole), measure)
+}
+
+const shades: [Literal] = ["worst", "poor", "fair", "good", "best"]
+
+fn shade(limits_reached: Int, measure: Measure) -> Literal {
+  shades[if measure is :hatched { limits_reached } else { shades.size - 1 - limits_reached }]
+}

@@ -1,0 +1,26 @@
+// What the managers' screens of results ask for.
+import fields
+import server/backend { Now, User }
+import ../share/calendar { Period }
+import ../share/eggs { Tally }
+import ./grid { Named }
+import ./state { State }
+import ./study { Study }
+
+// A flock has a square for each incubator. Incubators get no total to match a flock's, since that
+// would compare them on flocks that they haven't shared.
+pub data FlockRow { flock: Named, squares: List<Tally>, total: Tally }
+
+pub FlockRow is fields.Fields
+
+pub data Overview { incubators: List<Named>, rows: List<FlockRow>, total: Tally }
+
+export query overview(user: User, db: State, now: Now, period: Period) -> Overview {
+  found = Study(db, user, period, now)
+  rows = found.flocks.map(flock => {
+    squares = found.incubators.map(incubator => found.grid.at(flock.id, incubator.id))
+    FlockRow { flock, squares, total: Tally.sum(squares) }
+  })
+
+  Overview { incubators: found.incubators, rows, total: Tally.sum(rows.map(row => row.total)) }
+}

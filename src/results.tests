@@ -1,0 +1,74 @@
+import test_tabs { css }
+import server/scenarios { becomes_true }
+import ./helpers { counts, open_hatchery, with_results }
+import ./main { play }
+
+with scenarios
+
+test "the grid shows each flock's fertile eggs in each incubator" with test_tabs {
+  play(() => {
+    tab = with_results().malee.open_tab("/")
+    expect tab.is_visible("6 accepted trays · 1,550 eggs set · 850 ducklings")
+    expect tab.texts(css("thead th")) == ["Flock", "M1", "M2", "M3"]
+    expect tab.texts(css(".flock b")) == ["North", "South", "West"]
+    expect tab.texts(css(".flock small")) == ["92.3% fertile", "50.0% fertile", "100.0% fertile"]
+    expect tab.texts(css(".square > *")) == [
+      "90.0%", "2 trays", "70.0%", "1 tray", "Not tried",
+      "80.0%", "1 tray", "50.0%", "1 tray", "Not tried",
+      "Not tried", "Not tried", "100.0%", "1 tray",
+    ]
+    expect tab.texts(css("[data-shade=worst] b")) == ["50.0%"]
+    expect tab.texts(css("[data-shade=best] b")) == ["90.0%", "100.0%"]
+
+    tab.click("Broken")
+    expect tab.texts(css(".square b")) == ["1.0%", "8.0%", "2.0%", "5.0%", "0.0%"]
+    expect tab.texts(css("[data-shade=worst] b")) == ["8.0%"]
+  })
+}
+
+test "a sheet counts only while it's accepted" with test_tabs {
+  play(() => {
+    farm = open_hatchery()
+    id = farm.hand_in(farm.tray("A1"))
+    tab = farm.malee.open_tab("/results")
+    expect tab.is_visible("No accepted sheets in this period")
+    farm.accept(id)
+    expect becomes_true(15s, () => tab.texts(css(".square b")) == ["80.0%"])
+    farm.send_back(id)
+    expect becomes_true(15s, () => tab.is_visible("No accepted sheets in this period"))
+  })
+}
+
+test "a period has exactly its number of days, and keeps retired flocks" with test_tabs {
+  play(() => {
+    farm = open_hatchery()
+    for on in ["2027-01-31", "2027-01-30", "2026-12-02", "2026-12-01", "2020-01-01"] {
+      _ = farm.accepted(farm.tray("A1", on: on))
+    }
+
+    farm.retire(:flock, "North")
+    tab = farm.malee.open_tab("/results")
+    for (period, trays) in [
+      ("Last 30 days", "1 tray"), ("Last 90 days", "3 trays"), ("Last 365 days", "4 trays"),
+      ("All time", "5 trays"),
+    ] {
+      tab.type("Period", period)
+      expect tab.texts(css(".square small")) == [trays]
+    }
+  })
+}
+
+test "a tray with no fertile eggs gives its incubator no rate" with test_tabs {
+  play(() => {
+    farm = open_hatchery()
+    _ = farm.accepted(farm.tray("A1", eggs: counts(100, 100, 0, 0)))
+    tab = farm.malee.open_tab("/results")
+    expect tab.texts(css(".square b")) == ["–"] and tab.count(css(".square[data-shade]")) == 0
+  })
+}
+
+test "a worker isn't shown the results" with test_tabs {
+  play(() => {
+    expect with_results().nok.open_tab("/results").is_visible("Only a manager can see this.")
+  })
+}
