@@ -8,10 +8,10 @@ pub fn today(now: Moment) -> time.Date { time.date(now + utc_offset) }
 
 // How far back the results look.
 pub table Period | days: Int? {
-  month | 30
-  quarter | 90
-  year | 365
-  all_time | none
+  month          | 30
+  quarter        | 90
+  year           | 365
+  all_time       | none
 }
 
 // A period's days include today.

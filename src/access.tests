@@ -81,7 +81,7 @@ fn set_up_users(name: Str) -> Customer {
     staff: [copy admin, copy boss],
     staff_only: [
       "/_calls/people/*", "/_calls/register/add", "/_calls/register/update",
-      "/_calls/register/set_retired", "/_calls/results/*", "/_calls/review/*",
+      "/_calls/register/set_retired", "/_calls/matchups/*", "/_calls/results/*", "/_calls/review/*",
     ],
     refused: [(signed_out, "/_calls/account/profile"), (boss, only_for_admins)],
     leavers: [(leaver, admin.new_call(Server.people.set_disabled(leaver_id, true)))],

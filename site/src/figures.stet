@@ -1,7 +1,7 @@
 // How rates are written, and the drawings of what became of some eggs.
 import locale
 import messages
-import ../../share/eggs { Fate, Rate, Tally }
+import ../../share/eggs { Fate, Rate, Tally, million }
 
 table Say          | text: Literal? {
   fate(fate: Fate) | `{fate, select, hatched {Hatched} unhatched {Didn’t hatch} broken {Broken} other {Infertile}}`
@@ -16,6 +16,8 @@ pub fn percent(rate: Rate) -> Text {
   if rate.whole == 0 { return "–" }
   locale.percent(F64(rate.part) / F64(rate.whole), decimals: 1)
 }
+
+pub fn percent_of_million(part: Int) -> Text { percent(Rate { part, whole: million }) }
 
 pub view Rates(tally: Tally) {
   <dl class="rates">

@@ -1,6 +1,6 @@
 // The grid of flocks against incubators.
 import messages
-import extra/data_table { Column }
+import extra/data_table { Column, Query }
 import ../../share/eggs { Rate, Tally }
 import ../../src/grid { Named }
 import ../../src/results { Overview }
@@ -8,32 +8,36 @@ import ./figures { percent }
 
 // `limits` are the percentages at which one shade gives way to the next.
 table Measure | limits: [Int] {
-  hatched | [55, 65, 75, 85]
-  broken | [2, 4, 6, 8]
+  hatched     | [55, 65, 75, 85]
+  broken      | [2, 4, 6, 8]
 }
 
-table Say | text: Literal? {
-  title | `Flocks against incubators`
-  how_to_read | `A red column points to the machine, and a red row to the eggs. Each square is a share of the fertile eggs alone.`
+table Say                   | text: Literal? {
+  title                     | `Flocks against incubators`
+  how_to_read               | `A red column points to the machine, and a red row to the eggs. Each square is a share of the fertile eggs alone.`
   measure(measure: Measure) | `{measure, select, hatched {Hatched} other {Broken}}`
-  flock | `Flock`
-  fertile(share: Text) | `{share} fertile`
-  trays(count: Int) | `{count, plural, one {# tray} other {# trays}}`
-  not_tried | `Not tried`
+  flock                     | `Flock`
+  fertile(share: Text)      | `{share} fertile`
+  trays(count: Int)         | `{count, plural, one {# tray} other {# trays}}`
+  not_tried                 | `Not tried`
 }
 
 Say is translated
 
 pub view HatchGrid(overview: Overview) {
   var measure = Measure.hatched
-  live table = data_table.table(overview.rows, row => row.flock.id, columns(overview.incubators), is_paged: false)
+  live one_page = Query { page_size: overview.rows.size }
+  live table =
+    data_table.table(overview.rows, row => row.flock.id, columns(overview.incubators), @one_page)
 
   <section>
     <header>
       <hgroup><h2>{say(:title)}</h2><p>{say(:how_to_read)}</p></hgroup>
       <div class="segmented">
         for choice in Measure.all {
-          <button aria-pressed={choice == @measure} on.click={@measure = choice}>{say(:measure(choice))}</button>
+          <button aria-pressed={choice == @measure} on.click={@measure = choice}>
+            {say(:measure(choice))}
+          </button>
         }
       </div>
     </header>
@@ -55,7 +59,10 @@ pub view HatchGrid(overview: Overview) {
 
 fn columns(incubators: [Named]) -> List<Column> {
   var all: List<Column> = [data_table.column("flock.name", say(:flock), sortable: false)]
-  for incubator in incubators { all.push(data_table.column(incubator.id, incubator.name, has_data: false)) }
+  for incubator in incubators {
+    all.push(data_table.column(incubator.id, incubator.name, has_data: false))
+  }
+
   all
 }
 

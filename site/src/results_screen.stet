@@ -7,13 +7,13 @@ import ./layout { Heading }
 import ./period_picker { PeriodPicker }
 import ./shell { Shell }
 
-table Say | text: Literal? {
-  title | `Results`
+table Say      | text: Literal? {
+  title        | `Results`
   subtitle(trays: Int, eggs: Int, ducklings: Int) | `{trays, plural, one {# accepted tray} other {# accepted trays}} · {eggs, plural, one {# egg} other {# eggs}} set · {ducklings, plural, one {# duckling} other {# ducklings}}`
-  empty | `No accepted sheets in this period`
+  empty        | `No accepted sheets in this period`
   add_register | `List your flocks and incubators`
-  invite | `Invite the workers who count the trays`
-  review | `Accept the sheets that they hand in`
+  invite       | `Invite the workers who count the trays`
+  review       | `Accept the sheets that they hand in`
 }
 
 Say is translated

@@ -16,7 +16,7 @@ import ./shell { Shell }
 table Say                              | text: Literal? {
   all_sheets                           | `All sheets`
   own_sheets                           | `Your sheets`
-  new_sheet | `New sheet`
+  new_sheet                            | `New sheet`
   empty                                | `No sheets have been handed in yet.`
   was_returned(label: Text, day: Text) | `Tray {label}, hatched {day}, was returned to you.`
   correct                              | `Correct it`

@@ -13,7 +13,8 @@ table Say   | text: Literal? {
   new_sheet | `New sheet`
   review    | `Review`
   sheets    | `Sheets`
-  results | `Results`
+  results   | `Results`
+  compare   | `Compare`
   register  | `Setup`
   people    | `People`
   account   | `Your account`
@@ -44,6 +45,7 @@ view Navigation(profile: Profile) {
   <nav>
     if profile.is_manager {
       <NavLink section="results"><Icon name={icons.layout_grid}/>{say(:results)}</NavLink>
+      <NavLink section="compare"><Icon name={icons.scale}/>{say(:compare)}</NavLink>
       <NavLink section="review">
         <Icon name={icons.clipboard_check}/>
         {say(:review)}
