@@ -43,3 +43,39 @@ test "with no accepted sheets, there are no pairs" with test_tabs {
     expect open_hatchery().malee.open_tab("/compare").has_text(css("main"), "It takes two")
   })
 }
+
+test "a pair's screen draws each shared flock, and names those that are left out" with test_tabs {
+  play(() => {
+    var farm = with_results()
+    farm.add(:flock, "East")
+    _ = farm.accepted(farm.tray("A9", "East", "M1", counts(5_000, 0, 0, 0)))
+    tab = farm.malee.open_tab("/compare")
+    tab.click("M1 vs M2")
+    expect tab.texts(css(".stats dd")) == ["86.7%", "63.3%", "23.3 points", "M2 is behind"]
+    expect tab.texts(css(".pairing > div > :not(svg)")) == [
+      "North", "200 matched eggs", "M1", "90.0%", "180 of 200", "M2", "70.0%", "280 of 400",
+      "South", "100 matched eggs", "M1", "80.0%", "240 of 300", "M2", "50.0%", "50 of 100",
+    ]
+    expect tab.attribute(css(".pairing:last-of-type .first rect"), "width") == "80.0%"
+    expect tab.attribute(css(".pairing:last-of-type .second rect"), "width") == "50.0%"
+    expect tab.is_visible("Left out, since they aren’t shared: East")
+  })
+}
+
+test "machines with no flock in common get no figures, even by way of a third" with test_tabs {
+  play(() => {
+    farm = with_results()
+    _ = farm.accepted(farm.tray("B9", "West", "M2"))
+    tab = farm.malee.open_tab("/compare")
+    tab.click("M1 vs M3")
+    expect tab.is_visible("No flock in common") and not tab.has_text(css("main"), "%")
+  })
+}
+
+test "an incubator isn't compared with itself, or with a flock" {
+  play(() => {
+    farm = with_results()
+    asking = Server.matchups.one(:all_time, :incubator, farm.id("M1"), farm.id(each("M1", "North")))
+    expect farm.malee.send(asking) fails e and e.kind is :not_found
+  })
+}

@@ -1,0 +1,98 @@
+// One comparison, with the figures that it rests on.
+import locale
+import messages
+import ../../share/calendar { Period }
+import ../../share/eggs { Rate }
+import ../../src/comparison { Comparison, Pairing }
+import ../../src/matchups { Matchup }
+import ../../src/state { Kind }
+import ./figures { percent, percent_of_million }
+import ./layout { Heading }
+import ./period_picker { PeriodPicker }
+import ./shell { Shell }
+import ./verdicts { VerdictBadge, points }
+
+table Say                           | text: Literal? {
+  versus(first: Text, second: Text) | `{first} vs {second}`
+  about_incubators                  | `Ducklings from fertile eggs, on the flocks that they’ve shared`
+  about_flocks                      | `Ducklings from all the eggs set, in the incubators that they’ve shared`
+  split_a_flock                     | `These two can’t be fairly compared. To find out, split one flock’s next eggs between them.`
+  share_an_incubator                | `These two can’t be fairly compared. To find out, set their next eggs in the same incubator.`
+  gap                               | `Gap`
+  breakdown(kind: Kind)             | `{kind, select, incubator {Flock by flock} other {Incubator by incubator}}`
+  matched(count: Int)               | `{count, plural, one {# matched egg} other {# matched eggs}}`
+  out_of(part: Int, whole: Int)     | `{part, number} of {whole, number}`
+  left_out(names: Text)             | `Left out, since they aren’t shared: {names}`
+  method                            | `Each group weighs the same for both sides, by its matched eggs, which is the smaller of its two counts. One side is called behind if the gap is at least 5 points, and more than chance would explain.`
+}
+
+Say is translated
+
+view MatchupScreen(
+  kind: Kind,
+  first_id: Text,
+  second_id: Text,
+  edit period: Period = :quarter,
+) at "/compare/{kind}/{first_id}/{second_id}" in Shell {
+  live detail = await Server.matchups.one(@period, kind, first_id, second_id)
+  live matchup = @detail.matchup
+
+  <Heading
+    title={say(:versus(@matchup.first.name, @matchup.second.name))}
+    subtitle={say(if kind is :flock { :about_flocks } else { :about_incubators })}
+  >
+    <PeriodPicker period={edit @period}/>
+  </Heading>
+  if @matchup.comparison is some(found) {
+    <Outcome kind={kind} matchup={@matchup} found={found}/>
+    <section>
+      <h2>{say(:breakdown(kind))}</h2>
+      for pairing in found.shared key pairing.name {
+        <PairingBars matchup={@matchup} pairing={pairing}/>
+      }
+      if not @detail.left_out.is_empty() { <p>{say(:left_out(locale.list(@detail.left_out)))}</p> }
+      <p class="muted">{say(:method)}</p>
+    </section>
+  } else {
+    <div class="empty">
+      <VerdictBadge kind={kind} matchup={@matchup}/>
+      <p>
+        {say(if kind is :flock { :share_an_incubator } else { :split_a_flock })}
+      </p>
+    </div>
+  }
+}
+
+view Outcome(kind: Kind, matchup: Matchup, found: Comparison) {
+  <dl class="stats">
+    <div><dt>{matchup.first.name}</dt><dd>{percent_of_million(found.first)}</dd></div>
+    <div><dt>{matchup.second.name}</dt><dd>{percent_of_million(found.second)}</dd></div>
+    <div>
+      <dt>{say(:gap)}</dt>
+      <dd>{points(found.first - found.second)}</dd>
+      <dd><VerdictBadge kind={kind} matchup={matchup}/></dd>
+    </div>
+  </dl>
+}
+
+view PairingBars(matchup: Matchup, pairing: Pairing) {
+  <div class="pairing">
+    <div>
+      <h3>{pairing.name}</h3>
+      <small class="muted">{say(:matched(min(pairing.first.whole, pairing.second.whole)))}</small>
+    </div>
+    <div class="bars">
+      <Bar side="first" name={matchup.first.name} rate={pairing.first}/>
+      <Bar side="second" name={matchup.second.name} rate={pairing.second}/>
+    </div>
+  </div>
+}
+
+view Bar(side: Literal, name: Str, rate: Rate) {
+  <span>{name}</span>
+  <svg class={side} aria-hidden="true">
+    <rect width="{(F64(rate.part * 100) / F64(rate.whole)).to_fixed(1)}%" height="100%" rx="4"/>
+  </svg>
+  <b>{percent(rate)}</b>
+  <small class="muted">{say(:out_of(rate.part, rate.whole))}</small>
+}
