@@ -18,20 +18,20 @@ pub data MatchupDetail { matchup: Matchup, left_out: List<Text> }
 
 // The clear verdicts come first, from the widest gap down.
 export query list(user: User, db: State, now: Now, period: Period, kind: Kind) -> List<Matchup> {
-  found = Study(db, user, period, now)
+  all(Study(db, user, period, now), kind).sorted_by(pair => rank(pair.comparison))
+}
+
+pub fn all(found: Study, kind: Kind) -> List<Matchup> {
   members = found.members(kind)
-  var all = List<Matchup>()
+  var pairs = List<Matchup>()
   for i, first in members {
     for second in members[i + 1..] {
-      all.push(Matchup {
-        first,
-        second,
-        comparison: compare(found.pairings(kind, first.id, second.id)),
-      })
+      pairings = found.pairings(kind, first.id, second.id)
+      pairs.push(Matchup { first, second, comparison: compare(pairings) })
     }
   }
 
-  all.sorted_by(it => rank(it.comparison))
+  pairs
 }
 
 export query one(

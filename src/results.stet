@@ -3,6 +3,7 @@ import fields
 import server/backend { Now, User }
 import ../share/calendar { Period }
 import ../share/eggs { Tally }
+import ./findings { Finding }
 import ./grid { Named }
 import ./state { State }
 import ./study { Study }
@@ -13,7 +14,13 @@ pub data FlockRow { flock: Named, squares: List<Tally>, total: Tally }
 
 pub FlockRow is fields.Fields
 
-pub data Overview { incubators: List<Named>, rows: List<FlockRow>, total: Tally }
+pub data Overview {
+  incubators: List<Named>,
+  rows: List<FlockRow>,
+  total: Tally,
+  about_incubators: Finding,
+  about_flocks: Finding,
+}
 
 export query overview(user: User, db: State, now: Now, period: Period) -> Overview {
   found = Study(db, user, period, now)
@@ -22,5 +29,11 @@ export query overview(user: User, db: State, now: Now, period: Period) -> Overvi
     FlockRow { flock, squares, total: Tally.sum(squares) }
   })
 
-  Overview { incubators: found.incubators, rows, total: Tally.sum(rows.map(row => row.total)) }
+  Overview {
+    incubators: found.incubators,
+    rows,
+    total: Tally.sum(rows.map(row => row.total)),
+    about_incubators: Finding(found, :incubator),
+    about_flocks: Finding(found, :flock),
+  }
 }

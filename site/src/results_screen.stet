@@ -2,6 +2,7 @@
 import messages
 import ../../share/calendar { Period }
 import ../../src/results
+import ./finding_card { FindingCard }
 import ./hatch_grid { HatchGrid }
 import ./layout { Heading }
 import ./period_picker { PeriodPicker }
@@ -28,6 +29,10 @@ view ResultsScreen(edit period: Period = :quarter) at "/results" in Shell {
   if @overview.rows.is_empty() {
     <FirstSteps/>
   } else {
+    <div class="columns">
+      <FindingCard kind={:incubator} finding={@overview.about_incubators} period={@period}/>
+      <FindingCard kind={:flock} finding={@overview.about_flocks} period={@period}/>
+    </div>
     <HatchGrid overview={@overview}/>
   }
 }

@@ -1,0 +1,73 @@
+// The answer to "Is it the machine?" or "Is it the eggs?".
+import icons { Icon }
+import messages
+import ../../share/calendar { Period }
+import ../../src/findings { Finding, Suspect }
+import ../../src/state { Kind }
+import ./verdicts { points }
+
+table Say                           | text: Literal? {
+  question(kind: Kind)              | `{kind, select, incubator {Is it the machine?} other {Is it the eggs?}}`
+  incubators_behind(count: Int)     | `Yes, {count, plural, one {# incubator is} other {# incubators are}} behind`
+  flocks_behind(count: Int)         | `Yes, {count, plural, one {# flock is} other {# flocks are}} behind`
+  all_level                         | `No, they’re all about level`
+  undecided                         | `Too early to tell`
+  level_pairs(level: Int, all: Int) | `Pairs that are about level: {level} of {all}.`
+  split_a_flock                     | `To find out, split each flock’s eggs among several incubators.`
+  share_an_incubator                | `To find out, set several flocks’ eggs in the same incubator.`
+  behind(count: Int, all: Int)      | `Behind {count} of the {all} that it can be compared with`
+  gap(points: Text, leader: Text)   | `{points} behind {leader}`
+  more(count: Int)                  | `And {count} more`
+}
+
+Say is translated
+
+const most_listed = 3
+
+pub view FindingCard(kind: Kind, finding: Finding, period: Period) {
+  live count = finding.suspects.size
+
+  <div class="card finding {kind.name}-finding">
+    <h2>
+      <Icon name={if kind is :flock { icons.bird } else { icons.thermometer }}/>
+      {say(:question(kind))}
+    </h2>
+    if @count > 0 {
+      <p class="answer danger">
+        {say(if kind is :flock { :flocks_behind(@count) } else { :incubators_behind(@count) })}
+      </p>
+      <ul class="list">
+        for i, suspect in finding.suspects if i < most_listed key suspect.who.id {
+          <SuspectRow kind={kind} suspect={suspect} period={period}/>
+        }
+      </ul>
+      if @count > most_listed {
+        <a href="/compare?kind={kind.name}&period={period.name}">
+          {say(:more(@count - most_listed))}
+        </a>
+      }
+    } else if finding.pairs > 0 and finding.level_pairs == finding.pairs {
+      <p class="answer success">{say(:all_level)}</p>
+    } else {
+      <p class="answer">{say(:undecided)}</p>
+      if finding.level_pairs > 0 {
+        <p>{say(:level_pairs(finding.level_pairs, finding.pairs))}</p>
+      }
+      <p class="muted">
+        {say(if kind is :flock { :share_an_incubator } else { :split_a_flock })}
+      </p>
+    }
+  </div>
+}
+
+view SuspectRow(kind: Kind, suspect: Suspect, period: Period) {
+  <li>
+    <div>
+      <b>{suspect.who.name}</b>
+      <small>{say(:behind(suspect.behind, suspect.compared_with))}</small>
+    </div>
+    <a href="/compare/{kind.name}/{suspect.leader.id}/{suspect.who.id}?period={period.name}">
+      {say(:gap(points(suspect.widest_gap), suspect.leader.name))}
+    </a>
+  </li>
+}

@@ -1,0 +1,66 @@
+import test_tabs { css }
+import server/scenarios
+import ./helpers { Hatchery, counts, open_hatchery, with_results }
+import ./main { play }
+
+with scenarios
+
+fn hatch(farm: Hatchery, flock: Str, incubator: Str, infertile: Int, hatched: Int) {
+  _ = farm.accepted(farm.tray(flock, flock, incubator, counts(500, infertile, 0, hatched)))
+}
+
+test "the weak flock and the poor machine are both named" with test_tabs {
+  play(() => {
+    tab = with_results().malee.open_tab("/results")
+    expect tab.texts(css(".answer")) == ["Yes, 1 incubator is behind", "Yes, 1 flock is behind"]
+    expect tab.texts(css(".finding b")) == ["M2", "South"]
+    expect tab.texts(css(".finding a")) == ["23.3 points behind M1", "41.0 points behind North"]
+    expect tab.texts(css(".incubator-finding small"))
+      == ["Behind 1 of the 1 that it can be compared with"]
+    tab.click("23.3 points behind M1")
+    expect tab.is_visible("M2 is behind")
+  })
+}
+
+test "a machine isn't blamed for being given the weak flock, or infertile eggs" with test_tabs {
+  play(() => {
+    farm = open_hatchery()
+    hatch(farm, "North", "M1", infertile: 0, hatched: 400)
+    hatch(farm, "North", "M2", infertile: 200, hatched: 240)
+    hatch(farm, "South", "M2", infertile: 0, hatched: 100)
+    tab = farm.malee.open_tab("/results")
+    expect tab.texts(css(".answer")) == ["No, they’re all about level", "Yes, 1 flock is behind"]
+  })
+}
+
+test "nothing is blamed or cleared while a flock has a machine to itself" with test_tabs {
+  play(() => {
+    farm = open_hatchery()
+    hatch(farm, "North", "M1", infertile: 0, hatched: 400)
+    tab = farm.malee.open_tab("/results")
+    expect tab.texts(css(".answer")) == ["Too early to tell", "Too early to tell"]
+
+    hatch(farm, "North", "M2", infertile: 0, hatched: 400)
+    hatch(farm, "South", "M3", infertile: 0, hatched: 100)
+    tab.reload()
+    expect tab.texts(css(".answer")) == ["Too early to tell", "Too early to tell"]
+    expect tab.is_visible("Pairs that are about level: 1 of 3.")
+  })
+}
+
+test "the machine that's behind the most others comes first, with its widest gap" with test_tabs {
+  play(() => {
+    farm = open_hatchery()
+    for (incubator, hatched) in [("M1", 350), ("M2", 450), ("M3", 200)] {
+      hatch(farm, "North", incubator, infertile: 0, hatched: hatched)
+    }
+
+    tab = farm.malee.open_tab("/results")
+    expect tab.texts(css(".finding b")) == ["M3", "M1"]
+    expect tab.texts(css(".finding a")) == ["50.0 points behind M2", "20.0 points behind M2"]
+    expect tab.texts(css(".finding small")) == [
+      "Behind 2 of the 2 that it can be compared with",
+      "Behind 1 of the 2 that it can be compared with",
+    ]
+  })
+}
