@@ -18,6 +18,7 @@
 .columns { align-items: start }
 .period { width: auto }
 .first-steps { display: grid; gap: .5rem; text-align: start }
+.flow > .alert { max-width: none }
 .slim { max-width: 26rem }
 
 /* Signing in */

@@ -36,7 +36,7 @@ pub view FindingCard(kind: Kind, finding: Finding, period: Period) {
       <p class="answer danger">
         {say(if kind is :flock { :flocks_behind(@count) } else { :incubators_behind(@count) })}
       </p>
-      <ul class="list">
+      <ul>
         for i, suspect in finding.suspects if i < most_listed key suspect.who.id {
           <SuspectRow kind={kind} suspect={suspect} period={period}/>
         }
@@ -62,12 +62,10 @@ pub view FindingCard(kind: Kind, finding: Finding, period: Period) {
 
 view SuspectRow(kind: Kind, suspect: Suspect, period: Period) {
   <li>
-    <div>
-      <b>{suspect.who.name}</b>
-      <small>{say(:behind(suspect.behind, suspect.compared_with))}</small>
-    </div>
+    <b>{suspect.who.name}</b>
     <a href="/compare/{kind.name}/{suspect.leader.id}/{suspect.who.id}?period={period.name}">
       {say(:gap(points(suspect.widest_gap), suspect.leader.name))}
     </a>
+    <small class="muted">{say(:behind(suspect.behind, suspect.compared_with))}</small>
   </li>
 }

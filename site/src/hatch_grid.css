@@ -8,7 +8,7 @@
 .hatch-grid { max-height: 80vh; border: 0 }
 .hatch-grid :global(td) { padding: 2px; border: 0 }
 .hatch-grid :global(th:not(:first-child)) { text-align: center }
-.flock { display: grid; padding-inline: .6rem }
+.flock { display: grid; padding-inline-end: .6rem }
 
 .square { display: grid; place-content: center; min-width: 5rem; height: 3.9rem; border-radius: 8px; background: var(--shade, var(--secondary)); color: var(--on-shade, inherit); text-align: center; text-decoration: none }
 .square b { font-size: 1.2rem; font-variant-numeric: tabular-nums }
@@ -17,3 +17,12 @@
 
 .scale { display: flex; align-items: center; justify-content: end; gap: .4rem; color: var(--muted-foreground); font-size: .8125rem }
 .scale i { width: 1.5rem; height: .75rem; border-radius: 3px; background: var(--shade) }
+
+/* A phone gets smaller squares, so that more incubators fit. */
+@media (width < 48rem) {
+  .hatch-grid :global(th) { padding-inline: 2px; font-size: .75rem }
+  .flock { width: 5.75rem; font-size: .8125rem; white-space: normal }
+  .square { min-width: 3.5rem }
+  .square b { font-size: .9375rem }
+  .flock small, .square small { font-size: .75rem }
+}

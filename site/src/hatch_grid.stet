@@ -14,7 +14,7 @@ table Measure | limits: [Int] {
 
 table Say                   | text: Literal? {
   title                     | `Flocks against incubators`
-  how_to_read               | `A red column points to the machine, and a red row to the eggs. Each square is a share of the fertile eggs alone.`
+  how_to_read               | `Read along a row to see one flock’s fertile eggs in each machine.`
   measure(measure: Measure) | `{measure, select, hatched {Hatched} other {Broken}}`
   flock                     | `Flock`
   fertile(share: Text)      | `{share} fertile`

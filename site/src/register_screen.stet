@@ -41,22 +41,26 @@ view RegisterScreen() at "/setup" in Shell {
 view Listings(kind: Kind, listings: [Listing]) {
   <section class="stack {kind.name}-list">
     <h2>{say(:heading(kind))}</h2>
+    <NewListingForm kind={kind}/>
     if listings.is_empty() { <p class="empty">{say(:empty(kind))}</p> }
     <ul class="list">
       for listing in by_name(listings) { <ListingRow listing={listing}/> }
     </ul>
-    <form
-      class="card"
-      on.submit={
-        _ = await Server.register.add(kind, form)
-        form.reset()
-      }
-    >
-      <Field label={say(:name(kind))} name="name" required autocomplete="off"/>
-      <Field label={say(:note(kind))} name="note" autocomplete="off"/>
-      <footer><button>{say(:add(kind))}</button></footer>
-    </form>
   </section>
+}
+
+view NewListingForm(kind: Kind) {
+  <form
+    class="card new-listing"
+    on.submit={
+      _ = await Server.register.add(kind, form)
+      form.reset()
+    }
+  >
+    <Field label={say(:name(kind))} name="name" required autocomplete="off"/>
+    <Field label={say(:note(kind))} name="note" autocomplete="off"/>
+    <button>{say(:add(kind))}</button>
+  </form>
 }
 
 view ListingRow(listing: Listing) {

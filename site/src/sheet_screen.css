@@ -3,3 +3,4 @@
 .history li:last-child { border-color: transparent }
 .history li::before { content: ""; position: absolute; inset: 4px auto auto -6px; width: 10px; height: 10px; border-radius: 50%; background: var(--primary) }
 .history h3 { font-size: 1rem }
+.history li > * { margin: 0 }
