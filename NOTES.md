@@ -7,7 +7,7 @@ The brief is silent on these. Each says what the app does today.
 - **Is accepting final?** No. A manager can return an accepted sheet, with a reason, and it leaves the results until it's accepted again. Otherwise one slip would stay in the grid for good.
 - **May a manager accept a sheet of their own?** Yes, since a small hatchery has only one manager. The sheet's history shows who did what.
 - **May workers see the results?** No. A square of the grid can be one colleague's tray.
-- **How large a gap matters?** Five percentage points. Someone who knows the hatchery should confirm that.
+- **What counts as poor?** A gap of five percentage points, or fertility under 75%. Someone who knows the hatchery should confirm those.
 
 ## Rules that always hold
 Who may see and do what:
@@ -43,5 +43,5 @@ Results:
 - In a comparison, each shared flock weighs the same on both sides: the smaller of its two counts of fertile eggs. These are the *matched eggs*.
 - One side is *clearly behind* if the gap is at least 5 points, on at least 50 matched eggs, and is more than chance would explain, which is √(2 ÷ matched eggs). The two are *about level* if the gap is under 5 points on at least 200 matched eggs. Anything else is *too early to tell*.
 - Flocks are compared in the same way, on the incubators that they've shared, but by all the eggs set, since infertility is the flock's.
-- Poor hatches are said to follow each flock or incubator that's clearly behind another.
+- Poor hatches are said to follow each flock or incubator that's clearly behind another. They also follow a flock that's under 75% fertile, on at least 50 eggs.
 - The grid has no total for an incubator, since that would compare machines on different flocks.

@@ -84,7 +84,7 @@ fn weigh(shared: [Pairing]) -> Comparison? {
 }
 
 const gap_that_matters = 5 * million / 100
-const least_eggs_to_blame = 50
+pub const least_eggs_to_blame = 50
 const least_eggs_to_call_level = 200
 
 fn judge(gap: Int, matched_eggs: Int) -> Verdict {

@@ -64,3 +64,15 @@ test "the machine that's behind the most others comes first, with its widest gap
     ]
   })
 }
+
+test "a flock is blamed for poor fertility, even with nothing to compare it to" with test_tabs {
+  play(() => {
+    farm = open_hatchery()
+    hatch(farm, "North", "M1", infertile: 125, hatched: 300)
+    hatch(farm, "South", "M2", infertile: 126, hatched: 300)
+    _ = farm.accepted(farm.tray("A1", "West", "M3", counts(49, 49, 0, 0)))
+    tab = farm.malee.open_tab("/results")
+    expect tab.texts(css(".answer")) == ["Too early to tell", "Yes, 1 flock is behind"]
+    expect tab.texts(css(".finding li > *")) == ["South", "Only 74.8% of its eggs were fertile"]
+  })
+}

@@ -25,7 +25,7 @@ pub data Overview {
 export query overview(user: User, db: State, now: Now, period: Period) -> Overview {
   found = Study(db, user, period, now)
   rows = found.flocks.map(flock => {
-    squares = found.incubators.map(incubator => found.grid.at(flock.id, incubator.id))
+    squares = found.squares_of(flock)
     FlockRow { flock, squares, total: Tally.sum(squares) }
   })
 

@@ -3,6 +3,7 @@ import calls
 import extra/text_order
 import server/backend { User }
 import ../share/calendar { Period }
+import ../share/eggs { Tally }
 import ./access
 import ./comparison { Pairing }
 import ./grid { Grid, Named }
@@ -23,6 +24,11 @@ pub fn Study.new(db: State, user: User, period: Period, now: Moment) -> Study {
 
 pub fn Study.members(self, kind: Kind) -> [Named] {
   if kind is :flock { @flocks } else { @incubators }
+}
+
+// A flock's row of the grid.
+pub fn Study.squares_of(self, flock: Named) -> List<Tally> {
+  @incubators.map(incubator => @grid.at(flock.id, incubator.id))
 }
 
 pub fn Study.pairings(self, kind: Kind, first_id: Str, second_id: Str) -> List<Pairing> {

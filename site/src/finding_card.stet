@@ -4,6 +4,7 @@ import messages
 import ../../share/calendar { Period }
 import ../../src/findings { Finding, Suspect }
 import ../../src/state { Kind }
+import ./figures { percent }
 import ./verdicts { points }
 
 table Say                           | text: Literal? {
@@ -17,6 +18,7 @@ table Say                           | text: Literal? {
   share_an_incubator                | `To find out, set several flocks’ eggs in the same incubator.`
   behind(count: Int, all: Int)      | `Behind {count} of the {all} that it can be compared with`
   gap(points: Text, leader: Text)   | `{points} behind {leader}`
+  poor_fertility(share: Text)       | `Only {share} of its eggs were fertile`
   more(count: Int)                  | `And {count} more`
 }
 
@@ -63,9 +65,14 @@ pub view FindingCard(kind: Kind, finding: Finding, period: Period) {
 view SuspectRow(kind: Kind, suspect: Suspect, period: Period) {
   <li>
     <b>{suspect.who.name}</b>
-    <a href="/compare/{kind.name}/{suspect.leader.id}/{suspect.who.id}?period={period.name}">
-      {say(:gap(points(suspect.widest_gap), suspect.leader.name))}
-    </a>
-    <small class="muted">{say(:behind(suspect.behind, suspect.compared_with))}</small>
+    if suspect.lag is some(lag) {
+      <a href="/compare/{kind.name}/{lag.leader.id}/{suspect.who.id}?period={period.name}">
+        {say(:gap(points(lag.widest_gap), lag.leader.name))}
+      </a>
+      <small class="muted">{say(:behind(lag.behind, lag.compared_with))}</small>
+    }
+    if suspect.poor_fertility is some(rate) {
+      <small class="muted">{say(:poor_fertility(percent(rate)))}</small>
+    }
   </li>
 }
