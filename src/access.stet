@@ -43,6 +43,7 @@ pub fn own_returned(db: State, user: User) -> List<OpenSheet> {
   db.sheets.all_with_key(it => it.returned_to, user.id).keys().map(id => find(db, user, id))
 }
 
+// The earliest hatch comes first.
 pub fn accepted(db: State, user: User, since: time.Date?) -> List<OpenSheet> {
   check_is_manager(user)
   by_date = db.sheets.all_by(it => it.accepted)

@@ -72,3 +72,23 @@ test "a worker isn't shown the results" with test_tabs {
     expect with_results().nok.open_tab("/results").is_visible("Only a manager can see this.")
   })
 }
+
+test "a square opens its hatches in order of date, and leads on to its sheets" with test_tabs {
+  play(() => {
+    farm = with_results()
+    _ = farm.accepted(farm.tray("A4", "North", "M1", counts(60, 10, 8, 19), on: "2027-02-20"))
+    _ = farm.accepted(farm.tray("A5", "North", "M1", counts(50, 0, 0, 11), on: "2027-01-05"))
+    tab = farm.malee.open_tab("/results")
+    tab.click(css("tbody tr:first-child > :nth-child(2) a"))
+    expect tab.is_visible("North in M1") and tab.is_visible("4 accepted trays")
+    expect tab.texts(css(".rates dd")) == ["330", "90.9%", "70.0%"]
+    expect tab.texts(css(".fates b")) == ["210", "80", "10", "30"]
+    expect tab.attribute(css(".egg-bar .unhatched"), "style") == "flex-grow: 80;"
+    expect tab.texts(css(".timeline small")) == ["Jan 5, 2027", "Feb 20, 2027", "Mar 1, 2027"]
+    expect tab.texts(css(".timeline b")) == ["22.0%", "80.0%", "78.0%"]
+    expect tab.attribute(css(".timeline li:last-child rect"), "height") == "78%"
+
+    tab.click("See all its sheets")
+    expect tab.texts(css(".row-link")) == ["A2", "A4", "A1", "A5"]
+  })
+}

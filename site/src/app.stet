@@ -16,6 +16,7 @@ import ./review_screen
 import ./sheet_form
 import ./sheet_screen
 import ./sheets_screen
+import ./square_screen
 import ./shell { Shell }
 import ./sign_in { SignInForm }
 

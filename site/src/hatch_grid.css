@@ -11,6 +11,7 @@
 .flock { display: grid; padding-inline-end: .6rem }
 
 .square { display: grid; place-content: center; min-width: 5rem; height: 3.9rem; border-radius: 8px; background: var(--shade, var(--secondary)); color: var(--on-shade, inherit); text-align: center; text-decoration: none }
+a.square:hover { box-shadow: inset 0 0 0 2px var(--foreground) }
 .square b { font-size: 1.2rem; font-variant-numeric: tabular-nums }
 .square small { color: inherit }
 .untried { border: 1px dashed var(--border); background: none; color: var(--muted-foreground) }

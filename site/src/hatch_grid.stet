@@ -1,6 +1,7 @@
 // The grid of flocks against incubators.
 import messages
 import extra/data_table { Column, Query }
+import ../../share/calendar { Period }
 import ../../share/eggs { Rate, Tally }
 import ../../src/grid { Named }
 import ../../src/results { Overview }
@@ -24,7 +25,7 @@ table Say                   | text: Literal? {
 
 Say is translated
 
-pub view HatchGrid(overview: Overview) {
+pub view HatchGrid(overview: Overview, period: Period) {
   var measure = Measure.hatched
   live one_page = Query { page_size: overview.rows.size }
   live table =
@@ -44,7 +45,11 @@ pub view HatchGrid(overview: Overview) {
     <data_table.Table table={@table} label={say(:title)} cards={false} class="hatch-grid pin-first">
       view cell(row, field) {
         if overview.incubators.find_where(it => it.id == field) is some(column) {
-          <Square tally={row.squares.get(column) else Tally {}} measure={@measure}/>
+          <Square
+            tally={row.squares.get(column) else Tally {}}
+            measure={@measure}
+            address="/results/{row.flock.id}/{field}?period={period.name}"
+          />
         } else {
           <div class="flock">
             <b>{row.flock.name}</b>
@@ -66,16 +71,16 @@ fn columns(incubators: [Named]) -> List<Column> {
   all
 }
 
-view Square(tally: Tally, measure: Measure) {
+view Square(tally: Tally, measure: Measure, address: Href) {
   live rate = if measure is :hatched { tally.hatch_rate() } else { tally.breakage() }
 
   if tally.trays == 0 {
     <div class="square untried"><small>{say(:not_tried)}</small></div>
   } else {
-    <div class="square" data-shade={shade_of(@rate, measure)}>
+    <a class="square" href={address} data-shade={shade_of(@rate, measure)}>
       <b>{percent(@rate)}</b>
       <small>{say(:trays(tally.trays))}</small>
-    </div>
+    </a>
   }
 }
 

@@ -33,7 +33,7 @@ view ResultsScreen(edit period: Period = :quarter) at "/results" in Shell {
       <FindingCard kind={:incubator} finding={@overview.about_incubators} period={@period}/>
       <FindingCard kind={:flock} finding={@overview.about_flocks} period={@period}/>
     </div>
-    <HatchGrid overview={@overview}/>
+    <HatchGrid overview={@overview} period={@period}/>
   }
 }
 
