@@ -22,7 +22,7 @@
 .slim { max-width: 26rem }
 
 /* Signing in */
-:root:has(.doorway) body { background: var(--eggshell) }
+body:has(.doorway) { background: var(--eggshell) }
 .doorway { display: grid; align-content: center; gap: 1.25rem; max-width: 26rem; min-height: 90dvh; margin-inline: auto; padding: 1rem }
 .doorway h1 { font-size: 2rem; line-height: 1.25 }
 .signed-out { visibility: hidden }

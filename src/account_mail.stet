@@ -25,9 +25,9 @@ pub fn send_links<D: members.Database>(database: D) {
       mailer.sender.as_str(),
       database,
       code => link_text(site_url, code, "an hour"),
-      subject: "Reset your password",
+      subject: "ตั้งรหัสผ่านใหม่ / Reset your password",
       invitation_text: code => link_text(site_url, code, "a week of being invited"),
-      invitation_subject: "You're invited",
+      invitation_subject: "คำเชิญจากโรงฟัก / You're invited to Flock or Incubator",
     )
   }
 }
@@ -35,7 +35,11 @@ pub fn send_links<D: members.Database>(database: D) {
 // A browser doesn't send what follows the # to any server, so the code stays out of access logs.
 fn link_text(site_url: Href, code: Str, limit: Str) -> Text {
   link: Href = "{site_url}/reset#{code}"
-  "{link}\n\nTo choose a password, open that link within {limit}. {closing}"
-}
+  """
+    {link}
 
-const closing = "If you didn't expect this email, ignore it.\n"
+    เปิดลิงก์ด้านบนเพื่อตั้งรหัสผ่าน หากคุณไม่ได้รออีเมลนี้ ไม่ต้องทำอะไร
+
+    To choose a password, open that link within {limit}. If you didn't expect this email, ignore it.
+    """
+}

@@ -11,7 +11,10 @@ test "a mailed link replaces a forgotten password, and works once" with scenario
     tab.click("Send a link")
     code = mailed_code("ann", since)
 
+    // Changing the language mustn't lose the link's code.
     tab.visit("/reset#{code}")
+    tab.click("ไทย")
+    tab.click("English")
     tab.type("Password", "another-password")
     tab.click("Set password")
     tab.click("Sign in with it")

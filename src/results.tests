@@ -92,3 +92,12 @@ test "a square opens its hatches in order of date, and leads on to its sheets" w
     expect tab.texts(css(".row-link")) == ["A2", "A4", "A1", "A5"]
   })
 }
+
+test "changing the language keeps the period" with test_tabs {
+  play(() => {
+    tab = with_results().malee.open_tab("/results?period=year")
+    tab.click("ไทย")
+    tab.click("English")
+    expect tab.value("Period") == "year"
+  })
+}

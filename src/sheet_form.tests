@@ -82,3 +82,18 @@ test "with nothing in the register, a worker is told whom they're waiting for" w
     expect worker("nok").open_tab("/new").has_text(css("main"), "A manager has to add")
   })
 }
+
+test "a worker switches to Thai halfway through a sheet, and is refused in Thai" with test_tabs {
+  play(() => {
+    farm = open_hatchery()
+    _ = farm.hand_in(farm.tray("A1", incubator: "M2"))
+    tab = farm.nok.open_tab("/new")
+    fill_in(tab, hatched: "90")
+    tab.click("ไทย")
+    expect tab.texts(css(".fates li")) == ["ฟักออก 90", "ฟักไม่ออก 7", "แตก 3", "ไม่มีเชื้อ 25"]
+    tab.click("ส่งใบบันทึก")
+    expect tab.is_visible("ถาดนี้มีใบบันทึกของตู้และวันที่นี้อยู่แล้ว")
+    tab.click("English")
+    expect tab.is_visible("Hand in")
+  })
+}

@@ -1,6 +1,8 @@
 // What the screens share.
 import icons { Icon }
+import locale
 import messages
+import router
 import ./sign_in { SignInAgain }
 
 table Say  | text: Literal? {
@@ -24,7 +26,7 @@ pub view Layout(children: view()) {
 // The frame around what a visitor can see.
 pub view Doorway(heading: Str, children: view()) {
   <main class="doorway">
-    <Brand/>
+    <div class="row"><Brand/><LanguageLink/></div>
     <h1>{heading}</h1>
     children()
   </main>
@@ -32,6 +34,22 @@ pub view Doorway(heading: Str, children: view()) {
 
 pub view Brand() {
   <a class="brand" href="/"><Icon name={icons.egg}/>{say(:app_name)}</a>
+}
+
+// Offers the other language. The link keeps the address's fragment, which may be an invitation's
+// code.
+pub view LanguageLink() {
+  live is_thai = locale.language().starts_with("th")
+  live other = if @is_thai { "en" } else { "th" }
+
+  <a
+    class="button ghost end"
+    href={router.with_current_query("?lang={@other}#{router.fragment()}")}
+    aria-label={if @is_thai { "English" } else { "ไทย" }}
+  >
+    <Icon name={icons.globe}/>
+    {@other.upper_ascii()}
+  </a>
 }
 
 // A screen's title and heading. Its children are the screen's main controls.

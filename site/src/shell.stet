@@ -1,5 +1,6 @@
 // The frame around each screen that needs an account.
 import avatar { Avatar }
+import drafts
 import icons { Icon }
 import messages
 import router
@@ -7,7 +8,7 @@ import widgets/dialog
 import widgets/menus
 import widgets/toasts
 import ../../src/account { Profile }
-import ./layout { Brand, Layout }
+import ./layout { Brand, LanguageLink, Layout }
 
 table Say   | text: Literal? {
   new_sheet | `New sheet`
@@ -33,9 +34,12 @@ pub view Shell(children: view()) in Layout {
     <header>
       <Brand/>
       <Navigation profile={@profile}/>
-      <div class="row"><AccountMenu profile={@profile}/></div>
+      <div class="row"><LanguageLink/><AccountMenu profile={@profile}/></div>
     </header>
-    <main class="flow">children()</main>
+    <main class="flow">
+      children()
+      <drafts.UnsavedDrafts/>
+    </main>
   </div>
   <dialog.ConfirmDialog/>
   <toasts.ToastList/>
