@@ -21,9 +21,13 @@
 .flow > .alert { max-width: none }
 .slim { max-width: 26rem }
 
+/* A tablet's top bar has no room for names beside the manager's links. */
+@media (width < 66rem) { .own-name { display: none } }
+@media (40rem <= width < 60rem) { .shell .brand { font-size: 0 } }
+
 /* Signing in */
 body:has(.doorway) { background: var(--eggshell) }
-.doorway { display: grid; align-content: center; gap: 1.25rem; max-width: 26rem; min-height: 90dvh; margin-inline: auto; padding: 1rem }
+.doorway { display: grid; align-content: center; gap: 1.25rem; max-width: 26rem; min-height: 100dvh; margin-inline: auto; padding: 1rem }
 .doorway h1 { font-size: 2rem; line-height: 1.25 }
 .signed-out { visibility: hidden }
 .sign-in-again { width: 26rem; border: 0; background: none; box-shadow: none }

@@ -22,7 +22,7 @@ a.square:hover { box-shadow: inset 0 0 0 2px var(--foreground) }
 /* A phone gets smaller squares, so that more incubators fit. */
 @media (width < 48rem) {
   .hatch-grid :global(th) { padding-inline: 2px; font-size: .75rem }
-  .flock { width: 5.75rem; font-size: .8125rem; white-space: normal }
+  .flock { width: 6.25rem; font-size: .8125rem; white-space: normal; overflow-wrap: anywhere }
   .square { min-width: 3.5rem }
   .square b { font-size: .9375rem }
   .flock small, .square small { font-size: .75rem }

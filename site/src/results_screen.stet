@@ -1,4 +1,5 @@
 // The manager's first screen.
+import icons { Icon }
 import messages
 import ../../share/calendar { Period }
 import ../../src/results
@@ -39,6 +40,7 @@ view ResultsScreen(edit period: Period = :quarter) at "/results" in Shell {
 
 view FirstSteps() {
   <div class="empty">
+    <Icon name={icons.egg}/>
     <h2>{say(:empty)}</h2>
     <ol class="first-steps">
       <li><a href="/setup">{say(:add_register)}</a></li>

@@ -1,6 +1,7 @@
 // The screens on which a worker writes a sheet.
 import drafts
 import editing { Draft }
+import icons { Icon }
 import messages
 import router
 import widgets/toasts
@@ -161,7 +162,7 @@ view Preview(counts: Draft<Counts>) {
     } else if excess(counts) > 0 {
       <p class="alert danger" role="alert">{say(:too_many(excess(counts)))}</p>
     } else {
-      <p class="muted">{say(:no_counts)}</p>
+      <div class="empty"><Icon name={icons.egg}/><p>{say(:no_counts)}</p></div>
     }
   </aside>
 }

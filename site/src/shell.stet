@@ -75,7 +75,7 @@ view AccountMenu(profile: Profile) {
   <menus.Menu class="ghost" aria-label={profile.name}>
     view label() {
       <Avatar name={profile.name}/>
-      <span class="wide-only own-name">{profile.name}</span>
+      <span class="own-name">{profile.name}</span>
     }
     if profile.is_manager {
       <menus.MenuLink href="/people">{say(:people)}</menus.MenuLink>
