@@ -37,8 +37,10 @@ Results:
 ## Other rules
 - A tray is known by its incubator, its hatch date and its label, whatever the label's case. A second sheet for it is refused, unless the first has been returned. That refusal does tell a worker that someone has handed the tray in.
 - A tray holds 1 to 10,000 eggs. Its hatch date is from 2000 up to today, in Thailand.
+- The form for a new sheet starts with the last one's incubator and date, until midnight. It never fills in the flock.
 - Returning a sheet takes a reason. Saving a returned sheet hands it in again, even unchanged, and it can't be accepted before that.
 - No two flocks have the same name, and nor do two incubators. They're retired and never deleted. A retired one stays in the results and on its sheets, but can't be chosen for another.
+- Results cover the last 90 days of hatches, unless the manager chooses 30, 365 or all.
 - A flock is shared only if both incubators have had fertile eggs from it in the chosen period.
 - In a comparison, each shared flock weighs the same on both sides: the smaller of its two counts of fertile eggs. These are the *matched eggs*.
 - One side is *clearly behind* if the gap is at least 5 points, on at least 50 matched eggs, and is more than chance would explain, which is √(2 ÷ matched eggs). The two are *about level* if the gap is under 5 points on at least 200 matched eggs. Anything else is *too early to tell*.

@@ -97,3 +97,14 @@ test "a worker switches to Thai halfway through a sheet, and is refused in Thai"
     expect tab.is_visible("Hand in")
   })
 }
+
+test "a form that's left open overnight moves on to the new day" with test_tabs {
+  set_time_limit(2m)
+  play(() => {
+    tab = open_hatchery().nok.open_tab("/new")
+    fill_in(tab, hatched: "90")
+    tab.click("Hand in")
+    wait(8h + 5m)
+    expect tab.value("Hatch date") == "2027-03-02" and tab.value("Incubator") == ""
+  })
+}

@@ -65,6 +65,16 @@ view NewSheetForm(flocks: [Listing], incubators: [Listing]) {
     tray.incubator_id.set(@incubator_id)
   })
 
+  // The hatch room's tablet may be left on this screen overnight.
+  task start_each_day_afresh {
+    loop {
+      day = calendar.today(Clock.now())
+      while calendar.today(Clock.now()) == day { await sleep(1m) }
+      @hatched_on = calendar.today(Clock.now())
+      @incubator_id = ""
+    }
+  }
+
   <form
     class="sheet-form"
     edits={edit @draft}
