@@ -9,7 +9,7 @@ pub type Verdict = first_behind | second_behind | level | too_early
 
 // `first` and `second` are the two sides' hatches, per million eggs.
 pub data Comparison {
-  shared: List<Pairing>,
+  shared_count: Int,
   matched_eggs: Int,
   first: Int,
   second: Int,
@@ -62,7 +62,7 @@ proof fn rounding_keeps_order(a: Rate, b: Rate) {
 }
 
 // A flock weighs the same on both sides, so it doesn't matter which of them got more of its eggs.
-fn Pairing.weight(self) -> Int { min(@first.whole, @second.whole) }
+pub fn Pairing.weight(self) -> Int { min(@first.whole, @second.whole) }
 
 fn weigh(shared: [Pairing]) -> Comparison? {
   claim if result is some(found)
@@ -80,7 +80,13 @@ fn weigh(shared: [Pairing]) -> Comparison? {
 
   first = shared.sum(it => it.weight() * it.first.per_million()) / matched_eggs
   second = shared.sum(it => it.weight() * it.second.per_million()) / matched_eggs
-  Comparison { shared, matched_eggs, first, second, verdict: judge(first - second, matched_eggs) }
+  Comparison {
+    shared_count: shared.size,
+    matched_eggs,
+    first,
+    second,
+    verdict: judge(first - second, matched_eggs),
+  }
 }
 
 const gap_that_matters = 5 * million / 100

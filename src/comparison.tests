@@ -21,7 +21,7 @@ test "a flock counts for its smaller number of eggs, and one that isn't shared i
   found = compare([
     pairing((270, 300), (400, 500)), pairing((100, 200), (20, 100)), pairing((0, 900), (0, 0)),
   ]) else never
-  expect found.shared.size == 2 and found.matched_eggs == 400
+  expect found.shared_count == 2 and found.matched_eggs == 400
   expect found.first == 800_000 and found.second == 650_000 and found.verdict is :second_behind
 }
 

@@ -14,7 +14,7 @@ pub data Matchup { first: Named, second: Named, comparison: Comparison? }
 pub Matchup is fields.Fields
 
 // `left_out` names what only one of the two has had.
-pub data MatchupDetail { matchup: Matchup, left_out: List<Text> }
+pub data MatchupDetail { matchup: Matchup, shared: List<Pairing>, left_out: List<Text> }
 
 // The clear verdicts come first, from the widest gap down.
 export query list(user: User, db: State, now: Now, period: Period, kind: Kind) -> List<Matchup> {
@@ -49,6 +49,7 @@ export query one(
   (first, second) = (study.named(db, kind, first_id), study.named(db, kind, second_id))
   MatchupDetail {
     matchup: Matchup { first, second, comparison: compare(pairings) },
+    shared: pairings.filter(it => it.weight() > 0),
     left_out: pairings.filter(is_one_sided).map(it => it.name),
   }
 }

@@ -96,7 +96,7 @@ fn figure(found: Comparison, field: Str) -> Text {
   match field {
     "hatched" => say(:versus(percent_of_million(found.first), percent_of_million(found.second)))
     "gap" => points(found.first - found.second)
-    "shared" => locale.number(found.shared.size)
+    "shared" => locale.number(found.shared_count)
     else => locale.number(found.matched_eggs)
   }
 }

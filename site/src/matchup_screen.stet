@@ -47,7 +47,7 @@ view MatchupScreen(
     <Outcome kind={kind} matchup={@matchup} found={found}/>
     <section>
       <h2>{say(:breakdown(kind))}</h2>
-      for pairing in found.shared key pairing.name {
+      for pairing in @detail.shared key pairing.name {
         <PairingBars matchup={@matchup} pairing={pairing}/>
       }
       if not @detail.left_out.is_empty() { <p>{say(:left_out(locale.list(@detail.left_out)))}</p> }
