@@ -1,0 +1,100 @@
+#!/usr/bin/env python3
+"""Puts a large hatchery's year through the built server, and checks the results with exact fractions."""
+import datetime
+import json
+import os
+import random
+import subprocess
+import time
+import urllib.request
+import uuid
+from collections import Counter
+from concurrent.futures import ThreadPoolExecutor
+from fractions import Fraction
+
+SHEETS, FLOCKS, INCUBATORS = 10_000, 60, 20
+URL = os.environ["URL"]
+EMAIL, PASSWORD = "admin@example.com", "a-long-test-password"
+browser = urllib.request.build_opener(urllib.request.ProxyHandler({}), urllib.request.HTTPCookieProcessor())
+
+
+def call(export, **arguments):
+    headers = {"content-type": "application/json", "origin": URL, "idempotency-key": uuid.uuid4().hex}
+    request = urllib.request.Request(f"{URL}/_calls/{export}", json.dumps(arguments).encode(), headers)
+    with browser.open(request, timeout=60) as reply:
+        return json.loads(reply.read() or "null")
+
+
+def timed_call(export, **arguments):
+    start = time.monotonic()
+    result = call(export, **arguments)
+    print(f"{export} took {time.monotonic() - start:.2f} s, and sent {len(json.dumps(result)):,} bytes")
+    return result
+
+
+def add_to_register(kind, count):
+    return [call("register/add", kind=kind, details={"name": f"{kind} {n}", "note": ""}) for n in range(count)]
+
+
+def random_tray(number, flocks, incubators):
+    infertile, broken = random.randrange(40), random.randrange(6)
+    hatched = random.randint(0, 126 - infertile - broken)
+    return {
+        "flock_id": random.choice(flocks),
+        "incubator_id": random.choice(incubators),
+        "label": f"T{number}",
+        "hatched_on": str(datetime.date.today() - datetime.timedelta(random.randint(2, 360))),
+        "counts": {"set": 126, "infertile": infertile, "broken": broken, "hatched": hatched},
+        "remark": "",
+    }
+
+
+def hand_in_and_accept(tray):
+    call("review/accept", seen={"id": call("sheets/hand_in", tray=tray), "step_count": 1})
+
+
+def check_pairs(pairs, trays, flocks):
+    fertile, hatched = Counter(), Counter()
+    for tray in trays:
+        square, counts = (tray["flock_id"], tray["incubator_id"]), tray["counts"]
+        fertile[square] += counts["set"] - counts["infertile"]
+        hatched[square] += counts["hatched"]
+
+    assert len(pairs) == INCUBATORS * (INCUBATORS - 1) // 2
+    for pair in pairs:
+        ids = {side: pair[side]["id"] for side in ("first", "second")}
+        weights = {flock: min(fertile[flock, machine] for machine in ids.values()) for flock in flocks}
+        for side, machine in ids.items():
+            ducklings = sum(
+                weight * Fraction(hatched[flock, machine], fertile[flock, machine])
+                for flock, weight in weights.items()
+                if weight > 0
+            )
+
+            # The server rounds down twice, by under one in a million each time.
+            assert 0 <= ducklings * 1_000_000 / sum(weights.values()) - pair["comparison"][side] < 2
+
+
+def run_a_year():
+    call("account/sign_in", email=EMAIL, password=PASSWORD)
+    flocks, incubators = add_to_register("flock", FLOCKS), add_to_register("incubator", INCUBATORS)
+    trays = [random_tray(number, flocks, incubators) for number in range(SHEETS)]
+    with ThreadPoolExecutor(8) as pool:
+        list(pool.map(hand_in_and_accept, trays))
+
+    total = timed_call("results/overview", period="year")["total"]
+    assert total["hatched"] == sum(tray["counts"]["hatched"] for tray in trays)
+    assert timed_call("sheet_list/page", query={"search": "flock", "sort": "label"})["total"] == SHEETS
+    assert len(timed_call("matchups/list", period="year", kind="flock")) == FLOCKS * (FLOCKS - 1) // 2
+    check_pairs(timed_call("matchups/list", period="year", kind="incubator"), trays, flocks)
+
+
+random.seed(1)
+settings = {**os.environ, "ADMIN_EMAIL": EMAIL, "ADMIN_PASSWORD": PASSWORD}
+with open("server.log", "w") as log:
+    with subprocess.Popen([os.environ["PROGRAM"]], env=settings, stdout=subprocess.PIPE, stderr=log) as server:
+        try:
+            assert server.stdout.readline().startswith(b"ready")
+            run_a_year()
+        finally:
+            server.terminate()
