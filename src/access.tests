@@ -7,6 +7,7 @@ import ./helpers { Hatchery, counts, open_hatchery }
 import ./main { play }
 import ./people { invited }
 import ./register
+import ./results
 import ./sheets
 
 // This fails if a worker can see or change what's another's, or use what's only for managers. It
@@ -50,17 +51,18 @@ test "a worker can't tell what a colleague counted, or what their email address 
       )
     }
 
-    try_to_write(farm, lek)
-    try_to_write(farm, anonymous())
+    try_the_rest(farm, lek)
+    try_the_rest(farm, anonymous())
   })
 }
 
 // two_worlds can't make up the arguments for these calls.
-fn try_to_write(farm: Hatchery, outsider: TestClient) {
+fn try_the_rest(farm: Hatchery, outsider: TestClient) {
   id = outsider.send(Server.sheets.hand_in(farm.tray("B1"))) catch _ { "" }
   _ = outsider.post_call(Server.sheets.correct(id, Edit.of(farm.tray("B1"), farm.tray("A1"))))
   north = Seen.of(farm.malee.send(Server.register.list(:flock))[0])
   _ = outsider.post_call(Server.register.set_retired(north, true))
+  _ = outsider.post_call(Server.results.square(:all_time, farm.id("North"), farm.id("M1")))
 }
 
 // What a manager may use comes after `except`, so that a route that's added later is refused too.
