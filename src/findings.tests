@@ -76,3 +76,19 @@ test "a flock is blamed for poor fertility, even with nothing to compare it to" 
     expect tab.texts(css(".finding li > *")) == ["South", "Only 74.8% of its eggs were fertile"]
   })
 }
+
+test "the worst three flocks are named, and a link leads to the rest" with test_tabs {
+  play(() => {
+    var farm = open_hatchery()
+    for n in 1..=5 {
+      farm.add(:flock, "F{n}")
+      hatch(farm, "F{n}", "M1", infertile: 0, hatched: 500 - n * 80)
+    }
+
+    tab = farm.malee.open_tab("/results")
+    expect tab.is_visible("Yes, 4 flocks are behind")
+    expect tab.texts(css(".finding b")) == ["F5", "F4", "F3"]
+    tab.click("And 1 more")
+    expect tab.is_visible("F1 vs F2")
+  })
+}

@@ -79,3 +79,18 @@ test "an incubator isn't compared with itself, or with a flock" {
     expect farm.malee.send(asking) fails e and e.kind is :not_found
   })
 }
+
+test "a machine that's been mended is behind for the quarter, but not for the month"
+    with test_tabs {
+  play(() => {
+    farm = open_hatchery()
+    _ = farm.accepted(farm.tray("A1", "North", "M1", counts(500, 0, 0, 100), on: "2027-01-05"))
+    _ = farm.accepted(farm.tray("A1", "North", "M1", counts(500, 0, 0, 400)))
+    _ = farm.accepted(farm.tray("A1", "North", "M2", counts(500, 0, 0, 410)))
+    tab = farm.malee.open_tab("/compare")
+    expect tab.texts(css("td .badge")) == ["M1 is behind"]
+    tab.type("Period", "Last 30 days")
+    tab.click("M1 vs M2")
+    expect tab.texts(css(".stats dd")) == ["80.0%", "82.0%", "2.0 points", "About level"]
+  })
+}

@@ -94,6 +94,9 @@ test "a square opens its hatches in order of date, and leads on to its sheets" w
     expect tab.texts(css(".timeline b")) == ["22.0%", "80.0%", "78.0%"]
     expect tab.attribute(css(".timeline li:last-child rect"), "height") == "78%"
 
+    tab.type("Period", "Last 30 days")
+    expect tab.texts(css(".timeline b")) == ["80.0%", "78.0%"]
+
     tab.click("See all its sheets")
     expect tab.texts(css(".row-link")) == ["A2", "A4", "A1", "A5"]
   })
