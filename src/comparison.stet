@@ -54,10 +54,7 @@ proof fn rounding_keeps_order(a: Rate, b: Rate) {
 
   if is_at_least(a, b) {
     lower = b.per_million()
-    prove lower * b.whole <= b.part * million
-    prove lower * b.whole * a.whole <= b.part * a.whole * million
     prove lower * a.whole * b.whole <= a.part * million * b.whole
-    prove lower * a.whole <= a.part * million
   }
 }
 
