@@ -21,9 +21,9 @@
 .flow > .alert { max-width: none }
 .slim { max-width: 26rem }
 
-/* A tablet's top bar has no room for names beside the manager's links. */
+/* A tablet's top bar has no room for these beside the manager's links. */
 @media (width < 66rem) { .own-name { display: none } }
-@media (40rem <= width < 60rem) { .shell .brand { font-size: 0 } }
+@media (48rem <= width < 60rem) { .shell > header nav svg { display: none } }
 
 /* Signing in */
 body:has(.doorway) { background: var(--eggshell) }
