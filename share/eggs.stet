@@ -33,9 +33,19 @@ pub fn Tally.plus(self, other: Tally) -> Tally {
 }
 
 pub fn Tally.sum(tallies: [Tally]) -> Tally {
+  claim result.is_sum_of(tallies)
+
   var total = Tally {}
   for tally in tallies { total = total.plus(tally) }
   total
+}
+
+pub spec fn Tally.is_sum_of(self, tallies: [Tally]) -> Bool {
+  @trays == tallies.sum(it => it.trays)
+    and @set == tallies.sum(it => it.set)
+    and @infertile == tallies.sum(it => it.infertile)
+    and @broken == tallies.sum(it => it.broken)
+    and @hatched == tallies.sum(it => it.hatched)
 }
 
 // An unhatched egg was fertile and stayed whole, but gave no duckling.

@@ -1,5 +1,5 @@
 // Adds trays up by flock and incubator.
-import ../share/eggs { Tally }
+import ../share/eggs { Rate, Tally }
 import ./comparison { Comparison, Pairing, compare }
 import ./sheet { Tray }
 
@@ -10,15 +10,11 @@ pub data Named { key id: Text, name: Text }
 pub type Grid { squares: Map<(Text, Text), Tally> = Map() }
 
 pub fn Grid.of(trays: [Tray]) -> Grid {
-  claim every flock_id: Text {
-    every incubator_id: Text { adds_up(result, trays, flock_id, incubator_id) }
-  }
+  claim result.is_of(trays)
 
   var grid = Grid {}
   for done, tray in trays {
-    invariant every flock_id: Text {
-      every incubator_id: Text { adds_up(grid, trays[..done], flock_id, incubator_id) }
-    }
+    invariant grid.is_of(trays[..done])
 
     grid.squares[(tray.flock_id, tray.incubator_id)] =
       grid.at(tray.flock_id, tray.incubator_id).plus(Tally.of(tray.counts))
@@ -27,23 +23,55 @@ pub fn Grid.of(trays: [Tray]) -> Grid {
   grid
 }
 
-// A square's hatch rate is its own trays' ducklings, out of their eggs that weren't infertile.
-spec fn adds_up(grid: Grid, trays: [Tray], flock_id: Str, incubator_id: Str) -> Bool {
-  rate = grid.at(flock_id, incubator_id).hatch_rate()
-  rate.part == ducklings(trays, flock_id, incubator_id).sum()
-    and rate.whole == fertile_eggs(trays, flock_id, incubator_id).sum()
+pub spec fn Grid.is_of(self, trays: [Tray]) -> Bool {
+  every flock_id: Text {
+    every incubator_id: Text {
+      adds_up(@at(flock_id, incubator_id), trays, flock_id, incubator_id)
+    }
+  }
 }
 
-spec fn ducklings(trays: [Tray], flock_id: Str, incubator_id: Str) -> [Int] {
-  trays.map(it => if is_in(it, flock_id, incubator_id) { Int(it.counts.hatched) } else { 0 })
+// A square has its own trays' counts, and its rates come from those. The two that an incubator is
+// judged by are out of the eggs that weren't infertile.
+pub spec fn adds_up(square: Tally, trays: [Tray], flock_id: Str, incubator_id: Str) -> Bool {
+  set = total(trays, flock_id, incubator_id, :set)
+  fertile = total(trays, flock_id, incubator_id, :fertile)
+  broken = total(trays, flock_id, incubator_id, :broken)
+  hatched = total(trays, flock_id, incubator_id, :hatched)
+  square.trays == total(trays, flock_id, incubator_id, :trays)
+    and square.set == set
+    and square.infertile == set - fertile
+    and square.broken == broken
+    and square.hatched == hatched
+    and is_out_of(square.hatch_rate(), hatched, fertile)
+    and is_out_of(square.breakage(), broken, fertile)
+    and is_out_of(square.fertility(), fertile, set)
+    and is_out_of(square.hatch_of_set(), hatched, set)
 }
 
-spec fn fertile_eggs(trays: [Tray], flock_id: Str, incubator_id: Str) -> [Int] {
-  trays.map(it => if is_in(it, flock_id, incubator_id) {
-    it.counts.set - it.counts.infertile
-  } else {
-    0
-  })
+pub spec fn is_out_of(rate: Rate, part: Int, whole: Int) -> Bool {
+  rate.part == part and rate.whole == whole
+}
+
+pub type Counted = trays | set | fertile | broken | hatched
+
+// Counts what a flock has had in an incubator, straight from the trays.
+pub spec fn total(trays: [Tray], flock_id: Str, incubator_id: Str, counted: Counted) -> Int {
+  amounts(trays, flock_id, incubator_id, counted).sum()
+}
+
+spec fn amounts(trays: [Tray], flock_id: Str, incubator_id: Str, counted: Counted) -> [Int] {
+  trays.map(it => if is_in(it, flock_id, incubator_id) { amount(it, counted) } else { 0 })
+}
+
+spec fn amount(tray: Tray, counted: Counted) -> Int {
+  match counted {
+    :trays => 1
+    :set => tray.counts.set
+    :fertile => tray.counts.set - tray.counts.infertile
+    :broken => tray.counts.broken
+    :hatched => tray.counts.hatched
+  }
 }
 
 spec fn is_in(tray: Tray, flock_id: Str, incubator_id: Str) -> Bool {
@@ -87,9 +115,10 @@ pub proof fn infertile_eggs_never_count(
 
   prove every flock_id: Text {
     every incubator_id: Text {
-      ducklings(trays, flock_id, incubator_id) == ducklings(changed, flock_id, incubator_id)
-        and fertile_eggs(trays, flock_id, incubator_id)
-          == fertile_eggs(changed, flock_id, incubator_id)
+      amounts(trays, flock_id, incubator_id, :hatched)
+          == amounts(changed, flock_id, incubator_id, :hatched)
+        and amounts(trays, flock_id, incubator_id, :fertile)
+          == amounts(changed, flock_id, incubator_id, :fertile)
     }
   }
 }
