@@ -43,7 +43,7 @@ Results:
 - Results cover the last 90 days of hatches, unless the manager chooses 30, 365 or all.
 - A flock is shared only if both incubators have had fertile eggs from it in the chosen period.
 - In a comparison, each shared flock weighs the same on both sides: the smaller of its two counts of fertile eggs. These are the *matched eggs*.
-- One side is *clearly behind* if the gap is at least 5 points, on at least 50 matched eggs, and is more than chance would explain, which is √(2 ÷ matched eggs). The two are *about level* if the gap is under 5 points on at least 200 matched eggs. Anything else is *too early to tell*.
+- One side is *clearly behind* if the gap is at least 5 points, on at least 50 matched eggs, and is more than chance would explain, which is √(2 ÷ matched eggs). The two are *about level* if the gap is under 5 points on at least 200 matched eggs. Anything else is *too early to tell*. Rates are worked out in millionths, so a gap that comes within 0.0002 points of a limit counts as being exactly on it.
 - Flocks are compared in the same way, on the incubators that they've shared, but by all the eggs set, since infertility is the flock's.
 - Poor hatches are said to follow each flock or incubator that's clearly behind another. They also follow a flock that's under 75% fertile, on at least 50 eggs.
 - The grid has no total for an incubator, since that would compare machines on different flocks.

@@ -16,10 +16,45 @@ pub data Comparison {
   verdict: Verdict,
 }
 
+// These limits are copied from NOTES.md, so that a slip in the constants below can't change them.
+// A gap that's within 2 in a million of one counts as being on it.
+pub spec fn Comparison.has_right_verdict(self) -> Bool {
+  is_level = (@first - @second).abs() < 50_000 - 2 and @matched_eggs >= 200
+  (@verdict is :first_behind) == is_clear_lead(@second - @first, @matched_eggs)
+    and (@verdict is :second_behind) == is_clear_lead(@first - @second, @matched_eggs)
+    and (@verdict is :level) == is_level
+}
+
+// It's at least 5 points, on at least 50 eggs, and is more than √(2 ÷ eggs).
+spec fn is_clear_lead(gap: Int, eggs: Int) -> Bool {
+  gap >= 50_000 - 2 and eggs >= 50 and (gap - 2) * (gap - 2) * eggs > 2 * 1_000_000 * 1_000_000
+}
+
+// Each side's figure is the average of its rates, in which a flock weighs as much as the smaller of
+// its two counts of eggs. Each division rounds down.
+spec fn Comparison.averages(self, shared: [Pairing]) -> Bool {
+  @shared_count == shared.size
+    and @matched_eggs == shared.sum(it => matched(it))
+    and @matched_eggs > 0
+    and @first == shared.sum(it => matched(it) * millionths(it.first)) / @matched_eggs
+    and @second == shared.sum(it => matched(it) * millionths(it.second)) / @matched_eggs
+}
+
+spec fn matched(pairing: Pairing) -> Int { min(pairing.first.whole, pairing.second.whole) }
+
+spec fn millionths(rate: Rate) -> Int {
+  if rate.whole > 0 { rate.part * 1_000_000 / rate.whole } else { 0 }
+}
+
 pub fn compare(pairings: [Pairing]) -> Comparison? {
   // There's a comparison exactly when the two have something in common, and only that is in it.
   claim (result is none) == every it in pairings { it.first.whole == 0 or it.second.whole == 0 }
   claim result == weigh(pairings.filter(it => it.first.whole > 0 and it.second.whole > 0))
+  claim if result is some(found) {
+    found.averages(pairings.filter(it => it.first.whole > 0 and it.second.whole > 0))
+  }
+
+  claim if result is some(found) { found.has_right_verdict() }
 
   // A side that does at least as well on each shared flock is never rated lower, however many of a
   // weak flock's eggs it was given.
@@ -62,6 +97,8 @@ proof fn rounding_keeps_order(a: Rate, b: Rate) {
 pub fn Pairing.weight(self) -> Int { min(@first.whole, @second.whole) }
 
 fn weigh(shared: [Pairing]) -> Comparison? {
+  claim if result is some(found) { found.averages(shared) }
+  claim if result is some(found) { found.has_right_verdict() }
   claim if result is some(found)
       and every it in shared { it.first.per_million() >= it.second.per_million() } {
     found.first >= found.second
@@ -90,12 +127,20 @@ const gap_that_matters = 5 * million / 100
 pub const least_eggs_to_blame = 50
 const least_eggs_to_call_level = 200
 
+// Each side's figure has been rounded down twice, so a gap can be out by almost this much. One
+// that's as near as this to a limit counts as being on it, which round numbers of eggs often are.
+const rounding_error = 2
+
 fn judge(gap: Int, matched_eggs: Int) -> Verdict {
-  if gap.abs() < gap_that_matters {
+  if gap.abs() + rounding_error < gap_that_matters {
     return if matched_eggs >= least_eggs_to_call_level { :level } else { :too_early }
   }
 
-  if matched_eggs < least_eggs_to_blame or could_be_chance(gap, matched_eggs) { return :too_early }
+  if matched_eggs < least_eggs_to_blame
+      or could_be_chance(gap.abs() - rounding_error, matched_eggs) {
+    return :too_early
+  }
+
   if gap < 0 { :first_behind } else { :second_behind }
 }
 

@@ -41,7 +41,69 @@ test "a verdict takes a large enough gap, on enough eggs" {
   expect compare([pairing((first, eggs), (second, eggs))])?.verdict == verdict
 }
 
-test "the rates match a plain weighted average" (drawn: List<(u8, u8, u8, u8)>) {
+test "the limits apply to all the shared flocks together, and to no other flock" {
+  // Each is the two sides' ducklings, and the eggs that both had.
+  (north, south, verdict) = each(
+    ((25, 0, 25), (25, 0, 25), Verdict.second_behind),
+    ((25, 0, 25), (24, 0, 24), Verdict.too_early),
+    ((90, 90, 100), (50, 50, 100), Verdict.level),
+    ((90, 90, 100), (50, 50, 99), Verdict.too_early),
+    ((90, 50, 100), (50, 90, 100), Verdict.level),
+    ((90, 75, 100), (50, 45, 100), Verdict.too_early),
+    ((90, 75, 100), (50, 44, 100), Verdict.second_behind),
+    ((700, 700, 800), (100, 149, 200), Verdict.level),
+    ((700, 700, 800), (100, 150, 200), Verdict.first_behind),
+  )
+  found = compare([
+    pairing((north.0, north.2), (north.1, north.2)),
+    pairing((0, 5_000), (0, 0)),
+    pairing((south.0 * 7, south.2 * 7), (south.1, south.2)),  // The extra eggs aren't matched.
+  ])
+  expect found?.verdict == verdict
+}
+
+test "a gap that's exactly on a limit isn't rounded across it" {
+  // 75% against 70% is 5 points.
+  on_five = compare([pairing((400, 600), (360, 600)), pairing((500, 600), (480, 600))])
+  expect on_five?.verdict == :second_behind
+
+  // 30 of 450 is √(2 ÷ 450), and so is no more than chance.
+  expect compare([pairing((330, 450), (300, 450))])?.verdict == :too_early
+}
+
+// Both sides have the same eggs here, so the rule can be put in whole ducklings, with no rounding.
+test "the verdict is exact for each small lead, on up to 1,200 eggs from two flocks" {
+  for eggs in 6..=1_200 {
+    (north, south) = (eggs / 3, eggs - eggs / 3)
+    for lead in 0..=min(eggs / 4, 62) {
+      is_wide = lead * 20 >= eggs
+      verdict: Verdict = if is_wide and eggs >= 50 and lead * lead > 2 * eggs {
+        :first_behind
+      } else if not is_wide and eggs >= 200 {
+        :level
+      } else {
+        :too_early
+      }
+
+      found = compare([
+        pairing((north / 3, north), (north / 3 + lead / 3, north)),
+        pairing((south / 2, south), (south / 2 + lead - lead / 3, south)),
+      ])
+      expect found?.verdict == verdict
+    }
+  }
+}
+
+// The gap is how far ahead the first side is, in points.
+fn plain_verdict(gap: F64, eggs: F64) -> Verdict {
+  if gap.abs() >= 5.0 and eggs >= 50.0 and gap.abs() / 100.0 > (2.0 / eggs).sqrt() {
+    return if gap < 0.0 { :first_behind } else { :second_behind }
+  }
+
+  if gap.abs() < 5.0 and eggs >= 200.0 { :level } else { :too_early }
+}
+
+test "the rates and the verdict match a plain weighted average" (drawn: List<(u8, u8, u8, u8)>) {
   var pairings = List<Pairing>(), weights = 0.0, first = 0.0, second = 0.0
   for (hatched, lost, other_hatched, other_lost) in drawn {
     (eggs, other_eggs) = (Int(hatched) + lost, Int(other_hatched) + other_lost)
@@ -59,4 +121,8 @@ test "the rates match a plain weighted average" (drawn: List<(u8, u8, u8, u8)>) 
   // The code rounds down twice, by under one in a million each time.
   expect (F64(found.first) - first / weights * 1e6).abs() < 2.0
   expect (F64(found.second) - second / weights * 1e6).abs() < 2.0
+
+  // That, and the allowance for it, can put a gap that's very near a limit on its other side.
+  gap = (first - second) / weights * 100.0
+  expect [gap - 0.0004, gap + 0.0004].any(it => found.verdict == plain_verdict(it, weights))
 }
