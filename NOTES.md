@@ -25,7 +25,7 @@ Sheets:
 - Only a manager accepts or returns a sheet, and what they accept is what they saw.
 - No tray is counted twice.
 - A sheet always names a flock and an incubator that are on the lists.
-- A sheet's history is never rewritten.
+- A sheet's history is never rewritten. Each change adds one step, which has the name of whoever made it and the time, and matches the sheet's new status and counts.
 
 Results:
 

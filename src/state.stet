@@ -101,6 +101,7 @@ pub State is saved_state.Stored {
 
     in_own_name = sheets.all_changes(before.sheets, (_, old_row, new_row) => {
       saved = new_row else return true
+      if inside(saved).status == :waiting and saved.owner != tx.user_id { return false }
       if old_row is some(earlier) {
         saved.owner == earlier.owner
       } else {
@@ -141,14 +142,37 @@ pub State is saved_state.Stored {
       tx.keeps_rule("a sheet is only accepted as it was handed in", accepted_as_it_waited)
     proved require kept_acceptance
 
-    history_only_grows = sheets.all_changes(before.sheets, (_, old_row, new_row) => {
-      was = inside(old_row else return true).history
+    adds_one_step = sheets.all_changes(before.sheets, (_, old_row, new_row) => {
       now = inside(new_row else return true).history
-      was.size < now.size and now[..was.size] == was
+      was = inside(old_row else return now.size == 1).history
+      now.size == was.size + 1 and now[..was.size] == was
     })
 
-    kept_history = tx.keeps_rule("each change adds to a sheet's history", history_only_grows)
+    kept_history = tx.keeps_rule("each change adds one step to a sheet's history", adds_one_step)
     proved require kept_history
+
+    is_signed = sheets.all_changes(before.sheets, (_, _, new_row) => {
+      step = inside(new_row else return true).history.last() else return false
+      step.user_id == tx.user_id and step.at == tx.now
+    })
+
+    kept_signed = tx.keeps_rule("a step says who really took it, and when", is_signed)
+    proved require kept_signed
+
+    is_truthful = sheets.all_changes(before.sheets, (_, old_row, new_row) => {
+      saved = new_row else return true
+      Sheet { tray, status, history } = inside(saved)
+      step = history.last() else return false
+      is_same_tray = old_row is some(earlier) and inside(earlier).tray == tray
+      match step.event {
+        :handed_in(written) => status == :waiting and tray == written
+        :returned(_) => status == :returned and is_same_tray
+        :accepted => status == :accepted and is_same_tray
+      }
+    })
+
+    kept_truthful = tx.keeps_rule("a step says what became of the sheet", is_truthful)
+    proved require kept_truthful
   }
 
   fn invariants(before: State, after: State, edit checks: saved_state.Checks) {

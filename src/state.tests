@@ -1,7 +1,7 @@
 // These tests break each rule on purpose. The mutations never do, so nothing else would notice if
 // one were weakened.
 import ../share/eggs { Counts }
-import ./sheet { Event, Step, Tray }
+import ./sheet { Event, Status, Step, Tray }
 
 fn entry(kind: Kind, name: Str) -> Entry {
   Entry { kind, details: EntryDetails { name, note: "" } }
@@ -18,15 +18,27 @@ fn tray(label: Str, hatched: Int = 70) -> Tray {
   }
 }
 
+fn step(user_id: Str, event: Event) -> Step { Step { event, user_id, at: Moment.epoch() } }
+
 fn put_sheet(edit db: State, owner: Str, written: Tray) {
   db.sheets.put(written.label, Private(owner, Sheet(written, owner, Moment.epoch())))
 }
 
-// Records an event without any of the mutations' checks.
-fn force(edit db: State, id: Str, event: Event, owner: Str = "nok") {
-  var changed = copy inside(db.sheets.get(id) else panic("no such sheet"))
-  changed.record(Step { event, user_id: "", at: Moment.epoch() })
-  db.sheets.put(id, Private(owner, changed))
+// Edits a sheet without any of the mutations' checks.
+fn tamper(edit db: State, id: Str, make_edit: fn(edit Sheet)) {
+  saved = db.sheets.get(id) else panic("no such sheet")
+  var changed = copy inside(saved)
+  make_edit(edit changed)
+  db.sheets.put(id, Private(saved.owner, changed))
+}
+
+fn force(edit db: State, id: Str, user_id: Str, event: Event) {
+  tamper(edit db, id, it => it.record(step(user_id, event)))
+}
+
+fn give_to(edit db: State, id: Str, owner: Str) {
+  saved = db.sheets.get(id) else panic("no such sheet")
+  db.sheets.put(id, Private(owner, inside(saved)))
 }
 
 // Nok has three sheets, each of which has its status as its id and its label.
@@ -35,82 +47,129 @@ fn sample_state() -> State {
   db.register.put("north", entry(:flock, "North"))
   db.register.put("one", entry(:incubator, "One"))
   for id in ["waiting", "returned", "accepted"] { put_sheet(edit db, "nok", tray(id)) }
-  force(edit db, "returned", :returned("Count again"))
-  force(edit db, "accepted", :accepted)
+  force(edit db, "returned", "malee", :returned("Count again"))
+  force(edit db, "accepted", "malee", :accepted)
   db
 }
 
-// Malee is the manager, and everyone else is a worker.
-fn is_allowed(user_id: Str, make_edit: fn(edit State)) -> Bool {
+// Malee is the manager, and everyone else is a worker. The tests name the rule that they expect to
+// break, so that one rule can't hide the loss of another.
+fn broken_rule(user_id: Str, make_edit: fn(edit State)) -> Text? {
   role = if user_id == "malee" { Role.manager } else { Role.worker }
   before = sample_state()
   var after = copy before, tx = saved_state.fake_tx(user_id, Moment.epoch(), role.rank())
   make_edit(edit after)
   saved_state.run_rules(before, after, edit tx)
-  tx.broken_rule is none
+  "{try tx.broken_rule}"
 }
 
 test "only a manager can set someone else's name" {
-  expect is_allowed(each("nok", "malee"), db => db.names.put("nok", "Nok"))
-  expect not is_allowed("lek", db => db.names.put("nok", "Nok"))
+  expect broken_rule(each("nok", "malee"), db => db.names.put("nok", "Nok")) is none
+  expect broken_rule("lek", db => db.names.put("nok", "Nok"))
+    == "only a manager can set someone else's name"
 }
 
 test "only a manager changes the register" {
-  expect is_allowed("malee", db => db.register.put("new", entry(:flock, "South")))
-  expect not is_allowed("nok", db => db.register.put("new", entry(:flock, "South")))
+  expect broken_rule("malee", db => db.register.put("new", entry(:flock, "South"))) is none
+  expect broken_rule("nok", db => db.register.put("new", entry(:flock, "South")))
+    == "only a manager changes the register"
 }
 
 test "a sheet is in the name of whoever handed it in" {
-  expect is_allowed("nok", db => put_sheet(edit db, "nok", tray("new")))
+  rule = "a sheet is in the name of whoever handed it in"
+  expect broken_rule("nok", db => put_sheet(edit db, "nok", tray("new"))) is none
   other = each("lek", "malee")
-  expect not is_allowed(other, db => put_sheet(edit db, "nok", tray("new")))
-  expect not is_allowed(
-    other,
-    db => force(edit db, "waiting", :handed_in(tray("waiting")), owner: other),
-  )
+  expect broken_rule(other, db => put_sheet(edit db, "nok", tray("new"))) == rule
+  expect broken_rule(other, db => force(edit db, "returned", other, :handed_in(tray("returned"))))
+    == rule
+  expect broken_rule(other, db => {
+    force(edit db, "waiting", other, :handed_in(tray("waiting")))
+    give_to(edit db, "waiting", other)
+  }) == rule
 }
 
 test "people change only their own unaccepted sheets" {
   (user_id, id) = (each("nok", "lek", "malee"), each("waiting", "returned", "accepted"))
-  may = user_id == "nok" and id != "accepted"
-  expect is_allowed(user_id, db => force(edit db, id, :handed_in(tray(id, hatched: 71)))) == may
-  expect is_allowed(user_id, db => db.sheets.remove(id)) == may
+  correcting =
+    broken_rule(user_id, db => force(edit db, id, user_id, :handed_in(tray(id, hatched: 71))))
+  withdrawing = broken_rule(user_id, db => db.sheets.remove(id))
+  if user_id == "nok" and id != "accepted" {
+    expect correcting is none and withdrawing is none
+  } else {
+    expect withdrawing == "people change only their own unaccepted sheets"
+    expect if user_id == "nok" { correcting == withdrawing } else { correcting is not none }
+  }
 }
 
 test "only a manager accepts or returns a sheet" {
+  rule = "only a manager accepts or returns a sheet"
   event: Event = each(:accepted, :returned("Count again"))
-  expect is_allowed("malee", db => force(edit db, "waiting", event))
-  expect not is_allowed(each("nok", "lek"), db => force(edit db, "waiting", event))
-  expect not is_allowed("nok", db => force(edit db, "accepted", :handed_in(tray("accepted"))))
+  worker = each("nok", "lek")
+  expect broken_rule("malee", db => force(edit db, "waiting", "malee", event)) is none
+  expect broken_rule(worker, db => force(edit db, "waiting", worker, event)) == rule
+  expect broken_rule("nok", db => force(edit db, "accepted", "nok", :handed_in(tray("accepted"))))
+    == rule
 }
 
 test "a sheet is only accepted as it was handed in" {
-  expect not is_allowed("malee", db => force(edit db, "returned", :accepted))
-  expect not is_allowed("malee", db => {
+  rule = "a sheet is only accepted as it was handed in"
+  expect broken_rule("malee", db => force(edit db, "returned", "malee", :accepted)) == rule
+  expect broken_rule("malee", db => {
     put_sheet(edit db, "malee", tray("new"))
-    force(edit db, "new", :accepted, owner: "malee")
-  })
+    force(edit db, "new", "malee", :accepted)
+  }) == rule
 }
 
-test "each change adds to a sheet's history" {
-  expect not is_allowed("nok", db => put_sheet(edit db, "nok", tray("returned")))
-  expect not is_allowed("nok", db => {
-    put_sheet(edit db, "nok", tray("waiting", hatched: 5))
-    force(edit db, "waiting", :handed_in(tray("waiting")))
-  })
+test "each change adds one step to a sheet's history" {
+  rule = "each change adds one step to a sheet's history"
+  expect broken_rule("nok", db => put_sheet(edit db, "nok", tray("returned"))) == rule
+  expect broken_rule("nok", db => tamper(edit db, "waiting", it => it.tray.remark = "Wet")) == rule
+
+  // This rewrites the first step of one sheet, and gives a new one two.
+  id = each("waiting", "new")
+  expect broken_rule("nok", db => {
+    put_sheet(edit db, "nok", tray(id, hatched: 5))
+    force(edit db, id, "nok", :handed_in(tray(id)))
+  }) == rule
+
+  // A forged step can't hide behind a true one.
+  expect broken_rule("nok", db => {
+    force(edit db, "waiting", "malee", :returned("Count again"))
+    force(edit db, "waiting", "nok", :handed_in(tray("waiting")))
+  }) == rule
+}
+
+test "a step says who really took it, and when" {
+  forged =
+    each(step("somchai", :accepted), Step { ..step("malee", :accepted), at: Moment.epoch() - 1s })
+
+  expect broken_rule("malee", db => tamper(edit db, "waiting", it => it.record(forged)))
+    == "a step says who really took it, and when"
+}
+
+test "a step says what became of the sheet" {
+  (user_id, event, status, hatched) = each(
+    ("nok", Event.handed_in(tray("waiting")), Status.waiting, 71),
+    ("nok", Event.handed_in(tray("waiting", hatched: 71)), Status.waiting, 70),
+    ("nok", Event.accepted, Status.waiting, 70),
+    ("malee", Event.accepted, Status.returned, 70),
+    ("malee", Event.returned("Count again"), Status.accepted, 70),
+    ("malee", Event.handed_in(tray("waiting")), Status.accepted, 70),
+  )
+  expect broken_rule(user_id, db => tamper(edit db, "waiting", it => {
+    it.history.push(step(user_id, event))
+    it.status = status
+    it.tray = tray("waiting", hatched: hatched)
+  })) == "a step says what became of the sheet"
 }
 
 test "a sheet names a listed flock and incubator, which stay on their lists" {
-  expect not is_allowed("nok", db => put_sheet(edit db, "nok", Tray {
-    ..tray("new"),
-    flock_id: "one",
-  }))
+  unlisted =
+    each(Tray { ..tray("new"), flock_id: "one" }, Tray { ..tray("new"), incubator_id: "two" })
+  expect broken_rule("nok", db => put_sheet(edit db, "nok", unlisted))
+    == "a sheet names a listed flock and incubator"
 
-  expect not is_allowed("nok", db => put_sheet(edit db, "nok", Tray {
-    ..tray("new"),
-    incubator_id: "two",
-  }))
-
-  expect not is_allowed("malee", db => db.register.remove("north"))
-  expect not is_allowed("malee", db => db.register.put("north", entry(:incubator, "North")))
+  rule = "a flock or an incubator stays on its list"
+  expect broken_rule("malee", db => db.register.remove("north")) == rule
+  expect broken_rule("malee", db => db.register.put("north", entry(:incubator, "North"))) == rule
 }
