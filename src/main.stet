@@ -14,7 +14,10 @@ import server/private_rows
 import server/saved_state
 import ./access
 import ./people
+import ./review
 import ./routes
+import ./sheet
+import ./sheets
 import ./state { database }
 
 // Nothing else can look inside a saved sheet.
@@ -23,6 +26,9 @@ claim never uses private_rows.read_as except [
   state.State.rules,
   state.State.invariants,
 ]
+
+// A new way to accept or return a sheet needs claims like theirs, that its manager has seen it.
+claim never uses sheet.Sheet.record except [review.accept, review.send_back, sheets.correct]
 
 fn main() {
   system.private_file_modes()  // so that this machine's other users can't read what it saves

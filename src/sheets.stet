@@ -9,10 +9,16 @@ import ./shown_sheet { Revision, ShownSheet }
 import ./state { Kind, State }
 
 export query one(user: User, db: State, id: Text) -> ShownSheet {
+  claim if succeeds { result.id == id and result.is_current(db) }
+
   shown_sheet.of(db, user, access.find(db, user, id))
 }
 
 export mutation hand_in(user: User, edit db: State, edit tx: Tx, tray: Tray) -> Text {
+  claim if succeeds {
+    db.sheet(result)?.tray == tray and db.sheet(result)?.status == :waiting
+  }
+
   id = tx.new_id()
   check_tray(db, id, tray, earlier: none, now: tx.now)
   db.sheets.insert(id, Private(user.id, Sheet(tray, user.id, tx.now)))
@@ -27,6 +33,12 @@ export mutation correct(
   id: Text,
   change: Edit<Tray>,
 ) -> Tray {
+  claim if succeeds {
+    db.sheet(id)?.tray == result and db.sheet(id)?.status == :waiting
+  }
+
+  claim db.sheets.differs_only_at(old db.sheets, id)
+
   found = access.find_to(:change, db, user, id)
   tray = change.over(found.sheet.tray)
   if tray == found.sheet.tray and found.sheet.status is :waiting { return tray }
@@ -37,6 +49,13 @@ export mutation correct(
 }
 
 export mutation withdraw(user: User, edit db: State, seen: Seen<Revision>) {
+  spec id = seen.value.id
+  spec is_own = (old db).sheets.row(id)?.owner == user.id
+  claim succeeds
+    == (is_own and seen.value.is_current(old db) and (old db).sheet(id)?.status != :accepted)
+  claim if succeeds { db.sheet(id) is none }
+  claim db.sheets.differs_only_at(old db.sheets, id)
+
   found = access.find_to(:change, db, user, seen.value.id)
   seen.check_unchanged(Revision(found))
   db.sheets.remove(found.id)

@@ -13,6 +13,11 @@ pub fn Revision.new(found: OpenSheet) -> Revision {
   Revision { id: found.id, step_count: found.sheet.history.size }
 }
 
+// Each change adds a step (`State.rules`), so a sheet with as many steps as before hasn't changed.
+pub spec fn Revision.is_current(self, db: State) -> Bool {
+  db.sheet(@id) is some(saved) and saved.history.size == @step_count
+}
+
 pub data NamedTray { tray: Tray, flock: Text, incubator: Text }
 pub type ShownEvent = handed_in(NamedTray) | returned(Text) | accepted
 pub data ShownStep { event: ShownEvent, person: Text, at: Moment }
@@ -27,6 +32,15 @@ pub data ShownSheet {
   may_change: Bool,
   may_accept: Bool,
   may_send_back: Bool,
+}
+
+// It shows what's saved, and has the revision that goes with that.
+pub spec fn ShownSheet.is_current(self, db: State) -> Bool {
+  db.sheet(@id) is some(saved)
+    and @written.tray == saved.tray
+    and @status == saved.status
+    and @revision.id == @id
+    and @revision.is_current(db)
 }
 
 pub fn of(db: State, user: User, found: OpenSheet) -> ShownSheet {

@@ -197,9 +197,12 @@ pub State is saved_state.Stored {
   }
 }
 
-// This is only for the rules, which show nothing to anyone.
+// This is only for rules and claims, which show nothing to anyone.
 fn inside(saved: SavedSheet) -> read Sheet {
   from saved
 
   saved.read(private_rows.read_as(saved.owner)) else never
 }
+
+// What's saved under an id, for claims to speak of.
+pub spec fn State.sheet(self, id: Str) -> Sheet? { inside(try @sheets.row(id)) }
