@@ -29,7 +29,7 @@ Sheets:
 
 Results:
 
-- Only accepted sheets count.
+- Only accepted sheets count. Each counts once, and only in a period that has its hatch date.
 - Infertile eggs never count against an incubator.
 - Two incubators are compared only on the flocks that they've shared. With no flock in common, they get no comparison.
 - A weak flock never makes a good incubator look bad: one that does at least as well as another on each shared flock is never rated below it.
@@ -40,7 +40,7 @@ Results:
 - The form for a new sheet starts with the last one's incubator and date, until midnight. It never fills in the flock.
 - Returning a sheet takes a reason. Saving a returned sheet hands it in again, even unchanged, and it can't be accepted before that.
 - No two flocks have the same name, and nor do two incubators. They're retired and never deleted. A retired one stays in the results and on its sheets, but can't be chosen for another.
-- Results cover the last 90 days of hatches, unless the manager chooses 30, 365 or all.
+- Results cover the last 90 days of hatches, unless the manager chooses 30, 365 or all. The days end with today, in Thailand.
 - A flock is shared only if both incubators have had fertile eggs from it in the chosen period.
 - In a comparison, each shared flock weighs the same on both sides: the smaller of its two counts of fertile eggs. These are the *matched eggs*.
 - One side is *clearly behind* if the gap is at least 5 points, on at least 50 matched eggs, and is more than chance would explain, which is √(2 ÷ matched eggs). The two are *about level* if the gap is under 5 points on at least 200 matched eggs. Anything else is *too early to tell*. Rates are worked out in millionths, so a gap that comes within 0.0002 points of a limit counts as being exactly on it.

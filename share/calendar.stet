@@ -14,5 +14,23 @@ pub table Period | days: Int? {
   all_time       | none
 }
 
-// A period's days include today.
-pub fn Period.first_day(self, now: Moment) -> time.Date? { today(now).plus_days(1 - (try @days)) }
+// A period's days end with today. All time has no such list.
+pub fn Period.dates(self, now: Moment) -> List<time.Date>? {
+  claim every day: time.Date {
+    @covers(day, now) == if result is some(dates) { dates.has(day) }
+  }
+
+  first = today(now).plus_days(1 - (try @days)) else panic("the clock says that it's the year 0")
+  first.through(today(now))
+}
+
+// These numbers are copied from NOTES.md, so that a slip in those above can't change them.
+pub spec fn Period.covers(self, day: time.Date, now: Moment) -> Bool {
+  days_ago = time.date(now + 7h).day_number() - day.day_number()
+  match self {
+    :month => 0 <= days_ago < 30
+    :quarter => 0 <= days_ago < 90
+    :year => 0 <= days_ago < 365
+    :all_time => true
+  }
+}

@@ -3,6 +3,7 @@ import calls
 import time
 import server/backend { User }
 import server/private_rows
+import ../share/calendar { Period }
 import ./roles { Role }
 import ./sheet { Sheet, Status }
 import ./state { SavedSheet, State }
@@ -44,11 +45,71 @@ pub fn own_returned(db: State, user: User) -> List<OpenSheet> {
 }
 
 // The earliest hatch comes first.
-pub fn accepted(db: State, user: User, since: time.Date?) -> List<OpenSheet> {
+pub fn accepted(db: State, user: User, period: Period, now: Moment) -> List<OpenSheet> {
+  claim succeeds == (user.role >= Role.manager.rank())
+  claim if succeeds { are_counted(result, db, period, now) }
+
   check_is_manager(user)
-  by_date = db.sheets.all_by(it => it.accepted)
-  ids = if since is some(first_day) { by_date.from(first_day).keys() } else { by_date.keys() }
-  ids.map(id => find(db, user, id))
+  accepted_ids(db, period, now).map(id => find(db, user, id))
+}
+
+// These are the period's accepted sheets, as they're saved. Each is here once, and no other is.
+pub spec fn are_counted(sheets: [OpenSheet], db: State, period: Period, now: Moment) -> Bool {
+  sheets.all_distinct(it => it.id)
+    and every it in sheets {
+      db.sheet(it.id) == it.sheet and should_count(db, it.id, period, now)
+    }
+    and every id: Text {
+      if should_count(db, id, period, now) {
+        any it in sheets { it.id == id }
+      }
+    }
+}
+
+spec fn should_count(db: State, id: Str, period: Period, now: Moment) -> Bool {
+  db.sheet(id) is some(saved)
+    and saved.status == :accepted
+    and period.covers(saved.tray.hatched_on, now)
+}
+
+fn accepted_ids(db: State, period: Period, now: Moment) -> List<Text> {
+  claim every id in result { should_count(db, id, period, now) }
+  claim every id: Text {
+    if should_count(db, id, period, now) { result.has(id) }
+  }
+
+  claim result.all_distinct(id => id)
+
+  // A proof can't follow a range of dates in an index, or tell that a walk has each row only once.
+  // So this asks for one day at a time, and goes through a Set.
+  ids = if period.dates(now) is some(dates) {
+    dates.flat_map(day => accepted_on(db, day))
+  } else {
+    ever_accepted(db)
+  }
+
+  Set.of(ids).into_list()
+}
+
+fn accepted_on(db: State, day: time.Date) -> List<Text> {
+  claim every id in result {
+    db.sheet(id)?.status == :accepted and db.sheet(id)?.tray.hatched_on == day
+  }
+
+  claim every id: Text {
+    if db.sheet(id)?.status == :accepted and db.sheet(id)?.tray.hatched_on == day { result.has(id) }
+  }
+
+  db.sheets.all_with_key(it => it.accepted, day).keys()
+}
+
+fn ever_accepted(db: State) -> List<Text> {
+  claim every id in result { db.sheet(id)?.status == :accepted }
+  claim every id: Text {
+    if db.sheet(id)?.status == :accepted { result.has(id) }
+  }
+
+  db.sheets.all_by(it => it.accepted).keys()
 }
 
 pub fn waiting(db: State, user: User, limit: Size) -> List<OpenSheet> {

@@ -54,7 +54,7 @@ export query square(
   incubator_id: Text,
 ) -> Square {
   var by_day = Map<time.Date, Tally>()
-  for found in access.accepted(db, user, since: period.first_day(now)) {
+  for found in access.accepted(db, user, period, now) {
     tray = found.sheet.tray
     if tray.flock_id != flock_id or tray.incubator_id != incubator_id { continue }
     edit tally = by_day.get_or_insert(tray.hatched_on, Tally {})

@@ -1,5 +1,5 @@
 import test_tabs { css }
-import server/scenarios { becomes_true }
+import server/scenarios { becomes_true, wait }
 import ./helpers { counts, open_hatchery, with_results }
 import ./main { play }
 import ./matchups
@@ -56,6 +56,21 @@ test "a period has exactly its number of days, and keeps retired flocks" with te
       tab.type("Period", period)
       expect tab.texts(css(".square small")) == [trays]
     }
+  })
+}
+
+test "a period moves on at midnight in Thailand" {
+  play(() => {
+    farm = open_hatchery()
+    _ = farm.accepted(farm.tray("A1", on: "2027-01-31"))
+    asking = Server.results.square(:month, farm.id("North"), farm.id("M1"))
+
+    // It's 16:00 there when a scene starts.
+    wait(7h + 50m)
+    expect farm.malee.send(asking).hatches.map(it => "{it.day}") == ["2027-01-31"]
+    wait(10m)
+    _ = farm.accepted(farm.tray("A1", on: "2027-03-02"))
+    expect farm.malee.send(asking).hatches.map(it => "{it.day}") == ["2027-03-02"]
   })
 }
 

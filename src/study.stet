@@ -14,7 +14,7 @@ import ./state { Kind, State }
 pub data Study { grid: Grid, flocks: List<Named>, incubators: List<Named> }
 
 pub fn Study.new(db: State, user: User, period: Period, now: Moment) -> Study {
-  trays = access.accepted(db, user, since: period.first_day(now)).map(found => found.sheet.tray)
+  trays = access.accepted(db, user, period, now).map(found => found.sheet.tray)
   Study {
     grid: Grid.of(trays),
     flocks: by_name(db, trays.map(tray => tray.flock_id)),
