@@ -6,7 +6,8 @@ import ../share/calendar { Period }
 import ../share/eggs { Tally }
 import ./access
 import ./findings { Finding }
-import ./grid { Named }
+import ./grid { Named, adds_up, total }
+import ./sheet { Tray }
 import ./state { State }
 import ./study { Study }
 
@@ -16,6 +17,17 @@ pub data FlockRow { flock: Named, squares: List<Tally>, total: Tally }
 
 pub FlockRow is fields.Fields
 
+fn FlockRow.new(found: Study, flock: Named) -> FlockRow {
+  claim result.is_of(found, flock)
+
+  squares = found.squares_of(flock)
+  FlockRow { flock, squares, total: Tally.sum(squares) }
+}
+
+spec fn FlockRow.is_of(self, found: Study, flock: Named) -> Bool {
+  @flock == flock and found.is_row(@squares, flock) and @total.is_sum_of(@squares)
+}
+
 pub data Overview {
   incubators: List<Named>,
   rows: List<FlockRow>,
@@ -24,13 +36,19 @@ pub data Overview {
   about_flocks: Finding,
 }
 
-export query overview(user: User, db: State, now: Now, period: Period) -> Overview {
-  found = Study(db, user, period, now)
-  rows = found.flocks.map(flock => {
-    squares = found.squares_of(flock)
-    FlockRow { flock, squares, total: Tally.sum(squares) }
-  })
+spec fn Overview.has_grid_of(self, found: Study) -> Bool {
+  @incubators == found.incubators
+    and @rows.size == found.flocks.size
+    and every i, row in @rows { row.is_of(found, found.flocks[i]) }
+    and @total.is_sum_of(@rows.map(row => row.total))
+}
 
+export query overview(user: User, db: State, now: Now, period: Period) -> Overview {
+  claim succeeds == access.is_manager(user)
+  claim if succeeds and Study(db, user, period, now) returns studied { result.has_grid_of(studied) }
+
+  found = Study(db, user, period, now)
+  rows = found.flocks.map(flock => FlockRow(found, flock))
   Overview {
     incubators: found.incubators,
     rows,
@@ -53,18 +71,41 @@ export query square(
   flock_id: Text,
   incubator_id: Text,
 ) -> Square {
-  var by_day = Map<time.Date, Tally>()
-  for found in access.accepted(db, user, period, now) {
-    tray = found.sheet.tray
-    if tray.flock_id != flock_id or tray.incubator_id != incubator_id { continue }
-    edit tally = by_day.get_or_insert(tray.hatched_on, Tally {})
-    tally = tally.plus(Tally.of(tray.counts))
+  claim if succeeds { access.is_manager(user) }
+  claim if succeeds and access.accepted(db, user, period, now) returns sheets {
+    adds_up(result.total, sheets.map(found => found.sheet.tray), flock_id, incubator_id)
   }
 
+  trays = access.accepted(db, user, period, now).map(found => found.sheet.tray)
+  by_day = tally_by_day(trays, flock_id, incubator_id)
   Square {
     flock: study.named(db, :flock, flock_id),
     incubator: study.named(db, :incubator, incubator_id),
     total: Tally.sum(by_day.values()),
     hatches: by_day.map((day, tally) => Hatch { day, tally }),
   }
+}
+
+fn tally_by_day(trays: [Tray], flock_id: Str, incubator_id: Str) -> Map<time.Date, Tally> {
+  claim add_up_together(result.values(), trays, flock_id, incubator_id)
+
+  var by_day = Map<time.Date, Tally>()
+  for done, tray in trays {
+    invariant add_up_together(by_day.values(), trays[..done], flock_id, incubator_id)
+
+    if tray.flock_id != flock_id or tray.incubator_id != incubator_id { continue }
+    edit tally = by_day.get_or_insert(tray.hatched_on, Tally {})
+    tally = tally.plus(Tally.of(tray.counts))
+  }
+
+  by_day
+}
+
+spec fn add_up_together(days: [Tally], trays: [Tray], flock_id: Str, incubator_id: Str) -> Bool {
+  days.sum(it => it.trays) == total(trays, flock_id, incubator_id, :trays)
+    and days.sum(it => it.set) == total(trays, flock_id, incubator_id, :set)
+    and days.sum(it => it.set) - days.sum(it => it.infertile)
+      == total(trays, flock_id, incubator_id, :fertile)
+    and days.sum(it => it.broken) == total(trays, flock_id, incubator_id, :broken)
+    and days.sum(it => it.hatched) == total(trays, flock_id, incubator_id, :hatched)
 }

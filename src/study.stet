@@ -6,19 +6,41 @@ import ../share/calendar { Period }
 import ../share/eggs { Tally }
 import ./access
 import ./comparison { Pairing }
-import ./grid { Grid, Named }
+import ./grid { Grid, Named, adds_up }
 import ./register
+import ./sheet { Tray }
 import ./state { Kind, State }
 
-// It lists only the flocks and incubators that had a tray in the period.
-pub data Study { grid: Grid, flocks: List<Named>, incubators: List<Named> }
+// `trays` is what it was made from, which claims about the results go back to.
+pub type Study {
+  grid: Grid,
+  pub readonly flocks: List<Named>,
+  pub readonly incubators: List<Named>,
+  pub readonly trays: ProofOnly<List<Tray>>,
+}
+  claim @grid.is_of(@trays)
+  // It lists just the flocks and incubators that had a tray in the period.
+  claim lists_once(@flocks, @trays.map(tray => tray.flock_id))
+  claim lists_once(@incubators, @trays.map(tray => tray.incubator_id))
+
+spec fn lists_once(listed: [Named], ids: [Text]) -> Bool {
+  listed.all_distinct(it => it.id) and every it in listed { ids.has(it.id) } and every id in ids {
+    any it in listed { it.id == id }
+  }
+}
 
 pub fn Study.new(db: State, user: User, period: Period, now: Moment) -> Study {
+  claim succeeds == access.is_manager(user)
+  claim if succeeds and access.accepted(db, user, period, now) returns sheets {
+    result.trays == sheets.map(found => found.sheet.tray)
+  }
+
   trays = access.accepted(db, user, period, now).map(found => found.sheet.tray)
   Study {
     grid: Grid.of(trays),
     flocks: by_name(db, trays.map(tray => tray.flock_id)),
     incubators: by_name(db, trays.map(tray => tray.incubator_id)),
+    trays: proof_only(trays),
   }
 }
 
@@ -28,7 +50,14 @@ pub fn Study.members(self, kind: Kind) -> [Named] {
 
 // A flock's row of the grid.
 pub fn Study.squares_of(self, flock: Named) -> List<Tally> {
+  claim @is_row(result, flock)
+
   @incubators.map(incubator => @grid.at(flock.id, incubator.id))
+}
+
+pub spec fn Study.is_row(self, squares: [Tally], flock: Named) -> Bool {
+  squares.size == @incubators.size
+    and every i, square in squares { adds_up(square, @trays, flock.id, @incubators[i].id) }
 }
 
 pub fn Study.pairings(self, kind: Kind, first_id: Str, second_id: Str) -> List<Pairing> {
@@ -45,8 +74,9 @@ pub fn named(db: State, kind: Kind, id: Str) -> Named {
 }
 
 fn by_name(db: State, ids: [Text]) -> List<Named> {
-  var all = List<Named>()
-  for id in Set.of(ids) { all.push(Named { id, name: register.name_of(db, id) }) }
-  text_order.sort_by(edit all, it => it.name)
+  claim lists_once(result, ids)
+
+  var all = Set.of(ids).into_list().map(id => Named { id, name: register.name_of(db, id) })
+  all.sort_by(it => text_order.sort_key(it.name))
   all
 }
