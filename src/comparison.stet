@@ -26,23 +26,23 @@ pub spec fn Comparison.has_right_verdict(self) -> Bool {
 }
 
 // It's at least 5 points, on at least 50 eggs, and is more than √(2 ÷ eggs).
-spec fn is_clear_lead(gap: Int, eggs: Int) -> Bool {
+pub spec fn is_clear_lead(gap: Int, eggs: Int) -> Bool {
   gap >= 50_000 - 2 and eggs >= 50 and (gap - 2) * (gap - 2) * eggs > 2 * 1_000_000 * 1_000_000
 }
 
 // Each side's figure is the average of its rates, in which a flock weighs as much as the smaller of
-// its two counts of eggs. Each division rounds down.
-spec fn Comparison.averages(self, shared: [Pairing]) -> Bool {
-  @shared_count == shared.size
-    and @matched_eggs == shared.sum(it => matched(it))
+// its two counts of eggs. So one that isn't shared weighs nothing. Each division rounds down.
+pub spec fn Comparison.averages(self, pairings: [Pairing]) -> Bool {
+  @shared_count == pairings.count(it => matched(it) > 0)
+    and @matched_eggs == pairings.sum(it => matched(it))
     and @matched_eggs > 0
-    and @first == shared.sum(it => matched(it) * millionths(it.first)) / @matched_eggs
-    and @second == shared.sum(it => matched(it) * millionths(it.second)) / @matched_eggs
+    and @first == pairings.sum(it => matched(it) * millionths(it.first)) / @matched_eggs
+    and @second == pairings.sum(it => matched(it) * millionths(it.second)) / @matched_eggs
 }
 
-spec fn matched(pairing: Pairing) -> Int { min(pairing.first.whole, pairing.second.whole) }
+pub spec fn matched(pairing: Pairing) -> Int { min(pairing.first.whole, pairing.second.whole) }
 
-spec fn millionths(rate: Rate) -> Int {
+pub spec fn millionths(rate: Rate) -> Int {
   if rate.whole > 0 { rate.part * 1_000_000 / rate.whole } else { 0 }
 }
 
@@ -50,10 +50,7 @@ pub fn compare(pairings: [Pairing]) -> Comparison? {
   // There's a comparison exactly when the two have something in common, and only that is in it.
   claim (result is none) == every it in pairings { it.first.whole == 0 or it.second.whole == 0 }
   claim result == weigh(pairings.filter(it => it.first.whole > 0 and it.second.whole > 0))
-  claim if result is some(found) {
-    found.averages(pairings.filter(it => it.first.whole > 0 and it.second.whole > 0))
-  }
-
+  claim if result is some(found) { found.averages(pairings) }
   claim if result is some(found) { found.has_right_verdict() }
 
   // A side that does at least as well on each shared flock is never rated lower, however many of a
@@ -97,7 +94,10 @@ proof fn rounding_keeps_order(a: Rate, b: Rate) {
 pub fn Pairing.weight(self) -> Int { min(@first.whole, @second.whole) }
 
 fn weigh(shared: [Pairing]) -> Comparison? {
-  claim if result is some(found) { found.averages(shared) }
+  claim if result is some(found) and every it in shared { matched(it) > 0 } {
+    found.averages(shared)
+  }
+
   claim if result is some(found) { found.has_right_verdict() }
   claim if result is some(found)
       and every it in shared { it.first.per_million() >= it.second.per_million() } {

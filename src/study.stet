@@ -5,7 +5,8 @@ import server/backend { User }
 import ../share/calendar { Period }
 import ../share/eggs { Tally }
 import ./access
-import ./comparison { Pairing }
+import ./comparison { Comparison, Pairing }
+import ./fairness
 import ./grid { Grid, Named, adds_up }
 import ./register
 import ./sheet { Tray }
@@ -61,10 +62,29 @@ pub spec fn Study.is_row(self, squares: [Tally], flock: Named) -> Bool {
 }
 
 pub fn Study.pairings(self, kind: Kind, first_id: Str, second_id: Str) -> List<Pairing> {
+  claim fairness.are_lined_up(result, self, kind, first_id, second_id)
+
   match kind {
     :incubator => @grid.pair_incubators(first_id, second_id, @flocks)
     :flock => @grid.pair_flocks(first_id, second_id, @incubators)
   }
+}
+
+pub fn Study.compare(self, kind: Kind, first_id: Str, second_id: Str) -> Comparison? {
+  claim fairness.is_fair(result, @trays, kind, first_id, second_id)
+  claim fairness.is_exact(result, self, kind, first_id, second_id)
+
+  prove every flock_id: Text {
+    if fairness.eggs_had(@trays, kind, first_id, flock_id) > 0 {
+      any flock in fairness.flocks(self, kind) { flock.id == flock_id }
+    }
+  } by {
+    fairness.lists_each_flock(self, kind, first_id, flock_id)
+  }
+
+  pairings = @pairings(kind, first_id, second_id)
+  proof fairness.sums_agree(pairings, self, kind, first_id, second_id)
+  comparison.compare(pairings)
 }
 
 // Looks up an id that came from an address.
