@@ -19,11 +19,13 @@ pub data Comparison {
 // These limits are copied from NOTES.md, so that a slip in the constants below can't change them.
 // A gap that's within 2 in a million of one counts as being on it.
 pub spec fn Comparison.has_right_verdict(self) -> Bool {
-  is_level = (@first - @second).abs() < 50_000 - 2 and @matched_eggs >= 200
   (@verdict is :first_behind) == is_clear_lead(@second - @first, @matched_eggs)
     and (@verdict is :second_behind) == is_clear_lead(@first - @second, @matched_eggs)
-    and (@verdict is :level) == is_level
+    and (@verdict is :level) == is_level_gap(@first - @second, @matched_eggs)
 }
+
+// It's under 5 points, on at least 200 eggs.
+pub spec fn is_level_gap(gap: Int, eggs: Int) -> Bool { gap.abs() < 50_000 - 2 and eggs >= 200 }
 
 // It's at least 5 points, on at least 50 eggs, and is more than √(2 ÷ eggs).
 pub spec fn is_clear_lead(gap: Int, eggs: Int) -> Bool {

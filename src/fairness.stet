@@ -3,7 +3,7 @@
 //
 // The words here are for two incubators. For two flocks, swap "flock" and "incubator".
 import ../share/eggs { Rate }
-import ./comparison { Comparison, Pairing, matched, millionths }
+import ./comparison { Comparison, Pairing, is_clear_lead, is_level_gap, matched, millionths }
 import ./grid { Named, total }
 import ./sheet { Tray }
 import ./state { Kind }
@@ -73,11 +73,26 @@ pub spec fn is_exact(
   first: Str,
   second: Str,
 ) -> Bool {
-  found = compared else return matched_eggs(studied, kind, first, second) == 0
-  found.matched_eggs == matched_eggs(studied, kind, first, second)
+  either_way =
+    (matched_eggs(studied, kind, first, second), matched_eggs(studied, kind, second, first))
+  found = compared else return either_way.0 == 0 and either_way.1 == 0
+  found.matched_eggs == either_way.0
+    and found.matched_eggs == either_way.1
     and found.first == figure(studied, kind, first, second)
     and found.second == figure(studied, kind, second, first)
     and found.has_right_verdict()
+}
+
+pub spec fn is_clearly_behind(studied: Study, kind: Kind, id: Str, rival: Str) -> Bool {
+  is_clear_lead(shortfall(studied, kind, id, rival), matched_eggs(studied, kind, id, rival))
+}
+
+pub spec fn is_level(studied: Study, kind: Kind, id: Str, rival: Str) -> Bool {
+  is_level_gap(shortfall(studied, kind, id, rival), matched_eggs(studied, kind, id, rival))
+}
+
+pub spec fn shortfall(studied: Study, kind: Kind, id: Str, rival: Str) -> Int {
+  figure(studied, kind, rival, id) - figure(studied, kind, id, rival)
 }
 
 pub spec fn flocks(studied: Study, kind: Kind) -> [Named] {

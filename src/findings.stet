@@ -1,7 +1,8 @@
 // Says which flocks or incubators the poor hatches follow.
 import ../share/eggs { Rate, Tally }
 import ./comparison { least_eggs_to_blame }
-import ./grid { Named }
+import ./fairness
+import ./grid { Named, total }
 import ./matchups { Matchup }
 import ./state { Kind }
 import ./study { Study }
@@ -14,20 +15,78 @@ pub data Suspect { who: Named, lag: Lag?, poor_fertility: Rate? }
 // The worst suspect comes first.
 pub data Finding { suspects: List<Suspect>, pairs: Int, level_pairs: Int }
 
+pub spec fn Finding.is_right(self, studied: Study, kind: Kind) -> Bool {
+  members = studied.members(kind)
+  every suspect in @suspects {
+    members.has(suspect.who)
+      and suspect.is_right(studied, kind)
+      and (suspect.lag is not none or suspect.poor_fertility is not none)
+  }
+    and every who in members {
+      if lags(studied, kind, who) or is_infertile(studied, kind, who) {
+        any it in @suspects { it.who == who }
+      }
+    }
+    and (@level_pairs == @pairs) == are_all_level(studied, kind)
+}
+
+spec fn Suspect.is_right(self, studied: Study, kind: Kind) -> Bool {
+  (@lag is not none) == lags(studied, kind, @who)
+    and (@poor_fertility is not none) == is_infertile(studied, kind, @who)
+    and if @lag is some(lag) { lag.is_deserved(studied, kind, @who) }
+}
+
+// It really did worse than the leader, with a flock that they both had.
+spec fn Lag.is_deserved(self, studied: Study, kind: Kind, who: Named) -> Bool {
+  fairness.ever_did_worse(studied.trays, kind, who.id, @leader.id)
+    and fairness.is_clearly_behind(studied, kind, who.id, @leader.id)
+    and @widest_gap == fairness.shortfall(studied, kind, who.id, @leader.id)
+}
+
+spec fn lags(studied: Study, kind: Kind, who: Named) -> Bool {
+  any rival in studied.members(kind) { fairness.is_clearly_behind(studied, kind, who.id, rival.id) }
+}
+
+// It's a flock that's under 75% fertile, on at least 50 eggs. An incubator never is.
+spec fn is_infertile(studied: Study, kind: Kind, who: Named) -> Bool {
+  set = studied.incubators.map(it => total(studied.trays, who.id, it.id, :set)).sum()
+  fertile = studied.incubators.map(it => total(studied.trays, who.id, it.id, :fertile)).sum()
+  kind is :flock and set >= 50 and 4 * fertile < 3 * set
+}
+
+spec fn are_all_level(studied: Study, kind: Kind) -> Bool {
+  every who in studied.members(kind) {
+    every rival in studied.members(kind) {
+      who.id == rival.id or fairness.is_level(studied, kind, who.id, rival.id)
+    }
+  }
+}
+
 pub fn Finding.new(found: Study, kind: Kind) -> Finding {
+  claim result.is_right(found, kind)
+
   pairs = matchups.all(found, kind)
-  var suspects = found.members(kind).map(who => Suspect {
+  var suspects = found.members(kind).map(who => Suspect(found, kind, who, pairs))
+  suspects.retain(it => it.lag is not none or it.poor_fertility is not none)
+  suspects.sort_by(it => (-(it.lag?.behind else 0), -(it.lag?.widest_gap else 0)))
+  Finding { suspects, pairs: pairs.size, level_pairs: count_level(found, kind, pairs) }
+}
+
+fn count_level(found: Study, kind: Kind, pairs: [Matchup]) -> Int {
+  proved require matchups.are_all_right(pairs, found, kind)
+  claim (result == pairs.size) == are_all_level(found, kind)
+
+  pairs.count(pair => pair.comparison?.verdict == :level)
+}
+
+fn Suspect.new(found: Study, kind: Kind, who: Named, pairs: [Matchup]) -> Suspect {
+  proved require matchups.are_all_right(pairs, found, kind) and found.members(kind).has(who)
+  claim result.who == who and result.is_right(found, kind)
+
+  Suspect {
     who,
     lag: lag_of(who, pairs),
     poor_fertility: if kind is :flock { poor_fertility(found, who) } else { none },
-  })
-
-  suspects.retain(it => it.lag is not none or it.poor_fertility is not none)
-  suspects.sort_by(it => (-(it.lag?.behind else 0), -(it.lag?.widest_gap else 0)))
-  Finding {
-    suspects,
-    pairs: pairs.size,
-    level_pairs: pairs.count(pair => pair.comparison?.verdict == :level),
   }
 }
 
@@ -35,12 +94,28 @@ const least_fertile_percent = 75
 
 // No incubator affects fertility, so a flock can be blamed for that without a comparison.
 fn poor_fertility(found: Study, flock: Named) -> Rate? {
-  fertile = Tally.sum(found.squares_of(flock)).fertility()
+  claim (result is not none) == is_infertile(found, :flock, flock)
+
+  squares = found.squares_of(flock)
+  prove squares.map(it => Int(it.set))
+    == found.incubators.map(it => total(found.trays, flock.id, it.id, :set))
+  prove squares.map(it => it.set - it.infertile)
+    == found.incubators.map(it => total(found.trays, flock.id, it.id, :fertile))
+  prove squares.sum(it => it.set - it.infertile)
+    == squares.sum(it => it.set) - squares.sum(it => it.infertile)
+  fertile = Tally.sum(squares).fertility()
   is_poor = fertile.part * 100 < least_fertile_percent * fertile.whole
   if is_poor and fertile.whole >= least_eggs_to_blame { fertile } else { none }
 }
 
 fn lag_of(who: Named, pairs: [Matchup]) -> Lag? {
+  claim (result is none) == every pair in pairs { lead_over(who, pair) is none }
+  claim if result is some(lag) {
+    any pair in pairs {
+      lead_over(who, pair) == Lead { leader: lag.leader, gap: lag.widest_gap }
+    }
+  }
+
   leads = pairs.filter_map(pair => lead_over(who, pair))
   widest = try leads.max_by(lead => lead.gap)
   compared_with =

@@ -47,6 +47,11 @@ export query overview(user: User, db: State, now: Now, period: Period) -> Overvi
   claim succeeds == access.is_manager(user)
   claim if succeeds and Study(db, user, period, now) returns studied { result.has_grid_of(studied) }
 
+  claim if succeeds and Study(db, user, period, now) returns studied {
+    result.about_incubators.is_right(studied, :incubator)
+      and result.about_flocks.is_right(studied, :flock)
+  }
+
   found = Study(db, user, period, now)
   rows = found.flocks.map(flock => FlockRow(found, flock))
   Overview {
