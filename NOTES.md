@@ -13,7 +13,7 @@ The brief is silent on these. Each says what the app does today.
 Who may see and do what:
 
 - A visitor sees only the sign-in screens. Nobody joins without an invitation.
-- A **worker** hands in sheets, and sees their own sheets and the lists of flocks and incubators.
+- A **worker** hands in sheets, and sees their own sheets and the lists of flocks and incubators. They learn nothing of a colleague's sheets, beyond the refusal of a tray that's taken.
 - A **manager** also sees every sheet and the results, accepts or returns sheets, keeps the lists of flocks and incubators, and invites or disables workers.
 - An **admin** is a manager who also gives out roles.
 

@@ -5,10 +5,12 @@ import server/two_worlds
 import ./account { signed_in, worker }
 import ./helpers { Hatchery, counts, open_hatchery }
 import ./main { play }
+import ./matchups
 import ./people { invited }
 import ./register
 import ./results
 import ./sheets
+import ./state { Kind }
 
 // This fails if a worker can see or change what's another's, or use what's only for managers. It
 // finds each export by itself.
@@ -56,13 +58,45 @@ test "a worker can't tell what a colleague counted, or what their email address 
   })
 }
 
-// two_worlds can't make up the arguments for these calls.
+// src/privacy.stet proves this of today's exports, and this test also finds any that's added later.
+test "a worker can't tell that a colleague has any sheets, unless they ask for the same tray"
+    with scenarios {
+  set_time_limit(5m)
+
+  // two_worlds would send Nok's own trays to these, so the scene calls them with others.
+  may_say_taken: [Str] = ["POST /_calls/sheets/hand_in", "POST /_calls/sheets/correct"]
+  two_worlds.run(play, except: may_say_taken, worlds => {
+    (farm, lek) = (open_hatchery(), worker("lek"))
+    _ = worlds.secretly(owner: farm.nok, outsiders: [lek], () => {
+      _ = farm.accepted(farm.tray("N1"))
+      _ = farm.accepted(farm.tray("N1", "South", "M2"))
+      farm.send_back(farm.hand_in(farm.tray("N2")))
+      farm.nok.post_call(Server.sheets.hand_in(farm.tray("N3")))
+    })
+
+    // Each of these only just misses a tray that's taken.
+    for tray in [
+      farm.tray("N1", incubator: "M3"),
+      farm.tray("N2"),
+      farm.tray("N3", on: "2027-02-28"),
+    ] {
+      _ = lek.send(Server.sheets.hand_in(tray))
+    }
+
+    try_the_rest(farm, lek)
+  })
+}
+
+// two_worlds can't make up the arguments for these calls, or doesn't try them all.
 fn try_the_rest(farm: Hatchery, outsider: TestClient) {
   id = outsider.send(Server.sheets.hand_in(farm.tray("B1"))) catch _ { "" }
   _ = outsider.post_call(Server.sheets.correct(id, Edit.of(farm.tray("B1"), farm.tray("A1"))))
   north = Seen.of(farm.malee.send(Server.register.list(:flock))[0])
   _ = outsider.post_call(Server.register.set_retired(north, true))
   _ = outsider.post_call(Server.results.square(:all_time, farm.id("North"), farm.id("M1")))
+  for period in Period.all {
+    for kind in Kind.all { _ = outsider.post_call(Server.matchups.list(period, kind)) }
+  }
 }
 
 // What a manager may use comes after `except`, so that a route that's added later is refused too.

@@ -26,10 +26,15 @@ pub data SheetRow {
 pub SheetRow is fields.Fields
 
 export query page(user: User, db: State, query: Query) -> ServerPage<SheetRow> {
-  words = query.search_words()
-  var rows = access.visible(db, user)
+  rows = access.visible(db, user)
     .filter(found => passes_filters(found.sheet, query))
     .map(found => row_of(db, found))
+  search_and_page(rows, query)
+}
+
+// This isn't given the store, so it can't count or order anything that the user may not see.
+fn search_and_page(take rows: List<SheetRow>, query: Query) -> ServerPage<SheetRow> {
+  words = query.search_words()
   rows.retain(row => words.all(word => mentions(row, word)))
 
   order = query.order("-hatched_on")
