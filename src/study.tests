@@ -1,0 +1,137 @@
+// Drawn hatcheries go through the real server, and its results are checked against a plain list of
+// trays. This covers what the claims leave out: the orders, the counts in a finding, each day's
+// hatch, and a pair's own screen.
+import random
+import server/scenarios
+import ../share/eggs { Counts }
+import ./comparison { Verdict }
+import ./findings { Finding }
+import ./helpers { Hatchery, counts, open_hatchery }
+import ./main { play }
+import ./matchups { Matchup }
+import ./results
+
+with scenarios
+
+const flock_names: List<Text> = ["North", "South", "West"]
+const machine_names: List<Text> = ["M1", "M2", "M3", "M10"]
+
+// The first of these is a day too old for the last 30 days.
+const days: List<Text> = ["2027-01-30", "2027-01-31", "2027-02-14", "2027-03-01"]
+
+data PlainTray { flock: Text, machine: Text, day: Text, eggs: Counts }
+
+// Returns the trays that should count.
+fn hand_in_trays(farm: Hatchery, seed: Int, period: Period) -> List<PlainTray> {
+  var rng = random.new(seed), counted = List<PlainTray>()
+  for number in 0..20 {
+    set = 1 + rng.below(600)
+    infertile = if rng.below(8) == 0 { set } else { rng.below(set / 2 + 1) }
+    hatched = rng.below(set - infertile + 1)
+    eggs = counts(set, infertile, rng.below(set - infertile - hatched + 1), hatched)
+    (flock, machine, day) =
+      (flock_names[rng.below(3)], machine_names[rng.below(4)], days[rng.below(4)])
+    tray = farm.tray("T{number}", flock, machine, eggs, on: day)
+    id = farm.hand_in(tray)
+
+    // A sheet stops after any of these steps, though most stop at an acceptance.
+    steps = [0, 1, 1, 1, 1, 2, 3, 4, 4][rng.below(9)]
+    if steps >= 1 { farm.accept(id) }
+    if steps >= 2 { farm.send_back(id) }
+    if steps >= 3 { farm.correct(id, tray) }
+    if steps >= 4 { farm.accept(id) }
+    if steps is 1 | 4 and (period is :all_time or day != days[0]) {
+      counted.push(PlainTray { flock, machine, day, eggs })
+    }
+  }
+
+  counted
+}
+
+fn tally(trays: [PlainTray]) -> Tally {
+  Tally {
+    trays: trays.size,
+    set: trays.sum(it => it.eggs.set),
+    infertile: trays.sum(it => it.eggs.infertile),
+    broken: trays.sum(it => it.eggs.broken),
+    hatched: trays.sum(it => it.eggs.hatched),
+  }
+}
+
+fn in_square(trays: [PlainTray], flock: Str, machine: Str) -> List<PlainTray> {
+  trays.filter(it => it.flock == flock and it.machine == machine)
+}
+
+fn check_square(farm: Hatchery, period: Period, trays: [PlainTray], flock: Str, machine: Str) {
+  own = in_square(trays, flock, machine)
+  by_day = days.map(day => (copy day, tally(own.filter(it => it.day == day))))
+  sent = farm.malee.send(Server.results.square(period, farm.id(flock), farm.id(machine)))
+  expect sent.hatches.map(it => ("{it.day}", it.tally)) == by_day.filter(it => it.1.trays > 0)
+}
+
+fn check_pair(farm: Hatchery, period: Period, trays: [PlainTray], pair: Matchup) {
+  var shared = List<Pairing>(), left_out = List<Text>()
+  for name in flock_names {
+    first = tally(in_square(trays, name, pair.first.name)).hatch_rate()
+    second = tally(in_square(trays, name, pair.second.name)).hatch_rate()
+    if first.whole > 0 and second.whole > 0 {
+      shared.push(Pairing { name, first, second })
+    } else if first.whole + second.whole > 0 {
+      left_out.push(name)
+    }
+  }
+
+  sent = farm.malee.send(Server.matchups.one(period, :incubator, pair.first.id, pair.second.id))
+  expect sent.matchup == pair and sent.shared == shared and sent.left_out == left_out
+  expect (pair.comparison?.shared_count else 0) == shared.size
+}
+
+// A finding has to tell the same story as the list of pairs.
+fn check_finding(finding: Finding, pairs: [Matchup]) {
+  expect finding.pairs == pairs.size
+  expect finding.level_pairs == pairs.count(it => it.comparison?.verdict == :level)
+  expect Set.of(finding.suspects.map(it => it.who.id)).size == finding.suspects.size
+  var ranks = List<(Int, Int)>()
+  for suspect in finding.suspects {
+    var compared_with = 0, gaps = List<Int>()
+    for pair in pairs {
+      found = pair.comparison else continue
+      if pair.first != suspect.who and pair.second != suspect.who { continue }
+      compared_with += 1
+      behind: Verdict = if pair.first == suspect.who { :first_behind } else { :second_behind }
+      if found.verdict == behind { gaps.push((found.first - found.second).abs()) }
+    }
+
+    expect suspect.lag.map(it => (it.behind, it.compared_with, it.widest_gap))
+      == gaps.max().map(widest => (Int(gaps.size), compared_with, widest))
+    ranks.push((gaps.size, gaps.max() else 0))
+  }
+
+  expect ranks == ranks.sorted().reversed()
+}
+
+test "every result agrees with a plain list of the trays that should count" {
+  (seed, period) = (each(0..8), each(Period.month, Period.all_time))
+  play(() => {
+    var farm = open_hatchery()
+    farm.add(:incubator, "M10")
+    trays = hand_in_trays(farm, seed, period)
+    flocks = flock_names.filter(name => trays.any(it => it.flock == name))
+    machines = machine_names.filter(name => trays.any(it => it.machine == name))
+
+    overview = farm.malee.send(Server.results.overview(period))
+    expect overview.total == tally(trays)
+    expect overview.incubators.map(it => it.name) == machines
+    expect overview.rows.map(it => it.flock.name) == flocks
+    for row in overview.rows {
+      expect row.squares == machines.map(name => tally(in_square(trays, row.flock.name, name)))
+      for name in machines { check_square(farm, period, trays, row.flock.name, name) }
+    }
+
+    pairs = farm.malee.send(Server.matchups.list(period, :incubator))
+    expect pairs.size == machines.size * (machines.size - 1) / 2
+    for pair in pairs { check_pair(farm, period, trays, pair) }
+    check_finding(overview.about_incubators, pairs)
+    check_finding(overview.about_flocks, farm.malee.send(Server.matchups.list(period, :flock)))
+  })
+}
