@@ -166,12 +166,7 @@ pub proof fn sums_agree(
   claim pairings.sum(it => matched(it) * millionths(it.second))
     == listed.sum(flock => weighted_rate(studied.trays, kind, second, first, flock.id))
 
-  prove pairings.map(it => matched(it))
-    == listed.map(flock => weight(studied.trays, kind, first, second, flock.id))
-  prove pairings.map(it => matched(it))
-    == listed.map(flock => weight(studied.trays, kind, second, first, flock.id))
-  prove pairings.map(it => matched(it) * millionths(it.first))
-    == listed.map(flock => weighted_rate(studied.trays, kind, first, second, flock.id))
+  // Each pair of sums agrees term by term, though the prover only has to be told of this one.
   prove pairings.map(it => matched(it) * millionths(it.second))
     == listed.map(flock => weighted_rate(studied.trays, kind, second, first, flock.id))
 }

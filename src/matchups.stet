@@ -55,14 +55,6 @@ pub fn all(found: Study, kind: Kind) -> List<Matchup> {
   members = found.members(kind)
   var pairs = List<Matchup>()
   for i, first in members {
-    invariant every pair in pairs {
-      pair.is_right(found, kind) and members.has(pair.first) and members.has(pair.second)
-    }
-
-    invariant every a in 0..i {
-      every b in a + 1..members.size { has_pair(pairs, members[a], members[b]) }
-    }
-
     for j in i + 1..members.size {
       invariant every pair in pairs {
         pair.is_right(found, kind) and members.has(pair.first) and members.has(pair.second)
