@@ -15,6 +15,8 @@ pub data Suspect { who: Named, lag: Lag?, poor_fertility: Rate? }
 // The worst suspect comes first.
 pub data Finding { suspects: List<Suspect>, pairs: Int, level_pairs: Int }
 
+// It names those that are clearly behind another or poorly fertile, and no others. Its counts of
+// pairs are equal only if all are level, which is when the page says so.
 pub spec fn Finding.is_right(self, studied: Study, kind: Kind) -> Bool {
   members = studied.members(kind)
   every suspect in @suspects {

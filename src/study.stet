@@ -46,6 +46,9 @@ pub fn Study.new(db: State, user: User, period: Period, now: Moment) -> Study {
 }
 
 pub fn Study.members(self, kind: Kind) -> [Named] {
+  claim if kind is :flock { lists_once(result, @trays.map(tray => tray.flock_id)) }
+  claim if kind is :incubator { lists_once(result, @trays.map(tray => tray.incubator_id)) }
+
   if kind is :flock { @flocks } else { @incubators }
 }
 
