@@ -8,25 +8,41 @@ A web app that shows a duck hatchery whether its poor hatches follow the eggs or
 Sign in at http://127.0.0.1:8080, add flocks and incubators under Setup, and invite workers from People, in the menu under your name. `SMTP=log` prints each invitation's link in place of mailing it. Any admin can demote or disable the others.
 
 ## What's proved, and what's tested
-`stet prove` shows these of every change that the server can make:
+`stet prove` shows what's listed here, for any saved sheets. Each proof ends at the server's reply, and says nothing of a call that panics. They all trust Stet's store, and that signing in finds the right person.
+
+**Every change that the server can make** (src/state.stet)
 - Nobody hands in a sheet in someone else's name, and people change or withdraw only their own unaccepted sheets.
 - Only a manager accepts or returns a sheet, or changes the lists of flocks and incubators. Only a waiting sheet is accepted, and accepting it leaves what's written on it alone.
-- A sheet names a listed flock and incubator. Its history only grows, until it's withdrawn.
+- A sheet names a listed flock and incubator.
+- Until a sheet is withdrawn, each change adds one step to its history and leaves the rest alone. That step has the caller's name and the time, and matches the sheet's new status and counts. Steps that an older release saved aren't checked again.
 
-It shows these of the arithmetic, for any trays:
-- A square of the grid's hatch rate is its own trays' ducklings, out of their fertile eggs. More infertile eggs, or fewer, change none of the rates that two incubators are compared by.
-- Given two machines' rates for each flock, there's a comparison exactly when they share a flock, and the other flocks make no difference to it. A machine that does at least as well on each shared flock is never rated lower, or called behind.
+**What a manager accepts is what they saw** (src/review.stet and sheets.stet)
+- A sheet is sent with its saved counts, status and number of steps. Accepting, returning or withdrawing it is refused if that number has changed, and otherwise works for anyone who's allowed to do it.
+- This relies on the store's never reusing an id. That the page sends back the number that it drew is only tested.
 
-It also shows that a query can open a sheet only for its worker or a manager. That doesn't hide that a sheet exists, or its owner, incubator, date, label and status, which are indexed. That workers aren't sent those is only tested.
+**The results** (src/fairness.stet has the definitions)
+- They come from just the period's accepted sheets, each counted once.
+- Each square has its own trays' number, eggs, hatch rate, breakage and fertility, and each total is the sum of its squares.
+- More infertile eggs, or fewer, change none of the rates that two incubators are compared by.
+- Every two incubators with a tray in the period are listed as a pair. They get a comparison exactly when both have had fertile eggs from one flock.
+- A machine is never rated below another, called behind it, or named for that under "Is it the machine?", unless it did worse with a flock that both had.
+- A pair's matched eggs, weighted rates and verdict are those in NOTES.md, with rates rounded down to millionths. That rounding takes no gap across a limit that it's exactly on is only tested.
+- Those named are exactly the ones that are clearly behind another, and the flocks of poor fertility. All are counted as level only if every pair is.
+- The same goes for two flocks, on the incubators that they've shared and all the eggs set.
 
-Two rules are checked on every call, and tested: removed, broken and hatched eggs never exceed the eggs set, and no tray is counted twice.
+**A worker learns nothing of a colleague's sheets** (src/privacy.stet)
+- Each query and mutation about sheets or results gives a worker the same answer or refusal, whatever sheets other people have. The one exception is asking for a tray that a colleague holds. Which trays count as held is only tested.
+- That covers the exports that the file lists, and not how long a reply takes. A new query can open a sheet only for its worker or a manager, but it could still give away what's indexed: the owner, incubator, date, label and status. src/access.tests looks for that in every export.
 
-The rest is only tested, by `stet test --scripts`, which needs Node 22.15 and Python 3. That includes picking a period's accepted sheets, lining up two machines' rates, the weighted figures, the verdicts and findings, refusing a decision from a screen that's out of date, and what the page shows. The Thai hasn't been read by a native speaker, or seen in a Thai font.
+Three rules are checked on every call, and tested: removed, broken and hatched eggs never exceed the eggs set, no two sheets hold the same tray, and only a manager sets someone else's name.
+
+The rest is only tested, by `stet test --scripts`, which needs Node 22.15 and Python 3. That includes which new or corrected sheets are taken; the names and the order in each list, and that no pair or suspect comes twice; a square's hatches day by day; a pair's number of shared flocks, and its figures for each; a finding's "behind 1 of 2", its choice of the widest gap and its fertility figure; accounts; and all that the page shows. The Thai hasn't been read by a native speaker, or seen in a Thai font.
 
 ## Reading the code
 - share/eggs.stet has the counts and the rates, and src/sheet.stet has a sheet.
 - src/state.stet has the saved data and its rules, and src/access.stet says who may see and do what.
-- src/grid.stet, comparison.stet and findings.stet work out the results.
+- src/study.stet, grid.stet, comparison.stet and findings.stet work out the results.
+- src/fairness.stet and privacy.stet are only for proofs, and never run.
 - site/src/ has the screens. Each file has its own English words, and site/catalogs/th.json has the Thai. `stet build` lists what's untranslated, apart from the table of refusals in src/access.stet.
 
 The tables and the grid are Stet's data_table, and the dialogs, menus, tabs and toasts are its widgets. The combobox is left out, since a phone's own picker suits a worker's short lists better, and so are tooltips, since every figure is printed where a finger can't hover. Stet has no charts here, so those are drawn by hand.
