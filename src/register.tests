@@ -31,6 +31,18 @@ test "two flocks can't share a name, though a flock and an incubator can" with s
   })
 }
 
+test "a flock isn't listed twice because its name was typed another way, or with no name"
+    with scenarios {
+  play(() => {
+    malee = manager("malee")
+    _ = malee.send(Server.register.add(:flock, named("บ้านแพ้ว")))
+    expect malee.send(Server.register.add(:flock, named("บ้านเเพ้ว"))) fails e
+      and e.message == "That name is already on the list."
+    expect malee.send(Server.register.add(:flock, named("\u{200e}"))) fails e
+      and e.message == "Enter a name of up to 40 characters."
+  })
+}
+
 test "a manager renames a flock, but not to another's name, and retires it"
     with scenarios, test_tabs {
   play(() => {

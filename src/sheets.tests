@@ -70,6 +70,23 @@ test "of three workers who hand in the same tray at once, one succeeds" {
   })
 }
 
+test "a tray isn't counted twice because its label was typed another way" {
+  (label, again) = each(("A1", "A1\u{200b}"), ("A 1", "A  1"), ("แถว 1", "เเถว 1"), ("ก1", "ก๑"))
+  play(() => {
+    farm = open_hatchery()
+    _ = farm.accepted(farm.tray(label))
+    expect farm.hand_in(farm.tray(again)) fails e and e.message.contains("already has a sheet")
+  })
+}
+
+test "a label has to show something" {
+  play(() => {
+    farm = open_hatchery()
+    expect farm.hand_in(farm.tray(each("\u{200e}", "\u{3164} "))) fails e
+      and e.message == "Enter a label of up to 20 characters."
+  })
+}
+
 test "a label can be used again in another incubator, or on another day" {
   play(() => {
     farm = open_hatchery()
