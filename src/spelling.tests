@@ -1,0 +1,77 @@
+import sim
+import time
+import ../share/eggs { Counts }
+import ./sheet { Tray }
+import ./state { Entry, EntryDetails }
+
+// Each row has the ways to type one piece of a name. Some rows differ by as little as a tone mark.
+const pieces: List<List<Text>> = [
+  ["a", "A", "ａ"],
+  ["b"],
+  ["a b", "A  b", "a\u{a0}b", "a\tB"],
+  ["1", "๑", "１"],
+  ["2", "๒"],
+  ["e"],
+  ["é", "e\u{301}", "É"],
+  ["แด", "เเด"],
+  ["เด"],
+  ["นา"],
+  ["นำ", "น\u{e4d}า"],
+  ["น้ำ", "น\u{e4d}\u{e49}า", "น\u{e49}\u{e4d}า"],
+  ["ที่", "ท\u{e48}\u{e35}", "ท\u{e35}\u{e48}\u{e48}", "ท\u{e35}\u{e35}\u{e48}"],
+  ["ที้"],
+  ["ฝู่", "ฝ\u{e48}\u{e39}"],
+]
+
+const unseen: List<Text> = ["", "\u{200b}", "\u{200e}", "\u{ad}", "\u{feff}"]
+const margins: List<Text> = ["", " ", "\u{a0}", "\u{200b} ", " \u{200b}"]
+
+// Three pieces fit in a label, however they're typed.
+type Name = List<u8> where 1 <= it.size <= 3
+
+fn as_read(name: Name) -> Text { name.map(it => pieces[Int(it) % pieces.size][0]).join("") }
+
+fn as_typed(name: Name) -> Text {
+  var typed = Text(sim.one_of(margins))
+  for number in name {
+    typed.add(sim.one_of(pieces[Int(number) % pieces.size]))
+    typed.add(sim.one_of(unseen))
+  }
+
+  typed + sim.one_of(margins)
+}
+
+fn tray(label: Str) -> Tray {
+  Tray {
+    flock_id: "north",
+    incubator_id: "one",
+    label,
+    hatched_on: time.date(Moment.epoch()),
+    counts: Counts { set: 100, infertile: 10, broken: 2, hatched: 70 },
+    remark: "",
+  }
+}
+
+fn flock(name: Str) -> Entry {
+  Entry { kind: :flock, details: EntryDetails { name, note: "" } }
+}
+
+test "two labels, or two names, are the same exactly when they read the same" (
+  name: Name,
+  other: Name,
+) {
+  second = if each(true, false) { name } else { other }
+  (first_typed, second_typed) = (as_typed(name), as_typed(second))
+  is_same = as_read(name) == as_read(second)
+  expect (tray(first_typed).identity() == tray(second_typed).identity()) == is_same
+  expect (flock(first_typed).name_key() == flock(second_typed).name_key()) == is_same
+}
+
+test "each way to type a piece matches its own row, and no other" {
+  ways = pieces.flat_map(row => row.map(way => (copy row[0], copy way)))
+  for (read_as, typed) in ways {
+    for (other_read_as, other_typed) in ways {
+      expect (tray(typed).identity() == tray(other_typed).identity()) == (read_as == other_read_as)
+    }
+  }
+}
