@@ -35,7 +35,8 @@ Results:
 - A weak flock never makes a good incubator look bad: one that does at least as well as another on each shared flock is never rated below it.
 
 ## Other rules
-- A tray is known by its incubator, its hatch date and its label, whatever the label's case. A second sheet for it is refused, unless the first has been returned. That refusal does tell a worker that someone has handed the tray in.
+- A tray is known by its incubator, its hatch date and its label. A second sheet for it is refused, unless the first has been returned. That refusal does tell a worker that someone has handed the tray in.
+- Two labels or names are the same if they differ only in case, in the amount of space between or around words, in invisible characters, in the script of their digits (๑ and 1), or in how a Thai syllable was typed (เเ and แ, or the order of its marks). "A1" and "A 1" are different. One that shows nothing is refused. If an older release saved the same one twice, both stay, and neither can be edited without changing it.
 - A tray holds 1 to 10,000 eggs. Its hatch date is from 2000 up to today, in Thailand.
 - The form for a new sheet starts with the last one's incubator and date, until midnight. It never fills in the flock.
 - Returning a sheet takes a reason. Saving a returned sheet hands it in again, even unchanged, and it can't be accepted before that.

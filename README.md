@@ -34,7 +34,7 @@ Sign in at http://127.0.0.1:8080, add flocks and incubators under Setup, and inv
 - Each query and mutation about sheets or results gives a worker the same answer or refusal, whatever sheets other people have. The one exception is asking for a tray that a colleague holds. Which trays count as held is only tested.
 - That covers the exports that the file lists, and not how long a reply takes. A new query can open a sheet only for its worker or a manager, but it could still give away what's indexed: the owner, incubator, date, label and status. src/access.tests looks for that in every export.
 
-Three rules are checked on every call, and tested: removed, broken and hatched eggs never exceed the eggs set, no two sheets hold the same tray, and only a manager sets someone else's name.
+Four rules are checked on every call, and tested: removed, broken and hatched eggs never exceed the eggs set, no sheet takes a tray that another holds, no name is added to a list twice, and only a manager sets someone else's name. Which spellings count as the same (src/spelling.stet) is only tested.
 
 The rest is only tested, by `stet test --scripts`, which needs Node 22.15 and Python 3. That includes which new or corrected sheets are taken; the names and the order in each list, and that no pair or suspect comes twice; a square's hatches day by day; a pair's number of shared flocks, and its figures for each; a finding's "behind 1 of 2", its choice of the widest gap and its fertility figure; accounts; and all that the page shows. The Thai hasn't been read by a native speaker, or seen in a Thai font.
 

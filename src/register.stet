@@ -2,6 +2,7 @@
 // keep it.
 import calls { Edit, Seen }
 import server/backend { Staff, Tx, User }
+import ./spelling
 import ./state { Entry, EntryDetails, Kind, State }
 
 pub data Listing { key id: Text, kind: Kind, details: EntryDetails, is_retired: Bool }
@@ -22,7 +23,7 @@ export mutation add(
   details: EntryDetails,
 ) -> Text {
   (id, entry) = (tx.new_id(), Entry { kind, details })
-  check_name_is_free(db, id, entry)
+  check_name(db, id, entry)
   db.register.insert(id, entry)
   id
 }
@@ -35,7 +36,7 @@ export mutation update(
 ) -> EntryDetails {
   var entry = db.register.get(id) else fail calls.not_found()
   entry.details = change.over(entry.details)
-  check_name_is_free(db, id, entry)
+  check_name(db, id, entry)
   db.register.put(id, entry)
   entry.details
 }
@@ -48,8 +49,12 @@ export mutation set_retired(_: Staff, edit db: State, seen: Seen<Listing>, is_re
   db.register.put(id, Entry { ..entry, is_retired })
 }
 
-fn check_name_is_free(db: State, id: Str, entry: Entry) {
-  if db.register.find(it => it.name, entry.name_key()) is some((other_id, _)) and other_id != id {
+fn check_name(db: State, id: Str, entry: Entry) {
+  if spelling.key(entry.details.name).is_empty() {
+    fail calls.invalid("Enter a name of up to 40 characters.", field: "name")
+  }
+
+  if db.register.all_with_key(it => it.name, entry.name_key()).keys().any(holder => holder != id) {
     fail calls.invalid("That name is already on the list.", field: "name")
   }
 }

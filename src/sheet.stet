@@ -1,7 +1,7 @@
 // A batch sheet, as it's saved. Who may change one is in state.stet.
 import time
-import unicode
 import ../share/eggs { Counts }
+import ./spelling
 
 pub type TrayLabel = Text
   where not it.is_blank() and it.char_count() <= 20, "Enter a label of up to 20 characters."
@@ -24,7 +24,7 @@ pub data Tray {
 pub type TrayKey = (Text, time.Date, Text)
 
 // Two sheets with the same key are about the same tray.
-pub fn Tray.identity(self) -> TrayKey { (@incubator_id, @hatched_on, unicode.name_key(@label)) }
+pub fn Tray.identity(self) -> TrayKey { (@incubator_id, @hatched_on, spelling.key(@label)) }
 
 pub type Status = waiting | returned | accepted
 
@@ -37,6 +37,11 @@ pub data Sheet { tray: Tray, status: Status, history: List<Step> }
 
 pub fn Sheet.new(tray: Tray, user_id: Str, at: Moment) -> Sheet {
   Sheet { tray, status: :waiting, history: [Step { event: :handed_in(tray), user_id, at }] }
+}
+
+// A returned sheet gives up its tray, or a worker who had left would hold it for good.
+pub fn Sheet.held_tray(self) -> TrayKey? {
+  if @status is :returned { none } else { @tray.identity() }
 }
 
 pub fn Sheet.record(edit self, step: Step) {

@@ -6,6 +6,7 @@ import ../share/calendar
 import ./access { OpenSheet }
 import ./sheet { Event, Sheet, Step, Tray }
 import ./shown_sheet { Revision, ShownSheet }
+import ./spelling
 import ./state { Kind, State }
 
 export query one(user: User, db: State, id: Text) -> ShownSheet {
@@ -88,12 +89,23 @@ fn check_tray(db: State, id: Str, tray: Tray, earlier: Tray?, now: Moment) {
     fail calls.invalid("That's too long ago. Check the year.", field: "hatched_on")
   }
 
-  if db.sheets.find(it => it.tray, tray.identity()) is some((other_id, _)) and other_id != id {
+  if spelling.key(tray.label).is_empty() {
+    fail calls.invalid("Enter a label of up to 20 characters.", field: "label")
+  }
+
+  if has_another_sheet(db, id, tray) {
     fail calls.invalid(
       "This tray already has a sheet, for that incubator and date.",
       field: "label",
     )
   }
+}
+
+fn has_another_sheet(db: State, id: Str, tray: Tray) -> Bool {
+  spec holders = db.sheets.rows_with(it => it.tray, tray.identity())
+  claim result == any holder: Text { holder != id and holders.get(holder) is not none }
+
+  db.sheets.all_with_key(it => it.tray, tray.identity()).keys().any(holder => holder != id)
 }
 
 // A sheet may keep a flock or an incubator that has been retired since it was handed in.

@@ -1,13 +1,13 @@
 // What the server saves, and the rules that it follows. Rows are held in memory, and each change is
 // synced to a log on disk before the reply is sent.
 import time
-import unicode
 import server/members
 import server/private_rows { Private }
 import server/saved_state
 import server/store
 import ./roles { Role }
 import ./sheet { Sheet, TrayKey }
+import ./spelling
 
 // A form shows the message that follows each `where`.
 pub type UserName = Text
@@ -25,12 +25,12 @@ pub data EntryDetails { name: EntryName, note: EntryNote }
 // A flock or an incubator, as the register has it.
 pub data Entry { kind: Kind, details: EntryDetails, is_retired: Bool = false }
 
-pub fn Entry.name_key(self) -> (Int, Text) { (Int(@kind), unicode.name_key(@details.name)) }
+pub fn Entry.name_key(self) -> (Int, Text) { (Int(@kind), spelling.key(@details.name)) }
 
 pub data RegisterIndexes { name: store.Index<(Int, Text)> }
 
 pub RegisterIndexes is store.Indexes<Text, Entry> {
-  fn add_keys(edit self, _id: Text, entry: Entry) { @name.add_unique(entry.name_key()) }
+  fn add_keys(edit self, _id: Text, entry: Entry) { @name.add(entry.name_key()) }
 }
 
 // A sheet's owner is the person who handed it in. Queries can only open one through access.stet.
@@ -46,16 +46,15 @@ pub data SheetIndexes {
 
 pub SheetIndexes is store.Indexes<Text, SavedSheet> {
   fn add_keys(edit self, _id: Text, saved: SavedSheet) {
-    Sheet { tray, status, .. } = saved.read_for_index(@tray)
+    written = saved.read_for_index(@tray)
     @owner.add(saved.owner)
-    match status {
-      :waiting => @waiting.add(tray.hatched_on)
-      :accepted => @accepted.add(tray.hatched_on)
+    match written.status {
+      :waiting => @waiting.add(written.tray.hatched_on)
+      :accepted => @accepted.add(written.tray.hatched_on)
       :returned => @returned_to.add(saved.owner)
     }
 
-    // A returned sheet gives up its tray, or a worker who had left would hold it for good.
-    if status is not :returned { @tray.add_unique(tray.identity()) }
+    if written.held_tray() is some(key) { @tray.add(key) }
   }
 }
 
@@ -98,6 +97,22 @@ pub State is saved_state.Stored {
     kept_register =
       tx.keeps_rule("only a manager changes the register", same_register or is_manager)
     proved require kept_register
+
+    // Unique indexes can't do these two jobs. They'd keep the server from starting if an older
+    // release had saved two spellings of one name.
+    are_names_free = register.all_new_values(
+      before.register,
+      entry => entry.name_key(),
+      key => register.count_by(it => it.name, key) <= 1,
+    )
+    tx.guard_rule("no name is listed twice", are_names_free)
+
+    are_trays_free = sheets.all_new_values(
+      before.sheets,
+      saved => inside(saved).held_tray(),
+      key => sheets.count_by(it => it.tray, key else return true) <= 1,
+    )
+    tx.guard_rule("no two sheets hold the same tray", are_trays_free)
 
     in_own_name = sheets.all_changes(before.sheets, (_, old_row, new_row) => {
       saved = new_row else return true

@@ -45,6 +45,7 @@ fn give_to(edit db: State, id: Str, owner: Str) {
 fn sample_state() -> State {
   var db = State {}
   db.register.put("north", entry(:flock, "North"))
+  db.register.put("south", entry(:flock, "Southern"))
   db.register.put("one", entry(:incubator, "One"))
   for id in ["waiting", "returned", "accepted"] { put_sheet(edit db, "nok", tray(id)) }
   force(edit db, "returned", "malee", :returned("Count again"))
@@ -73,6 +74,31 @@ test "only a manager changes the register" {
   expect broken_rule("malee", db => db.register.put("new", entry(:flock, "South"))) is none
   expect broken_rule("nok", db => db.register.put("new", entry(:flock, "South")))
     == "only a manager changes the register"
+}
+
+test "no name is listed twice" {
+  expect broken_rule("malee", db => db.register.put("new", entry(:incubator, "North"))) is none
+  id = each("new", "south")
+  expect broken_rule("malee", db => db.register.put(id, entry(:flock, "north")))
+    == "no name is listed twice"
+}
+
+test "no two sheets hold the same tray" {
+  rule = "no two sheets hold the same tray"
+  expect broken_rule("nok", db => put_sheet(edit db, "nok", tray("RETURNED"))) is none
+  taken = tray(each("WAITING", "ACCEPTED"))
+  expect broken_rule("nok", db => put_sheet(edit db, "nok", taken)) == rule
+  expect broken_rule("nok", db => force(edit db, "returned", "nok", :handed_in(taken))) == rule
+}
+
+test "two sheets that an older release saved for one tray can still be accepted or returned" {
+  var before = sample_state()
+  var tx = saved_state.fake_tx("malee", Moment.epoch(), Role.manager.rank())
+  put_sheet(edit before, "nok", tray("waiting\u{200b}"))
+  var after = copy before
+  force(edit after, "waiting", "malee", each(:accepted, :returned("Counted twice")))
+  saved_state.run_rules(before, after, edit tx)
+  expect tx.broken_rule is none
 }
 
 test "a sheet is in the name of whoever handed it in" {
