@@ -127,6 +127,25 @@ test "a screen that's out of date can't overwrite or withdraw a newer correction
   })
 }
 
+test "a sheet can't be corrected without end, but can always be decided on or replaced" {
+  play(() => {
+    farm = open_hatchery()
+    id = farm.hand_in(farm.tray("A1"))
+    for step in 2..=50 {
+      farm.correct(id, farm.tray("A1", eggs: counts(120, 0, 0, step)))
+    }
+
+    refusal = "This sheet has been changed too many times. Withdraw it, and hand in a new one."
+    expect farm.correct(id, farm.tray("A1")) fails e and e.message == refusal
+
+    farm.accept(id)
+    farm.send_back(id)
+    expect farm.correct(id, farm.tray("A1")) fails e and e.message == refusal
+    farm.nok.send(Server.sheets.withdraw(farm.seen(id)))
+    _ = farm.accepted(farm.tray("A1"))
+  })
+}
+
 test "a sheet is saved once, even if it's sent again after the server is killed" {
   play(() => {
     farm = open_hatchery()
