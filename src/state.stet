@@ -166,6 +166,18 @@ pub State is saved_state.Stored {
     kept_history = tx.keeps_rule("each change adds one step to a sheet's history", adds_one_step)
     proved require kept_history
 
+    // Each change saves the whole history again. A sheet that's past the limit can only be accepted
+    // and then returned, so it never has more than 52 steps.
+    stays_short = sheets.all_changes(before.sheets, (_, old_row, new_row) => {
+      now = inside(new_row else return true)
+      was = inside(old_row else return true)
+      now.history.size <= 50
+        or (was.status, now.status) is (:waiting, :accepted) | (:waiting | :accepted, :returned)
+    })
+
+    kept_short = tx.keeps_rule("a sheet's history can't grow without end", stays_short)
+    proved require kept_short
+
     is_signed = sheets.all_changes(before.sheets, (_, _, new_row) => {
       step = inside(new_row else return true).history.last() else return false
       step.user_id == tx.user_id and step.at == tx.now

@@ -55,9 +55,8 @@ fn sample_state() -> State {
 
 // Malee is the manager, and everyone else is a worker. The tests name the rule that they expect to
 // break, so that one rule can't hide the loss of another.
-fn broken_rule(user_id: Str, make_edit: fn(edit State)) -> Text? {
+fn broken_rule(user_id: Str, make_edit: fn(edit State), before: State = sample_state()) -> Text? {
   role = if user_id == "malee" { Role.manager } else { Role.worker }
-  before = sample_state()
   var after = copy before, tx = saved_state.fake_tx(user_id, Moment.epoch(), role.rank())
   make_edit(edit after)
   saved_state.run_rules(before, after, edit tx)
@@ -93,12 +92,10 @@ test "no two sheets hold the same tray" {
 
 test "two sheets that an older release saved for one tray can still be accepted or returned" {
   var before = sample_state()
-  var tx = saved_state.fake_tx("malee", Moment.epoch(), Role.manager.rank())
   put_sheet(edit before, "nok", tray("waiting\u{200b}"))
-  var after = copy before
-  force(edit after, "waiting", "malee", each(:accepted, :returned("Counted twice")))
-  saved_state.run_rules(before, after, edit tx)
-  expect tx.broken_rule is none
+  event: Event = each(:accepted, :returned("Counted twice"))
+  expect broken_rule("malee", db => force(edit db, "waiting", "malee", event), before: before)
+    is none
 }
 
 test "a sheet is in the name of whoever handed it in" {
@@ -163,6 +160,22 @@ test "each change adds one step to a sheet's history" {
     force(edit db, "waiting", "malee", :returned("Count again"))
     force(edit db, "waiting", "nok", :handed_in(tray("waiting")))
   }) == rule
+}
+
+test "a sheet's history can't grow without end" {
+  (status, user_id, event, is_allowed) = each(
+    (Status.waiting, "malee", Event.accepted, true),
+    (Status.waiting, "malee", Event.returned("Count again"), true),
+    (Status.accepted, "malee", Event.returned("Count again"), true),
+    (Status.returned, "malee", Event.returned("Count again"), false),
+    (Status.waiting, "nok", Event.handed_in(tray("waiting")), false),
+    (Status.returned, "nok", Event.handed_in(tray("returned")), false),
+  )
+  (id, size) = (status.name, each(49, 50, 1_000))
+  var before = sample_state()
+  tamper(edit before, id, it => it.history = List.filled(size, it.history[0]))
+  expect broken_rule(user_id, db => force(edit db, id, user_id, event), before: before)
+    == if is_allowed or size < 50 { none } else { "a sheet's history can't grow without end" }
 }
 
 test "a step says who really took it, and when" {
