@@ -40,6 +40,7 @@ Results:
 - A tray holds 1 to 10,000 eggs. Its hatch date is from 2000 up to today, in Thailand.
 - The form for a new sheet starts with the last one's incubator and date, until midnight. It never fills in the flock.
 - Returning a sheet takes a reason. Saving a returned sheet hands it in again, even unchanged, and it can't be accepted before that.
+- A sheet whose history has 50 steps can't be handed in again. It can still be accepted, returned, or withdrawn to make way for a new one.
 - No two flocks have the same name, and nor do two incubators. They're retired and never deleted. A retired one stays in the results and on its sheets, but can't be chosen for another.
 - Results cover the last 90 days of hatches, unless the manager chooses 30, 365 or all. The days end with today, in Thailand.
 - A flock is shared only if both incubators have had fertile eggs from it in the chosen period.

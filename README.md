@@ -15,6 +15,7 @@ Sign in at http://127.0.0.1:8080, add flocks and incubators under Setup, and inv
 - Only a manager accepts or returns a sheet, or changes the lists of flocks and incubators. Only a waiting sheet is accepted, and accepting it leaves what's written on it alone.
 - A sheet names a listed flock and incubator.
 - Until a sheet is withdrawn, each change adds one step to its history and leaves the rest alone. That step has the caller's name and the time, and matches the sheet's new status and counts. Steps that an older release saved aren't checked again.
+- Once a history has 50 steps, the sheet can gain only an acceptance and a return.
 
 **What a manager accepts is what they saw** (src/review.stet and sheets.stet)
 - A sheet is sent with its saved counts, status and number of steps. Accepting, returning or withdrawing it is refused if that number has changed, and otherwise works for anyone who's allowed to do it.

@@ -9,6 +9,9 @@ import ./shown_sheet { Revision, ShownSheet }
 import ./spelling
 import ./state { Kind, State }
 
+// No real sheet comes near this. Without it, one worker's corrections could fill the disk.
+const most_steps = 50
+
 export query one(user: User, db: State, id: Text) -> ShownSheet {
   claim if succeeds { result.id == id and result.is_current(db) }
 
@@ -43,6 +46,12 @@ export mutation correct(
   found = access.find_to(:change, db, user, id)
   tray = change.over(found.sheet.tray)
   if tray == found.sheet.tray and found.sheet.status is :waiting { return tray }
+
+  if found.sheet.history.size >= most_steps {
+    fail calls.invalid(
+      "This sheet has been changed too many times. Withdraw it, and hand in a new one."
+    )
+  }
 
   check_tray(db, id, tray, earlier: found.sheet.tray, now: tx.now)
   record(edit db, tx, found, :handed_in(tray))

@@ -322,6 +322,7 @@
   "text: This sheet has already been accepted.": "ใบบันทึกนี้อนุมัติไปแล้ว",
   "text: This sheet has already been returned.": "ใบบันทึกนี้ถูกส่งกลับไปแล้ว",
   "text: This sheet has been accepted, so it can't be changed.": "ใบบันทึกนี้อนุมัติแล้ว จึงแก้ไขไม่ได้",
+  "text: This sheet has been changed too many times. Withdraw it, and hand in a new one.": "ใบบันทึกนี้ถูกแก้ไขหลายครั้งเกินไป โปรดถอนใบนี้ แล้วส่งใบใหม่",
   "text: This site can't send email yet.": "เว็บไซต์นี้ยังส่งอีเมลไม่ได้",
   "text: This site has no room to save that. Please try again later.": "พื้นที่จัดเก็บของเว็บไซต์เต็ม โปรดลองใหม่ภายหลัง",
   "text: This tray already has a sheet, for that incubator and date.": "ถาดนี้มีใบบันทึกของตู้และวันที่นี้อยู่แล้ว",
