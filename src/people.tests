@@ -61,3 +61,24 @@ test "an admin can disable another, even the first, but not themselves" with sce
     expect ann.send(Server.people.set_disabled(ann_id, true)) fails e and e.kind is :forbidden
   })
 }
+
+// Has someone invite `name`, and returns the code that's mailed.
+fn invitation_from(inviter: TestClient, name: Str, role: Role) -> Text {
+  since = checkpoint()
+  inviter.send(Server.people.invite(name, "{name}@example.com", role))
+  mailed_code(name, since)
+}
+
+fn join_with(code: Str) {
+  anonymous().send(Server.reset.set_password(code, "a-password"))
+}
+
+test "an admin who's been disabled can't get back in by an invitation that they sent"
+    with scenarios {
+  play(() => {
+    (ann, ann_id) = invited("ann", :admin)
+    code = invitation_from(ann, "ann-at-home", :admin)
+    signed_in("admin").send(Server.people.set_disabled(ann_id, true))
+    expect join_with(code) fails e and e.message == "This link has been used or has expired."
+  })
+}
