@@ -82,3 +82,49 @@ test "an admin who's been disabled can't get back in by an invitation that they 
     expect join_with(code) fails e and e.message == "This link has been used or has expired."
   })
 }
+
+type Fate = stays | disabled | disabled_and_enabled | given(Role)
+
+test "an invitation ends exactly when whoever last sent it is disabled or demoted" with scenarios {
+  set_time_limit(2m)
+  (role, offered) =
+    each((Role.manager, Role.worker), (Role.admin, Role.worker), (Role.admin, Role.admin))
+  fate: Fate = each(
+    :stays,
+    :disabled,
+    :disabled_and_enabled,
+    :given(:worker),
+    :given(:manager),
+    :given(:admin),
+  )
+  play(() => {
+    (admin, (ann, ann_id)) = (signed_in("admin"), invited("ann", role))
+    join_with(invitation_from(ann, "joined", offered))
+    _ = invitation_from(admin, "hers", :worker)
+    hers = invitation_from(ann, "hers", offered)
+    _ = invitation_from(ann, "theirs", offered)
+    theirs = invitation_from(admin, "theirs", offered)
+
+    match fate {
+      :stays => admin.send(Server.people.set_disabled(ann_id, false))
+      :disabled => admin.send(Server.people.set_disabled(ann_id, true))
+      :disabled_and_enabled => {
+        for is_disabled in [true, false] {
+          admin.send(Server.people.set_disabled(ann_id, is_disabled))
+        }
+      }
+      :given(new_role) => admin.send(Server.people.set_role(ann_id, new_role))
+    }
+
+    is_trusted = fate is :stays or (fate is :given(new_role) and new_role.rank() >= role.rank())
+    expect admin.send(Server.people.list()).any(it => it.name == "hers") == is_trusted
+    if is_trusted {
+      join_with(hers)
+    } else {
+      expect join_with(hers) fails e and e.message == "This link has been used or has expired."
+    }
+
+    join_with(theirs)
+    expect signed_in("joined").send(Server.account.profile()).name == "joined"
+  })
+}
