@@ -16,6 +16,7 @@ Who may see and do what:
 - A **worker** hands in sheets, and sees their own sheets and the lists of flocks and incubators. They learn nothing of a colleague's sheets, beyond the refusal of a tray that's taken.
 - A **manager** also sees every sheet and the results, accepts or returns sheets, keeps the lists of flocks and incubators, and invites or disables workers.
 - An **admin** is a manager who also gives out roles.
+- When someone is disabled or demoted, the invitations that they sent and that are still open are withdrawn.
 
 Sheets:
 

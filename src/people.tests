@@ -128,3 +128,15 @@ test "an invitation ends exactly when whoever last sent it is disabled or demote
     expect signed_in("joined").send(Server.account.profile()).name == "joined"
   })
 }
+
+test "a manager can be disabled even if someone whom they invited has been promoted or disabled"
+    with scenarios {
+  play(() => {
+    (admin, (ann, ann_id)) = (signed_in("admin"), invited("ann", :manager))
+    for name in ["bo", "cy"] { _ = invitation_from(ann, name, :worker) }
+    admin.send(Server.people.set_role(id_of(admin, "bo"), :admin))
+    admin.send(Server.people.set_disabled(id_of(admin, "cy"), true))
+    admin.send(Server.people.set_disabled(ann_id, true))
+    expect admin.send(Server.people.list()).map(it => it.name) == ["Admin", "ann"]
+  })
+}

@@ -64,6 +64,9 @@ pub type State {
   pub names: store.Table<Text, UserName> = store.Table(),
   pub register: store.Table<Text, Entry, store.InMemory, RegisterIndexes> = store.Table(),
   pub sheets: store.Table<Text, SavedSheet, store.InMemory, SheetIndexes> = store.Table(),
+
+  // The id of whoever last invited each person.
+  pub inviters: store.Table<Text, Text> = store.Table(),
 }
 
 pub State is store.Tables
@@ -87,7 +90,7 @@ pub State is saved_state.Stored {
 
   // These run after every change. Those that say `keeps_rule` are also proved for every mutation.
   fn rules(before: State, after: State, edit tx: saved_state.Tx) {
-    State { names, register, sheets } = after
+    State { names, register, sheets, inviters: _ } = after
     is_manager = tx.role >= Role.manager.rank()
 
     only_own_name = names.all_changes(before.names, (member_id, _, _) => member_id == tx.user_id)
