@@ -5,6 +5,7 @@ import json
 import os
 import random
 import subprocess
+import tempfile
 import time
 import urllib.request
 import uuid
@@ -13,6 +14,7 @@ from concurrent.futures import ThreadPoolExecutor
 from fractions import Fraction
 
 SHEETS, FLOCKS, INCUBATORS = 10_000, 60, 20
+MANY = 1_000
 URL = os.environ["URL"]
 EMAIL, PASSWORD = "admin@example.com", "a-long-test-password"
 browser = urllib.request.build_opener(urllib.request.ProxyHandler({}), urllib.request.HTTPCookieProcessor())
@@ -28,7 +30,9 @@ def call(export, **arguments):
 def timed_call(export, **arguments):
     start = time.monotonic()
     result = call(export, **arguments)
-    print(f"{export} took {time.monotonic() - start:.2f} s, and sent {len(json.dumps(result)):,} bytes")
+    seconds = time.monotonic() - start
+    print(f"{export} took {seconds:.2f} s, and sent {len(json.dumps(result)):,} bytes")
+    assert seconds < 10, "A manager wouldn't wait that long."
     return result
 
 
@@ -76,7 +80,6 @@ def check_pairs(pairs, trays, flocks):
 
 
 def run_a_year():
-    call("account/sign_in", email=EMAIL, password=PASSWORD)
     flocks, incubators = add_to_register("flock", FLOCKS), add_to_register("incubator", INCUBATORS)
     trays = [random_tray(number, flocks, incubators) for number in range(SHEETS)]
     with ThreadPoolExecutor(8) as pool:
@@ -89,12 +92,27 @@ def run_a_year():
     check_pairs(timed_call("matchups/list", period="year", kind="incubator"), trays, flocks)
 
 
+def run_with_many_flocks():
+    flocks, incubators = add_to_register("flock", MANY), add_to_register("incubator", 1)
+    trays = [random_tray(number, [flock], incubators) for number, flock in enumerate(flocks)]
+    with ThreadPoolExecutor(8) as pool:
+        list(pool.map(hand_in_and_accept, trays))
+
+    assert timed_call("results/overview", period="all_time")["about_flocks"]["pairs"] == MANY * (MANY - 1) // 2
+
+
+def on_a_new_server(scene):
+    with tempfile.TemporaryDirectory(dir=".") as data, open("server.log", "a") as log:
+        settings = {**os.environ, "ADMIN_EMAIL": EMAIL, "ADMIN_PASSWORD": PASSWORD, "DATA": data}
+        with subprocess.Popen([os.environ["PROGRAM"]], env=settings, stdout=subprocess.PIPE, stderr=log) as server:
+            try:
+                assert server.stdout.readline().startswith(b"ready")
+                call("account/sign_in", email=EMAIL, password=PASSWORD)
+                scene()
+            finally:
+                server.terminate()
+
+
 random.seed(1)
-settings = {**os.environ, "ADMIN_EMAIL": EMAIL, "ADMIN_PASSWORD": PASSWORD}
-with open("server.log", "w") as log:
-    with subprocess.Popen([os.environ["PROGRAM"]], env=settings, stdout=subprocess.PIPE, stderr=log) as server:
-        try:
-            assert server.stdout.readline().startswith(b"ready")
-            run_a_year()
-        finally:
-            server.terminate()
+on_a_new_server(run_a_year)
+on_a_new_server(run_with_many_flocks)
