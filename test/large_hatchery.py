@@ -1,6 +1,7 @@
 #!/usr/bin/env python3
 """Puts a large hatchery's year through the built server, and checks the results with exact fractions."""
 import datetime
+import itertools
 import json
 import os
 import random
@@ -92,13 +93,21 @@ def run_a_year():
     check_pairs(timed_call("matchups/list", period="year", kind="incubator"), trays, flocks)
 
 
-def run_with_many_flocks():
-    flocks, incubators = add_to_register("flock", MANY), add_to_register("incubator", 1)
-    trays = [random_tray(number, [flock], incubators) for number, flock in enumerate(flocks)]
+def run_with_many(kind, other_kind):
+    """Asks for each screen but the list of this kind's pairs, which README.md gives a limit for."""
+    ids = {kind: add_to_register(kind, MANY), other_kind: add_to_register(other_kind, 1)}
+    squares = list(itertools.product(ids["flock"], ids["incubator"]))
+    trays = [random_tray(number, [flock], [machine]) for number, (flock, machine) in enumerate(squares)]
     with ThreadPoolExecutor(8) as pool:
         list(pool.map(hand_in_and_accept, trays))
 
-    assert timed_call("results/overview", period="all_time")["about_flocks"]["pairs"] == MANY * (MANY - 1) // 2
+    period, (flock, machine), (first, second) = "all_time", squares[0], ids[kind][:2]
+    assert timed_call("results/overview", period=period)[f"about_{kind}s"]["pairs"] == MANY * (MANY - 1) // 2
+    assert timed_call("results/square", period=period, flock_id=flock, incubator_id=machine)["total"]["trays"] == 1
+    assert len(timed_call("matchups/one", period=period, kind=kind, first_id=first, second_id=second)["shared"]) == 1
+    assert timed_call("matchups/list", period=period, kind=other_kind) == []
+    assert timed_call("sheet_list/page", query={"sort": kind})["total"] == MANY
+    assert len(timed_call("register/list", kind=kind)) == MANY
 
 
 def on_a_new_server(scene):
@@ -115,4 +124,5 @@ def on_a_new_server(scene):
 
 random.seed(1)
 on_a_new_server(run_a_year)
-on_a_new_server(run_with_many_flocks)
+on_a_new_server(lambda: run_with_many("flock", "incubator"))
+on_a_new_server(lambda: run_with_many("incubator", "flock"))
