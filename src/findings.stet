@@ -68,7 +68,7 @@ pub fn Finding.new(found: Study, kind: Kind) -> Finding {
   claim result.is_right(found, kind)
 
   pairs = matchups.all(found, kind)
-  var suspects = found.members(kind).map(who => Suspect(found, kind, who, pairs))
+  var suspects = found.members(kind).map(who => Suspect(found, kind, who))
   suspects.retain(it => it.lag is not none or it.poor_fertility is not none)
   suspects.sort_by(it => (-(it.lag?.behind else 0), -(it.lag?.widest_gap else 0)))
   Finding { suspects, pairs: pairs.size, level_pairs: count_level(found, kind, pairs) }
@@ -81,13 +81,12 @@ fn count_level(found: Study, kind: Kind, pairs: [Matchup]) -> Int {
   pairs.count(pair => pair.comparison?.verdict == :level)
 }
 
-fn Suspect.new(found: Study, kind: Kind, who: Named, pairs: [Matchup]) -> Suspect {
-  proved require matchups.are_all_right(pairs, found, kind) and found.members(kind).has(who)
+fn Suspect.new(found: Study, kind: Kind, who: Named) -> Suspect {
   claim result.who == who and result.is_right(found, kind)
 
   Suspect {
     who,
-    lag: lag_of(who, pairs),
+    lag: lag_of(found, kind, who),
     poor_fertility: if kind is :flock { poor_fertility(found, who) } else { none },
   }
 }
@@ -110,34 +109,39 @@ fn poor_fertility(found: Study, flock: Named) -> Rate? {
   if is_poor and fertile.whole >= least_eggs_to_blame { fertile } else { none }
 }
 
-fn lag_of(who: Named, pairs: [Matchup]) -> Lag? {
-  claim (result is none) == every pair in pairs { lead_over(who, pair) is none }
-  claim if result is some(lag) {
-    any pair in pairs {
-      lead_over(who, pair) == Lead { leader: lag.leader, gap: lag.widest_gap }
-    }
-  }
+// This makes its own comparisons, since picking them out of all the pairs would take far longer.
+fn lag_of(found: Study, kind: Kind, who: Named) -> Lag? {
+  claim (result is not none) == lags(found, kind, who)
+  claim if result is some(lag) { lag.is_deserved(found, kind, who) }
 
-  leads = pairs.filter_map(pair => lead_over(who, pair))
-  widest = try leads.max_by(lead => lead.gap)
-  compared_with =
-    pairs.count(pair => pair.comparison is not none and (pair.first == who or pair.second == who))
-  Lag { behind: leads.size, compared_with, leader: widest.leader, widest_gap: widest.gap }
+  rivals = found.members(kind).filter_map(other => rival_of(found, kind, who, other))
+  leaders = rivals.filter(rival => rival.is_clearly_ahead)
+  widest = try leaders.max_by(rival => rival.lead)
+  Lag {
+    behind: leaders.size,
+    compared_with: rivals.size,
+    leader: widest.who,
+    widest_gap: widest.lead,
+  }
 }
 
-data Lead { leader: Named, gap: Int }
+data Rival { who: Named, lead: Int, is_clearly_ahead: Bool }
 
-fn lead_over(who: Named, pair: Matchup) -> Lead? {
-  found = try pair.comparison
-  match found.verdict {
-    :first_behind if pair.first == who => Lead {
-      leader: pair.second,
-      gap: found.second - found.first,
-    }
-    :second_behind if pair.second == who => Lead {
-      leader: pair.first,
-      gap: found.first - found.second,
-    }
-    else => none
+// Returns none if the two can't be compared.
+fn rival_of(found: Study, kind: Kind, who: Named, other: Named) -> Rival? {
+  claim (result?.is_clearly_ahead == true)
+    == fairness.is_clearly_behind(found, kind, who.id, other.id)
+  claim if result is some(rival) {
+    rival.who == other
+      and rival.lead == fairness.shortfall(found, kind, who.id, other.id)
+      and if rival.is_clearly_ahead { fairness.ever_did_worse(found.trays, kind, who.id, other.id) }
+  }
+
+  if other.id == who.id { return none }
+  compared = try found.compare(kind, who.id, other.id)
+  Rival {
+    who: other,
+    lead: compared.second - compared.first,
+    is_clearly_ahead: compared.verdict is :first_behind,
   }
 }
