@@ -21,6 +21,11 @@
 .flow > .alert { max-width: none }
 .slim { max-width: 26rem }
 
+/* What people type may have nowhere to break. A table scrolls instead. */
+main { overflow-wrap: anywhere }
+main :is(table, button, .button, .badge) { overflow-wrap: normal }
+.stats .badge { white-space: normal; overflow-wrap: anywhere }
+
 /* A tablet's top bar has no room for these beside the manager's links. */
 @media (width < 66rem) { .own-name { display: none } }
 @media (48rem <= width < 60rem) { .shell > header nav svg { display: none } }
