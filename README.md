@@ -18,8 +18,9 @@ Sign in at http://127.0.0.1:8080, add flocks and incubators under Setup, and inv
 - Once a history has 50 steps, the sheet can gain only an acceptance and a return.
 
 **What a manager accepts is what they saw** (src/review.stet and sheets.stet)
-- A sheet is sent with its saved counts, status and number of steps. Accepting, returning or withdrawing it is refused if that number has changed, and otherwise works for anyone who's allowed to do it.
-- This relies on the store's never reusing an id. That the page sends back the number that it drew is only tested.
+- A sheet is sent with its saved counts, status and number of steps, and the names of its own flock and incubator. Accepting, returning or withdrawing it is refused if that number has changed, and otherwise works for anyone who's allowed to do it.
+- A correction that's taken saves what was typed. No other export can write a sheet, unless it calls one of these or `hand_in`.
+- This relies on the store's never reusing an id. That the page sends back the number that it drew is only tested, and so is which sheets the queue has.
 
 **The results** (src/fairness.stet has the definitions)
 - They come from just the period's accepted sheets, each counted once.

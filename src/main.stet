@@ -31,6 +31,14 @@ claim never uses private_rows.read_as except [
 // A new way to accept or return a sheet needs claims like theirs, that its manager has seen it.
 claim never uses sheet.Sheet.record except [review.accept, review.send_back, sheets.correct]
 
+// Nor can it get round that by setting a sheet's fields, since it couldn't save the result.
+claim never uses private_rows.Private.new except [
+  review.accept,
+  review.send_back,
+  sheets.correct,
+  sheets.hand_in,
+]
+
 fn main() {
   system.private_file_modes()  // so that this machine's other users can't read what it saves
   host = settings.host("HOST") else "127.0.0.1"

@@ -41,6 +41,10 @@ export mutation correct(
     db.sheet(id)?.tray == result and db.sheet(id)?.status == :waiting
   }
 
+  claim if succeeds and (old db).sheet(id) is some(was) and change.over(was.tray) returns typed {
+    result == typed
+  }
+
   claim db.sheets.differs_only_at(old db.sheets, id)
 
   found = access.find_to(:change, db, user, id)

@@ -38,6 +38,8 @@ pub data ShownSheet {
 pub spec fn ShownSheet.is_current(self, db: State) -> Bool {
   db.sheet(@id) is some(saved)
     and @written.tray == saved.tray
+    and @written.flock == db.register.row(saved.tray.flock_id)?.details.name
+    and @written.incubator == db.register.row(saved.tray.incubator_id)?.details.name
     and @status == saved.status
     and @revision.id == @id
     and @revision.is_current(db)
