@@ -69,6 +69,10 @@ test "a gap that's exactly on a limit isn't rounded across it" {
 
   // 30 of 450 is √(2 ÷ 450), and so is no more than chance.
   expect compare([pairing((330, 450), (300, 450))])?.verdict == :too_early
+
+  // 5 points on 800 eggs is on both limits. It's too wide to be level, and no more than chance.
+  expect compare(List.filled(200, pairing((3, 4), (4, 5))))?.verdict == :too_early
+  expect plain_verdict(each(-5.0, 5.0), 800.0) == :too_early
 }
 
 // Both sides have the same eggs here, so the rule can be put in whole ducklings, with no rounding.
@@ -124,5 +128,10 @@ test "the rates and the verdict match a plain weighted average" (drawn: List<(u8
 
   // That, and the allowance for it, can put a gap that's very near a limit on its other side.
   gap = (first - second) / weights * 100.0
-  expect [gap - 0.0004, gap + 0.0004].any(it => found.verdict == plain_verdict(it, weights))
+  (low, high) = (gap - 0.0004, gap + 0.0004)
+
+  // On 800 eggs both limits are 5 points, so that one gap has a verdict that neither side of it
+  // has.
+  near = [low, high, -5.0, 5.0].filter(it => low <= it <= high)
+  expect near.any(it => found.verdict == plain_verdict(it, weights))
 }
