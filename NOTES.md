@@ -3,8 +3,14 @@
 ## Open questions
 The brief is silent on these. Each says what the app does today.
 
-- **Do broken eggs count against an incubator?** They do, since the brief lets off only infertile eggs, and a machine's turner can break eggs. So a hatch rate is ducklings ÷ (eggs set − infertile eggs). The grid can show breakage by itself, in case careless handling is the real cause.
-- **Is accepting final?** No. A manager can return an accepted sheet, with a reason, and it leaves the results until it's accepted again. Otherwise one slip would stay in the grid for good.
+- **Should a flock count as shared if two machines had it months apart?** It does, anywhere in the period. So if a flock falls from 80% in M1 in October to 60% in M2 in January, M2 is named, though the flock may just have aged. Matching hatches by week or month would stop that, and leave fewer comparisons.
+- **Should blame take more evidence when there are many machines?** Chance is judged for each pair by itself. In a simulation of this rule with identical machines, one was named in at most 5% of periods with 2 to 8 of them, but in 26% with 20 (60 flocks, 800 trays). A stricter limit would be slower to name a real fault.
+- **May a worker withdraw a sheet that was once accepted?** Yes, once it's been returned. That deletes it with its history, including the manager's decisions, so a bad hatch can vanish without a trace. Withdrawn sheets could be kept for managers to see.
+- **Is it all right that a worker can find out which trays are taken?** They can, by handing a tray in and withdrawing it, which leaves no trace. That also shows when a colleague's sheet has been returned. If they take its tray then, the colleague can't hand theirs in again until a manager returns the newer one. The alternative is to take both sheets, and refuse to accept the second.
+- **Should a manager be able to delete a sheet?** They can't, and a worker may hand in any number. Junk has to be returned one sheet at a time, and stays in the table.
+- **Should a correction be refused if the sheet was returned while it was on its way?** It isn't. It hands the sheet in again, though the worker hasn't seen the reason. The queue shows the manager that reason again.
+- **Do broken eggs count against an incubator?** They do, since the brief lets off only infertile eggs, and a machine's turner can break eggs. So a hatch rate is ducklings ÷ (eggs set − infertile eggs). An egg that breaks before it's checked is taken as fertile, though it may not have been. The grid can show breakage by itself, in case careless handling is the real cause.
+- **Is accepting final?** No. A manager can return an accepted sheet, with a reason, and it leaves the results until it's accepted again. Otherwise one slip would stay in the grid for good. If its worker has left, someone has to hand in a new sheet for the tray.
 - **May a manager accept a sheet of their own?** Yes, since a small hatchery has only one manager. The sheet's history shows who did what.
 - **May workers see the results?** No. A square of the grid can be one colleague's tray.
 - **What counts as poor?** A gap of five percentage points, or fertility under 75%. Someone who knows the hatchery should confirm those.
@@ -39,7 +45,7 @@ Results:
 - A tray is known by its incubator, its hatch date and its label. A second sheet for it is refused, unless the first has been returned. That refusal does tell a worker that someone has handed the tray in.
 - Two labels or names are the same if they differ only in case, in the amount of space between or around words, in invisible characters, in the script of their digits (๑ and 1), or in how a Thai syllable was typed (เเ and แ, or the order of its marks). "A1" and "A 1" are different. One that shows nothing is refused. If an older release saved the same one twice, both stay, and neither can be edited without changing it.
 - A tray holds 1 to 10,000 eggs. Its hatch date is from 2000 up to today, in Thailand.
-- The form for a new sheet starts with the last one's incubator and date, until midnight. It never fills in the flock.
+- The form for a new sheet starts with the last one's incubator and date, until the midnight after that one was handed in. So a sheet that's finished just after midnight passes yesterday's date on. It never fills in the flock.
 - Returning a sheet takes a reason. Saving a returned sheet hands it in again, even unchanged, and it can't be accepted before that.
 - A sheet whose history has 50 steps can't be handed in again. It can still be accepted, returned, or withdrawn to make way for a new one.
 - No two flocks have the same name, and nor do two incubators. They're retired and never deleted. A retired one stays in the results and on its sheets, but can't be chosen for another.
