@@ -45,6 +45,16 @@ export mutation correct(
     result == typed
   }
 
+  // Unless there was nothing to do, it adds one step. `State.rules` is proved from this.
+  claim if succeeds and not identical(db.sheets.row(id), (old db).sheets.row(id)) {
+    (old db).sheet(id) is some(was)
+      and db.sheet(id) is some(saved)
+      and saved.history.size == was.history.size + 1
+      and saved.history[..was.history.size] == was.history
+      and saved.history.last()
+        == Step { event: :handed_in(result), user_id: tx.user_id, at: tx.now }
+  }
+
   claim db.sheets.differs_only_at(old db.sheets, id)
 
   found = access.find_to(:change, db, user, id)
