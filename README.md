@@ -19,7 +19,8 @@ Sign in at http://127.0.0.1:8080, add flocks and incubators under Setup, and inv
 
 **What a manager accepts is what they saw** (src/review.stet and sheets.stet)
 - A sheet is sent with its saved counts, status and number of steps, and the names of its own flock and incubator. Accepting, returning or withdrawing it is refused if that number has changed, and otherwise works for anyone who's allowed to do it.
-- A correction that's taken saves what was typed. No other export can write a sheet, unless it calls one of these or `hand_in`.
+- A correction that's taken saves what was typed.
+- A new export can only build a sheet to save by calling `hand_in`, `correct`, `accept` or `send_back`. It could still pass them a number that nobody saw, or withdraw its caller's sheet without one.
 - This relies on the store's never reusing an id. That the page sends back the number that it drew is only tested, and so is which sheets the queue has.
 
 **The results** (src/fairness.stet has the definitions)
@@ -41,7 +42,7 @@ Four rules are checked on every call, and tested: removed, broken and hatched eg
 The rest is only tested, by `stet test --scripts`, which needs Node 22.15 and Python 3. That includes which new or corrected sheets are taken; the names and the order in each list, and that no pair or suspect comes twice; a square's hatches day by day; a pair's number of shared flocks, and its figures for each; a finding's "behind 1 of 2", its choice of the widest gap and its fertility figure; accounts; and all that the page shows. The Thai hasn't been read by a native speaker, or seen in a Thai font.
 
 ## How large it can get
-With 10,000 sheets, 60 flocks and 20 incubators, each screen's query takes about 0.05 s. The number of pairs grows as the square of the flocks in a period. With 20 incubators, Results takes 0.6 s for 300 flocks, and 5 s for 1,000. Compare sends every pair, so its Flocks tab is 14 MB before compression for 300, and is refused for 1,000. Choose a shorter period then.
+With 10,000 sheets, 60 flocks and 20 incubators, the results, the pairs and the table of sheets each take about 0.05 s. The number of pairs grows as the square of the flocks in a period. With 20 incubators, Results takes 0.6 s for 300 flocks, and 5 s for 1,000. Compare sends every pair, so its Flocks tab is 14 MB before compression for 300, and is refused for 1,000. Choose a shorter period then.
 
 ## Reading the code
 - share/eggs.stet has the counts and the rates, and src/sheet.stet has a sheet.
