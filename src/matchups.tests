@@ -1,6 +1,6 @@
 import test_tabs { css }
 import server/scenarios
-import ./helpers { counts, open_hatchery, with_results }
+import ./helpers { Hatchery, counts, open_hatchery, with_results }
 import ./main { play }
 
 with scenarios
@@ -92,5 +92,87 @@ test "a machine that's been mended is behind for the quarter, but not for the mo
     tab.type("Period", "Last 30 days")
     tab.click("M1 vs M2")
     expect tab.texts(css(".stats dd")) == ["80.0%", "82.0%", "2.0 points", "About level"]
+  })
+}
+
+// Every egg is fertile.
+fn hatch(farm: Hatchery, flock: Str, incubator: Str, on: Str, hatched: Int, of: Int = 1_000) {
+  _ = farm.accepted(farm.tray(flock, flock, incubator, counts(of, 0, 0, hatched), on: on))
+}
+
+test "a machine isn't blamed for a flock that may just have aged" with test_tabs {
+  (earlier, later, period) = each(
+    ("2026-12-20", "2027-02-05", "quarter"),
+    ("2027-01-31", "2027-02-01", "quarter"),
+    ("2026-02-05", "2027-02-05", "all_time"),
+  )
+  play(() => {
+    farm = open_hatchery()
+    hatch(farm, "North", "M1", earlier, 800)
+    hatch(farm, "North", "M2", later, 600)
+    tab = farm.malee.open_tab("/results?period={period}")
+    expect tab.texts(css(".square b")) == ["80.0%", "60.0%"]
+    expect tab.texts(css(".finding b")) == []
+
+    tab.visit("/compare?period={period}")
+    expect tab.texts(css("tbody tr > *"))
+      == ["M1 vs M2", "Never in the same month", "–", "–", "–", "–"]
+    tab.click("M1 vs M2")
+    expect tab.is_visible("Never in the same month") and not tab.has_text(css("main"), "%")
+    expect tab.has_text(css("main"), "split one flock’s next eggs between them")
+  })
+}
+
+test "a machine isn't blamed for getting most of a flock's later eggs" with test_tabs {
+  play(() => {
+    farm = open_hatchery()
+    hatch(farm, "North", "M1", "2027-01-10", 900)
+    hatch(farm, "North", "M2", "2027-01-20", 178, of: 200)
+    hatch(farm, "North", "M1", "2027-02-10", 120, of: 200)
+    hatch(farm, "North", "M2", "2027-02-20", 590)
+    tab = farm.malee.open_tab("/compare")
+    expect tab.texts(css("tbody tr > *"))
+      == ["M1 vs M2", "About level", "75.0% vs 74.0%", "1.0 points", "1", "400"]
+    tab.click("M1 vs M2")
+    expect tab.texts(css(".pairing h3")) == ["North (January 2027)", "North (February 2027)"]
+    expect tab.texts(css(".pairing small")) == [
+      "200 matched eggs", "900 of 1,000", "178 of 200",
+      "200 matched eggs", "120 of 200", "590 of 1,000",
+    ]
+  })
+}
+
+test "two flocks are compared only on the months that they spent in one incubator" with test_tabs {
+  play(() => {
+    farm = open_hatchery()
+    hatch(farm, "North", "M1", "2027-01-10", 800)
+    hatch(farm, "South", "M1", "2027-02-10", 500)
+    tab = farm.malee.open_tab("/results")
+    expect tab.texts(css(".finding b")) == []
+    tab.visit("/compare?kind=flock")
+    tab.click("North vs South")
+    expect tab.is_visible("Never in the same month")
+    expect tab.has_text(css("main"), "set their next eggs in the same incubator")
+
+    hatch(farm, "North", "M1", "2027-02-20", 520)
+    tab.reload()
+    expect tab.texts(css(".stats dd")) == ["52.0%", "50.0%", "2.0 points", "About level"]
+    expect tab.texts(css(".pairing h3")) == ["M1 (February 2027)"]
+    expect tab.is_visible("1,000 matched eggs")
+    expect tab.is_visible("Left out, since they aren’t shared: M1 (January 2027)")
+  })
+}
+
+test "a group has only the trays that are inside the period" with test_tabs {
+  play(() => {
+    farm = open_hatchery()
+    hatch(farm, "North", "M1", "2027-01-30", 800)
+    hatch(farm, "North", "M2", "2027-01-31", 600)
+    hatch(farm, "South", "M1", "2027-02-10", 700)
+    tab = farm.malee.open_tab("/compare")
+    expect tab.texts(css("tbody tr > *"))
+      == ["M1 vs M2", "M2 is behind", "80.0% vs 60.0%", "20.0 points", "1", "1,000"]
+    tab.type("Period", "Last 30 days")
+    expect tab.texts(css("td .badge")) == ["No flock in common"]
   })
 }
