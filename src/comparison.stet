@@ -1,6 +1,11 @@
 // Compares two incubators on the flocks that they've shared. Two flocks are compared in just the
 // same way, on the incubators that they've shared.
+import time
 import ../share/eggs { Rate, million }
+
+// One flock's trays that hatched in one calendar month. When flocks are compared, `id` is an
+// incubator's.
+pub data Group { id: Text, month: time.YearMonth }
 
 // How each of the two sides did with one flock.
 pub data Pairing { name: Text, first: Rate, second: Rate }

@@ -3,7 +3,7 @@
 //
 // The words here are for two incubators. For two flocks, swap "flock" and "incubator".
 import ../share/eggs { Rate }
-import ./comparison { Comparison, Pairing, is_clear_lead, is_level_gap, matched, millionths }
+import ./comparison { Comparison, Group, Pairing, is_clear_lead, is_level_gap, matched, millionths }
 import ./grid { Named, total }
 import ./sheet { Tray }
 import ./state { Kind }
@@ -26,28 +26,46 @@ pub spec fn ducklings(trays: [Tray], kind: Kind, id: Str, flock_id: Str) -> Int 
   }
 }
 
-pub spec fn share_a_flock(trays: [Tray], kind: Kind, id: Str, rival: Str) -> Bool {
-  any flock_id: Text {
-    eggs_had(trays, kind, id, flock_id) > 0 and eggs_had(trays, kind, rival, flock_id) > 0
-  }
+spec fn is_in(tray: Tray, kind: Kind, id: Str, group: Group) -> Bool {
+  id == (if kind is :incubator { tray.incubator_id } else { tray.flock_id })
+    and group.id == (if kind is :incubator { tray.flock_id } else { tray.incubator_id })
+    and group.month.year == tray.hatched_on.year
+    and group.month.month == tray.hatched_on.month
 }
 
-// Whether there's a flock that both have had, of which it hatched a smaller part than its rival.
+pub spec fn eggs_of(trays: [Tray], kind: Kind, id: Str, group: Group) -> Int {
+  trays.sum(it => if is_in(it, kind, id, group) {
+    it.counts.set - (if kind is :incubator { it.counts.infertile } else { 0 })
+  } else {
+    0
+  })
+}
+
+pub spec fn ducklings_of(trays: [Tray], kind: Kind, id: Str, group: Group) -> Int {
+  trays.sum(it => if is_in(it, kind, id, group) { it.counts.hatched } else { 0 })
+}
+
+pub spec fn is_shared(trays: [Tray], kind: Kind, id: Str, rival: Str, group: Group) -> Bool {
+  eggs_of(trays, kind, id, group) > 0 and eggs_of(trays, kind, rival, group) > 0
+}
+
+pub spec fn share_a_group(trays: [Tray], kind: Kind, id: Str, rival: Str) -> Bool {
+  any group: Group { is_shared(trays, kind, id, rival, group) }
+}
+
+// Whether there's a group that both have had, of which it hatched a smaller part than its rival.
 pub spec fn ever_did_worse(trays: [Tray], kind: Kind, id: Str, rival: Str) -> Bool {
-  any flock_id: Text { did_worse(trays, kind, id, rival, flock_id) }
+  any group: Group { did_worse(trays, kind, id, rival, group) }
 }
 
-pub spec fn did_worse(trays: [Tray], kind: Kind, id: Str, rival: Str, flock_id: Str) -> Bool {
-  (own_eggs, rivals_eggs) =
-    (eggs_had(trays, kind, id, flock_id), eggs_had(trays, kind, rival, flock_id))
-  own_eggs > 0
-    and rivals_eggs > 0
-    and ducklings(trays, kind, id, flock_id) * rivals_eggs
-      < ducklings(trays, kind, rival, flock_id) * own_eggs
+pub spec fn did_worse(trays: [Tray], kind: Kind, id: Str, rival: Str, group: Group) -> Bool {
+  is_shared(trays, kind, id, rival, group)
+    and ducklings_of(trays, kind, id, group) * eggs_of(trays, kind, rival, group)
+      < ducklings_of(trays, kind, rival, group) * eggs_of(trays, kind, id, group)
 }
 
-// With no flock in common there's no comparison, and a weak flock never makes a good machine look
-// bad.
+// With no shared group there's no comparison, and a weak or ageing flock never makes a good machine
+// look bad.
 pub spec fn is_fair(
   compared: Comparison?,
   trays: [Tray],
@@ -55,8 +73,8 @@ pub spec fn is_fair(
   first: Str,
   second: Str,
 ) -> Bool {
-  found = compared else return not share_a_flock(trays, kind, first, second)
-  share_a_flock(trays, kind, first, second)
+  found = compared else return not share_a_group(trays, kind, first, second)
+  share_a_group(trays, kind, first, second)
     and (if found.first < found.second or found.verdict is :first_behind {
       ever_did_worse(trays, kind, first, second)
     })

@@ -3,7 +3,7 @@
 // hatch, and a pair's own screen.
 import random
 import server/scenarios
-import ../share/eggs { Counts }
+import ../share/eggs { Counts, Rate }
 import ./comparison { Verdict }
 import ./findings { Finding }
 import ./helpers { Hatchery, counts, open_hatchery }
@@ -16,21 +16,21 @@ with scenarios
 const flock_names: List<Text> = ["North", "South", "West"]
 const machine_names: List<Text> = ["M1", "M2", "M3", "M10"]
 
-// The first of these is a day too old for the last 30 days.
-const days: List<Text> = ["2027-01-30", "2027-01-31", "2027-02-14", "2027-03-01"]
+// The first two of these are too old for the last 30 days.
+const days: List<Text> = ["2026-02-14", "2027-01-30", "2027-01-31", "2027-02-14", "2027-03-01"]
 
 data PlainTray { flock: Text, machine: Text, day: Text, eggs: Counts }
 
 // Returns the trays that should count.
 fn hand_in_trays(farm: Hatchery, seed: Int, period: Period) -> List<PlainTray> {
   var rng = random.new(seed), counted = List<PlainTray>()
-  for number in 0..20 {
+  for number in 0..30 {
     set = 1 + rng.below(600)
     infertile = if rng.below(8) == 0 { set } else { rng.below(set / 2 + 1) }
     hatched = rng.below(set - infertile + 1)
     eggs = counts(set, infertile, rng.below(set - infertile - hatched + 1), hatched)
     (flock, machine, day) =
-      (flock_names[rng.below(3)], machine_names[rng.below(4)], days[rng.below(4)])
+      (flock_names[rng.below(3)], machine_names[rng.below(4)], days[rng.below(5)])
     tray = farm.tray("T{number}", flock, machine, eggs, on: day)
     id = farm.hand_in(tray)
 
@@ -40,7 +40,7 @@ fn hand_in_trays(farm: Hatchery, seed: Int, period: Period) -> List<PlainTray> {
     if steps >= 2 { farm.send_back(id) }
     if steps >= 3 { farm.correct(id, tray) }
     if steps >= 4 { farm.accept(id) }
-    if steps is 1 | 4 and (period is :all_time or day != days[0]) {
+    if steps is 1 | 4 and (period is :all_time or day > days[1]) {
       counted.push(PlainTray { flock, machine, day, eggs })
     }
   }
@@ -67,6 +67,42 @@ fn check_square(farm: Hatchery, period: Period, trays: [PlainTray], flock: Str, 
   by_day = days.map(day => (copy day, tally(own.filter(it => it.day == day))))
   sent = farm.malee.send(Server.results.square(period, farm.id(flock), farm.id(machine)))
   expect sent.hatches.map(it => ("{it.day}", it.tally)) == by_day.filter(it => it.1.trays > 0)
+}
+
+// What the two sides did with one flock, or in one incubator, in a month such as "2027-01".
+data PlainGroup { name: Text, month: Text, first: Rate, second: Rate }
+
+fn plain_rate(trays: [PlainTray], kind: Kind, own: Str, name: Str, month: Str) -> Rate {
+  in_month = trays.filter(it => it.day.starts_with(month))
+  match kind {
+    :incubator => tally(in_square(in_month, name, own)).hatch_rate()
+    :flock => tally(in_square(in_month, own, name)).hatch_of_set()
+  }
+}
+
+fn plain_groups(trays: [PlainTray], kind: Kind, pair: Matchup) -> List<PlainGroup> {
+  var groups = List<PlainGroup>()
+  for name in if kind is :incubator { flock_names } else { machine_names } {
+    for month in ["2026-02", "2027-01", "2027-02", "2027-03"] {
+      first = plain_rate(trays, kind, pair.first.name, name, month)
+      second = plain_rate(trays, kind, pair.second.name, name, month)
+      groups.push(PlainGroup { name, month, first, second })
+    }
+  }
+
+  groups
+}
+
+fn weight(group: PlainGroup) -> Int { min(group.first.whole, group.second.whole) }
+
+fn check_figures(trays: [PlainTray], kind: Kind, pair: Matchup) {
+  shared = plain_groups(trays, kind, pair).filter(it => weight(it) > 0)
+  expect (pair.comparison is none) == shared.is_empty()
+  found = pair.comparison else return
+  eggs = shared.sum(it => weight(it))
+  expect found.matched_eggs == eggs and found.shared_count == Set.of(shared.map(it => it.name)).size
+  expect found.first == shared.sum(it => weight(it) * it.first.per_million()) / eggs
+  expect found.second == shared.sum(it => weight(it) * it.second.per_million()) / eggs
 }
 
 fn check_pair(farm: Hatchery, period: Period, trays: [PlainTray], pair: Matchup) {
@@ -131,7 +167,10 @@ test "every result agrees with a plain list of the trays that should count" {
     pairs = farm.malee.send(Server.matchups.list(period, :incubator))
     expect pairs.size == machines.size * (machines.size - 1) / 2
     for pair in pairs { check_pair(farm, period, trays, pair) }
+    flock_pairs = farm.malee.send(Server.matchups.list(period, :flock))
+    for pair in pairs { check_figures(trays, :incubator, pair) }
+    for pair in flock_pairs { check_figures(trays, :flock, pair) }
     check_finding(overview.about_incubators, pairs)
-    check_finding(overview.about_flocks, farm.malee.send(Server.matchups.list(period, :flock)))
+    check_finding(overview.about_flocks, flock_pairs)
   })
 }
