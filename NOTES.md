@@ -3,7 +3,6 @@
 ## Open questions
 The brief is silent on these. Each says what the app does today.
 
-- **Should a flock count as shared if two machines had it months apart?** It does, anywhere in the period. So if a flock falls from 80% in M1 in October to 60% in M2 in January, M2 is named, though the flock may just have aged. Matching hatches by week or month would stop that, and leave fewer comparisons.
 - **Should blame take more evidence when there are many machines?** Chance is judged for each pair by itself. In a simulation of this rule with identical machines, one was named in at most 5% of periods with 2 to 8 of them, but in 26% with 20 (60 flocks, 800 trays). A stricter limit would be slower to name a real fault.
 - **May a worker withdraw a sheet that was once accepted?** Yes, once it's been returned. That deletes it with its history, including the manager's decisions, so a bad hatch can vanish without a trace. Withdrawn sheets could be kept for managers to see.
 - **Is it all right that a worker can find out which trays are taken?** They can, by handing a tray in and withdrawing it, which leaves no trace. That also shows when a colleague's sheet has been returned. If they take its tray then, the colleague can't hand theirs in again until a manager returns the newer one. The alternative is to take both sheets, and refuse to accept the second.
@@ -38,8 +37,9 @@ Results:
 
 - Only accepted sheets count. Each counts once, and only in a period that has its hatch date.
 - Infertile eggs never count against an incubator.
-- Two incubators are compared only on the flocks that they've shared. With no flock in common, they get no comparison.
-- A weak flock never makes a good incubator look bad: one that does at least as well as another on each shared flock is never rated below it.
+- Two incubators are compared only on the groups that they've shared, and get no comparison if there's none. A *group* is one flock's accepted trays that hatched in one calendar month of one year, inside the chosen period.
+- Eggs outside the shared groups never change a comparison.
+- A weak or ageing flock never makes a good incubator look bad: one that does at least as well as another in every shared group is never rated below it.
 
 ## Other rules
 - A tray is known by its incubator, its hatch date and its label. A second sheet for it is refused, unless the first has been returned. That refusal does tell a worker that someone has handed the tray in.
@@ -50,9 +50,10 @@ Results:
 - A sheet whose history has 50 steps can't be handed in again. It can still be accepted, returned, or withdrawn to make way for a new one.
 - No two flocks have the same name, and nor do two incubators. They're retired and never deleted. A retired one stays in the results and on its sheets, but can't be chosen for another.
 - Results cover the last 90 days of hatches, unless the manager chooses 30, 365 or all. The days end with today, in Thailand.
-- A flock is shared only if both incubators have had fertile eggs from it in the chosen period.
-- In a comparison, each shared flock weighs the same on both sides: the smaller of its two counts of fertile eggs. These are the *matched eggs*.
+- A group is shared only if both incubators had fertile eggs in it. It weighs the same on both sides: the smaller of its two counts of fertile eggs. These are the *matched eggs*. The count of shared flocks has each flock once.
+- Two incubators with no shared group are "Never in the same month" if both had fertile eggs from one flock in the period. Otherwise they have "No flock in common".
+- A pair's screen lists its shared groups by name, and then oldest first. It names as left out, in the same order, the groups of which only one side had fertile eggs. It does that for a pair that's "Never in the same month" too.
 - One side is *clearly behind* if the gap is at least 5 points, on at least 50 matched eggs, and is more than chance would explain, which is √(2 ÷ matched eggs). The two are *about level* if the gap is under 5 points on at least 200 matched eggs. Anything else is *too early to tell*. Rates are worked out in millionths, so a gap that comes within 0.0002 points of a limit counts as being exactly on it.
-- Flocks are compared in the same way, on the incubators that they've shared, but by all the eggs set, since infertility is the flock's.
+- Flocks are compared in the same way, by incubator and month, but on all the eggs set, since infertility is the flock's.
 - Poor hatches are said to follow each flock or incubator that's clearly behind another. They also follow a flock that's under 75% fertile, on at least 50 eggs.
 - The grid has no total for an incubator, since that would compare machines on different flocks.

@@ -1,11 +1,14 @@
 # Flock or Incubator
 
-A web app that shows a duck hatchery whether its poor hatches follow the eggs or the machine. Workers hand in a sheet for each tray, and a manager accepts or returns it. The accepted sheets make a grid of flocks against incubators, and machines are compared only on the flocks that they've shared. It's in English and Thai. NOTES.md has its rules and open questions.
+A web app that shows a duck hatchery whether its poor hatches follow the eggs or the machine. Workers hand in a sheet for each tray, and a manager accepts or returns it. The accepted sheets make a grid of flocks against incubators, and machines are compared only on the flocks that they've shared in the same month. It's in English and Thai. NOTES.md has its rules and open questions.
 
     stet build
     ADMIN_EMAIL=you@example.com ADMIN_PASSWORD=… SMTP=log tmp/main
 
 Sign in at http://127.0.0.1:8080, add flocks and incubators under Setup, and invite workers from People, in the menu under your name. `SMTP=log` prints each invitation's link in place of mailing it. Any admin can demote or disable the others.
+
+## What a comparison can't tell you
+Machines are matched by *groups*, each of which is one flock's trays that hatched in one calendar month. So a hatch on 31 January doesn't match one on 1 February. And a flock still ages within a month, so a machine that always gets the end of the month can look a little worse than it is.
 
 ## What's proved, and what's tested
 `stet prove` shows what's listed here, for any saved sheets. Each proof ends at the server's reply, and says nothing of a call that panics. They all trust Stet's store, and that signing in finds the right person.
@@ -27,11 +30,11 @@ Sign in at http://127.0.0.1:8080, add flocks and incubators under Setup, and inv
 - They come from just the period's accepted sheets, each counted once.
 - Each square has its own trays' number, eggs, hatch rate, breakage and fertility, and each total is the sum of its squares.
 - More infertile eggs, or fewer, change none of the rates that two incubators are compared by.
-- Every two incubators with a tray in the period are listed as a pair. They get a comparison exactly when both have had fertile eggs from one flock.
-- A machine is never rated below another, called behind it, or named for that under "Is it the machine?", unless it did worse with a flock that both had.
+- Every two incubators with a tray in the period are listed as a pair. They get a comparison exactly when both have had fertile eggs in one group. Failing that, they're marked "Never in the same month" exactly when both have had fertile eggs from one flock.
+- A machine is never rated below another, called behind it, or named for that under "Is it the machine?", unless it did worse in a group that both had.
 - A pair's matched eggs, weighted rates and verdict are those in NOTES.md, with rates rounded down to millionths. That rounding takes no gap across a limit that it's exactly on is only tested.
 - Those named are exactly the ones that are clearly behind another, and the flocks of poor fertility. All are counted as level only if every pair is.
-- The same goes for two flocks, on the incubators that they've shared and all the eggs set.
+- The same goes for two flocks, by incubator and month, on all the eggs set.
 
 **A worker learns nothing of a colleague's sheets** (src/privacy.stet)
 - Each query and mutation about sheets or results gives a worker the same answer or refusal, whatever sheets other people have. The one exception is asking for a tray that a colleague holds. Which trays count as held is only tested.
@@ -39,15 +42,15 @@ Sign in at http://127.0.0.1:8080, add flocks and incubators under Setup, and inv
 
 Four rules are checked on every call, and tested: removed, broken and hatched eggs never exceed the eggs set, no sheet takes a tray that another holds, no name is added to a list twice, and only a manager sets someone else's name. Which spellings count as the same (src/spelling.stet) is only tested.
 
-The rest is only tested, by `stet test --scripts`, which needs Node 22.15 and Python 3. That includes which new or corrected sheets are taken; the names and the order in each list, and that no pair or suspect comes twice; a square's hatches day by day; a pair's number of shared flocks, and its figures for each; a finding's "behind 1 of 2", its choice of the widest gap and its fertility figure; accounts; and all that the page shows. The Thai hasn't been read by a native speaker, or seen in a Thai font.
+The rest is only tested, by `stet test --scripts`, which needs Node 22.15 and Python 3. That includes which new or corrected sheets are taken; the names and the order in each list, and that no pair or suspect comes twice; a square's hatches day by day; a pair's number of shared flocks, its figures for each group and the groups that it leaves out; a finding's "behind 1 of 2", its choice of the widest gap and its fertility figure; accounts; and all that the page shows. The Thai hasn't been read by a native speaker, or seen in a Thai font.
 
 ## How large it can get
-With 10,000 sheets, 60 flocks and 20 incubators, the results, the pairs and the table of sheets each take about 0.05 s. The number of pairs grows as the square of the flocks in a period. With 20 incubators, Results takes 0.6 s for 300 flocks, and 5 s for 1,000. Compare sends every pair, so its Flocks tab is 14 MB before compression for 300, and is refused for 1,000. Choose a shorter period then.
+With 10,000 sheets, 60 flocks and 20 incubators, the results, the pairs and the table of sheets each take about 0.1 s, whether the sheets span one year or 25. The number of pairs grows as the square of the flocks in a period. With 20 incubators, Results takes up to 0.5 s for 300 flocks, and 1 to 3 s for 1,000. Compare sends every pair, so its Flocks tab is 14 MB before compression for 300, and is refused for 1,000. Choose a shorter period then.
 
 ## Reading the code
 - share/eggs.stet has the counts and the rates, and src/sheet.stet has a sheet.
 - src/state.stet has the saved data and its rules, and src/access.stet says who may see and do what.
-- src/study.stet, grid.stet, comparison.stet and findings.stet work out the results.
+- src/study.stet, grid.stet, groups.stet, comparison.stet and findings.stet work out the results.
 - src/fairness.stet and privacy.stet are only for proofs, and never run.
 - site/src/ has the screens. Each file has its own English words, and site/catalogs/th.json has the Thai. `stet build` lists what's untranslated, apart from the table of refusals in src/access.stet.
 

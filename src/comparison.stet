@@ -1,5 +1,5 @@
-// Compares two incubators on the flocks that they've shared. Two flocks are compared in just the
-// same way, on the incubators that they've shared.
+// Compares two incubators on the groups that they've shared. Two flocks are compared in just the
+// same way.
 import time
 import ../share/eggs { Rate, million }
 
@@ -7,12 +7,13 @@ import ../share/eggs { Rate, million }
 // incubator's.
 pub data Group { id: Text, month: time.YearMonth }
 
-// How each of the two sides did with one flock.
-pub data Pairing { name: Text, first: Rate, second: Rate }
+// How each of the two sides did with one group.
+pub data Pairing { group: Group, first: Rate, second: Rate }
 
 pub type Verdict = first_behind | second_behind | level | too_early
 
-// `first` and `second` are the two sides' hatches, per million eggs.
+// `first` and `second` are the two sides' hatches, per million eggs. `shared_count` has each flock
+// once, in however many months it was shared.
 pub data Comparison {
   shared_count: Int,
   matched_eggs: Int,
@@ -37,10 +38,10 @@ pub spec fn is_clear_lead(gap: Int, eggs: Int) -> Bool {
   gap >= 50_000 - 2 and eggs >= 50 and (gap - 2) * (gap - 2) * eggs > 2 * 1_000_000 * 1_000_000
 }
 
-// Each side's figure is the average of its rates, in which a flock weighs as much as the smaller of
+// Each side's figure is the average of its rates, in which a group weighs as much as the smaller of
 // its two counts of eggs. So one that isn't shared weighs nothing. Each division rounds down.
 pub spec fn Comparison.averages(self, pairings: [Pairing]) -> Bool {
-  @shared_count == pairings.count(it => matched(it) > 0)
+  @shared_count == Set.of(pairings.filter(it => matched(it) > 0).map(it => it.group.id)).size
     and @matched_eggs == pairings.sum(it => matched(it))
     and @matched_eggs > 0
     and @first == pairings.sum(it => matched(it) * millionths(it.first)) / @matched_eggs
@@ -60,7 +61,7 @@ pub fn compare(pairings: [Pairing]) -> Comparison? {
   claim if result is some(found) { found.averages(pairings) }
   claim if result is some(found) { found.has_right_verdict() }
 
-  // A side that does at least as well on each shared flock is never rated lower, however many of a
+  // A side that does at least as well in each shared group is never rated lower, however many of a
   // weak flock's eggs it was given.
   claim if result is some(found) and every it in pairings { is_at_least(it.first, it.second) } {
     found.first >= found.second and found.verdict != :first_behind
@@ -71,6 +72,7 @@ pub fn compare(pairings: [Pairing]) -> Comparison? {
   }
 
   shared = pairings.filter(pairing => pairing.weight() > 0)
+  prove shared == pairings.filter(it => matched(it) > 0)
   prove every it in shared {
     keeps_order(it.first, it.second) and keeps_order(it.second, it.first)
   } by {
@@ -97,7 +99,7 @@ proof fn rounding_keeps_order(a: Rate, b: Rate) {
   }
 }
 
-// A flock weighs the same on both sides, so it doesn't matter which of them got more of its eggs.
+// A group weighs the same on both sides, so it doesn't matter which of them got more of its eggs.
 pub fn Pairing.weight(self) -> Int { min(@first.whole, @second.whole) }
 
 fn weigh(shared: [Pairing]) -> Comparison? {
@@ -121,8 +123,18 @@ fn weigh(shared: [Pairing]) -> Comparison? {
 
   first = shared.sum(it => it.weight() * it.first.per_million()) / matched_eggs
   second = shared.sum(it => it.weight() * it.second.per_million()) / matched_eggs
+  prove first == shared.sum(it => matched(it) * millionths(it.first)) / matched_eggs
+  prove second == shared.sum(it => matched(it) * millionths(it.second)) / matched_eggs
+  prove if every it in shared { it.first.per_million() >= it.second.per_million() } {
+    first >= second
+  }
+
+  prove if every it in shared { it.second.per_million() >= it.first.per_million() } {
+    second >= first
+  }
+
   Comparison {
-    shared_count: shared.size,
+    shared_count: Set.of(shared.map(it => it.group.id)).size,
     matched_eggs,
     first,
     second,
@@ -139,6 +151,10 @@ const least_eggs_to_call_level = 200
 const rounding_error = 2
 
 fn judge(gap: Int, matched_eggs: Int) -> Verdict {
+  claim (result is :first_behind) == is_clear_lead(-gap, matched_eggs)
+  claim (result is :second_behind) == is_clear_lead(gap, matched_eggs)
+  claim (result is :level) == is_level_gap(gap, matched_eggs)
+
   if gap.abs() + rounding_error < gap_that_matters {
     return if matched_eggs >= least_eggs_to_call_level { :level } else { :too_early }
   }

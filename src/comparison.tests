@@ -1,7 +1,7 @@
 // Each side is so many ducklings from so many eggs.
-fn pairing(first: (Size, Size), second: (Size, Size)) -> Pairing {
+fn pairing(first: (Size, Size), second: (Size, Size), flock: Str = "north") -> Pairing {
   Pairing {
-    name: "",
+    group: Group { id: flock, month: time.YearMonth { year: 2027, month: 1 } },
     first: Rate { part: first.0, whole: first.1 },
     second: Rate { part: second.0, whole: second.1 },
   }
@@ -19,7 +19,9 @@ test "the better machine wins, though it got most of the weak flock's eggs" {
 
 test "a flock counts for its smaller number of eggs, and one that isn't shared is left out" {
   found = compare([
-    pairing((270, 300), (400, 500)), pairing((100, 200), (20, 100)), pairing((0, 900), (0, 0)),
+    pairing((270, 300), (400, 500)),
+    pairing((100, 200), (20, 100), flock: "south"),
+    pairing((0, 900), (0, 0), flock: "west"),
   ]) else never
   expect found.shared_count == 2 and found.matched_eggs == 400
   expect found.first == 800_000 and found.second == 650_000 and found.verdict is :second_behind

@@ -2,38 +2,28 @@
 // no arithmetic with the code that they're about.
 //
 // The words here are for two incubators. For two flocks, swap "flock" and "incubator".
+import time
 import ../share/eggs { Rate }
 import ./comparison { Comparison, Group, Pairing, is_clear_lead, is_level_gap, matched, millionths }
-import ./grid { Named, total }
+import ./grid { total }
 import ./sheet { Tray }
 import ./state { Kind }
 import ./study { Study }
 
-// An incubator answers only for the fertile eggs, and a flock for all of them.
-pub spec fn eggs_had(trays: [Tray], kind: Kind, id: Str, flock_id: Str) -> Int {
-  if kind is :incubator {
-    total(trays, flock_id, id, :fertile)
-  } else {
-    total(trays, id, flock_id, :set)
-  }
-}
-
-pub spec fn ducklings(trays: [Tray], kind: Kind, id: Str, flock_id: Str) -> Int {
-  if kind is :incubator {
-    total(trays, flock_id, id, :hatched)
-  } else {
-    total(trays, id, flock_id, :hatched)
+spec fn group_of(tray: Tray, kind: Kind) -> Group {
+  Group {
+    id: if kind is :incubator { tray.flock_id } else { tray.incubator_id },
+    month: time.YearMonth { year: tray.hatched_on.year, month: tray.hatched_on.month },
   }
 }
 
 spec fn is_in(tray: Tray, kind: Kind, id: Str, group: Group) -> Bool {
   id == (if kind is :incubator { tray.incubator_id } else { tray.flock_id })
-    and group.id == (if kind is :incubator { tray.flock_id } else { tray.incubator_id })
-    and group.month.year == tray.hatched_on.year
-    and group.month.month == tray.hatched_on.month
+    and group == group_of(tray, kind)
 }
 
-pub spec fn eggs_of(trays: [Tray], kind: Kind, id: Str, group: Group) -> Int {
+// An incubator answers only for the fertile eggs, and a flock for all of them.
+pub spec fn eggs_had(trays: [Tray], kind: Kind, id: Str, group: Group) -> Int {
   trays.sum(it => if is_in(it, kind, id, group) {
     it.counts.set - (if kind is :incubator { it.counts.infertile } else { 0 })
   } else {
@@ -41,12 +31,27 @@ pub spec fn eggs_of(trays: [Tray], kind: Kind, id: Str, group: Group) -> Int {
   })
 }
 
-pub spec fn ducklings_of(trays: [Tray], kind: Kind, id: Str, group: Group) -> Int {
+pub spec fn ducklings(trays: [Tray], kind: Kind, id: Str, group: Group) -> Int {
   trays.sum(it => if is_in(it, kind, id, group) { it.counts.hatched } else { 0 })
 }
 
 pub spec fn is_shared(trays: [Tray], kind: Kind, id: Str, rival: Str, group: Group) -> Bool {
-  eggs_of(trays, kind, id, group) > 0 and eggs_of(trays, kind, rival, group) > 0
+  eggs_had(trays, kind, id, group) > 0 and eggs_had(trays, kind, rival, group) > 0
+}
+
+// Whether they've both had one flock's eggs, in any months.
+pub spec fn share_a_flock(trays: [Tray], kind: Kind, id: Str, rival: Str) -> Bool {
+  any flock_id: Text {
+    has_had(trays, kind, id, flock_id) and has_had(trays, kind, rival, flock_id)
+  }
+}
+
+pub spec fn has_had(trays: [Tray], kind: Kind, id: Str, flock_id: Str) -> Bool {
+  if kind is :incubator {
+    total(trays, flock_id, id, :fertile) > 0
+  } else {
+    total(trays, id, flock_id, :set) > 0
+  }
 }
 
 pub spec fn share_a_group(trays: [Tray], kind: Kind, id: Str, rival: Str) -> Bool {
@@ -60,8 +65,8 @@ pub spec fn ever_did_worse(trays: [Tray], kind: Kind, id: Str, rival: Str) -> Bo
 
 pub spec fn did_worse(trays: [Tray], kind: Kind, id: Str, rival: Str, group: Group) -> Bool {
   is_shared(trays, kind, id, rival, group)
-    and ducklings_of(trays, kind, id, group) * eggs_of(trays, kind, rival, group)
-      < ducklings_of(trays, kind, rival, group) * eggs_of(trays, kind, id, group)
+    and ducklings(trays, kind, id, group) * eggs_had(trays, kind, rival, group)
+      < ducklings(trays, kind, rival, group) * eggs_had(trays, kind, id, group)
 }
 
 // With no shared group there's no comparison, and a weak or ageing flock never makes a good machine
@@ -113,57 +118,63 @@ pub spec fn shortfall(studied: Study, kind: Kind, id: Str, rival: Str) -> Int {
   figure(studied, kind, rival, id) - figure(studied, kind, id, rival)
 }
 
-pub spec fn flocks(studied: Study, kind: Kind) -> [Named] {
-  if kind is :incubator { studied.flocks } else { studied.incubators }
+// Every group that has a tray, once each.
+pub spec fn groups(trays: [Tray], kind: Kind) -> [Group] {
+  claim result.all_distinct(it => it)
+  claim every tray in trays { result.has(group_of(tray, kind)) }
+
+  last = trays.last() else return []
+  (earlier, group) = (groups(trays[..trays.size - 1], kind), group_of(last, kind))
+  if earlier.has(group) { earlier } else { earlier + [group] }
 }
 
 pub spec fn matched_eggs(studied: Study, kind: Kind, id: Str, rival: Str) -> Int {
-  flocks(studied, kind).sum(flock => weight(studied.trays, kind, id, rival, flock.id))
+  groups(studied.trays, kind).sum(group => weight(studied.trays, kind, id, rival, group))
 }
 
 // Its weighted hatch rate against this rival, per million eggs.
 pub spec fn figure(studied: Study, kind: Kind, id: Str, rival: Str) -> Int {
   all_weights = matched_eggs(studied, kind, id, rival)
   if all_weights <= 0 { return 0 }
-  flocks(studied, kind).sum(flock => weighted_rate(studied.trays, kind, id, rival, flock.id))
-    / all_weights
+  weighted_rates(studied, kind, id, rival) / all_weights
 }
 
-spec fn weight(trays: [Tray], kind: Kind, id: Str, rival: Str, flock_id: Str) -> Int {
-  min(eggs_had(trays, kind, id, flock_id), eggs_had(trays, kind, rival, flock_id))
+spec fn weighted_rates(studied: Study, kind: Kind, id: Str, rival: Str) -> Int {
+  groups(studied.trays, kind).sum(group => weighted_rate(studied.trays, kind, id, rival, group))
 }
 
-spec fn weighted_rate(trays: [Tray], kind: Kind, id: Str, rival: Str, flock_id: Str) -> Int {
-  own_eggs = eggs_had(trays, kind, id, flock_id)
-  rate = if own_eggs > 0 { ducklings(trays, kind, id, flock_id) * 1_000_000 / own_eggs } else { 0 }
-  weight(trays, kind, id, rival, flock_id) * rate
+spec fn weight(trays: [Tray], kind: Kind, id: Str, rival: Str, group: Group) -> Int {
+  min(eggs_had(trays, kind, id, group), eggs_had(trays, kind, rival, group))
 }
 
-// There's a pairing for each flock, with what the two sides really did with it.
+spec fn weighted_rate(trays: [Tray], kind: Kind, id: Str, rival: Str, group: Group) -> Int {
+  own_eggs = eggs_had(trays, kind, id, group)
+  rate = if own_eggs > 0 { ducklings(trays, kind, id, group) * 1_000_000 / own_eggs } else { 0 }
+  weight(trays, kind, id, rival, group) * rate
+}
+
+// Each shared group has one pairing, and each pairing has what the two sides really did.
 pub spec fn are_lined_up(
   pairings: [Pairing],
-  studied: Study,
+  trays: [Tray],
   kind: Kind,
   first: Str,
   second: Str,
 ) -> Bool {
-  pairings.size == flocks(studied, kind).size and every i, flock in flocks(studied, kind) {
-    pairings[i].name == flock.name
-      and is_rate_of(pairings[i].first, studied.trays, kind, first, flock.id)
-      and is_rate_of(pairings[i].second, studied.trays, kind, second, flock.id)
-  }
+  pairings.all_distinct(it => it.group)
+    and every it in pairings {
+      is_rate_of(it.first, trays, kind, first, it.group)
+        and is_rate_of(it.second, trays, kind, second, it.group)
+    }
+    and every group: Group {
+      if is_shared(trays, kind, first, second, group) {
+        any it in pairings { it.group == group }
+      }
+    }
 }
 
-spec fn is_rate_of(rate: Rate, trays: [Tray], kind: Kind, id: Str, flock_id: Str) -> Bool {
-  rate.part == ducklings(trays, kind, id, flock_id)
-    and rate.whole == eggs_had(trays, kind, id, flock_id)
-}
-
-// Going through the listed flocks misses no eggs.
-pub proof fn lists_each_flock(studied: Study, kind: Kind, id: Text, flock_id: Text) {
-  claim if eggs_had(studied.trays, kind, id, flock_id) > 0 {
-    any flock in flocks(studied, kind) { flock.id == flock_id }
-  }
+pub spec fn is_rate_of(rate: Rate, trays: [Tray], kind: Kind, id: Str, group: Group) -> Bool {
+  rate.part == ducklings(trays, kind, id, group) and rate.whole == eggs_had(trays, kind, id, group)
 }
 
 // Sums over the pairings are sums over the trays.
@@ -174,17 +185,56 @@ pub proof fn sums_agree(
   first: Text,
   second: Text,
 ) {
-  require are_lined_up(pairings, studied, kind, first, second)
-
-  spec listed = flocks(studied, kind)
+  require are_lined_up(pairings, studied.trays, kind, first, second)
   claim pairings.sum(it => matched(it)) == matched_eggs(studied, kind, first, second)
   claim pairings.sum(it => matched(it)) == matched_eggs(studied, kind, second, first)
   claim pairings.sum(it => matched(it) * millionths(it.first))
-    == listed.sum(flock => weighted_rate(studied.trays, kind, first, second, flock.id))
+    == weighted_rates(studied, kind, first, second)
   claim pairings.sum(it => matched(it) * millionths(it.second))
-    == listed.sum(flock => weighted_rate(studied.trays, kind, second, first, flock.id))
+    == weighted_rates(studied, kind, second, first)
 
-  // Each pair of sums agrees term by term, though the prover only has to be told of this one.
-  prove pairings.map(it => matched(it) * millionths(it.second))
-    == listed.map(flock => weighted_rate(studied.trays, kind, second, first, flock.id))
+  spec paired = pairings.map(it => it.group)
+  sums_need_only_shared_groups(paired, studied, kind, first, second)
+  sums_need_only_shared_groups(paired, studied, kind, second, first)
+}
+
+// Any list of groups gives the same sums, so long as it has each shared one once.
+proof fn sums_need_only_shared_groups(
+  listed: [Group],
+  studied: Study,
+  kind: Kind,
+  id: Text,
+  rival: Text,
+) {
+  spec trays = studied.trays
+
+  require listed.all_distinct(it => it)
+  require every group: Group {
+    if is_shared(trays, kind, id, rival, group) { listed.has(group) }
+  }
+
+  claim listed.sum(it => weight(trays, kind, id, rival, it))
+    == matched_eggs(studied, kind, id, rival)
+  claim listed.sum(it => weighted_rate(trays, kind, id, rival, it))
+    == weighted_rates(studied, kind, id, rival)
+
+  sums_alike(listed, groups(trays, kind), it => weight(trays, kind, id, rival, it))
+  sums_alike(listed, groups(trays, kind), it => weighted_rate(trays, kind, id, rival, it))
+}
+
+// Two lists have the same sum if they differ only in their order, and in items that add nothing.
+proof fn sums_alike(these: [Group], those: [Group], amount: fn(Group) -> Int) {
+  require these.all_distinct(it => it) and those.all_distinct(it => it)
+  require every it in these { amount(it) == 0 or those.has(it) }
+  require every it in those { amount(it) == 0 or these.has(it) }
+  claim these.sum(amount) == those.sum(amount)
+
+  last = these.last() else return
+  if those.find(last) is some(at) {
+    distinct_without(those, at, it => it)
+    sum_without(those, at, amount)
+    sums_alike(these[..these.size - 1], those.without(at), amount)
+  } else {
+    sums_alike(these[..these.size - 1], those, amount)
+  }
 }

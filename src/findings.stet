@@ -38,7 +38,7 @@ spec fn Suspect.is_right(self, studied: Study, kind: Kind) -> Bool {
     and if @lag is some(lag) { lag.is_deserved(studied, kind, @who) }
 }
 
-// It really did worse than the leader, with a flock that they both had.
+// It really did worse than the leader, in a group that they both had.
 spec fn Lag.is_deserved(self, studied: Study, kind: Kind, who: Named) -> Bool {
   fairness.ever_did_worse(studied.trays, kind, who.id, @leader.id)
     and fairness.is_clearly_behind(studied, kind, who.id, @leader.id)

@@ -1,6 +1,5 @@
 // Adds trays up by flock and incubator.
 import ../share/eggs { Rate, Tally }
-import ./comparison { Comparison, Pairing, compare }
 import ./sheet { Tray }
 
 // A flock or an incubator.
@@ -80,54 +79,4 @@ spec fn is_in(tray: Tray, flock_id: Str, incubator_id: Str) -> Bool {
 
 pub fn Grid.at(self, flock_id: Str, incubator_id: Str) -> Tally {
   @squares.get((flock_id, incubator_id)) else Tally {}
-}
-
-pub fn Grid.pair_incubators(self, first_id: Str, second_id: Str, flocks: [Named]) -> List<Pairing> {
-  flocks.map(flock => Pairing {
-    name: flock.name,
-    first: @at(flock.id, first_id).hatch_rate(),
-    second: @at(flock.id, second_id).hatch_rate(),
-  })
-}
-
-pub fn Grid.pair_flocks(self, first_id: Str, second_id: Str, incubators: [Named]) -> List<Pairing> {
-  incubators.map(incubator => Pairing {
-    name: incubator.name,
-    first: @at(first_id, incubator.id).hatch_of_set(),
-    second: @at(second_id, incubator.id).hatch_of_set(),
-  })
-}
-
-// If the trays had held more infertile eggs, or fewer, any two incubators would compare just as
-// they do.
-pub proof fn infertile_eggs_never_count(
-  trays: [Tray],
-  changed: [Tray],
-  first_id: Text,
-  second_id: Text,
-  flocks: [Named],
-) {
-  require differ_only_in_infertile_eggs(trays, changed)
-  claim if Grid.of(trays) returns grid and Grid.of(changed) returns changed_grid {
-    grid.pair_incubators(first_id, second_id, flocks)
-      == changed_grid.pair_incubators(first_id, second_id, flocks)
-  }
-
-  prove every flock_id: Text {
-    every incubator_id: Text {
-      amounts(trays, flock_id, incubator_id, :hatched)
-          == amounts(changed, flock_id, incubator_id, :hatched)
-        and amounts(trays, flock_id, incubator_id, :fertile)
-          == amounts(changed, flock_id, incubator_id, :fertile)
-    }
-  }
-}
-
-spec fn differ_only_in_infertile_eggs(trays: [Tray], changed: [Tray]) -> Bool {
-  trays.size == changed.size and every i, tray in trays {
-    is_in(changed[i], tray.flock_id, tray.incubator_id)
-      and changed[i].counts.hatched == tray.counts.hatched
-      and changed[i].counts.set - tray.counts.set
-        == changed[i].counts.infertile - tray.counts.infertile
-  }
 }

@@ -87,7 +87,7 @@ pub fn Hatchery.retire(self, kind: Kind, name: Str) {
 }
 
 // South is a weak flock, and M2 is a poor machine. M3 shares no flock with the others. These are
-// the ducklings, out of the fertile eggs:
+// the ducklings, out of the fertile eggs, which all hatched in February:
 //
 //            M1          M2          M3
 //     North  180 of 200  280 of 400
@@ -96,10 +96,15 @@ pub fn Hatchery.retire(self, kind: Kind, name: Str) {
 pub fn with_results() -> Hatchery {
   farm = open_hatchery()
   _ = farm.accepted(farm.tray("A1", "North", "M1", counts(160, 10, 2, 141), on: "2027-02-20"))
-  _ = farm.accepted(farm.tray("A2", "North", "M1", counts(60, 10, 0, 39)))
-  _ = farm.accepted(farm.tray("A3", "South", "M1", counts(600, 300, 6, 240)))
-  _ = farm.accepted(farm.tray("B1", "North", "M2", counts(430, 30, 32, 280)))
-  _ = farm.accepted(farm.tray("B2", "South", "M2", counts(200, 100, 5, 50)))
-  _ = farm.accepted(farm.tray("C1", "West", "M3", counts(100, 0, 0, 100)))
+  for (label, flock, incubator, eggs) in [
+    ("A2", "North", "M1", counts(60, 10, 0, 39)),
+    ("A3", "South", "M1", counts(600, 300, 6, 240)),
+    ("B1", "North", "M2", counts(430, 30, 32, 280)),
+    ("B2", "South", "M2", counts(200, 100, 5, 50)),
+    ("C1", "West", "M3", counts(100, 0, 0, 100)),
+  ] {
+    _ = farm.accepted(farm.tray(label, flock, incubator, eggs, on: "2027-02-28"))
+  }
+
   farm
 }

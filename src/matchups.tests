@@ -53,19 +53,33 @@ test "a pair's screen draws each shared flock, and names those that are left out
     tab.click("M1 vs M2")
     expect tab.texts(css(".stats dd")) == ["86.7%", "63.3%", "23.3 points", "M2 is behind"]
     expect tab.texts(css(".pairing > div > :not(svg)")) == [
-      "North", "200 matched eggs", "M1", "90.0%", "180 of 200", "M2", "70.0%", "280 of 400",
-      "South", "100 matched eggs", "M1", "80.0%", "240 of 300", "M2", "50.0%", "50 of 100",
+      "North (February 2027)",
+      "200 matched eggs",
+      "M1",
+      "90.0%",
+      "180 of 200",
+      "M2",
+      "70.0%",
+      "280 of 400",
+      "South (February 2027)",
+      "100 matched eggs",
+      "M1",
+      "80.0%",
+      "240 of 300",
+      "M2",
+      "50.0%",
+      "50 of 100",
     ]
     expect tab.attribute(css(".pairing:last-of-type .first rect"), "width") == "80.0%"
     expect tab.attribute(css(".pairing:last-of-type .second rect"), "width") == "50.0%"
-    expect tab.is_visible("Left out, since they aren’t shared: East")
+    expect tab.is_visible("Left out, since they aren’t shared: East (March 2027)")
   })
 }
 
 test "machines with no flock in common get no figures, even by way of a third" with test_tabs {
   play(() => {
     farm = with_results()
-    _ = farm.accepted(farm.tray("B9", "West", "M2"))
+    _ = farm.accepted(farm.tray("B9", "West", "M2", on: "2027-02-28"))
     tab = farm.malee.open_tab("/compare")
     tab.click("M1 vs M3")
     expect tab.is_visible("No flock in common") and not tab.has_text(css("main"), "%")
@@ -85,6 +99,7 @@ test "a machine that's been mended is behind for the quarter, but not for the mo
   play(() => {
     farm = open_hatchery()
     _ = farm.accepted(farm.tray("A1", "North", "M1", counts(500, 0, 0, 100), on: "2027-01-05"))
+    _ = farm.accepted(farm.tray("A1", "North", "M2", counts(500, 0, 0, 410), on: "2027-01-05"))
     _ = farm.accepted(farm.tray("A1", "North", "M1", counts(500, 0, 0, 400)))
     _ = farm.accepted(farm.tray("A1", "North", "M2", counts(500, 0, 0, 410)))
     tab = farm.malee.open_tab("/compare")
@@ -174,5 +189,39 @@ test "a group has only the trays that are inside the period" with test_tabs {
       == ["M1 vs M2", "M2 is behind", "80.0% vs 60.0%", "20.0 points", "1", "1,000"]
     tab.type("Period", "Last 30 days")
     expect tab.texts(css("td .badge")) == ["No flock in common"]
+  })
+}
+
+test "a flock isn't in common with an incubator that had only its infertile eggs" with test_tabs {
+  play(() => {
+    farm = open_hatchery()
+    hatch(farm, "North", "M1", "2027-03-01", 800)
+    _ = farm.accepted(farm.tray("A1", "North", "M2", counts(100, 100, 0, 0)))
+    expect farm.malee.open_tab("/compare").texts(css("td .badge")) == ["No flock in common"]
+  })
+}
+
+test "a pair's groups are in order of name and then of age, in Thai too" with test_tabs {
+  play(() => {
+    var farm = open_hatchery()
+    for name in ["F10", "F9"] { farm.add(:flock, name) }
+    for (flock, on) in [("F10", "2026-12-05"), ("F9", "2027-01-05"), ("F9", "2026-12-05")] {
+      for incubator in ["M1", "M2"] { hatch(farm, flock, incubator, on, 800) }
+    }
+
+    hatch(farm, "F10", "M1", "2027-01-05", 800)
+    hatch(farm, "F9", "M1", "2027-03-01", 800)
+    hatch(farm, "F9", "M2", "2027-02-05", 800)
+    hatch(farm, "North", "M3", "2027-02-05", 800)
+    tab = farm.malee.open_tab("/compare/incubator/{farm.id("M1")}/{farm.id("M2")}")
+    expect tab.texts(css(".pairing h3"))
+      == ["F9 (December 2026)", "F9 (January 2027)", "F10 (December 2026)"]
+    expect tab.has_text(
+      css("main"),
+      "shared: F9 (February 2027), F9 (March 2027), and F10 (January 2027)",
+    )
+
+    tab.click("ไทย")
+    expect tab.texts(css(".pairing h3"))[0] == "F9 (ธันวาคม 2026)"
   })
 }

@@ -105,7 +105,7 @@ test "a square opens its hatches in order of date, and leads on to its sheets" w
     expect tab.texts(css(".rates dd")) == ["330", "90.9%", "70.0%"]
     expect tab.texts(css(".fates b")) == ["210", "80", "10", "30"]
     expect tab.attribute(css(".egg-bar .unhatched"), "style") == "flex-grow: 80;"
-    expect tab.texts(css(".timeline small")) == ["Jan 5, 2027", "Feb 20, 2027", "Mar 1, 2027"]
+    expect tab.texts(css(".timeline small")) == ["Jan 5, 2027", "Feb 20, 2027", "Feb 28, 2027"]
     expect tab.texts(css(".timeline b")) == ["22.0%", "80.0%", "78.0%"]
     expect tab.attribute(css(".timeline li:last-child rect"), "height") == "78%"
 

@@ -5,9 +5,10 @@ import server/backend { User }
 import ../share/calendar { Period }
 import ../share/eggs { Tally }
 import ./access
-import ./comparison { Comparison, Pairing }
+import ./comparison { Comparison, Group, Pairing }
 import ./fairness
 import ./grid { Grid, Named, adds_up }
+import ./groups { Groups }
 import ./register
 import ./sheet { Tray }
 import ./state { Kind, State }
@@ -15,11 +16,14 @@ import ./state { Kind, State }
 // `trays` is what it was made from, which claims about the results go back to.
 pub type Study {
   grid: Grid,
+  by_incubator: Groups,
+  by_flock: Groups,
   pub readonly flocks: List<Named>,
   pub readonly incubators: List<Named>,
   pub readonly trays: ProofOnly<List<Tray>>,
 }
   claim @grid.is_of(@trays)
+  claim @by_incubator.is_of(@trays, :incubator) and @by_flock.is_of(@trays, :flock)
   // It lists just the flocks and incubators that had a tray in the period.
   claim lists_once(@flocks, @trays.map(tray => tray.flock_id))
   claim lists_once(@incubators, @trays.map(tray => tray.incubator_id))
@@ -39,6 +43,8 @@ pub fn Study.new(db: State, user: User, period: Period, now: Moment) -> Study {
   trays = access.accepted(db, user, period, now).map(found => found.sheet.tray)
   Study {
     grid: Grid.of(trays),
+    by_incubator: Groups.of(trays, :incubator),
+    by_flock: Groups.of(trays, :flock),
     flocks: by_name(db, trays.map(tray => tray.flock_id)),
     incubators: by_name(db, trays.map(tray => tray.incubator_id)),
     trays: proof_only(trays),
@@ -64,26 +70,39 @@ pub spec fn Study.is_row(self, squares: [Tally], flock: Named) -> Bool {
     and every i, square in squares { adds_up(square, @trays, flock.id, @incubators[i].id) }
 }
 
+fn Study.groups(self, kind: Kind) -> read Groups {
+  if kind is :flock { @by_flock } else { @by_incubator }
+}
+
 pub fn Study.pairings(self, kind: Kind, first_id: Str, second_id: Str) -> List<Pairing> {
-  claim fairness.are_lined_up(result, self, kind, first_id, second_id)
+  claim fairness.are_lined_up(result, @trays, kind, first_id, second_id)
+
+  @groups(kind).pairings(first_id, second_id)
+}
+
+// The groups that only one of the two has had.
+pub fn Study.left_out(self, kind: Kind, first_id: Str, second_id: Str) -> List<Group> {
+  @groups(kind).only_in(first_id, second_id) + @groups(kind).only_in(second_id, first_id)
+}
+
+// Whether two incubators have both had a flock in the period, or two flocks an incubator.
+pub fn Study.have_any_in_common(self, kind: Kind, first_id: Str, second_id: Str) -> Bool {
+  claim result == fairness.share_a_flock(@trays, kind, first_id, second_id)
 
   match kind {
-    :incubator => @grid.pair_incubators(first_id, second_id, @flocks)
-    :flock => @grid.pair_flocks(first_id, second_id, @incubators)
+    :incubator => @flocks.any(it => {
+      @grid.at(it.id, first_id).hatch_rate().whole > 0
+        and @grid.at(it.id, second_id).hatch_rate().whole > 0
+    })
+    :flock => @incubators.any(it => {
+      @grid.at(first_id, it.id).set > 0 and @grid.at(second_id, it.id).set > 0
+    })
   }
 }
 
 pub fn Study.compare(self, kind: Kind, first_id: Str, second_id: Str) -> Comparison? {
   claim fairness.is_fair(result, @trays, kind, first_id, second_id)
   claim fairness.is_exact(result, self, kind, first_id, second_id)
-
-  prove every flock_id: Text {
-    if fairness.eggs_had(@trays, kind, first_id, flock_id) > 0 {
-      any flock in fairness.flocks(self, kind) { flock.id == flock_id }
-    }
-  } by {
-    fairness.lists_each_flock(self, kind, first_id, flock_id)
-  }
 
   pairings = @pairings(kind, first_id, second_id)
   proof fairness.sums_agree(pairings, self, kind, first_id, second_id)

@@ -95,8 +95,7 @@ fn plain_groups(trays: [PlainTray], kind: Kind, pair: Matchup) -> List<PlainGrou
 
 fn weight(group: PlainGroup) -> Int { min(group.first.whole, group.second.whole) }
 
-fn check_figures(trays: [PlainTray], kind: Kind, pair: Matchup) {
-  shared = plain_groups(trays, kind, pair).filter(it => weight(it) > 0)
+fn check_figures(pair: Matchup, shared: [PlainGroup]) {
   expect (pair.comparison is none) == shared.is_empty()
   found = pair.comparison else return
   eggs = shared.sum(it => weight(it))
@@ -105,21 +104,28 @@ fn check_figures(trays: [PlainTray], kind: Kind, pair: Matchup) {
   expect found.second == shared.sum(it => weight(it) * it.second.per_million()) / eggs
 }
 
-fn check_pair(farm: Hatchery, period: Period, trays: [PlainTray], pair: Matchup) {
-  var shared = List<Pairing>(), left_out = List<Text>()
-  for name in flock_names {
-    first = tally(in_square(trays, name, pair.first.name)).hatch_rate()
-    second = tally(in_square(trays, name, pair.second.name)).hatch_rate()
-    if first.whole > 0 and second.whole > 0 {
-      shared.push(Pairing { name, first, second })
-    } else if first.whole + second.whole > 0 {
-      left_out.push(name)
-    }
-  }
+fn check_pair(farm: Hatchery, period: Period, trays: [PlainTray], kind: Kind, pair: Matchup) {
+  groups = plain_groups(trays, kind, pair)
+  shared = groups.filter(it => weight(it) > 0)
+  left_out = groups.filter(it => weight(it) == 0 and it.first.whole + it.second.whole > 0)
+  has_any_in_common =
+    groups.any(a => a.first.whole > 0 and groups.any(b => b.name == a.name and b.second.whole > 0))
+  check_figures(pair, shared)
+  expect pair.never_in_same_month == (shared.is_empty() and has_any_in_common)
 
-  sent = farm.malee.send(Server.matchups.one(period, :incubator, pair.first.id, pair.second.id))
-  expect sent.matchup == pair and sent.shared == shared and sent.left_out == left_out
-  expect (pair.comparison?.shared_count else 0) == shared.size
+  sent = farm.malee.send(Server.matchups.one(period, kind, pair.first.id, pair.second.id))
+  expect sent.matchup == pair
+  expect shared == sent.shared.map(it => {
+    PlainGroup {
+      name: it.group.name,
+      month: "{it.group.month}",
+      first: it.first,
+      second: it.second,
+    }
+  })
+
+  expect sent.left_out.map(it => "{it.name} {it.month}")
+    == left_out.map(it => "{it.name} {it.month}")
 }
 
 // A finding has to tell the same story as the list of pairs.
@@ -166,10 +172,9 @@ test "every result agrees with a plain list of the trays that should count" {
 
     pairs = farm.malee.send(Server.matchups.list(period, :incubator))
     expect pairs.size == machines.size * (machines.size - 1) / 2
-    for pair in pairs { check_pair(farm, period, trays, pair) }
     flock_pairs = farm.malee.send(Server.matchups.list(period, :flock))
-    for pair in pairs { check_figures(trays, :incubator, pair) }
-    for pair in flock_pairs { check_figures(trays, :flock, pair) }
+    for pair in pairs { check_pair(farm, period, trays, :incubator, pair) }
+    for pair in flock_pairs { check_pair(farm, period, trays, :flock, pair) }
     check_finding(overview.about_incubators, pairs)
     check_finding(overview.about_flocks, flock_pairs)
   })

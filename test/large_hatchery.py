@@ -1,5 +1,5 @@
 #!/usr/bin/env python3
-"""Puts a large hatchery's year through the built server, and checks the results with exact fractions."""
+"""Puts a large hatchery's sheets through the built server, and checks the results with exact fractions."""
 import datetime
 import itertools
 import json
@@ -10,7 +10,7 @@ import tempfile
 import time
 import urllib.request
 import uuid
-from collections import Counter
+from collections import Counter, defaultdict
 from concurrent.futures import ThreadPoolExecutor
 from fractions import Fraction
 
@@ -28,12 +28,12 @@ def call(export, **arguments):
         return json.loads(reply.read() or "null")
 
 
-def timed_call(export, **arguments):
+def timed_call(export, within=10, **arguments):
     start = time.monotonic()
     result = call(export, **arguments)
     seconds = time.monotonic() - start
     print(f"{export} took {seconds:.2f} s, and sent {len(json.dumps(result)):,} bytes")
-    assert seconds < 10, "A manager wouldn't wait that long."
+    assert seconds < within, "A manager wouldn't wait that long."
     return result
 
 
@@ -41,14 +41,14 @@ def add_to_register(kind, count):
     return [call("register/add", kind=kind, details={"name": f"{kind} {n}", "note": ""}) for n in range(count)]
 
 
-def random_tray(number, flocks, incubators):
+def random_tray(number, flocks, incubators, days):
     infertile, broken = random.randrange(40), random.randrange(6)
     hatched = random.randint(0, 126 - infertile - broken)
     return {
         "flock_id": random.choice(flocks),
         "incubator_id": random.choice(incubators),
         "label": f"T{number}",
-        "hatched_on": str(datetime.date.today() - datetime.timedelta(random.randint(2, 360))),
+        "hatched_on": str(datetime.date.today() - datetime.timedelta(random.randint(2, days))),
         "counts": {"set": 126, "infertile": infertile, "broken": broken, "hatched": hatched},
         "remark": "",
     }
@@ -58,46 +58,45 @@ def hand_in_and_accept(tray):
     call("review/accept", seen={"id": call("sheets/hand_in", tray=tray), "step_count": 1})
 
 
-def check_pairs(pairs, trays, flocks):
-    fertile, hatched = Counter(), Counter()
+def check_pairs(pairs, trays):
+    fertile, hatched = defaultdict(Counter), defaultdict(Counter)
     for tray in trays:
-        square, counts = (tray["flock_id"], tray["incubator_id"]), tray["counts"]
-        fertile[square] += counts["set"] - counts["infertile"]
-        hatched[square] += counts["hatched"]
+        group, counts = (tray["flock_id"], tray["hatched_on"][:7]), tray["counts"]
+        fertile[tray["incubator_id"]][group] += counts["set"] - counts["infertile"]
+        hatched[tray["incubator_id"]][group] += counts["hatched"]
 
     assert len(pairs) == INCUBATORS * (INCUBATORS - 1) // 2
     for pair in pairs:
         ids = {side: pair[side]["id"] for side in ("first", "second")}
-        weights = {flock: min(fertile[flock, machine] for machine in ids.values()) for flock in flocks}
+        weights = fertile[ids["first"]] & fertile[ids["second"]]  # The smaller count of each shared group.
+        assert pair["comparison"]["shared_count"] == len({flock for flock, _ in weights})
         for side, machine in ids.items():
             ducklings = sum(
-                weight * Fraction(hatched[flock, machine], fertile[flock, machine])
-                for flock, weight in weights.items()
-                if weight > 0
+                weight * Fraction(hatched[machine][group], fertile[machine][group]) for group, weight in weights.items()
             )
 
             # The server rounds down twice, by under one in a million each time.
             assert 0 <= ducklings * 1_000_000 / sum(weights.values()) - pair["comparison"][side] < 2
 
 
-def run_a_year():
+def run_for(days, period):
     flocks, incubators = add_to_register("flock", FLOCKS), add_to_register("incubator", INCUBATORS)
-    trays = [random_tray(number, flocks, incubators) for number in range(SHEETS)]
+    trays = [random_tray(number, flocks, incubators, days) for number in range(SHEETS)]
     with ThreadPoolExecutor(8) as pool:
         list(pool.map(hand_in_and_accept, trays))
 
-    total = timed_call("results/overview", period="year")["total"]
+    total = timed_call("results/overview", within=1, period=period)["total"]
     assert total["hatched"] == sum(tray["counts"]["hatched"] for tray in trays)
     assert timed_call("sheet_list/page", query={"search": "flock", "sort": "label"})["total"] == SHEETS
-    assert len(timed_call("matchups/list", period="year", kind="flock")) == FLOCKS * (FLOCKS - 1) // 2
-    check_pairs(timed_call("matchups/list", period="year", kind="incubator"), trays, flocks)
+    assert len(timed_call("matchups/list", period=period, kind="flock")) == FLOCKS * (FLOCKS - 1) // 2
+    check_pairs(timed_call("matchups/list", period=period, kind="incubator"), trays)
 
 
 def run_with_many(kind, other_kind):
     """Asks for each screen but the list of this kind's pairs, which README.md gives a limit for."""
     ids = {kind: add_to_register(kind, MANY), other_kind: add_to_register(other_kind, 1)}
     squares = list(itertools.product(ids["flock"], ids["incubator"]))
-    trays = [random_tray(number, [flock], [machine]) for number, (flock, machine) in enumerate(squares)]
+    trays = [random_tray(number, [flock], [machine], days=2) for number, (flock, machine) in enumerate(squares)]
     with ThreadPoolExecutor(8) as pool:
         list(pool.map(hand_in_and_accept, trays))
 
@@ -123,6 +122,7 @@ def on_a_new_server(scene):
 
 
 random.seed(1)
-on_a_new_server(run_a_year)
+on_a_new_server(lambda: run_for(360, "year"))
+on_a_new_server(lambda: run_for(25 * 365, "all_time"))
 on_a_new_server(lambda: run_with_many("flock", "incubator"))
 on_a_new_server(lambda: run_with_many("incubator", "flock"))

@@ -40,8 +40,8 @@
   "site/src/app.Say.go_home: Back to the start": "กลับหน้าแรก",
   "site/src/app.Say.no_account: No account yet? Ask your manager to invite you.": "ยังไม่มีบัญชี? ขอให้ผู้จัดการส่งคำเชิญให้คุณ",
   "site/src/app.Say.welcome: Was it the eggs, or the machine?": "เป็นที่ไข่ หรือเป็นที่ตู้?",
-  "site/src/compare_screen.Say.about_flocks: Two flocks are compared only in the incubators that both have been in. Infertile eggs count here, since they’re the flock’s.": "ฝูงเป็ดสองฝูงจะเทียบกันเฉพาะในตู้ที่เคยเข้าทั้งสองฝูง โดยนับไข่ไม่มีเชื้อด้วย เพราะเป็นผลจากฝูง",
-  "site/src/compare_screen.Say.about_incubators: Two incubators are compared only on the flocks that both have had, and only on fertile eggs.": "ตู้ฟักสองตู้จะเทียบกันเฉพาะฝูงที่เคยเข้าทั้งสองตู้ และนับเฉพาะไข่มีเชื้อ",
+  "site/src/compare_screen.Say.about_flocks: Two flocks are compared only in the incubators that both have been in during the same month. Infertile eggs count here, since they’re the flock’s.": "ฝูงเป็ดสองฝูงจะเทียบกันเฉพาะในตู้ที่เคยเข้าทั้งสองฝูงในเดือนเดียวกัน โดยนับไข่ไม่มีเชื้อด้วย เพราะเป็นผลจากฝูง",
+  "site/src/compare_screen.Say.about_incubators: Two incubators are compared only on the flocks that both have had in the same month, and only on fertile eggs.": "ตู้ฟักสองตู้จะเทียบกันเฉพาะฝูงที่เคยเข้าทั้งสองตู้ในเดือนเดียวกัน และนับเฉพาะไข่มีเชื้อ",
   "site/src/compare_screen.Say.empty: It takes two with accepted sheets in this period to make a pair.": "ต้องมีอย่างน้อยสองรายการที่มีใบบันทึกอนุมัติแล้วในช่วงนี้ จึงจะจับคู่ได้",
   "site/src/compare_screen.Say.gap: Gap": "ส่วนต่าง",
   "site/src/compare_screen.Say.hatched: Hatched": "ฟักออก",
@@ -76,16 +76,19 @@
   "site/src/hatch_grid.Say.title: Flocks against incubators": "ตารางฝูงเป็ดกับตู้ฟัก",
   "site/src/hatch_grid.Say.trays: {count, plural, one {# tray} other {# trays}}": "{count, number} ถาด",
   "site/src/layout.Say.app_name: Flock or Incubator": "ฝูงหรือตู้ฟัก",
-  "site/src/matchup_screen.Say.about_flocks: Ducklings from all the eggs set, in the incubators that they’ve shared": "ลูกเป็ดต่อไข่เข้าฟักทั้งหมด เฉพาะตู้ที่เคยเข้าทั้งสองฝูง",
-  "site/src/matchup_screen.Say.about_incubators: Ducklings from fertile eggs, on the flocks that they’ve shared": "ลูกเป็ดต่อไข่มีเชื้อ เฉพาะฝูงที่เคยเข้าทั้งสองตู้",
+  "site/src/matchup_screen.Say.about_flocks: Ducklings from all the eggs set, in the incubators that they’ve shared in the same month": "ลูกเป็ดต่อไข่เข้าฟักทั้งหมด เฉพาะตู้ที่เคยเข้าทั้งสองฝูงในเดือนเดียวกัน",
+  "site/src/matchup_screen.Say.about_incubators: Ducklings from fertile eggs, on the flocks that they’ve shared in the same month": "ลูกเป็ดต่อไข่มีเชื้อ เฉพาะฝูงที่เคยเข้าทั้งสองตู้ในเดือนเดียวกัน",
   "site/src/matchup_screen.Say.breakdown: {kind, select, incubator {Flock by flock} other {Incubator by incubator}}": "{kind, select, incubator {แยกตามฝูง} other {แยกตามตู้}}",
   "site/src/matchup_screen.Say.gap: Gap": "ส่วนต่าง",
+  "site/src/matchup_screen.Say.group: {name} ({month})": "{name} ({month})",
   "site/src/matchup_screen.Say.left_out: Left out, since they aren’t shared: {names}": "ไม่นำมานับ เพราะไม่ได้มีร่วมกัน: {names}",
   "site/src/matchup_screen.Say.matched: {count, plural, one {# matched egg} other {# matched eggs}}": "ไข่ที่ใช้เทียบ {count, number} ฟอง",
   "site/src/matchup_screen.Say.method: Each group weighs the same for both sides, by its matched eggs, which is the smaller of its two counts. One side is called behind if the gap is at least 5 points, and more than chance would explain.": "แต่ละกลุ่มมีน้ำหนักเท่ากันทั้งสองฝ่าย ตามจำนวนไข่ของฝ่ายที่น้อยกว่า จะถือว่าฝ่ายหนึ่งต่ำกว่าเมื่อห่างกันอย่างน้อย 5 จุด และมากเกินกว่าจะเป็นความบังเอิญ",
   "site/src/matchup_screen.Say.out_of: {part, number} of {whole, number}": "{part, number} จาก {whole, number}",
   "site/src/matchup_screen.Say.share_an_incubator: These two can’t be fairly compared. To find out, set their next eggs in the same incubator.": "สองฝูงนี้ยังเทียบกันอย่างเป็นธรรมไม่ได้ ลองนำไข่รอบหน้าของทั้งสองฝูงเข้าตู้เดียวกัน",
+  "site/src/matchup_screen.Say.share_in_one_month: These two have been in the same incubator, but in different months. To find out, set their next eggs in the same incubator, to hatch in the same month.": "สองฝูงนี้เคยเข้าตู้เดียวกัน แต่คนละเดือน ลองนำไข่รอบหน้าของทั้งสองฝูงเข้าตู้เดียวกัน ให้ฟักออกในเดือนเดียวกัน",
   "site/src/matchup_screen.Say.split_a_flock: These two can’t be fairly compared. To find out, split one flock’s next eggs between them.": "สองตู้นี้ยังเทียบกันอย่างเป็นธรรมไม่ได้ ลองแบ่งไข่รอบหน้าของฝูงเดียวกันเข้าทั้งสองตู้",
+  "site/src/matchup_screen.Say.split_in_one_month: These two have had the same flock, but in different months, and a flock’s eggs change as it ages. To find out, split one flock’s next eggs between them, to hatch in the same month.": "สองตู้นี้เคยฟักไข่จากฝูงเดียวกัน แต่คนละเดือน และไข่จะเปลี่ยนไปตามอายุของฝูง ลองแบ่งไข่รอบหน้าของฝูงเดียวกันเข้าทั้งสองตู้ ให้ฟักออกในเดือนเดียวกัน",
   "site/src/people_screen.Say.admin_warning: An admin can demote or disable any other admin, including you.": "ผู้ดูแลระบบลดบทบาทหรือระงับผู้ดูแลระบบคนอื่นได้ รวมถึงคุณด้วย",
   "site/src/people_screen.Say.change: Change {email}": "แก้ไข {email}",
   "site/src/people_screen.Say.disable: Disable": "ระงับ",
@@ -208,6 +211,7 @@
   "site/src/square_screen.Say.trays: {count, plural, one {# accepted tray} other {# accepted trays}}": "อนุมัติแล้ว {count, number} ถาด",
   "site/src/verdicts.Say.behind: {name} is behind": "{name} ต่ำกว่า",
   "site/src/verdicts.Say.level: About level": "ใกล้เคียงกัน",
+  "site/src/verdicts.Say.never_in_same_month: Never in the same month": "ไม่เคยฟักในเดือนเดียวกัน",
   "site/src/verdicts.Say.nothing_shared: {kind, select, incubator {No flock in common} other {No incubator in common}}": "{kind, select, incubator {ไม่มีฝูงร่วมกัน} other {ไม่มีตู้ร่วมกัน}}",
   "site/src/verdicts.Say.points: {number} points": "{number} จุด",
   "site/src/verdicts.Say.too_early: Too early to tell": "ยังสรุปไม่ได้",

@@ -16,8 +16,8 @@ import ./verdicts { VerdictBadge, points }
 table Say                           | text: Literal? {
   title                             | `Compare`
   kind(kind: Kind)                  | `{kind, select, flock {Flocks} other {Incubators}}`
-  about_incubators                  | `Two incubators are compared only on the flocks that both have had, and only on fertile eggs.`
-  about_flocks                      | `Two flocks are compared only in the incubators that both have been in. Infertile eggs count here, since they’re the flock’s.`
+  about_incubators                  | `Two incubators are compared only on the flocks that both have had in the same month, and only on fertile eggs.`
+  about_flocks                      | `Two flocks are compared only in the incubators that both have been in during the same month. Infertile eggs count here, since they’re the flock’s.`
   empty                             | `It takes two with accepted sheets in this period to make a pair.`
   pair                              | `Pair`
   versus(first: Text, second: Text) | `{first} vs {second}`

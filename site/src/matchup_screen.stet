@@ -3,8 +3,8 @@ import locale
 import messages
 import ../../share/calendar { Period }
 import ../../share/eggs { Rate }
-import ../../src/comparison { Comparison, Pairing }
-import ../../src/matchups { Matchup }
+import ../../src/comparison { Comparison }
+import ../../src/matchups { Matchup, NamedGroup, SharedGroup }
 import ../../src/state { Kind }
 import ./figures { percent, percent_of_million }
 import ./layout { Heading }
@@ -14,10 +14,13 @@ import ./verdicts { VerdictBadge, points }
 
 table Say                           | text: Literal? {
   versus(first: Text, second: Text) | `{first} vs {second}`
-  about_incubators                  | `Ducklings from fertile eggs, on the flocks that they’ve shared`
-  about_flocks                      | `Ducklings from all the eggs set, in the incubators that they’ve shared`
+  about_incubators                  | `Ducklings from fertile eggs, on the flocks that they’ve shared in the same month`
+  about_flocks                      | `Ducklings from all the eggs set, in the incubators that they’ve shared in the same month`
   split_a_flock                     | `These two can’t be fairly compared. To find out, split one flock’s next eggs between them.`
   share_an_incubator                | `These two can’t be fairly compared. To find out, set their next eggs in the same incubator.`
+  split_in_one_month                | `These two have had the same flock, but in different months, and a flock’s eggs change as it ages. To find out, split one flock’s next eggs between them, to hatch in the same month.`
+  share_in_one_month                | `These two have been in the same incubator, but in different months. To find out, set their next eggs in the same incubator, to hatch in the same month.`
+  group(name: Text, month: Text)    | `{name} ({month})`
   gap                               | `Gap`
   breakdown(kind: Kind)             | `{kind, select, incubator {Flock by flock} other {Incubator by incubator}}`
   matched(count: Int)               | `{count, plural, one {# matched egg} other {# matched eggs}}`
@@ -47,20 +50,34 @@ view MatchupScreen(
     <Outcome kind={kind} matchup={@matchup} found={found}/>
     <section>
       <h2>{say(:breakdown(kind))}</h2>
-      for pairing in @detail.shared key pairing.name {
+      for pairing in @detail.shared key title(pairing.group) {
         <PairingBars matchup={@matchup} pairing={pairing}/>
       }
-      if not @detail.left_out.is_empty() { <p>{say(:left_out(locale.list(@detail.left_out)))}</p> }
+      <LeftOut groups={@detail.left_out}/>
       <p class="muted">{say(:method)}</p>
     </section>
   } else {
     <div class="empty">
       <VerdictBadge kind={kind} matchup={@matchup}/>
-      <p>
-        {say(if kind is :flock { :share_an_incubator } else { :split_a_flock })}
-      </p>
+      <p>{say(advice(kind, @matchup.never_in_same_month))}</p>
     </div>
+    if @matchup.never_in_same_month { <LeftOut groups={@detail.left_out}/> }
   }
+}
+
+table advice(kind: Kind, never_in_same_month: Bool) -> Say {
+  :incubator | false => :split_a_flock
+  :incubator | true  => :split_in_one_month
+  :flock     | false => :share_an_incubator
+  :flock     | true  => :share_in_one_month
+}
+
+fn title(group: NamedGroup) -> Text {
+  say(:group(group.name, locale.date(group.month.first_day(), :month_and_year)))
+}
+
+view LeftOut(groups: [NamedGroup]) {
+  if not groups.is_empty() { <p>{say(:left_out(locale.list(groups.map(title))))}</p> }
 }
 
 view Outcome(kind: Kind, matchup: Matchup, found: Comparison) {
@@ -75,10 +92,10 @@ view Outcome(kind: Kind, matchup: Matchup, found: Comparison) {
   </dl>
 }
 
-view PairingBars(matchup: Matchup, pairing: Pairing) {
+view PairingBars(matchup: Matchup, pairing: SharedGroup) {
   <div class="pairing">
     <div>
-      <h3>{pairing.name}</h3>
+      <h3>{title(pairing.group)}</h3>
       <small class="muted">{say(:matched(min(pairing.first.whole, pairing.second.whole)))}</small>
     </div>
     <div class="bars">

@@ -10,6 +10,7 @@ table Say                    | text: Literal? {
   level                      | `About level`
   too_early                  | `Too early to tell`
   nothing_shared(kind: Kind) | `{kind, select, incubator {No flock in common} other {No incubator in common}}`
+  never_in_same_month        | `Never in the same month`
   points(number: Text)       | `{number} points`
 }
 
@@ -26,6 +27,7 @@ pub view VerdictBadge(kind: Kind, matchup: Matchup) {
     some(:second_behind) => <span class="badge danger">{say(:behind(matchup.second.name))}</span>
     some(:level) => <span class="badge success">{say(:level)}</span>
     some(:too_early) => <span class="badge warning">{say(:too_early)}</span>
+    none if matchup.never_in_same_month => <span class="badge">{say(:never_in_same_month)}</span>
     none => <span class="badge">{say(:nothing_shared(kind))}</span>
   }
 }
