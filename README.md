@@ -32,6 +32,7 @@ Machines are matched by *groups*, each of which is one flock's trays that hatche
 - More infertile eggs, or fewer, change none of the rates that two incubators are compared by.
 - Every two incubators with a tray in the period are listed as a pair. They get a comparison exactly when both have had fertile eggs in one group. Failing that, they're marked "Never in the same month" exactly when both have had fertile eggs from one flock.
 - A machine is never rated below another, called behind it, or named for that under "Is it the machine?", unless it did worse in a group that both had.
+- Eggs outside a pair's shared groups never change its matched eggs, its rates or its verdict.
 - A pair's matched eggs, weighted rates and verdict are those in NOTES.md, with rates rounded down to millionths. That rounding takes no gap across a limit that it's exactly on is only tested.
 - Those named are exactly the ones that are clearly behind another, and the flocks of poor fertility. All are counted as level only if every pair is.
 - The same goes for two flocks, by incubator and month, on all the eggs set.

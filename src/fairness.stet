@@ -177,6 +177,54 @@ pub spec fn is_rate_of(rate: Rate, trays: [Tray], kind: Kind, id: Str, group: Gr
   rate.part == ducklings(trays, kind, id, group) and rate.whole == eggs_had(trays, kind, id, group)
 }
 
+// Two hatcheries may differ in any other trays. If the two sides did the same in each group that
+// they share, they get the same matched eggs, rates and verdict.
+pub proof fn other_eggs_change_nothing(
+  studied: Study,
+  changed: Study,
+  kind: Kind,
+  first: Text,
+  second: Text,
+) {
+  require every group: Group {
+    if is_shared(studied.trays, kind, first, second, group)
+        or is_shared(changed.trays, kind, first, second, group) {
+      did_the_same(studied.trays, changed.trays, kind, first, group)
+        and did_the_same(studied.trays, changed.trays, kind, second, group)
+    }
+  }
+
+  claim if studied.compare(kind, first, second) returns before
+      and changed.compare(kind, first, second) returns after {
+    (before is none) == (after is none)
+      and before?.matched_eggs == after?.matched_eggs
+      and before?.first == after?.first
+      and before?.second == after?.second
+      and before?.verdict == after?.verdict
+  }
+
+  sums_are_unchanged(studied, changed, kind, first, second)
+  sums_are_unchanged(studied, changed, kind, second, first)
+}
+
+spec fn did_the_same(trays: [Tray], changed: [Tray], kind: Kind, id: Str, group: Group) -> Bool {
+  eggs_had(trays, kind, id, group) == eggs_had(changed, kind, id, group)
+    and ducklings(trays, kind, id, group) == ducklings(changed, kind, id, group)
+}
+
+proof fn sums_are_unchanged(studied: Study, changed: Study, kind: Kind, id: Text, rival: Text) {
+  require every group: Group {
+    weight(studied.trays, kind, id, rival, group) == weight(changed.trays, kind, id, rival, group)
+      and weighted_rate(studied.trays, kind, id, rival, group)
+        == weighted_rate(changed.trays, kind, id, rival, group)
+  }
+
+  claim matched_eggs(studied, kind, id, rival) == matched_eggs(changed, kind, id, rival)
+  claim weighted_rates(studied, kind, id, rival) == weighted_rates(changed, kind, id, rival)
+
+  sums_need_only_shared_groups(groups(studied.trays, kind), changed, kind, id, rival)
+}
+
 // Sums over the pairings are sums over the trays.
 pub proof fn sums_agree(
   pairings: [Pairing],
