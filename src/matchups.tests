@@ -225,3 +225,19 @@ test "a pair's groups are in order of name and then of age, in Thai too" with te
     expect tab.texts(css(".pairing h3"))[0] == "F9 (ธันวาคม 2026)"
   })
 }
+
+test "a gap that chance could explain gets no machine blamed" with test_tabs {
+  (first, second, eggs, verdict) = each(
+    (480, 420, 600, "Too early to tell"),
+    (480, 419, 600, "M2 is behind"),
+    (80, 56, 100, "Too early to tell"),
+    (80, 55, 100, "M2 is behind"),
+    (2_000, 1_875, 2_500, "M2 is behind"),
+  )
+  play(() => {
+    farm = open_hatchery()
+    hatch(farm, "North", "M1", "2027-02-10", first, of: eggs)
+    hatch(farm, "North", "M2", "2027-02-10", second, of: eggs)
+    expect farm.malee.open_tab("/compare").texts(css("td .badge")) == [verdict]
+  })
+}
