@@ -33,9 +33,9 @@ pub spec fn Comparison.has_right_verdict(self) -> Bool {
 // It's under 5 points, on at least 200 eggs.
 pub spec fn is_level_gap(gap: Int, eggs: Int) -> Bool { gap.abs() < 50_000 - 2 and eggs >= 200 }
 
-// It's at least 5 points, on at least 50 eggs, and is more than √(2 ÷ eggs).
+// It's at least 5 points, on at least 50 eggs, and is more than √(6 ÷ eggs).
 pub spec fn is_clear_lead(gap: Int, eggs: Int) -> Bool {
-  gap >= 50_000 - 2 and eggs >= 50 and (gap - 2) * (gap - 2) * eggs > 2 * 1_000_000 * 1_000_000
+  gap >= 50_000 - 2 and eggs >= 50 and (gap - 2) * (gap - 2) * eggs > 6 * 1_000_000 * 1_000_000
 }
 
 // Each side's figure is the average of its rates, in which a group weighs as much as the smaller of

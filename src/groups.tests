@@ -1,3 +1,5 @@
+import random
+import time
 import ./grid { tray }
 
 test "infertile eggs count against a flock, but not against an incubator" {
@@ -14,4 +16,34 @@ test "infertile eggs count against a flock, but not against an incubator" {
 test "a group isn't shared with an incubator that had only its infertile eggs" {
   trays = [tray("north", "one", 100, 0, 80), tray("north", "two", 100, 100, 0)]
   expect comparison.compare(Groups.of(trays, :incubator).pairings("one", "two")) is none
+}
+
+// A quarter's 800 trays from 60 flocks go into 20 machines at random. Each egg has a chance of 75%,
+// or of `last_chance` in machine 19. Returns the machines that are clearly behind another.
+fn blamed_in_a_quarter(seed: Int, last_chance: Int) -> List<Int> {
+  var rng = random.new(seed), trays = List<Tray>()
+  for _ in 0..800 {
+    var hatched = 0, machine = rng.below(20)
+    for _ in 0..126 {
+      if rng.below(100) < (if machine == 19 { last_chance } else { 75 }) { hatched += 1 }
+    }
+
+    hatched_on = time.Date { year: 2027, month: 1 + rng.below(3), day: 1 }
+    trays.push(Tray { ..tray("{rng.below(60)}", "{machine}", 126, 0, hatched), hatched_on })
+  }
+
+  (groups, machines) = (Groups.of(trays, :incubator), List.filled_by(20, i => i))
+  machines.filter(own => machines.any(rival => {
+    comparison.compare(groups.pairings("{own}", "{rival}"))?.verdict == :first_behind
+  }))
+}
+
+test "chance seldom gets one of 20 identical machines blamed" {
+  set_time_limit(2m)
+  quarters = List.filled_by(100, seed => blamed_in_a_quarter(seed, last_chance: 75))
+  expect quarters.count(blamed => not blamed.is_empty()) <= 5
+}
+
+test "a machine that's 15 points worse than 19 others is found" {
+  expect blamed_in_a_quarter(each(0..10), last_chance: 60).has(19)
 }
