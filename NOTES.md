@@ -3,7 +3,6 @@
 ## Open questions
 The brief is silent on these. Each says what the app does today.
 
-- **Should blame take more evidence when there are many machines?** Chance is judged for each pair by itself. In a simulation of this rule with identical machines, one was named in at most 5% of periods with 2 to 8 of them, but in 26% with 20 (60 flocks, 800 trays). A stricter limit would be slower to name a real fault.
 - **May a worker withdraw a sheet that was once accepted?** Yes, once it's been returned. That deletes it with its history, including the manager's decisions, so a bad hatch can vanish without a trace. Withdrawn sheets could be kept for managers to see.
 - **Is it all right that a worker can find out which trays are taken?** They can, by handing a tray in and withdrawing it, which leaves no trace. That also shows when a colleague's sheet has been returned. If they take its tray then, the colleague can't hand theirs in again until a manager returns the newer one. The alternative is to take both sheets, and refuse to accept the second.
 - **Should a manager be able to delete a sheet?** They can't, and a worker may hand in any number. Junk has to be returned one sheet at a time, and stays in the table.
@@ -53,7 +52,7 @@ Results:
 - A group is shared only if both incubators had fertile eggs in it. It weighs the same on both sides: the smaller of its two counts of fertile eggs. These are the *matched eggs*. The count of shared flocks has each flock once.
 - Two incubators with no shared group are "Never in the same month" if both had fertile eggs from one flock in the period. Otherwise they have "No flock in common".
 - A pair's screen lists its shared groups by name, and then oldest first. It names as left out, in the same order, the groups of which only one side had fertile eggs. It does that for a pair that's "Never in the same month" too.
-- One side is *clearly behind* if the gap is at least 5 points, on at least 50 matched eggs, and is more than chance would explain, which is √(2 ÷ matched eggs). The two are *about level* if the gap is under 5 points on at least 200 matched eggs. Anything else is *too early to tell*. Rates are worked out in millionths, so a gap that comes within 0.0002 points of a limit counts as being exactly on it.
+- One side is *clearly behind* if the gap is at least 5 points, on at least 50 matched eggs, and is more than chance would explain, which is √(6 ÷ matched eggs) however many machines or flocks there are. The two are *about level* if the gap is under 5 points on at least 200 matched eggs. Anything else is *too early to tell*. Rates are worked out in millionths, so a gap that comes within 0.0002 points of a limit counts as being exactly on it.
 - Flocks are compared in the same way, by incubator and month, but on all the eggs set, since infertility is the flock's.
 - Poor hatches are said to follow each flock or incubator that's clearly behind another. They also follow a flock that's under 75% fertile, on at least 50 eggs.
 - The grid has no total for an incubator, since that would compare machines on different flocks.

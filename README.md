@@ -10,6 +10,8 @@ Sign in at http://127.0.0.1:8080, add flocks and incubators under Setup, and inv
 ## What a comparison can't tell you
 Machines are matched by *groups*, each of which is one flock's trays that hatched in one calendar month. So a hatch on 31 January doesn't match one on 1 February. And a flock still ages within a month, so a machine that always gets the end of the month can look a little worse than it is.
 
+To be called behind, a machine or a flock needs a gap of more than √(6 ÷ matched eggs), which is 10 points on 600 eggs. Chance can still name one now and then, and more often when there are many. In a simulation of 20 identical machines that hatch 75%, one was named in 5 of 1,000 quarters. That takes each egg to hatch or fail by itself, and real trays vary more.
+
 ## What's proved, and what's tested
 `stet prove` shows what's listed here, for any saved sheets. Each proof ends at the server's reply, and says nothing of a call that panics. They all trust Stet's store, and that signing in finds the right person.
 

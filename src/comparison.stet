@@ -168,7 +168,8 @@ fn judge(gap: Int, matched_eggs: Int) -> Verdict {
 }
 
 // If each egg hatches or fails by itself, the standard error of a gap is at most
-// √(1 / (2 × matched eggs)). This asks whether the gap is within two of those.
+// √(1 / (2 × matched eggs)). This asks whether the gap is within about three and a half of those.
+// The usual two would do for one pair, but 20 machines make 190.
 fn could_be_chance(gap: Int, matched_eggs: Int) -> Bool {
-  gap * gap <= 2 * million * million / matched_eggs
+  gap * gap <= 6 * million * million / matched_eggs
 }

@@ -30,12 +30,14 @@ test "a flock counts for its smaller number of eggs, and one that isn't shared i
 test "a verdict takes a large enough gap, on enough eggs" {
   (first, second, eggs, verdict) = each(
     (800, 751, 1_000, Verdict.level),
-    (800, 750, 1_000, Verdict.second_behind),
-    (750, 800, 1_000, Verdict.first_behind),
+    (800, 750, 1_000, Verdict.too_early),
+    (2_000, 1_876, 2_500, Verdict.level),
+    (2_000, 1_875, 2_500, Verdict.second_behind),
+    (1_875, 2_000, 2_500, Verdict.first_behind),
     (160, 160, 200, Verdict.level),
     (160, 160, 199, Verdict.too_early),
-    (160, 140, 200, Verdict.too_early),
-    (160, 139, 200, Verdict.second_behind),
+    (160, 126, 200, Verdict.too_early),
+    (160, 125, 200, Verdict.second_behind),
     (49, 0, 49, Verdict.too_early),
     (50, 0, 50, Verdict.second_behind),
     (0, 1_000_000_000, 1_000_000_000, Verdict.first_behind),
@@ -51,10 +53,10 @@ test "the limits apply to all the shared flocks together, and to no other flock"
     ((90, 90, 100), (50, 50, 100), Verdict.level),
     ((90, 90, 100), (50, 50, 99), Verdict.too_early),
     ((90, 50, 100), (50, 90, 100), Verdict.level),
-    ((90, 75, 100), (50, 45, 100), Verdict.too_early),
-    ((90, 75, 100), (50, 44, 100), Verdict.second_behind),
-    ((700, 700, 800), (100, 149, 200), Verdict.level),
-    ((700, 700, 800), (100, 150, 200), Verdict.first_behind),
+    ((90, 61, 100), (50, 45, 100), Verdict.too_early),
+    ((90, 61, 100), (50, 44, 100), Verdict.second_behind),
+    ((1_750, 1_750, 2_000), (250, 374, 500), Verdict.level),
+    ((1_750, 1_750, 2_000), (250, 375, 500), Verdict.first_behind),
   )
   found = compare([
     pairing((north.0, north.2), (north.1, north.2)),
@@ -66,24 +68,28 @@ test "the limits apply to all the shared flocks together, and to no other flock"
 
 test "a gap that's exactly on a limit isn't rounded across it" {
   // 75% against 70% is 5 points.
-  on_five = compare([pairing((400, 600), (360, 600)), pairing((500, 600), (480, 600))])
+  on_five =
+    compare([pairing((1_200, 1_800), (1_080, 1_800)), pairing((1_500, 1_800), (1_440, 1_800))])
   expect on_five?.verdict == :second_behind
 
-  // 30 of 450 is √(2 ÷ 450), and so is no more than chance.
-  expect compare([pairing((330, 450), (300, 450))])?.verdict == :too_early
+  // 90 of 1,350 is √(6 ÷ 1,350), and so is no more than chance.
+  expect compare([pairing((990, 1_350), (900, 1_350))])?.verdict == :too_early
 
-  // 5 points on 800 eggs is on both limits. It's too wide to be level, and no more than chance.
-  expect compare(List.filled(200, pairing((3, 4), (4, 5))))?.verdict == :too_early
-  expect plain_verdict(each(-5.0, 5.0), 800.0) == :too_early
+  // 5 points on 2,400 eggs is on both limits. It's too wide to be level, and no more than chance.
+  expect compare(List.filled(600, pairing((3, 4), (4, 5))))?.verdict == :too_early
+  expect plain_verdict(each(-5.0, 5.0), 2_400.0) == :too_early
 }
 
 // Both sides have the same eggs here, so the rule can be put in whole ducklings, with no rounding.
-test "the verdict is exact for each small lead, on up to 1,200 eggs from two flocks" {
-  for eggs in 6..=1_200 {
+test "the verdict is exact for each small lead, on up to 2,800 eggs from two flocks" {
+  // In millionths, these four leads come within 0.0002 points of the limit, and so count as on it.
+  on_the_limit = [(107, 1_908), (109, 1_980), (115, 2_204), (119, 2_360)]
+  for eggs in 6..=2_800 {
     (north, south) = (eggs / 3, eggs - eggs / 3)
-    for lead in 0..=min(eggs / 4, 62) {
+    for lead in 0..=min(eggs * 2 / 5, 142) {
       is_wide = lead * 20 >= eggs
-      verdict: Verdict = if is_wide and eggs >= 50 and lead * lead > 2 * eggs {
+      is_beyond_chance = lead * lead > 6 * eggs and not on_the_limit.has((lead, eggs))
+      verdict: Verdict = if is_wide and eggs >= 50 and is_beyond_chance {
         :first_behind
       } else if not is_wide and eggs >= 200 {
         :level
@@ -102,7 +108,7 @@ test "the verdict is exact for each small lead, on up to 1,200 eggs from two flo
 
 // The gap is how far ahead the first side is, in points.
 fn plain_verdict(gap: F64, eggs: F64) -> Verdict {
-  if gap.abs() >= 5.0 and eggs >= 50.0 and gap.abs() / 100.0 > (2.0 / eggs).sqrt() {
+  if gap.abs() >= 5.0 and eggs >= 50.0 and gap.abs() / 100.0 > (6.0 / eggs).sqrt() {
     return if gap < 0.0 { :first_behind } else { :second_behind }
   }
 
@@ -132,7 +138,7 @@ test "the rates and the verdict match a plain weighted average" (drawn: List<(u8
   gap = (first - second) / weights * 100.0
   (low, high) = (gap - 0.0004, gap + 0.0004)
 
-  // On 800 eggs both limits are 5 points, so that one gap has a verdict that neither side of it
+  // On 2,400 eggs both limits are 5 points, so that one gap has a verdict that neither side of it
   // has.
   near = [low, high, -5.0, 5.0].filter(it => low <= it <= high)
   expect near.any(it => found.verdict == plain_verdict(it, weights))
