@@ -157,3 +157,13 @@ test "a sheet is saved once, even if it's sent again after the server is killed"
     expect farm.nok.send(Server.sheets.one(id)).written.tray == farm.tray("A1")
   })
 }
+
+test "a sheet that once counted isn't deleted when it's withdrawn" {
+  play(() => {
+    farm = open_hatchery()
+    id = farm.accepted(farm.tray("A1"))
+    farm.send_back(id)
+    farm.nok.send(Server.sheets.withdraw(farm.seen(id)))
+    expect farm.malee.send(Server.sheets.one(id)).history.size == 4
+  })
+}
