@@ -160,6 +160,17 @@ pub State is saved_state.Stored {
       tx.keeps_rule("a sheet is only accepted as it was handed in", accepted_as_it_waited)
     proved require kept_acceptance
 
+    deletes_none_that_counted = sheets.all_changes(before.sheets, (_, old_row, new_row) => {
+      was = inside(old_row else return true)
+      new_row is not none or was.history.all(step => step.event is not :accepted)
+    })
+
+    kept_counted = tx.keeps_rule(
+      "a sheet that has ever been accepted is never deleted",
+      deletes_none_that_counted,
+    )
+    proved require kept_counted
+
     adds_one_step = sheets.all_changes(before.sheets, (_, old_row, new_row) => {
       now = inside(new_row else return true).history
       was = inside(old_row else return now.size == 1).history

@@ -143,6 +143,17 @@ test "a sheet is only accepted as it was handed in" {
   }) == rule
 }
 
+test "a sheet that has ever been accepted is never deleted" {
+  var before = sample_state()
+  force(edit before, "accepted", "malee", :returned("Count again"))
+  if each(true, false) {
+    force(edit before, "accepted", "nok", :handed_in(tray("accepted")))
+  }
+
+  expect broken_rule("nok", db => db.sheets.remove("accepted"), before: before)
+    == "a sheet that has ever been accepted is never deleted"
+}
+
 test "each change adds one step to a sheet's history" {
   rule = "each change adds one step to a sheet's history"
   expect broken_rule("nok", db => put_sheet(edit db, "nok", tray("returned"))) == rule
