@@ -3,7 +3,6 @@
 ## Open questions
 The brief is silent on these. Each says what the app does today.
 
-- **May a worker withdraw a sheet that was once accepted?** Yes, once it's been returned. That deletes it with its history, including the manager's decisions, so a bad hatch can vanish without a trace. Withdrawn sheets could be kept for managers to see.
 - **Is it all right that a worker can find out which trays are taken?** They can, by handing a tray in and withdrawing it, which leaves no trace. That also shows when a colleague's sheet has been returned. If they take its tray then, the colleague can't hand theirs in again until a manager returns the newer one. The alternative is to take both sheets, and refuse to accept the second.
 - **Should a manager be able to delete a sheet?** They can't, and a worker may hand in any number. Junk has to be returned one sheet at a time, and stays in the table.
 - **Should a correction be refused if the sheet was returned while it was on its way?** It isn't. It hands the sheet in again, though the worker hasn't seen the reason. The queue shows the manager that reason again.
@@ -28,6 +27,7 @@ Sheets:
 - Nobody hands in a sheet in someone else's name.
 - Only the person who handed a sheet in can change or withdraw it, and only while it isn't accepted. Not even a manager can change someone else's counts.
 - Only a manager accepts or returns a sheet, and what they accept is what they saw.
+- A sheet that has ever been accepted is never deleted. Withdrawing it keeps it as Withdrawn, and then nobody can correct, accept, return or withdraw it again.
 - No tray is counted twice.
 - A sheet always names a flock and an incubator that are on the lists.
 - A sheet's history is never rewritten. Each change adds one step, which has the name of whoever made it and the time, and matches the sheet's new status and counts.
@@ -41,11 +41,12 @@ Results:
 - A weak or ageing flock never makes a good incubator look bad: one that does at least as well as another in every shared group is never rated below it.
 
 ## Other rules
-- A tray is known by its incubator, its hatch date and its label. A second sheet for it is refused, unless the first has been returned. That refusal does tell a worker that someone has handed the tray in.
+- A tray is known by its incubator, its hatch date and its label. A second sheet for it is refused, unless the first has been returned or withdrawn. That refusal does tell a worker that someone has handed the tray in.
 - Two labels or names are the same if they differ only in case, in the amount of space between or around words, in invisible characters, in the script of their digits (๑ and 1), or in how a Thai syllable was typed (เเ and แ, or the order of its marks). "A1" and "A 1" are different. One that shows nothing is refused. If an older release saved the same one twice, both stay, and neither can be edited without changing it.
 - A tray holds 1 to 10,000 eggs. Its hatch date is from 2000 up to today, in Thailand.
 - The form for a new sheet starts with the last one's incubator and date, until the midnight after that one was handed in. So a sheet that's finished just after midnight passes yesterday's date on. It never fills in the flock.
 - Returning a sheet takes a reason. Saving a returned sheet hands it in again, even unchanged, and it can't be accepted before that.
+- A withdrawn sheet's worker and the managers can still open it, and find it in the table. It's out of the results, the queue and the counts of waiting and returned sheets. One that was never accepted is deleted with its history. The question before withdrawing says which will happen.
 - A sheet whose history has 50 steps can't be handed in again. It can still be accepted, returned, or withdrawn to make way for a new one.
 - No two flocks have the same name, and nor do two incubators. They're retired and never deleted. A retired one stays in the results and on its sheets, but can't be chosen for another.
 - Results cover the last 90 days of hatches, unless the manager chooses 30, 365 or all. The days end with today, in Thailand.

@@ -19,13 +19,15 @@ To be called behind, a machine or a flock needs a gap of more than √(6 ÷ matc
 - Nobody hands in a sheet in someone else's name, and people change or withdraw only their own unaccepted sheets.
 - Only a manager accepts or returns a sheet, or changes the lists of flocks and incubators. Only a waiting sheet is accepted, and accepting it leaves what's written on it alone.
 - A sheet names a listed flock and incubator.
-- Until a sheet is withdrawn, each change adds one step to its history and leaves the rest alone. That step has the caller's name and the time, and matches the sheet's new status and counts. Steps that an older release saved aren't checked again.
-- Once a history has 50 steps, the sheet can gain only an acceptance and a return.
+- A sheet that has ever been accepted is never deleted, and one that's kept as Withdrawn never changes again.
+- Until a sheet is deleted, each change adds one step to its history and leaves the rest alone. That step has the caller's name and the time, and matches the sheet's new status and counts. Steps that an older release saved aren't checked again.
+- Once a history has 50 steps, the sheet can gain only an acceptance, a return and a withdrawal.
 
 **What a manager accepts is what they saw** (src/review.stet and sheets.stet)
-- A sheet is sent with its saved counts, status and number of steps, and the names of its own flock and incubator. Accepting, returning or withdrawing it is refused if that number has changed, and otherwise works for anyone who's allowed to do it.
+- A sheet is sent with its saved counts, status and number of steps, whether withdrawing would keep it, and the names of its own flock and incubator. Accepting, returning or withdrawing it is refused if that number has changed, and otherwise works for anyone who's allowed to do it.
+- Withdrawing a sheet keeps it as Withdrawn if it has ever been accepted, and otherwise deletes it.
 - A correction that's taken saves what was typed.
-- A new export can only build a sheet to save by calling `hand_in`, `correct`, `accept` or `send_back`. It could still pass them a number that nobody saw, or withdraw its caller's sheet without one.
+- A new export can only build a sheet to save by calling `hand_in`, `correct`, `withdraw`, `accept` or `send_back`. It could still pass them a number that nobody saw, or without one delete a sheet of its caller's that was never accepted.
 - This relies on the store's never reusing an id. That the page sends back the number that it drew is only tested, and so is which sheets the queue has.
 
 **The results** (src/fairness.stet has the definitions)

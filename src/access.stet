@@ -85,7 +85,7 @@ fn accepted_ids(db: State, period: Period, now: Moment) -> List<Text> {
   ids = if period.dates(now) is some(dates) {
     dates.flat_map(day => accepted_on(db, day))
   } else {
-    ever_accepted(db)
+    accepted_on_any_day(db)
   }
 
   Set.of(ids).into_list()
@@ -103,7 +103,7 @@ fn accepted_on(db: State, day: time.Date) -> List<Text> {
   db.sheets.all_with_key(it => it.accepted, day).keys()
 }
 
-fn ever_accepted(db: State) -> List<Text> {
+fn accepted_on_any_day(db: State) -> List<Text> {
   claim every id in result { db.sheet(id)?.status == :accepted }
   claim every id: Text {
     if db.sheet(id)?.status == :accepted { result.has(id) }
@@ -140,11 +140,12 @@ fn refusal(user: User, found: OpenSheet, action: Action) -> Str? {
 
 // The first row that matches wins.
 table refusals(action: Action, status: Status, is_own: Bool, by_manager: Bool) -> Str? {
-  :change | _         | false | _     => "Only whoever handed in a sheet can change it."
-  :change | :accepted | _     | _     => "This sheet has been accepted, so it can't be changed."
-  :change | _         | _     | _     => none
-  _       | _         | _     | false => "Only a manager can accept or return a sheet."
-  _       | :returned | _     | _     => "This sheet has already been returned."
-  :accept | :accepted | _     | _     => "This sheet has already been accepted."
-  _       | _         | _     | _     => none
+  :change | _          | false | _     => "Only whoever handed in a sheet can change it."
+  :change | :accepted  | _     | _     => "This sheet has been accepted, so it can't be changed."
+  _       | :withdrawn | _     | _     => "This sheet has been withdrawn, so it can't be changed."
+  :change | _          | _     | _     => none
+  _       | _          | _     | false => "Only a manager can accept or return a sheet."
+  _       | :returned  | _     | _     => "This sheet has already been returned."
+  :accept | :accepted  | _     | _     => "This sheet has already been accepted."
+  _       | _          | _     | _     => none
 }

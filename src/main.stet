@@ -29,7 +29,12 @@ claim never uses private_rows.read_as except [
 ]
 
 // A new way to accept or return a sheet needs claims like theirs, that its manager has seen it.
-claim never uses sheet.Sheet.record except [review.accept, review.send_back, sheets.correct]
+claim never uses sheet.Sheet.record except [
+  review.accept,
+  review.send_back,
+  sheets.correct,
+  sheets.withdraw,
+]
 
 // Nor can it get round that by setting a sheet's fields, since it couldn't save the result.
 claim never uses private_rows.Private.new except [
@@ -37,6 +42,7 @@ claim never uses private_rows.Private.new except [
   review.send_back,
   sheets.correct,
   sheets.hand_in,
+  sheets.withdraw,
 ]
 
 fn main() {

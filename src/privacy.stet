@@ -173,7 +173,7 @@ pub fn deciding_tells_nothing(
   claim result
 
   change_alike(user, db, other, tx, (it, its_tx) => match decision {
-    :withdraw => sheets.withdraw(user, edit it, seen)
+    :withdraw => sheets.withdraw(user, edit it, edit its_tx, seen)
     :accept => review.accept(user, edit it, edit its_tx, seen)
     :send_back(reason) => review.send_back(user, edit it, edit its_tx, seen, reason)
   })

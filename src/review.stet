@@ -51,7 +51,7 @@ export mutation send_back(
   claim succeeds
     == (user.role >= Role.manager.rank()
       and seen.value.is_current(old db)
-      and was?.status != :returned)
+      and was?.status is some(:waiting | :accepted))
   claim if succeeds { db.sheet(id)?.history.last()?.event == :returned(reason) }
   claim db.sheets.differs_only_at(old db.sheets, id)
 

@@ -75,6 +75,28 @@ test "if a correction races an acceptance, unseen counts are never accepted" {
   })
 }
 
+test "if a withdrawal races an acceptance, an accepted sheet is never lost" {
+  play(() => {
+    farm = open_hatchery()
+    id = farm.hand_in(farm.tray("A1"))
+    seen = farm.seen(id)
+    simulate(only: [], () => {
+      replies = tasks.map_index(2, i => if i == 0 {
+        farm.malee.post_call(Server.review.accept(seen))
+      } else {
+        farm.nok.post_call(Server.sheets.withdraw(seen))
+      })
+
+      expect replies.count(reply => reply.status() == 200) == 1
+      if replies[0].status() == 200 {
+        expect farm.status(id) is :accepted
+      } else {
+        expect farm.status(id) fails e and e.kind is :not_found
+      }
+    })
+  })
+}
+
 test "a manager can't overrule a colleague's decision without having seen it" {
   play(() => {
     farm = open_hatchery()

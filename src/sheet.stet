@@ -26,10 +26,11 @@ pub type TrayKey = (Text, time.Date, Text)
 // Two sheets with the same key are about the same tray.
 pub fn Tray.identity(self) -> TrayKey { (@incubator_id, @hatched_on, spelling.key(@label)) }
 
-pub type Status = waiting | returned | accepted
+// Only a sheet that has been accepted before is kept as withdrawn. Any other is deleted.
+pub type Status = waiting | returned | accepted | withdrawn
 
 // A step that hands a sheet in keeps the tray as it was written, so that a correction can be seen.
-pub type Event = handed_in(Tray) | returned(Reason) | accepted
+pub type Event = handed_in(Tray) | returned(Reason) | accepted | withdrawn
 
 pub data Step { event: Event, user_id: Text, at: Moment }
 
@@ -41,8 +42,10 @@ pub fn Sheet.new(tray: Tray, user_id: Str, at: Moment) -> Sheet {
 
 // A returned sheet gives up its tray, or a worker who had left would hold it for good.
 pub fn Sheet.held_tray(self) -> TrayKey? {
-  if @status is :returned { none } else { @tray.identity() }
+  if @status is :returned | :withdrawn { none } else { @tray.identity() }
 }
+
+pub fn Sheet.has_been_accepted(self) -> Bool { @history.any(step => step.event is :accepted) }
 
 pub fn Sheet.record(edit self, step: Step) {
   match step.event {
@@ -52,6 +55,7 @@ pub fn Sheet.record(edit self, step: Step) {
     }
     :returned(_) => @status = :returned
     :accepted => @status = :accepted
+    :withdrawn => @status = :withdrawn
   }
 
   @history.push(step)

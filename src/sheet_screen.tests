@@ -1,5 +1,5 @@
 import test_tabs { css }
-import server/scenarios { becomes_true }
+import server/scenarios { becomes_true, wait }
 import ./helpers { open_hatchery }
 import ./main { play }
 
@@ -47,11 +47,55 @@ test "a worker withdraws a sheet, once they've confirmed" with test_tabs {
 
     tab = farm.nok.open_tab("/sheets/{id}")
     tab.click("Withdraw")
+    expect tab.has_text(css("dialog"), "It will be deleted")
     tab.click("Cancel")
     expect farm.status(id) is :waiting
     tab.click("Withdraw")
     tab.click(css("dialog button", text: "Withdraw"))
     expect farm.status(id) fails e and e.kind is :not_found
     expect not tab.address().contains(id)
+  })
+}
+
+test "a worker is told that a sheet that once counted will be kept, and can still read it"
+    with test_tabs {
+  play(() => {
+    farm = open_hatchery()
+    id = farm.accepted(farm.tray("A1"))
+    _ = farm.hand_in(farm.tray("A2"))
+    farm.send_back(id)
+    tab = farm.nok.open_tab("/sheets/{id}")
+    tab.click("Withdraw")
+    expect tab.has_text(css("dialog"), "it will be kept")
+    tab.click(css("dialog button", text: "Withdraw"))
+    expect tab.texts(css("td .badge")) == ["Waiting", "Withdrawn"] and tab.count(css(".alert")) == 0
+
+    reader = each(farm.nok, farm.malee).open_tab("/sheets?filter=status:withdrawn")
+    expect reader.texts(css(".row-link")) == ["A1"]
+    reader.click("A1")
+    expect reader.texts(css("main .badge")) == ["Withdrawn"]
+    expect reader.texts(css("h3"))
+      == ["nok handed it in", "malee accepted it", "malee returned it", "nok withdrew it"]
+    expect reader.has_text(css(".history li:last-child > small"), "Mar 1, 2027, 4:0")
+    expect reader.count(css("main button, main .button, .alert")) == 0
+
+    reader.visit("/sheets/{id}/correct")
+    expect reader.texts(css(".alert")) == ["This sheet has been withdrawn, so it can’t be changed."]
+    expect reader.is_disabled("Hand in again")
+  })
+}
+
+test "a worker who was told that a sheet would be deleted is stopped if that has changed"
+    with test_tabs {
+  play(() => {
+    farm = open_hatchery()
+    id = farm.hand_in(farm.tray("A1"))
+    tab = farm.nok.open_tab("/sheets/{id}")
+    tab.click("Withdraw")
+    farm.accept(id)
+    farm.send_back(id)
+    wait(each(0s, 15s))
+    tab.click(css("dialog button", text: "Withdraw"))
+    expect farm.status(id) is :returned
   })
 }

@@ -72,17 +72,31 @@ export mutation correct(
   tray
 }
 
-export mutation withdraw(user: User, edit db: State, seen: Seen<Revision>) {
+// A sheet that has ever been accepted is kept, so that a poor hatch can't vanish once it has
+// counted.
+export mutation withdraw(user: User, edit db: State, edit tx: Tx, seen: Seen<Revision>) {
   spec id = seen.value.id
+  spec was = (old db).sheet(id)
   spec is_own = (old db).sheets.row(id)?.owner == user.id
   claim succeeds
-    == (is_own and seen.value.is_current(old db) and (old db).sheet(id)?.status != :accepted)
-  claim if succeeds { db.sheet(id) is none }
+    == (is_own and seen.value.is_current(old db) and was?.status is some(:waiting | :returned))
+  claim if succeeds and was is some(earlier) {
+    if any step in earlier.history { step.event is :accepted } {
+      db.sheet(id)?.status == :withdrawn
+    } else {
+      db.sheet(id) is none
+    }
+  }
+
   claim db.sheets.differs_only_at(old db.sheets, id)
 
   found = access.find_to(:change, db, user, seen.value.id)
   seen.check_unchanged(Revision(found))
-  db.sheets.remove(found.id)
+  if found.sheet.has_been_accepted() {
+    record(edit db, tx, found, :withdrawn)
+  } else {
+    db.sheets.remove(found.id)
+  }
 }
 
 pub fn record(edit db: State, tx: Tx, take found: OpenSheet, event: Event) {

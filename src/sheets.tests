@@ -4,6 +4,9 @@ import server/scenarios { anonymous, kill, start, wait }
 import ./account { worker }
 import ./helpers { counts, open_hatchery }
 import ./main { play }
+import ./results
+import ./sheet_list
+import ./review
 
 with scenarios
 
@@ -142,6 +145,7 @@ test "a sheet can't be corrected without end, but can always be decided on or re
     farm.send_back(id)
     expect farm.correct(id, farm.tray("A1")) fails e and e.message == refusal
     farm.nok.send(Server.sheets.withdraw(farm.seen(id)))
+    expect farm.nok.send(Server.sheets.one(id)).history.size == 53
     _ = farm.accepted(farm.tray("A1"))
   })
 }
@@ -165,5 +169,50 @@ test "a sheet that once counted isn't deleted when it's withdrawn" {
     farm.send_back(id)
     farm.nok.send(Server.sheets.withdraw(farm.seen(id)))
     expect farm.malee.send(Server.sheets.one(id)).history.size == 4
+  })
+}
+
+test "a withdrawn sheet holds no tray, is counted nowhere, and can't be changed again" {
+  is_handed_in_again = each(false, true)
+  play(() => {
+    (farm, lek) = (open_hatchery(), worker("lek"))
+    id = farm.accepted(farm.tray("A1"))
+    farm.send_back(id)
+    if is_handed_in_again { farm.correct(id, farm.tray("A1")) }
+    farm.nok.send(Server.sheets.withdraw(farm.seen(id)))
+    kill()
+    start([])
+
+    for reader in [copy farm.nok, copy farm.malee] {
+      kept = reader.send(Server.sheets.one(id))
+      expect kept.status is :withdrawn
+        and kept.history.size == if is_handed_in_again { 5 } else { 4 }
+    }
+
+    expect lek.post_call(Server.sheets.one(id)).status() == 404
+    expect lek.send(Server.sheets.one(id)) fails hidden
+      and lek.send(Server.sheets.one("no-such-sheet")) fails missing
+      and hidden.message == missing.message
+    expect farm.nok.send(Server.sheet_list.returned()).is_empty()
+    expect farm.malee.send(Server.review.queue()).is_empty()
+    expect farm.malee.send(Server.account.profile()).sheets_to_review == 0
+    expect farm.malee.send(Server.results.overview(:all_time)).total.trays == 0
+
+    refusal = "This sheet has been withdrawn, so it can't be changed."
+    expect farm.correct(id, farm.tray("A1")) fails e and e.message == refusal
+    expect farm.accept(id) fails e and e.message == refusal
+    expect farm.send_back(id) fails e and e.message == refusal
+    expect farm.nok.send(Server.sheets.withdraw(farm.seen(id))) fails e and e.message == refusal
+    _ = each(lek, farm.nok).send(Server.sheets.hand_in(farm.tray("A1")))
+  })
+}
+
+test "a returned sheet that was never accepted is deleted when it's withdrawn" {
+  play(() => {
+    farm = open_hatchery()
+    id = farm.hand_in(farm.tray("A2"))
+    farm.send_back(id)
+    farm.nok.send(Server.sheets.withdraw(farm.seen(id)))
+    expect each(farm.nok, farm.malee).send(Server.sheets.one(id)) fails e and e.kind is :not_found
   })
 }

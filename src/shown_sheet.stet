@@ -19,7 +19,7 @@ pub spec fn Revision.is_current(self, db: State) -> Bool {
 }
 
 pub data NamedTray { tray: Tray, flock: Text, incubator: Text }
-pub type ShownEvent = handed_in(NamedTray) | returned(Text) | accepted
+pub type ShownEvent = handed_in(NamedTray) | returned(Text) | accepted | withdrawn
 pub data ShownStep { event: ShownEvent, person: Text, at: Moment }
 
 pub data ShownSheet {
@@ -32,6 +32,7 @@ pub data ShownSheet {
   may_change: Bool,
   may_accept: Bool,
   may_send_back: Bool,
+  is_kept_if_withdrawn: Bool,
 }
 
 // It shows what's saved, and has the revision that goes with that.
@@ -41,6 +42,7 @@ pub spec fn ShownSheet.is_current(self, db: State) -> Bool {
     and @written.flock == db.register.row(saved.tray.flock_id)?.details.name
     and @written.incubator == db.register.row(saved.tray.incubator_id)?.details.name
     and @status == saved.status
+    and @is_kept_if_withdrawn == saved.history.any(step => step.event is :accepted)
     and @revision.id == @id
     and @revision.is_current(db)
 }
@@ -56,6 +58,7 @@ pub fn of(db: State, user: User, found: OpenSheet) -> ShownSheet {
     may_change: access.may(user, found, :change),
     may_accept: access.may(user, found, :accept),
     may_send_back: access.may(user, found, :send_back),
+    is_kept_if_withdrawn: found.sheet.has_been_accepted(),
   }
 }
 
@@ -72,6 +75,7 @@ fn shown_step(db: State, step: Step) -> ShownStep {
     :handed_in(tray) => :handed_in(with_names(db, tray))
     :returned(reason) => :returned(reason)
     :accepted => :accepted
+    :withdrawn => :withdrawn
   }
 
   ShownStep { event, person: account.name_of(db, step.user_id), at: step.at }

@@ -52,6 +52,7 @@ pub SheetIndexes is store.Indexes<Text, SavedSheet> {
       :waiting => @waiting.add(written.tray.hatched_on)
       :accepted => @accepted.add(written.tray.hatched_on)
       :returned => @returned_to.add(saved.owner)
+      :withdrawn => {}
     }
 
     if written.held_tray() is some(key) { @tray.add(key) }
@@ -132,7 +133,12 @@ pub State is saved_state.Stored {
 
     only_own_unaccepted = sheets.all_changes(before.sheets, (_, old_row, new_row) => {
       earlier = old_row else return true
-      if new_row is some(saved) and inside(saved).tray == inside(earlier).tray { return true }
+      if new_row is some(saved)
+          and inside(saved).tray == inside(earlier).tray
+          and inside(saved).status != :withdrawn {
+        return true
+      }
+
       earlier.owner == tx.user_id and inside(earlier).status != :accepted
     })
 
@@ -142,7 +148,7 @@ pub State is saved_state.Stored {
 
     decides_nothing = sheets.all_changes(before.sheets, (_, old_row, new_row) => {
       if old_row is some(earlier) and inside(earlier).status == :accepted { return false }
-      inside(new_row else return true).status == :waiting
+      inside(new_row else return true).status is :waiting | :withdrawn
     })
 
     kept_decisions =
@@ -171,6 +177,10 @@ pub State is saved_state.Stored {
     )
     proved require kept_counted
 
+    leaves_withdrawn = sheets.all_old_rows(before.sheets, row => inside(row).status != :withdrawn)
+    kept_withdrawn = tx.keeps_rule("a withdrawn sheet never changes again", leaves_withdrawn)
+    proved require kept_withdrawn
+
     adds_one_step = sheets.all_changes(before.sheets, (_, old_row, new_row) => {
       now = inside(new_row else return true).history
       was = inside(old_row else return now.size == 1).history
@@ -180,12 +190,13 @@ pub State is saved_state.Stored {
     kept_history = tx.keeps_rule("each change adds one step to a sheet's history", adds_one_step)
     proved require kept_history
 
-    // Each change saves the whole history again. A sheet that's past the limit can only be accepted
-    // and then returned, so it never has more than 52 steps.
+    // Each change saves the whole history again. A sheet that's past the limit can only be
+    // accepted, then returned and then withdrawn, so it never has more than 53 steps.
     stays_short = sheets.all_changes(before.sheets, (_, old_row, new_row) => {
       now = inside(new_row else return true)
       was = inside(old_row else return true)
       now.history.size <= 50
+        or now.status == :withdrawn
         or (was.status, now.status) is (:waiting, :accepted) | (:waiting | :accepted, :returned)
     })
 
@@ -209,6 +220,7 @@ pub State is saved_state.Stored {
         :handed_in(written) => status == :waiting and tray == written
         :returned(_) => status == :returned and is_same_tray
         :accepted => status == :accepted and is_same_tray
+        :withdrawn => status == :withdrawn and is_same_tray
       }
     })
 

@@ -116,6 +116,7 @@ test "people change only their own unaccepted sheets" {
   correcting =
     broken_rule(user_id, db => force(edit db, id, user_id, :handed_in(tray(id, hatched: 71))))
   withdrawing = broken_rule(user_id, db => db.sheets.remove(id))
+  expect broken_rule(user_id, db => force(edit db, id, user_id, :withdrawn)) == withdrawing
   if user_id == "nok" and id != "accepted" {
     expect correcting is none and withdrawing is none
   } else {
@@ -154,6 +155,18 @@ test "a sheet that has ever been accepted is never deleted" {
     == "a sheet that has ever been accepted is never deleted"
 }
 
+test "a withdrawn sheet never changes again" {
+  var before = sample_state()
+  force(edit before, "returned", "nok", :withdrawn)
+  (user_id, event) = each(
+    ("nok", Event.handed_in(tray("returned"))),
+    ("nok", Event.withdrawn),
+    ("malee", Event.returned("Count again")),
+  )
+  expect broken_rule(user_id, db => force(edit db, "returned", user_id, event), before: before)
+    == "a withdrawn sheet never changes again"
+}
+
 test "each change adds one step to a sheet's history" {
   rule = "each change adds one step to a sheet's history"
   expect broken_rule("nok", db => put_sheet(edit db, "nok", tray("returned"))) == rule
@@ -178,6 +191,7 @@ test "a sheet's history can't grow without end" {
     (Status.waiting, "malee", Event.accepted, true),
     (Status.waiting, "malee", Event.returned("Count again"), true),
     (Status.accepted, "malee", Event.returned("Count again"), true),
+    (Status.returned, "nok", Event.withdrawn, true),
     (Status.returned, "malee", Event.returned("Count again"), false),
     (Status.waiting, "nok", Event.handed_in(tray("waiting")), false),
     (Status.returned, "nok", Event.handed_in(tray("returned")), false),
@@ -202,6 +216,9 @@ test "a step says what became of the sheet" {
     ("nok", Event.handed_in(tray("waiting")), Status.waiting, 71),
     ("nok", Event.handed_in(tray("waiting", hatched: 71)), Status.waiting, 70),
     ("nok", Event.accepted, Status.waiting, 70),
+    ("nok", Event.withdrawn, Status.waiting, 70),
+    ("nok", Event.withdrawn, Status.withdrawn, 71),
+    ("nok", Event.accepted, Status.withdrawn, 70),
     ("malee", Event.accepted, Status.returned, 70),
     ("malee", Event.returned("Count again"), Status.accepted, 70),
     ("malee", Event.handed_in(tray("waiting")), Status.accepted, 70),

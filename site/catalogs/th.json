@@ -162,6 +162,7 @@
   "site/src/sheet_form.Say.incubator: Incubator": "ตู้ฟัก",
   "site/src/sheet_form.Say.infertile: Infertile removed": "ไข่ไม่มีเชื้อที่คัดออก",
   "site/src/sheet_form.Say.is_accepted: This sheet has been accepted. To change it, ask a manager to return it.": "ใบบันทึกนี้อนุมัติแล้ว หากต้องการแก้ไข โปรดขอให้ผู้จัดการส่งกลับ",
+  "site/src/sheet_form.Say.is_withdrawn: This sheet has been withdrawn, so it can’t be changed.": "ใบบันทึกนี้ถูกถอนแล้ว จึงแก้ไขไม่ได้",
   "site/src/sheet_form.Say.label: Tray label": "รหัสถาด",
   "site/src/sheet_form.Say.new_subtitle: Fill in one for each tray, once its ducklings are counted.": "กรอกถาดละหนึ่งใบ หลังนับลูกเป็ดเสร็จ",
   "site/src/sheet_form.Say.new_title: New sheet": "ใบบันทึกใหม่",
@@ -173,16 +174,18 @@
   "site/src/sheet_form.Say.too_many: That’s {count, plural, one {# egg} other {# eggs}} more than were set.": "รวมแล้วเกินไข่เข้าฟัก {count, number} ฟอง",
   "site/src/sheet_parts.Say.origin: {flock} in {incubator}, hatched {day}": "{flock} ใน {incubator} ฟักออกวันที่ {day}",
   "site/src/sheet_parts.Say.returned_by: {person} returned this: {reason}": "{person} ส่งกลับ: {reason}",
-  "site/src/sheet_parts.Say.status: {status, select, waiting {Waiting} returned {Returned} other {Accepted}}": "{status, select, waiting {รอตรวจ} returned {ถูกส่งกลับ} other {อนุมัติแล้ว}}",
+  "site/src/sheet_parts.Say.status: {status, select, waiting {Waiting} returned {Returned} withdrawn {Withdrawn} other {Accepted}}": "{status, select, waiting {รอตรวจ} returned {ถูกส่งกลับ} withdrawn {ถอนแล้ว} other {อนุมัติแล้ว}}",
   "site/src/sheet_parts.Say.tray: Tray {label}": "ถาด {label}",
   "site/src/sheet_screen.Say.accepted: {person} accepted it": "{person} อนุมัติ",
   "site/src/sheet_screen.Say.confirm_withdrawal: Withdraw this sheet?": "ถอนใบบันทึกนี้ไหม?",
   "site/src/sheet_screen.Say.correct: Correct": "แก้ไข",
   "site/src/sheet_screen.Say.handed_in: {person} handed it in": "{person} ส่งใบบันทึก",
   "site/src/sheet_screen.Say.history: History": "ประวัติ",
+  "site/src/sheet_screen.Say.kept_detail: It has been accepted before, so it will be kept with its history, marked Withdrawn. It won’t count, and nobody can change it again.": "ใบบันทึกนี้เคยได้รับอนุมัติ จึงจะถูกเก็บไว้พร้อมประวัติ โดยมีสถานะถอนแล้ว จะไม่นำมานับ และไม่มีใครแก้ไขได้อีก",
   "site/src/sheet_screen.Say.returned: {person} returned it": "{person} ส่งกลับ",
   "site/src/sheet_screen.Say.withdraw: Withdraw": "ถอนใบบันทึก",
   "site/src/sheet_screen.Say.withdrawal_detail: It will be deleted, along with its history.": "ใบบันทึกและประวัติจะถูกลบ",
+  "site/src/sheet_screen.Say.withdrawn: {person} withdrew it": "{person} ถอนใบบันทึก",
   "site/src/sheets_screen.Say.all_sheets: All sheets": "ใบบันทึกทั้งหมด",
   "site/src/sheets_screen.Say.author: Counted by": "ผู้นับ",
   "site/src/sheets_screen.Say.correct: Correct it": "แก้ไข",
@@ -327,6 +330,7 @@
   "text: This sheet has already been returned.": "ใบบันทึกนี้ถูกส่งกลับไปแล้ว",
   "text: This sheet has been accepted, so it can't be changed.": "ใบบันทึกนี้อนุมัติแล้ว จึงแก้ไขไม่ได้",
   "text: This sheet has been changed too many times. Withdraw it, and hand in a new one.": "ใบบันทึกนี้ถูกแก้ไขหลายครั้งเกินไป โปรดถอนใบนี้ แล้วส่งใบใหม่",
+  "text: This sheet has been withdrawn, so it can't be changed.": "ใบบันทึกนี้ถูกถอนแล้ว จึงแก้ไขไม่ได้",
   "text: This site can't send email yet.": "เว็บไซต์นี้ยังส่งอีเมลไม่ได้",
   "text: This site has no room to save that. Please try again later.": "พื้นที่จัดเก็บของเว็บไซต์เต็ม โปรดลองใหม่ภายหลัง",
   "text: This tray already has a sheet, for that incubator and date.": "ถาดนี้มีใบบันทึกของตู้และวันที่นี้อยู่แล้ว",

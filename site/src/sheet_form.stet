@@ -36,6 +36,7 @@ table Say                    | text: Literal? {
   too_many(count: Int)       | `That’s {count, plural, one {# egg} other {# eggs}} more than were set.`
   correct_title(label: Text) | `Correct tray {label}`
   is_accepted                | `This sheet has been accepted. To change it, ask a manager to return it.`
+  is_withdrawn               | `This sheet has been withdrawn, so it can’t be changed.`
   not_yours                  | `Only whoever handed in a sheet can change it.`
   hand_in_again              | `Hand in again`
   cancel                     | `Cancel`
@@ -103,7 +104,11 @@ view CorrectSheet(id: Text) at "/sheets/{id}/correct" in Shell {
   <ReturnNotice sheet={@sheet}/>
   if not @sheet.may_change {
     <p class="alert warning">
-      {say(if @sheet.status is :accepted { :is_accepted } else { :not_yours })}
+      match @sheet.status {
+        :accepted => "{say(:is_accepted)}"
+        :withdrawn => "{say(:is_withdrawn)}"
+        :waiting | :returned => "{say(:not_yours)}"
+      }
     </p>
   }
   <form

@@ -5,7 +5,7 @@ import ../../src/sheet { Status }
 import ../../src/shown_sheet { NamedTray, ShownSheet }
 
 table Say                                         | text: Literal? {
-  status(status: Status)                          | `{status, select, waiting {Waiting} returned {Returned} other {Accepted}}`
+  status(status: Status)                          | `{status, select, waiting {Waiting} returned {Returned} withdrawn {Withdrawn} other {Accepted}}`
   tray(label: Text)                               | `Tray {label}`
   origin(flock: Text, incubator: Text, day: Text) | `{flock} in {incubator}, hatched {day}`
   returned_by(person: Text, reason: Text)         | `{person} returned this: {reason}`
@@ -21,9 +21,10 @@ pub fn origin(written: NamedTray) -> Text {
 }
 
 table tone(status: Status) -> Literal {
-  :waiting  => "warning"
-  :returned => "danger"
-  :accepted => "success"
+  :waiting   => "warning"
+  :returned  => "danger"
+  :accepted  => "success"
+  :withdrawn => ""
 }
 
 pub view StatusBadge(status: Status) {

@@ -18,10 +18,12 @@ table Say                 | text: Literal? {
   withdraw                | `Withdraw`
   confirm_withdrawal      | `Withdraw this sheet?`
   withdrawal_detail       | `It will be deleted, along with its history.`
+  kept_detail             | `It has been accepted before, so it will be kept with its history, marked Withdrawn. It won’t count, and nobody can change it again.`
   history                 | `History`
   handed_in(person: Text) | `{person} handed it in`
   returned(person: Text)  | `{person} returned it`
   accepted(person: Text)  | `{person} accepted it`
+  withdrawn(person: Text) | `{person} withdrew it`
 }
 
 Say is translated
@@ -62,7 +64,7 @@ view OwnerButtons(sheet: ShownSheet) {
     on.click={
       is_sure = await dialog.confirm(
         say(:confirm_withdrawal),
-        detail: say(:withdrawal_detail),
+        detail: say(if sheet.is_kept_if_withdrawn { :kept_detail } else { :withdrawal_detail }),
         accept: say(:withdraw),
         is_destructive: true,
       )
@@ -90,6 +92,7 @@ view HistoryStep(step: ShownStep) {
         <q>{reason}</q>
       }
       :accepted => <h3>{say(:accepted(step.person))}</h3>
+      :withdrawn => <h3>{say(:withdrawn(step.person))}</h3>
     }
   </li>
 }
