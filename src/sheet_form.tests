@@ -108,3 +108,44 @@ test "a form that's left open overnight moves on to the new day" with test_tabs 
     expect tab.value("Hatch date") == "2027-03-02" and tab.value("Incubator") == ""
   })
 }
+
+// The incubator's id and the hatch date.
+fn offered(tab: BrowserTab) -> (Text, Text) { (tab.value("Incubator"), tab.value("Hatch date")) }
+
+test "the evening's last trays keep their date past midnight, but not all the next day"
+    with test_tabs {
+  set_time_limit(2m)
+  play(() => {
+    farm = open_hatchery()
+    wait(7h + 50m)  // It's now 23:50.
+    tab = farm.nok.open_tab("/new")
+    fill_in(tab, hatched: "90")
+    tab.click("Hand in")
+    wait(15m)
+    expect offered(tab) == (farm.id("M2"), "2027-03-01")
+
+    wait(5m)
+    fill_in(tab, hatched: "90")
+    tab.type("Tray label", "A2")
+    tab.type("Hatch date", "2027-03-01")
+    tab.click("Hand in")
+    wait(1h + 55m)  // 02:05
+    expect offered(tab) == (farm.id("M2"), "2027-03-01")
+    wait(10m)
+    expect offered(tab) == ("", "2027-03-02")
+  })
+}
+
+test "a tray that's handed in at 00:10 doesn't pass yesterday's date on to 14:10" with test_tabs {
+  set_time_limit(2m)
+  play(() => {
+    farm = open_hatchery()
+    wait(8h + 10m)
+    tab = farm.nok.open_tab("/new")
+    fill_in(tab, hatched: "90")
+    tab.type("Hatch date", "2027-03-01")
+    tab.click("Hand in")
+    wait(14h)
+    expect offered(tab) == ("", "2027-03-02")
+  })
+}
