@@ -149,3 +149,45 @@ test "a tray that's handed in at 00:10 doesn't pass yesterday's date on to 14:10
     expect offered(tab) == ("", "2027-03-02")
   })
 }
+
+test "at any hour, the incubator and date are carried over for two hours, and no longer"
+    with test_tabs {
+  set_time_limit(2m)
+
+  // These are 16:00, 22:30, 23:50, 00:10 and 09:00 in Thailand.
+  (start, is_reloaded) = (each(0m, 6h + 30m, 7h + 50m, 8h + 10m, 17h), each(false, true))
+  play(() => {
+    farm = open_hatchery()
+    wait(start)
+    tab = farm.nok.open_tab("/new")
+    fill_in(tab, hatched: "90")
+    tab.type("Hatch date", "2027-02-27")
+    tab.click("Hand in")
+    for minutes in 7..=126 by 7 {
+      wait(7m)
+      if is_reloaded { tab.reload() }
+      today = if start + 1m * minutes < 8h { "2027-03-01" } else { "2027-03-02" }
+      expect offered(tab) == if minutes < 120 { (farm.id("M2"), "2027-02-27") } else { ("", today) }
+    }
+  })
+}
+
+test "what a worker has entered outlasts both the two hours and midnight" with test_tabs {
+  set_time_limit(2m)
+  (field, entry, incubator, day) = each(
+    ("Incubator", "M3", "M3", "2027-03-01"),
+    ("Hatch date", "2027-02-27", "M2", "2027-02-27"),
+    ("Eggs set", "120", "M2", "2027-03-01"),
+  )
+  play(() => {
+    farm = open_hatchery()
+    wait(7h)
+    tab = farm.nok.open_tab("/new")
+    fill_in(tab, hatched: "90")
+    tab.click("Hand in")
+    tab.type(field, entry)
+    entered = tab.value(field)
+    wait(2h + 5m)
+    expect tab.value(field) == entered and offered(tab) == (farm.id(incubator), day)
+  })
+}
