@@ -44,7 +44,9 @@ Results:
 - A tray is known by its incubator, its hatch date and its label. A second sheet for it is refused, unless the first has been returned or withdrawn. That refusal does tell a worker that someone has handed the tray in.
 - Two labels or names are the same if they differ only in case, in the amount of space between or around words, in invisible characters, in the script of their digits (๑ and 1), or in how a Thai syllable was typed (เเ and แ, or the order of its marks). "A1" and "A 1" are different. One that shows nothing is refused. If an older release saved the same one twice, both stay, and neither can be edited without changing it.
 - A tray holds 1 to 10,000 eggs. Its hatch date is from 2000 up to today, in Thailand.
-- The form for a new sheet starts with the last one's incubator and date, until the midnight after that one was handed in. So a sheet that's finished just after midnight passes yesterday's date on. It never fills in the flock.
+- For two hours after a new sheet is handed in, across midnight too, the form starts with that sheet's incubator and date. Otherwise it offers today and no incubator. An open form follows the clock to within a minute. It never fills in the flock.
+- What's carried over belongs to that worker in that browser. It lasts through a reload, and ends when they sign out.
+- Once a worker has entered anything on a sheet, the form leaves all of it alone, including the incubator and date that it offered.
 - Returning a sheet takes a reason. Saving a returned sheet hands it in again, even unchanged, and it can't be accepted before that.
 - A withdrawn sheet's worker and the managers can still open it, and find it in the table. It's out of the results, the queue and the counts of waiting and returned sheets. One that was never accepted is deleted with its history. The question before withdrawing says which will happen.
 - A sheet whose history has 50 steps can't be handed in again. It can still be accepted, returned, or withdrawn to make way for a new one.

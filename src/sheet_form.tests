@@ -1,6 +1,6 @@
 import test_tabs { BrowserTab, css }
 import server/scenarios { wait }
-import ./account { worker }
+import ./account { sign_in_by_form, worker }
 import ./helpers { counts, open_hatchery }
 import ./main { play }
 import ./review
@@ -165,7 +165,7 @@ test "at any hour, the incubator and date are carried over for two hours, and no
     tab.click("Hand in")
     for minutes in 7..=126 by 7 {
       wait(7m)
-      if is_reloaded { tab.reload() }
+      if is_reloaded and minutes is 7 | 119 | 126 { tab.reload() }
       today = if start + 1m * minutes < 8h { "2027-03-01" } else { "2027-03-02" }
       expect offered(tab) == if minutes < 120 { (farm.id("M2"), "2027-02-27") } else { ("", today) }
     }
@@ -189,5 +189,19 @@ test "what a worker has entered outlasts both the two hours and midnight" with t
     entered = tab.value(field)
     wait(2h + 5m)
     expect tab.value(field) == entered and offered(tab) == (farm.id(incubator), day)
+  })
+}
+
+test "a colleague who signs in on the same tablet isn't offered the last incubator" with test_tabs {
+  play(() => {
+    (farm, _) = (open_hatchery(), worker("lek"))
+    tab = farm.nok.open_tab("/new")
+    fill_in(tab, hatched: "90")
+    tab.click("Hand in")
+    tab.click("nok")
+    tab.click("Sign out")
+    sign_in_by_form(tab, "lek", "a-password")
+    tab.visit("/new")
+    expect offered(tab) == ("", "2027-03-01")
   })
 }

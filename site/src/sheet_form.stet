@@ -2,8 +2,12 @@
 import drafts
 import editing { Draft }
 import icons { Icon }
+import json { Json }
 import messages
 import router
+import storage
+import tab
+import time
 import widgets/toasts
 import ../../share/calendar
 import ../../share/eggs { Counts, Tally }
@@ -56,23 +60,39 @@ view NewSheet() at "/new" in Shell {
   }
 }
 
+// A machine's trays come out together, so the next sheet starts with the last one's machine and
+// date. It doesn't keep the flock, where an oversight would spoil the comparison unnoticed.
+data LastSheet { incubator_id: Text, hatched_on: time.Date, handed_in_at: Moment }
+
+LastSheet is Json
+
+const carried_over_for = 2h
+
 view NewSheetForm(flocks: [Listing], incubators: [Listing]) {
-  // A machine's trays come out together, so the next sheet starts with the last one's machine and
-  // date. It doesn't keep the flock, where an oversight would spoil the comparison unnoticed.
-  var hatched_on = calendar.today(Clock.now())
-  var incubator_id = ""
+  live last_sheet = storage.slot<LastSheet?>("last sheet", none, shows_notice: false)
+  var now = Clock.now()
+  live today = calendar.today(@now)
+  live carried_over = if @last_sheet.value is some(last)
+      and @now < last.handed_in_at + carried_over_for {
+    last
+  } else {
+    none
+  }
+
+  // A new preset is ignored once the worker has begun a sheet.
   var draft = Draft<Tray>.blank().preset((edit tray) => {
-    tray.hatched_on.set(@hatched_on)
-    tray.incubator_id.set(@incubator_id)
+    tray.hatched_on.set(@carried_over?.hatched_on else @today)
+    tray.incubator_id.set(@carried_over?.incubator_id else "")
   })
 
-  // The hatch room's tablet may be left on this screen overnight.
-  task start_each_day_afresh {
+  // The hatch room's tablet may be left on this screen overnight. Its timers stop while it's
+  // asleep, so this also looks at the clock as soon as it wakes.
+  task follow_the_clock {
+    restart on tab.visible
+
     loop {
-      day = calendar.today(Clock.now())
-      while calendar.today(Clock.now()) == day { await sleep(1m) }
-      @hatched_on = calendar.today(Clock.now())
-      @incubator_id = ""
+      @now = Clock.now()
+      await sleep(1m)
     }
   }
 
@@ -83,8 +103,11 @@ view NewSheetForm(flocks: [Listing], incubators: [Listing]) {
     on.submit={
       _ = await Server.sheets.hand_in(form)
       toasts.show(say(:handed_in(@draft.label.text())), kind: :success)
-      @hatched_on = @draft.hatched_on.value() else @hatched_on
-      @incubator_id = @draft.incubator_id.text()
+      @last_sheet.set(LastSheet {
+        incubator_id: @draft.incubator_id.text(),
+        hatched_on: @draft.hatched_on.value() else @today,
+        handed_in_at: Clock.now(),
+      })
       form.reset()
     }
   >
