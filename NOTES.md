@@ -1,16 +1,7 @@
 # Notes
 
 ## Open questions
-The brief is silent on these. Each says what the app does today.
-
-- **Is it all right that a worker can find out which trays are taken?** They can, by handing a tray in and withdrawing it, which leaves no trace. That also shows when a colleague's sheet has been returned. If they take its tray then, the colleague can't hand theirs in again until a manager returns the newer one. The alternative is to take both sheets, and refuse to accept the second.
-- **Should a manager be able to delete a sheet?** They can't, and a worker may hand in any number. Junk has to be returned one sheet at a time, and stays in the table.
-- **Should a correction be refused if the sheet was returned while it was on its way?** It isn't. It hands the sheet in again, though the worker hasn't seen the reason. The queue shows the manager that reason again.
-- **Do broken eggs count against an incubator?** They do, since the brief lets off only infertile eggs, and a machine's turner can break eggs. So a hatch rate is ducklings ÷ (eggs set − infertile eggs). An egg that breaks before it's checked is taken as fertile, though it may not have been. The grid can show breakage by itself, in case careless handling is the real cause.
-- **Is accepting final?** No. A manager can return an accepted sheet, with a reason, and it leaves the results until it's accepted again. Otherwise one slip would stay in the grid for good. If its worker has left, someone has to hand in a new sheet for the tray.
-- **May a manager accept a sheet of their own?** Yes, since a small hatchery has only one manager. The sheet's history shows who did what.
-- **May workers see the results?** No. A square of the grid can be one colleague's tray.
-- **What counts as poor?** A gap of five percentage points, or fertility under 75%. Someone who knows the hatchery should confirm those.
+- **Should a half-filled sheet's date move on by itself?** It doesn't. Once a worker has entered anything, the form leaves the whole sheet alone, including the incubator and date that it offered, so that nothing changes while they count. But a sheet that's begun and then left overnight still has the old date in the morning.
 
 ## Rules that always hold
 Who may see and do what:
@@ -44,9 +35,8 @@ Results:
 - A tray is known by its incubator, its hatch date and its label. A second sheet for it is refused, unless the first has been returned or withdrawn. That refusal does tell a worker that someone has handed the tray in.
 - Two labels or names are the same if they differ only in case, in the amount of space between or around words, in invisible characters, in the script of their digits (๑ and 1), or in how a Thai syllable was typed (เเ and แ, or the order of its marks). "A1" and "A 1" are different. One that shows nothing is refused. If an older release saved the same one twice, both stay, and neither can be edited without changing it.
 - A tray holds 1 to 10,000 eggs. Its hatch date is from 2000 up to today, in Thailand.
-- For two hours after a new sheet is handed in, across midnight too, the form starts with that sheet's incubator and date. Otherwise it offers today and no incubator. An open form follows the clock to within a minute. It never fills in the flock.
+- For two hours after a new sheet is handed in, across midnight too, the form starts with that sheet's incubator and date. Otherwise it offers today and no incubator. An open form follows the clock to within a minute. It never fills in the flock, or overwrites what the worker has entered.
 - What's carried over belongs to that worker in that browser. It lasts through a reload, and ends when they sign out.
-- Once a worker has entered anything on a sheet, the form leaves all of it alone, including the incubator and date that it offered.
 - Returning a sheet takes a reason. Saving a returned sheet hands it in again, even unchanged, and it can't be accepted before that.
 - A withdrawn sheet's worker and the managers can still open it, and find it in the table. It's out of the results, the queue and the counts of waiting and returned sheets. One that was never accepted is deleted with its history. The question before withdrawing says which will happen.
 - A sheet whose history has 50 steps can't be handed in again. It can still be accepted, returned, or withdrawn to make way for a new one.
@@ -55,7 +45,19 @@ Results:
 - A group is shared only if both incubators had fertile eggs in it. It weighs the same on both sides: the smaller of its two counts of fertile eggs. These are the *matched eggs*. The count of shared flocks has each flock once.
 - Two incubators with no shared group are "Never in the same month" if both had fertile eggs from one flock in the period. Otherwise they have "No flock in common".
 - A pair's screen lists its shared groups by name, and then oldest first. It names as left out, in the same order, the groups of which only one side had fertile eggs. It does that for a pair that's "Never in the same month" too.
-- One side is *clearly behind* if the gap is at least 5 points, on at least 50 matched eggs, and is more than chance would explain, which is √(6 ÷ matched eggs) however many machines or flocks there are. The two are *about level* if the gap is under 5 points on at least 200 matched eggs. Anything else is *too early to tell*. Rates are worked out in millionths, so a gap that comes within 0.0002 points of a limit counts as being exactly on it.
+- One side is *clearly behind* if the gap is at least 5 points, on at least 50 matched eggs, and is more than chance would explain, which is √(6 ÷ matched eggs) however many machines or flocks there are. The two are *about level* if the gap is under 5 points on at least 200 matched eggs. Anything else is *too early to tell*.
 - Flocks are compared in the same way, by incubator and month, but on all the eggs set, since infertility is the flock's.
 - Poor hatches are said to follow each flock or incubator that's clearly behind another. They also follow a flock that's under 75% fertile, on at least 50 eggs.
 - The grid has no total for an incubator, since that would compare machines on different flocks.
+
+The brief is silent on these, and the owner has decided them:
+
+- A worker can find out which trays are taken, by handing one in and withdrawing it, which leaves no trace. They can also take the tray of a colleague's returned sheet, which then can't be handed in again until the newer one is returned or withdrawn.
+- A manager can't delete a sheet, and a worker may hand in any number.
+- A correction isn't refused if the sheet was returned while it was on its way. It hands the sheet in again, and the queue shows the manager their reason.
+- Broken eggs count against an incubator, so a hatch rate is ducklings ÷ (eggs set − infertile eggs). An egg that breaks before it's checked is taken as fertile. The grid can show breakage by itself.
+- Accepting isn't final. A manager can return an accepted sheet, and it leaves the results until it's accepted again.
+- A manager may accept a sheet of their own.
+- Workers don't see the results, since a square of the grid can be one colleague's tray.
+- Poor means a gap of five percentage points, or fertility under 75%.
+- Rates are worked out in millionths, and a gap that then comes within 0.0002 points of a limit counts as being exactly on it.
