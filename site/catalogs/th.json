@@ -349,6 +349,7 @@
   "text: You typed this in another tab, and it hasn't been saved.": "คุณพิมพ์ไว้ในแท็บอื่น และยังไม่ได้บันทึก",
   "text: You're signed in now. Please try again.": "เข้าสู่ระบบแล้ว โปรดลองอีกครั้ง",
   "text: You're signed out on this device. Waiting for the server.": "ออกจากระบบบนอุปกรณ์นี้แล้ว กำลังรอเซิร์ฟเวอร์",
+  "text: Your changes couldn't be saved on this device.": "บันทึกการเปลี่ยนแปลงลงในอุปกรณ์นี้ไม่ได้",
   "text: Your earlier try may have been saved, so this one wasn't sent. Please check, and try again if you still need to.": "ครั้งก่อนอาจบันทึกไปแล้ว จึงไม่ได้ส่งครั้งนี้ โปรดตรวจสอบ แล้วลองใหม่หากจำเป็น",
   "text: Your earlier try was saved, so this one wasn't sent. Please check.": "ครั้งก่อนบันทึกแล้ว จึงไม่ได้ส่งครั้งนี้ โปรดตรวจสอบ",
   "text: Your last change may not have been saved before you left. Please check.": "การแก้ไขล่าสุดอาจไม่ได้บันทึกก่อนที่คุณจะออกไป โปรดตรวจสอบ",
