@@ -50,7 +50,7 @@ Four rules are checked on every call, and tested: removed, broken and hatched eg
 The rest is only tested, by `stet test --scripts`, which needs Node 22.15 and Python 3. That includes which new or corrected sheets are taken; the names and the order in each list, and that no pair or suspect comes twice; a square's hatches day by day; a pair's number of shared flocks, its figures for each group and the groups that it leaves out; a finding's "behind 1 of 2", its choice of the widest gap and its fertility figure; accounts; and all that the page shows. The Thai hasn't been read by a native speaker, or seen in a Thai font.
 
 ## How large it can get
-With 10,000 sheets, 60 flocks and 20 incubators, the results, the pairs and the table of sheets each take about 0.1 s, whether the sheets span one year or 25. The number of pairs grows as the square of the flocks in a period. With 20 incubators, Results takes up to 0.5 s for 300 flocks, and 1 to 3 s for 1,000. Compare sends every pair, so its Flocks tab is 14 MB before compression for 300, and is refused for 1,000. Choose a shorter period then.
+With 10,000 sheets, 60 flocks and 20 incubators, the results, the pairs and the table of sheets each take about 0.1 s, whether the sheets span one year or 25. The number of pairs grows as the square of the flocks in a period. With 20 incubators, Results takes up to 0.5 s for 300 flocks, and 1 to 3 s for 1,000. Compare sends every pair, so its Flocks tab is 12 MB before compression for 300, and is refused for 1,000. Choose a shorter period then.
 
 ## Reading the code
 - share/eggs.stet has the counts and the rates, and src/sheet.stet has a sheet.
