@@ -1,14 +1,14 @@
 # Notes
 
 ## Open questions
-- **Should a half-filled sheet's date move on by itself?** It doesn't. Once a worker has entered anything, the form leaves the whole sheet alone, including the incubator and date that it offered, so that nothing changes while they count. But a sheet that's begun and then left overnight still has the old date in the morning.
+- **Should routine servicing be recorded as a repair?** Every repair starts a new spell, whatever its note says. So it clears a named machine, and one that's serviced every four weeks or less is hardly ever compared. Until that's decided, record only work that should change how a machine hatches.
 
 ## Rules that always hold
 Who may see and do what:
 
 - A visitor sees only the sign-in screens. Nobody joins without an invitation.
-- A **worker** hands in sheets, and sees their own sheets and the lists of flocks and incubators. They learn nothing of a colleague's sheets, beyond the refusal of a tray that's taken.
-- A **manager** also sees every sheet and the results, accepts or returns sheets, keeps the lists of flocks and incubators, and invites or disables workers.
+- A **worker** hands in sheets, and sees their own sheets and the lists of flocks and incubators. They learn nothing of a colleague's sheets, beyond the refusal of a tray that's taken, and nothing of repairs.
+- A **manager** also sees every sheet and the results, accepts or returns sheets, keeps the lists of flocks and incubators, records and cancels repairs, and invites or disables workers.
 - An **admin** is a manager who also gives out roles.
 - When someone is disabled or demoted, the invitations that they sent and that are still open are withdrawn.
 
@@ -23,10 +23,18 @@ Sheets:
 - A sheet always names a flock and an incubator that are on the lists.
 - A sheet's history is never rewritten. Each change adds one step, which has the name of whoever made it and the time, and matches the sheet's new status and counts.
 
+Repairs:
+
+- A repair is never deleted or rewritten, only cancelled, once. Until then it's *in force*. It has the name of whoever recorded or cancelled it, and the time.
+- A repair is of a listed incubator, which has at most one in force for each date.
+- Repairs change no sheet and no figure in the grid. With none in force, nothing is set aside, and each incubator is compared as a whole.
+- What a machine did with eggs set before its latest repair never gets it named.
+
 Results:
 
 - Only accepted sheets count. Each counts once, and only in a period that has its hatch date.
 - Infertile eggs never count against an incubator.
+- Each spell of an incubator is compared as a machine of its own, and never with another spell of the same one.
 - Two incubators are compared only on the groups that they've shared, and get no comparison if there's none. A *group* is one flock's accepted trays that hatched in one calendar month of one year, inside the chosen period.
 - Eggs outside the shared groups never change a comparison.
 - A weak or ageing flock never makes a good incubator look bad: one that does at least as well as another in every shared group is never rated below it.
@@ -41,18 +49,31 @@ Results:
 - A withdrawn sheet's worker and the managers can still open it, and find it in the table. It's out of the results, the queue and the counts of waiting and returned sheets. One that was never accepted is deleted with its history. The question before withdrawing says which will happen.
 - A sheet whose history has 50 steps can't be handed in again. It can still be accepted, returned, or withdrawn to make way for a new one.
 - No two flocks have the same name, and nor do two incubators. They're retired and never deleted. A retired one stays in the results and on its sheets, but can't be chosen for another.
+- A repair's date is from 2000 up to today, in Thailand. Its note has up to 200 characters, and has to show something. A retired incubator can have repairs too. Cancelling one ends its effect and frees its date.
+- Setup leads managers to each incubator's repairs, cancelled ones too. The latest date comes first, and on one date, the last to be recorded.
+- A tray that hatched 1 to 27 days after any repair of its machine is *set aside*, and enters no comparison, of machines or flocks. Repairs cut the machine's other trays into *spells*, whatever the period. A hatch on a repair's own day belongs to the spell before.
+- A spell is labelled by the repairs at its ends, with dates written as they are elsewhere in the app: "M2 until Jan 10, 2027", "M2 from Jan 10, 2027 to Feb 20, 2027" or "M2 since Feb 20, 2027". The address of a pair means the latest spells unless it names others, and isn't found once a repair that it names is cancelled.
 - Results cover the last 90 days of hatches, unless the manager chooses 30, 365 or all. The days end with today, in Thailand.
 - A group is shared only if both incubators had fertile eggs in it. It weighs the same on both sides: the smaller of its two counts of fertile eggs. These are the *matched eggs*. The count of shared flocks has each flock once.
-- Two incubators with no shared group are "Never in the same month" if both had fertile eggs from one flock in the period. Otherwise they have "No flock in common".
-- A pair's screen lists its shared groups by name, and then oldest first. It names as left out, in the same order, the groups of which only one side had fertile eggs. It does that for a pair that's "Never in the same month" too.
+- Compare pairs every two incubators that have a tray in the period by their latest spells, even empty ones. Only those pairs count towards "all about level" and the number of level pairs. It also lists any other two spells that share a group.
+- A pair with no shared group is "Kept apart by a repair" if the two incubators would have had one without repairs. Failing that, it's "Never in the same month" if both had fertile eggs from one flock in the period, in any spell or set aside. Otherwise they have "No flock in common".
+- A pair's screen lists its shared groups by name, and then oldest first. It names as left out, in the same order, the groups of which only one side had fertile eggs. It does that for a pair that's "Kept apart by a repair" or "Never in the same month" too.
 - One side is *clearly behind* if the gap is at least 5 points, on at least 50 matched eggs, and is more than chance would explain, which is √(6 ÷ matched eggs) however many machines or flocks there are. The two are *about level* if the gap is under 5 points on at least 200 matched eggs. Anything else is *too early to tell*.
-- Flocks are compared in the same way, by incubator and month, but on all the eggs set, since infertility is the flock's.
-- Poor hatches are said to follow each flock or incubator that's clearly behind another. They also follow a flock that's under 75% fertile, on at least 50 eggs.
+- Flocks are compared in the same way, by spell and month, but on all the eggs set, since infertility is the flock's. Their count of shared incubators has each machine once.
+- Poor hatches are said to follow each flock that's clearly behind another, and each incubator whose latest spell is clearly behind some spell of another. They also follow a flock that's under 75% fertile, on at least 50 eggs, counting those that are set aside.
+- For a period over 30 days, each card also warns of every machine or flock that the last 30 days would name and this period doesn't, and then doesn't say that all are level. A warning gives the 30-day reason. A gap links to its pair for 30 days, and poor fertility to Results for 30 days.
+- "Did the repair work?" lists each incubator that has a tray in the period outside its latest spell, including one that's set aside. For its latest spell, and the last earlier one with a tray in the period, it gives the first of these that applies:
+  1. For a latest spell, the date of its first fair hatch, which is 28 days after the repair, until that day comes.
+  2. The widest gap by which it's clearly behind, linked to that pair.
+  3. "Keeping up with 2 of 3", which is how many of its comparisons with any spell of another machine are level or a clear lead, if any are.
+  4. "Too early to tell".
+- The grid counts every accepted tray, and its headings give each machine's latest repair, however old. "Hatch by hatch" marks the hatches that are set aside, the repairs in the period, and an earlier repair that sets one of its hatches aside.
 - The grid has no total for an incubator, since that would compare machines on different flocks.
 
 The brief is silent on these, and the owner has decided them:
 
 - A worker can find out which trays are taken, by handing one in and withdrawing it, which leaves no trace. They can also take the tray of a colleague's returned sheet, which then can't be handed in again until the newer one is returned or withdrawn.
+- A half-filled sheet keeps its date, even if it's left overnight.
 - A manager can't delete a sheet, and a worker may hand in any number.
 - A correction isn't refused if the sheet was returned while it was on its way. It hands the sheet in again, and the queue shows the manager their reason.
 - Broken eggs count against an incubator, so a hatch rate is ducklings ÷ (eggs set − infertile eggs). An egg that breaks before it's checked is taken as fertile. The grid can show breakage by itself.
