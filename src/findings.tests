@@ -15,8 +15,7 @@ test "the weak flock and the poor machine are both named" with test_tabs {
     expect tab.texts(css(".answer")) == ["Yes, 1 incubator is behind", "Yes, 1 flock is behind"]
     expect tab.texts(css(".finding b")) == ["M2", "South"]
     expect tab.texts(css(".finding a")) == ["23.3 points behind M1", "41.0 points behind North"]
-    expect tab.texts(css(".incubator-finding small"))
-      == ["Behind 1 of the 1 that it can be compared with"]
+    expect tab.texts(css(".incubator-finding small")) == ["Behind in its only comparison"]
     tab.click("23.3 points behind M1")
     expect tab.is_visible("M2 is behind")
   })
@@ -58,10 +57,8 @@ test "the machine that's behind the most others comes first, with its widest gap
     tab = farm.malee.open_tab("/results")
     expect tab.texts(css(".finding b")) == ["M3", "M1"]
     expect tab.texts(css(".finding a")) == ["50.0 points behind M2", "20.0 points behind M2"]
-    expect tab.texts(css(".finding small")) == [
-      "Behind 2 of the 2 that it can be compared with",
-      "Behind 1 of the 2 that it can be compared with",
-    ]
+    expect tab.texts(css(".finding small"))
+      == ["Behind in 2 of its 2 comparisons", "Behind in 1 of its 2 comparisons"]
   })
 }
 

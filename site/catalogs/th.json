@@ -57,7 +57,7 @@
   "site/src/figures.Say.fertility: Fertile": "มีเชื้อ",
   "site/src/figures.Say.hatch_rate: Fertile eggs hatched": "ฟักออกจากไข่มีเชื้อ",
   "site/src/finding_card.Say.all_level: No, they’re all about level": "ไม่ใช่ ผลใกล้เคียงกันทั้งหมด",
-  "site/src/finding_card.Say.behind: Behind {count} of the {all} that it can be compared with": "ผลต่ำกว่าใน {count} จาก {all} คู่ที่เทียบได้",
+  "site/src/finding_card.Say.behind: {all, plural, one {Behind in its only comparison} other {Behind in {count, number} of its # comparisons}}": "{all, plural, =1 {ผลต่ำกว่าในคู่เดียวที่เทียบได้} other {ผลต่ำกว่าใน {count, number} จาก # คู่ที่เทียบได้}}",
   "site/src/finding_card.Say.flocks_behind: Yes, {count, plural, one {# flock is} other {# flocks are}} behind": "ใช่ มี {count, number} ฝูงที่ผลต่ำ",
   "site/src/finding_card.Say.gap: {points} behind {leader}": "ต่ำกว่า {leader} อยู่ {points}",
   "site/src/finding_card.Say.incubators_behind: Yes, {count, plural, one {# incubator is} other {# incubators are}} behind": "ใช่ มี {count, number} ตู้ที่ผลต่ำ",

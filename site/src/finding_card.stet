@@ -16,7 +16,7 @@ table Say                           | text: Literal? {
   level_pairs(level: Int, all: Int) | `Pairs that are about level: {level} of {all}.`
   split_a_flock                     | `To find out, split each flock’s eggs among several incubators.`
   share_an_incubator                | `To find out, set several flocks’ eggs in the same incubator.`
-  behind(count: Int, all: Int)      | `Behind {count} of the {all} that it can be compared with`
+  behind(count: Int, all: Int)      | `{all, plural, one {Behind in its only comparison} other {Behind in {count, number} of its # comparisons}}`
   gap(points: Text, leader: Text)   | `{points} behind {leader}`
   poor_fertility(share: Text)       | `Only {share} of its eggs were fertile`
   more(count: Int)                  | `And {count} more`
