@@ -27,6 +27,20 @@ test "the grid shows each flock's fertile eggs in each incubator" with test_tabs
   })
 }
 
+test "each color in the grid's key has its own range" with test_tabs {
+  play(() => {
+    tab = with_results().malee.open_tab("/results")
+    expect tab.texts(css(".scale span"))
+      == ["Under 55%", "55% to under 65%", "65% to under 75%", "75% to under 85%", "85% or more"]
+    expect tab.attribute(css(".scale span:first-child i"), "data-shade") == "worst"
+
+    tab.click("Broken")
+    expect tab.texts(css(".scale span"))
+      == ["Under 2%", "2% to under 4%", "4% to under 6%", "6% to under 8%", "8% or more"]
+    expect tab.attribute(css(".scale span:first-child i"), "data-shade") == "best"
+  })
+}
+
 test "a sheet counts only while it's accepted" with test_tabs {
   play(() => {
     farm = open_hatchery()

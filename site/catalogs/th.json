@@ -68,6 +68,8 @@
   "site/src/finding_card.Say.share_an_incubator: To find out, set several flocks’ eggs in the same incubator.": "หากต้องการทราบ ให้นำไข่จากหลายฝูงเข้าตู้เดียวกัน",
   "site/src/finding_card.Say.split_a_flock: To find out, split each flock’s eggs among several incubators.": "หากต้องการทราบ ให้แบ่งไข่ของแต่ละฝูงเข้าหลายตู้",
   "site/src/finding_card.Say.undecided: Too early to tell": "ยังสรุปไม่ได้",
+  "site/src/hatch_grid.Say.at_least: {low}% or more": "{low}% ขึ้นไป",
+  "site/src/hatch_grid.Say.between: {low}% to under {high}%": "{low}% แต่ไม่ถึง {high}%",
   "site/src/hatch_grid.Say.fertile: {share} fertile": "มีเชื้อ {share}",
   "site/src/hatch_grid.Say.flock: Flock": "ฝูงเป็ด",
   "site/src/hatch_grid.Say.how_to_read: Read along a row to see one flock’s fertile eggs in each machine.": "อ่านตามแถว เพื่อดูผลของไข่มีเชื้อจากฝูงเดียวกันในแต่ละตู้",
@@ -75,6 +77,7 @@
   "site/src/hatch_grid.Say.not_tried: Not tried": "ยังไม่ได้ลอง",
   "site/src/hatch_grid.Say.title: Flocks against incubators": "ตารางฝูงเป็ดกับตู้ฟัก",
   "site/src/hatch_grid.Say.trays: {count, plural, one {# tray} other {# trays}}": "{count, number} ถาด",
+  "site/src/hatch_grid.Say.under: Under {high}%": "ต่ำกว่า {high}%",
   "site/src/layout.Say.app_name: Flock or Incubator": "ฝูงหรือตู้ฟัก",
   "site/src/matchup_screen.Say.about_flocks: Ducklings from all the eggs set, in the incubators that they’ve shared in the same month": "ลูกเป็ดต่อไข่เข้าฟักทั้งหมด เฉพาะตู้ที่เคยเข้าทั้งสองฝูงในเดือนเดียวกัน",
   "site/src/matchup_screen.Say.about_incubators: Ducklings from fertile eggs, on the flocks that they’ve shared in the same month": "ลูกเป็ดต่อไข่มีเชื้อ เฉพาะฝูงที่เคยเข้าทั้งสองตู้ในเดือนเดียวกัน",

@@ -16,7 +16,8 @@ a.square:hover { box-shadow: inset 0 0 0 2px var(--foreground) }
 .square small { color: inherit }
 .untried { border: 1px dashed var(--border); background: none; color: var(--muted-foreground) }
 
-.scale { display: flex; align-items: center; justify-content: end; gap: .4rem; color: var(--muted-foreground); font-size: .8125rem }
+.scale { display: flex; flex-wrap: wrap; justify-content: end; gap: .25rem 1rem; color: var(--muted-foreground); font-size: .8125rem }
+.scale span { display: flex; align-items: center; gap: .4rem }
 .scale i { width: 1.5rem; height: .75rem; border-radius: 3px; background: var(--shade) }
 
 /* A phone gets smaller squares, so that more incubators fit. */

@@ -21,6 +21,9 @@ table Say                   | text: Literal? {
   fertile(share: Text)      | `{share} fertile`
   trays(count: Int)         | `{count, plural, one {# tray} other {# trays}}`
   not_tried                 | `Not tried`
+  under(high: Int) | `Under {high}%`
+  between(low: Int, high: Int) | `{low}% to under {high}%`
+  at_least(low: Int) | `{low}% or more`
 }
 
 Say is translated
@@ -86,12 +89,16 @@ view Square(tally: Tally, measure: Measure, address: Href) {
 
 view Scale(measure: Measure) {
   <div class="scale" aria-hidden="true">
-    <i data-shade={shade(0, measure)}></i>
-    for i, limit in measure.limits key i {
-      "{limit}%"
-      <i data-shade={shade(i + 1, measure)}></i>
+    for i in 0..=measure.limits.size {
+      <span><i data-shade={shade(i, measure)}></i>{say(range(i, measure.limits))}</span>
     }
   </div>
+}
+
+fn range(limits_reached: Int, limits: [Int]) -> Say {
+  if limits_reached == 0 { return :under(limits[0]) }
+  low = limits[limits_reached - 1]
+  if limits.get(limits_reached) is some(high) { :between(low, high) } else { :at_least(low) }
 }
 
 fn shade_of(rate: Rate, measure: Measure) -> Literal? {
