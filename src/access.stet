@@ -12,7 +12,7 @@ pub data OpenSheet { id: Text, owner: Text, sheet: Sheet }
 
 pub fn is_manager(user: User) -> Bool { user.role >= Role.manager.rank() }
 
-fn check_is_manager(user: User) {
+pub fn check_is_manager(user: User) {
   if not is_manager(user) { fail calls.forbidden("Only a manager can see this.") }
 }
 

@@ -3,11 +3,12 @@ import server/access_test { Customer }
 import server/scenarios { TestClient, anonymous }
 import server/two_worlds
 import ./account { signed_in, worker }
-import ./helpers { Hatchery, counts, open_hatchery }
+import ./helpers { Hatchery, counts, day, open_hatchery }
 import ./main { play }
 import ./matchups
 import ./people { invited }
 import ./register
+import ./repairs
 import ./results
 import ./sheets
 import ./state { Kind }
@@ -87,6 +88,20 @@ test "a worker can't tell that a colleague has any sheets, unless they ask for t
   })
 }
 
+test "a worker can't tell that a machine has been repaired" with scenarios {
+  set_time_limit(5m)
+  two_worlds.run(play, worlds => {
+    farm = open_hatchery()
+    _ = farm.accepted(farm.tray("N1"))
+    _ = worlds.secretly(owner: farm.malee, outsiders: [farm.nok, anonymous()], () => {
+      farm.cancel_repair(farm.repair("M2", "2027-02-20"))
+      farm.malee.post_call(Server.repairs.record(farm.id("M1"), day("2027-02-20"), "New fan"))
+    })
+
+    try_the_rest(farm, farm.nok)
+  })
+}
+
 // two_worlds can't make up the arguments for these calls, or doesn't try them all.
 fn try_the_rest(farm: Hatchery, outsider: TestClient) {
   id = outsider.send(Server.sheets.hand_in(farm.tray("B1"))) catch _ { "" }
@@ -94,6 +109,7 @@ fn try_the_rest(farm: Hatchery, outsider: TestClient) {
   north = Seen.of(farm.malee.send(Server.register.list(:flock))[0])
   _ = outsider.post_call(Server.register.set_retired(north, true))
   _ = outsider.post_call(Server.results.square(:all_time, farm.id("North"), farm.id("M1")))
+  _ = outsider.post_call(Server.repairs.record(farm.id("M1"), day("2027-02-20"), "New fan"))
   for period in Period.all {
     for kind in Kind.all { _ = outsider.post_call(Server.matchups.list(period, kind)) }
   }
@@ -117,7 +133,8 @@ fn set_up_users(name: Str) -> Customer {
     staff: [copy admin, copy boss],
     staff_only: [
       "/_calls/people/*", "/_calls/register/add", "/_calls/register/update",
-      "/_calls/register/set_retired", "/_calls/matchups/*", "/_calls/results/*", "/_calls/review/*",
+      "/_calls/register/set_retired", "/_calls/matchups/*", "/_calls/repairs/*",
+      "/_calls/results/*", "/_calls/review/*",
     ],
     refused: [(signed_out, "/_calls/account/profile"), (boss, only_for_admins)],
     leavers: [(leaver, admin.new_call(Server.people.set_disabled(leaver_id, true)))],
@@ -129,6 +146,7 @@ fn write_sheets(take farm: Hatchery, name: Str) {
   (flock, incubator) = ("Flock {name.first_bytes(1)}", "Machine {name.first_bytes(1)}")
   farm.add(:flock, flock)
   farm.add(:incubator, incubator)
+  _ = farm.repair(incubator, "2027-01-10")
   id = farm.hand_in(farm.tray("{name} 1", flock, incubator))
   farm.correct(id, farm.tray("{name} 2", flock, incubator))
   farm.send_back(farm.hand_in(farm.tray("{name} 3", flock, incubator)))

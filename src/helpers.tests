@@ -5,6 +5,7 @@ import server/scenarios { TestClient }
 import ../share/eggs { Counts }
 import ./account { manager, worker }
 import ./register
+import ./repairs
 import ./review
 import ./sheet { Status, Tray }
 import ./sheets
@@ -85,6 +86,13 @@ pub fn Hatchery.retire(self, kind: Kind, name: Str) {
     }
   }
 }
+
+// Returns the repair's id.
+pub fn Hatchery.repair(self, incubator: Str, on: Str, note: Str = "New fan") -> Text {
+  @malee.send(Server.repairs.record(@id(incubator), day(on), note))
+}
+
+pub fn Hatchery.cancel_repair(self, id: Str) { @malee.send(Server.repairs.cancel(id)) }
 
 // South is a weak flock, and M2 is a poor machine. M3 shares no flock with the others. These are
 // the ducklings, out of the fertile eggs, which all hatched in February:

@@ -1,13 +1,16 @@
-// Proves that a worker learns nothing of a colleague's sheets, apart from being told that a tray is
-// taken. Each function here makes the same call in two hatcheries, in which other people's sheets
+// Proves that a worker learns nothing of repairs or of a colleague's sheets, apart from being told
+// that a tray is taken. Each function here makes the same call in two hatcheries, in which those
 // may differ in any way, and compares the replies. Nothing runs these. Add each new export here.
 import calls { Edit, Seen }
+import time
 import extra/data_table { Query }
 import server/backend { Now, Tx, User }
 import ../share/calendar { Period }
 import ./account
 import ./matchups
 import ./register
+import ./repair { RepairNote }
+import ./repairs
 import ./results
 import ./review
 import ./roles { Role }
@@ -47,6 +50,7 @@ pub type Question =
   | register(Kind)
   | sheet(id: Text)
   | queue
+  | repairs(incubator_id: Text)
   | overview(Period)
   | square(period: Period, flock_id: Text, incubator_id: Text)
   | pairs(Period, Kind)
@@ -67,6 +71,7 @@ pub fn asking_tells_nothing(
     :register(kind) => agree(db, other, it => register.list(user, it, kind))
     :sheet(id) => agree(db, other, it => sheets.one(user, it, id))
     :queue => agree(db, other, it => review.queue(user, it))
+    :repairs(id) => agree(db, other, it => repairs.list(user, it, id))
     :overview(period) => agree(db, other, it => results.overview(user, it, now, period))
     :square(period, a, b) => agree(db, other, it => results.square(user, it, now, period, a, b))
     :pairs(period, kind) => agree(db, other, it => matchups.list(user, it, now, period, kind))
@@ -177,6 +182,28 @@ pub fn deciding_tells_nothing(
     :accept => review.accept(user, edit it, edit its_tx, seen)
     :send_back(reason) => review.send_back(user, edit it, edit its_tx, seen, reason)
   })
+}
+
+pub type RepairChange = record(incubator_id: Text, day: time.Date, note: RepairNote) | cancel(id: Text)
+
+pub fn changing_repairs_tells_nothing(
+  user: User,
+  db: State,
+  other: State,
+  tx: Tx,
+  change: RepairChange,
+) -> ProofOnly<Bool> fails nothing {
+  proved require should_look_alike(user, db, other)
+  claim result
+
+  match change {
+    :record(id, day, note) => change_alike(user, db, other, tx, (it, its_tx) => {
+      repairs.record(user, edit it, edit its_tx, id, day, note)
+    })
+    :cancel(id) => change_alike(user, db, other, tx, (it, its_tx) => {
+      repairs.cancel(user, edit it, edit its_tx, id)
+    })
+  }
 }
 
 spec fn is_taken(tray: Tray, user: User, db: State) -> Bool {

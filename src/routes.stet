@@ -6,6 +6,7 @@ import ./account_mail
 import ./matchups
 import ./people
 import ./register
+import ./repairs
 import ./reset
 import ./results
 import ./review
@@ -25,6 +26,7 @@ pub fn add(edit router: backend.Router) {
   matchups.add_routes(edit router)
   people.add_routes(edit router)
   register.add_routes(edit router)
+  repairs.add_routes(edit router)
   reset.add_routes(edit router)
   results.add_routes(edit router)
   review.add_routes(edit router)

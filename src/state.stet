@@ -5,6 +5,7 @@ import server/members
 import server/private_rows { Private }
 import server/saved_state
 import server/store
+import ./repair { Repair, Signature }
 import ./roles { Role }
 import ./sheet { Sheet, TrayKey }
 import ./spelling
@@ -59,12 +60,22 @@ pub SheetIndexes is store.Indexes<Text, SavedSheet> {
   }
 }
 
+pub data RepairIndexes { incubator: store.Index<Text>, in_force: store.Index<(Text, time.Date)> }
+
+pub RepairIndexes is store.Indexes<Text, Repair> {
+  fn add_keys(edit self, _id: Text, saved: Repair) {
+    @incubator.add(saved.incubator_id)
+    if saved.cancelled is none { @in_force.add_unique((saved.incubator_id, saved.day)) }
+  }
+}
+
 // Each table is keyed by id.
 pub type State {
   // Colleagues are shown these, and not email addresses.
   pub names: store.Table<Text, UserName> = store.Table(),
   pub register: store.Table<Text, Entry, store.InMemory, RegisterIndexes> = store.Table(),
   pub sheets: store.Table<Text, SavedSheet, store.InMemory, SheetIndexes> = store.Table(),
+  pub repairs: store.Table<Text, Repair, store.InMemory, RepairIndexes> = store.Table(),
 
   // The id of whoever last invited each person.
   pub inviters: store.Table<Text, Text> = store.Table(),
@@ -91,7 +102,7 @@ pub State is saved_state.Stored {
 
   // These run after every change. Those that say `keeps_rule` are also proved for every mutation.
   fn rules(before: State, after: State, edit tx: saved_state.Tx) {
-    State { names, register, sheets, inviters: _ } = after
+    State { names, register, sheets, repairs, inviters: _ } = after
     is_manager = tx.role >= Role.manager.rank()
 
     only_own_name = names.all_changes(before.names, (member_id, _, _) => member_id == tx.user_id)
@@ -226,10 +237,38 @@ pub State is saved_state.Stored {
 
     kept_truthful = tx.keeps_rule("a step says what became of the sheet", is_truthful)
     proved require kept_truthful
+
+    same_repairs = repairs.all_changes(before.repairs, (_, _, _) => false)
+    kept_repairs =
+      tx.keeps_rule("only a manager records or cancels a repair", same_repairs or is_manager)
+    proved require kept_repairs
+
+    only_cancels = repairs.all_changes(before.repairs, (_, old_row, new_row) => {
+      was = old_row else return true
+      now = new_row else return false
+      now.cancelled is not none and was == Repair { ..now, cancelled: none }
+    })
+
+    kept_as_recorded = tx.keeps_rule("a repair is only ever cancelled, once", only_cancels)
+    proved require kept_as_recorded
+
+    are_repairs_signed = repairs.all_changes(before.repairs, (_, old_row, new_row) => {
+      now = new_row else return true
+      caller = Signature { user_id: tx.user_id, at: tx.now }
+      if old_row is none {
+        now.recorded == caller and now.cancelled is none
+      } else {
+        now.cancelled == caller
+      }
+    })
+
+    kept_signatures =
+      tx.keeps_rule("a repair says who recorded or cancelled it, and when", are_repairs_signed)
+    proved require kept_signatures
   }
 
   fn invariants(before: State, after: State, edit checks: saved_state.Checks) {
-    State { register, sheets, .. } = after
+    State { register, sheets, repairs, .. } = after
 
     are_listed = sheets.all_new_values(
       before.sheets,
@@ -240,6 +279,14 @@ pub State is saved_state.Stored {
     )
     kept_listed = checks.keeps_rule("a sheet names a listed flock and incubator", are_listed)
     proved require kept_listed
+
+    are_of_incubators = repairs.all_new_values(
+      before.repairs,
+      saved => saved.incubator_id,
+      id => register.get(id)?.kind == :incubator,
+    )
+    kept_repaired = checks.keeps_rule("a repair is of a listed incubator", are_of_incubators)
+    proved require kept_repaired
 
     entries_stay = register.all_changes(before.register, (_, old_entry, new_entry) => {
       old_entry is none or new_entry?.kind == old_entry?.kind

@@ -240,3 +240,55 @@ test "a sheet names a listed flock and incubator, which stay on their lists" {
   expect broken_rule("malee", db => db.register.remove("north")) == rule
   expect broken_rule("malee", db => db.register.put("north", entry(:incubator, "North"))) == rule
 }
+
+fn signed(user_id: Str) -> Signature { Signature { user_id, at: Moment.epoch() } }
+
+fn new_fan(user_id: Str = "malee") -> Repair {
+  day = time.date(Moment.epoch())
+  Repair { incubator_id: "one", day, note: "New fan", recorded: signed(user_id) }
+}
+
+fn cancelled(user_id: Str = "malee") -> Repair {
+  Repair { ..new_fan(), cancelled: signed(user_id) }
+}
+
+// The rule that's broken if this person turns one repair into another.
+fn broken_by_repair(user_id: Str, was: Repair?, now: Repair?) -> Text? {
+  var before = sample_state()
+  if was is some(saved) { before.repairs.put("fan", saved) }
+  broken_rule(user_id, before: before, db => {
+    if now is some(saved) { db.repairs.put("fan", saved) } else { db.repairs.remove("fan") }
+  })
+}
+
+test "only a manager records or cancels a repair" {
+  rule = "only a manager records or cancels a repair"
+  expect broken_by_repair("malee", none, new_fan()) is none
+  expect broken_by_repair("malee", new_fan(), cancelled()) is none
+  expect broken_by_repair("nok", none, new_fan("nok")) == rule
+  expect broken_by_repair("nok", new_fan(), cancelled("nok")) == rule
+}
+
+test "a repair is only ever cancelled, once" {
+  rule = "a repair is only ever cancelled, once"
+  expect broken_by_repair("malee", each(new_fan(), cancelled()), none) == rule
+  expect broken_by_repair("malee", cancelled("somchai"), each(new_fan(), cancelled())) == rule
+  rewritten = Repair { ..each(new_fan(), cancelled()), note: "New belt" }
+  expect broken_by_repair("malee", new_fan(), rewritten) == rule
+}
+
+test "a repair says who recorded or cancelled it, and when" {
+  rule = "a repair says who recorded or cancelled it, and when"
+  backdated = Repair {
+    ..new_fan(),
+    recorded: Signature { ..signed("malee"), at: Moment.epoch() - 1s },
+  }
+
+  expect broken_by_repair("malee", none, each(new_fan("somchai"), backdated, cancelled())) == rule
+  expect broken_by_repair("malee", new_fan(), cancelled("somchai")) == rule
+}
+
+test "a repair is of a listed incubator" {
+  expect broken_by_repair("malee", none, Repair { ..new_fan(), incubator_id: each("north", "two") })
+    == "a repair is of a listed incubator"
+}

@@ -257,12 +257,14 @@
   "text: OK": "ตกลง",
   "text: Only a manager can accept or return a sheet.": "เฉพาะผู้จัดการเท่านั้นที่อนุมัติหรือส่งใบบันทึกกลับได้",
   "text: Only a manager can see this.": "เฉพาะผู้จัดการเท่านั้นที่ดูหน้านี้ได้",
+  "text: Only an incubator can be repaired.": "บันทึกการซ่อมได้เฉพาะตู้ฟัก",
   "text: Only whoever handed in a sheet can change it.": "เฉพาะผู้ที่ส่งใบบันทึกเท่านั้นที่แก้ไขได้",
   "text: Part of it may have been done, so please check.": "อาจทำไปแล้วบางส่วน โปรดตรวจสอบ",
   "text: Part of this form may not have loaded. Continue anyway?": "แบบฟอร์มอาจโหลดไม่ครบ ทำต่อไหม?",
   "text: Please sign in.": "โปรดเข้าสู่ระบบ",
   "text: Reload": "โหลดใหม่",
   "text: Say what to check, in up to 500 characters.": "ระบุสิ่งที่ต้องตรวจสอบ ไม่เกิน 500 ตัวอักษร",
+  "text: Say what was done, in up to 200 characters.": "ระบุสิ่งที่ซ่อม ไม่เกิน 200 ตัวอักษร",
   "text: See it": "ดูข้อมูล",
   "text: Sign in again first.": "โปรดเข้าสู่ระบบอีกครั้งก่อน",
   "text: Signing out. Please keep this page open while your changes are sent.": "กำลังออกจากระบบ โปรดเปิดหน้านี้ไว้ระหว่างส่งข้อมูล",
@@ -303,6 +305,7 @@
   "text: The password is too long. It can be at most {count} bytes.": "รหัสผ่านยาวเกินไป ต้องไม่เกิน {count} ไบต์",
   "text: The password is too long. It can have at most {count} characters.": "รหัสผ่านยาวเกินไป ต้องไม่เกิน {count} ตัวอักษร",
   "text: The password is too short. It needs at least {count} characters.": "รหัสผ่านสั้นเกินไป ต้องมีอย่างน้อย {count} ตัวอักษร",
+  "text: The repair date can't be after today.": "วันที่ซ่อมต้องไม่เกินวันนี้ หากกรอกปี พ.ศ. ให้เปลี่ยนเป็น ค.ศ.",
   "text: The server can't be reached. Please try again.": "ติดต่อเซิร์ฟเวอร์ไม่ได้ โปรดลองอีกครั้ง",
   "text: The server didn't answer. Please try again.": "เซิร์ฟเวอร์ไม่ตอบ โปรดลองอีกครั้ง",
   "text: The server isn't answering, so your change may not have been saved. This page will keep checking.": "เซิร์ฟเวอร์ไม่ตอบ การแก้ไขจึงอาจยังไม่ได้บันทึก ระบบจะตรวจสอบต่อไป",
@@ -317,6 +320,7 @@
   "text: This changed while you were editing.": "ข้อมูลนี้เปลี่ยนไประหว่างที่คุณแก้ไข",
   "text: This device can't store all of your changes, so keep this page open.": "อุปกรณ์นี้เก็บการแก้ไขได้ไม่ครบ โปรดเปิดหน้านี้ไว้",
   "text: This form hasn't finished loading. Please try again.": "แบบฟอร์มยังโหลดไม่เสร็จ โปรดลองอีกครั้ง",
+  "text: This incubator already has a repair on that date.": "ตู้นี้มีบันทึกการซ่อมในวันนั้นแล้ว",
   "text: This is required.": "ต้องกรอกช่องนี้",
   "text: This isn't valid.": "ข้อมูลไม่ถูกต้อง",
   "text: This link has been used or has expired.": "ลิงก์นี้ถูกใช้ไปแล้วหรือหมดอายุ",
@@ -329,6 +333,7 @@
   "text: This page has changed, and your text may not have been saved. You had typed: “{text}”": "หน้านี้เปลี่ยนไป ข้อความของคุณอาจไม่ได้บันทึก คุณพิมพ์ไว้ว่า “{text}”",
   "text: This page is finding out whether this was saved.": "กำลังตรวจสอบว่าบันทึกแล้วหรือไม่",
   "text: This page is out of date. Please reload it.": "หน้านี้ไม่เป็นปัจจุบัน โปรดโหลดใหม่",
+  "text: This repair has already been cancelled.": "การซ่อมนี้ถูกยกเลิกไปแล้ว",
   "text: This sheet has already been accepted.": "ใบบันทึกนี้อนุมัติไปแล้ว",
   "text: This sheet has already been returned.": "ใบบันทึกนี้ถูกส่งกลับไปแล้ว",
   "text: This sheet has been accepted, so it can't be changed.": "ใบบันทึกนี้อนุมัติแล้ว จึงแก้ไขไม่ได้",
