@@ -40,6 +40,8 @@ test "every screen fits a phone, with each text at its longest" with test_tabs {
     _ = farm.accepted(farm.tray("A2", "North", "M1"))
     _ = farm.accepted(farm.tray("A1", "North", good))
 
+    _ = farm.repair(good, "2027-01-10", note: wide(200))
+
     var tray = farm.tray(wide(20, "1"), flock, good)
     tray.remark = wide(500)
     returned = farm.hand_in(tray)
@@ -60,6 +62,7 @@ test "every screen fits a phone, with each text at its longest" with test_tabs {
       "/sheets/{returned}/correct",
       "/new",
       "/setup",
+      "/setup/{farm.id(good)}/repairs",
       "/people",
     ].filter(address => {
       tab.visit(address)

@@ -184,7 +184,9 @@ pub fn deciding_tells_nothing(
   })
 }
 
-pub type RepairChange = record(incubator_id: Text, day: time.Date, note: RepairNote) | cancel(id: Text)
+pub type RepairChange =
+  | record(incubator_id: Text, day: time.Date, note: RepairNote)
+  | cancel(id: Text)
 
 pub fn changing_repairs_tells_nothing(
   user: User,

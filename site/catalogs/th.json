@@ -119,12 +119,26 @@
   "site/src/register_screen.Say.heading: {kind, select, flock {Flocks} other {Incubators}}": "{kind, select, flock {ฝูงเป็ด} other {ตู้ฟัก}}",
   "site/src/register_screen.Say.name: {kind, select, flock {Flock name} other {Incubator name}}": "{kind, select, flock {ชื่อฝูง} other {ชื่อตู้ฟัก}}",
   "site/src/register_screen.Say.note: {kind, select, flock {Farm or breed} other {Model or room}}": "{kind, select, flock {ฟาร์มหรือสายพันธุ์} other {รุ่นหรือห้อง}}",
+  "site/src/register_screen.Say.repairs: Repairs": "การซ่อม",
   "site/src/register_screen.Say.restore: Restore": "นำกลับมาใช้",
   "site/src/register_screen.Say.retire: Retire": "เลิกใช้",
   "site/src/register_screen.Say.retired: Retired": "เลิกใช้แล้ว",
   "site/src/register_screen.Say.save: Save": "บันทึก",
   "site/src/register_screen.Say.subtitle: Workers choose from these when they hand in a sheet.": "พนักงานจะเลือกจากรายการนี้เมื่อส่งใบบันทึก",
   "site/src/register_screen.Say.title: Flocks and incubators": "ฝูงเป็ดและตู้ฟัก",
+  "site/src/repairs_screen.Say.cancel: Cancel repair": "ยกเลิกการซ่อม",
+  "site/src/repairs_screen.Say.cancelled: Cancelled": "ยกเลิกแล้ว",
+  "site/src/repairs_screen.Say.cancelled_by: Cancelled by {person}, {at}": "ยกเลิกโดย {person} เมื่อ {at}",
+  "site/src/repairs_screen.Say.confirm: Cancel the repair of {day}?": "ยกเลิกการซ่อมวันที่ {day} ไหม?",
+  "site/src/repairs_screen.Say.confirm_detail: It will stay on this list, but the results will be as if it had never been recorded. This can’t be undone.": "รายการนี้จะยังอยู่ในประวัติ แต่ผลการฟักจะคิดเหมือนไม่เคยบันทึกไว้ และย้อนกลับไม่ได้",
+  "site/src/repairs_screen.Say.day: Repair date": "วันที่ซ่อม",
+  "site/src/repairs_screen.Say.empty: No repairs yet.": "ยังไม่มีการซ่อม",
+  "site/src/repairs_screen.Say.keep: Keep it": "เก็บไว้",
+  "site/src/repairs_screen.Say.note: What was done": "สิ่งที่ซ่อม",
+  "site/src/repairs_screen.Say.record: Record repair": "บันทึกการซ่อม",
+  "site/src/repairs_screen.Say.recorded_by: Recorded by {person}, {at}": "บันทึกโดย {person} เมื่อ {at}",
+  "site/src/repairs_screen.Say.subtitle: After a repair, a machine is judged afresh. What hatches in the next 27 days was set before it, and enters no comparison.": "หลังซ่อม ตู้จะถูกประเมินใหม่ ถาดที่ฟักออกใน 27 วันถัดมาเข้าฟักก่อนซ่อม จึงไม่นำมาเปรียบเทียบ",
+  "site/src/repairs_screen.Say.title: Repairs of {incubator}": "การซ่อมของ {incubator}",
   "site/src/reset_screens.Say.back: Back": "กลับ",
   "site/src/reset_screens.Say.choose: Choose a password": "ตั้งรหัสผ่าน",
   "site/src/reset_screens.Say.email: Email": "อีเมล",

@@ -10,6 +10,7 @@ import ./compare_screen
 import ./matchup_screen
 import ./people_screen
 import ./register_screen
+import ./repairs_screen
 import ./reset_screens
 import ./results_screen
 import ./review_screen

@@ -13,17 +13,17 @@ table Measure | limits: [Int] {
   broken      | [2, 4, 6, 8]
 }
 
-table Say                   | text: Literal? {
-  title                     | `Flocks against incubators`
-  how_to_read               | `Read along a row to see one flock’s fertile eggs in each machine.`
-  measure(measure: Measure) | `{measure, select, hatched {Hatched} other {Broken}}`
-  flock                     | `Flock`
-  fertile(share: Text)      | `{share} fertile`
-  trays(count: Int)         | `{count, plural, one {# tray} other {# trays}}`
-  not_tried                 | `Not tried`
-  under(high: Int) | `Under {high}%`
+table Say                      | text: Literal? {
+  title                        | `Flocks against incubators`
+  how_to_read                  | `Read along a row to see one flock’s fertile eggs in each machine.`
+  measure(measure: Measure)    | `{measure, select, hatched {Hatched} other {Broken}}`
+  flock                        | `Flock`
+  fertile(share: Text)         | `{share} fertile`
+  trays(count: Int)            | `{count, plural, one {# tray} other {# trays}}`
+  not_tried                    | `Not tried`
+  under(high: Int)             | `Under {high}%`
   between(low: Int, high: Int) | `{low}% to under {high}%`
-  at_least(low: Int) | `{low}% or more`
+  at_least(low: Int)           | `{low}% or more`
 }
 
 Say is translated

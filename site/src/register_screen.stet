@@ -4,6 +4,7 @@ import editing { Draft }
 import locale
 import messages
 import widgets/dialog
+import ../../src/account
 import ../../src/register { Listing }
 import ../../src/state { Kind }
 import ./layout { Field, Heading }
@@ -18,6 +19,7 @@ table Say             | text: Literal? {
   note(kind: Kind)    | `{kind, select, flock {Farm or breed} other {Model or room}}`
   add(kind: Kind)     | `{kind, select, flock {Add flock} other {Add incubator}}`
   retired             | `Retired`
+  repairs             | `Repairs`
   change              | `Edit`
   retire              | `Retire`
   restore             | `Restore`
@@ -28,23 +30,26 @@ table Say             | text: Literal? {
 Say is translated
 
 view RegisterScreen() at "/setup" in Shell {
+  live profile = await Server.account.profile()
   live flocks = await Server.register.list(:flock)
   live incubators = await Server.register.list(:incubator)
 
   <Heading title={say(:title)} subtitle={say(:subtitle)}/>
   <div class="columns">
     <Listings kind={:flock} listings={@flocks}/>
-    <Listings kind={:incubator} listings={@incubators}/>
+    <Listings kind={:incubator} listings={@incubators} links_repairs={@profile.is_manager}/>
   </div>
 }
 
-view Listings(kind: Kind, listings: [Listing]) {
+view Listings(kind: Kind, listings: [Listing], links_repairs: Bool = false) {
   <section class="stack {kind.name}-list">
     <h2>{say(:heading(kind))}</h2>
     <NewListingForm kind={kind}/>
     if listings.is_empty() { <p class="empty">{say(:empty(kind))}</p> }
     <ul class="list">
-      for listing in by_name(listings) { <ListingRow listing={listing}/> }
+      for listing in by_name(listings) {
+        <ListingRow listing={listing} links_repairs={links_repairs}/>
+      }
     </ul>
   </section>
 }
@@ -63,7 +68,7 @@ view NewListingForm(kind: Kind) {
   </form>
 }
 
-view ListingRow(listing: Listing) {
+view ListingRow(listing: Listing, links_repairs: Bool) {
   live decision = calls.deciding_on(listing)
   var is_editing = false
 
@@ -73,6 +78,9 @@ view ListingRow(listing: Listing) {
       <small>{listing.details.note}</small>
     </div>
     if listing.is_retired { <span class="badge">{say(:retired)}</span> }
+    if links_repairs {
+      <a class="button ghost small" href="/setup/{listing.id}/repairs">{say(:repairs)}</a>
+    }
     <button class="ghost small" on.click={@is_editing = true}>{say(:change)}</button>
     <button
       class="ghost small"

@@ -1,0 +1,73 @@
+import test_tabs { css, in_row }
+import server/scenarios { wait }
+import ./account { manager }
+import ./helpers { open_hatchery }
+import ./main { play }
+
+with scenarios
+
+test "a manager records a repair from Setup, and another cancels it" with test_tabs {
+  play(() => {
+    farm = open_hatchery()
+    tab = farm.malee.open_tab("/setup")
+    expect tab.count(css(".flock-list a")) == 0
+    tab.click(in_row("M2", "Repairs"))
+    expect tab.is_visible("Repairs of M2") and tab.is_visible("No repairs yet.")
+    for (on, note) in [("2027-02-20", "New fan"), ("2027-01-10", "New belt")] {
+      tab.type("Repair date", on)
+      tab.type("What was done", note)
+      tab.click("Record repair")
+    }
+
+    expect tab.value("What was done") == ""
+    tab.type("Repair date", "2027-01-10")
+    tab.type("What was done", "New belt again")
+    tab.click("Record repair")
+    expect tab.has_text(css("form"), "This incubator already has a repair on that date.")
+
+    wait(1h)
+    other = manager("somchai").open_tab("/setup/{farm.id("M2")}/repairs")
+    other.click(in_row("New belt", "Cancel repair"))
+    other.click("Keep it")
+    other.click(in_row("New fan", "Cancel repair"))
+    other.click(css("dialog button", text: "Cancel repair"))
+    expect other.texts(css(".repairs :is(b, p, small, .badge, button)")) == [
+      "Feb 20, 2027",
+      "New fan",
+      "Recorded by malee, Mar 1, 2027, 4:00 PM",
+      "Cancelled by somchai, Mar 1, 2027, 5:00 PM",
+      "Cancelled",
+      "Jan 10, 2027",
+      "New belt",
+      "Recorded by malee, Mar 1, 2027, 4:00 PM",
+      "Cancel repair",
+    ]
+  })
+}
+
+test "a worker's screens are the same after a repair, and don't lead to any" with test_tabs {
+  play(() => {
+    farm = open_hatchery()
+    id = farm.accepted(farm.tray("A1"))
+    tab = farm.nok.open_tab("/")
+    addresses: List<Text> = [
+      "/sheets",
+      "/sheets/{id}",
+      "/new",
+      "/setup",
+      "/results",
+      "/setup/{farm.id("M1")}/repairs",
+    ]
+    var screens = List<Text>()
+    for address in addresses {
+      tab.visit(address)
+      screens.push(tab.screen())
+    }
+
+    _ = farm.repair("M1", "2027-02-20")
+    for i, address in addresses {
+      tab.visit(address)
+      expect tab.screen() == screens[i] and not tab.has_text(css("main"), "epair")
+    }
+  })
+}
