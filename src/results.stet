@@ -8,6 +8,7 @@ import ./access
 import ./findings { Finding }
 import ./grid { Named, adds_up, total }
 import ./sheet { Tray }
+import ./spells { RepairDates, sets_aside }
 import ./state { State }
 import ./study { Study }
 
@@ -28,8 +29,10 @@ spec fn FlockRow.is_of(self, found: Study, flock: Named) -> Bool {
   @flock == flock and found.is_row(@squares, flock) and @total.is_sum_of(@squares)
 }
 
+// `last_repairs` goes by the incubator's id.
 pub data Overview {
   incubators: List<Named>,
+  last_repairs: Map<Text, time.Date>,
   rows: List<FlockRow>,
   total: Tally,
   about_incubators: Finding,
@@ -56,6 +59,7 @@ export query overview(user: User, db: State, now: Now, period: Period) -> Overvi
   rows = found.flocks.map(flock => FlockRow(found, flock))
   Overview {
     incubators: found.incubators,
+    last_repairs: last_repairs(found),
     rows,
     total: Tally.sum(rows.map(row => row.total)),
     about_incubators: Finding(found, :incubator),
@@ -63,10 +67,26 @@ export query overview(user: User, db: State, now: Now, period: Period) -> Overvi
   }
 }
 
-// The trays that hatched on one day.
-pub data Hatch { day: time.Date, tally: Tally }
+fn last_repairs(found: Study) -> Map<Text, time.Date> {
+  var latest = Map<Text, time.Date>()
+  for incubator in found.incubators {
+    if found.repairs.of(incubator.id).max() is some(day) { latest[incubator.id] = day }
+  }
 
-pub data Square { flock: Named, incubator: Named, total: Tally, hatches: List<Hatch> }
+  latest
+}
+
+// The trays that hatched on one day.
+pub data Hatch { day: time.Date, tally: Tally, is_set_aside: Bool }
+
+// `repairs` has those in the period, and any earlier one that sets one of these hatches aside.
+pub data Square {
+  flock: Named,
+  incubator: Named,
+  total: Tally,
+  hatches: List<Hatch>,
+  repairs: List<time.Date>,
+}
 
 export query square(
   user: User,
@@ -83,11 +103,18 @@ export query square(
 
   trays = access.accepted(db, user, period, now).map(found => found.sheet.tray)
   by_day = tally_by_day(trays, flock_id, incubator_id)
+  (days, all_repairs) = (period.dates(now), RepairDates(db))
+  repairs = all_repairs.of(incubator_id)
   Square {
     flock: study.named(db, :flock, flock_id),
     incubator: study.named(db, :incubator, incubator_id),
     total: Tally.sum(by_day.values()),
-    hatches: by_day.map((day, tally) => Hatch { day, tally }),
+    hatches: by_day.map((day, tally) => {
+      Hatch { day, tally, is_set_aside: repairs.any(it => sets_aside(it, day)) }
+    }),
+    repairs: repairs.filter(it => {
+      (days?.has(it) else true) or by_day.any((day, _) => sets_aside(it, day))
+    }),
   }
 }
 

@@ -139,3 +139,50 @@ test "changing the language keeps the period" with test_tabs {
     expect tab.value("Period") == "year"
   })
 }
+
+test "the grid's headings give each machine's latest repair, which changes no figure"
+    with test_tabs {
+  play(() => {
+    farm = with_results()
+    before = farm.malee.send(Server.results.overview(:quarter))
+    for on in ["2027-02-10", "2027-01-10"] { _ = farm.repair("M1", on) }
+    farm.cancel_repair(farm.repair("M1", "2027-02-25"))
+    _ = farm.repair("M3", "2020-05-05")
+    after = farm.malee.send(Server.results.overview(:quarter))
+    expect after.rows == before.rows and after.total == before.total
+
+    tab = farm.malee.open_tab("/results")
+    expect tab.texts(css(".hatch-grid thead th"))
+      == ["Flock", "M1 Repaired Feb 10, 2027", "M2", "M3 Repaired May 5, 2020"]
+  })
+}
+
+test "a square's hatches are marked with the repairs, and those that they set aside"
+    with test_tabs {
+  play(() => {
+    farm = open_hatchery()
+    for on in ["2027-01-10", "2027-01-11", "2027-02-06", "2027-02-07"] {
+      _ = farm.accepted(farm.tray("A1", on: on))
+    }
+
+    for on in ["2027-02-20", "2027-01-10", "2026-06-01"] { _ = farm.repair("M1", on) }
+    farm.cancel_repair(farm.repair("M1", "2027-02-01"))
+    _ = farm.repair("M2", "2027-02-02")
+    tab = farm.malee.open_tab("/results/{farm.id("North")}/{farm.id("M1")}")
+    expect tab.is_visible("4 accepted trays")
+    expect tab.texts(css(".timeline :is(b, small)")) == [
+      "80.0%", "Jan 10, 2027",
+      "Repair", "Jan 10, 2027",
+      "80.0%", "Jan 11, 2027", "Set aside",
+      "80.0%", "Feb 6, 2027", "Set aside",
+      "80.0%", "Feb 7, 2027",
+      "Repair", "Feb 20, 2027",
+    ]
+
+    // The first of these is before the period, but it's why a hatch is set aside.
+    tab.type("Period", "Last 30 days")
+    expect tab.texts(css(".repair + small")) == ["Jan 10, 2027", "Feb 20, 2027"]
+    tab.type("Period", "All time")
+    expect tab.texts(css(".repair + small")) == ["Jun 1, 2026", "Jan 10, 2027", "Feb 20, 2027"]
+  })
+}

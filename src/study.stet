@@ -11,6 +11,7 @@ import ./grid { Grid, Named, adds_up }
 import ./groups { Groups }
 import ./register
 import ./sheet { Tray }
+import ./spells { RepairDates }
 import ./state { Kind, State }
 
 // `trays` is what it was made from, which claims about the results go back to.
@@ -20,6 +21,7 @@ pub type Study {
   by_flock: Groups,
   pub readonly flocks: List<Named>,
   pub readonly incubators: List<Named>,
+  pub readonly repairs: RepairDates,
   pub readonly trays: ProofOnly<List<Tray>>,
 }
   claim @grid.is_of(@trays)
@@ -40,6 +42,8 @@ pub fn Study.new(db: State, user: User, period: Period, now: Moment) -> Study {
     result.trays == sheets.map(found => found.sheet.tray)
   }
 
+  claim if succeeds { result.repairs.are_in_force(db) }
+
   trays = access.accepted(db, user, period, now).map(found => found.sheet.tray)
   Study {
     grid: Grid.of(trays),
@@ -47,6 +51,7 @@ pub fn Study.new(db: State, user: User, period: Period, now: Moment) -> Study {
     by_flock: Groups.of(trays, :flock),
     flocks: by_name(db, trays.map(tray => tray.flock_id)),
     incubators: by_name(db, trays.map(tray => tray.incubator_id)),
+    repairs: RepairDates(db),
     trays: proof_only(trays),
   }
 }

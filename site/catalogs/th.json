@@ -75,6 +75,7 @@
   "site/src/hatch_grid.Say.how_to_read: Read along a row to see one flock’s fertile eggs in each machine.": "อ่านตามแถว เพื่อดูผลของไข่มีเชื้อจากฝูงเดียวกันในแต่ละตู้",
   "site/src/hatch_grid.Say.measure: {measure, select, hatched {Hatched} other {Broken}}": "{measure, select, hatched {ฟักออก} other {ไข่แตก}}",
   "site/src/hatch_grid.Say.not_tried: Not tried": "ยังไม่ได้ลอง",
+  "site/src/hatch_grid.Say.repaired: Repaired {day}": "ซ่อมเมื่อ {day}",
   "site/src/hatch_grid.Say.title: Flocks against incubators": "ตารางฝูงเป็ดกับตู้ฟัก",
   "site/src/hatch_grid.Say.trays: {count, plural, one {# tray} other {# trays}}": "{count, number} ถาด",
   "site/src/hatch_grid.Say.under: Under {high}%": "ต่ำกว่า {high}%",
@@ -224,7 +225,10 @@
   "site/src/sign_in.Say.ended: Your session has ended.": "หมดเวลาการเข้าสู่ระบบแล้ว",
   "site/src/sign_in.Say.leave: Leave this screen": "ออกจากหน้านี้",
   "site/src/sign_in.Say.sign_in: Sign in": "เข้าสู่ระบบ",
+  "site/src/square_screen.Say.about_set_aside: A hatch that’s set aside was inside the machine when it was repaired. It counts here and in the grid, but in no comparison.": "รอบที่กันออกคือรอบที่ไข่อยู่ในตู้ขณะซ่อม ยังนับรวมในหน้านี้และในตาราง แต่ไม่นำมาเปรียบเทียบ",
   "site/src/square_screen.Say.about_timeline: The share of fertile eggs that hatched on each date.": "สัดส่วนไข่มีเชื้อที่ฟักออกในแต่ละวัน",
+  "site/src/square_screen.Say.repair: Repair": "ซ่อม",
+  "site/src/square_screen.Say.set_aside: Set aside": "กันออก",
   "site/src/square_screen.Say.sheets: See all its sheets": "ดูใบบันทึกทั้งหมด",
   "site/src/square_screen.Say.timeline: Hatch by hatch": "ผลแต่ละรอบ",
   "site/src/square_screen.Say.title: {flock} in {incubator}": "{flock} ใน {incubator}",

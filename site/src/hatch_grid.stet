@@ -1,4 +1,5 @@
 // The grid of flocks against incubators.
+import locale
 import messages
 import extra/data_table { Column, Query }
 import ../../share/calendar { Period }
@@ -17,6 +18,7 @@ table Say                      | text: Literal? {
   title                        | `Flocks against incubators`
   how_to_read                  | `Read along a row to see one flock’s fertile eggs in each machine.`
   measure(measure: Measure)    | `{measure, select, hatched {Hatched} other {Broken}}`
+  repaired(day: Text)          | `Repaired {day}`
   flock                        | `Flock`
   fertile(share: Text)         | `{share} fertile`
   trays(count: Int)            | `{count, plural, one {# tray} other {# trays}}`
@@ -46,6 +48,16 @@ pub view HatchGrid(overview: Overview, period: Period) {
       </div>
     </header>
     <data_table.Table table={@table} label={say(:title)} cards={false} class="hatch-grid pin-first">
+      view header(index, column) {
+        if overview.last_repairs.get(column.field) is some(day) {
+          <th scope="col">
+            {column.label}
+            <small class="repaired">{say(:repaired(locale.date(day)))}</small>
+          </th>
+        } else {
+          <data_table.Header table={@table} index={index} column={column}/>
+        }
+      }
       view cell(row, field) {
         if overview.incubators.find_where(it => it.id == field) is some(column) {
           <Square

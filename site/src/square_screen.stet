@@ -1,6 +1,8 @@
 // One square of the grid, which is one flock in one incubator.
+import icons { Icon }
 import locale
 import messages
+import time
 import ../../share/calendar { Period }
 import ../../src/results { Hatch }
 import ./figures { EggBar, Legend, Rates, percent }
@@ -13,6 +15,9 @@ table Say                             | text: Literal? {
   trays(count: Int)                   | `{count, plural, one {# accepted tray} other {# accepted trays}}`
   timeline                            | `Hatch by hatch`
   about_timeline                      | `The share of fertile eggs that hatched on each date.`
+  repair                              | `Repair`
+  set_aside                           | `Set aside`
+  about_set_aside                     | `A hatch that’s set aside was inside the machine when it was repaired. It counts here and in the grid, but in no comparison.`
   sheets                              | `See all its sheets`
 }
 
@@ -39,22 +44,52 @@ view SquareScreen(
       <EggBar tally={@square.total}/>
       <Legend tally={@square.total}/>
     </div>
-    <Timeline hatches={@square.hatches}/>
+    <Timeline hatches={@square.hatches} repairs={@square.repairs}/>
   }
 }
 
-view Timeline(hatches: [Hatch]) {
+type Event = hatch(Hatch) | repair(time.Date)
+
+// A hatch on a repair's own day comes before it.
+fn Event.place(self) -> (Int, Int) {
+  match self {
+    :hatch(hatch) => (hatch.day.day_number(), 0)
+    :repair(day) => (day.day_number(), 1)
+  }
+}
+
+view Timeline(hatches: [Hatch], repairs: [time.Date]) {
+  live events = hatches.map(it => Event.hatch(it)) + repairs.map(it => Event.repair(it))
+
   <section>
     <hgroup><h2>{say(:timeline)}</h2><p>{say(:about_timeline)}</p></hgroup>
     <ol class="timeline">
-      for hatch in hatches key hatch.day.day_number() {
-        rate = hatch.tally.hatch_rate()
-        <li>
-          <b>{percent(rate)}</b>
-          <svg aria-hidden="true"><rect width="100%" height="{rate.per_million() / 10_000}%"/></svg>
-          <small class="muted">{locale.date(hatch.day)}</small>
-        </li>
+      for event in @events.sorted_by(it => it.place()) key event.place() {
+        match event {
+          :hatch(hatch) => <HatchBar hatch={hatch}/>
+          :repair(day) => <RepairMark day={day}/>
+        }
       }
     </ol>
+    if hatches.any(it => it.is_set_aside) { <p class="muted">{say(:about_set_aside)}</p> }
   </section>
+}
+
+view HatchBar(hatch: Hatch) {
+  live rate = hatch.tally.hatch_rate()
+
+  <li class.set-aside={hatch.is_set_aside}>
+    <b>{percent(@rate)}</b>
+    <svg aria-hidden="true"><rect width="100%" height="{@rate.per_million() / 10_000}%"/></svg>
+    <small class="muted">{locale.date(hatch.day)}</small>
+    if hatch.is_set_aside { <small>{say(:set_aside)}</small> }
+  </li>
+}
+
+view RepairMark(day: time.Date) {
+  <li>
+    <b>{say(:repair)}</b>
+    <div class="repair"><Icon name={icons.wrench}/></div>
+    <small class="muted">{locale.date(day)}</small>
+  </li>
 }
