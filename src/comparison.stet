@@ -4,8 +4,8 @@ import time
 import ../share/eggs { Rate, million }
 
 // One flock's trays that hatched in one calendar month. When flocks are compared, `id` is an
-// incubator's.
-pub data Group { id: Text, month: time.YearMonth }
+// incubator's, and `until` says which of its spells.
+pub data Group { id: Text, until: time.Date? = none, month: time.YearMonth }
 
 // How each of the two sides did with one group.
 pub data Pairing { group: Group, first: Rate, second: Rate }

@@ -1,45 +1,57 @@
 // What a fair comparison is, in terms of the trays themselves. Only claims use this, and it shares
 // no arithmetic with the code that they're about.
 //
-// The words here are for two incubators. For two flocks, swap "flock" and "incubator".
+// The words here are for two incubators, and a spell counts as one. For two flocks, swap "flock"
+// and "incubator".
 import time
 import ../share/eggs { Rate }
 import ./comparison { Comparison, Group, Pairing, is_clear_lead, is_level_gap, matched, millionths }
 import ./grid { total }
 import ./sheet { Tray }
+import ./spells { PlacedTray, Side }
 import ./state { Kind }
 import ./study { Study }
 
-spec fn group_of(tray: Tray, kind: Kind) -> Group {
+spec fn group_of(placed: PlacedTray, kind: Kind) -> Group {
+  tray = placed.tray
   Group {
     id: if kind is :incubator { tray.flock_id } else { tray.incubator_id },
+    until: if kind is :incubator { none } else { placed.until },
     month: time.YearMonth { year: tray.hatched_on.year, month: tray.hatched_on.month },
   }
 }
 
-spec fn is_in(tray: Tray, kind: Kind, id: Str, group: Group) -> Bool {
-  id == (if kind is :incubator { tray.incubator_id } else { tray.flock_id })
-    and group == group_of(tray, kind)
+spec fn is_in(placed: PlacedTray, kind: Kind, own: Side, group: Group) -> Bool {
+  not placed.is_set_aside
+    and own.id == (if kind is :incubator { placed.tray.incubator_id } else { placed.tray.flock_id })
+    and own.until == (if kind is :incubator { placed.until } else { none })
+    and group == group_of(placed, kind)
 }
 
 // An incubator answers only for the fertile eggs, and a flock for all of them.
-pub spec fn eggs_had(trays: [Tray], kind: Kind, id: Str, group: Group) -> Int {
-  trays.sum(it => if is_in(it, kind, id, group) {
-    it.counts.set - (if kind is :incubator { it.counts.infertile } else { 0 })
+pub spec fn eggs_had(trays: [PlacedTray], kind: Kind, own: Side, group: Group) -> Int {
+  trays.sum(it => if is_in(it, kind, own, group) {
+    it.tray.counts.set - (if kind is :incubator { it.tray.counts.infertile } else { 0 })
   } else {
     0
   })
 }
 
-pub spec fn ducklings(trays: [Tray], kind: Kind, id: Str, group: Group) -> Int {
-  trays.sum(it => if is_in(it, kind, id, group) { it.counts.hatched } else { 0 })
+pub spec fn ducklings(trays: [PlacedTray], kind: Kind, own: Side, group: Group) -> Int {
+  trays.sum(it => if is_in(it, kind, own, group) { it.tray.counts.hatched } else { 0 })
 }
 
-pub spec fn is_shared(trays: [Tray], kind: Kind, id: Str, rival: Str, group: Group) -> Bool {
-  eggs_had(trays, kind, id, group) > 0 and eggs_had(trays, kind, rival, group) > 0
+pub spec fn is_shared(
+  trays: [PlacedTray],
+  kind: Kind,
+  own: Side,
+  rival: Side,
+  group: Group,
+) -> Bool {
+  eggs_had(trays, kind, own, group) > 0 and eggs_had(trays, kind, rival, group) > 0
 }
 
-// Whether they've both had one flock's eggs, in any months.
+// Whether they've both had one flock's eggs, in any months and whatever the repairs.
 pub spec fn share_a_flock(trays: [Tray], kind: Kind, id: Str, rival: Str) -> Bool {
   any flock_id: Text {
     has_had(trays, kind, id, flock_id) and has_had(trays, kind, rival, flock_id)
@@ -54,29 +66,35 @@ pub spec fn has_had(trays: [Tray], kind: Kind, id: Str, flock_id: Str) -> Bool {
   }
 }
 
-pub spec fn share_a_group(trays: [Tray], kind: Kind, id: Str, rival: Str) -> Bool {
-  any group: Group { is_shared(trays, kind, id, rival, group) }
+pub spec fn share_a_group(trays: [PlacedTray], kind: Kind, own: Side, rival: Side) -> Bool {
+  any group: Group { is_shared(trays, kind, own, rival, group) }
 }
 
 // Whether there's a group that both have had, of which it hatched a smaller part than its rival.
-pub spec fn ever_did_worse(trays: [Tray], kind: Kind, id: Str, rival: Str) -> Bool {
-  any group: Group { did_worse(trays, kind, id, rival, group) }
+pub spec fn ever_did_worse(trays: [PlacedTray], kind: Kind, own: Side, rival: Side) -> Bool {
+  any group: Group { did_worse(trays, kind, own, rival, group) }
 }
 
-pub spec fn did_worse(trays: [Tray], kind: Kind, id: Str, rival: Str, group: Group) -> Bool {
-  is_shared(trays, kind, id, rival, group)
-    and ducklings(trays, kind, id, group) * eggs_had(trays, kind, rival, group)
-      < ducklings(trays, kind, rival, group) * eggs_had(trays, kind, id, group)
+pub spec fn did_worse(
+  trays: [PlacedTray],
+  kind: Kind,
+  own: Side,
+  rival: Side,
+  group: Group,
+) -> Bool {
+  is_shared(trays, kind, own, rival, group)
+    and ducklings(trays, kind, own, group) * eggs_had(trays, kind, rival, group)
+      < ducklings(trays, kind, rival, group) * eggs_had(trays, kind, own, group)
 }
 
 // With no shared group there's no comparison, and a weak or ageing flock never makes a good machine
 // look bad.
 pub spec fn is_fair(
   compared: Comparison?,
-  trays: [Tray],
+  trays: [PlacedTray],
   kind: Kind,
-  first: Str,
-  second: Str,
+  first: Side,
+  second: Side,
 ) -> Bool {
   found = compared else return not share_a_group(trays, kind, first, second)
   share_a_group(trays, kind, first, second)
@@ -93,8 +111,8 @@ pub spec fn is_exact(
   compared: Comparison?,
   studied: Study,
   kind: Kind,
-  first: Str,
-  second: Str,
+  first: Side,
+  second: Side,
 ) -> Bool {
   either_way =
     (matched_eggs(studied, kind, first, second), matched_eggs(studied, kind, second, first))
@@ -106,20 +124,20 @@ pub spec fn is_exact(
     and found.has_right_verdict()
 }
 
-pub spec fn is_clearly_behind(studied: Study, kind: Kind, id: Str, rival: Str) -> Bool {
-  is_clear_lead(shortfall(studied, kind, id, rival), matched_eggs(studied, kind, id, rival))
+pub spec fn is_clearly_behind(studied: Study, kind: Kind, own: Side, rival: Side) -> Bool {
+  is_clear_lead(shortfall(studied, kind, own, rival), matched_eggs(studied, kind, own, rival))
 }
 
-pub spec fn is_level(studied: Study, kind: Kind, id: Str, rival: Str) -> Bool {
-  is_level_gap(shortfall(studied, kind, id, rival), matched_eggs(studied, kind, id, rival))
+pub spec fn is_level(studied: Study, kind: Kind, own: Side, rival: Side) -> Bool {
+  is_level_gap(shortfall(studied, kind, own, rival), matched_eggs(studied, kind, own, rival))
 }
 
-pub spec fn shortfall(studied: Study, kind: Kind, id: Str, rival: Str) -> Int {
-  figure(studied, kind, rival, id) - figure(studied, kind, id, rival)
+pub spec fn shortfall(studied: Study, kind: Kind, own: Side, rival: Side) -> Int {
+  figure(studied, kind, rival, own) - figure(studied, kind, own, rival)
 }
 
 // Every group that has a tray, once each.
-pub spec fn groups(trays: [Tray], kind: Kind) -> [Group] {
+pub spec fn groups(trays: [PlacedTray], kind: Kind) -> [Group] {
   claim result.all_distinct(it => it)
   claim every tray in trays { result.has(group_of(tray, kind)) }
 
@@ -128,38 +146,44 @@ pub spec fn groups(trays: [Tray], kind: Kind) -> [Group] {
   if earlier.has(group) { earlier } else { earlier + [group] }
 }
 
-pub spec fn matched_eggs(studied: Study, kind: Kind, id: Str, rival: Str) -> Int {
-  groups(studied.trays, kind).sum(group => weight(studied.trays, kind, id, rival, group))
+pub spec fn matched_eggs(studied: Study, kind: Kind, own: Side, rival: Side) -> Int {
+  groups(studied.placed, kind).sum(group => weight(studied.placed, kind, own, rival, group))
 }
 
 // Its weighted hatch rate against this rival, per million eggs.
-pub spec fn figure(studied: Study, kind: Kind, id: Str, rival: Str) -> Int {
-  all_weights = matched_eggs(studied, kind, id, rival)
+pub spec fn figure(studied: Study, kind: Kind, own: Side, rival: Side) -> Int {
+  all_weights = matched_eggs(studied, kind, own, rival)
   if all_weights <= 0 { return 0 }
-  weighted_rates(studied, kind, id, rival) / all_weights
+  weighted_rates(studied, kind, own, rival) / all_weights
 }
 
-spec fn weighted_rates(studied: Study, kind: Kind, id: Str, rival: Str) -> Int {
-  groups(studied.trays, kind).sum(group => weighted_rate(studied.trays, kind, id, rival, group))
+spec fn weighted_rates(studied: Study, kind: Kind, own: Side, rival: Side) -> Int {
+  groups(studied.placed, kind).sum(group => weighted_rate(studied.placed, kind, own, rival, group))
 }
 
-spec fn weight(trays: [Tray], kind: Kind, id: Str, rival: Str, group: Group) -> Int {
-  min(eggs_had(trays, kind, id, group), eggs_had(trays, kind, rival, group))
+spec fn weight(trays: [PlacedTray], kind: Kind, own: Side, rival: Side, group: Group) -> Int {
+  min(eggs_had(trays, kind, own, group), eggs_had(trays, kind, rival, group))
 }
 
-spec fn weighted_rate(trays: [Tray], kind: Kind, id: Str, rival: Str, group: Group) -> Int {
-  own_eggs = eggs_had(trays, kind, id, group)
-  rate = if own_eggs > 0 { ducklings(trays, kind, id, group) * 1_000_000 / own_eggs } else { 0 }
-  weight(trays, kind, id, rival, group) * rate
+spec fn weighted_rate(
+  trays: [PlacedTray],
+  kind: Kind,
+  own: Side,
+  rival: Side,
+  group: Group,
+) -> Int {
+  own_eggs = eggs_had(trays, kind, own, group)
+  rate = if own_eggs > 0 { ducklings(trays, kind, own, group) * 1_000_000 / own_eggs } else { 0 }
+  weight(trays, kind, own, rival, group) * rate
 }
 
 // Each shared group has one pairing, and each pairing has what the two sides really did.
 pub spec fn are_lined_up(
   pairings: [Pairing],
-  trays: [Tray],
+  trays: [PlacedTray],
   kind: Kind,
-  first: Str,
-  second: Str,
+  first: Side,
+  second: Side,
 ) -> Bool {
   pairings.all_distinct(it => it.group)
     and every it in pairings {
@@ -173,8 +197,15 @@ pub spec fn are_lined_up(
     }
 }
 
-pub spec fn is_rate_of(rate: Rate, trays: [Tray], kind: Kind, id: Str, group: Group) -> Bool {
-  rate.part == ducklings(trays, kind, id, group) and rate.whole == eggs_had(trays, kind, id, group)
+pub spec fn is_rate_of(
+  rate: Rate,
+  trays: [PlacedTray],
+  kind: Kind,
+  own: Side,
+  group: Group,
+) -> Bool {
+  rate.part == ducklings(trays, kind, own, group)
+    and rate.whole == eggs_had(trays, kind, own, group)
 }
 
 // Two hatcheries may differ in any other trays. If the two sides did the same in each group that
@@ -183,14 +214,14 @@ pub proof fn other_eggs_change_nothing(
   studied: Study,
   changed: Study,
   kind: Kind,
-  first: Text,
-  second: Text,
+  first: Side,
+  second: Side,
 ) {
   require every group: Group {
-    if is_shared(studied.trays, kind, first, second, group)
-        or is_shared(changed.trays, kind, first, second, group) {
-      did_the_same(studied.trays, changed.trays, kind, first, group)
-        and did_the_same(studied.trays, changed.trays, kind, second, group)
+    if is_shared(studied.placed, kind, first, second, group)
+        or is_shared(changed.placed, kind, first, second, group) {
+      did_the_same(studied.placed, changed.placed, kind, first, group)
+        and did_the_same(studied.placed, changed.placed, kind, second, group)
     }
   }
 
@@ -207,22 +238,29 @@ pub proof fn other_eggs_change_nothing(
   sums_are_unchanged(studied, changed, kind, second, first)
 }
 
-spec fn did_the_same(trays: [Tray], changed: [Tray], kind: Kind, id: Str, group: Group) -> Bool {
-  eggs_had(trays, kind, id, group) == eggs_had(changed, kind, id, group)
-    and ducklings(trays, kind, id, group) == ducklings(changed, kind, id, group)
+spec fn did_the_same(
+  trays: [PlacedTray],
+  changed: [PlacedTray],
+  kind: Kind,
+  own: Side,
+  group: Group,
+) -> Bool {
+  eggs_had(trays, kind, own, group) == eggs_had(changed, kind, own, group)
+    and ducklings(trays, kind, own, group) == ducklings(changed, kind, own, group)
 }
 
-proof fn sums_are_unchanged(studied: Study, changed: Study, kind: Kind, id: Text, rival: Text) {
+proof fn sums_are_unchanged(studied: Study, changed: Study, kind: Kind, own: Side, rival: Side) {
   require every group: Group {
-    weight(studied.trays, kind, id, rival, group) == weight(changed.trays, kind, id, rival, group)
-      and weighted_rate(studied.trays, kind, id, rival, group)
-        == weighted_rate(changed.trays, kind, id, rival, group)
+    weight(studied.placed, kind, own, rival, group)
+        == weight(changed.placed, kind, own, rival, group)
+      and weighted_rate(studied.placed, kind, own, rival, group)
+        == weighted_rate(changed.placed, kind, own, rival, group)
   }
 
-  claim matched_eggs(studied, kind, id, rival) == matched_eggs(changed, kind, id, rival)
-  claim weighted_rates(studied, kind, id, rival) == weighted_rates(changed, kind, id, rival)
+  claim matched_eggs(studied, kind, own, rival) == matched_eggs(changed, kind, own, rival)
+  claim weighted_rates(studied, kind, own, rival) == weighted_rates(changed, kind, own, rival)
 
-  sums_need_only_shared_groups(groups(studied.trays, kind), changed, kind, id, rival)
+  sums_need_only_shared_groups(groups(studied.placed, kind), changed, kind, own, rival)
 }
 
 // Sums over the pairings are sums over the trays.
@@ -230,10 +268,10 @@ pub proof fn sums_agree(
   pairings: [Pairing],
   studied: Study,
   kind: Kind,
-  first: Text,
-  second: Text,
+  first: Side,
+  second: Side,
 ) {
-  require are_lined_up(pairings, studied.trays, kind, first, second)
+  require are_lined_up(pairings, studied.placed, kind, first, second)
   claim pairings.sum(it => matched(it)) == matched_eggs(studied, kind, first, second)
   claim pairings.sum(it => matched(it)) == matched_eggs(studied, kind, second, first)
   claim pairings.sum(it => matched(it) * millionths(it.first))
@@ -251,23 +289,23 @@ proof fn sums_need_only_shared_groups(
   listed: [Group],
   studied: Study,
   kind: Kind,
-  id: Text,
-  rival: Text,
+  own: Side,
+  rival: Side,
 ) {
-  spec trays = studied.trays
+  spec trays = studied.placed
 
   require listed.all_distinct(it => it)
   require every group: Group {
-    if is_shared(trays, kind, id, rival, group) { listed.has(group) }
+    if is_shared(trays, kind, own, rival, group) { listed.has(group) }
   }
 
-  claim listed.sum(it => weight(trays, kind, id, rival, it))
-    == matched_eggs(studied, kind, id, rival)
-  claim listed.sum(it => weighted_rate(trays, kind, id, rival, it))
-    == weighted_rates(studied, kind, id, rival)
+  claim listed.sum(it => weight(trays, kind, own, rival, it))
+    == matched_eggs(studied, kind, own, rival)
+  claim listed.sum(it => weighted_rate(trays, kind, own, rival, it))
+    == weighted_rates(studied, kind, own, rival)
 
-  sums_alike(listed, groups(trays, kind), it => weight(trays, kind, id, rival, it))
-  sums_alike(listed, groups(trays, kind), it => weighted_rate(trays, kind, id, rival, it))
+  sums_alike(listed, groups(trays, kind), it => weight(trays, kind, own, rival, it))
+  sums_alike(listed, groups(trays, kind), it => weighted_rate(trays, kind, own, rival, it))
 }
 
 // Two lists have the same sum if they differ only in their order, and in items that add nothing.

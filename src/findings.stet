@@ -2,30 +2,32 @@
 import ../share/eggs { Rate, Tally }
 import ./comparison { least_eggs_to_blame }
 import ./fairness
-import ./grid { Named, total }
-import ./matchups { Matchup }
+import ./grid { total }
+import ./spells { NamedSide }
 import ./state { Kind }
 import ./study { Study }
 
 // It's clearly behind some of those that it can be compared with, and furthest behind `leader`.
-pub data Lag { behind: Int, compared_with: Int, leader: Named, widest_gap: Int }
+pub data Lag { behind: Int, compared_with: Int, leader: NamedSide, widest_gap: Int }
 
-pub data Suspect { who: Named, lag: Lag?, poor_fertility: Rate? }
+pub data Suspect { who: NamedSide, lag: Lag?, poor_fertility: Rate? }
 
-// The worst suspect comes first.
+// The worst suspect comes first. An incubator is here only as its latest spell, and so it's only
+// those spells' pairs that are counted.
 pub data Finding { suspects: List<Suspect>, pairs: Int, level_pairs: Int }
 
 // It names those that are clearly behind another or poorly fertile, and no others. Its counts of
 // pairs are equal only if all are level, which is when the page says so.
 pub spec fn Finding.is_right(self, studied: Study, kind: Kind) -> Bool {
-  members = studied.members(kind)
+  sides = studied.sides(kind)
   every suspect in @suspects {
-    members.has(suspect.who)
+    sides.has(suspect.who)
+      and suspect.who.until is none
       and suspect.is_right(studied, kind)
       and (suspect.lag is not none or suspect.poor_fertility is not none)
   }
-    and every who in members {
-      if lags(studied, kind, who) or is_infertile(studied, kind, who) {
+    and every who in sides {
+      if who.until is none and (lags(studied, kind, who) or is_infertile(studied, kind, who)) {
         any it in @suspects { it.who == who }
       }
     }
@@ -39,27 +41,32 @@ spec fn Suspect.is_right(self, studied: Study, kind: Kind) -> Bool {
 }
 
 // It really did worse than the leader, in a group that they both had.
-spec fn Lag.is_deserved(self, studied: Study, kind: Kind, who: Named) -> Bool {
-  fairness.ever_did_worse(studied.trays, kind, who.id, @leader.id)
-    and fairness.is_clearly_behind(studied, kind, who.id, @leader.id)
-    and @widest_gap == fairness.shortfall(studied, kind, who.id, @leader.id)
+spec fn Lag.is_deserved(self, studied: Study, kind: Kind, who: NamedSide) -> Bool {
+  @leader.id != who.id
+    and fairness.ever_did_worse(studied.placed, kind, who.side(), @leader.side())
+    and fairness.is_clearly_behind(studied, kind, who.side(), @leader.side())
+    and @widest_gap == fairness.shortfall(studied, kind, who.side(), @leader.side())
 }
 
-spec fn lags(studied: Study, kind: Kind, who: Named) -> Bool {
-  any rival in studied.members(kind) { fairness.is_clearly_behind(studied, kind, who.id, rival.id) }
+spec fn lags(studied: Study, kind: Kind, who: NamedSide) -> Bool {
+  any rival in studied.sides(kind) {
+    rival.id != who.id and fairness.is_clearly_behind(studied, kind, who.side(), rival.side())
+  }
 }
 
 // It's a flock that's under 75% fertile, on at least 50 eggs. An incubator never is.
-spec fn is_infertile(studied: Study, kind: Kind, who: Named) -> Bool {
+spec fn is_infertile(studied: Study, kind: Kind, who: NamedSide) -> Bool {
   set = studied.incubators.map(it => total(studied.trays, who.id, it.id, :set)).sum()
   fertile = studied.incubators.map(it => total(studied.trays, who.id, it.id, :fertile)).sum()
   kind is :flock and set >= 50 and 4 * fertile < 3 * set
 }
 
 spec fn are_all_level(studied: Study, kind: Kind) -> Bool {
-  every who in studied.members(kind) {
-    every rival in studied.members(kind) {
-      who.id == rival.id or fairness.is_level(studied, kind, who.id, rival.id)
+  every who in studied.sides(kind) {
+    every rival in studied.sides(kind) {
+      if who.id != rival.id and who.until is none and rival.until is none {
+        fairness.is_level(studied, kind, who.side(), rival.side())
+      }
     }
   }
 }
@@ -67,21 +74,24 @@ spec fn are_all_level(studied: Study, kind: Kind) -> Bool {
 pub fn Finding.new(found: Study, kind: Kind) -> Finding {
   claim result.is_right(found, kind)
 
-  pairs = matchups.all(found, kind)
-  var suspects = found.members(kind).map(who => Suspect(found, kind, who))
+  current = found.sides(kind).filter(it => it.is_current())
+  are_level = which_are_level(found, kind, current)
+  var suspects = current.map(who => Suspect(found, kind, who))
   suspects.retain(it => it.lag is not none or it.poor_fertility is not none)
   suspects.sort_by(it => (-(it.lag?.behind else 0), -(it.lag?.widest_gap else 0)))
-  Finding { suspects, pairs: pairs.size, level_pairs: count_level(found, kind, pairs) }
+  Finding { suspects, pairs: are_level.size, level_pairs: are_level.count(it => it) }
 }
 
-fn count_level(found: Study, kind: Kind, pairs: [Matchup]) -> Int {
-  proved require matchups.are_all_right(pairs, found, kind)
-  claim (result == pairs.size) == are_all_level(found, kind)
-
-  pairs.count(pair => pair.comparison?.verdict == :level)
+// Has an answer for every two of these.
+fn which_are_level(found: Study, kind: Kind, current: [NamedSide]) -> List<Bool> {
+  sides = current.map(it => it.side())
+  sides.flat_map(first => sides.filter_map(second => {
+    if first.id >= second.id { return none }
+    found.compare(kind, first, second)?.verdict == :level
+  }))
 }
 
-fn Suspect.new(found: Study, kind: Kind, who: Named) -> Suspect {
+fn Suspect.new(found: Study, kind: Kind, who: NamedSide) -> Suspect {
   claim result.who == who and result.is_right(found, kind)
 
   Suspect {
@@ -94,10 +104,10 @@ fn Suspect.new(found: Study, kind: Kind, who: Named) -> Suspect {
 const least_fertile_percent = 75
 
 // No incubator affects fertility, so a flock can be blamed for that without a comparison.
-fn poor_fertility(found: Study, flock: Named) -> Rate? {
+fn poor_fertility(found: Study, flock: NamedSide) -> Rate? {
   claim (result is not none) == is_infertile(found, :flock, flock)
 
-  squares = found.squares_of(flock)
+  squares = found.squares_of(flock.id)
   prove squares.map(it => Int(it.set))
     == found.incubators.map(it => total(found.trays, flock.id, it.id, :set))
   prove squares.map(it => it.set - it.infertile)
@@ -110,11 +120,11 @@ fn poor_fertility(found: Study, flock: Named) -> Rate? {
 }
 
 // This makes its own comparisons, since picking them out of all the pairs would take far longer.
-fn lag_of(found: Study, kind: Kind, who: Named) -> Lag? {
+fn lag_of(found: Study, kind: Kind, who: NamedSide) -> Lag? {
   claim (result is not none) == lags(found, kind, who)
   claim if result is some(lag) { lag.is_deserved(found, kind, who) }
 
-  rivals = found.members(kind).filter_map(other => rival_of(found, kind, who, other))
+  rivals = found.sides(kind).filter_map(other => rival_of(found, kind, who, other))
   leaders = rivals.filter(rival => rival.is_clearly_ahead)
   widest = try leaders.max_by(rival => rival.lead)
   Lag {
@@ -125,20 +135,23 @@ fn lag_of(found: Study, kind: Kind, who: Named) -> Lag? {
   }
 }
 
-data Rival { who: Named, lead: Int, is_clearly_ahead: Bool }
+data Rival { who: NamedSide, lead: Int, is_clearly_ahead: Bool }
 
 // Returns none if the two can't be compared.
-fn rival_of(found: Study, kind: Kind, who: Named, other: Named) -> Rival? {
+fn rival_of(found: Study, kind: Kind, who: NamedSide, other: NamedSide) -> Rival? {
   claim (result?.is_clearly_ahead == true)
-    == fairness.is_clearly_behind(found, kind, who.id, other.id)
+    == (other.id != who.id and fairness.is_clearly_behind(found, kind, who.side(), other.side()))
   claim if result is some(rival) {
     rival.who == other
-      and rival.lead == fairness.shortfall(found, kind, who.id, other.id)
-      and if rival.is_clearly_ahead { fairness.ever_did_worse(found.trays, kind, who.id, other.id) }
+      and other.id != who.id
+      and rival.lead == fairness.shortfall(found, kind, who.side(), other.side())
+      and if rival.is_clearly_ahead {
+        fairness.ever_did_worse(found.placed, kind, who.side(), other.side())
+      }
   }
 
   if other.id == who.id { return none }
-  compared = try found.compare(kind, who.id, other.id)
+  compared = try found.compare(kind, who.side(), other.side())
   Rival {
     who: other,
     lead: compared.second - compared.first,

@@ -1,21 +1,31 @@
 import random
 import time
+import ./comparison { Comparison }
 import ./grid { tray }
+import ./sheet { Tray }
+
+fn grouped(trays: [Tray], kind: Kind) -> Groups {
+  Groups.of(trays.map(it => PlacedTray { tray: it }), kind)
+}
+
+fn compared(groups: Groups, first: Str, second: Str) -> Comparison? {
+  comparison.compare(groups.pairings(Side { id: first }, Side { id: second }))
+}
 
 test "infertile eggs count against a flock, but not against an incubator" {
   trays = [
     tray("north", "one", 100, 0, 80), tray("north", "two", 200, 100, 80),
     tray("south", "two", 100, 0, 80),
   ]
-  machines = comparison.compare(Groups.of(trays, :incubator).pairings("one", "two")) else never
+  machines = compared(grouped(trays, :incubator), "one", "two") else never
   expect machines.first == 800_000 and machines.second == 800_000
-  flocks = comparison.compare(Groups.of(trays, :flock).pairings("north", "south")) else never
+  flocks = compared(grouped(trays, :flock), "north", "south") else never
   expect flocks.first == 400_000 and flocks.second == 800_000
 }
 
 test "a group isn't shared with an incubator that had only its infertile eggs" {
   trays = [tray("north", "one", 100, 0, 80), tray("north", "two", 100, 100, 0)]
-  expect comparison.compare(Groups.of(trays, :incubator).pairings("one", "two")) is none
+  expect compared(grouped(trays, :incubator), "one", "two") is none
 }
 
 // A quarter's 800 trays from 60 flocks go into 20 machines at random. Each egg has a chance of 75%,
@@ -32,9 +42,9 @@ fn blamed_in_a_quarter(seed: Int, last_chance: Int) -> List<Int> {
     trays.push(Tray { ..tray("{rng.below(60)}", "{machine}", 126, 0, hatched), hatched_on })
   }
 
-  (groups, machines) = (Groups.of(trays, :incubator), List.filled_by(20, i => i))
+  (groups, machines) = (grouped(trays, :incubator), List.filled_by(20, i => i))
   machines.filter(own => machines.any(rival => {
-    comparison.compare(groups.pairings("{own}", "{rival}"))?.verdict == :first_behind
+    compared(groups, "{own}", "{rival}")?.verdict == :first_behind
   }))
 }
 

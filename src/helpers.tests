@@ -10,6 +10,7 @@ import ./review
 import ./sheet { Status, Tray }
 import ./sheets
 import ./shown_sheet { Revision }
+import ./spells { Side }
 import ./state { EntryDetails, Kind }
 
 // Malee is the manager, and Nok is a worker. `ids` has each flock's and incubator's, by name.
@@ -27,6 +28,9 @@ pub fn Hatchery.add(edit self, kind: Kind, name: Str) {
 }
 
 pub fn Hatchery.id(self, name: Str) -> Text { @ids.get(name) else panic("not in the register") }
+
+// A flock, or an incubator's latest spell.
+pub fn Hatchery.side(self, name: Str) -> Side { Side { id: @id(name) } }
 
 pub fn day(text: Str) -> time.Date { time.Date.parse(text) else panic("not a date") }
 
@@ -71,6 +75,11 @@ pub fn Hatchery.accepted(self, tray: Tray) -> Text {
   id = @hand_in(tray)
   @accept(id)
   id
+}
+
+// Every egg is fertile.
+pub fn hatch(farm: Hatchery, flock: Str, incubator: Str, on: Str, hatched: Int, of: Int = 1_000) {
+  _ = farm.accepted(farm.tray(flock, flock, incubator, counts(of, 0, 0, hatched), on: on))
 }
 
 pub fn Hatchery.seen(self, id: Str) -> Seen<Revision> {

@@ -1,4 +1,4 @@
-// Sets incubators against each other two at a time, and flocks likewise.
+// Sets incubators' spells against each other two at a time, and flocks likewise.
 import calls
 import fields
 import time
@@ -11,49 +11,75 @@ import ./comparison { Comparison, Group }
 import ./fairness
 import ./grid { Named }
 import ./register
+import ./spells { NamedSide, Side }
 import ./state { Kind, State }
 import ./study { Study }
 
 // `comparison` is none if the two share no group. If they do have a flock or an incubator in
 // common, they're then `never_in_same_month`.
-pub data Matchup { first: Named, second: Named, comparison: Comparison?, never_in_same_month: Bool }
+pub data Matchup {
+  first: NamedSide,
+  second: NamedSide,
+  comparison: Comparison?,
+  never_in_same_month: Bool,
+}
 
 pub Matchup is fields.Fields
 
-fn Matchup.new(found: Study, kind: Kind, first: Named, second: Named) -> Matchup {
+fn Matchup.new(found: Study, kind: Kind, first: NamedSide, second: NamedSide) -> Matchup {
   claim result.first == first and result.second == second
   claim if first.id != second.id { result.is_right(found, kind) }
 
-  comparison = found.compare(kind, first.id, second.id)
+  comparison = found.compare(kind, first.side(), second.side())
   never_in_same_month = comparison is none and found.have_any_in_common(kind, first.id, second.id)
   Matchup { first, second, comparison, never_in_same_month }
 }
 
 pub spec fn Matchup.is_right(self, studied: Study, kind: Kind) -> Bool {
   @first.id != @second.id
-    and fairness.is_fair(@comparison, studied.trays, kind, @first.id, @second.id)
-    and fairness.is_exact(@comparison, studied, kind, @first.id, @second.id)
+    and fairness.is_fair(@comparison, studied.placed, kind, @first.side(), @second.side())
+    and fairness.is_exact(@comparison, studied, kind, @first.side(), @second.side())
     and @never_in_same_month
       == (@comparison is none
         and fairness.share_a_flock(studied.trays, kind, @first.id, @second.id))
 }
 
-// Every two that had a tray in the period are paired, no others are, and each pair is right.
+// Every two that should be paired are, no others are, and each pair is right.
 pub spec fn are_all_right(pairs: [Matchup], studied: Study, kind: Kind) -> Bool {
-  members = studied.members(kind)
-  every pair in pairs {
-    pair.is_right(studied, kind) and members.has(pair.first) and members.has(pair.second)
+  sides = studied.sides(kind)
+  every pair in pairs { pair.belongs(studied, kind) } and every i in 0..sides.size {
+    every j in i + 1..sides.size { has_pair(pairs, studied, kind, sides[i], sides[j]) }
   }
-    and every i in 0..members.size {
-      every j in i + 1..members.size { has_pair(pairs, members[i], members[j]) }
-    }
 }
 
-pub spec fn has_pair(pairs: [Matchup], first: Named, second: Named) -> Bool {
-  any pair in pairs { pair.first == first and pair.second == second }
+spec fn Matchup.belongs(self, studied: Study, kind: Kind) -> Bool {
+  @is_right(studied, kind)
+    and studied.sides(kind).has(@first)
+    and studied.sides(kind).has(@second)
+    and should_pair(studied, kind, @first, @second)
 }
 
-pub data NamedGroup { name: Text, month: time.YearMonth }
+// Two machines are paired by their latest spells, and by any others that share a group.
+spec fn should_pair(studied: Study, kind: Kind, first: NamedSide, second: NamedSide) -> Bool {
+  first.id != second.id
+    and ((first.until is none and second.until is none)
+      or fairness.share_a_group(studied.placed, kind, first.side(), second.side()))
+}
+
+spec fn has_pair(
+  pairs: [Matchup],
+  studied: Study,
+  kind: Kind,
+  first: NamedSide,
+  second: NamedSide,
+) -> Bool {
+  if should_pair(studied, kind, first, second) {
+    any pair in pairs { pair.first == first and pair.second == second }
+  }
+}
+
+// `source` is the flock, or when flocks are compared, the spell.
+pub data NamedGroup { source: NamedSide, month: time.YearMonth }
 pub data SharedGroup { group: NamedGroup, first: Rate, second: Rate }
 
 // `left_out` has the groups that only one of the two has had. Each list is by name, and then month.
@@ -69,28 +95,35 @@ export query list(user: User, db: State, now: Now, period: Period, kind: Kind) -
   all(Study(db, user, period, now), kind).sorted_by(pair => rank(pair.comparison))
 }
 
-pub fn all(found: Study, kind: Kind) -> List<Matchup> {
+fn all(found: Study, kind: Kind) -> List<Matchup> {
   claim are_all_right(result, found, kind)
 
-  members = found.members(kind)
+  sides = found.sides(kind)
   var pairs = List<Matchup>()
-  for i, first in members {
-    for j in i + 1..members.size {
-      invariant every pair in pairs {
-        pair.is_right(found, kind) and members.has(pair.first) and members.has(pair.second)
-      }
-
+  for i, first in sides {
+    for j in i + 1..sides.size {
+      invariant every pair in pairs { pair.belongs(found, kind) }
       invariant every a in 0..i {
-        every b in a + 1..members.size { has_pair(pairs, members[a], members[b]) }
+        every b in a + 1..sides.size { has_pair(pairs, found, kind, sides[a], sides[b]) }
       }
 
-      invariant every b in i + 1..j { has_pair(pairs, first, members[b]) }
+      invariant every b in i + 1..j { has_pair(pairs, found, kind, first, sides[b]) }
 
-      pairs.push(Matchup(found, kind, first, members[j]))
+      if is_listed(found, kind, first, sides[j]) {
+        pairs.push(Matchup(found, kind, first, sides[j]))
+      }
     }
   }
 
   pairs
+}
+
+fn is_listed(found: Study, kind: Kind, first: NamedSide, second: NamedSide) -> Bool {
+  claim result == should_pair(found, kind, first, second)
+
+  if first.id == second.id { return false }
+  (first.is_current() and second.is_current())
+    or found.compare(kind, first.side(), second.side()) is not none
 }
 
 export query one(
@@ -99,11 +132,11 @@ export query one(
   now: Now,
   period: Period,
   kind: Kind,
-  first_id: Text,
-  second_id: Text,
+  first: Side,
+  second: Side,
 ) -> MatchupDetail {
   claim if succeeds {
-    result.matchup.first.id == first_id and result.matchup.second.id == second_id
+    result.matchup.first.side() == first and result.matchup.second.side() == second
   }
 
   claim if succeeds and Study(db, user, period, now) returns studied {
@@ -111,29 +144,36 @@ export query one(
   }
 
   found = Study(db, user, period, now)
-  if first_id == second_id { fail calls.not_found() }
+  if first.id == second.id { fail calls.not_found() }
 
-  (first, second) = (study.named(db, kind, first_id), study.named(db, kind, second_id))
-  shared = found.pairings(kind, first_id, second_id)
+  named_first = study.named_side(db, found.repairs, kind, first)
+  named_second = study.named_side(db, found.repairs, kind, second)
+  shared = found.pairings(kind, first, second)
     .filter(it => it.weight() > 0)
     .sorted_by(it => place(db, it.group))
-  left_out = found.left_out(kind, first_id, second_id).sorted_by(group => place(db, group))
+  left_out = found.left_out(kind, first, second).sorted_by(group => place(db, group))
   MatchupDetail {
-    matchup: Matchup(found, kind, first, second),
+    matchup: Matchup(found, kind, named_first, named_second),
     shared: shared.map(it => {
-      SharedGroup { group: with_name(db, it.group), first: it.first, second: it.second }
+      SharedGroup { group: with_name(db, found, it.group), first: it.first, second: it.second }
     }),
-    left_out: left_out.map(group => with_name(db, group)),
+    left_out: left_out.map(group => with_name(db, found, group)),
   }
 }
 
-fn with_name(db: State, group: Group) -> NamedGroup {
-  NamedGroup { name: register.name_of(db, group.id), month: group.month }
+fn with_name(db: State, found: Study, group: Group) -> NamedGroup {
+  source = Named { id: group.id, name: register.name_of(db, group.id) }
+  NamedGroup { source: found.repairs.label(source, group.until), month: group.month }
 }
 
 // The id keeps two flocks apart if their names sort alike.
-fn place(db: State, group: Group) -> (Text, Text, time.YearMonth) {
-  (text_order.sort_key(register.name_of(db, group.id)), group.id, group.month)
+fn place(db: State, group: Group) -> (Text, Text, time.YearMonth, Int) {
+  (
+    text_order.sort_key(register.name_of(db, group.id)),
+    group.id,
+    group.month,
+    spells.order(group.until),
+  )
 }
 
 fn rank(compared: Comparison?) -> (Int, Int) {

@@ -1,6 +1,6 @@
 import test_tabs { css }
 import server/scenarios
-import ./helpers { Hatchery, counts, open_hatchery, with_results }
+import ./helpers { counts, hatch, open_hatchery, with_results }
 import ./main { play }
 
 with scenarios
@@ -89,7 +89,8 @@ test "machines with no flock in common get no figures, even by way of a third" w
 test "an incubator isn't compared with itself, or with a flock" {
   play(() => {
     farm = with_results()
-    asking = Server.matchups.one(:all_time, :incubator, farm.id("M1"), farm.id(each("M1", "North")))
+    asking =
+      Server.matchups.one(:all_time, :incubator, farm.side("M1"), farm.side(each("M1", "North")))
     expect farm.malee.send(asking) fails e and e.kind is :not_found
   })
 }
@@ -108,11 +109,6 @@ test "a machine that's been mended is behind for the quarter, but not for the mo
     tab.click("M1 vs M2")
     expect tab.texts(css(".stats dd")) == ["80.0%", "82.0%", "2.0 points", "About level"]
   })
-}
-
-// Every egg is fertile.
-fn hatch(farm: Hatchery, flock: Str, incubator: Str, on: Str, hatched: Int, of: Int = 1_000) {
-  _ = farm.accepted(farm.tray(flock, flock, incubator, counts(of, 0, 0, hatched), on: on))
 }
 
 test "a machine isn't blamed for a flock that may just have aged" with test_tabs {

@@ -18,6 +18,7 @@ import ./sheet { Reason, Tray }
 import ./sheet_list
 import ./sheets
 import ./shown_sheet { Revision }
+import ./spells { Side }
 import ./state { Kind, State }
 
 // The user is a worker, and the two have the same names, the same lists, and the same sheets of
@@ -54,7 +55,7 @@ pub type Question =
   | overview(Period)
   | square(period: Period, flock_id: Text, incubator_id: Text)
   | pairs(Period, Kind)
-  | pair(period: Period, kind: Kind, first_id: Text, second_id: Text)
+  | pair(period: Period, kind: Kind, first: Side, second: Side)
 
 pub fn asking_tells_nothing(
   user: User,

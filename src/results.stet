@@ -21,12 +21,12 @@ pub FlockRow is fields.Fields
 fn FlockRow.new(found: Study, flock: Named) -> FlockRow {
   claim result.is_of(found, flock)
 
-  squares = found.squares_of(flock)
+  squares = found.squares_of(flock.id)
   FlockRow { flock, squares, total: Tally.sum(squares) }
 }
 
 spec fn FlockRow.is_of(self, found: Study, flock: Named) -> Bool {
-  @flock == flock and found.is_row(@squares, flock) and @total.is_sum_of(@squares)
+  @flock == flock and found.is_row(@squares, flock.id) and @total.is_sum_of(@squares)
 }
 
 // `last_repairs` goes by the incubator's id.

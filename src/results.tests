@@ -100,9 +100,9 @@ test "a tray with no fertile eggs gives its incubator no rate" with test_tabs {
 test "a worker isn't shown the results, and can't ask the server for them" with test_tabs {
   play(() => {
     farm = with_results()
-    (nok, north, m1, m2) = (farm.nok, farm.id("North"), farm.id("M1"), farm.id("M2"))
+    (nok, north, m1, m2) = (farm.nok, farm.id("North"), farm.side("M1"), farm.side("M2"))
     expect nok.open_tab("/results").is_visible("Only a manager can see this.")
-    expect nok.send(Server.results.square(:year, north, m1)) fails e and e.kind is :forbidden
+    expect nok.send(Server.results.square(:year, north, m1.id)) fails e and e.kind is :forbidden
     expect nok.send(Server.matchups.list(:year, :flock)) fails e and e.kind is :forbidden
     expect nok.send(Server.matchups.one(:year, :incubator, m1, m2)) fails e and e.kind is :forbidden
   })

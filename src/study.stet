@@ -11,29 +11,54 @@ import ./grid { Grid, Named, adds_up }
 import ./groups { Groups }
 import ./register
 import ./sheet { Tray }
-import ./spells { RepairDates }
+import ./spells { NamedSide, PlacedTray, RepairDates, Side }
 import ./state { Kind, State }
 
-// `trays` is what it was made from, which claims about the results go back to.
+// `trays` is what it was made from, and `placed` has the same trays with their spells. Claims about
+// the results go back to those.
 pub type Study {
   grid: Grid,
   by_incubator: Groups,
   by_flock: Groups,
+  flock_sides: List<NamedSide>,
+  spells: List<NamedSide>,
   pub readonly flocks: List<Named>,
   pub readonly incubators: List<Named>,
   pub readonly repairs: RepairDates,
   pub readonly trays: ProofOnly<List<Tray>>,
+  pub readonly placed: ProofOnly<List<PlacedTray>>,
 }
   claim @grid.is_of(@trays)
-  claim @by_incubator.is_of(@trays, :incubator) and @by_flock.is_of(@trays, :flock)
+  claim @placed.size == @trays.size
+    and every i, tray in @trays { @placed[i].is_place_of(tray, @repairs.of(tray.incubator_id)) }
+  claim @by_incubator.is_of(@placed, :incubator) and @by_flock.is_of(@placed, :flock)
   // It lists just the flocks and incubators that had a tray in the period.
   claim lists_once(@flocks, @trays.map(tray => tray.flock_id))
   claim lists_once(@incubators, @trays.map(tray => tray.incubator_id))
+  claim lists_sides(@flock_sides, @placed, :flock) and lists_sides(@spells, @placed, :incubator)
 
 spec fn lists_once(listed: [Named], ids: [Text]) -> Bool {
   listed.all_distinct(it => it.id) and every it in listed { ids.has(it.id) } and every id in ids {
     any it in listed { it.id == id }
   }
+}
+
+// These are the flocks that have a tray. For incubators, they're the spells that have one, and the
+// latest spell of each machine that has one anywhere.
+spec fn lists_sides(listed: [NamedSide], trays: [PlacedTray], kind: Kind) -> Bool {
+  listed.all_distinct(it => it.side()) and every side: Side {
+    (any it in listed { it.side() == side })
+      == any placed in trays { brings_in(placed, side, kind) }
+  }
+}
+
+spec fn brings_in(placed: PlacedTray, side: Side, kind: Kind) -> Bool {
+  if kind is :flock {
+    return side.id == placed.tray.flock_id and side.until is none
+  }
+
+  side.id == placed.tray.incubator_id
+    and (side.until is none or (side.until == placed.until and not placed.is_set_aside))
 }
 
 pub fn Study.new(db: State, user: User, period: Period, now: Moment) -> Study {
@@ -45,49 +70,54 @@ pub fn Study.new(db: State, user: User, period: Period, now: Moment) -> Study {
   claim if succeeds { result.repairs.are_in_force(db) }
 
   trays = access.accepted(db, user, period, now).map(found => found.sheet.tray)
+  repairs = RepairDates(db)
+  placed = trays.map(tray => repairs.place(tray))
   Study {
     grid: Grid.of(trays),
-    by_incubator: Groups.of(trays, :incubator),
-    by_flock: Groups.of(trays, :flock),
+    by_incubator: Groups.of(placed, :incubator),
+    by_flock: Groups.of(placed, :flock),
+    flock_sides: sides_of(db, repairs, placed, :flock),
+    spells: sides_of(db, repairs, placed, :incubator),
     flocks: by_name(db, trays.map(tray => tray.flock_id)),
     incubators: by_name(db, trays.map(tray => tray.incubator_id)),
-    repairs: RepairDates(db),
+    repairs,
     trays: proof_only(trays),
+    placed: proof_only(placed),
   }
 }
 
-pub fn Study.members(self, kind: Kind) -> [Named] {
-  claim if kind is :flock { lists_once(result, @trays.map(tray => tray.flock_id)) }
-  claim if kind is :incubator { lists_once(result, @trays.map(tray => tray.incubator_id)) }
+// They go by name, and then from the oldest spell on.
+pub fn Study.sides(self, kind: Kind) -> [NamedSide] {
+  claim lists_sides(result, @placed, kind)
 
-  if kind is :flock { @flocks } else { @incubators }
+  if kind is :flock { @flock_sides } else { @spells }
 }
 
 // A flock's row of the grid.
-pub fn Study.squares_of(self, flock: Named) -> List<Tally> {
-  claim @is_row(result, flock)
+pub fn Study.squares_of(self, flock_id: Str) -> List<Tally> {
+  claim @is_row(result, flock_id)
 
-  @incubators.map(incubator => @grid.at(flock.id, incubator.id))
+  @incubators.map(incubator => @grid.at(flock_id, incubator.id))
 }
 
-pub spec fn Study.is_row(self, squares: [Tally], flock: Named) -> Bool {
+pub spec fn Study.is_row(self, squares: [Tally], flock_id: Str) -> Bool {
   squares.size == @incubators.size
-    and every i, square in squares { adds_up(square, @trays, flock.id, @incubators[i].id) }
+    and every i, square in squares { adds_up(square, @trays, flock_id, @incubators[i].id) }
 }
 
 fn Study.groups(self, kind: Kind) -> read Groups {
   if kind is :flock { @by_flock } else { @by_incubator }
 }
 
-pub fn Study.pairings(self, kind: Kind, first_id: Str, second_id: Str) -> List<Pairing> {
-  claim fairness.are_lined_up(result, @trays, kind, first_id, second_id)
+pub fn Study.pairings(self, kind: Kind, first: Side, second: Side) -> List<Pairing> {
+  claim fairness.are_lined_up(result, @placed, kind, first, second)
 
-  @groups(kind).pairings(first_id, second_id)
+  @groups(kind).pairings(first, second)
 }
 
 // The groups that only one of the two has had.
-pub fn Study.left_out(self, kind: Kind, first_id: Str, second_id: Str) -> List<Group> {
-  @groups(kind).only_in(first_id, second_id) + @groups(kind).only_in(second_id, first_id)
+pub fn Study.left_out(self, kind: Kind, first: Side, second: Side) -> List<Group> {
+  @groups(kind).only_in(first, second) + @groups(kind).only_in(second, first)
 }
 
 // Whether two incubators have both had a flock in the period, or two flocks an incubator.
@@ -105,12 +135,12 @@ pub fn Study.have_any_in_common(self, kind: Kind, first_id: Str, second_id: Str)
   }
 }
 
-pub fn Study.compare(self, kind: Kind, first_id: Str, second_id: Str) -> Comparison? {
-  claim fairness.is_fair(result, @trays, kind, first_id, second_id)
-  claim fairness.is_exact(result, self, kind, first_id, second_id)
+pub fn Study.compare(self, kind: Kind, first: Side, second: Side) -> Comparison? {
+  claim fairness.is_fair(result, @placed, kind, first, second)
+  claim fairness.is_exact(result, self, kind, first, second)
 
-  pairings = @pairings(kind, first_id, second_id)
-  proof fairness.sums_agree(pairings, self, kind, first_id, second_id)
+  pairings = @pairings(kind, first, second)
+  proof fairness.sums_agree(pairings, self, kind, first, second)
   comparison.compare(pairings)
 }
 
@@ -118,6 +148,30 @@ pub fn Study.compare(self, kind: Kind, first_id: Str, second_id: Str) -> Compari
 pub fn named(db: State, kind: Kind, id: Str) -> Named {
   if db.register.get(id)?.kind != kind { fail calls.not_found() }
   Named { id, name: register.name_of(db, id) }
+}
+
+pub fn named_side(db: State, repairs: RepairDates, kind: Kind, side: Side) -> NamedSide {
+  claim if succeeds { result.side() == side }
+
+  if side.until is some(day) and not repairs.of(side.id).has(day) { fail calls.not_found() }
+  repairs.label(named(db, kind, side.id), side.until)
+}
+
+fn sides_of(db: State, repairs: RepairDates, trays: [PlacedTray], kind: Kind) -> List<NamedSide> {
+  claim lists_sides(result, trays, kind)
+
+  sides = match kind {
+    :flock => trays.map(it => Side { id: it.tray.flock_id })
+    :incubator => trays.map(it => Side { id: it.tray.incubator_id })
+      + trays.filter(it => not it.is_set_aside).map(it => it.spell())
+  }
+
+  var all = Set.of(sides).into_list().map(it => {
+    repairs.label(Named { id: it.id, name: register.name_of(db, it.id) }, it.until)
+  })
+
+  all.sort_by(it => (text_order.sort_key(it.name), spells.order(it.until)))
+  all
 }
 
 fn by_name(db: State, ids: [Text]) -> List<Named> {

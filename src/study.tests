@@ -113,18 +113,18 @@ fn check_pair(farm: Hatchery, period: Period, trays: [PlainTray], kind: Kind, pa
   check_figures(pair, shared)
   expect pair.never_in_same_month == (shared.is_empty() and has_any_in_common)
 
-  sent = farm.malee.send(Server.matchups.one(period, kind, pair.first.id, pair.second.id))
+  sent = farm.malee.send(Server.matchups.one(period, kind, pair.first.side(), pair.second.side()))
   expect sent.matchup == pair
   expect shared == sent.shared.map(it => {
     PlainGroup {
-      name: it.group.name,
+      name: it.group.source.name,
       month: "{it.group.month}",
       first: it.first,
       second: it.second,
     }
   })
 
-  expect sent.left_out.map(it => "{it.name} {it.month}")
+  expect sent.left_out.map(it => "{it.source.name} {it.month}")
     == left_out.map(it => "{it.name} {it.month}")
 }
 

@@ -100,10 +100,10 @@ def run_with_many(kind, other_kind):
     with ThreadPoolExecutor(8) as pool:
         list(pool.map(hand_in_and_accept, trays))
 
-    period, (flock, machine), (first, second) = "all_time", squares[0], ids[kind][:2]
+    period, (flock, machine), (first, second) = "all_time", squares[0], ({"id": it} for it in ids[kind][:2])
     assert timed_call("results/overview", period=period)[f"about_{kind}s"]["pairs"] == MANY * (MANY - 1) // 2
     assert timed_call("results/square", period=period, flock_id=flock, incubator_id=machine)["total"]["trays"] == 1
-    assert len(timed_call("matchups/one", period=period, kind=kind, first_id=first, second_id=second)["shared"]) == 1
+    assert len(timed_call("matchups/one", period=period, kind=kind, first=first, second=second)["shared"]) == 1
     assert timed_call("matchups/list", period=period, kind=other_kind) == []
     assert timed_call("sheet_list/page", query={"sort": kind})["total"] == MANY
     assert len(timed_call("register/list", kind=kind)) == MANY

@@ -11,7 +11,7 @@ import ./figures { percent_of_million }
 import ./layout { Heading }
 import ./period_picker { PeriodPicker }
 import ./shell { Shell }
-import ./verdicts { VerdictBadge, points }
+import ./verdicts { VerdictBadge, pair_address, points }
 
 table Say                           | text: Literal? {
   title                             | `Compare`
@@ -55,17 +55,14 @@ view CompareScreen(
 }
 
 view PairTable(kind: Kind, period: Period, pairs: List<Matchup>) {
-  live table = data_table.table(pairs, pair => "{pair.first.id} {pair.second.id}", columns(kind))
+  live table = data_table.table(pairs, row_id, columns(kind))
 
   <data_table.DataTable table={@table} label={say(:kind(kind))} empty={say(:empty)}>
     view cell(pair, field) {
       match field {
         "first.name" => {
-          <a
-            class="row-link"
-            href="/compare/{kind.name}/{pair.first.id}/{pair.second.id}?period={period.name}"
-          >
-            {say(:versus(pair.first.name, pair.second.name))}
+          <a class="row-link" href={pair_address(kind, pair.first, pair.second, period)}>
+            {say(:versus(verdicts.label(pair.first), verdicts.label(pair.second)))}
           </a>
         }
         "verdict" => <VerdictBadge kind={kind} matchup={pair}/>
@@ -73,6 +70,10 @@ view PairTable(kind: Kind, period: Period, pairs: List<Matchup>) {
       }
     }
   </data_table.DataTable>
+}
+
+fn row_id(pair: Matchup) -> Text {
+  [pair.first, pair.second].map(it => "{it.id} {it.until?.day_number() else 0}").join(" ")
 }
 
 fn columns(kind: Kind) -> List<Column> {

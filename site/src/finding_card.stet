@@ -5,7 +5,7 @@ import ../../share/calendar { Period }
 import ../../src/findings { Finding, Suspect }
 import ../../src/state { Kind }
 import ./figures { percent }
-import ./verdicts { points }
+import ./verdicts { label, pair_address, points }
 
 table Say                           | text: Literal? {
   question(kind: Kind)              | `{kind, select, incubator {Is it the machine?} other {Is it the eggs?}}`
@@ -64,10 +64,10 @@ pub view FindingCard(kind: Kind, finding: Finding, period: Period) {
 
 view SuspectRow(kind: Kind, suspect: Suspect, period: Period) {
   <li>
-    <b>{suspect.who.name}</b>
+    <b>{label(suspect.who)}</b>
     if suspect.lag is some(lag) {
-      <a href="/compare/{kind.name}/{lag.leader.id}/{suspect.who.id}?period={period.name}">
-        {say(:gap(points(lag.widest_gap), lag.leader.name))}
+      <a href={pair_address(kind, lag.leader, suspect.who, period)}>
+        {say(:gap(points(lag.widest_gap), label(lag.leader)))}
       </a>
       <small class="muted">{say(:behind(lag.behind, lag.compared_with))}</small>
     }

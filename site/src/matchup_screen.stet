@@ -1,16 +1,18 @@
 // One comparison, with the figures that it rests on.
 import locale
 import messages
+import time
 import ../../share/calendar { Period }
 import ../../share/eggs { Rate }
 import ../../src/comparison { Comparison }
 import ../../src/matchups { Matchup, NamedGroup, SharedGroup }
+import ../../src/spells { Side }
 import ../../src/state { Kind }
 import ./figures { percent, percent_of_million }
 import ./layout { Heading }
 import ./period_picker { PeriodPicker }
 import ./shell { Shell }
-import ./verdicts { VerdictBadge, points }
+import ./verdicts { VerdictBadge, label, points }
 
 table Say                           | text: Literal? {
   versus(first: Text, second: Text) | `{first} vs {second}`
@@ -31,17 +33,25 @@ table Say                           | text: Literal? {
 
 Say is translated
 
+// An incubator is in its latest spell, unless the address gives the repair that ended another.
 view MatchupScreen(
   kind: Kind,
   first_id: Text,
   second_id: Text,
+  first_until: time.Date?,
+  second_until: time.Date?,
   edit period: Period = :quarter,
 ) at "/compare/{kind}/{first_id}/{second_id}" in Shell {
-  live detail = await Server.matchups.one(@period, kind, first_id, second_id)
+  live detail = await Server.matchups.one(
+    @period,
+    kind,
+    Side { id: first_id, until: first_until },
+    Side { id: second_id, until: second_until },
+  )
   live matchup = @detail.matchup
 
   <Heading
-    title={say(:versus(@matchup.first.name, @matchup.second.name))}
+    title={say(:versus(label(@matchup.first), label(@matchup.second)))}
     subtitle={say(if kind is :flock { :about_flocks } else { :about_incubators })}
   >
     <PeriodPicker period={edit @period}/>
@@ -73,7 +83,7 @@ table advice(kind: Kind, never_in_same_month: Bool) -> Say {
 }
 
 fn title(group: NamedGroup) -> Text {
-  say(:group(group.name, locale.date(group.month.first_day(), :month_and_year)))
+  say(:group(label(group.source), locale.date(group.month.first_day(), :month_and_year)))
 }
 
 view LeftOut(groups: [NamedGroup]) {
@@ -82,8 +92,8 @@ view LeftOut(groups: [NamedGroup]) {
 
 view Outcome(kind: Kind, matchup: Matchup, found: Comparison) {
   <dl class="stats">
-    <div><dt>{matchup.first.name}</dt><dd>{percent_of_million(found.first)}</dd></div>
-    <div><dt>{matchup.second.name}</dt><dd>{percent_of_million(found.second)}</dd></div>
+    <div><dt>{label(matchup.first)}</dt><dd>{percent_of_million(found.first)}</dd></div>
+    <div><dt>{label(matchup.second)}</dt><dd>{percent_of_million(found.second)}</dd></div>
     <div>
       <dt>{say(:gap)}</dt>
       <dd>{points(found.first - found.second)}</dd>
@@ -99,8 +109,8 @@ view PairingBars(matchup: Matchup, pairing: SharedGroup) {
       <small class="muted">{say(:matched(min(pairing.first.whole, pairing.second.whole)))}</small>
     </div>
     <div class="bars">
-      <Bar side="first" name={matchup.first.name} rate={pairing.first}/>
-      <Bar side="second" name={matchup.second.name} rate={pairing.second}/>
+      <Bar side="first" name={label(matchup.first)} rate={pairing.first}/>
+      <Bar side="second" name={label(matchup.second)} rate={pairing.second}/>
     </div>
   </div>
 }
