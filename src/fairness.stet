@@ -70,6 +70,15 @@ pub spec fn share_a_group(trays: [PlacedTray], kind: Kind, own: Side, rival: Sid
   any group: Group { is_shared(trays, kind, own, rival, group) }
 }
 
+// No tray is set aside, and each machine has just one spell.
+pub spec fn without_repairs(trays: [Tray]) -> [PlacedTray] {
+  trays.map(tray => PlacedTray { tray, is_set_aside: false, until: none })
+}
+
+pub spec fn would_share_a_group(trays: [Tray], kind: Kind, id: Str, rival: Str) -> Bool {
+  share_a_group(without_repairs(trays), kind, Side { id }, Side { id: rival })
+}
+
 // Whether there's a group that both have had, of which it hatched a smaller part than its rival.
 pub spec fn ever_did_worse(trays: [PlacedTray], kind: Kind, own: Side, rival: Side) -> Bool {
   any group: Group { did_worse(trays, kind, own, rival, group) }

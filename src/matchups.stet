@@ -15,13 +15,15 @@ import ./spells { NamedSide, Side }
 import ./state { Kind, State }
 import ./study { Study }
 
-// `comparison` is none if the two share no group. If they do have a flock or an incubator in
-// common, they're then `never_in_same_month`.
+// Why two sides share no group.
+pub type Obstacle = repair | different_months | nothing_in_common
+
+// It has either a comparison or an obstacle.
 pub data Matchup {
   first: NamedSide,
   second: NamedSide,
   comparison: Comparison?,
-  never_in_same_month: Bool,
+  obstacle: Obstacle?,
 }
 
 pub Matchup is fields.Fields
@@ -31,17 +33,39 @@ fn Matchup.new(found: Study, kind: Kind, first: NamedSide, second: NamedSide) ->
   claim if first.id != second.id { result.is_right(found, kind) }
 
   comparison = found.compare(kind, first.side(), second.side())
-  never_in_same_month = comparison is none and found.have_any_in_common(kind, first.id, second.id)
-  Matchup { first, second, comparison, never_in_same_month }
+  obstacle = if comparison is none {
+    some(obstacle_between(found, kind, first.id, second.id))
+  } else {
+    none
+  }
+
+  Matchup { first, second, comparison, obstacle }
+}
+
+fn obstacle_between(found: Study, kind: Kind, first_id: Str, second_id: Str) -> Obstacle {
+  claim result.is_right(found, kind, first_id, second_id)
+
+  if found.would_compare(kind, first_id, second_id) { return :repair }
+  if found.have_any_in_common(kind, first_id, second_id) {
+    :different_months
+  } else {
+    :nothing_in_common
+  }
+}
+
+spec fn Obstacle.is_right(self, studied: Study, kind: Kind, first_id: Str, second_id: Str) -> Bool {
+  would_compare = fairness.would_share_a_group(studied.trays, kind, first_id, second_id)
+  (self is :repair) == would_compare
+    and (self is :different_months)
+      == (not would_compare and fairness.share_a_flock(studied.trays, kind, first_id, second_id))
 }
 
 pub spec fn Matchup.is_right(self, studied: Study, kind: Kind) -> Bool {
   @first.id != @second.id
     and fairness.is_fair(@comparison, studied.placed, kind, @first.side(), @second.side())
     and fairness.is_exact(@comparison, studied, kind, @first.side(), @second.side())
-    and @never_in_same_month
-      == (@comparison is none
-        and fairness.share_a_flock(studied.trays, kind, @first.id, @second.id))
+    and (@obstacle is none) == (@comparison is not none)
+    and if @obstacle is some(why) { why.is_right(studied, kind, @first.id, @second.id) }
 }
 
 // Every two that should be paired are, no others are, and each pair is right.

@@ -157,3 +157,47 @@ test "two flocks are compared spell by spell, and share a repaired machine once"
       == ["M1 until Jan 1, 2027 (January 2027)", "M1 since Jan 1, 2027 (January 2027)"]
   })
 }
+
+test "two machines are kept apart by a tray that's set aside, whatever the period" with test_tabs {
+  (on, period) = each(("2027-01-11", "quarter"), ("2027-02-06", "quarter"), ("2027-02-06", "month"))
+  play(() => {
+    tab = with_one_tray(on).malee.open_tab("/compare?period={period}")
+    expect tab.texts(css("tbody tr > *"))
+      == ["M1 vs M2 since Jan 10, 2027", "Kept apart by a repair", "–", "–", "–", "–"]
+    tab.click("M1 vs M2 since Jan 10, 2027")
+    expect tab.is_visible("Kept apart by a repair") and not tab.has_text(css("main"), "%")
+    expect tab.has_text(css("main"), "split one flock’s next eggs between them")
+  })
+}
+
+test "a repair is only said to keep apart those that it does" with test_tabs {
+  play(() => {
+    var farm = with_late_repairs(["M1"])
+    farm.add(:incubator, "M4")
+    hatch(farm, "North", "M3", "2027-01-05", 800)
+    hatch(farm, "South", "M4", "2027-02-05", 800)
+    expect farm.malee.open_tab("/compare").texts(css(".row-link, td .badge")) == [
+      "M1 until Feb 20, 2027 vs M2", "M2 is behind",
+      "M1 since Feb 20, 2027 vs M2", "Kept apart by a repair",
+      "M1 since Feb 20, 2027 vs M3", "Never in the same month",
+      "M1 since Feb 20, 2027 vs M4", "No flock in common",
+      "M2 vs M3", "Never in the same month",
+      "M2 vs M4", "No flock in common",
+      "M3 vs M4", "No flock in common",
+    ]
+  })
+}
+
+test "two flocks are kept apart by a repair between their hatches" with test_tabs {
+  play(() => {
+    farm = with_two_flocks()
+    _ = farm.repair("M1", "2027-01-01")
+    tab = farm.malee.open_tab("/compare?kind=flock")
+    tab.click("North vs South")
+    expect tab.is_visible("Kept apart by a repair")
+    expect tab.has_text(
+      css("main"),
+      "shared: M1 until Jan 1, 2027 (January 2027) and M1 since Jan 1, 2027 (January 2027)",
+    )
+  })
+}

@@ -20,6 +20,8 @@ pub type Study {
   grid: Grid,
   by_incubator: Groups,
   by_flock: Groups,
+  unrepaired_by_incubator: Groups,
+  unrepaired_by_flock: Groups,
   flock_sides: List<NamedSide>,
   spells: List<NamedSide>,
   pub readonly flocks: List<Named>,
@@ -32,6 +34,8 @@ pub type Study {
   claim @placed.size == @trays.size
     and every i, tray in @trays { @placed[i].is_place_of(tray, @repairs.of(tray.incubator_id)) }
   claim @by_incubator.is_of(@placed, :incubator) and @by_flock.is_of(@placed, :flock)
+  claim @unrepaired_by_incubator.is_of(fairness.without_repairs(@trays), :incubator)
+  claim @unrepaired_by_flock.is_of(fairness.without_repairs(@trays), :flock)
   // It lists just the flocks and incubators that had a tray in the period.
   claim lists_once(@flocks, @trays.map(tray => tray.flock_id))
   claim lists_once(@incubators, @trays.map(tray => tray.incubator_id))
@@ -72,10 +76,13 @@ pub fn Study.new(db: State, user: User, period: Period, now: Moment) -> Study {
   trays = access.accepted(db, user, period, now).map(found => found.sheet.tray)
   repairs = RepairDates(db)
   placed = trays.map(tray => repairs.place(tray))
+  unrepaired = trays.map(tray => PlacedTray { tray })
   Study {
     grid: Grid.of(trays),
     by_incubator: Groups.of(placed, :incubator),
     by_flock: Groups.of(placed, :flock),
+    unrepaired_by_incubator: Groups.of(unrepaired, :incubator),
+    unrepaired_by_flock: Groups.of(unrepaired, :flock),
     flock_sides: sides_of(db, repairs, placed, :flock),
     spells: sides_of(db, repairs, placed, :incubator),
     flocks: by_name(db, trays.map(tray => tray.flock_id)),
@@ -118,6 +125,14 @@ pub fn Study.pairings(self, kind: Kind, first: Side, second: Side) -> List<Pairi
 // The groups that only one of the two has had.
 pub fn Study.left_out(self, kind: Kind, first: Side, second: Side) -> List<Group> {
   @groups(kind).only_in(first, second) + @groups(kind).only_in(second, first)
+}
+
+// Whether two incubators, or two flocks, would have had a comparison without any repairs.
+pub fn Study.would_compare(self, kind: Kind, first_id: Str, second_id: Str) -> Bool {
+  claim result == fairness.would_share_a_group(@trays, kind, first_id, second_id)
+
+  unrepaired = if kind is :flock { @unrepaired_by_flock } else { @unrepaired_by_incubator }
+  unrepaired.pairings(Side { id: first_id }, Side { id: second_id }).any(it => it.weight() > 0)
 }
 
 // Whether two incubators have both had a flock in the period, or two flocks an incubator.

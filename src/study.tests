@@ -111,7 +111,7 @@ fn check_pair(farm: Hatchery, period: Period, trays: [PlainTray], kind: Kind, pa
   has_any_in_common =
     groups.any(a => a.first.whole > 0 and groups.any(b => b.name == a.name and b.second.whole > 0))
   check_figures(pair, shared)
-  expect pair.never_in_same_month == (shared.is_empty() and has_any_in_common)
+  expect (pair.obstacle == :different_months) == (shared.is_empty() and has_any_in_common)
 
   sent = farm.malee.send(Server.matchups.one(period, kind, pair.first.side(), pair.second.side()))
   expect sent.matchup == pair

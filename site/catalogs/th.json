@@ -89,9 +89,11 @@
   "site/src/matchup_screen.Say.matched: {count, plural, one {# matched egg} other {# matched eggs}}": "ไข่ที่ใช้เทียบ {count, number} ฟอง",
   "site/src/matchup_screen.Say.method: Each group weighs the same for both sides, by its matched eggs, which is the smaller of its two counts. One side is called behind if the gap is at least 5 points, and more than chance would explain.": "แต่ละกลุ่มมีน้ำหนักเท่ากันทั้งสองฝ่าย ตามจำนวนไข่ของฝ่ายที่น้อยกว่า จะถือว่าฝ่ายหนึ่งต่ำกว่าเมื่อห่างกันอย่างน้อย 5 จุด และมากเกินกว่าจะเป็นความบังเอิญ",
   "site/src/matchup_screen.Say.out_of: {part, number} of {whole, number}": "{part, number} จาก {whole, number}",
+  "site/src/matchup_screen.Say.share_after_repair: These two have been in the same incubator in the same month, but a repair came between their hatches, or sets them aside. To find out, set their next eggs in the same incubator.": "สองฝูงนี้เคยเข้าตู้เดียวกันในเดือนเดียวกัน แต่มีการซ่อมคั่นระหว่างรอบ หรือรอบเหล่านั้นถูกกันออก ลองนำไข่รอบหน้าของทั้งสองฝูงเข้าตู้เดียวกัน",
   "site/src/matchup_screen.Say.share_an_incubator: These two can’t be fairly compared. To find out, set their next eggs in the same incubator.": "สองฝูงนี้ยังเทียบกันอย่างเป็นธรรมไม่ได้ ลองนำไข่รอบหน้าของทั้งสองฝูงเข้าตู้เดียวกัน",
   "site/src/matchup_screen.Say.share_in_one_month: These two have been in the same incubator, but in different months. To find out, set their next eggs in the same incubator, to hatch in the same month.": "สองฝูงนี้เคยเข้าตู้เดียวกัน แต่คนละเดือน ลองนำไข่รอบหน้าของทั้งสองฝูงเข้าตู้เดียวกัน ให้ฟักออกในเดือนเดียวกัน",
   "site/src/matchup_screen.Say.split_a_flock: These two can’t be fairly compared. To find out, split one flock’s next eggs between them.": "สองตู้นี้ยังเทียบกันอย่างเป็นธรรมไม่ได้ ลองแบ่งไข่รอบหน้าของฝูงเดียวกันเข้าทั้งสองตู้",
+  "site/src/matchup_screen.Say.split_after_repair: These two have had the same flock in the same month, but a repair puts those hatches in another spell, or sets them aside. To find out, split one flock’s next eggs between them.": "สองตู้นี้เคยฟักไข่จากฝูงเดียวกันในเดือนเดียวกัน แต่การซ่อมทำให้รอบเหล่านั้นอยู่ในช่วงอื่นหรือถูกกันออก ลองแบ่งไข่รอบหน้าของฝูงเดียวกันเข้าทั้งสองตู้",
   "site/src/matchup_screen.Say.split_in_one_month: These two have had the same flock, but in different months, and a flock’s eggs change as it ages. To find out, split one flock’s next eggs between them, to hatch in the same month.": "สองตู้นี้เคยฟักไข่จากฝูงเดียวกัน แต่คนละเดือน และไข่จะเปลี่ยนไปตามอายุของฝูง ลองแบ่งไข่รอบหน้าของฝูงเดียวกันเข้าทั้งสองตู้ ให้ฟักออกในเดือนเดียวกัน",
   "site/src/people_screen.Say.admin_warning: An admin can demote or disable any other admin, including you.": "ผู้ดูแลระบบลดบทบาทหรือระงับผู้ดูแลระบบคนอื่นได้ รวมถึงคุณด้วย",
   "site/src/people_screen.Say.change: Change {email}": "แก้ไข {email}",
@@ -235,6 +237,7 @@
   "site/src/square_screen.Say.trays: {count, plural, one {# accepted tray} other {# accepted trays}}": "อนุมัติแล้ว {count, number} ถาด",
   "site/src/verdicts.Say.behind: {name} is behind": "{name} ต่ำกว่า",
   "site/src/verdicts.Say.between: {name} from {start} to {end}": "{name} ตั้งแต่ {start} ถึง {end}",
+  "site/src/verdicts.Say.kept_apart: Kept apart by a repair": "เทียบไม่ได้เพราะมีการซ่อม",
   "site/src/verdicts.Say.level: About level": "ใกล้เคียงกัน",
   "site/src/verdicts.Say.never_in_same_month: Never in the same month": "ไม่เคยฟักในเดือนเดียวกัน",
   "site/src/verdicts.Say.nothing_shared: {kind, select, incubator {No flock in common} other {No incubator in common}}": "{kind, select, incubator {ไม่มีฝูงร่วมกัน} other {ไม่มีตู้ร่วมกัน}}",

@@ -5,7 +5,7 @@ import time
 import ../../share/calendar { Period }
 import ../../share/eggs { Rate }
 import ../../src/comparison { Comparison }
-import ../../src/matchups { Matchup, NamedGroup, SharedGroup }
+import ../../src/matchups { Matchup, NamedGroup, Obstacle, SharedGroup }
 import ../../src/spells { Side }
 import ../../src/state { Kind }
 import ./figures { percent, percent_of_million }
@@ -22,6 +22,8 @@ table Say                           | text: Literal? {
   share_an_incubator                | `These two can’t be fairly compared. To find out, set their next eggs in the same incubator.`
   split_in_one_month                | `These two have had the same flock, but in different months, and a flock’s eggs change as it ages. To find out, split one flock’s next eggs between them, to hatch in the same month.`
   share_in_one_month                | `These two have been in the same incubator, but in different months. To find out, set their next eggs in the same incubator, to hatch in the same month.`
+  split_after_repair                | `These two have had the same flock in the same month, but a repair puts those hatches in another spell, or sets them aside. To find out, split one flock’s next eggs between them.`
+  share_after_repair                | `These two have been in the same incubator in the same month, but a repair came between their hatches, or sets them aside. To find out, set their next eggs in the same incubator.`
   group(name: Text, month: Text)    | `{name} ({month})`
   gap                               | `Gap`
   breakdown(kind: Kind)             | `{kind, select, incubator {Flock by flock} other {Incubator by incubator}}`
@@ -66,20 +68,22 @@ view MatchupScreen(
       <LeftOut groups={@detail.left_out}/>
       <p class="muted">{say(:method)}</p>
     </section>
-  } else {
+  } else if @matchup.obstacle is some(obstacle) {
     <div class="empty">
       <VerdictBadge kind={kind} matchup={@matchup}/>
-      <p>{say(advice(kind, @matchup.never_in_same_month))}</p>
+      <p>{say(advice(kind, obstacle))}</p>
     </div>
-    if @matchup.never_in_same_month { <LeftOut groups={@detail.left_out}/> }
+    if obstacle != :nothing_in_common { <LeftOut groups={@detail.left_out}/> }
   }
 }
 
-table advice(kind: Kind, never_in_same_month: Bool) -> Say {
-  :incubator | false => :split_a_flock
-  :incubator | true  => :split_in_one_month
-  :flock     | false => :share_an_incubator
-  :flock     | true  => :share_in_one_month
+table advice(kind: Kind, obstacle: Obstacle) -> Say {
+  :incubator | :repair            => :split_after_repair
+  :incubator | :nothing_in_common => :split_a_flock
+  :incubator | :different_months  => :split_in_one_month
+  :flock     | :repair            => :share_after_repair
+  :flock     | :nothing_in_common => :share_an_incubator
+  :flock     | :different_months  => :share_in_one_month
 }
 
 fn title(group: NamedGroup) -> Text {

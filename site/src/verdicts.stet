@@ -16,6 +16,7 @@ table Say                                     | text: Literal? {
   too_early                                   | `Too early to tell`
   nothing_shared(kind: Kind)                  | `{kind, select, incubator {No flock in common} other {No incubator in common}}`
   never_in_same_month                         | `Never in the same month`
+  kept_apart                                  | `Kept apart by a repair`
   points(number: Text)                        | `{number} points`
 }
 
@@ -53,7 +54,10 @@ pub view VerdictBadge(kind: Kind, matchup: Matchup) {
     some(:second_behind) => <span class="badge danger">{say(:behind(label(matchup.second)))}</span>
     some(:level) => <span class="badge success">{say(:level)}</span>
     some(:too_early) => <span class="badge warning">{say(:too_early)}</span>
-    none if matchup.never_in_same_month => <span class="badge">{say(:never_in_same_month)}</span>
+    none if matchup.obstacle == :repair => <span class="badge">{say(:kept_apart)}</span>
+    none if matchup.obstacle == :different_months => <span class="badge">
+      {say(:never_in_same_month)}
+    </span>
     none => <span class="badge">{say(:nothing_shared(kind))}</span>
   }
 }
