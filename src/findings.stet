@@ -120,7 +120,7 @@ fn poor_fertility(found: Study, flock: NamedSide) -> Rate? {
 }
 
 // This makes its own comparisons, since picking them out of all the pairs would take far longer.
-fn lag_of(found: Study, kind: Kind, who: NamedSide) -> Lag? {
+pub fn lag_of(found: Study, kind: Kind, who: NamedSide) -> Lag? {
   claim (result is not none) == lags(found, kind, who)
   claim if result is some(lag) { lag.is_deserved(found, kind, who) }
 

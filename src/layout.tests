@@ -40,7 +40,10 @@ test "every screen fits a phone, with each text at its longest" with test_tabs {
     _ = farm.accepted(farm.tray("A2", "North", "M1"))
     _ = farm.accepted(farm.tray("A1", "North", good))
 
-    _ = farm.repair(good, "2027-01-10", note: wide(200))
+    for name in [good, poor] {
+      _ = farm.repair(name, "2027-01-10", note: wide(200))
+      _ = farm.accepted(farm.tray("A1", flock, name, on: "2027-01-11"))
+    }
 
     var tray = farm.tray(wide(20, "1"), flock, good)
     tray.remark = wide(500)

@@ -7,6 +7,7 @@ import ../share/eggs { Tally }
 import ./access
 import ./findings { Finding }
 import ./grid { Named, adds_up, total }
+import ./recoveries { Recovery }
 import ./sheet { Tray }
 import ./spells { RepairDates, sets_aside }
 import ./state { State }
@@ -37,6 +38,7 @@ pub data Overview {
   total: Tally,
   about_incubators: Finding,
   about_flocks: Finding,
+  recoveries: List<Recovery>,
 }
 
 spec fn Overview.has_grid_of(self, found: Study) -> Bool {
@@ -64,6 +66,7 @@ export query overview(user: User, db: State, now: Now, period: Period) -> Overvi
     total: Tally.sum(rows.map(row => row.total)),
     about_incubators: Finding(found, :incubator),
     about_flocks: Finding(found, :flock),
+    recoveries: recoveries.all(found, calendar.today(now)),
   }
 }
 

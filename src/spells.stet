@@ -46,6 +46,11 @@ pub fn RepairDates.of(self, incubator_id: Str) -> [time.Date] {
   @by_incubator.get(incubator_id) else return []
 }
 
+// This is when eggs that were set on the day of the repair hatch.
+pub fn first_fair_hatch(repaired_on: time.Date) -> time.Date {
+  repaired_on.plus_days(days_to_hatch) else panic("a repair is never dated after today")
+}
+
 pub fn sets_aside(repaired_on: time.Date, hatched_on: time.Date) -> Bool {
   claim result == (1 <= hatched_on.day_number() - repaired_on.day_number() <= 27)
 

@@ -24,6 +24,7 @@ pub type Study {
   unrepaired_by_flock: Groups,
   flock_sides: List<NamedSide>,
   spells: List<NamedSide>,
+  with_earlier_trays: Set<Text>,
   pub readonly flocks: List<Named>,
   pub readonly incubators: List<Named>,
   pub readonly repairs: RepairDates,
@@ -77,6 +78,7 @@ pub fn Study.new(db: State, user: User, period: Period, now: Moment) -> Study {
   repairs = RepairDates(db)
   placed = trays.map(tray => repairs.place(tray))
   unrepaired = trays.map(tray => PlacedTray { tray })
+  earlier = placed.filter(it => it.is_set_aside or it.until is not none)
   Study {
     grid: Grid.of(trays),
     by_incubator: Groups.of(placed, :incubator),
@@ -85,6 +87,7 @@ pub fn Study.new(db: State, user: User, period: Period, now: Moment) -> Study {
     unrepaired_by_flock: Groups.of(unrepaired, :flock),
     flock_sides: sides_of(db, repairs, placed, :flock),
     spells: sides_of(db, repairs, placed, :incubator),
+    with_earlier_trays: Set.of(earlier.map(it => it.tray.incubator_id)),
     flocks: by_name(db, trays.map(tray => tray.flock_id)),
     incubators: by_name(db, trays.map(tray => tray.incubator_id)),
     repairs,
@@ -98,6 +101,10 @@ pub fn Study.sides(self, kind: Kind) -> [NamedSide] {
   claim lists_sides(result, @placed, kind)
 
   if kind is :flock { @flock_sides } else { @spells }
+}
+
+pub fn Study.has_tray_outside_latest_spell(self, incubator_id: Str) -> Bool {
+  @with_earlier_trays.has(incubator_id)
 }
 
 // A flock's row of the grid.

@@ -115,6 +115,13 @@
   "site/src/period_picker.Say.all_time: All time": "ทั้งหมด",
   "site/src/period_picker.Say.last: Last {days, plural, one {day} other {# days}}": "{days, number} วันล่าสุด",
   "site/src/period_picker.Say.period: Period": "ช่วงเวลา",
+  "site/src/recovery_table.Say.before: Before": "ก่อนซ่อม",
+  "site/src/recovery_table.Say.incubator: Incubator": "ตู้ฟัก",
+  "site/src/recovery_table.Say.keeping_up: Keeping up with {count, number} of {all, number}": "ผลไม่ด้อยกว่าใน {count, number} จาก {all, number} คู่",
+  "site/src/recovery_table.Say.since: Since": "หลังซ่อม",
+  "site/src/recovery_table.Say.title: Did the repair work?": "ซ่อมแล้วได้ผลไหม?",
+  "site/src/recovery_table.Say.too_early: Too early to tell": "ยังสรุปไม่ได้",
+  "site/src/recovery_table.Say.waiting: First fair hatch on {day}": "รอบแรกที่เทียบได้จะฟักออกวันที่ {day}",
   "site/src/register_screen.Say.add: {kind, select, flock {Add flock} other {Add incubator}}": "{kind, select, flock {เพิ่มฝูง} other {เพิ่มตู้ฟัก}}",
   "site/src/register_screen.Say.cancel: Cancel": "ยกเลิก",
   "site/src/register_screen.Say.change: Edit": "แก้ไข",

@@ -2,7 +2,8 @@
 import icons { Icon }
 import messages
 import ../../share/calendar { Period }
-import ../../src/findings { Finding, Suspect }
+import ../../src/findings { Finding, Lag, Suspect }
+import ../../src/spells { NamedSide }
 import ../../src/state { Kind }
 import ./figures { percent }
 import ./verdicts { label, pair_address, points }
@@ -66,13 +67,17 @@ view SuspectRow(kind: Kind, suspect: Suspect, period: Period) {
   <li>
     <b>{label(suspect.who)}</b>
     if suspect.lag is some(lag) {
-      <a href={pair_address(kind, lag.leader, suspect.who, period)}>
-        {say(:gap(points(lag.widest_gap), label(lag.leader)))}
-      </a>
+      <LagLink kind={kind} who={suspect.who} lag={lag} period={period}/>
       <small class="muted">{say(:behind(lag.behind, lag.compared_with))}</small>
     }
     if suspect.poor_fertility is some(rate) {
       <small class="muted">{say(:poor_fertility(percent(rate)))}</small>
     }
   </li>
+}
+
+pub view LagLink(kind: Kind, who: NamedSide, lag: Lag, period: Period) {
+  <a href={pair_address(kind, lag.leader, who, period)}>
+    {say(:gap(points(lag.widest_gap), label(lag.leader)))}
+  </a>
 }

@@ -7,6 +7,7 @@ import ./finding_card { FindingCard }
 import ./hatch_grid { HatchGrid }
 import ./layout { Heading }
 import ./period_picker { PeriodPicker }
+import ./recovery_table { RecoveryTable }
 import ./shell { Shell }
 
 table Say      | text: Literal? {
@@ -34,6 +35,9 @@ view ResultsScreen(edit period: Period = :quarter) at "/results" in Shell {
       <FindingCard kind={:incubator} finding={@overview.about_incubators} period={@period}/>
       <FindingCard kind={:flock} finding={@overview.about_flocks} period={@period}/>
     </div>
+    if not @overview.recoveries.is_empty() {
+      <RecoveryTable recoveries={@overview.recoveries} period={@period}/>
+    }
     <HatchGrid overview={@overview} period={@period}/>
   }
 }

@@ -1,0 +1,1 @@
+.report { display: grid; justify-items: start; white-space: normal; overflow-wrap: anywhere }

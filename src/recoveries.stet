@@ -1,0 +1,45 @@
+// Says how each repaired incubator did before its repair, and how it has done since.
+import fields
+import time
+import ./findings { Lag }
+import ./spells { NamedSide }
+import ./study { Study }
+
+// The first of these that applies to a spell.
+pub type Standing =
+  | waiting(first_fair_hatch: time.Date)
+  | behind(Lag)
+  | keeping_up(count: Int, compared_with: Int)
+  | too_early
+
+pub data SpellReport { spell: NamedSide, standing: Standing }
+
+// `before` is the last earlier spell that has a tray in the period.
+pub data Recovery { before: SpellReport?, latest: SpellReport }
+
+pub Recovery is fields.Fields
+
+pub fn all(found: Study, today: time.Date) -> List<Recovery> {
+  sides = found.sides(:incubator)
+  sides.filter(it => it.is_current() and found.has_tray_outside_latest_spell(it.id)).map(latest => {
+    earlier = sides.last_where(it => it.id == latest.id and not it.is_current())
+    Recovery {
+      before: earlier.map(spell => SpellReport { spell, standing: standing(found, spell, today) }),
+      latest: SpellReport { spell: latest, standing: standing(found, latest, today) },
+    }
+  })
+}
+
+fn standing(found: Study, spell: NamedSide, today: time.Date) -> Standing {
+  if spell.is_current() and spell.since is some(repaired_on) {
+    first_hatch = spells.first_fair_hatch(repaired_on)
+    if today < first_hatch { return :waiting(first_hatch) }
+  }
+
+  if findings.lag_of(found, :incubator, spell) is some(lag) { return :behind(lag) }
+
+  rivals = found.sides(:incubator).filter(it => it.id != spell.id)
+  comparisons = rivals.filter_map(it => found.compare(:incubator, spell.side(), it.side()))
+  count = comparisons.count(it => it.verdict is :level | :second_behind)
+  if count > 0 { :keeping_up(count, comparisons.size) } else { :too_early }
+}

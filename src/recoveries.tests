@@ -1,0 +1,94 @@
+import test_tabs { css }
+import server/scenarios { wait }
+import ./helpers { Hatchery, hatch, open_hatchery }
+import ./main { play }
+import ./spells { with_late_repairs, with_one_tray }
+
+with scenarios
+
+// Each spell's standing, and then its label.
+fn listed(farm: Hatchery, period: Str = "quarter") -> List<Text> {
+  farm.malee.open_tab("/results?period={period}").texts(css(".report > *"))
+}
+
+test "a machine that was behind is keeping up since its repair" with test_tabs {
+  play(() => {
+    farm = open_hatchery()
+    hatch(farm, "North", "M1", "2027-01-05", 800)
+    hatch(farm, "North", "M2", "2027-01-05", 600)
+    hatch(farm, "North", "M1", "2027-02-20", 800)
+    hatch(farm, "North", "M2", "2027-02-20", 790)
+    tab = farm.malee.open_tab("/results")
+    expect not tab.is_visible("Did the repair work?")
+
+    _ = farm.repair("M2", "2027-01-10")
+    expect listed(farm) == [
+      "20.0 points behind M1", "M2 until Jan 10, 2027",
+      "Keeping up with 1 of 1", "M2 since Jan 10, 2027",
+    ]
+    expect listed(farm, period: "month") == []
+
+    tab.reload()
+    tab.click("20.0 points behind M1")
+    expect tab.is_visible("M2 until Jan 10, 2027 is behind")
+  })
+}
+
+test "a machine is listed if it has a tray outside its latest spell" with test_tabs {
+  (earlier, latest) =
+    ("20.0 points behind M1, M2 until Jan 10, 2027", "Too early to tell, M2 since Jan 10, 2027")
+  (on, period, expected) = each<(Text, Text, Text)>(
+    ("2027-01-10", "quarter", "{earlier}, {latest}"),
+    ("2027-01-11", "quarter", latest),
+    ("2027-02-06", "quarter", latest),
+    ("2027-02-06", "month", latest),
+    ("2027-02-07", "quarter", ""),
+  )
+  play(() => {
+    expect listed(with_one_tray(on), period: period).join(", ") == expected
+  })
+}
+
+test "a machine that has just been repaired is given the date of its first fair hatch"
+    with test_tabs {
+  (name, before) = each(("M1", "Keeping up with 1 of 1"), ("M2", "20.0 points behind M1"))
+  play(() => {
+    expect listed(with_late_repairs([name])) == [
+      before, "{name} until Feb 20, 2027",
+      "First fair hatch on Mar 20, 2027", "{name} since Feb 20, 2027",
+    ]
+  })
+}
+
+test "the wait ends when the day of the first fair hatch begins in Thailand" with test_tabs {
+  play(() => {
+    farm = open_hatchery()
+    hatch(farm, "North", "M1", "2027-03-01", 800)
+    _ = farm.repair("M1", "2027-02-02")
+    wait(7h + 50m)
+    expect listed(farm) == ["First fair hatch on Mar 2, 2027", "M1 since Feb 2, 2027"]
+    wait(10m)
+    expect listed(farm) == ["Too early to tell", "M1 since Feb 2, 2027"]
+  })
+}
+
+test "an empty spell is passed over, and being behind one machine outweighs keeping up with others"
+    with test_tabs {
+  play(() => {
+    var farm = open_hatchery()
+    farm.add(:incubator, "M4")
+    for on in ["2026-12-03", "2027-01-10", "2027-01-20"] { _ = farm.repair("M1", on) }
+    hatch(farm, "North", "M1", "2026-12-02", 100)
+    for (name, january, february) in [
+      ("M1", 800, 700), ("M2", 810, 700), ("M3", 600, 800), ("M4", 860, 900),
+    ] {
+      hatch(farm, "North", name, "2027-01-05", january)
+      hatch(farm, "North", name, "2027-02-25", february)
+    }
+
+    expect listed(farm) == [
+      "Keeping up with 2 of 3", "M1 from Dec 3, 2026 to Jan 10, 2027",
+      "20.0 points behind M4", "M1 since Jan 20, 2027",
+    ]
+  })
+}
