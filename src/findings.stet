@@ -17,21 +17,35 @@ pub data Suspect { who: NamedSide, lag: Lag?, poor_fertility: Rate? }
 pub data Finding { suspects: List<Suspect>, pairs: Int, level_pairs: Int }
 
 // It names those that are clearly behind another or poorly fertile, and no others. Its counts of
-// pairs are equal only if all are level, which is when the page says so.
+// pairs are equal only if all are level, which the page needs before it says so.
 pub spec fn Finding.is_right(self, studied: Study, kind: Kind) -> Bool {
+  are_the_suspects(@suspects, studied, kind, except: [])
+    and (@level_pairs == @pairs) == are_all_level(studied, kind)
+}
+
+// These are all that the study gives a reason to name, apart from the exceptions.
+pub spec fn are_the_suspects(
+  suspects: [Suspect],
+  studied: Study,
+  kind: Kind,
+  except: [Suspect],
+) -> Bool {
   sides = studied.sides(kind)
-  every suspect in @suspects {
+  every suspect in suspects {
     sides.has(suspect.who)
-      and suspect.who.until is none
+      and may_name(suspect.who, except)
       and suspect.is_right(studied, kind)
       and (suspect.lag is not none or suspect.poor_fertility is not none)
   }
     and every who in sides {
-      if who.until is none and (lags(studied, kind, who) or is_infertile(studied, kind, who)) {
-        any it in @suspects { it.who == who }
+      if may_name(who, except) and (lags(studied, kind, who) or is_infertile(studied, kind, who)) {
+        any it in suspects { it.who == who }
       }
     }
-    and (@level_pairs == @pairs) == are_all_level(studied, kind)
+}
+
+spec fn may_name(who: NamedSide, except: [Suspect]) -> Bool {
+  who.until is none and every it in except { it.who.id != who.id }
 }
 
 spec fn Suspect.is_right(self, studied: Study, kind: Kind) -> Bool {
@@ -74,17 +88,28 @@ spec fn are_all_level(studied: Study, kind: Kind) -> Bool {
 pub fn Finding.new(found: Study, kind: Kind) -> Finding {
   claim result.is_right(found, kind)
 
-  current = found.sides(kind).filter(it => it.is_current())
-  are_level = which_are_level(found, kind, current)
-  var suspects = current.map(who => Suspect(found, kind, who))
-  suspects.retain(it => it.lag is not none or it.poor_fertility is not none)
-  suspects.sort_by(it => (-(it.lag?.behind else 0), -(it.lag?.widest_gap else 0)))
-  Finding { suspects, pairs: are_level.size, level_pairs: are_level.count(it => it) }
+  are_level = which_are_level(found, kind)
+  Finding {
+    suspects: suspects_in(found, kind, except: []),
+    pairs: are_level.size,
+    level_pairs: are_level.count(it => it),
+  }
 }
 
-// Has an answer for every two of these.
-fn which_are_level(found: Study, kind: Kind, current: [NamedSide]) -> List<Bool> {
-  sides = current.map(it => it.side())
+pub fn suspects_in(found: Study, kind: Kind, except: [Suspect]) -> List<Suspect> {
+  claim are_the_suspects(result, found, kind, except)
+
+  candidates =
+    found.sides(kind).filter(who => who.is_current() and except.all(it => it.who.id != who.id))
+  var suspects = candidates.map(who => Suspect(found, kind, who))
+  suspects.retain(it => it.lag is not none or it.poor_fertility is not none)
+  suspects.sort_by(it => (-(it.lag?.behind else 0), -(it.lag?.widest_gap else 0)))
+  suspects
+}
+
+// Has an answer for every two flocks, or latest spells.
+fn which_are_level(found: Study, kind: Kind) -> List<Bool> {
+  sides = found.sides(kind).filter(it => it.is_current()).map(it => it.side())
   sides.flat_map(first => sides.filter_map(second => {
     if first.id >= second.id { return none }
     found.compare(kind, first, second)?.verdict == :level

@@ -89,3 +89,66 @@ test "the worst three flocks are named, and a link leads to the rest" with test_
     expect tab.is_visible("F1 vs F2")
   })
 }
+
+test "a new fault is warned of, though the good weeks before it keep the pair level"
+    with test_tabs {
+  period = each("quarter", "year", "all_time")
+  play(() => {
+    farm = open_hatchery()
+    for (incubator, lately) in [("M1", 800), ("M2", 650)] {
+      helpers.hatch(farm, "North", incubator, "2026-12-20", 4_000, of: 5_000)
+      helpers.hatch(farm, "North", incubator, "2027-02-20", lately)
+    }
+
+    tab = farm.malee.open_tab("/compare?period={period}")
+    expect tab.texts(css("tbody tr > *"))[..3] == ["M1 vs M2", "About level", "80.0% vs 77.5%"]
+    card = css(".incubator-finding :is(p, h3, b, a)")
+    tab.visit("/results?period={period}")
+    expect tab.texts(card) == [
+      "Maybe, in the last 30 days",
+      "Warning from the last 30 days",
+      "M2",
+      "15.0 points behind M1",
+    ]
+    tab.click("15.0 points behind M1")
+    expect tab.value("Period") == "month" and tab.is_visible("M2 is behind")
+
+    tab.visit("/results?period=month")
+    expect tab.texts(card) == ["Yes, 1 incubator is behind", "M2", "15.0 points behind M1"]
+
+    _ = farm.repair("M2", "2027-02-25")
+    tab.visit("/results?period={period}")
+    expect tab.texts(css(".finding :is(h3, b)")) == []
+  })
+}
+
+test "a flock whose fertility has just fallen is warned of" with test_tabs {
+  play(() => {
+    farm = open_hatchery()
+    helpers.hatch(farm, "South", "M1", "2026-12-20", 4_000, of: 5_000)
+    _ = farm.accepted(farm.tray("A1", "South", "M1", counts(100, 40, 0, 50), on: "2027-02-20"))
+    tab = farm.malee.open_tab("/results")
+    expect tab.texts(css(".flock-finding .answer")) == ["Too early to tell"]
+    expect tab.texts(css(".flock-finding .warnings li > *"))
+      == ["South", "Only 60.0% of its eggs were fertile"]
+    tab.click("Only 60.0% of its eggs were fertile")
+    expect tab.value("Period") == "month" and tab.is_visible("Yes, 1 flock is behind")
+  })
+}
+
+test "every new fault is warned of, and none that the period already names" with test_tabs {
+  play(() => {
+    var farm = open_hatchery()
+    for n in 1..=9 {
+      farm.add(:flock, "F{n}")
+      hatch(farm, "F{n}", "M1", infertile: 0, hatched: if n == 1 { 400 } else { 300 })
+      if n <= 5 {
+        helpers.hatch(farm, "F{n}", "M1", "2026-12-20", 4_000, of: 5_000)
+      }
+    }
+
+    tab = farm.malee.open_tab("/results")
+    expect tab.is_visible("Yes, 4 flocks are behind") and tab.is_visible("And 1 more")
+    expect tab.texts(css(".warnings b")) == ["F2", "F3", "F4", "F5"]
+  })
+}

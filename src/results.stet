@@ -5,7 +5,7 @@ import server/backend { Now, User }
 import ../share/calendar { Period }
 import ../share/eggs { Tally }
 import ./access
-import ./findings { Finding }
+import ./findings { Finding, Suspect, are_the_suspects, suspects_in }
 import ./grid { Named, adds_up, total }
 import ./recoveries { Recovery }
 import ./sheet { Tray }
@@ -30,6 +30,10 @@ spec fn FlockRow.is_of(self, found: Study, flock: Named) -> Bool {
   @flock == flock and found.is_row(@squares, flock.id) and @total.is_sum_of(@squares)
 }
 
+// A new fault can hide among the good weeks before it. These are the ones that the last 30 days
+// would name, and a longer period doesn't.
+pub data Warnings { incubators: List<Suspect> = [], flocks: List<Suspect> = [] }
+
 // `last_repairs` goes by the incubator's id.
 pub data Overview {
   incubators: List<Named>,
@@ -38,6 +42,7 @@ pub data Overview {
   total: Tally,
   about_incubators: Finding,
   about_flocks: Finding,
+  warnings: Warnings,
   recoveries: List<Recovery>,
 }
 
@@ -57,15 +62,40 @@ export query overview(user: User, db: State, now: Now, period: Period) -> Overvi
       and result.about_flocks.is_right(studied, :flock)
   }
 
+  claim if succeeds and period is :month { result.warnings == Warnings {} }
+  claim if succeeds and period is not :month and Study(db, user, :month, now) returns recent {
+    are_the_suspects(
+      result.warnings.incubators,
+      recent,
+      :incubator,
+      except: result.about_incubators.suspects,
+    )
+      and are_the_suspects(
+        result.warnings.flocks,
+        recent,
+        :flock,
+        except: result.about_flocks.suspects,
+      )
+  }
+
   found = Study(db, user, period, now)
+  (about_incubators, about_flocks) = (Finding(found, :incubator), Finding(found, :flock))
+  var warnings = Warnings {}
+  if period is not :month {
+    recent = Study(db, user, :month, now)
+    warnings.incubators = suspects_in(recent, :incubator, except: about_incubators.suspects)
+    warnings.flocks = suspects_in(recent, :flock, except: about_flocks.suspects)
+  }
+
   rows = found.flocks.map(flock => FlockRow(found, flock))
   Overview {
     incubators: found.incubators,
     last_repairs: last_repairs(found),
     rows,
     total: Tally.sum(rows.map(row => row.total)),
-    about_incubators: Finding(found, :incubator),
-    about_flocks: Finding(found, :flock),
+    about_incubators,
+    about_flocks,
+    warnings,
     recoveries: recoveries.all(found, calendar.today(now)),
   }
 }

@@ -62,12 +62,14 @@
   "site/src/finding_card.Say.gap: {points} behind {leader}": "ต่ำกว่า {leader} อยู่ {points}",
   "site/src/finding_card.Say.incubators_behind: Yes, {count, plural, one {# incubator is} other {# incubators are}} behind": "ใช่ มี {count, number} ตู้ที่ผลต่ำ",
   "site/src/finding_card.Say.level_pairs: Pairs that are about level: {level} of {all}.": "คู่ที่ผลใกล้เคียงกัน: {level} จาก {all} คู่",
+  "site/src/finding_card.Say.maybe_lately: Maybe, in the last 30 days": "อาจใช่ ในช่วง 30 วันล่าสุด",
   "site/src/finding_card.Say.more: And {count} more": "และอีก {count} รายการ",
   "site/src/finding_card.Say.poor_fertility: Only {share} of its eggs were fertile": "ไข่มีเชื้อเพียง {share}",
   "site/src/finding_card.Say.question: {kind, select, incubator {Is it the machine?} other {Is it the eggs?}}": "{kind, select, incubator {เป็นที่ตู้ไหม?} other {เป็นที่ไข่ไหม?}}",
   "site/src/finding_card.Say.share_an_incubator: To find out, set several flocks’ eggs in the same incubator.": "หากต้องการทราบ ให้นำไข่จากหลายฝูงเข้าตู้เดียวกัน",
   "site/src/finding_card.Say.split_a_flock: To find out, split each flock’s eggs among several incubators.": "หากต้องการทราบ ให้แบ่งไข่ของแต่ละฝูงเข้าหลายตู้",
   "site/src/finding_card.Say.undecided: Too early to tell": "ยังสรุปไม่ได้",
+  "site/src/finding_card.Say.warning: Warning from the last 30 days": "คำเตือนจาก 30 วันล่าสุด",
   "site/src/hatch_grid.Say.at_least: {low}% or more": "{low}% ขึ้นไป",
   "site/src/hatch_grid.Say.between: {low}% to under {high}%": "{low}% แต่ไม่ถึง {high}%",
   "site/src/hatch_grid.Say.fertile: {share} fertile": "มีเชื้อ {share}",

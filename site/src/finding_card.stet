@@ -13,6 +13,8 @@ table Say                           | text: Literal? {
   incubators_behind(count: Int)     | `Yes, {count, plural, one {# incubator is} other {# incubators are}} behind`
   flocks_behind(count: Int)         | `Yes, {count, plural, one {# flock is} other {# flocks are}} behind`
   all_level                         | `No, they’re all about level`
+  maybe_lately                      | `Maybe, in the last 30 days`
+  warning                           | `Warning from the last 30 days`
   undecided                         | `Too early to tell`
   level_pairs(level: Int, all: Int) | `Pairs that are about level: {level} of {all}.`
   split_a_flock                     | `To find out, split each flock’s eggs among several incubators.`
@@ -27,7 +29,7 @@ Say is translated
 
 const most_listed = 3
 
-pub view FindingCard(kind: Kind, finding: Finding, period: Period) {
+pub view FindingCard(kind: Kind, finding: Finding, warnings: [Suspect], period: Period) {
   live count = finding.suspects.size
 
   <div class="card finding {kind.name}-finding">
@@ -50,7 +52,11 @@ pub view FindingCard(kind: Kind, finding: Finding, period: Period) {
         </a>
       }
     } else if finding.pairs > 0 and finding.level_pairs == finding.pairs {
-      <p class="answer success">{say(:all_level)}</p>
+      if warnings.is_empty() {
+        <p class="answer success">{say(:all_level)}</p>
+      } else {
+        <p class="answer warning">{say(:maybe_lately)}</p>
+      }
     } else {
       <p class="answer">{say(:undecided)}</p>
       if finding.level_pairs > 0 {
@@ -60,10 +66,18 @@ pub view FindingCard(kind: Kind, finding: Finding, period: Period) {
         {say(if kind is :flock { :share_an_incubator } else { :split_a_flock })}
       </p>
     }
+    if not warnings.is_empty() {
+      <h3 class="warning"><Icon name={icons.triangle_alert}/>{say(:warning)}</h3>
+      <ul class="warnings">
+        for suspect in warnings key suspect.who.id {
+          <SuspectRow kind={kind} suspect={suspect} period={:month} is_warning/>
+        }
+      </ul>
+    }
   </div>
 }
 
-view SuspectRow(kind: Kind, suspect: Suspect, period: Period) {
+view SuspectRow(kind: Kind, suspect: Suspect, period: Period, is_warning: Bool = false) {
   <li>
     <b>{label(suspect.who)}</b>
     if suspect.lag is some(lag) {
@@ -71,7 +85,12 @@ view SuspectRow(kind: Kind, suspect: Suspect, period: Period) {
       <small class="muted">{say(:behind(lag.behind, lag.compared_with))}</small>
     }
     if suspect.poor_fertility is some(rate) {
-      <small class="muted">{say(:poor_fertility(percent(rate)))}</small>
+      reason = say(:poor_fertility(percent(rate)))
+      if is_warning {
+        <a href="/results?period={period.name}">{reason}</a>
+      } else {
+        <small class="muted">{reason}</small>
+      }
     }
   </li>
 }

@@ -32,8 +32,18 @@ view ResultsScreen(edit period: Period = :quarter) at "/results" in Shell {
     <FirstSteps/>
   } else {
     <div class="columns">
-      <FindingCard kind={:incubator} finding={@overview.about_incubators} period={@period}/>
-      <FindingCard kind={:flock} finding={@overview.about_flocks} period={@period}/>
+      <FindingCard
+        kind={:incubator}
+        finding={@overview.about_incubators}
+        warnings={@overview.warnings.incubators}
+        period={@period}
+      />
+      <FindingCard
+        kind={:flock}
+        finding={@overview.about_flocks}
+        warnings={@overview.warnings.flocks}
+        period={@period}
+      />
     </div>
     if not @overview.recoveries.is_empty() {
       <RecoveryTable recoveries={@overview.recoveries} period={@period}/>
