@@ -14,7 +14,7 @@ from collections import Counter, defaultdict
 from concurrent.futures import ThreadPoolExecutor
 from fractions import Fraction
 
-SHEETS, FLOCKS, INCUBATORS = 10_000, 60, 20
+SHEETS, FLOCKS, INCUBATORS, REPAIRS = 10_000, 60, 20, 200
 MANY = 1_000
 URL = os.environ["URL"]
 EMAIL, PASSWORD = "admin@example.com", "a-long-test-password"
@@ -58,17 +58,44 @@ def hand_in_and_accept(tray):
     call("review/accept", seen={"id": call("sheets/hand_in", tray=tray), "step_count": 1})
 
 
-def check_pairs(pairs, trays):
+def record_repairs(incubators, days):
+    """Returns each machine's dates."""
+    repairs = defaultdict(list)
+    for machine, days_ago in random.sample(list(itertools.product(incubators, range(2, days))), REPAIRS):
+        day = datetime.date.today() - datetime.timedelta(days_ago)
+        call("repairs/record", incubator_id=machine, day=str(day), note="New fan")
+        repairs[machine].append(day)
+    return repairs
+
+
+def spell_of(tray, repairs):
+    """Returns its machine and the repair that ended its spell, or None if the tray is set aside."""
+    hatched_on, days = datetime.date.fromisoformat(tray["hatched_on"]), repairs.get(tray["incubator_id"], [])
+    if any(1 <= (hatched_on - day).days <= 27 for day in days):
+        return None
+    return tray["incubator_id"], min((str(day) for day in days if day >= hatched_on), default=None)
+
+
+def check_pairs(pairs, trays, repairs):
     fertile, hatched = defaultdict(Counter), defaultdict(Counter)
     for tray in trays:
         group, counts = (tray["flock_id"], tray["hatched_on"][:7]), tray["counts"]
-        fertile[tray["incubator_id"]][group] += counts["set"] - counts["infertile"]
-        hatched[tray["incubator_id"]][group] += counts["hatched"]
+        if spell := spell_of(tray, repairs):
+            fertile[spell][group] += counts["set"] - counts["infertile"]
+            hatched[spell][group] += counts["hatched"]
 
-    assert len(pairs) == INCUBATORS * (INCUBATORS - 1) // 2
+    earlier_pairs = sum(
+        first[0] != second[0] and bool(first[1] or second[1]) and not fertile[first].keys().isdisjoint(fertile[second])
+        for first, second in itertools.combinations(fertile, 2)
+    )
+    assert len(pairs) == INCUBATORS * (INCUBATORS - 1) // 2 + earlier_pairs
     for pair in pairs:
-        ids = {side: pair[side]["id"] for side in ("first", "second")}
+        ids = {side: (pair[side]["id"], pair[side].get("until")) for side in ("first", "second")}
         weights = fertile[ids["first"]] & fertile[ids["second"]]  # The smaller count of each shared group.
+        if not weights:
+            assert repairs and not pair.get("comparison")
+            continue
+
         assert pair["comparison"]["shared_count"] == len({flock for flock, _ in weights})
         for side, machine in ids.items():
             ducklings = sum(
@@ -89,7 +116,13 @@ def run_for(days, period):
     assert total["hatched"] == sum(tray["counts"]["hatched"] for tray in trays)
     assert timed_call("sheet_list/page", query={"search": "flock", "sort": "label"})["total"] == SHEETS
     assert len(timed_call("matchups/list", period=period, kind="flock")) == FLOCKS * (FLOCKS - 1) // 2
-    check_pairs(timed_call("matchups/list", period=period, kind="incubator"), trays)
+    check_pairs(timed_call("matchups/list", period=period, kind="incubator"), trays, repairs={})
+
+    repairs = record_repairs(incubators, days)
+    overview = timed_call("results/overview", within=1, period=period)
+    assert overview["total"] == total and len(overview["recoveries"]) == len(repairs)
+    assert len(timed_call("matchups/list", period=period, kind="flock")) == FLOCKS * (FLOCKS - 1) // 2
+    check_pairs(timed_call("matchups/list", period=period, kind="incubator"), trays, repairs)
 
 
 def run_with_many(kind, other_kind):
