@@ -171,6 +171,7 @@
   "site/src/review_screen.Say.accept: Accept": "อนุมัติ",
   "site/src/review_screen.Say.accepted: Tray {label} is accepted.": "อนุมัติถาด {label} แล้ว",
   "site/src/review_screen.Say.ask_reason: What should {person} check?": "ต้องการให้ {person} ตรวจสอบอะไร?",
+  "site/src/review_screen.Say.cancel: Cancel": "ยกเลิก",
   "site/src/review_screen.Say.confirm_return: Return the sheet": "ส่งใบบันทึกกลับ",
   "site/src/review_screen.Say.counted_by: Counted by {person}": "นับโดย {person}",
   "site/src/review_screen.Say.empty: Nothing is waiting. New sheets appear here as they’re handed in.": "ไม่มีรายการรอตรวจ ใบบันทึกใหม่จะแสดงที่นี่เมื่อมีคนส่ง",
@@ -181,6 +182,7 @@
   "site/src/review_screen.Say.title: Sheets to review": "ใบบันทึกที่รอตรวจ",
   "site/src/review_screen.Say.was_returned: Returned before: {reason}": "เคยถูกส่งกลับ: {reason}",
   "site/src/sheet_form.Say.broken: Eggs broken": "ไข่แตก",
+  "site/src/sheet_form.Say.cancel: Cancel": "ยกเลิก",
   "site/src/sheet_form.Say.choose: Choose…": "เลือก…",
   "site/src/sheet_form.Say.correct_title: Correct tray {label}": "แก้ไขถาด {label}",
   "site/src/sheet_form.Say.hand_in: Hand in": "ส่งใบบันทึก",
