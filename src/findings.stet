@@ -109,11 +109,22 @@ pub fn suspects_in(found: Study, kind: Kind, except: [Suspect]) -> List<Suspect>
 
 // Has an answer for every two flocks, or latest spells.
 fn which_are_level(found: Study, kind: Kind) -> List<Bool> {
-  sides = found.sides(kind).filter(it => it.is_current()).map(it => it.side())
-  sides.flat_map(first => sides.filter_map(second => {
-    if first.id >= second.id { return none }
-    found.compare(kind, first, second)?.verdict == :level
-  }))
+  claim result.all(it => it) == are_all_level(found, kind)
+
+  sides = found.sides(kind)
+  sides.flat_map(who => sides.filter_map(rival => is_level_pair(found, kind, who, rival)))
+}
+
+// Returns none if they aren't such a pair. Each pair counts in just one of its two orders.
+fn is_level_pair(found: Study, kind: Kind, who: NamedSide, rival: NamedSide) -> Bool? {
+  claim (result is not none) == (who.id < rival.id and who.until is none and rival.until is none)
+  claim if result is some(is_level) {
+    is_level == fairness.is_level(found, kind, who.side(), rival.side())
+      and is_level == fairness.is_level(found, kind, rival.side(), who.side())
+  }
+
+  if who.id >= rival.id or not who.is_current() or not rival.is_current() { return none }
+  found.compare(kind, who.side(), rival.side())?.verdict == :level
 }
 
 fn Suspect.new(found: Study, kind: Kind, who: NamedSide) -> Suspect {

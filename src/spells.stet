@@ -31,15 +31,27 @@ spec fn counts_for(saved: Repair, incubator_id: Str, day: time.Date) -> Bool {
   saved.incubator_id == incubator_id and saved.day == day and saved.cancelled is none
 }
 
-pub fn RepairDates.among(repairs: [Repair]) -> RepairDates {
+fn RepairDates.among(repairs: [Repair]) -> RepairDates {
+  claim result.are_among(repairs)
+
   var dates = RepairDates {}
-  for saved in repairs {
+  for done, saved in repairs {
+    invariant dates.are_among(repairs[..done])
+
     if saved.cancelled is none {
       dates.by_incubator.get_or_insert(saved.incubator_id, []).push(saved.day)
     }
   }
 
   dates
+}
+
+spec fn RepairDates.are_among(self, repairs: [Repair]) -> Bool {
+  every incubator_id: Text {
+    every day: time.Date {
+      @of(incubator_id).has(day) == any saved in repairs { counts_for(saved, incubator_id, day) }
+    }
+  }
 }
 
 pub fn RepairDates.of(self, incubator_id: Str) -> [time.Date] {
