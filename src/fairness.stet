@@ -247,6 +247,32 @@ pub proof fn other_eggs_change_nothing(
   sums_are_unchanged(studied, changed, kind, second, first)
 }
 
+// Whether one spell is clearly behind another depends on nothing but their own trays.
+pub proof fn only_own_trays_count(studied: Study, changed: Study, own: Side, rival: Side) {
+  require differ_only_outside(studied.placed, changed.placed, own)
+  require differ_only_outside(studied.placed, changed.placed, rival)
+  claim is_clearly_behind(studied, :incubator, own, rival)
+    == is_clearly_behind(changed, :incubator, own, rival)
+
+  prove every group: Group {
+    did_the_same(studied.placed, changed.placed, :incubator, own, group)
+      and did_the_same(studied.placed, changed.placed, :incubator, rival, group)
+  }
+
+  sums_are_unchanged(studied, changed, :incubator, own, rival)
+  sums_are_unchanged(studied, changed, :incubator, rival, own)
+}
+
+pub spec fn differ_only_outside(trays: [PlacedTray], changed: [PlacedTray], spell: Side) -> Bool {
+  trays.size == changed.size and every i, it in trays {
+    changed[i] == it or (is_outside(it, spell) and is_outside(changed[i], spell))
+  }
+}
+
+spec fn is_outside(placed: PlacedTray, spell: Side) -> Bool {
+  placed.is_set_aside or placed.spell() != spell
+}
+
 spec fn did_the_same(
   trays: [PlacedTray],
   changed: [PlacedTray],

@@ -1,9 +1,11 @@
 // Says which flocks or incubators the poor hatches follow.
+import time
 import ../share/eggs { Rate, Tally }
 import ./comparison { least_eggs_to_blame }
 import ./fairness
 import ./grid { total }
-import ./spells { NamedSide }
+import ./sheet { Tray }
+import ./spells { NamedSide, Side }
 import ./state { Kind }
 import ./study { Study }
 
@@ -192,5 +194,49 @@ fn rival_of(found: Study, kind: Kind, who: NamedSide, other: NamedSide) -> Rival
     who: other,
     lead: compared.second - compared.first,
     is_clearly_ahead: compared.verdict is :first_behind,
+  }
+}
+
+// Whatever became of the eggs that a machine was given before a repair, it's named or not just the
+// same.
+pub proof fn a_repaired_fault_is_never_blamed(
+  studied: Study,
+  changed: Study,
+  who: NamedSide,
+  repaired_on: time.Date,
+) {
+  require who.until is none and studied.repairs.of(who.id).has(repaired_on)
+  require identical(studied.repairs, changed.repairs) and studied.trays.size == changed.trays.size
+  require every i, tray in studied.trays { may_become(tray, changed.trays[i], who.id, repaired_on) }
+
+  claim lags(studied, :incubator, who) == lags(changed, :incubator, who)
+
+  prove every i, it in studied.placed {
+    changed.placed[i].spell() == it.spell() and changed.placed[i].is_set_aside == it.is_set_aside
+  }
+
+  prove fairness.differ_only_outside(studied.placed, changed.placed, who.side())
+  prove every rival: Side {
+    if rival.id != who.id {
+      fairness.is_clearly_behind(studied, :incubator, who.side(), rival)
+        == fairness.is_clearly_behind(changed, :incubator, who.side(), rival)
+    }
+  } by {
+    if rival.id != who.id {
+      fairness.only_own_trays_count(studied, changed, who.side(), rival)
+    }
+  }
+
+  study.has_the_same_spells(studied, changed)
+  study.has_the_same_spells(changed, studied)
+}
+
+// Only the counts may differ, and only if it was set in this machine before that day.
+spec fn may_become(tray: Tray, changed: Tray, incubator_id: Str, day: time.Date) -> Bool {
+  set_on = tray.hatched_on.day_number() - 28
+  if tray.incubator_id == incubator_id and set_on < day.day_number() {
+    changed == Tray { ..tray, counts: changed.counts }
+  } else {
+    changed == tray
   }
 }

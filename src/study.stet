@@ -166,6 +166,40 @@ pub fn Study.compare(self, kind: Kind, first: Side, second: Side) -> Comparison?
   comparison.compare(pairings)
 }
 
+// With no repair in force, every tray is compared, and each machine is compared as a whole.
+pub proof fn without_repairs_nothing_is_cut(studied: Study, db: State, kind: Kind) {
+  require studied.repairs.are_in_force(db)
+  require every id: Text {
+    if db.repairs.row(id) is some(saved) { saved.cancelled is not none }
+  }
+
+  claim studied.placed == fairness.without_repairs(studied.trays)
+  claim every side in studied.sides(kind) { side.until is none }
+
+  prove every it in studied.placed { it.until is none }
+  prove every it in studied.sides(kind) {
+    any placed in studied.placed { brings_in(placed, it.side(), kind) }
+  }
+}
+
+pub proof fn has_the_same_spells(studied: Study, changed: Study) {
+  require studied.placed.size == changed.placed.size and every i, it in studied.placed {
+    changed.placed[i].spell() == it.spell() and changed.placed[i].is_set_aside == it.is_set_aside
+  }
+
+  claim every it in studied.sides(:incubator) {
+    any other in changed.sides(:incubator) { other.side() == it.side() }
+  }
+
+  prove every it in studied.spells {
+    any placed in studied.placed { brings_in(placed, it.side(), :incubator) }
+  }
+
+  prove every it in studied.spells {
+    any placed in changed.placed { brings_in(placed, it.side(), :incubator) }
+  }
+}
+
 // Looks up an id that came from an address.
 pub fn named(db: State, kind: Kind, id: Str) -> Named {
   if db.register.get(id)?.kind != kind { fail calls.not_found() }
