@@ -6,7 +6,7 @@ import ./spells { with_late_repairs, with_one_tray }
 
 with scenarios
 
-// Each spell's standing, and then its label.
+// Each spell's label, and then its standing.
 fn listed(farm: Hatchery, period: Str = "quarter") -> List<Text> {
   farm.malee.open_tab("/results?period={period}").texts(css(".report > *"))
 }
@@ -23,8 +23,8 @@ test "a machine that was behind is keeping up since its repair" with test_tabs {
 
     _ = farm.repair("M2", "2027-01-10")
     expect listed(farm) == [
-      "20.0 points behind M1", "M2 until Jan 10, 2027",
-      "Keeping up with 1 of 1", "M2 since Jan 10, 2027",
+      "M2 until Jan 10, 2027", "20.0 points behind M1",
+      "M2 since Jan 10, 2027", "Keeping up with 1 of 1",
     ]
     expect listed(farm, period: "month") == []
 
@@ -36,7 +36,7 @@ test "a machine that was behind is keeping up since its repair" with test_tabs {
 
 test "a machine is listed if it has a tray outside its latest spell" with test_tabs {
   (earlier, latest) =
-    ("20.0 points behind M1, M2 until Jan 10, 2027", "Too early to tell, M2 since Jan 10, 2027")
+    ("M2 until Jan 10, 2027, 20.0 points behind M1", "M2 since Jan 10, 2027, Too early to tell")
   (on, period, expected) = each<(Text, Text, Text)>(
     ("2027-01-10", "quarter", "{earlier}, {latest}"),
     ("2027-01-11", "quarter", latest),
@@ -54,8 +54,8 @@ test "a machine that has just been repaired is given the date of its first fair 
   (name, before) = each(("M1", "Keeping up with 1 of 1"), ("M2", "20.0 points behind M1"))
   play(() => {
     expect listed(with_late_repairs([name])) == [
-      before, "{name} until Feb 20, 2027",
-      "First fair hatch on Mar 20, 2027", "{name} since Feb 20, 2027",
+      "{name} until Feb 20, 2027", before,
+      "{name} since Feb 20, 2027", "First fair hatch on Mar 20, 2027",
     ]
   })
 }
@@ -66,9 +66,9 @@ test "the wait ends when the day of the first fair hatch begins in Thailand" wit
     hatch(farm, "North", "M1", "2027-03-01", 800)
     _ = farm.repair("M1", "2027-02-02")
     wait(7h + 50m)
-    expect listed(farm) == ["First fair hatch on Mar 2, 2027", "M1 since Feb 2, 2027"]
+    expect listed(farm) == ["M1 since Feb 2, 2027", "First fair hatch on Mar 2, 2027"]
     wait(10m)
-    expect listed(farm) == ["Too early to tell", "M1 since Feb 2, 2027"]
+    expect listed(farm) == ["M1 since Feb 2, 2027", "Too early to tell"]
   })
 }
 
@@ -87,8 +87,8 @@ test "an empty spell is passed over, and being behind one machine outweighs keep
     }
 
     expect listed(farm) == [
-      "Keeping up with 2 of 3", "M1 from Dec 3, 2026 to Jan 10, 2027",
-      "20.0 points behind M4", "M1 since Jan 20, 2027",
+      "M1 from Dec 3, 2026 to Jan 10, 2027", "Keeping up with 2 of 3",
+      "M1 since Jan 20, 2027", "20.0 points behind M4",
     ]
   })
 }

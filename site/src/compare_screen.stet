@@ -46,7 +46,7 @@ view CompareScreen(
   >
     view label(choice) { {say(:kind(choice))} }
   </tabs.Tabs>
-  <tabs.Panel id="kinds" class="stack">
+  <tabs.Panel id="kinds" class="stack pairs">
     <p class="muted">
       {say(if @kind is :flock { :about_flocks } else { :about_incubators })}
     </p>

@@ -8,8 +8,10 @@
 .hatch-grid { max-height: 80vh; border: 0 }
 .hatch-grid :global(td) { padding: 2px; border: 0 }
 .hatch-grid :global(th:not(:first-child)) { text-align: center }
-.repaired { display: block; font-weight: normal; white-space: normal }
 .flock { display: grid; padding-inline-end: .6rem }
+
+/* It wraps, so that a repaired machine's column is no wider than the rest. */
+.repaired { display: block; width: 0; min-width: 100%; font-size: .75rem; font-weight: normal; white-space: normal }
 
 .square { display: grid; place-content: center; min-width: 5rem; height: 3.9rem; border-radius: 8px; background: var(--shade, var(--secondary)); color: var(--on-shade, inherit); text-align: center; text-decoration: none }
 a.square:hover { box-shadow: inset 0 0 0 2px var(--foreground) }

@@ -53,12 +53,12 @@ fn columns() -> List<Column> {
 
 view Report(report: SpellReport, period: Period) {
   <div class="report">
+    <small class="muted">{label(report.spell)}</small>
     match report.standing {
       :waiting(day) => <span>{say(:waiting(locale.date(day)))}</span>
       :behind(lag) => <LagLink kind={:incubator} who={report.spell} lag={lag} period={period}/>
       :keeping_up(count, all) => <span>{say(:keeping_up(count, all))}</span>
       :too_early => <span>{say(:too_early)}</span>
     }
-    <small class="muted">{label(report.spell)}</small>
   </div>
 }
