@@ -61,7 +61,7 @@ Results:
 - One side is *clearly behind* if the gap is at least 5 points, on at least 50 matched eggs, and is more than chance would explain, which is √(6 ÷ matched eggs) however many machines or flocks there are. The two are *about level* if the gap is under 5 points on at least 200 matched eggs. Anything else is *too early to tell*.
 - Flocks are compared in the same way, by spell and month, but on all the eggs set, since infertility is the flock's. Their count of shared incubators has each machine once.
 - Poor hatches are said to follow each flock that's clearly behind another, and each incubator whose latest spell is clearly behind some spell of another. They also follow a flock that's under 75% fertile, on at least 50 eggs, counting those that are set aside.
-- For a period over 30 days, each card also warns of every machine or flock that the last 30 days would name and this period doesn't, and then doesn't say that all are level. A warning gives the 30-day reason. A gap links to its pair for 30 days, and poor fertility to Results for 30 days.
+- For a period over 30 days, each card also warns of every machine or flock that the last 30 days would name and this period doesn't, and then says "Maybe, in the last 30 days" where it would have said that all are level. A warning gives the 30-day reason. A gap links to its pair for 30 days, and poor fertility to Results for 30 days.
 - "Did the repair work?" lists each incubator that has a tray in the period outside its latest spell, including one that's set aside. For its latest spell, and the last earlier one with a tray in the period, it gives the first of these that applies:
   1. For a latest spell, the date of its first fair hatch, which is 28 days after the repair, until that day comes.
   2. The widest gap by which it's clearly behind, linked to that pair.

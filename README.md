@@ -1,16 +1,22 @@
 # Flock or Incubator
 
-A web app that shows a duck hatchery whether its poor hatches follow the eggs or the machine. Workers hand in a sheet for each tray, and a manager accepts or returns it. The accepted sheets make a grid of flocks against incubators, and machines are compared only on the flocks that they've shared in the same month. It's in English and Thai. NOTES.md has its rules and open questions.
+A web app that shows a duck hatchery whether its poor hatches follow the eggs or the machine. Workers hand in a sheet for each tray, and a manager accepts or returns it. The accepted sheets make a grid of flocks against incubators, and machines are compared only on the flocks that they've shared in the same month. A machine is judged afresh after each repair, and the last 30 days are watched for new faults. It's in English and Thai. NOTES.md has its rules and open questions.
 
     stet build
     ADMIN_EMAIL=you@example.com ADMIN_PASSWORD=… SMTP=log tmp/main
 
-Sign in at http://127.0.0.1:8080, add flocks and incubators under Setup, and invite workers from People, in the menu under your name. `SMTP=log` prints each invitation's link in place of mailing it. Any admin can demote or disable the others.
+Sign in at http://127.0.0.1:8080, add flocks and incubators under Setup, and invite workers from People, in the menu under your name. `SMTP=log` prints each invitation's link in place of mailing it. Any admin can demote or disable the others. To record a repair, choose Repairs beside its incubator under Setup.
 
 ## What a comparison can't tell you
 Machines are matched by *groups*, each of which is one flock's trays that hatched in one calendar month. So a hatch on 31 January doesn't match one on 1 February. And a flock still ages within a month, so a machine that always gets the end of the month can look a little worse than it is.
 
 To be called behind, a machine or a flock needs a gap of more than √(6 ÷ matched eggs), which is 10 points on 600 eggs. Chance can still name one now and then, and more often when there are many. In a simulation of 20 identical machines that hatch 75%, one was named in 5 of 1,000 quarters. That takes each egg to hatch or fail by itself, and real trays vary more.
+
+A repair cuts a machine's trays into *spells*, and sets aside those that were inside it at the time. That has limits:
+- **Each repair sets aside four weeks' hatches,** from every comparison of machines or flocks. So a fault can't be found in those weeks, and a machine that's repaired often is seldom compared.
+- **Eggs are taken to hatch in 28 days, but Muscovy eggs take 35.** A Muscovy tray that hatches 28 to 34 days after a repair was set before it, and still counts for the repaired machine.
+
+A warning from the last 30 days is a second look at the same trays, so it gives chance a second try.
 
 ## What's proved, and what's tested
 `stet prove` shows what's listed here, for any saved sheets. Each proof ends at the server's reply, and says nothing of a call that panics. They all trust Stet's store, and that signing in finds the right person.
@@ -22,6 +28,13 @@ To be called behind, a machine or a flock needs a gap of more than √(6 ÷ matc
 - A sheet that has ever been accepted is never deleted, and one that's kept as Withdrawn never changes again.
 - Until a sheet is deleted, each change adds one step to its history and leaves the rest alone. That step has the caller's name and the time, and matches the sheet's new status and counts. Steps that an older release saved aren't checked again.
 - Once a history has 50 steps, the sheet can gain only an acceptance, a return and a withdrawal.
+- A repair is never deleted or rewritten, only cancelled, once. Only a manager records or cancels one, and it has their name and the time. It's of a listed incubator.
+
+**Repairs** (src/repairs.stet and spells.stet)
+- Recording or cancelling one changes no sheet. One that's taken is saved as it was typed, and a manager can cancel any that's in force.
+- The results go by just the repairs in force. Each tray is set aside, or put in a spell, as NOTES.md says.
+- Whatever became of the eggs that a machine was given before a repair, it's named or not just the same. Eggs are taken to be set 28 days before they hatch.
+- With no repair in force, no tray is set aside, and each machine is compared as a whole.
 
 **What a manager accepts is what they saw** (src/review.stet and sheets.stet)
 - A sheet is sent with its saved counts, status and number of steps, whether withdrawing would keep it, and the names of its own flock and incubator. Accepting, returning or withdrawing it is refused if that number has changed, and otherwise works for anyone who's allowed to do it.
@@ -30,32 +43,34 @@ To be called behind, a machine or a flock needs a gap of more than √(6 ÷ matc
 - A new export can only build a sheet to save by calling `hand_in`, `correct`, `withdraw`, `accept` or `send_back`. It could still pass them a number that nobody saw, or without one delete a sheet of its caller's that was never accepted.
 - This relies on the store's never reusing an id. That the page sends back the number that it drew is only tested, and so is which sheets the queue has.
 
-**The results** (src/fairness.stet has the definitions)
+**The results** (src/fairness.stet has the definitions). In a comparison, each spell counts as a machine, and trays that are set aside are left out.
 - They come from just the period's accepted sheets, each counted once.
-- Each square has its own trays' number, eggs, hatch rate, breakage and fertility, and each total is the sum of its squares.
+- Each square has its own trays' number, eggs, hatch rate, breakage and fertility, whatever the repairs, and each total is the sum of its squares.
 - More infertile eggs, or fewer, change none of the rates that two incubators are compared by.
-- Every two incubators with a tray in the period are listed as a pair. They get a comparison exactly when both have had fertile eggs in one group. Failing that, they're marked "Never in the same month" exactly when both have had fertile eggs from one flock.
+- Every two incubators with a tray in the period are paired by their latest spells, and by just those other spells that share a group. Two spells of one machine never are.
+- A pair gets a comparison exactly when both have had fertile eggs in one group. Failing that, it's "Kept apart by a repair" exactly when the two incubators would have had one without repairs. Failing that too, it's "Never in the same month" exactly when both have had fertile eggs from one flock.
 - A machine is never rated below another, called behind it, or named for that under "Is it the machine?", unless it did worse in a group that both had.
 - Eggs outside a pair's shared groups never change its matched eggs, its rates or its verdict.
 - A pair's matched eggs, weighted rates and verdict are those in NOTES.md, with rates rounded down to millionths. That rounding takes no gap across a limit that it's exactly on is only tested.
-- Those named are exactly the ones that are clearly behind another, and the flocks of poor fertility. All are counted as level only if every pair is.
-- The same goes for two flocks, by incubator and month, on all the eggs set.
+- The machines that are named are exactly those whose latest spell is clearly behind a spell of another. All are counted as level only if every pair of latest spells is.
+- The same goes for two flocks, by spell and month, on all the eggs set. Those of poor fertility are named too.
+- A period over 30 days warns of exactly those that the last 30 days would name and it doesn't.
 
-**A worker learns nothing of a colleague's sheets** (src/privacy.stet)
-- Each query and mutation about sheets or results gives a worker the same answer or refusal, whatever sheets other people have. The one exception is asking for a tray that a colleague holds. Which trays count as held is only tested.
-- That covers the exports that the file lists, and not how long a reply takes. A new query can open a sheet only for its worker or a manager, but it could still give away what's indexed: the owner, incubator, date, label and status. src/access.tests looks for that in every export.
+**A worker learns nothing of repairs, or of a colleague's sheets** (src/privacy.stet)
+- Each query and mutation about sheets, repairs or results gives a worker the same answer or refusal, whatever repairs there are, and whatever sheets other people have. The one exception is asking for a tray that a colleague holds. Which trays count as held is only tested.
+- That covers the exports that the file lists, and not how long a reply takes. A new query can open a sheet only for its worker or a manager, but it could still give away what's indexed: the owner, incubator, date, label and status. Nothing keeps one from reading the repairs. src/access.tests looks for that in every export.
 
-Four rules are checked on every call, and tested: removed, broken and hatched eggs never exceed the eggs set, no sheet takes a tray that another holds, no name is added to a list twice, and only a manager sets someone else's name. Which spellings count as the same (src/spelling.stet) is only tested.
+Five rules are checked on every call, and tested: removed, broken and hatched eggs never exceed the eggs set, no sheet takes a tray that another holds, no name is added to a list twice, no incubator has two repairs in force on one date, and only a manager sets someone else's name. Which spellings count as the same (src/spelling.stet) is only tested.
 
-The rest is only tested, by `stet test --scripts`, which needs Node 22.15 and Python 3. That includes which new or corrected sheets are taken; the names and the order in each list, and that no pair or suspect comes twice; a square's hatches day by day; a pair's number of shared flocks, its figures for each group and the groups that it leaves out; a finding's "behind 1 of 2", its choice of the widest gap and its fertility figure; accounts; and all that the page shows. The Thai hasn't been read by a native speaker, or seen in a Thai font.
+The rest is only tested, by `stet test --scripts`, which needs Node 22.15 and Python 3. That includes which new or corrected sheets are taken, and which repairs; an incubator's list of repairs; the date on which a spell is labelled as starting; all of "Did the repair work?"; the repairs in the grid's headings; the names and the order in each list, and that no pair or suspect comes twice; a square's hatches day by day, and their marks; a pair's number of shared flocks, its figures for each group and the groups that it leaves out; a finding's "behind in 1 of its 2 comparisons", its choice of the widest gap and its fertility figure; accounts; and all that the page shows. The Thai hasn't been read by a native speaker, or seen in a Thai font.
 
 ## How large it can get
-With 10,000 sheets, 60 flocks and 20 incubators, the results, the pairs and the table of sheets each take about 0.1 s, whether the sheets span one year or 25. The number of pairs grows as the square of the flocks in a period. With 20 incubators, Results takes up to 0.5 s for 300 flocks, and 1 to 3 s for 1,000. Compare sends every pair, so its Flocks tab is 12 MB before compression for 300, and is refused for 1,000. Choose a shorter period then.
+With 10,000 sheets, 60 flocks, 20 incubators and up to 200 repairs, the results, the pairs and the table of sheets each take about 0.1 s, whether the sheets span one year or 25. The number of pairs grows as the square of the flocks in a period. With 20 incubators, Results takes up to 0.5 s for 300 flocks, and about 1 s for 1,000. Compare sends every pair, so its Flocks tab is 11 MB before compression for 300, and is refused from about 900. Choose a shorter period then.
 
 ## Reading the code
-- share/eggs.stet has the counts and the rates, and src/sheet.stet has a sheet.
+- share/eggs.stet has the counts and the rates, src/sheet.stet has a sheet, and repair.stet a repair.
 - src/state.stet has the saved data and its rules, and src/access.stet says who may see and do what.
-- src/study.stet, grid.stet, groups.stet, comparison.stet and findings.stet work out the results.
+- src/study.stet, grid.stet, spells.stet, groups.stet, comparison.stet, findings.stet and recoveries.stet work out the results.
 - src/fairness.stet and privacy.stet are only for proofs, and never run.
 - site/src/ has the screens. Each file has its own English words, and site/catalogs/th.json has the Thai. `stet build` lists what's untranslated, apart from the table of refusals in src/access.stet.
 
