@@ -1,7 +1,7 @@
 # Notes
 
 ## Open questions
-- **Should routine servicing be recorded as a repair?** Every repair starts a new spell, whatever its note says. So it clears a named machine, and one that's serviced every four weeks or less is hardly ever compared. Until that's decided, record only work that should change how a machine hatches.
+- **Should "Accept all" reach past the queue?** Review shows the earliest 30 waiting sheets, and what a manager accepts has to be what they saw. So with 45 waiting, it asks about those 30 and says that 15 more are waiting, which then take a second press. To do it in one, Review would have to show more.
 
 ## Rules that always hold
 Who may see and do what:
@@ -17,7 +17,8 @@ Sheets:
 - Removed, broken and hatched eggs never add up to more than the eggs set.
 - Nobody hands in a sheet in someone else's name.
 - Only the person who handed a sheet in can change or withdraw it, and only while it isn't accepted. Not even a manager can change someone else's counts.
-- Only a manager accepts or returns a sheet, and what they accept is what they saw.
+- Only a manager accepts or returns a sheet. What they accept, one at a time or together, is what they saw.
+- Accepting a sheet changes nothing that's written on it, and adds exactly one step to its history.
 - A sheet that has ever been accepted is never deleted. Withdrawing it keeps it as Withdrawn, and then nobody can correct, accept, return or withdraw it again.
 - No tray is counted twice.
 - A sheet always names a flock and an incubator that are on the lists.
@@ -46,13 +47,15 @@ Results:
 - For two hours after a new sheet is handed in, across midnight too, the form starts with that sheet's incubator and date. Otherwise it offers today and no incubator. An open form follows the clock to within a minute. It never fills in the flock, or overwrites what the worker has entered.
 - What's carried over belongs to that worker in that browser. It lasts through a reload, and ends when they sign out.
 - Returning a sheet takes a reason. Saving a returned sheet hands it in again, even unchanged, and it can't be accepted before that.
+- Review's queue has the first 30 waiting sheets, from the earliest hatch on. With two or more, it offers "Accept all", which asks once, with their number, and says how many more are waiting behind them. One message then says how many were accepted. Each is an accepted sheet like any other.
+- "Accept all" accepts every sheet that it asked about, and no other, or else none. If someone else has corrected, accepted, returned or withdrawn one of them, or a new sheet has come into the queue while it was on screen, the manager is told that it has changed, and can look and press again.
 - A withdrawn sheet's worker and the managers can still open it, and find it in the table. It's out of the results, the queue and the counts of waiting and returned sheets. One that was never accepted is deleted with its history. The question before withdrawing says which will happen.
 - A sheet whose history has 50 steps can't be handed in again. It can still be accepted, returned, or withdrawn to make way for a new one.
 - No two flocks have the same name, and nor do two incubators. They're retired and never deleted. A retired one stays in the results and on its sheets, but can't be chosen for another.
 - A repair's date is from 2000 up to today, in Thailand. Its note has up to 200 characters, and has to show something. A retired incubator can have repairs too. Cancelling one ends its effect and frees its date.
 - Setup leads managers to each incubator's repairs, cancelled ones too. The latest date comes first, and on one date, the last to be recorded.
 - A tray that hatched 1 to 27 days after any repair of its machine is *set aside*, and enters no comparison, of machines or flocks. Repairs cut the machine's other trays into *spells*, whatever the period. A hatch on a repair's own day belongs to the spell before.
-- A spell is labelled by the repairs at its ends, with dates written as they are elsewhere in the app: "M2 until Jan 10, 2027", "M2 from Jan 10, 2027 to Feb 20, 2027" or "M2 since Feb 20, 2027". The address of a pair means the latest spells unless it names others, and isn't found once a repair that it names is cancelled.
+- A spell is labelled by the repairs at its ends, with dates written as they are elsewhere in the app: "M2 (before its repair on Jan 10, 2027)", "M2 (between its repairs on Jan 10, 2027 and Feb 25, 2027)" or "M2 (after its repair on Feb 25, 2027)". The address of a pair means the latest spells unless it names others, and isn't found once a repair that it names is cancelled.
 - Results cover the last 90 days of hatches, unless the manager chooses 30, 365 or all. The days end with today, in Thailand.
 - A group is shared only if both incubators had fertile eggs in it. It weighs the same on both sides: the smaller of its two counts of fertile eggs. These are the *matched eggs*. The count of shared flocks has each flock once.
 - Compare pairs every two incubators that have a tray in the period by their latest spells, even empty ones. Only those pairs count towards "all about level" and the number of level pairs. It also lists any other two spells that share a group.
@@ -79,6 +82,7 @@ The brief is silent on these, and the owner has decided them:
 - Broken eggs count against an incubator, so a hatch rate is ducklings ÷ (eggs set − infertile eggs). An egg that breaks before it's checked is taken as fertile. The grid can show breakage by itself.
 - Accepting isn't final. A manager can return an accepted sheet, and it leaves the results until it's accepted again.
 - A manager may accept a sheet of their own.
+- Cleaning and routine servicing aren't repairs, and aren't recorded. The repairs screen says that it's only for work that should change how the machine hatches.
 - Workers don't see the results, since a square of the grid can be one colleague's tray.
 - Poor means a gap of five percentage points, or fertility under 75%.
 - Rates are worked out in millionths, and a gap that then comes within 0.0002 points of a limit counts as being exactly on it.
