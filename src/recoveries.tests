@@ -23,20 +23,22 @@ test "a machine that was behind is keeping up since its repair" with test_tabs {
 
     _ = farm.repair("M2", "2027-01-10")
     expect listed(farm) == [
-      "M2 until Jan 10, 2027", "20.0 points behind M1",
-      "M2 since Jan 10, 2027", "Keeping up with 1 of 1",
+      "M2 (before its repair on Jan 10, 2027)", "20.0 points behind M1",
+      "M2 (after its repair on Jan 10, 2027)", "Keeping up with 1 of 1",
     ]
     expect listed(farm, period: "month") == []
 
     tab.reload()
     tab.click("20.0 points behind M1")
-    expect tab.is_visible("M2 until Jan 10, 2027 is behind")
+    expect tab.is_visible("M2 (before its repair on Jan 10, 2027) is behind")
   })
 }
 
 test "a machine is listed if it has a tray outside its latest spell" with test_tabs {
-  (earlier, latest) =
-    ("M2 until Jan 10, 2027, 20.0 points behind M1", "M2 since Jan 10, 2027, Too early to tell")
+  (earlier, latest) = (
+    "M2 (before its repair on Jan 10, 2027), 20.0 points behind M1",
+    "M2 (after its repair on Jan 10, 2027), Too early to tell",
+  )
   (on, period, expected) = each<(Text, Text, Text)>(
     ("2027-01-10", "quarter", "{earlier}, {latest}"),
     ("2027-01-11", "quarter", latest),
@@ -54,8 +56,10 @@ test "a machine that has just been repaired is given the date of its first fair 
   (name, before) = each(("M1", "Keeping up with 1 of 1"), ("M2", "20.0 points behind M1"))
   play(() => {
     expect listed(with_late_repairs([name])) == [
-      "{name} until Feb 20, 2027", before,
-      "{name} since Feb 20, 2027", "First fair hatch on Mar 20, 2027",
+      "{name} (before its repair on Feb 20, 2027)",
+      before,
+      "{name} (after its repair on Feb 20, 2027)",
+      "First fair hatch on Mar 20, 2027",
     ]
   })
 }
@@ -66,9 +70,10 @@ test "the wait ends when the day of the first fair hatch begins in Thailand" wit
     hatch(farm, "North", "M1", "2027-03-01", 800)
     _ = farm.repair("M1", "2027-02-02")
     wait(7h + 50m)
-    expect listed(farm) == ["M1 since Feb 2, 2027", "First fair hatch on Mar 2, 2027"]
+    expect listed(farm)
+      == ["M1 (after its repair on Feb 2, 2027)", "First fair hatch on Mar 2, 2027"]
     wait(10m)
-    expect listed(farm) == ["M1 since Feb 2, 2027", "Too early to tell"]
+    expect listed(farm) == ["M1 (after its repair on Feb 2, 2027)", "Too early to tell"]
   })
 }
 
@@ -87,8 +92,10 @@ test "an empty spell is passed over, and being behind one machine outweighs keep
     }
 
     expect listed(farm) == [
-      "M1 from Dec 3, 2026 to Jan 10, 2027", "Keeping up with 2 of 3",
-      "M1 since Jan 20, 2027", "20.0 points behind M4",
+      "M1 (between its repairs on Dec 3, 2026 and Jan 10, 2027)",
+      "Keeping up with 2 of 3",
+      "M1 (after its repair on Jan 20, 2027)",
+      "20.0 points behind M4",
     ]
   })
 }

@@ -24,14 +24,23 @@ test "a repaired machine is judged afresh, until the repair is cancelled" with t
     expect tab.texts(css(".square b")) == ["80.0%", "69.5%"]
     tab.visit("/compare")
     expect tab.texts(css("tbody tr > *")) == [
-      "M1 vs M2 until Jan 10, 2027", "M2 until Jan 10, 2027 is behind", "80.0% vs 60.0%",
-      "20.0 points", "1", "1,000",
-      "M1 vs M2 since Jan 10, 2027", "About level", "80.0% vs 79.0%", "1.0 points", "1", "1,000",
+      "M1 vs M2 (before its repair on Jan 10, 2027)",
+      "M2 (before its repair on Jan 10, 2027) is behind",
+      "80.0% vs 60.0%",
+      "20.0 points",
+      "1",
+      "1,000",
+      "M1 vs M2 (after its repair on Jan 10, 2027)",
+      "About level",
+      "80.0% vs 79.0%",
+      "1.0 points",
+      "1",
+      "1,000",
     ]
 
-    tab.click("M1 vs M2 until Jan 10, 2027")
+    tab.click("M1 vs M2 (before its repair on Jan 10, 2027)")
     tab.type("Period", "All time")
-    expect tab.texts(css(".stats dt")) == ["M1", "M2 until Jan 10, 2027", "Gap"]
+    expect tab.texts(css(".stats dt")) == ["M1", "M2 (before its repair on Jan 10, 2027)", "Gap"]
     expect tab.texts(css(".pairing h3")) == ["North (January 2027)"]
 
     farm.cancel_repair(id)
@@ -56,9 +65,9 @@ test "only eggs that were set since its latest repair get a machine named" with 
     ("2027-01-10", false, none),
     ("2027-01-11", false, none),
     ("2027-02-06", false, none),
-    ("2027-02-07", false, some("M2 since Jan 10, 2027")),
+    ("2027-02-07", false, some("M2 (after its repair on Jan 10, 2027)")),
     ("2027-02-16", true, none),
-    ("2027-02-17", true, some("M2 since Jan 20, 2027")),
+    ("2027-02-17", true, some("M2 (after its repair on Jan 20, 2027)")),
   )
   play(() => {
     farm = with_one_tray(on)
@@ -85,8 +94,25 @@ test "a machine is still named when the one that it's behind is repaired" with t
   play(() => {
     tab = with_late_repairs(["M1"]).malee.open_tab("/results")
     expect tab.texts(css(".finding b")) == ["M2"]
-    tab.click("20.0 points behind M1 until Feb 20, 2027")
+    tab.click("20.0 points behind M1 (before its repair on Feb 20, 2027)")
     expect tab.texts(css(".stats dd")) == ["80.0%", "60.0%", "20.0 points", "M2 is behind"]
+  })
+}
+
+test "a gap says which spell it's behind, and not since when" with test_tabs {
+  play(() => {
+    farm = open_hatchery()
+    _ = farm.repair("M2", "2027-01-10")
+    hatch(farm, "North", "M2", "2027-02-20", 790)
+    hatch(farm, "North", "M3", "2027-02-20", 650)
+    tab = farm.malee.open_tab("/results")
+    expect tab.texts(css(".finding :is(b, a)"))
+      == ["M3", "14.0 points behind M2 (after its repair on Jan 10, 2027)"]
+
+    _ = farm.repair("M2", "2027-02-25")
+    tab.reload()
+    expect tab.texts(css(".finding :is(b, a)"))
+      == ["M3", "14.0 points behind M2 (between its repairs on Jan 10, 2027 and Feb 25, 2027)"]
   })
 }
 
@@ -104,11 +130,11 @@ test "two earlier spells are paired, unless they're of one machine" with test_ta
     hatch(farm, "North", "M1", "2027-01-01", 100)
     hatch(farm, "North", "M1", "2027-01-29", 800)
     tab = farm.malee.open_tab("/compare")
-    earlier = "M1 from Jan 1, 2027 to Feb 20, 2027 vs M2 until Feb 20, 2027"
+    earlier = "M1 (between its repairs on Jan 1, 2027 and Feb 20, 2027) vs M2 (before its repair on Feb 20, 2027)"
     expect tab.texts(css(".row-link"))
-      == [earlier, "M1 since Feb 20, 2027 vs M2 since Feb 20, 2027"]
+      == [earlier, "M1 (after its repair on Feb 20, 2027) vs M2 (after its repair on Feb 20, 2027)"]
     tab.click(earlier)
-    expect tab.is_visible("M2 until Feb 20, 2027 is behind")
+    expect tab.is_visible("M2 (before its repair on Feb 20, 2027) is behind")
 
     first = Side { id: farm.id("M1"), until: helpers.day("2027-01-01") }
     expect farm.malee.send(
@@ -153,8 +179,10 @@ test "two flocks are compared spell by spell, and share a repaired machine once"
     expect tab.texts(css("tbody tr > *"))
       == ["North vs South", "About level", "64.5% vs 65.0%", "0.5 points", "1", "2,000"]
     tab.click("North vs South")
-    expect tab.texts(css(".pairing h3"))
-      == ["M1 until Jan 1, 2027 (January 2027)", "M1 since Jan 1, 2027 (January 2027)"]
+    expect tab.texts(css(".pairing h3")) == [
+      "M1 (before its repair on Jan 1, 2027) (January 2027)",
+      "M1 (after its repair on Jan 1, 2027) (January 2027)",
+    ]
   })
 }
 
@@ -162,9 +190,15 @@ test "two machines are kept apart by a tray that's set aside, whatever the perio
   (on, period) = each(("2027-01-11", "quarter"), ("2027-02-06", "quarter"), ("2027-02-06", "month"))
   play(() => {
     tab = with_one_tray(on).malee.open_tab("/compare?period={period}")
-    expect tab.texts(css("tbody tr > *"))
-      == ["M1 vs M2 since Jan 10, 2027", "Kept apart by a repair", "–", "–", "–", "–"]
-    tab.click("M1 vs M2 since Jan 10, 2027")
+    expect tab.texts(css("tbody tr > *")) == [
+      "M1 vs M2 (after its repair on Jan 10, 2027)",
+      "Kept apart by a repair",
+      "–",
+      "–",
+      "–",
+      "–",
+    ]
+    tab.click("M1 vs M2 (after its repair on Jan 10, 2027)")
     expect tab.is_visible("Kept apart by a repair") and not tab.has_text(css("main"), "%")
     expect tab.has_text(css("main"), "split one flock’s next eggs between them")
   })
@@ -177,13 +211,20 @@ test "a repair is only said to keep apart those that it does" with test_tabs {
     hatch(farm, "North", "M3", "2027-01-05", 800)
     hatch(farm, "South", "M4", "2027-02-05", 800)
     expect farm.malee.open_tab("/compare").texts(css(".row-link, td .badge")) == [
-      "M1 until Feb 20, 2027 vs M2", "M2 is behind",
-      "M1 since Feb 20, 2027 vs M2", "Kept apart by a repair",
-      "M1 since Feb 20, 2027 vs M3", "Never in the same month",
-      "M1 since Feb 20, 2027 vs M4", "No flock in common",
-      "M2 vs M3", "Never in the same month",
-      "M2 vs M4", "No flock in common",
-      "M3 vs M4", "No flock in common",
+      "M1 (before its repair on Feb 20, 2027) vs M2",
+      "M2 is behind",
+      "M1 (after its repair on Feb 20, 2027) vs M2",
+      "Kept apart by a repair",
+      "M1 (after its repair on Feb 20, 2027) vs M3",
+      "Never in the same month",
+      "M1 (after its repair on Feb 20, 2027) vs M4",
+      "No flock in common",
+      "M2 vs M3",
+      "Never in the same month",
+      "M2 vs M4",
+      "No flock in common",
+      "M3 vs M4",
+      "No flock in common",
     ]
   })
 }
@@ -197,7 +238,7 @@ test "two flocks are kept apart by a repair between their hatches" with test_tab
     expect tab.is_visible("Kept apart by a repair")
     expect tab.has_text(
       css("main"),
-      "shared: M1 until Jan 1, 2027 (January 2027) and M1 since Jan 1, 2027 (January 2027)",
+      "shared: M1 (before its repair on Jan 1, 2027) (January 2027) and M1 (after its repair on Jan 1, 2027) (January 2027)",
     )
   })
 }

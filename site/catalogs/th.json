@@ -247,15 +247,15 @@
   "site/src/square_screen.Say.title: {flock} in {incubator}": "{flock} ใน {incubator}",
   "site/src/square_screen.Say.trays: {count, plural, one {# accepted tray} other {# accepted trays}}": "อนุมัติแล้ว {count, number} ถาด",
   "site/src/verdicts.Say.behind: {name} is behind": "{name} ต่ำกว่า",
-  "site/src/verdicts.Say.between: {name} from {start} to {end}": "{name} ตั้งแต่ {start} ถึง {end}",
+  "site/src/verdicts.Say.between: {name} (between its repairs on {start} and {end})": "{name} (ระหว่างการซ่อมวันที่ {start} กับวันที่ {end})",
   "site/src/verdicts.Say.kept_apart: Kept apart by a repair": "เทียบไม่ได้เพราะมีการซ่อม",
   "site/src/verdicts.Say.level: About level": "ใกล้เคียงกัน",
   "site/src/verdicts.Say.never_in_same_month: Never in the same month": "ไม่เคยฟักในเดือนเดียวกัน",
   "site/src/verdicts.Say.nothing_shared: {kind, select, incubator {No flock in common} other {No incubator in common}}": "{kind, select, incubator {ไม่มีฝูงร่วมกัน} other {ไม่มีตู้ร่วมกัน}}",
   "site/src/verdicts.Say.points: {number} points": "{number} จุด",
-  "site/src/verdicts.Say.since: {name} since {start}": "{name} ตั้งแต่ {start}",
+  "site/src/verdicts.Say.since: {name} (after its repair on {start})": "{name} (หลังการซ่อมวันที่ {start})",
   "site/src/verdicts.Say.too_early: Too early to tell": "ยังสรุปไม่ได้",
-  "site/src/verdicts.Say.until: {name} until {end}": "{name} จนถึง {end}",
+  "site/src/verdicts.Say.until: {name} (before its repair on {end})": "{name} (ก่อนการซ่อมวันที่ {end})",
   "text: (what you haven't saved will be lost)": "(ข้อมูลที่ยังไม่ได้บันทึกจะหายไป)",
   "text: A change made by the previous account may or may not have been saved.": "ไม่แน่ใจว่าการแก้ไขของบัญชีก่อนหน้าบันทึกแล้วหรือไม่",
   "text: A change wasn't kept, because its item has been closed, replaced or removed.": "ไม่ได้เก็บการแก้ไข เพราะรายการนั้นถูกปิด แทนที่ หรือลบไปแล้ว",

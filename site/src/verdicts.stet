@@ -8,9 +8,9 @@ import ../../src/spells { NamedSide }
 import ../../src/state { Kind }
 
 table Say                                     | text: Literal? {
-  since(name: Text, start: Text)              | `{name} since {start}`
-  until(name: Text, end: Text)                | `{name} until {end}`
-  between(name: Text, start: Text, end: Text) | `{name} from {start} to {end}`
+  since(name: Text, start: Text)              | `{name} (after its repair on {start})`
+  until(name: Text, end: Text)                | `{name} (before its repair on {end})`
+  between(name: Text, start: Text, end: Text) | `{name} (between its repairs on {start} and {end})`
   behind(name: Text)                          | `{name} is behind`
   level                                       | `About level`
   too_early                                   | `Too early to tell`
