@@ -13,6 +13,7 @@ test "a manager records a repair from Setup, and another cancels it" with test_t
     expect tab.count(css(".flock-list a")) == 0
     tab.click(in_row("M2", "Repairs"))
     expect tab.is_visible("Repairs of M2") and tab.is_visible("No repairs yet.")
+    expect tab.has_text(css("main"), "only for work that should change how the machine hatches")
     for (on, note) in [("2027-02-20", "New fan"), ("2027-01-10", "New belt")] {
       tab.type("Repair date", on)
       tab.type("What was done", note)

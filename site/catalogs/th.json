@@ -151,6 +151,7 @@
   "site/src/repairs_screen.Say.recorded_by: Recorded by {person}, {at}": "บันทึกโดย {person} เมื่อ {at}",
   "site/src/repairs_screen.Say.subtitle: After a repair, a machine is judged afresh. What hatches in the next 27 days was set before it, and enters no comparison.": "หลังซ่อม ตู้จะถูกประเมินใหม่ ถาดที่ฟักออกใน 27 วันถัดมาเข้าฟักก่อนซ่อม จึงไม่นำมาเปรียบเทียบ",
   "site/src/repairs_screen.Say.title: Repairs of {incubator}": "การซ่อมของ {incubator}",
+  "site/src/repairs_screen.Say.what_counts: This is only for work that should change how the machine hatches. Don’t record cleaning or routine servicing.": "หน้านี้ใช้บันทึกเฉพาะงานที่น่าจะทำให้ผลการฟักของตู้เปลี่ยนไป ไม่ต้องบันทึกการทำความสะอาดหรือการบำรุงรักษาตามรอบ",
   "site/src/reset_screens.Say.back: Back": "กลับ",
   "site/src/reset_screens.Say.choose: Choose a password": "ตั้งรหัสผ่าน",
   "site/src/reset_screens.Say.email: Email": "อีเมล",

@@ -9,6 +9,7 @@ import ./shell { Shell }
 table Say                              | text: Literal? {
   title(incubator: Text)               | `Repairs of {incubator}`
   subtitle                             | `After a repair, a machine is judged afresh. What hatches in the next 27 days was set before it, and enters no comparison.`
+  what_counts                          | `This is only for work that should change how the machine hatches. Don’t record cleaning or routine servicing.`
   day                                  | `Repair date`
   note                                 | `What was done`
   record                               | `Record repair`
@@ -28,6 +29,7 @@ view RepairsScreen(incubator_id: Text) at "/setup/{incubator_id}/repairs" in She
   live listed = await Server.repairs.list(incubator_id)
 
   <Heading title={say(:title(@listed.incubator.name))} subtitle={say(:subtitle)}/>
+  <p>{say(:what_counts)}</p>
   <form
     class="card new-repair"
     on.submit={
