@@ -121,6 +121,19 @@ pub fn waiting_count(db: State, user: User) -> Int {
   if is_manager(user) { db.sheets.all_by(it => it.waiting).count() } else { 0 }
 }
 
+// Those of these sheets that can be accepted. An id that's repeated gives its sheet only once.
+pub fn acceptable(db: State, user: User, ids: [Text]) -> List<OpenSheet> {
+  check_is_manager(user)
+
+  var found = List<OpenSheet>()
+  for id in Set.of(ids).into_list() {
+    saved = db.sheets.get(id) else continue
+    if open(user, id, saved) is some(it) and may(user, it, :accept) { found.push(it) }
+  }
+
+  found
+}
+
 pub type Action = change | accept | send_back
 
 pub fn find_to(action: Action, db: State, user: User, id: Str) -> OpenSheet {

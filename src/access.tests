@@ -10,6 +10,7 @@ import ./people { invited }
 import ./register
 import ./repairs
 import ./results
+import ./review
 import ./sheets
 import ./state { Kind }
 
@@ -106,6 +107,7 @@ test "a worker can't tell that a machine has been repaired" with scenarios {
 fn try_the_rest(farm: Hatchery, outsider: TestClient) {
   id = outsider.send(Server.sheets.hand_in(farm.tray("B1"))) catch _ { "" }
   _ = outsider.post_call(Server.sheets.correct(id, Edit.of(farm.tray("B1"), farm.tray("A1"))))
+  _ = outsider.post_call(Server.review.accept_all(farm.seen_queue()))
   north = Seen.of(farm.malee.send(Server.register.list(:flock))[0])
   _ = outsider.post_call(Server.register.set_retired(north, true))
   _ = outsider.post_call(Server.results.square(:all_time, farm.id("North"), farm.id("M1")))

@@ -86,6 +86,12 @@ pub fn Hatchery.seen(self, id: Str) -> Seen<Revision> {
   Seen.of(@malee.send(Server.sheets.one(id)).revision)
 }
 
+pub fn Hatchery.seen_queue(self) -> Seen<List<Revision>> {
+  Seen.of(@malee.send(Server.review.queue()).map(it => it.revision))
+}
+
+pub fn Hatchery.step_count(self, id: Str) -> Int { @malee.send(Server.sheets.one(id)).history.size }
+
 pub fn Hatchery.status(self, id: Str) -> Status { @malee.send(Server.sheets.one(id)).status }
 
 pub fn Hatchery.retire(self, kind: Kind, name: Str) {

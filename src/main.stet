@@ -31,6 +31,7 @@ claim never uses private_rows.read_as except [
 // A new way to accept or return a sheet needs claims like theirs, that its manager has seen it.
 claim never uses sheet.Sheet.record except [
   review.accept,
+  review.accept_all,
   review.send_back,
   sheets.correct,
   sheets.withdraw,
@@ -39,6 +40,7 @@ claim never uses sheet.Sheet.record except [
 // Nor can it get round that by setting a sheet's fields, since it couldn't save the result.
 claim never uses private_rows.Private.new except [
   review.accept,
+  review.accept_all,
   review.send_back,
   sheets.correct,
   sheets.hand_in,

@@ -185,6 +185,21 @@ pub fn deciding_tells_nothing(
   })
 }
 
+pub fn accepting_all_tells_nothing(
+  user: User,
+  db: State,
+  other: State,
+  tx: Tx,
+  seen: Seen<List<Revision>>,
+) -> ProofOnly<Bool> fails nothing {
+  proved require should_look_alike(user, db, other)
+  claim result
+
+  change_alike(user, db, other, tx, (it, its_tx) => {
+    review.accept_all(user, edit it, edit its_tx, seen)
+  })
+}
+
 pub type RepairChange =
   | record(incubator_id: Text, day: time.Date, note: RepairNote)
   | cancel(id: Text)

@@ -3,7 +3,7 @@ import calls { Seen }
 import server/backend { Tx, User }
 import ./access
 import ./roles { Role }
-import ./sheet { Reason }
+import ./sheet { Reason, Step }
 import ./sheets
 import ./shown_sheet { Revision, ShownSheet }
 import ./state { State }
@@ -37,6 +37,48 @@ export mutation accept(user: User, edit db: State, edit tx: Tx, seen: Seen<Revis
   found = access.find_to(:accept, db, user, seen.value.id)
   seen.check_unchanged(Revision(found))
   sheets.record(edit db, tx, found, :accepted)
+}
+
+// Accepts the sheets that the manager saw, and returns how many. It doesn't ask what's waiting now,
+// since that may include a sheet that they haven't seen.
+export mutation accept_all(
+  user: User,
+  edit db: State,
+  edit tx: Tx,
+  seen: Seen<List<Revision>>,
+) -> Int {
+  spec listed = seen.value
+  claim succeeds
+    == (user.role >= Role.manager.rank()
+      and listed.all_distinct(it => it.id)
+      and every it in listed {
+        it.is_current(old db) and (old db).sheet(it.id)?.status == :waiting
+      })
+
+  claim if succeeds {
+    result == listed.size and every it in listed { has_gained_acceptance(it.id, old db, db, tx) }
+  }
+
+  // No other sheet changes, and if it's refused, none does.
+  claim every id: Text {
+    (succeeds and any it in listed { it.id == id })
+      or identical(db.sheets.row(id), (old db).sheets.row(id))
+  }
+
+  current = access.acceptable(db, user, seen.value.map(it => it.id))
+  seen.check_unchanged(current.map(found => Revision(found)))
+  for found in current { sheets.record(edit db, tx, found, :accepted) }
+  current.size
+}
+
+// What's written on the sheet is the same, and its history has one more step, which is the
+// caller's.
+spec fn has_gained_acceptance(id: Str, before: State, after: State, tx: Tx) -> Bool {
+  before.sheet(id) is some(was)
+    and after.sheet(id) is some(saved)
+    and saved.status == :accepted
+    and saved.tray == was.tray
+    and saved.history == was.history + [Step { event: :accepted, user_id: tx.user_id, at: tx.now }]
 }
 
 export mutation send_back(

@@ -1,4 +1,4 @@
-import calls { Edit }
+import calls { Edit, Seen }
 import tasks
 import server/scenarios
 import ./account { manager, worker }
@@ -117,5 +117,106 @@ test "an acceptance is saved once, even if the server crashes or its disk fails"
     same_call.send(accepting)
     saved = farm.nok.send(Server.sheets.one(id))
     expect saved.status is :accepted and saved.history.size == 2
+  })
+}
+
+test "a worker can't accept sheets together, even their own" {
+  play(() => {
+    farm = open_hatchery()
+    ids = ["A1", "A2"].map(label => farm.hand_in(farm.tray(label)))
+    for seen in [farm.seen_queue(), Seen.of(List<Revision>())] {
+      expect farm.nok.send(Server.review.accept_all(seen)) fails e and e.kind is :forbidden
+    }
+
+    expect ids.all(id => farm.status(id) == :waiting and farm.step_count(id) == 1)
+  })
+}
+
+test "accepting together leaves a sheet that was handed in later" {
+  play(() => {
+    farm = open_hatchery()
+    ids = ["A1", "A2"].map(label => farm.hand_in(farm.tray(label)))
+    accepting = Server.review.accept_all(farm.seen_queue())
+    later = farm.hand_in(farm.tray("A3", on: "2027-02-20"))
+    expect farm.malee.send(accepting) == 2
+    expect ids.all(id => farm.status(id) == :accepted) and farm.status(later) is :waiting
+  })
+}
+
+type Meanwhile = corrected | accepted | returned | handed_in_again | withdrawn
+
+test "if one of the sheets has changed, none is accepted" {
+  meanwhile = each(Meanwhile.all)
+  play(() => {
+    farm = open_hatchery()
+    ids = ["A1", "A2", "A3"].map(label => farm.hand_in(farm.tray(label)))
+    accepting = Server.review.accept_all(farm.seen_queue())
+    match meanwhile {
+      :corrected => farm.correct(ids[1], farm.tray("A2", eggs: counts(120, 0, 0, 120)))
+      :accepted => farm.accept(ids[1])
+      :returned => farm.send_back(ids[1])
+      :handed_in_again => {
+        farm.send_back(ids[1])
+        farm.correct(ids[1], farm.tray("A2"))
+      }
+      :withdrawn => farm.nok.send(Server.sheets.withdraw(farm.seen(ids[1])))
+    }
+
+    before = farm.seen_queue().value
+    expect farm.malee.send(accepting) fails e and e.code == "changed_elsewhere"
+    expect farm.seen_queue().value == before and before.size >= 2
+  })
+}
+
+test "a list that repeats a sheet, or has one that isn't waiting, is refused" {
+  play(() => {
+    farm = open_hatchery()
+    (waiting, returned) = (farm.hand_in(farm.tray("A1")), farm.hand_in(farm.tray("A2")))
+    farm.send_back(returned)
+    for other in [copy waiting, returned, farm.accepted(farm.tray("A3"))] {
+      seen = Seen.of([waiting, other].map(id => farm.seen(id).value))
+      expect farm.malee.send(Server.review.accept_all(seen)) fails e
+        and e.code == "changed_elsewhere"
+    }
+
+    expect farm.step_count(waiting) == 1
+  })
+}
+
+test "if two managers accept together while a worker corrects, just one of the three gets through" {
+  play(() => {
+    (farm, somchai) = (open_hatchery(), manager("somchai"))
+    (first, second) = (farm.tray("A2"), farm.tray("A2", eggs: counts(120, 0, 0, 120)))
+    (other, id) = (farm.hand_in(farm.tray("A1")), farm.hand_in(first))
+    accepting = Server.review.accept_all(farm.seen_queue())
+    simulate(only: [], () => {
+      replies = tasks.map_index(3, i => match i {
+        0 => farm.malee.post_call(accepting)
+        1 => somchai.post_call(accepting)
+        else => farm.nok.post_call(Server.sheets.correct(id, Edit.of(first, second)))
+      })
+
+      expect replies.count(reply => reply.status() == 200) == 1
+      saved = farm.malee.send(Server.sheets.one(id))
+      expect saved.history.size == 2 and farm.status(other) == saved.status
+      if replies[2].status() == 200 {
+        expect saved.status is :waiting and saved.written.tray == second
+      } else {
+        expect saved.status is :accepted and saved.written.tray == first
+      }
+    })
+  })
+}
+
+test "sheets are accepted together, and once, even if the server crashes or its disk fails" {
+  play(() => {
+    farm = open_hatchery()
+    ids = ["A1", "A2", "A3"].map(label => farm.hand_in(farm.tray(label)))
+    accepting = Server.review.accept_all(farm.seen_queue())
+    same_call = farm.malee.with_header("idempotency-key", "first-decision")
+    _ = simulate(() => same_call.post_call(accepting))
+    expect farm.seen_queue().value.size is 0 | 3
+    expect same_call.send(accepting) == 3
+    expect ids.all(id => farm.status(id) == :accepted and farm.step_count(id) == 2)
   })
 }
