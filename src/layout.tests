@@ -21,6 +21,19 @@ test "a link in a remark doesn't run off the review screen" with test_tabs {
   })
 }
 
+test "Accept all and its question fit a small phone" with test_tabs {
+  (language, button) = each(("en", "Accept all"), ("th", "อนุมัติทั้งหมด"))
+  play(() => {
+    farm = open_hatchery()
+    for label in ["A1", "A2"] { _ = farm.hand_in(farm.tray(label)) }
+    tab = farm.malee.open_tab("/review?lang={language}")
+    tab.resize(320, 640)
+    expect not tab.overflows_horizontally(css("html"))
+    tab.click(button)
+    expect not tab.overflows_horizontally(css("dialog"))
+  })
+}
+
 // This is the widest text of its length, and has nowhere to break.
 fn wide(size: Int, last: Str = "W") -> Text { "W".repeat(size - 1) + last }
 

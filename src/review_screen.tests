@@ -1,7 +1,9 @@
-import test_tabs { css, in_row }
-import server/scenarios { becomes_true }
-import ./helpers { counts, open_hatchery }
+import test_tabs { BrowserTab, css, in_row }
+import server/scenarios { becomes_true, wait }
+import ./helpers { Hatchery, counts, open_hatchery }
 import ./main { play }
+import ./results
+import ./sheets
 
 with scenarios
 
@@ -51,5 +53,241 @@ test "an accepted sheet's screen offers only Return, and only to a manager" with
     address = "/sheets/{farm.accepted(farm.tray("A1"))}"
     expect farm.malee.open_tab(address).texts(css("main button")) == ["Return"]
     expect farm.nok.open_tab(address).count(css("main button")) == 0
+  })
+}
+
+fn confirm(tab: BrowserTab) { tab.click(css("dialog button", text: "Accept")) }
+
+fn hand_in_three(farm: Hatchery) -> List<Text> {
+  [("North", "M1", 800), ("North", "M2", 600), ("South", "M1", 790)].map(
+    ((flock, incubator, hatched)) => {
+      farm.hand_in(farm.tray(flock, flock, incubator, counts(1_000, 0, 0, hatched), "2027-02-20"))
+    }
+  )
+}
+
+// Their labels are T1, T2 and so on, in the order of the queue.
+fn hand_in_many(farm: Hatchery, count: Size) -> List<Text> {
+  List.filled_by(count, i => farm.hand_in(farm.tray("T{i + 1}")))
+}
+
+fn trays_in_results(farm: Hatchery) -> Int {
+  farm.malee.send(Server.results.overview(:quarter)).total.trays
+}
+
+test "a manager accepts the whole queue, and each sheet then counts" with test_tabs {
+  play(() => {
+    farm = open_hatchery()
+    ids = hand_in_three(farm)
+    wait(1h)
+    tab = farm.malee.open_tab("/review")
+    tab.click("Accept all")
+    expect tab.texts(css("dialog :is(h2, p)")) == ["Accept 3 sheets?"]
+    confirm(tab)
+    expect tab.is_visible("3 sheets are accepted.") and tab.count("Dismiss") == 1
+    expect tab.has_text(css("main"), "Nothing is waiting.")
+    expect not tab.is_visible("Accept all") and tab.count(css("nav .badge")) == 0
+
+    tab.visit("/results")
+    expect tab.is_visible("3 accepted trays · 3,000 eggs set · 2,190 ducklings")
+    expect tab.texts(css(".finding :is(b, a)")) == ["M2", "20.0 points behind M1"]
+    for id in ids {
+      tab.visit("/sheets/{id}")
+      expect tab.texts(css(".history h3")) == ["nok handed it in", "malee accepted it"]
+      expect tab.has_text(css(".history > li:last-child"), "Mar 1, 2027, 5:00")
+    }
+  })
+}
+
+test "cancelling Accept all changes nothing" with test_tabs {
+  play(() => {
+    farm = open_hatchery()
+    ids = hand_in_three(farm)
+    tab = farm.malee.open_tab("/review")
+    tab.click("Accept all")
+    tab.click("Cancel")
+    expect ids.all(id => farm.status(id) == :waiting and farm.step_count(id) == 1)
+    expect tab.count(css(".queue > li")) == 3 and trays_in_results(farm) == 0
+  })
+}
+
+test "Accept all is offered for two sheets or more, and never to a worker" with test_tabs {
+  (count, is_offered) = each<(Size, Bool)>((0, false), (1, false), (2, true))
+  play(() => {
+    farm = open_hatchery()
+    _ = hand_in_many(farm, count)
+    tab = farm.malee.open_tab("/review")
+    expect tab.is_visible("Accept all") == is_offered
+    expect tab.count("Accept") == count and tab.count("Return") == count
+    for address in ["/review", "/sheets"] {
+      expect not farm.nok.open_tab(address).is_visible("Accept all")
+    }
+  })
+}
+
+test "Accept all takes the manager's own sheet, and leaves those that aren't waiting"
+    with test_tabs {
+  play(() => {
+    farm = open_hatchery()
+    waiting = [
+      farm.hand_in(farm.tray("A1")),
+      farm.malee.send(Server.sheets.hand_in(farm.tray("A2"))),
+    ]
+    others = [
+      farm.accepted(farm.tray("A3")), farm.hand_in(farm.tray("A4")), farm.accepted(farm.tray("A5")),
+    ]
+    for id in others[1..] { farm.send_back(id) }
+    farm.nok.send(Server.sheets.withdraw(farm.seen(others[2])))
+    before = others.map(id => farm.malee.send(Server.sheets.one(id)))
+    expect before.map(it => it.status) == [:accepted, :returned, :withdrawn]
+
+    tab = farm.malee.open_tab("/review")
+    tab.click("Accept all")
+    expect tab.is_visible("Accept 2 sheets?")
+    confirm(tab)
+    expect waiting.all(id => farm.status(id) == :accepted) and trays_in_results(farm) == 3
+    expect others.map(id => farm.malee.send(Server.sheets.one(id))) == before
+  })
+}
+
+test "Accept all takes a sheet that came back, a retired flock's, and one with 50 steps"
+    with test_tabs {
+  play(() => {
+    farm = open_hatchery()
+    again = farm.hand_in(farm.tray("A1"))
+    farm.send_back(again)
+    farm.correct(again, farm.tray("A1"))
+    retired = farm.hand_in(farm.tray("A2", "South"))
+    farm.retire(:flock, "South")
+    long = farm.hand_in(farm.tray("A3"))
+    for step in 2..=50 {
+      farm.correct(long, farm.tray("A3", eggs: counts(120, 0, 0, step)))
+    }
+
+    tab = farm.malee.open_tab("/review")
+    tab.click("Accept all")
+    confirm(tab)
+    expect [again, retired, long].map(id => (farm.status(id), farm.step_count(id)))
+      == [(:accepted, 4), (:accepted, 2), (:accepted, 51)]
+  })
+}
+
+test "thirty sheets are accepted at once, and one can still be returned by itself" with test_tabs {
+  play(() => {
+    farm = open_hatchery()
+    ids = hand_in_many(farm, 30)
+    tab = farm.malee.open_tab("/review")
+    tab.click("Accept all")
+    expect tab.texts(css("dialog :is(h2, p)")) == ["Accept 30 sheets?"]
+    confirm(tab)
+    expect tab.is_visible("30 sheets are accepted.") and trays_in_results(farm) == 30
+
+    farm.send_back(ids[7])
+    expect trays_in_results(farm) == 29
+    farm.nok.send(Server.sheets.withdraw(farm.seen(ids[7])))
+    expect farm.status(ids[7]) is :withdrawn
+  })
+}
+
+test "sheets that don't fit in the queue wait for the next press" with test_tabs {
+  play(() => {
+    farm = open_hatchery()
+    _ = hand_in_many(farm, 32)
+    tab = farm.malee.open_tab("/review")
+    tab.click("Accept all")
+    expect tab.texts(css("dialog :is(h2, p)"))
+      == ["Accept 30 sheets?", "2 more are waiting, and will appear here next."]
+    confirm(tab)
+    expect tab.texts(css(".queue h2")) == ["Tray T31", "Tray T32"] and trays_in_results(farm) == 30
+    tab.click("Accept all")
+    confirm(tab)
+    expect tab.is_visible("2 sheets are accepted.") and trays_in_results(farm) == 32
+  })
+}
+
+test "a manager returns the odd sheet, and accepts the rest with one press" with test_tabs {
+  play(() => {
+    farm = open_hatchery()
+    ids = hand_in_many(farm, 4)
+    tab = farm.malee.open_tab("/review")
+    tab.click(in_row("Tray T1", "Accept"))
+    tab.click(in_row("Tray T2", "Return"))
+    tab.type("What should nok check?", "Count again")
+    tab.click("Return the sheet")
+    tab.click("Accept all")
+    expect tab.is_visible("Accept 2 sheets?")
+    confirm(tab)
+    expect ids.map(id => farm.status(id)) == [:accepted, :returned, :accepted, :accepted]
+  })
+}
+
+type Meanwhile = corrected | handed_in | returned
+
+test "Accept all is stopped once if the queue has changed under the manager's eyes" with test_tabs {
+  (meanwhile, is_while_asking) = (each(Meanwhile.all), each(false, true))
+  play(() => {
+    farm = open_hatchery()
+    ids = hand_in_many(farm, 3)
+    tab = farm.malee.open_tab("/review")
+    if is_while_asking { tab.click("Accept all") }
+    match meanwhile {
+      :corrected => farm.correct(ids[0], farm.tray("T1", eggs: counts(120, 0, 0, 120)))
+      :handed_in => _ = farm.hand_in(farm.tray("T4"))
+      :returned => farm.send_back(ids[0])
+    }
+
+    wait(15s)
+    if not is_while_asking { tab.click("Accept all") }
+    confirm(tab)
+    expect tab.has_text(css("body"), "has changed since") and trays_in_results(farm) == 0
+
+    shown = tab.count(css(".queue > li"))
+    tab.click("Accept all")
+    confirm(tab)
+    expect tab.has_text(css("main"), "Nothing is waiting.") and trays_in_results(farm) == shown
+  })
+}
+
+test "Accept all is stopped by a correction from before it was offered" with test_tabs {
+  play(() => {
+    farm = open_hatchery()
+    id = farm.hand_in(farm.tray("A1"))
+    tab = farm.malee.open_tab("/review")
+    farm.correct(id, farm.tray("A1", eggs: counts(120, 0, 0, 120)))
+    expect becomes_true(15s, () => tab.is_visible("Hatched 120"))
+    _ = farm.hand_in(farm.tray("A2"))
+    expect becomes_true(15s, () => tab.is_visible("Accept all"))
+    tab.click("Accept all")
+    confirm(tab)
+    expect tab.has_text(css("body"), "has changed since") and trays_in_results(farm) == 0
+  })
+}
+
+test "a sheet that the manager's own late save brings into the queue isn't accepted unseen"
+    with test_tabs {
+  play(() => {
+    farm = open_hatchery()
+    ids = hand_in_many(farm, 31)
+    tab = farm.malee.open_tab("/review")
+    tab.set_network(:late_request(5s))
+    tab.click(in_row("Tray T30", "Accept"))
+    tab.set_network(:ok)
+    tab.click("Accept all")
+    expect farm.status(ids[29]) is :waiting
+    wait(15s)
+    confirm(tab)
+    expect tab.has_text(css("body"), "has changed since") and trays_in_results(farm) == 1
+  })
+}
+
+test "Accept all is in Thai too" with test_tabs {
+  play(() => {
+    farm = open_hatchery()
+    _ = hand_in_three(farm)
+    tab = farm.malee.open_tab("/review?lang=th")
+    tab.click("อนุมัติทั้งหมด")
+    expect tab.is_visible("อนุมัติใบบันทึก 3 ใบไหม?") and tab.is_visible("ยกเลิก")
+    tab.click(css("dialog button", text: "อนุมัติ"))
+    expect tab.is_visible("อนุมัติใบบันทึก 3 ใบแล้ว")
   })
 }

@@ -170,13 +170,17 @@
   "site/src/results_screen.Say.subtitle: {trays, plural, one {# accepted tray} other {# accepted trays}} · {eggs, plural, one {# egg} other {# eggs}} set · {ducklings, plural, one {# duckling} other {# ducklings}}": "อนุมัติแล้ว {trays, number} ถาด · ไข่เข้าฟัก {eggs, number} ฟอง · ลูกเป็ด {ducklings, number} ตัว",
   "site/src/results_screen.Say.title: Results": "ผลการฟัก",
   "site/src/review_screen.Say.accept: Accept": "อนุมัติ",
+  "site/src/review_screen.Say.accept_all: Accept all": "อนุมัติทั้งหมด",
   "site/src/review_screen.Say.accepted: Tray {label} is accepted.": "อนุมัติถาด {label} แล้ว",
+  "site/src/review_screen.Say.all_accepted: {count, number} sheets are accepted.": "อนุมัติใบบันทึก {count, number} ใบแล้ว",
   "site/src/review_screen.Say.ask_reason: What should {person} check?": "ต้องการให้ {person} ตรวจสอบอะไร?",
   "site/src/review_screen.Say.cancel: Cancel": "ยกเลิก",
+  "site/src/review_screen.Say.confirm_all: Accept {count, number} sheets?": "อนุมัติใบบันทึก {count, number} ใบไหม?",
   "site/src/review_screen.Say.confirm_return: Return the sheet": "ส่งใบบันทึกกลับ",
   "site/src/review_screen.Say.counted_by: Counted by {person}": "นับโดย {person}",
   "site/src/review_screen.Say.empty: Nothing is waiting. New sheets appear here as they’re handed in.": "ไม่มีรายการรอตรวจ ใบบันทึกใหม่จะแสดงที่นี่เมื่อมีคนส่ง",
   "site/src/review_screen.Say.leaves_results: The sheet will leave the results until it’s accepted again.": "ใบบันทึกนี้จะไม่นับรวมในผล จนกว่าจะอนุมัติอีกครั้ง",
+  "site/src/review_screen.Say.more_waiting: {count, plural, one {# more is} other {# more are}} waiting, and will appear here next.": "ยังมีอีก {count, number} ใบที่รอตรวจ ซึ่งจะแสดงที่นี่ต่อไป",
   "site/src/review_screen.Say.returned: Tray {label} is returned.": "ส่งถาด {label} กลับแล้ว",
   "site/src/review_screen.Say.send_back: Return": "ส่งกลับ",
   "site/src/review_screen.Say.subtitle: A sheet counts in the results once you’ve accepted it. The earliest hatches come first.": "ใบบันทึกจะนับรวมในผลเมื่อคุณอนุมัติแล้ว ถาดที่ฟักออกก่อนจะแสดงก่อน",

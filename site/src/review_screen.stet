@@ -4,6 +4,7 @@ import messages
 import widgets/dialog
 import widgets/toasts
 import ../../share/eggs { Tally }
+import ../../src/account
 import ../../src/review
 import ../../src/shown_sheet { ShownSheet }
 import ./figures { EggBar, Legend, Rates }
@@ -19,6 +20,10 @@ table Say                    | text: Literal? {
   was_returned(reason: Text) | `Returned before: {reason}`
   accept                     | `Accept`
   accepted(label: Text)      | `Tray {label} is accepted.`
+  accept_all                 | `Accept all`
+  confirm_all(count: Int)    | `Accept {count, number} sheets?`
+  more_waiting(count: Int)   | `{count, plural, one {# more is} other {# more are}} waiting, and will appear here next.`
+  all_accepted(count: Int)   | `{count, number} sheets are accepted.`
   send_back                  | `Return`
   ask_reason(person: Text)   | `What should {person} check?`
   leaves_results             | `The sheet will leave the results until it’s accepted again.`
@@ -31,8 +36,27 @@ Say is translated
 
 view ReviewScreen() at "/review" in Shell {
   live queue = await Server.review.queue()
+  live profile = await Server.account.profile()
+  live decision = calls.deciding_on(@queue.map(sheet => sheet.revision))
 
-  <Heading title={say(:title)} subtitle={say(:subtitle)}/>
+  fn accept_all() {
+    // The queue may move on while they're being asked, and their answer is about these sheets.
+    seen = copy @decision.seen
+    more = @profile.sheets_to_review - seen.value.size
+    is_sure = await dialog.confirm(
+      say(:confirm_all(seen.value.size)),
+      detail: if more > 0 { say(:more_waiting(more)) } else { "" },
+      accept: say(:accept),
+    )
+    if not is_sure { return }
+    count = await Server.review.accept_all(seen)
+    toasts.show(say(:all_accepted(count)), kind: :success)
+  }
+
+  <Heading title={say(:title)} subtitle={say(:subtitle)}>
+    // If this were only drawn when it's needed, `decision` would overlook the changes before that.
+    <button class="primary" hidden={@queue.size < 2} on.click={await accept_all()}>{say(:accept_all)}</button>
+  </Heading>
   if @queue.is_empty() { <p class="empty">{say(:empty)}</p> }
   <ul class="queue" tabindex="-1">
     for sheet in @queue { <QueuedSheet sheet={sheet}/> }
