@@ -123,15 +123,41 @@ pub fn waiting_count(db: State, user: User) -> Int {
 
 // Those of these sheets that can be accepted. An id that's repeated gives its sheet only once.
 pub fn acceptable(db: State, user: User, ids: [Text]) -> List<OpenSheet> {
+  claim succeeds == (user.role >= Role.manager.rank())
+  claim if succeeds {
+    result.all_distinct(it => it.id) and every it in result { it.is_waiting(db) }
+  }
+
+  claim if succeeds
+      and ids.all_distinct(id => id)
+      and every id in ids { db.sheet(id)?.status == :waiting } {
+    result.map(it => it.id) == ids
+  }
+
   check_is_manager(user)
 
-  var found = List<OpenSheet>()
-  for id in Set.of(ids).into_list() {
+  var found = List<OpenSheet>(), tried = Set<Text>()
+  for at, id in ids {
+    invariant every other: Text { tried.has(other) == ids[..at].has(other) }
+    invariant found.all_distinct(it => it.id)
+    invariant every it in found { tried.has(it.id) and it.is_waiting(db) }
+    invariant if ids.all_distinct(other => other)
+        and every other in ids { db.sheet(other)?.status == :waiting } {
+      found.map(it => it.id) == ids[..at]
+    }
+
+    if tried.has(id) { continue }
+    tried.add(id)
     saved = db.sheets.get(id) else continue
     if open(user, id, saved) is some(it) and may(user, it, :accept) { found.push(it) }
   }
 
   found
+}
+
+// It's waiting, and is just as it's saved.
+spec fn OpenSheet.is_waiting(self, db: State) -> Bool {
+  db.sheet(@id) == @sheet and db.sheets.row(@id)?.owner == @owner and @sheet.status == :waiting
 }
 
 pub type Action = change | accept | send_back

@@ -67,15 +67,25 @@ export mutation accept_all(
 
   current = access.acceptable(db, user, seen.value.map(it => it.id))
   seen.check_unchanged(current.map(found => Revision(found)))
-  for found in current { sheets.record(edit db, tx, found, :accepted) }
+  for at, found in current {
+    invariant every i in 0..at { has_gained_acceptance(current[i].id, old db, db, tx) }
+    invariant every id: Text {
+      (any i in 0..at { current[i].id == id })
+        or identical(db.sheets.row(id), (old db).sheets.row(id))
+    }
+
+    sheets.record(edit db, tx, found, :accepted)
+  }
+
   current.size
 }
 
-// What's written on the sheet is the same, and its history has one more step, which is the
+// The sheet has the same owner and the same tray, and its history has one more step, which is the
 // caller's.
 spec fn has_gained_acceptance(id: Str, before: State, after: State, tx: Tx) -> Bool {
   before.sheet(id) is some(was)
     and after.sheet(id) is some(saved)
+    and after.sheets.row(id)?.owner == before.sheets.row(id)?.owner
     and saved.status == :accepted
     and saved.tray == was.tray
     and saved.history == was.history + [Step { event: :accepted, user_id: tx.user_id, at: tx.now }]

@@ -55,7 +55,9 @@ view ReviewScreen() at "/review" in Shell {
 
   <Heading title={say(:title)} subtitle={say(:subtitle)}>
     // If this were only drawn when it's needed, `decision` would overlook the changes before that.
-    <button class="primary" hidden={@queue.size < 2} on.click={await accept_all()}>{say(:accept_all)}</button>
+    <button class="primary" hidden={@queue.size < 2} on.click={await accept_all()}>
+      {say(:accept_all)}
+    </button>
   </Heading>
   if @queue.is_empty() { <p class="empty">{say(:empty)}</p> }
   <ul class="queue" tabindex="-1">
