@@ -142,6 +142,24 @@ def run_with_many(kind, other_kind):
     assert len(timed_call("register/list", kind=kind)) == MANY
 
 
+def run_with_a_backlog():
+    """Accepts one queue, as the page would, and then all the rest in a single call."""
+    flocks, incubators = add_to_register("flock", FLOCKS), add_to_register("incubator", INCUBATORS)
+    trays = [random_tray(number, flocks, incubators, days=80) for number in range(SHEETS)]
+    with ThreadPoolExecutor(8) as pool:
+        waiting = set(pool.map(lambda tray: call("sheets/hand_in", tray=tray), trays))
+
+    queue = timed_call("review/queue", within=1)
+    assert timed_call("review/accept_all", within=1, seen=[sheet["revision"] for sheet in queue]) == 30
+    assert call("account/profile")["sheets_to_review"] == SHEETS - 30
+
+    rest = [{"id": it, "step_count": 1} for it in waiting - {sheet["id"] for sheet in queue}]
+    assert timed_call("review/accept_all", seen=rest) == SHEETS - 30
+    assert call("review/queue") == []
+    total = call("results/overview", period="quarter")["total"]
+    assert total["hatched"] == sum(tray["counts"]["hatched"] for tray in trays)
+
+
 def on_a_new_server(scene):
     with tempfile.TemporaryDirectory(dir=".") as data, open("server.log", "a") as log:
         settings = {**os.environ, "ADMIN_EMAIL": EMAIL, "ADMIN_PASSWORD": PASSWORD, "DATA": data}
@@ -159,3 +177,4 @@ on_a_new_server(lambda: run_for(360, "year"))
 on_a_new_server(lambda: run_for(25 * 365, "all_time"))
 on_a_new_server(lambda: run_with_many("flock", "incubator"))
 on_a_new_server(lambda: run_with_many("incubator", "flock"))
+on_a_new_server(run_with_a_backlog)
