@@ -1,11 +1,11 @@
 # Flock or Incubator
 
-A web app that shows a duck hatchery whether its poor hatches follow the eggs or the machine. Workers hand in a sheet for each tray, and a manager accepts or returns it. The accepted sheets make a grid of flocks against incubators, and machines are compared only on the flocks that they've shared in the same month. A machine is judged afresh after each repair, and the last 30 days are watched for new faults. It's in English and Thai. NOTES.md has its rules and open questions.
+A web app that shows a duck hatchery whether its poor hatches follow the eggs or the machine. Workers hand in a sheet for each tray, and a manager accepts or returns it, or accepts the whole queue at once. The accepted sheets make a grid of flocks against incubators, and machines are compared only on the flocks that they've shared in the same month. A machine is judged afresh after each repair, and the last 30 days are watched for new faults. It's in English and Thai. NOTES.md has its rules and open questions.
 
     stet build
     ADMIN_EMAIL=you@example.com ADMIN_PASSWORD=… SMTP=log tmp/main
 
-Sign in at http://127.0.0.1:8080, add flocks and incubators under Setup, and invite workers from People, in the menu under your name. `SMTP=log` prints each invitation's link in place of mailing it. Any admin can demote or disable the others. To record a repair, choose Repairs beside its incubator under Setup.
+Sign in at http://127.0.0.1:8080, add flocks and incubators under Setup, and invite workers from People, in the menu under your name. `SMTP=log` prints each invitation's link in place of mailing it. Any admin can demote or disable the others. To record a repair, choose Repairs beside its incubator under Setup. Cleaning and routine servicing aren't repairs.
 
 ## What a comparison can't tell you
 Machines are matched by *groups*, each of which is one flock's trays that hatched in one calendar month. So a hatch on 31 January doesn't match one on 1 February. And a flock still ages within a month, so a machine that always gets the end of the month can look a little worse than it is.
@@ -38,10 +38,11 @@ A warning from the last 30 days is a second look at the same trays, so it gives 
 
 **What a manager accepts is what they saw** (src/review.stet and sheets.stet)
 - A sheet is sent with its saved counts, status and number of steps, whether withdrawing would keep it, and the names of its own flock and incubator. Accepting, returning or withdrawing it is refused if that number has changed, and otherwise works for anyone who's allowed to do it.
+- "Accept all" sends a list of sheets with those numbers. It works exactly when a manager sends it, and each is waiting, unchanged and listed once. Each is then accepted, keeps what's written on it, and gains one step with the manager's name and the time, and the reply is their number. No other sheet changes, and if it's refused, none does.
 - Withdrawing a sheet keeps it as Withdrawn if it has ever been accepted, and otherwise deletes it.
 - A correction that's taken saves what was typed.
-- A new export can only build a sheet to save by calling `hand_in`, `correct`, `withdraw`, `accept` or `send_back`. It could still pass them a number that nobody saw, or without one delete a sheet of its caller's that was never accepted.
-- This relies on the store's never reusing an id. That the page sends back the number that it drew is only tested, and so is which sheets the queue has.
+- A new export can only build a sheet to save by calling `hand_in`, `correct`, `withdraw`, `accept`, `accept_all` or `send_back`. It could still pass them a number that nobody saw, or without one delete a sheet of its caller's that was never accepted.
+- This relies on the store's never reusing an id. That the page sends back the number that it drew is only tested. So is which sheets the queue has, and that "Accept all" sends just those that it asked about.
 
 **The results** (src/fairness.stet has the definitions). In a comparison, each spell counts as a machine, and trays that are set aside are left out.
 - They come from just the period's accepted sheets, each counted once.
@@ -66,6 +67,8 @@ The rest is only tested, by `stet test --scripts`, which needs Node 22.15 and Py
 
 ## How large it can get
 With 10,000 sheets, 60 flocks, 20 incubators and up to 200 repairs, the results, the pairs and the table of sheets each take about 0.1 s, whether the sheets span one year or 25. The number of pairs grows as the square of the flocks in a period. With 20 incubators, Results takes up to 0.5 s for 300 flocks, and about 1 s for 1,000. Compare sends every pair, so its Flocks tab is 11 MB before compression for 300, and is refused from about 900. Choose a shorter period then.
+
+"Accept all" takes under 0.01 s for a full queue of 30, with 10,000 sheets waiting.
 
 ## Reading the code
 - share/eggs.stet has the counts and the rates, src/sheet.stet has a sheet, and repair.stet a repair.
