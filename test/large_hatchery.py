@@ -58,6 +58,25 @@ def hand_in_and_accept(tray):
     call("review/accept", seen={"id": call("sheets/hand_in", tray=tray), "step_count": 1})
 
 
+def accept_one_by_one(trays):
+    with ThreadPoolExecutor(8) as pool:
+        list(pool.map(hand_in_and_accept, trays))
+
+
+def accept_together(trays):
+    """Accepts one queue, as the page would, and then all the rest in a single call."""
+    with ThreadPoolExecutor(8) as pool:
+        waiting = set(pool.map(lambda tray: call("sheets/hand_in", tray=tray), trays))
+
+    queue = timed_call("review/queue", within=1)
+    assert timed_call("review/accept_all", within=1, seen=[sheet["revision"] for sheet in queue]) == 30
+    assert call("account/profile")["sheets_to_review"] == len(trays) - 30
+
+    rest = [{"id": it, "step_count": 1} for it in waiting - {sheet["id"] for sheet in queue}]
+    assert timed_call("review/accept_all", seen=rest) == len(trays) - 30
+    assert call("review/queue") == []
+
+
 def record_repairs(incubators, days):
     """Returns each machine's dates."""
     repairs = defaultdict(list)
@@ -106,11 +125,10 @@ def check_pairs(pairs, trays, repairs):
             assert 0 <= ducklings * 1_000_000 / sum(weights.values()) - pair["comparison"][side] < 2
 
 
-def run_for(days, period):
+def run_for(days, period, accept):
     flocks, incubators = add_to_register("flock", FLOCKS), add_to_register("incubator", INCUBATORS)
     trays = [random_tray(number, flocks, incubators, days) for number in range(SHEETS)]
-    with ThreadPoolExecutor(8) as pool:
-        list(pool.map(hand_in_and_accept, trays))
+    accept(trays)
 
     total = timed_call("results/overview", within=1, period=period)["total"]
     assert total["hatched"] == sum(tray["counts"]["hatched"] for tray in trays)
@@ -130,8 +148,7 @@ def run_with_many(kind, other_kind):
     ids = {kind: add_to_register(kind, MANY), other_kind: add_to_register(other_kind, 1)}
     squares = list(itertools.product(ids["flock"], ids["incubator"]))
     trays = [random_tray(number, [flock], [machine], days=2) for number, (flock, machine) in enumerate(squares)]
-    with ThreadPoolExecutor(8) as pool:
-        list(pool.map(hand_in_and_accept, trays))
+    accept_one_by_one(trays)
 
     period, (flock, machine), (first, second) = "all_time", squares[0], ({"id": it} for it in ids[kind][:2])
     assert timed_call("results/overview", period=period)[f"about_{kind}s"]["pairs"] == MANY * (MANY - 1) // 2
@@ -140,24 +157,6 @@ def run_with_many(kind, other_kind):
     assert timed_call("matchups/list", period=period, kind=other_kind) == []
     assert timed_call("sheet_list/page", query={"sort": kind})["total"] == MANY
     assert len(timed_call("register/list", kind=kind)) == MANY
-
-
-def run_with_a_backlog():
-    """Accepts one queue, as the page would, and then all the rest in a single call."""
-    flocks, incubators = add_to_register("flock", FLOCKS), add_to_register("incubator", INCUBATORS)
-    trays = [random_tray(number, flocks, incubators, days=80) for number in range(SHEETS)]
-    with ThreadPoolExecutor(8) as pool:
-        waiting = set(pool.map(lambda tray: call("sheets/hand_in", tray=tray), trays))
-
-    queue = timed_call("review/queue", within=1)
-    assert timed_call("review/accept_all", within=1, seen=[sheet["revision"] for sheet in queue]) == 30
-    assert call("account/profile")["sheets_to_review"] == SHEETS - 30
-
-    rest = [{"id": it, "step_count": 1} for it in waiting - {sheet["id"] for sheet in queue}]
-    assert timed_call("review/accept_all", seen=rest) == SHEETS - 30
-    assert call("review/queue") == []
-    total = call("results/overview", period="quarter")["total"]
-    assert total["hatched"] == sum(tray["counts"]["hatched"] for tray in trays)
 
 
 def on_a_new_server(scene):
@@ -173,8 +172,7 @@ def on_a_new_server(scene):
 
 
 random.seed(1)
-on_a_new_server(lambda: run_for(360, "year"))
-on_a_new_server(lambda: run_for(25 * 365, "all_time"))
+on_a_new_server(lambda: run_for(360, "year", accept_together))
+on_a_new_server(lambda: run_for(25 * 365, "all_time", accept_one_by_one))
 on_a_new_server(lambda: run_with_many("flock", "incubator"))
 on_a_new_server(lambda: run_with_many("incubator", "flock"))
-on_a_new_server(run_with_a_backlog)
