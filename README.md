@@ -19,7 +19,7 @@ A repair cuts a machine's trays into *spells*, and sets aside those that were in
 A warning from the last 30 days is a second look at the same trays, so it gives chance a second try.
 
 ## What's proved, and what's tested
-`stet prove` shows what's listed here, for any saved sheets. Each proof ends at the server's reply, and says nothing of a call that panics. They all trust Stet's store, and that signing in finds the right person.
+`stet prove` shows what's listed here, for any saved sheets. Each proof ends at the server's reply, so nothing that the page shows or sends is proved. Nor is anything about a call that panics. The proofs trust Stet's store, and that signing in finds the right person and role.
 
 **Every change that the server can make** (src/state.stet)
 - Nobody hands in a sheet in someone else's name, and people change or withdraw only their own unaccepted sheets.
@@ -31,39 +31,59 @@ A warning from the last 30 days is a second look at the same trays, so it gives 
 - A repair is never deleted or rewritten, only cancelled, once. Only a manager records or cancels one, and it has their name and the time. It's of a listed incubator.
 
 **Repairs** (src/repairs.stet and spells.stet)
-- Recording or cancelling one changes no sheet. One that's taken is saved as it was typed, and a manager can cancel any that's in force.
+- Recording or cancelling one changes no sheet. One that's recorded is saved as it was typed, and a manager can cancel any that's in force.
 - The results go by just the repairs in force. Each tray is set aside, or put in a spell, as NOTES.md says.
-- Whatever became of the eggs that a machine was given before a repair, it's named or not just the same. Eggs are taken to be set 28 days before they hatch.
+- Whether a machine is named doesn't depend on how it did with eggs that were set before its latest repair. Eggs are taken to be set 28 days before they hatch.
 - With no repair in force, no tray is set aside, and each machine is compared as a whole.
 
-**What a manager accepts is what they saw** (src/review.stet and sheets.stet)
-- A sheet is sent with its saved counts, status and number of steps, whether withdrawing would keep it, and the names of its own flock and incubator. Accepting, returning or withdrawing it is refused if that number has changed, and otherwise works for anyone who's allowed to do it.
-- "Accept all" sends a list of sheets with those numbers. It works exactly when a manager sends it, and each is waiting, unchanged and listed once. Each is then accepted, keeps what's written on it, and gains one step with the manager's name and the time, and the reply is their number. No other sheet changes, and if it's refused, none does.
+**Accepting, returning and changing a sheet** (src/review.stet and sheets.stet)
+
+The rule is that what a manager accepts is what they saw. The server's half of that is proved: it accepts only the version of a sheet that the page asks it to. A *version* is the sheet's id, which the store is trusted never to reuse, and the number of steps in its history.
+- Review and a sheet's own screen are sent its saved counts, status and version, the names of its flock and incubator, and whether withdrawing would keep it.
+- Accepting, returning or withdrawing a sheet is refused if it has changed since that version. Otherwise it works for anyone who's allowed to do it.
+- "Accept all" works exactly when a manager sends it, and each sheet on its list is waiting, unchanged and listed once. Each is then accepted, keeps what's written on it, and gains one step with the manager's name and the time. The reply says how many there were. No other sheet changes, and if it's refused, none does.
 - Withdrawing a sheet keeps it as Withdrawn if it has ever been accepted, and otherwise deletes it.
-- A correction that's taken saves what was typed.
-- A new export can only build a sheet to save by calling `hand_in`, `correct`, `withdraw`, `accept`, `accept_all` or `send_back`. It could still pass them a number that nobody saw, or without one delete a sheet of its caller's that was never accepted.
-- This relies on the store's never reusing an id. That the page sends back the number that it drew is only tested. So is which sheets the queue has, and that "Accept all" sends just those that it asked about.
+- A new sheet or a correction, unless it's refused, is saved as it was typed.
+- Only `hand_in`, `correct`, `withdraw`, `accept`, `accept_all` and `send_back` can build a sheet to save. An export that's added later could still pass them a version that nobody saw, or delete a never-accepted sheet of its caller's without asking for a version.
+
+The page's half is only tested. Review redraws a sheet when it changes, and from then on asks for the new version. It's meant to warn the manager first, but doesn't always (see REVIEWS.md). So "Accept all" can take a correction or a new sheet that they haven't noticed.
 
 **The results** (src/fairness.stet has the definitions). In a comparison, each spell counts as a machine, and trays that are set aside are left out.
 - They come from just the period's accepted sheets, each counted once.
 - Each square has its own trays' number, eggs, hatch rate, breakage and fertility, whatever the repairs, and each total is the sum of its squares.
-- More infertile eggs, or fewer, change none of the rates that two incubators are compared by.
-- Every two incubators with a tray in the period are paired by their latest spells, and by just those other spells that share a group. Two spells of one machine never are.
+- Adding infertile eggs to a tray, or taking them away, changes none of the rates that two incubators are compared by.
+- Every two incubators with a tray in the period are paired by their latest spells. Their other spells are paired just when they share a group. Two spells of one machine never are.
 - A pair gets a comparison exactly when both have had fertile eggs in one group. Failing that, it's "Kept apart by a repair" exactly when the two incubators would have had one without repairs. Failing that too, it's "Never in the same month" exactly when both have had fertile eggs from one flock.
 - A machine is never rated below another, called behind it, or named for that under "Is it the machine?", unless it did worse in a group that both had.
 - Eggs outside a pair's shared groups never change its matched eggs, its rates or its verdict.
-- A pair's matched eggs, weighted rates and verdict are those in NOTES.md, with rates rounded down to millionths. That rounding takes no gap across a limit that it's exactly on is only tested.
-- The machines that are named are exactly those whose latest spell is clearly behind a spell of another. All are counted as level only if every pair of latest spells is.
-- The same goes for two flocks, by spell and month, on all the eggs set. Those of poor fertility are named too.
+- A pair's matched eggs, weighted rates and verdict are those in NOTES.md, with rates rounded down to millionths. A gap that's exactly on a limit should stay on it after rounding, but that's only tested.
+- The machines that are named are exactly those whose latest spell is clearly behind a spell of another. They're all called level only if every pair of latest spells is.
+- Flocks are paired, compared and named by the same rules, but by spell and month, and on all the eggs set. Those of poor fertility are named too.
 - A period over 30 days warns of exactly those that the last 30 days would name and it doesn't.
+
+A card on Results counts all the machines or flocks that are named, but lists only three. Which three isn't proved, and the worst flock can be left off (see REVIEWS.md).
 
 **A worker learns nothing of repairs, or of a colleague's sheets** (src/privacy.stet)
 - Each query and mutation about sheets, repairs or results gives a worker the same answer or refusal, whatever repairs there are, and whatever sheets other people have. The one exception is asking for a tray that a colleague holds. Which trays count as held is only tested.
-- That covers the exports that the file lists, and not how long a reply takes. A new query can open a sheet only for its worker or a manager, but it could still give away what's indexed: the owner, incubator, date, label and status. Nothing keeps one from reading the repairs. src/access.tests looks for that in every export.
+- That covers the exports that the file lists, and not how long a reply takes.
+- A query that's added later can open a sheet only for its worker or a manager. It could still give away the repairs, or a sheet's owner, incubator, date, label and status. src/access.tests looks for such leaks in every export.
 
-Five rules are checked on every call, and tested: removed, broken and hatched eggs never exceed the eggs set, no sheet takes a tray that another holds, no name is added to a list twice, no incubator has two repairs in force on one date, and only a manager sets someone else's name. Which spellings count as the same (src/spelling.stet) is only tested.
+**Not proved, but checked on every call, and tested**
+- Removed, broken and hatched eggs never exceed the eggs set.
+- No sheet takes a tray that another holds, and no name is added to a list twice. Which spellings count as the same (src/spelling.stet) is only tested.
+- No incubator has two repairs in force on one date.
+- Only a manager sets someone else's name.
 
-The rest is only tested, by `stet test --scripts`, which needs Node 22.15 and Python 3. That includes which new or corrected sheets are taken, and which repairs; an incubator's list of repairs; the date on which a spell is labelled as starting; all of "Did the repair work?"; the repairs in the grid's headings; the names and the order in each list, and that no pair or suspect comes twice; a square's hatches day by day, and their marks; a pair's number of shared flocks, its figures for each group and the groups that it leaves out; a finding's "behind in 1 of its 2 comparisons", its choice of the widest gap and its fertility figure; accounts; and all that the page shows. The Thai hasn't been read by a native speaker, or seen in a Thai font.
+**The rest is only tested,** by `stet test --scripts`, which needs Node 22.15 and Python 3. That includes:
+- Sheets: which new or corrected ones are refused, which are in Review's queue, what the table of sheets has, and the history that a sheet's screen is sent.
+- Repairs: which are refused, an incubator's list of them, the grid's headings, the starting date in a spell's label, and all of "Did the repair work?".
+- A square's hatches day by day, and their marks.
+- A pair's number of shared flocks, its figures for each group, and the groups that it leaves out.
+- A card's "Behind in 1 of its 2 comparisons", its count of level pairs, its choice of the widest gap, and its fertility figure.
+- The names and the order in each list, and that no pair, machine or flock comes twice.
+- Accounts, invitations and roles.
+
+The Thai hasn't been read by a native speaker, or seen in a Thai font.
 
 ## How large it can get
 With 10,000 sheets, 60 flocks, 20 incubators and up to 200 repairs, the results, the pairs and the table of sheets each take about 0.1 s, whether the sheets span one year or 25. The number of pairs grows as the square of the flocks in a period. With 20 incubators, Results takes up to 0.5 s for 300 flocks, and about 1 s for 1,000. Compare sends every pair, so its Flocks tab is 11 MB before compression for 300, and is refused from about 900. Choose a shorter period then.
