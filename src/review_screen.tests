@@ -3,6 +3,7 @@ import server/scenarios { becomes_true, wait }
 import ./helpers { Hatchery, counts, open_hatchery }
 import ./main { play }
 import ./results
+import ./sheet { Status }
 import ./sheets
 
 with scenarios
@@ -289,5 +290,77 @@ test "Accept all is in Thai too" with test_tabs {
     expect tab.is_visible("อนุมัติใบบันทึก 3 ใบไหม?") and tab.is_visible("ยกเลิก")
     tab.click(css("dialog button", text: "อนุมัติ"))
     expect tab.is_visible("อนุมัติใบบันทึก 3 ใบแล้ว")
+  })
+}
+
+fn correct_to_five(farm: Hatchery, id: Str, label: Str) {
+  farm.correct(id, farm.tray(label, eggs: counts(120, 20, 3, 5)))
+}
+
+fn accept_all(tab: BrowserTab) {
+  tab.click("Accept all")
+  confirm(tab)
+}
+
+fn is_warned(tab: BrowserTab) -> Bool { tab.has_text(css("body"), "has changed since") }
+
+test "Accept all is stopped by a change that came with the manager's own Accept" with test_tabs {
+  (is_correction, is_offline) = (each(true, false), each(false, true))
+  play(() => {
+    farm = open_hatchery()
+    ids = hand_in_many(farm, 4)
+    tab = farm.malee.open_tab("/review")
+    tab.set_network(if is_offline { :offline } else { :late_request(1s) })
+    if not is_offline { tab.click(in_row("Tray T2", "Accept")) }
+    if is_correction {
+      correct_to_five(farm, ids[0], "T1")
+    } else {
+      _ = farm.hand_in(farm.tray("T5"))
+    }
+
+    if is_offline { tab.click(in_row("Tray T2", "Accept")) }
+    tab.set_network(:ok)
+    wait(15s)
+    accept_all(tab)
+    expect is_warned(tab) and trays_in_results(farm) == 1
+
+    accept_all(tab)
+    expect tab.is_visible("{if is_correction { 3 } else { 4 }} sheets are accepted.")
+    expect farm.malee.send(Server.results.overview(:quarter)).total.hatched
+      == if is_correction { 245 } else { 400 }
+  })
+}
+
+test "a correction stops the next try once, however long ago it was made" with test_tabs {
+  is_alone = each(true, false)
+  play(() => {
+    farm = open_hatchery()
+    ids = hand_in_many(farm, 4)
+    tab = farm.malee.open_tab("/review")
+    correct_to_five(farm, ids[0], "T1")
+    wait(12m)
+    tab.click(in_row("Tray T2", "Accept"))
+    expect farm.status(ids[1]) is :accepted
+
+    for status in [Status.waiting, :accepted] {
+      wait(1s)
+      if is_alone { tab.click(in_row("Tray T1", "Accept")) } else { accept_all(tab) }
+      expect farm.status(ids[0]) == status and is_warned(tab) == (status is :waiting)
+    }
+  })
+}
+
+test "a sheet that moves up into the queue stops Accept all once" with test_tabs {
+  play(() => {
+    farm = open_hatchery()
+    _ = hand_in_many(farm, 32)
+    tab = farm.malee.open_tab("/review")
+    tab.click(in_row("Tray T2", "Return"))
+    tab.type("What should nok check?", "Count again")
+    tab.click("Return the sheet")
+    accept_all(tab)
+    expect is_warned(tab) and trays_in_results(farm) == 0
+    accept_all(tab)
+    expect trays_in_results(farm) == 30 and tab.texts(css(".queue h2")) == ["Tray T32"]
   })
 }
