@@ -1,7 +1,7 @@
 # Notes
 
 ## Open questions
-- **Should "Accept all" reach past the queue?** Review shows the earliest 30 waiting sheets, and what a manager accepts has to be what they saw. So with 45 waiting, it asks about those 30 and says that 15 more are waiting, which then take a second press. To do it in one, Review would have to show more.
+None.
 
 ## Rules that always hold
 Who may see and do what:
@@ -18,6 +18,7 @@ Sheets:
 - Nobody hands in a sheet in someone else's name.
 - Only the person who handed a sheet in can change or withdraw it, and only while it isn't accepted. Not even a manager can change someone else's counts.
 - Only a manager accepts or returns a sheet. What they accept, one at a time or together, is what they saw.
+- While Review stays open, a manager never accepts a colleague's new correction without first being warned.
 - Accepting a sheet changes nothing that's written on it, and adds exactly one step to its history.
 - A sheet that has ever been accepted is never deleted. Withdrawing it keeps it as Withdrawn, and then nobody can correct, accept, return or withdraw it again.
 - No tray is counted twice.
@@ -48,7 +49,8 @@ Results:
 - What's carried over belongs to that worker in that browser. It lasts through a reload, and ends when they sign out.
 - Returning a sheet takes a reason. Saving a returned sheet hands it in again, even unchanged, and it can't be accepted before that.
 - Review's queue has the first 30 waiting sheets, from the earliest hatch on. With two or more, it offers "Accept all", which asks once, with their number, and says how many more are waiting behind them. One message then says how many were accepted. Each is an accepted sheet like any other.
-- "Accept all" accepts every sheet that it asked about, and no other, or else none. If someone else has corrected, accepted, returned or withdrawn one of them, or a new sheet has come into the queue while it was on screen, the manager is told that it has changed, and can look and press again.
+- "Accept all" accepts every sheet that it asked about, and no other, or else none. It's stopped once, and says that the queue has changed, if one of its sheets has been corrected, if a sheet has arrived or moved up into the queue, or if one has left it other than by the manager's own decision on that screen.
+- On Review, a correction stops the next Accept or Return of its sheet, even if it was made while the sheet was returned or beyond the first 30. Neither time nor a decision on another sheet takes a warning away. A stopped "Accept all" counts as the warning for every sheet in the queue, and a stopped Accept or Return for that sheet's correction alone.
 - A withdrawn sheet's worker and the managers can still open it, and find it in the table. It's out of the results, the queue and the counts of waiting and returned sheets. One that was never accepted is deleted with its history. The question before withdrawing says which will happen.
 - A sheet whose history has 50 steps can't be handed in again. It can still be accepted, returned, or withdrawn to make way for a new one.
 - No two flocks have the same name, and nor do two incubators. They're retired and never deleted. A retired one stays in the results and on its sheets, but can't be chosen for another.
@@ -82,6 +84,7 @@ The brief is silent on these, and the owner has decided them:
 - Broken eggs count against an incubator, so a hatch rate is ducklings ÷ (eggs set − infertile eggs). An egg that breaks before it's checked is taken as fertile. The grid can show breakage by itself.
 - Accepting isn't final. A manager can return an accepted sheet, and it leaves the results until it's accepted again.
 - A manager may accept a sheet of their own.
+- "Accept all" doesn't reach past the queue's 30.
 - Cleaning and routine servicing aren't repairs, and aren't recorded. The repairs screen says that it's only for work that should change how the machine hatches.
 - Workers don't see the results, since a square of the grid can be one colleague's tray.
 - Poor means a gap of five percentage points, or fertility under 75%.

@@ -18,6 +18,9 @@ A repair cuts a machine's trays into *spells*, and sets aside those that were in
 
 A warning from the last 30 days is a second look at the same trays, so it gives chance a second try.
 
+## Other limits
+- **Review warns only of changes since it was opened.** Reopening it, even by Back, starts afresh, and so does a successful "Accept all". For a sheet that was out of the queue until it had been corrected, "since" goes by the device's clock.
+
 ## What's proved, and what's tested
 `stet prove` shows what's listed here, for any saved sheets. Each proof ends at the server's reply, so nothing that the page shows or sends is proved. Nor is anything about a call that panics. The proofs trust Stet's store, and that signing in finds the right person and role.
 
@@ -46,7 +49,7 @@ The rule is that what a manager accepts is what they saw. The server's half of t
 - A new sheet or a correction, unless it's refused, is saved as it was typed.
 - Only `hand_in`, `correct`, `withdraw`, `accept`, `accept_all` and `send_back` can build a sheet to save. An export that's added later could still pass them a version that nobody saw, or delete a never-accepted sheet of its caller's without asking for a version.
 
-The page's half is only tested. Review redraws a sheet when it changes, and from then on asks for the new version. It's meant to warn the manager first, but doesn't always (see REVIEWS.md). So "Accept all" can take a correction or a new sheet that they haven't noticed.
+The page's half is only tested, against a model (src/review_warnings.tests). Review redraws a sheet when it changes, but doesn't ask for the new version until it has warned the manager.
 
 **The results** (src/fairness.stet has the definitions). In a comparison, each spell counts as a machine, and trays that are set aside are left out.
 - They come from just the period's accepted sheets, each counted once.
@@ -95,6 +98,7 @@ With 10,000 sheets, 60 flocks, 20 incubators and up to 200 repairs, the results,
 - src/state.stet has the saved data and its rules, and src/access.stet says who may see and do what.
 - src/study.stet, grid.stet, spells.stet, groups.stet, comparison.stet, findings.stet and recoveries.stet work out the results.
 - src/fairness.stet and privacy.stet are only for proofs, and never run.
+- site/src/noticed.stet keeps track of what a manager has been told on Review.
 - site/src/ has the screens. Each file has its own English words, and site/catalogs/th.json has the Thai. `stet build` lists what's untranslated, apart from the table of refusals in src/access.stet.
 
 The tables and the grid are Stet's data_table, and the dialogs, menus, tabs and toasts are its widgets. The combobox is left out, since a phone's own picker suits a worker's short lists better, and so are tooltips, since every figure is printed where a finger can't hover. Stet has no charts here, so those are drawn by hand.

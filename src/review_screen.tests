@@ -284,8 +284,13 @@ test "a sheet that the manager's own late save brings into the queue isn't accep
 test "Accept all is in Thai too" with test_tabs {
   play(() => {
     farm = open_hatchery()
-    _ = hand_in_three(farm)
+    ids = hand_in_three(farm)
     tab = farm.malee.open_tab("/review?lang=th")
+    correct_to_five(farm, ids[0], "T1")
+    tab.click("อนุมัติทั้งหมด")
+    tab.click(css("dialog button", text: "อนุมัติ"))
+    expect tab.has_text(css("body"), "รายการรอตรวจเปลี่ยนไป")
+
     tab.click("อนุมัติทั้งหมด")
     expect tab.is_visible("อนุมัติใบบันทึก 3 ใบไหม?") and tab.is_visible("ยกเลิก")
     tab.click(css("dialog button", text: "อนุมัติ"))
@@ -362,5 +367,35 @@ test "a sheet that moves up into the queue stops Accept all once" with test_tabs
     expect is_warned(tab) and trays_in_results(farm) == 0
     accept_all(tab)
     expect trays_in_results(farm) == 30 and tab.texts(css(".queue h2")) == ["Tray T32"]
+  })
+}
+
+test "a double click on Accept doesn't get past the warning" with test_tabs {
+  play(() => {
+    farm = open_hatchery()
+    id = farm.hand_in(farm.tray("T1"))
+    tab = farm.malee.open_tab("/review")
+    correct_to_five(farm, id, "T1")
+    wait(15s)
+    tab.double_click("Accept")
+    expect is_warned(tab) and farm.status(id) is :waiting
+  })
+}
+
+test "a try that doesn't reach the server isn't taken for a warning" with test_tabs {
+  play(() => {
+    farm = open_hatchery()
+    id = farm.hand_in(farm.tray("T1"))
+    tab = farm.malee.open_tab("/review")
+    correct_to_five(farm, id, "T1")
+    wait(15s)
+    tab.set_network(:offline)
+    tab.click("Accept")
+    wait(1m)
+    tab.set_network(:ok)
+    wait(15s)
+    expect not is_warned(tab)
+    tab.click("Accept")
+    expect is_warned(tab) and farm.status(id) is :waiting
   })
 }

@@ -99,3 +99,27 @@ test "a worker who was told that a sheet would be deleted is stopped if that has
     expect farm.status(id) is :returned
   })
 }
+
+test "on a sheet's own screen, a correction stops Accept once, unless it brought the button"
+    with test_tabs {
+  was_returned = each(false, true)
+  play(() => {
+    farm = open_hatchery()
+    id = farm.hand_in(farm.tray("A1"))
+    if was_returned { farm.send_back(id) }
+    tab = farm.malee.open_tab("/sheets/{id}")
+    farm.correct(id, farm.tray("A2"))
+    wait(15s)
+    if not was_returned {
+      tab.click("Accept")
+      expect tab.has_text(css("body"), "has changed since") and farm.status(id) is :waiting
+    }
+
+    tab.click("Accept")
+    wait(1s)
+    tab.click("Return")
+    tab.type("What should nok check?", "Count again")
+    tab.click("Return the sheet")
+    expect tab.texts(css("h3")).reversed()[..2] == ["malee returned it", "malee accepted it"]
+  })
+}

@@ -181,6 +181,7 @@
   "site/src/review_screen.Say.empty: Nothing is waiting. New sheets appear here as they’re handed in.": "ไม่มีรายการรอตรวจ ใบบันทึกใหม่จะแสดงที่นี่เมื่อมีคนส่ง",
   "site/src/review_screen.Say.leaves_results: The sheet will leave the results until it’s accepted again.": "ใบบันทึกนี้จะไม่นับรวมในผล จนกว่าจะอนุมัติอีกครั้ง",
   "site/src/review_screen.Say.more_waiting: {count, plural, one {# more is} other {# more are}} waiting, and will appear here next.": "ยังมีอีก {count, number} ใบที่รอตรวจ ซึ่งจะแสดงที่นี่ต่อไป",
+  "site/src/review_screen.Say.queue_changed: The queue has changed since you saw it, so nothing was accepted. Please check it and try again.": "รายการรอตรวจเปลี่ยนไปหลังจากที่คุณเห็น จึงยังไม่ได้อนุมัติใบใดเลย โปรดตรวจสอบแล้วลองอีกครั้ง",
   "site/src/review_screen.Say.returned: Tray {label} is returned.": "ส่งถาด {label} กลับแล้ว",
   "site/src/review_screen.Say.send_back: Return": "ส่งกลับ",
   "site/src/review_screen.Say.subtitle: A sheet counts in the results once you’ve accepted it. The earliest hatches come first.": "ใบบันทึกจะนับรวมในผลเมื่อคุณอนุมัติแล้ว ถาดที่ฟักออกก่อนจะแสดงก่อน",

@@ -1,14 +1,16 @@
 // The manager's queue of sheets, and the buttons that accept or return one.
-import calls
+import calls { CallError, Seen }
 import messages
 import widgets/dialog
 import widgets/toasts
 import ../../share/eggs { Tally }
 import ../../src/account
 import ../../src/review
-import ../../src/shown_sheet { ShownSheet }
+import ../../src/sheet { Reason }
+import ../../src/shown_sheet { Revision, ShownSheet }
 import ./figures { EggBar, Legend, Rates }
 import ./layout { Heading }
+import ./noticed { Noticed }
 import ./sheet_parts { origin, tray_title }
 import ./shell { Shell }
 
@@ -29,43 +31,92 @@ table Say                    | text: Literal? {
   leaves_results             | `The sheet will leave the results until it’s accepted again.`
   confirm_return             | `Return the sheet`
   returned(label: Text)      | `Tray {label} is returned.`
+  queue_changed              | `The queue has changed since you saw it, so nothing was accepted. Please check it and try again.`
   cancel                     | `Cancel`
 }
 
 Say is translated
 
+// The code of a refusal that tells the manager of someone else's change.
+const changed = "changed_elsewhere"
+
 view ReviewScreen() at "/review" in Shell {
   live queue = await Server.review.queue()
   live profile = await Server.account.profile()
-  live decision = calls.deciding_on(@queue.map(sheet => sheet.revision))
+
+  // `calls.deciding_on` won't do for a list that's worked through. It overlooks a change that comes
+  // with the answer to another decision, and forgets one after ten minutes.
+  var noticed = Noticed(@queue, Clock.now())
+
+  task follow_the_queue {
+    restart on @queue
+
+    @noticed.follow(@queue)
+  }
+
+  fn decide(sheet: ShownSheet, send: fn(Seen<Revision>) fails CallError) {
+    // allow(unchecked-edit): this is the revision that they've noticed, and not the one that's drawn
+    await send(Seen.of(@noticed.revision_of(sheet))) catch e {
+      if e.code == changed and @queue.first_where(it => it.id == sheet.id) is some(latest) {
+        @noticed.warned_of(latest)
+      }
+
+      fail e
+    }
+
+    @noticed.decided_on(sheet.id)
+  }
 
   fn accept_all() {
     // The queue may move on while they're being asked, and their answer is about these sheets.
-    seen = copy @decision.seen
-    more = @profile.sheets_to_review - seen.value.size
+    asked = copy @queue
+    more = @profile.sheets_to_review - asked.size
     is_sure = await dialog.confirm(
-      say(:confirm_all(seen.value.size)),
+      say(:confirm_all(asked.size)),
       detail: if more > 0 { say(:more_waiting(more)) } else { "" },
       accept: say(:accept),
     )
     if not is_sure { return }
-    count = await Server.review.accept_all(seen)
+    if not @noticed.has_all(asked) or not @noticed.has_all(@queue) { warn_of_the_queue() }
+
+    // allow(unchecked-edit): they've noticed all of these
+    seen = Seen.of(asked.map(sheet => sheet.revision))
+    count = await Server.review.accept_all(seen) catch e {
+      if e.code == changed { warn_of_the_queue() }
+      fail e
+    }
+
+    @noticed = Noticed(@queue, Clock.now())
     toasts.show(say(:all_accepted(count)), kind: :success)
   }
 
+  fn warn_of_the_queue() {
+    @noticed.warned_of_all(@queue)
+    fail calls.invalid(say(:queue_changed))
+  }
+
   <Heading title={say(:title)} subtitle={say(:subtitle)}>
-    // If this were only drawn when it's needed, `decision` would overlook the changes before that.
-    <button class="primary" hidden={@queue.size < 2} on.click={await accept_all()}>
-      {say(:accept_all)}
-    </button>
+    if @queue.size >= 2 {
+      <button class="primary" on.click={await accept_all()}>{say(:accept_all)}</button>
+    }
   </Heading>
   if @queue.is_empty() { <p class="empty">{say(:empty)}</p> }
   <ul class="queue" tabindex="-1">
-    for sheet in @queue { <QueuedSheet sheet={sheet}/> }
+    for sheet in @queue {
+      <QueuedSheet sheet={sheet}>
+        <DecisionButtons
+          sheet={sheet}
+          on.accept={await decide(sheet, seen => await Server.review.accept(seen))}
+          on.send_back={
+            await decide(sheet, seen => await Server.review.send_back(seen, value.reason))
+          }
+        />
+      </QueuedSheet>
+    }
   </ul>
 }
 
-view QueuedSheet(sheet: ShownSheet) {
+view QueuedSheet(sheet: ShownSheet, children: view()) {
   live tray = sheet.written.tray
   live tally = Tally.of(@tray.counts)
 
@@ -80,7 +131,7 @@ view QueuedSheet(sheet: ShownSheet) {
     <Legend tally={@tally}/>
     if latest_reason(sheet) is some(reason) { <p class="muted">{say(:was_returned(reason))}</p> }
     if not @tray.remark.is_blank() { <q>{@tray.remark}</q> }
-    <footer class="row"><DecisionButtons sheet={sheet}/></footer>
+    <footer class="row">children()</footer>
   </li>
 }
 
@@ -92,15 +143,16 @@ fn latest_reason(sheet: ShownSheet) -> Text? {
   none
 }
 
-pub view DecisionButtons(sheet: ShownSheet) {
-  live decision = calls.deciding_on(sheet.revision)
+pub data Returning { reason: Reason }
+
+pub view DecisionButtons(sheet: ShownSheet, on.accept, on.send_back: Returning) {
   var is_asking = false
 
   if sheet.may_accept {
     <button
       class="primary"
       on.click={
-        await Server.review.accept(@decision.seen)
+        await on.accept()
         toasts.show(say(:accepted(sheet.written.tray.label)), kind: :success)
       }
     >
@@ -114,7 +166,7 @@ pub view DecisionButtons(sheet: ShownSheet) {
     <dialog.Dialog aria-label={say(:confirm_return)} on.close={@is_asking = false}>
       <form
         on.submit={
-          await Server.review.send_back(@decision.seen, form)
+          await on.send_back(form)
           toasts.show(say(:returned(sheet.written.tray.label)))
           @is_asking = false
         }

@@ -5,6 +5,7 @@ import messages
 import router
 import widgets/dialog
 import ../../share/eggs { Tally }
+import ../../src/review
 import ../../src/sheets
 import ../../src/shown_sheet { ShownSheet, ShownStep }
 import ./figures { EggTray, Legend, Rates }
@@ -31,10 +32,15 @@ Say is translated
 view SheetScreen(id: Text) at "/sheets/{id}" in Shell {
   live sheet = await Server.sheets.one(id)
   live tally = Tally.of(@sheet.written.tray.counts)
+  live decision = calls.deciding_on(@sheet.revision)
 
   <Heading title={tray_title(@sheet.written.tray.label)} subtitle={origin(@sheet.written)}>
     if @sheet.may_change { <OwnerButtons sheet={@sheet}/> }
-    <DecisionButtons sheet={@sheet}/>
+    <DecisionButtons
+      sheet={@sheet}
+      on.accept={await Server.review.accept(@decision.seen)}
+      on.send_back={await Server.review.send_back(@decision.seen, value.reason)}
+    />
   </Heading>
   <ReturnNotice sheet={@sheet}/>
   <div class="columns">
