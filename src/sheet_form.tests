@@ -205,3 +205,33 @@ test "a colleague who signs in on the same tablet isn't offered the last incubat
     expect offered(tab) == ("", "2027-03-01")
   })
 }
+
+fn sleep_until_morning(tab: BrowserTab) {
+  tab.hide()
+  wait(16h)
+  tab.show()
+}
+
+test "an entry that's taken back doesn't keep yesterday's date and incubator" with test_tabs {
+  set_time_limit(2m)
+  entry = each("rubbed out", "flock", "left")
+  play(() => {
+    farm = open_hatchery()
+    tab = farm.nok.open_tab("/new")
+    fill_in(tab, hatched: "90")
+    tab.click("Hand in")
+    if entry == "flock" {
+      for choice in ["North", "Choose…"] { tab.type("Flock", choice) }
+    } else {
+      tab.type("Tray label", "A")
+      if entry == "rubbed out" { tab.press("backspace") }
+    }
+
+    sleep_until_morning(tab)
+    if entry == "left" {
+      expect tab.value("Tray label") == "A" and offered(tab) == (farm.id("M2"), "2027-03-01")
+    } else {
+      expect offered(tab) == ("", "2027-03-02")
+    }
+  })
+}
