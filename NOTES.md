@@ -22,6 +22,7 @@ Sheets:
 - Accepting a sheet changes nothing that's written on it, and adds exactly one step to its history.
 - A sheet that has ever been accepted is never deleted. Withdrawing it keeps it as Withdrawn, and then nobody can correct, accept, return or withdraw it again.
 - No tray is counted twice.
+- A New sheet form with nothing entered offers the last sheet's incubator and date for two hours, and otherwise today and no incubator.
 - A sheet always names a flock and an incubator that are on the lists.
 - A sheet's history is never rewritten. Each change adds one step, which has the name of whoever made it and the time, and matches the sheet's new status and counts.
 
@@ -45,7 +46,7 @@ Results:
 - A tray is known by its incubator, its hatch date and its label. A second sheet for it is refused, unless the first has been returned or withdrawn. That refusal does tell a worker that someone has handed the tray in.
 - Two labels or names are the same if they differ only in case, in the amount of space between or around words, in invisible characters, in the script of their digits (๑ and 1), or in how a Thai syllable was typed (เเ and แ, or the order of its marks). "A1" and "A 1" are different. One that shows nothing is refused. If an older release saved the same one twice, both stay, and neither can be edited without changing it.
 - A tray holds 1 to 10,000 eggs. Its hatch date is from 2000 up to today, in Thailand.
-- For two hours after a new sheet is handed in, across midnight too, the form starts with that sheet's incubator and date. Otherwise it offers today and no incubator. An open form follows the clock to within a minute. It never fills in the flock, or overwrites what the worker has entered.
+- A new sheet's incubator and date are carried over across midnight too, and an open form follows the clock to within a minute. A form whose fields are all as they were offered has nothing entered, whatever was typed and taken back. It never fills in the flock, or overwrites what the worker has entered.
 - What's carried over belongs to that worker in that browser. It lasts through a reload, and ends when they sign out.
 - Returning a sheet takes a reason. Saving a returned sheet hands it in again, even unchanged, and it can't be accepted before that.
 - Review's queue has the first 30 waiting sheets, from the earliest hatch on. With two or more, it offers "Accept all", which asks once, with their number, and says how many more are waiting behind them. One message then says how many were accepted. Each is an accepted sheet like any other.

@@ -235,3 +235,22 @@ test "an entry that's taken back doesn't keep yesterday's date and incubator" wi
     }
   })
 }
+
+test "following the clock doesn't erase a sheet that's waiting to be continued" with test_tabs {
+  set_time_limit(2m)
+  play(() => {
+    farm = open_hatchery()
+    tab = farm.nok.open_tab("/new")
+    fill_in(tab, hatched: "90")
+    tab.click("Hand in")
+    tab.type("Tray label", "A2")
+    wait(3h)
+    tab.reload()
+    tab.type("Eggs set", "1")
+    tab.press("backspace")
+    sleep_until_morning(tab)
+    expect offered(tab) == ("", "2027-03-02")
+    tab.click("Continue here")
+    expect tab.value("Tray label") == "A2" and offered(tab) == (farm.id("M2"), "2027-03-01")
+  })
+}

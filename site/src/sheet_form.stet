@@ -1,4 +1,5 @@
 // The screens on which a worker writes a sheet.
+import browser
 import drafts
 import editing { Draft }
 import icons { Icon }
@@ -68,22 +69,63 @@ LastSheet is Json
 
 const carried_over_for = 2h
 
+// What a form with nothing entered holds.
+data Offer { incubator_id: Text, hatched_on: time.Date }
+
+Offer is Json
+
+fn Offer.fill(self, edit tray: Draft<Tray>) {
+  tray.hatched_on.set(@hatched_on)
+  tray.incubator_id.set(@incubator_id)
+}
+
+fn is_as_offered(tray: Draft<Tray>, offer: Offer) -> Bool {
+  tray == Draft<Tray>.blank().preset((edit blank) => offer.fill(edit blank))
+}
+
+// A half-filled sheet keeps the offer that it was begun with, even through a reload.
+data BegunSheet { draft_id: Text, offer: Offer }
+
+BegunSheet is Json
+
 view NewSheetForm(flocks: [Listing], incubators: [Listing]) {
   live last_sheet = storage.slot<LastSheet?>("last sheet", none, shows_notice: false)
   var now = Clock.now()
-  live today = calendar.today(@now)
-  live carried_over = if @last_sheet.value is some(last)
-      and @now < last.handed_in_at + carried_over_for {
-    last
+  live offer = if @last_sheet.value is some(last) and @now < last.handed_in_at + carried_over_for {
+    Offer { incubator_id: last.incubator_id, hatched_on: last.hatched_on }
   } else {
-    none
+    Offer { incubator_id: "", hatched_on: calendar.today(@now) }
   }
 
-  // A new preset is ignored once the worker has begun a sheet.
-  var draft = Draft<Tray>.blank().preset((edit tray) => {
-    tray.hatched_on.set(@carried_over?.hatched_on else @today)
-    tray.incubator_id.set(@carried_over?.incubator_id else "")
-  })
+  var draft = Draft<Tray>.blank().preset((edit tray) => @offer.fill(edit tray))
+  var began_with = @offer
+  live begun = storage.slot<BegunSheet?>("begun sheet", none, shows_notice: false)
+
+  // The device may also have other tabs' drafts, or one that's waiting for "Continue here".
+  live stored_draft = drafts.all.first_where(it => it.has_form and it.unshown.is_empty())
+
+  // A draft ignores a new offer from its first edit until it's reset, even if that edit is undone.
+  task follow_the_offer {
+    restart on @offer, @draft, @stored_draft
+
+    if is_as_offered(@draft, @offer) {
+      @began_with = @offer
+      return
+    }
+
+    if @stored_draft is some(stored) {
+      if @begun.value is some(sheet) and sheet.draft_id == stored.id {
+        @began_with = sheet.offer
+      } else {
+        @begun.set(BegunSheet { draft_id: stored.id, offer: @began_with })
+      }
+    }
+
+    if is_as_offered(@draft, @began_with)
+        and document.get_element_by_id("new-sheet")?.as<HTMLFormElement>() is some(element) {
+      await element.reset()
+    }
+  }
 
   // The hatch room's tablet may be left on this screen overnight. Its timers stop while it's
   // asleep, so this also looks at the clock as soon as it wakes.
@@ -97,6 +139,7 @@ view NewSheetForm(flocks: [Listing], incubators: [Listing]) {
   }
 
   <form
+    id="new-sheet"
     class="sheet-form"
     edits={edit @draft}
     key={1}
@@ -105,7 +148,7 @@ view NewSheetForm(flocks: [Listing], incubators: [Listing]) {
       toasts.show(say(:handed_in(@draft.label.text())), kind: :success)
       @last_sheet.set(LastSheet {
         incubator_id: @draft.incubator_id.text(),
-        hatched_on: @draft.hatched_on.value() else @today,
+        hatched_on: @draft.hatched_on.value() else @offer.hatched_on,
         handed_in_at: Clock.now(),
       })
       form.reset()
