@@ -4,6 +4,7 @@ import ./account { sign_in_by_form, worker }
 import ./helpers { counts, open_hatchery }
 import ./main { play }
 import ./review
+import ./sheets
 
 with scenarios
 
@@ -252,5 +253,43 @@ test "following the clock doesn't erase a sheet that's waiting to be continued" 
     expect offered(tab) == ("", "2027-03-02")
     tab.click("Continue here")
     expect tab.value("Tray label") == "A2" and offered(tab) == (farm.id("M2"), "2027-03-01")
+  })
+}
+
+test "a sheet is carried over if it was saved, though the page was reloaded before its reply"
+    with test_tabs {
+  set_time_limit(2m)
+  is_refused = each(false, true)
+  play(() => {
+    farm = open_hatchery()
+    if is_refused {
+      _ = worker("lek")
+        .send(Server.sheets.hand_in(farm.tray("A2", incubator: "M2", on: "2027-02-28")))
+    }
+
+    tab = farm.nok.open_tab("/new")
+    fill_in(tab, hatched: "90")
+    tab.type("Incubator", "M1")
+    tab.type("Hatch date", "2027-02-27")
+    tab.click("Hand in")
+    wait(1m)
+    fill_in(tab, hatched: "90")
+    tab.type("Tray label", "A2")
+    tab.type("Hatch date", "2027-02-28")
+    tab.set_network(:late_reply(10s))
+    tab.click("Hand in")
+    tab.reload()
+    if is_refused {
+      expect tab.has_text(css("form"), "This wasn't saved.")
+      tab.click("Discard")
+      expect offered(tab) == (farm.id("M1"), "2027-02-27")
+    } else {
+      expect tab.is_visible("The form that you sent before this page loaded was saved.")
+      expect offered(tab) == (farm.id("M2"), "2027-02-28")
+    }
+
+    expect farm.malee.send(Server.review.queue()).size == 2
+    wait(2h + 5m)
+    expect offered(tab) == ("", "2027-03-01")
   })
 }
