@@ -293,3 +293,39 @@ test "a sheet is carried over if it was saved, though the page was reloaded befo
     expect offered(tab) == ("", "2027-03-01")
   })
 }
+
+test "a form in a second tab is offered a sheet only once that's saved" with test_tabs {
+  is_refused = each(false, true)
+  play(() => {
+    farm = open_hatchery()
+    if is_refused { _ = farm.hand_in(farm.tray("A1", incubator: "M2")) }
+    (tab, other) = (farm.nok.open_tab("/new"), farm.nok.open_tab("/new"))
+    fill_in(tab, hatched: "90")
+    tab.set_network(:late_request(1s))
+    tab.click("Hand in")
+    expect other.value("Incubator") == ""
+    wait(5s)
+    expect other.value("Incubator") == if is_refused { "" } else { farm.id("M2") }
+  })
+}
+
+test "a sheet that's refused and then rubbed out carries nothing over" with test_tabs {
+  (hatched, is_reloaded) = (each("90", "999"), each(false, true))
+  play(() => {
+    farm = open_hatchery()
+    _ = farm.hand_in(farm.tray("A1", incubator: "M2"))
+    tab = farm.nok.open_tab("/new")
+    fill_in(tab, hatched)
+    tab.click("Hand in")
+    if is_reloaded { tab.reload() }
+    for field in ["Flock", "Incubator"] { tab.type(field, "Choose…") }
+    for field in [
+      "Tray label", "Eggs set", "Infertile removed", "Eggs broken", "Ducklings hatched",
+    ] {
+      tab.type(field, "")
+    }
+
+    tab.reload()
+    expect offered(tab) == ("", "2027-03-01")
+  })
+}

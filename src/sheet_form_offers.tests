@@ -1,10 +1,12 @@
 // Plays any mix of entries, sheets and pauses on the New sheet form. After each, the form has to
 // hold what the worker has entered, and the incubator and date that NOTES.md says it offers.
-import test_tabs { BrowserTab }
+import test_server { NetworkMode, every_time }
+import test_tabs { BrowserTab, css }
 import server/scenarios { wait }
 import ../share/calendar
 import ./helpers { Hatchery, open_hatchery }
 import ./main { play }
+import ./sheets
 
 with scenarios
 
@@ -25,7 +27,21 @@ table Batch | incubator: Str | date: Str {
   second    | "M2"           | "2027-02-28"
 }
 
-type Move = enter(Field) | take_back_one | slip(Field) | hand_in(Batch) | sleep | reload
+// What becomes of a sheet. One that's `sent_again` is lost at the first try, and one that's
+// `saved_unheard` gets no reply until the page has given up on it.
+type Fate = saved | saved_unheard | sent_again | lost | refused | incomplete
+
+// What the worker does while its reply is on its way.
+type Meanwhile = waits | follows_a_link | reloads | opens_another_screen | closes_the_tab
+
+type Move =
+  | enter(Field)
+  | take_back_one
+  | slip(Field)
+  | hand_in(Batch, Fate, Meanwhile)
+  | sleep
+  | reload
+
 type Moves = List<Move> where it.size <= 8
 
 data Offer { incubator: Text, date: Text }
@@ -78,7 +94,7 @@ fn Shift.make(edit self, move: Move) {
       @enter(field)
       @take_back()
     }
-    :hand_in(batch) => @hand_in(batch)
+    :hand_in(batch, fate, meanwhile) => @hand_in(batch, fate, meanwhile)
     :sleep => {
       @tab.hide()
       wait(65m, jumps: 1)
@@ -103,7 +119,7 @@ fn Shift.take_back(edit self) {
   if @entered.is_empty() { @began_with = none }
 }
 
-fn Shift.hand_in(edit self, batch: Batch) {
+fn Shift.hand_in(edit self, batch: Batch, fate: Fate, meanwhile: Meanwhile) {
   @sheets += 1
   for field in Field.all {
     @tab.type(field.title, match field {
@@ -114,10 +130,58 @@ fn Shift.hand_in(edit self, batch: Batch) {
     })
   }
 
-  @tab.click("Hand in")
-  @last = (batch, Clock.now())
+  if fate is :incomplete { @tab.type("Eggs set", "") }
+  if fate is :refused {
+    tray = @farm.tray("T{@sheets}", incubator: batch.incubator, on: batch.date)
+    _ = @farm.malee.send(Server.sheets.hand_in(tray))
+  }
+
+  if fate is :sent_again {
+    @send(:lost_request(every_time), :reloads)
+    if @tab.is_visible("Continue here") { @tab.click("Continue here") }
+  }
+
+  network: NetworkMode = match fate {
+    :saved_unheard => :lost_reply(every_time)
+    :lost => :lost_request(every_time)
+    else => :late_reply(10s)
+  }
+
+  @send(network, meanwhile)
+  if fate is :saved_unheard { @tab.reload() }  // The page doesn't ask again by itself.
+  if fate is :saved | :saved_unheard | :sent_again {
+    @last = (batch, Clock.now())
+  } else {
+    @tab.reload()
+    @tab.click("Discard")
+  }
+
   @entered.clear()
   @began_with = none
+}
+
+fn Shift.send(edit self, network: NetworkMode, meanwhile: Meanwhile) {
+  @tab.set_network(network, optional: true)
+  @tab.click("Hand in")
+  match meanwhile {
+    :waits => wait(1m)
+    :follows_a_link => {
+      @tab.click(css("nav a", text: "Sheets"))
+      wait(1m)
+    }
+    :reloads => @tab.reload()
+    :opens_another_screen => @tab.visit("/sheets")
+    :closes_the_tab => {
+      @tab.close()
+      @tab = @farm.nok.open_tab("/new")
+    }
+  }
+
+  @tab.set_network(:ok)
+  wait(20s)
+  if meanwhile is :follows_a_link | :opens_another_screen {
+    @tab.click(css("nav a", text: "New sheet"))
+  }
 }
 
 fn Shift.expect_the_form(self) {
@@ -136,13 +200,27 @@ test "the form keeps what's entered, and otherwise follows the clock" (moves: Mo
 
 test "an entry in any field holds the offer, until it's taken back" with test_tabs {
   set_time_limit(3m)
-  work_through([:hand_in(:first), :enter(each(Field.all)), :sleep, :sleep, :take_back_one])
+  work_through([
+    :hand_in(:first, :saved, :waits),
+    :enter(each(Field.all)),
+    :sleep,
+    :sleep,
+    :take_back_one,
+  ])
 }
 
 test "so it does through a reload, before or after the offer has changed" with test_tabs {
   set_time_limit(3m)
   meanwhile = each<List<Move>>([:reload, :sleep, :sleep], [:sleep, :sleep, :reload])
   work_through(
-    [Move.hand_in(:first), :enter(each(:label, :incubator))] + meanwhile + [:take_back_one]
+    [Move.hand_in(:first, :saved, :waits), :enter(each(:label, :incubator))]
+      + meanwhile
+      + [:take_back_one]
   )
+}
+
+test "a sheet is carried over exactly when it's saved, whenever the page finds out" with test_tabs {
+  set_time_limit(3m)
+  second = Move.hand_in(:second, each(Fate.all), each(Meanwhile.all))
+  work_through([:hand_in(:first, :saved, :waits), second])
 }
