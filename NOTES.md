@@ -47,7 +47,7 @@ Results:
 - Two labels or names are the same if they differ only in case, in the amount of space between or around words, in invisible characters, in the script of their digits (๑ and 1), or in how a Thai syllable was typed (เเ and แ, or the order of its marks). "A1" and "A 1" are different. One that shows nothing is refused. If an older release saved the same one twice, both stay, and neither can be edited without changing it.
 - A tray holds 1 to 10,000 eggs. Its hatch date is from 2000 up to today, in Thailand.
 - A new sheet's incubator and date are carried over across midnight too, and an open form follows the clock to within a minute. A form whose fields are all as they were offered has nothing entered, whatever was typed and taken back. It never fills in the flock, or overwrites what the worker has entered.
-- What's carried over belongs to that worker in that browser. It lasts through a reload, and ends when they sign out.
+- What's carried over belongs to that worker in that browser. It lasts through a reload, and ends when they sign out. A sheet is carried over once the page knows that it's saved, even if that's after a reload, and its two hours run from the press of "Hand in". One that's refused or lost carries nothing over.
 - Returning a sheet takes a reason. Saving a returned sheet hands it in again, even unchanged, and it can't be accepted before that.
 - Review's queue has the first 30 waiting sheets, from the earliest hatch on. With two or more, it offers "Accept all", which asks once, with their number, and says how many more are waiting behind them. One message then says how many were accepted. Each is an accepted sheet like any other.
 - "Accept all" accepts every sheet that it asked about, and no other, or else none. It's stopped once, and says that the queue has changed, if one of its sheets has been corrected, if a sheet has arrived or moved up into the queue, or if one has left it other than by the manager's own decision on that screen.

@@ -329,3 +329,13 @@ test "a sheet that's refused and then rubbed out carries nothing over" with test
     expect offered(tab) == ("", "2027-03-01")
   })
 }
+
+test "nor does a single entry that's sent by mistake and taken back" with test_tabs {
+  play(() => {
+    tab = open_hatchery().nok.open_tab("/new")
+    tab.type("Incubator", "M2")
+    tab.click("Hand in")
+    tab.type("Incubator", "Choose…")
+    expect offered(tab) == ("", "2027-03-01")
+  })
+}

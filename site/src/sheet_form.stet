@@ -67,6 +67,11 @@ data LastSheet { incubator_id: Text, hatched_on: time.Date, handed_in_at: Moment
 
 LastSheet is Json
 
+// A sheet that has been sent, and isn't yet known to be saved.
+data SentSheet { draft_id: Text, sheet: LastSheet }
+
+SentSheet is Json
+
 const carried_over_for = 2h
 
 // What a form with nothing entered holds.
@@ -90,6 +95,8 @@ BegunSheet is Json
 
 view NewSheetForm(flocks: [Listing], incubators: [Listing]) {
   live last_sheet = storage.slot<LastSheet?>("last sheet", none, shows_notice: false)
+  live sent = storage.slot<SentSheet?>("sent sheet", none, shows_notice: false)
+  live begun = storage.slot<BegunSheet?>("begun sheet", none, shows_notice: false)
   var now = Clock.now()
   live offer = if @last_sheet.value is some(last) and @now < last.handed_in_at + carried_over_for {
     Offer { incubator_id: last.incubator_id, hatched_on: last.hatched_on }
@@ -99,7 +106,6 @@ view NewSheetForm(flocks: [Listing], incubators: [Listing]) {
 
   var draft = Draft<Tray>.blank().preset((edit tray) => @offer.fill(edit tray))
   var began_with = @offer
-  live begun = storage.slot<BegunSheet?>("begun sheet", none, shows_notice: false)
 
   // The device may also have other tabs' drafts, or one that's waiting for "Continue here".
   live stored_draft = drafts.all.first_where(it => it.has_form and it.unshown.is_empty())
@@ -127,6 +133,18 @@ view NewSheetForm(flocks: [Listing], incubators: [Listing]) {
     }
   }
 
+  // After a reload or a lost reply, Autosave asks the server, and erases the draft if it was saved.
+  // An unsaved draft can go too, so `sent` is cleared once that's shown as unsaved, or is edited.
+  task find_out_if_saved {
+    run while Server.sheets.hand_in.pending.is_empty()
+    restart on drafts.all
+
+    unanswered = @sent.value else return
+    status = drafts.all.first_where(it => it.id == unanswered.draft_id)?.status
+    if status is none { @last_sheet.set(unanswered.sheet) }
+    if status is none | some(:not_saved | :restored) { @sent.set(none) }
+  }
+
   // The hatch room's tablet may be left on this screen overnight. Its timers stop while it's
   // asleep, so this also looks at the clock as soon as it wakes.
   task follow_the_clock {
@@ -143,14 +161,21 @@ view NewSheetForm(flocks: [Listing], incubators: [Listing]) {
     class="sheet-form"
     edits={edit @draft}
     key={1}
+    on.input={if @sent.value is some(it) and it.draft_id == @stored_draft?.id { @sent.set(none) }}
     on.submit={
-      _ = await Server.sheets.hand_in(form)
-      toasts.show(say(:handed_in(@draft.label.text())), kind: :success)
-      @last_sheet.set(LastSheet {
+      sheet = LastSheet {
         incubator_id: @draft.incubator_id.text(),
         hatched_on: @draft.hatched_on.value() else @offer.hatched_on,
         handed_in_at: Clock.now(),
-      })
+      }
+      if @stored_draft is some(stored) and stored.is_stored {
+        @sent.set(SentSheet { draft_id: stored.id, sheet })
+      }
+
+      _ = await Server.sheets.hand_in(form)
+      toasts.show(say(:handed_in(@draft.label.text())), kind: :success)
+      @last_sheet.set(sheet)
+      @sent.set(none)
       form.reset()
     }
   >
