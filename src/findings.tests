@@ -74,7 +74,7 @@ test "a flock is blamed for poor fertility, even with nothing to compare it to" 
   })
 }
 
-test "the worst three flocks are named, and a link leads to the rest" with test_tabs {
+test "the worst three flocks are named, and the rest are a press away" with test_tabs {
   play(() => {
     var farm = open_hatchery()
     for n in 1..=5 {
@@ -86,7 +86,52 @@ test "the worst three flocks are named, and a link leads to the rest" with test_
     expect tab.is_visible("Yes, 4 flocks are behind")
     expect tab.texts(css(".finding b")) == ["F5", "F4", "F3"]
     tab.click("And 1 more")
-    expect tab.is_visible("F1 vs F2")
+    expect tab.texts(css(".finding b")) == ["F5", "F4", "F3", "F2"]
+  })
+}
+
+test "the least fertile flock comes first, and the fourth is shown on the card" with test_tabs {
+  play(() => {
+    var farm = open_hatchery()
+    farm.add(:flock, "East")
+    farm.add(:incubator, "M4")
+    for (flock, incubator, infertile, hatched) in [
+      ("East", "M1", 260, 600), ("North", "M2", 270, 600), ("South", "M3", 280, 600),
+      ("West", "M4", 900, 90),
+    ] {
+      eggs = counts(1_000, infertile, 0, hatched)
+      _ = farm.accepted(farm.tray("A1", flock, incubator, eggs, on: "2027-02-21"))
+    }
+
+    tab = farm.malee.open_tab("/results")
+    rows: List<Text> = [
+      "West", "Only 10.0% of its eggs were fertile",
+      "South", "Only 72.0% of its eggs were fertile",
+      "North", "Only 73.0% of its eggs were fertile",
+      "East", "Only 74.0% of its eggs were fertile",
+    ]
+    expect tab.is_visible("Yes, 4 flocks are behind")
+    expect tab.texts(css(".finding li > *")) == rows[..6]
+    tab.click("And 1 more")
+    expect tab.texts(css(".finding li > *")) == rows and not tab.is_visible("And 1 more")
+  })
+}
+
+test "the fourth machine is shown on the card, and its gap leads to its pair" with test_tabs {
+  play(() => {
+    var farm = open_hatchery()
+    for name in ["M4", "M5"] { farm.add(:incubator, name) }
+    for n in 1..=5 {
+      helpers.hatch(farm, "North", "M{n}", "2027-02-21", 1_000 - n * 100)
+    }
+
+    tab = farm.malee.open_tab("/results")
+    expect tab.texts(css(".finding b")) == ["M5", "M4", "M3"]
+    tab.click("And 1 more")
+    expect tab.texts(css(".finding li:nth-child(4) > *"))
+      == ["M2", "10.0 points behind M1", "Behind in 1 of its 4 comparisons"]
+    tab.click("10.0 points behind M1")
+    expect tab.is_visible("M1 vs M2") and tab.is_visible("M2 is behind")
   })
 }
 
