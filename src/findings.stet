@@ -25,7 +25,8 @@ pub spec fn Finding.is_right(self, studied: Study, kind: Kind) -> Bool {
     and (@level_pairs == @pairs) == are_all_level(studied, kind)
 }
 
-// These are all that the study gives a reason to name, apart from the exceptions.
+// These are all that the study gives a reason to name, apart from the exceptions, and none comes
+// after one that it's worse than.
 pub spec fn are_the_suspects(
   suspects: [Suspect],
   studied: Study,
@@ -44,6 +45,21 @@ pub spec fn are_the_suspects(
         any it in suspects { it.who == who }
       }
     }
+    and every later in 0..suspects.size {
+      every earlier in 0..later { not suspects[later].is_worse_than(suspects[earlier]) }
+    }
+}
+
+spec fn Suspect.is_worse_than(self, other: Suspect) -> Bool {
+  match (@lag, other.lag) {
+    (some(own), some(others)) => own.behind > others.behind
+      or (own.behind == others.behind and own.widest_gap > others.widest_gap)
+    (some(_), none) => true
+    (none, some(_)) => false
+    (none, none) => @poor_fertility is some(own)
+      and other.poor_fertility is some(others)
+      and own.per_million() < others.per_million()
+  }
 }
 
 spec fn may_name(who: NamedSide, except: [Suspect]) -> Bool {

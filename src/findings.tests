@@ -2,6 +2,7 @@ import test_tabs { css }
 import server/scenarios
 import ./helpers { Hatchery, counts, open_hatchery, with_results }
 import ./main { play }
+import ./results
 
 with scenarios
 
@@ -195,5 +196,56 @@ test "every new fault is warned of, and none that the period already names" with
     tab = farm.malee.open_tab("/results")
     expect tab.is_visible("Yes, 4 flocks are behind") and tab.is_visible("And 1 more")
     expect tab.texts(css(".warnings b")) == ["F2", "F3", "F4", "F5"]
+  })
+}
+
+// Each flock has one tray of 500 eggs. Those that share M1 can be behind one another.
+type Fertility = good | poor | poorer | none_fertile
+data DrawnFlock { fertility: Fertility, shares_a_machine: Bool, hatches_well: Bool }
+type DrawnFlocks = List<DrawnFlock> where it.size <= 7
+
+test "each flock or machine that a card counts can be seen on it, with its reasons" (
+  flocks: DrawnFlocks,
+) with test_tabs {
+  play(() => {
+    var farm = open_hatchery()
+    for i, flock in flocks {
+      farm.add(:flock, "F{i}")
+      farm.add(:incubator, "N{i}")
+      infertile = [0, 130, 300, 500][Int(flock.fertility)]
+      hatched = (500 - infertile) / if flock.hatches_well { 1 } else { 2 }
+      hatch(farm, "F{i}", if flock.shares_a_machine { "M1" } else { "N{i}" }, infertile, hatched)
+
+      // West's eggs do worse in each machine than in the last.
+      helpers.hatch(farm, "West", "N{i}", "2027-01-15", 900 - 120 * i)
+    }
+
+    overview = farm.malee.send(Server.results.overview(:quarter))
+    tab = farm.malee.open_tab("/results")
+    for (card, finding) in [
+      (".incubator-finding", overview.about_incubators),
+      (".flock-finding", overview.about_flocks),
+    ] {
+      count = finding.suspects.size
+      if count > 0 { expect tab.has_text(css("{card} .answer"), "Yes, {count} ") }
+      if count > 3 {
+        tab.click(css("{card} :is(a, button)", text: "And {count - 3} more"))
+      }
+
+      rows = tab.texts(css("{card} ul:not(.warnings) > li"))
+      expect rows.size == count
+      for i, suspect in finding.suspects {
+        expect rows[i].starts_with(suspect.who.name)
+        expect rows[i].contains("points behind") == (suspect.lag is not none)
+        expect rows[i].contains("eggs were fertile") == (suspect.poor_fertility is not none)
+      }
+    }
+
+    // Those that are named only for fertility come last, the least fertile first, and then by name.
+    only_infertile =
+      overview.about_flocks.suspects.filter(it => it.lag is none).map(it => it.who.name)
+    expect only_infertile == only_infertile.sorted_by(name => {
+      (-Int(flocks[name[1..].to_int() else panic("not a drawn flock")].fertility), copy name)
+    })
   })
 }
