@@ -40,6 +40,7 @@ Results:
 - Each spell of an incubator is compared as a machine of its own, and never with another spell of the same one.
 - Two incubators are compared only on the groups that they've shared, and get no comparison if there's none. A *group* is one flock's accepted trays that hatched in one calendar month of one year, inside the chosen period.
 - Eggs outside the shared groups never change a comparison.
+- Every flock or machine that a card on Results counts can be seen on it, with its reasons.
 - A weak or ageing flock never makes a good incubator look bad: one that does at least as well as another in every shared group is never rated below it.
 
 ## Other rules
@@ -67,6 +68,7 @@ Results:
 - One side is *clearly behind* if the gap is at least 5 points, on at least 50 matched eggs, and is more than chance would explain, which is √(6 ÷ matched eggs) however many machines or flocks there are. The two are *about level* if the gap is under 5 points on at least 200 matched eggs. Anything else is *too early to tell*.
 - Flocks are compared in the same way, by spell and month, but on all the eggs set, since infertility is the flock's. Their count of shared incubators has each machine once.
 - Poor hatches are said to follow each flock that's clearly behind another, and each incubator whose latest spell is clearly behind some spell of another. They also follow a flock that's under 75% fertile, on at least 50 eggs, counting those that are set aside.
+- A card lists three, and "And 1 more" shows the rest in place. Those that are behind the most others come first, and then those with the widest gap. Flocks that are named only for fertility follow, from the least fertile up. Ties go by name.
 - For a period over 30 days, each card also warns of every machine or flock that the last 30 days would name and this period doesn't, and then says "Maybe, in the last 30 days" where it would have said that all are level. A warning gives the 30-day reason. A gap links to its pair for 30 days, and poor fertility to Results for 30 days.
 - "Did the repair work?" lists each incubator that has a tray in the period outside its latest spell, including one that's set aside. For its latest spell, and the last earlier one with a tray in the period, it gives the first of these that applies:
   1. For a latest spell, the date of its first fair hatch, which is 28 days after the repair, until that day comes.

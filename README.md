@@ -63,8 +63,7 @@ The page's half is only tested, against a model (src/review_warnings.tests). Rev
 - The machines that are named are exactly those whose latest spell is clearly behind a spell of another. They're all called level only if every pair of latest spells is.
 - Flocks are paired, compared and named by the same rules, but by spell and month, and on all the eggs set. Those of poor fertility are named too.
 - A period over 30 days warns of exactly those that the last 30 days would name and it doesn't.
-
-A card on Results counts all the machines or flocks that are named, but lists only three. Which three isn't proved, and the worst flock can be left off (see REVIEWS.md).
+- Each list of those that are named goes from the worst down, as NOTES.md says, by the figures that it gives for them. Most of those figures, and the order of ties, are only tested.
 
 **A worker learns nothing of repairs, or of a colleague's sheets** (src/privacy.stet)
 - Each query and mutation about sheets, repairs or results gives a worker the same answer or refusal, whatever repairs there are, and whatever sheets other people have. The one exception is asking for a tray that a colleague holds. Which trays count as held is only tested.
@@ -82,8 +81,8 @@ A card on Results counts all the machines or flocks that are named, but lists on
 - Repairs: which are refused, an incubator's list of them, the grid's headings, the starting date in a spell's label, and all of "Did the repair work?".
 - A square's hatches day by day, and their marks.
 - A pair's number of shared flocks, its figures for each group, and the groups that it leaves out.
-- A card's "Behind in 1 of its 2 comparisons", its count of level pairs, its choice of the widest gap, and its fertility figure.
-- The names and the order in each list, and that no pair, machine or flock comes twice.
+- A card's "Behind in 1 of its 2 comparisons", its count of level pairs, its choice of the widest gap, and its fertility figure. Also that it can show all that it counts.
+- The names in each list, the order of the other lists, and that no pair, machine or flock comes twice.
 - Accounts, invitations and roles.
 
 The Thai hasn't been read by a native speaker, or seen in a Thai font.

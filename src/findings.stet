@@ -121,7 +121,13 @@ pub fn suspects_in(found: Study, kind: Kind, except: [Suspect]) -> List<Suspect>
     found.sides(kind).filter(who => who.is_current() and except.all(it => it.who.id != who.id))
   var suspects = candidates.map(who => Suspect(found, kind, who))
   suspects.retain(it => it.lag is not none or it.poor_fertility is not none)
-  suspects.sort_by(it => (-(it.lag?.behind else 0), -(it.lag?.widest_gap else 0)))
+
+  // Ties stay in the order of their names.
+  suspects.sort_by(it => match it.lag {
+    some(lag) => (0, -lag.behind, -lag.widest_gap)
+    none => (1, it.poor_fertility?.per_million() else 0, 0)
+  })
+
   suspects
 }
 

@@ -6,3 +6,4 @@
 .finding li { display: flex; flex-wrap: wrap; justify-content: space-between; gap: .1rem 1rem; margin: 0; padding-top: .6rem; border-top: 1px solid var(--border) }
 .finding small { flex-basis: 100% }
 .finding h3 { margin-top: .5rem }
+.finding > button { justify-self: start }

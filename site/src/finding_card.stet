@@ -27,12 +27,14 @@ table Say                           | text: Literal? {
 
 Say is translated
 
-const most_listed = 3
+const listed_at_first = 3
 
 pub view FindingCard(kind: Kind, finding: Finding, warnings: [Suspect], period: Period) {
   live count = finding.suspects.size
+  var shows_all = false
+  live listed = if @shows_all { @count } else { min(@count, listed_at_first) }
 
-  <div class="card finding {kind.name}-finding">
+  <div class="card finding {kind.name}-finding" tabindex="-1">
     <h2>
       <Icon name={if kind is :flock { icons.bird } else { icons.thermometer }}/>
       {say(:question(kind))}
@@ -42,14 +44,12 @@ pub view FindingCard(kind: Kind, finding: Finding, warnings: [Suspect], period: 
         {say(if kind is :flock { :flocks_behind(@count) } else { :incubators_behind(@count) })}
       </p>
       <ul>
-        for i, suspect in finding.suspects if i < most_listed key suspect.who.id {
+        for i, suspect in finding.suspects if i < @listed key suspect.who.id {
           <SuspectRow kind={kind} suspect={suspect} period={period}/>
         }
       </ul>
-      if @count > most_listed {
-        <a href="/compare?kind={kind.name}&period={period.name}">
-          {say(:more(@count - most_listed))}
-        </a>
+      if @count > @listed {
+        <button class="link" on.click={@shows_all = true}>{say(:more(@count - @listed))}</button>
       }
     } else if finding.pairs > 0 and finding.level_pairs == finding.pairs {
       if warnings.is_empty() {
