@@ -76,3 +76,12 @@ test "a worker can read the register, but can't change it" with scenarios {
     expect nok.send(Server.register.set_retired(north, true)) fails e and e.kind is :forbidden
   })
 }
+
+test "a tone mark that's typed after ำ doesn't make another flock" with scenarios {
+  play(() => {
+    malee = manager("malee")
+    _ = malee.send(Server.register.add(:flock, named("หนอง\u{e19}\u{e49}\u{e33}ใส")))
+    expect malee.send(Server.register.add(:flock, named("หนอง\u{e19}\u{e33}\u{e49}ใส"))) fails e
+      and e.message == "That name is already on the list."
+  })
+}

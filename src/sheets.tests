@@ -216,3 +216,15 @@ test "a returned sheet that was never accepted is deleted when it's withdrawn" {
     expect each(farm.nok, farm.malee).send(Server.sheets.one(id)) fails e and e.kind is :not_found
   })
 }
+
+test "a tone mark that's typed after ำ doesn't make another tray" {
+  play(() => {
+    farm = open_hatchery()
+    _ = farm.hand_in(farm.tray("\u{e19}\u{e49}\u{e33}1"))
+    expect farm.hand_in(farm.tray("\u{e19}\u{e33}\u{e49}1")) fails e
+      and e.message == "This tray already has a sheet, for that incubator and date."
+    for label in ["\u{e19}\u{e33}1", "\u{e19}\u{e48}\u{e33}1"] {
+      _ = farm.hand_in(farm.tray(label))
+    }
+  })
+}
