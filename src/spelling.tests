@@ -75,3 +75,45 @@ test "each way to type a piece matches its own row, and no other" {
     }
   }
 }
+
+const tones: List<Text> = ["", "\u{e48}", "\u{e49}", "\u{e4a}", "\u{e4b}", "\u{e4c}"]
+
+// These are the vowels that are written above or below a letter, wholly or in part. The last is ำ,
+// which can also be typed as its two halves.
+const vowels: List<List<Text>> = [
+  [], ["\u{e31}"], ["\u{e34}"], ["\u{e35}"], ["\u{e36}"], ["\u{e37}"], ["\u{e38}"], ["\u{e39}"],
+  ["\u{e47}"], ["\u{e4d}"], ["\u{e33}"], ["\u{e4d}", "\u{e32}"],
+]
+
+// Gives each way to type the letter and the vowel's keys, with the tone mark once or twice anywhere
+// after the letter.
+fn ways_to_type(vowel: [Text], tone: Str) -> List<Text> {
+  var ways = List<Text>()
+  for first in 0..=vowel.size {
+    ways.push("น{vowel[..first].join("")}{tone}{vowel[first..].join("")}")
+    for second in first..=vowel.size {
+      parts = [vowel[..first].join(""), vowel[first..second].join(""), vowel[second..].join("")]
+      ways.push("น{parts.join(tone)}")
+    }
+  }
+
+  ways
+}
+
+test "a Thai syllable is the same wherever its tone mark is typed, and differs from every other" {
+  var read_as = Map<Text, Text>()
+  for ending in ["", "1", "น้ำ", "า"] {
+    for vowel in vowels {
+      for tone in tones {
+        // With the tone mark first, the text is the same whichever way ำ is typed.
+        written = unicode.nfkc("น{tone}{vowel.join("")}{ending}")
+        for way in ways_to_type(vowel, tone) { expect key(way + ending) == key(written) }
+        expect read_as.get_or_insert(key(written), written) == written
+      }
+    }
+  }
+}
+
+test "a tone mark stays with its own syllable" {
+  expect key("น้ำนำ") != key("นำน้ำ") and key("นำ้นำ") != key("นำนำ้")
+}
