@@ -18,18 +18,22 @@ pub fn key(name: Str) -> Text {
 }
 
 // The marks on a Thai letter can be typed in any order, and one that's typed twice covers itself.
+// By now ำ has been split into a mark and า, and a mark that follows those is the letter's too.
 fn with_thai_marks_in_order(text: Str) -> Text {
-  var ordered = "", marks = Set<Char>()
+  var ordered = "", marks = Set<Char>(), vowel_end = ""
   for c in text.chars {
     if c is '\u{e31}' | '\u{e34}'..='\u{e3a}' | '\u{e47}'..='\u{e4e}' {
       marks.add(c)
+    } else if c == 'า' and marks.has('\u{e4d}') and vowel_end.is_empty() {
+      vowel_end = "า"
     } else {
-      ordered.add("{in_order(marks)}{c}")
+      ordered.add("{in_order(marks)}{vowel_end}{c}")
       marks.clear()
+      vowel_end = ""
     }
   }
 
-  ordered + in_order(marks)
+  ordered + in_order(marks) + vowel_end
 }
 
 fn in_order(marks: Set<Char>) -> Text { marks.map(c => "{c}").sorted().join("") }

@@ -98,6 +98,16 @@ test "two sheets that an older release saved for one tray can still be accepted 
     is none
 }
 
+test "two flocks that an older release saved under one name can still be used, or retired" {
+  var before = sample_state()
+  before.register.put("north", entry(:flock, "หนอง\u{e19}\u{e49}\u{e33}ใส"))
+  twin = entry(:flock, "หนอง\u{e19}\u{e33}\u{e49}ใส")
+  before.register.put("south", twin)
+  retired = Entry { ..twin, is_retired: true }
+  expect broken_rule("malee", db => db.register.put("south", retired), before: before) is none
+  expect broken_rule("nok", db => put_sheet(edit db, "nok", tray("new")), before: before) is none
+}
+
 test "a sheet is in the name of whoever handed it in" {
   rule = "a sheet is in the name of whoever handed it in"
   expect broken_rule("nok", db => put_sheet(edit db, "nok", tray("new"))) is none
