@@ -45,7 +45,7 @@ Results:
 
 ## Other rules
 - A tray is known by its incubator, its hatch date and its label. A second sheet for it is refused, unless the first has been returned or withdrawn. That refusal does tell a worker that someone has handed the tray in.
-- Two labels or names are the same if they differ only in case, in the amount of space between or around words, in invisible characters, in the script of their digits (๑ and 1), or in how a Thai syllable was typed (เเ and แ, the order of its marks, or a tone mark before or after ำ). "A1" and "A 1" are different. One that shows nothing is refused. If an older release saved the same one twice, both stay, and neither can be edited without changing it.
+- Two labels or names are the same if they differ only in case, in the amount of space between or around words, in invisible characters (README.md gives one exception), in the script of their digits (๑ and 1), or in how a Thai syllable was typed (เเ and แ, the order of its marks, or a tone mark before or after ำ). "A1" and "A 1" are different. One that shows nothing is refused. If an older release saved the same one twice, both stay, and neither can be edited without changing it.
 - A tray holds 1 to 10,000 eggs. Its hatch date is from 2000 up to today, in Thailand.
 - A new sheet's incubator and date are carried over across midnight too, and an open form follows the clock to within a minute. A form whose fields are all as they were offered has nothing entered, whatever was typed and taken back. It never fills in the flock, or overwrites what the worker has entered.
 - What's carried over belongs to that worker in that browser. It lasts through a reload, and ends when they sign out. A sheet is carried over once the page knows that it's saved, even if that's after a reload, and its two hours run from the press of "Hand in". One that's refused or lost carries nothing over.
@@ -88,6 +88,8 @@ The brief is silent on these, and the owner has decided them:
 - Accepting isn't final. A manager can return an accepted sheet, and it leaves the results until it's accepted again.
 - A manager may accept a sheet of their own.
 - "Accept all" doesn't reach past the queue's 30.
+- Hatches are matched by calendar month, and eggs take 28 days.
+- A Return can't be undone, two people may share a name, and sheets aren't searched by date.
 - Cleaning and routine servicing aren't repairs, and aren't recorded. The repairs screen says that it's only for work that should change how the machine hatches.
 - Workers don't see the results, since a square of the grid can be one colleague's tray.
 - Poor means a gap of five percentage points, or fertility under 75%.

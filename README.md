@@ -18,8 +18,16 @@ A repair cuts a machine's trays into *spells*, and sets aside those that were in
 
 A warning from the last 30 days is a second look at the same trays, so it gives chance a second try.
 
+The verdicts have three more limits:
+- **A machine that fails in mid-month can get a flock blamed.** Flocks are matched by machine and month, so the one that hatched after the failure looks worse than the one before it.
+- **A poor hatch that no comparison shows isn't flagged,** unless it's from poor fertility. So equally bad machines are "about level".
+- **Verdicts and colors go by exact figures,** so a rounded one can seem to be on a limit. A gap of 4.96 points reads "5.0 points", and is "About level".
+
 ## Other limits
 - **Review warns only of changes since it was opened.** Reopening it, even by Back, starts afresh, and so does a successful "Accept all". For a sheet that was out of the queue until it had been corrected, "since" goes by the device's clock.
+- **A blank Braille character (U+2800) counts as a visible one.** A label or a name that has one pasted in is taken for another, and one with nothing else isn't refused.
+- **Thai names that start with a vowel such as เ, แ or ไ are out of dictionary order** in the grid, in the table of sheets and among a card's ties. Setup has them right.
+- **A search of the sheets doesn't take เเ for แ,** so "เเม่กลอง" misses แม่กลอง.
 
 ## What's proved, and what's tested
 `stet prove` shows what's listed here, for any saved sheets. Each proof ends at the server's reply, so nothing that the page shows or sends is proved. Nor is anything about a call that panics. The proofs trust Stet's store, and that signing in finds the right person and role.
@@ -78,6 +86,7 @@ The page's half is only tested, against a model (src/review_warnings.tests). Rev
 
 **The rest is only tested,** by `stet test --scripts`, which needs Node 22.15 and Python 3. That includes:
 - Sheets: which new or corrected ones are refused, which are in Review's queue, what the table of sheets has, and the history that a sheet's screen is sent.
+- The incubator and date that the New sheet form offers, against a model (src/sheet_form_offers.tests).
 - Repairs: which are refused, an incubator's list of them, the grid's headings, the starting date in a spell's label, and all of "Did the repair work?".
 - A square's hatches day by day, and their marks.
 - A pair's number of shared flocks, its figures for each group, and the groups that it leaves out.
