@@ -1,6 +1,8 @@
 # Flock or Incubator
 
-A web app that shows a duck hatchery whether its poor hatches follow the eggs or the machine. Workers hand in a sheet for each tray, and a manager accepts or returns it, or accepts the whole queue at once. The accepted sheets make a grid of flocks against incubators, and machines are compared only on the flocks that they've shared in the same month. A machine is judged afresh after each repair, and the last 30 days are watched for new faults. It's in English and Thai. NOTES.md has its rules and open questions.
+A web app that shows a duck hatchery whether its poor hatches follow the eggs or the machine. Workers hand in a sheet for each tray, and a manager accepts or returns it, or accepts the whole queue at once. The accepted sheets make a grid of flocks against incubators, and machines are compared only on the flocks that they've shared in the same month. A machine is judged afresh after each repair, and the last 30 days are watched for new faults. It's in English and Thai. NOTES.md has its rules.
+
+A hatch rate is ducklings ÷ (eggs set − infertile eggs), so broken eggs count against an incubator. An egg that breaks before it's checked is taken as fertile.
 
     stet build
     ADMIN_EMAIL=you@example.com ADMIN_PASSWORD=… SMTP=log tmp/main
@@ -25,6 +27,9 @@ The verdicts have three more limits:
 
 ## Other limits
 - **Review warns only of changes since it was opened.** Reopening it, even by Back, starts afresh, and so does a successful "Accept all". For a sheet that was out of the queue until it had been corrected, "since" goes by the device's clock.
+- **A Return can't be undone.** The sheet can't be accepted until its worker hands it in again. If they've left, someone else has to hand the tray in afresh, under their own name.
+- **Two people can have the same name,** and Review then has nothing to tell their sheets apart. Nobody's name can be changed once they've joined, and every admin who's added by ADMIN_EMAIL is called "Admin".
+- **Sheets can't be searched or filtered by date,** so finding an old tray can mean paging through the table.
 - **A blank Braille character (U+2800) counts as a visible one.** A label or a name that has one pasted in is taken for another, and one with nothing else isn't refused.
 - **Thai names that start with a vowel such as เ, แ or ไ are out of dictionary order** in the grid, in the table of sheets and among a card's ties. Setup has them right.
 - **A search of the sheets doesn't take เเ for แ,** so "เเม่กลอง" misses แม่กลอง.
@@ -112,7 +117,7 @@ With 10,000 sheets, 60 flocks, 20 incubators and up to 200 repairs, the results,
 The tables and the grid are Stet's data_table, and the dialogs, menus, tabs and toasts are its widgets. The combobox is left out, since a phone's own picker suits a worker's short lists better, and so are tooltips, since every figure is printed where a finger can't hover. Stet has no charts here, so those are drawn by hand.
 
 ## Putting it online
-Stet's pages are experimental.
+Stet's pages are experimental. `stet deploy docker`, out/backup and the check that `--verify` makes haven't been tried with this app, since the toolchain that it was written with lacks the tool for them.
 
 For a hosting service, run `stet release --verify --target x86_64-linux-gnu` and then `stet deploy docker`, which adds a Dockerfile and out/backup. Ship everything in out/, and give it these settings. `stet doc DEPLOY BACKUPS` has the rest.
 - HOST=0.0.0.0 serves other machines, and PORT is 8080 by default. HOSTS lists the names that people call it by, separated by commas, such as notes.example.com or a router's nas.lan or nas.fritz.box. The server refuses any other, apart from an address or a local name such as localhost.
