@@ -1,14 +1,10 @@
 import test_tabs { css }
 import server/scenarios
-import ./helpers { Hatchery, counts, open_hatchery, with_results }
+import ./helpers { hatch, open_hatchery, with_results }
 import ./main { play }
 import ./results
 
 with scenarios
-
-fn hatch(farm: Hatchery, flock: Str, incubator: Str, infertile: Int, hatched: Int) {
-  _ = farm.accepted(farm.tray(flock, flock, incubator, counts(500, infertile, 0, hatched)))
-}
 
 test "the weak flock and the poor machine are both named" with test_tabs {
   play(() => {
@@ -25,9 +21,9 @@ test "the weak flock and the poor machine are both named" with test_tabs {
 test "a machine isn't blamed for being given the weak flock, or infertile eggs" with test_tabs {
   play(() => {
     farm = open_hatchery()
-    hatch(farm, "North", "M1", infertile: 0, hatched: 400)
-    hatch(farm, "North", "M2", infertile: 200, hatched: 240)
-    hatch(farm, "South", "M2", infertile: 0, hatched: 100)
+    hatch(farm, "North", "M1", "2027-03-01", 400, of: 500)
+    hatch(farm, "North", "M2", "2027-03-01", 240, of: 500, infertile: 200)
+    hatch(farm, "South", "M2", "2027-03-01", 100, of: 500)
     tab = farm.malee.open_tab("/results")
     expect tab.texts(css(".answer")) == ["No, they’re all about level", "Yes, 1 flock is behind"]
   })
@@ -36,12 +32,12 @@ test "a machine isn't blamed for being given the weak flock, or infertile eggs" 
 test "nothing is blamed or cleared while a flock has a machine to itself" with test_tabs {
   play(() => {
     farm = open_hatchery()
-    hatch(farm, "North", "M1", infertile: 0, hatched: 400)
+    hatch(farm, "North", "M1", "2027-03-01", 400, of: 500)
     tab = farm.malee.open_tab("/results")
     expect tab.texts(css(".answer")) == ["Too early to tell", "Too early to tell"]
 
-    hatch(farm, "North", "M2", infertile: 0, hatched: 400)
-    hatch(farm, "South", "M3", infertile: 0, hatched: 100)
+    hatch(farm, "North", "M2", "2027-03-01", 400, of: 500)
+    hatch(farm, "South", "M3", "2027-03-01", 100, of: 500)
     tab.reload()
     expect tab.texts(css(".answer")) == ["Too early to tell", "Too early to tell"]
     expect tab.is_visible("Pairs that are about level: 1 of 3.")
@@ -52,7 +48,7 @@ test "the machine that's behind the most others comes first, with its widest gap
   play(() => {
     farm = open_hatchery()
     for (incubator, hatched) in [("M1", 350), ("M2", 450), ("M3", 200)] {
-      hatch(farm, "North", incubator, infertile: 0, hatched: hatched)
+      hatch(farm, "North", incubator, "2027-03-01", hatched, of: 500)
     }
 
     tab = farm.malee.open_tab("/results")
@@ -66,9 +62,9 @@ test "the machine that's behind the most others comes first, with its widest gap
 test "a flock is blamed for poor fertility, even with nothing to compare it to" with test_tabs {
   play(() => {
     farm = open_hatchery()
-    hatch(farm, "North", "M1", infertile: 125, hatched: 300)
-    hatch(farm, "South", "M2", infertile: 126, hatched: 300)
-    _ = farm.accepted(farm.tray("A1", "West", "M3", counts(49, 49, 0, 0)))
+    hatch(farm, "North", "M1", "2027-03-01", 300, of: 500, infertile: 125)
+    hatch(farm, "South", "M2", "2027-03-01", 300, of: 500, infertile: 126)
+    hatch(farm, "West", "M3", "2027-03-01", 0, of: 49, infertile: 49)
     tab = farm.malee.open_tab("/results")
     expect tab.texts(css(".answer")) == ["Too early to tell", "Yes, 1 flock is behind"]
     expect tab.texts(css(".finding li > *")) == ["South", "Only 74.8% of its eggs were fertile"]
@@ -80,7 +76,7 @@ test "the worst three flocks are named, and the rest are a press away" with test
     var farm = open_hatchery()
     for n in 1..=5 {
       farm.add(:flock, "F{n}")
-      hatch(farm, "F{n}", "M1", infertile: 0, hatched: 500 - n * 80)
+      hatch(farm, "F{n}", "M1", "2027-03-01", 500 - n * 80, of: 500)
     }
 
     tab = farm.malee.open_tab("/results")
@@ -100,8 +96,7 @@ test "the least fertile flock comes first, and the fourth is shown on the card" 
       ("East", "M1", 260, 600), ("North", "M2", 270, 600), ("South", "M3", 280, 600),
       ("West", "M4", 900, 90),
     ] {
-      eggs = counts(1_000, infertile, 0, hatched)
-      _ = farm.accepted(farm.tray("A1", flock, incubator, eggs, on: "2027-02-21"))
+      hatch(farm, flock, incubator, "2027-02-21", hatched, infertile: infertile)
     }
 
     tab = farm.malee.open_tab("/results")
@@ -122,9 +117,7 @@ test "the fourth machine is shown on the card, and its gap leads to its pair" wi
   play(() => {
     var farm = open_hatchery()
     for name in ["M4", "M5"] { farm.add(:incubator, name) }
-    for n in 1..=5 {
-      helpers.hatch(farm, "North", "M{n}", "2027-02-21", 1_000 - n * 100)
-    }
+    for n in 1..=5 { hatch(farm, "North", "M{n}", "2027-02-21", 1_000 - n * 100) }
 
     tab = farm.malee.open_tab("/results")
     expect tab.texts(css(".finding b")) == ["M5", "M4", "M3"]
@@ -142,8 +135,8 @@ test "a new fault is warned of, though the good weeks before it keep the pair le
   play(() => {
     farm = open_hatchery()
     for (incubator, lately) in [("M1", 800), ("M2", 650)] {
-      helpers.hatch(farm, "North", incubator, "2026-12-20", 4_000, of: 5_000)
-      helpers.hatch(farm, "North", incubator, "2027-02-20", lately)
+      hatch(farm, "North", incubator, "2026-12-20", 4_000, of: 5_000)
+      hatch(farm, "North", incubator, "2027-02-20", lately)
     }
 
     tab = farm.malee.open_tab("/compare?period={period}")
@@ -171,8 +164,8 @@ test "a new fault is warned of, though the good weeks before it keep the pair le
 test "a flock whose fertility has just fallen is warned of" with test_tabs {
   play(() => {
     farm = open_hatchery()
-    helpers.hatch(farm, "South", "M1", "2026-12-20", 4_000, of: 5_000)
-    _ = farm.accepted(farm.tray("A1", "South", "M1", counts(100, 40, 0, 50), on: "2027-02-20"))
+    hatch(farm, "South", "M1", "2026-12-20", 4_000, of: 5_000)
+    hatch(farm, "South", "M1", "2027-02-20", 50, of: 100, infertile: 40)
     tab = farm.malee.open_tab("/results")
     expect tab.texts(css(".flock-finding .answer")) == ["Too early to tell"]
     expect tab.texts(css(".flock-finding .warnings li > *"))
@@ -187,10 +180,8 @@ test "every new fault is warned of, and none that the period already names" with
     var farm = open_hatchery()
     for n in 1..=9 {
       farm.add(:flock, "F{n}")
-      hatch(farm, "F{n}", "M1", infertile: 0, hatched: if n == 1 { 400 } else { 300 })
-      if n <= 5 {
-        helpers.hatch(farm, "F{n}", "M1", "2026-12-20", 4_000, of: 5_000)
-      }
+      hatch(farm, "F{n}", "M1", "2027-03-01", if n == 1 { 400 } else { 300 }, of: 500)
+      if n <= 5 { hatch(farm, "F{n}", "M1", "2026-12-20", 4_000, of: 5_000) }
     }
 
     tab = farm.malee.open_tab("/results")
@@ -214,10 +205,11 @@ test "each flock or machine that a card counts can be seen on it, with its reaso
       farm.add(:incubator, "N{i}")
       infertile = [0, 130, 300, 500][Int(flock.fertility)]
       hatched = (500 - infertile) / if flock.hatches_well { 1 } else { 2 }
-      hatch(farm, "F{i}", if flock.shares_a_machine { "M1" } else { "N{i}" }, infertile, hatched)
+      machine = if flock.shares_a_machine { "M1" } else { "N{i}" }
+      hatch(farm, "F{i}", machine, "2027-03-01", hatched, of: 500, infertile: infertile)
 
       // West's eggs do worse in each machine than in the last.
-      helpers.hatch(farm, "West", "N{i}", "2027-01-15", 900 - 120 * i)
+      hatch(farm, "West", "N{i}", "2027-01-15", 900 - 120 * i)
     }
 
     overview = farm.malee.send(Server.results.overview(:quarter))

@@ -1,22 +1,10 @@
-import time
-import ../share/eggs { Counts, Rate }
-
-pub fn tray(flock_id: Str, incubator_id: Str, set: Int, infertile: Int, hatched: Int) -> Tray {
-  counts = Counts { set, infertile, broken: 0, hatched }
-  Tray {
-    flock_id,
-    incubator_id,
-    label: "A1",
-    hatched_on: time.date(Moment.epoch()),
-    counts,
-    remark: "",
-  }
-}
+import ./helpers { counts, sample_tray }
 
 test "a square adds up its own trays' eggs, and doesn't average their rates" {
   grid = Grid.of([
-    tray("north", "one", 110, 10, 90), tray("north", "two", 50, 0, 1),
-    tray("north", "one", 20, 0, 2),
+    sample_tray("A1", "north", "one", counts(110, 10, 0, 90)),
+    sample_tray("A1", "north", "two", counts(50, 0, 0, 1)),
+    sample_tray("A1", "north", "one", counts(20, 0, 0, 2)),
   ])
   expect grid.at("north", "one") == Tally { trays: 2, set: 130, infertile: 10, hatched: 92 }
   expect grid.at("north", "one").hatch_rate() == Rate { part: 92, whole: 120 }

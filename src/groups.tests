@@ -1,7 +1,7 @@
 import random
 import time
 import ./comparison { Comparison }
-import ./grid { tray }
+import ./helpers { counts, sample_tray }
 import ./sheet { Tray }
 
 fn grouped(trays: [Tray], kind: Kind) -> Groups {
@@ -14,8 +14,9 @@ fn compared(groups: Groups, first: Str, second: Str) -> Comparison? {
 
 test "infertile eggs count against a flock, but not against an incubator" {
   trays = [
-    tray("north", "one", 100, 0, 80), tray("north", "two", 200, 100, 80),
-    tray("south", "two", 100, 0, 80),
+    sample_tray("A1", "north", "one", counts(100, 0, 0, 80)),
+    sample_tray("A1", "north", "two", counts(200, 100, 0, 80)),
+    sample_tray("A1", "south", "two", counts(100, 0, 0, 80)),
   ]
   machines = compared(grouped(trays, :incubator), "one", "two") else never
   expect machines.first == 800_000 and machines.second == 800_000
@@ -24,7 +25,10 @@ test "infertile eggs count against a flock, but not against an incubator" {
 }
 
 test "a group isn't shared with an incubator that had only its infertile eggs" {
-  trays = [tray("north", "one", 100, 0, 80), tray("north", "two", 100, 100, 0)]
+  trays = [
+    sample_tray("A1", "north", "one", counts(100, 0, 0, 80)),
+    sample_tray("A1", "north", "two", counts(100, 100, 0, 0)),
+  ]
   expect compared(grouped(trays, :incubator), "one", "two") is none
 }
 
@@ -39,7 +43,8 @@ fn blamed_in_a_quarter(seed: Int, last_chance: Int) -> List<Int> {
     }
 
     hatched_on = time.Date { year: 2027, month: 1 + rng.below(3), day: 1 }
-    trays.push(Tray { ..tray("{rng.below(60)}", "{machine}", 126, 0, hatched), hatched_on })
+    tray = sample_tray("A1", "{rng.below(60)}", "{machine}", counts(126, 0, 0, hatched))
+    trays.push(Tray { ..tray, hatched_on })
   }
 
   (groups, machines) = (grouped(trays, :incubator), List.filled_by(20, i => i))

@@ -38,6 +38,17 @@ pub fn counts(set: Int, infertile: Int, broken: Int, hatched: Int) -> Counts {
   Counts { set, infertile, broken, hatched }
 }
 
+// A test with no server can make its ids up. A scene uses `Hatchery.tray`.
+pub fn sample_tray(
+  label: Str,
+  flock_id: Str = "north",
+  incubator_id: Str = "one",
+  eggs: Counts = Counts { set: 100, infertile: 10, broken: 2, hatched: 70 },
+  on: Str = "1970-01-01",
+) -> Tray {
+  Tray { flock_id, incubator_id, label, hatched_on: day(on), counts: eggs, remark: "" }
+}
+
 // A scene starts on 2027-03-01.
 pub fn Hatchery.tray(
   self,
@@ -47,14 +58,7 @@ pub fn Hatchery.tray(
   eggs: Counts = Counts { set: 120, infertile: 20, broken: 3, hatched: 80 },
   on: Str = "2027-03-01",
 ) -> Tray {
-  Tray {
-    flock_id: @id(flock),
-    incubator_id: @id(incubator),
-    label,
-    hatched_on: day(on),
-    counts: eggs,
-    remark: "",
-  }
+  sample_tray(label, @id(flock), @id(incubator), eggs, on)
 }
 
 pub fn Hatchery.hand_in(self, tray: Tray) -> Text { @nok.send(Server.sheets.hand_in(tray)) }
@@ -77,9 +81,17 @@ pub fn Hatchery.accepted(self, tray: Tray) -> Text {
   id
 }
 
-// Every egg is fertile.
-pub fn hatch(farm: Hatchery, flock: Str, incubator: Str, on: Str, hatched: Int, of: Int = 1_000) {
-  _ = farm.accepted(farm.tray(flock, flock, incubator, counts(of, 0, 0, hatched), on: on))
+// Adds an accepted tray in which no egg was broken. `of` is the number of eggs set.
+pub fn hatch(
+  farm: Hatchery,
+  flock: Str,
+  incubator: Str,
+  on: Str,
+  hatched: Int,
+  of: Int = 1_000,
+  infertile: Int = 0,
+) {
+  _ = farm.accepted(farm.tray(flock, flock, incubator, counts(of, infertile, 0, hatched), on: on))
 }
 
 pub fn Hatchery.seen(self, id: Str) -> Seen<Revision> {

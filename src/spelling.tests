@@ -1,7 +1,5 @@
 import sim
-import time
-import ../share/eggs { Counts }
-import ./sheet { Tray }
+import ./helpers { sample_tray }
 import ./state { Entry, EntryDetails }
 
 // Each row has the ways to type one piece of a name. Some rows differ by as little as a tone mark.
@@ -41,17 +39,6 @@ fn as_typed(name: Name) -> Text {
   typed + sim.one_of(margins)
 }
 
-fn tray(label: Str) -> Tray {
-  Tray {
-    flock_id: "north",
-    incubator_id: "one",
-    label,
-    hatched_on: time.date(Moment.epoch()),
-    counts: Counts { set: 100, infertile: 10, broken: 2, hatched: 70 },
-    remark: "",
-  }
-}
-
 fn flock(name: Str) -> Entry {
   Entry { kind: :flock, details: EntryDetails { name, note: "" } }
 }
@@ -63,7 +50,7 @@ test "two labels, or two names, are the same exactly when they read the same" (
   second = if each(true, false) { name } else { other }
   (first_typed, second_typed) = (as_typed(name), as_typed(second))
   is_same = as_read(name) == as_read(second)
-  expect (tray(first_typed).identity() == tray(second_typed).identity()) == is_same
+  expect (sample_tray(first_typed).identity() == sample_tray(second_typed).identity()) == is_same
   expect (flock(first_typed).name_key() == flock(second_typed).name_key()) == is_same
 }
 
@@ -71,7 +58,8 @@ test "each way to type a piece matches its own row, and no other" {
   ways = pieces.flat_map(row => row.map(way => (copy row[0], copy way)))
   for (read_as, typed) in ways {
     for (other_read_as, other_typed) in ways {
-      expect (tray(typed).identity() == tray(other_typed).identity()) == (read_as == other_read_as)
+      expect (sample_tray(typed).identity() == sample_tray(other_typed).identity())
+        == (read_as == other_read_as)
     }
   }
 }

@@ -1,22 +1,14 @@
 // These tests break each rule on purpose. The mutations never do, so nothing else would notice if
 // one were weakened.
-import ../share/eggs { Counts }
+import ./helpers { counts, sample_tray }
 import ./sheet { Event, Status, Step, Tray }
 
 fn entry(kind: Kind, name: Str) -> Entry {
   Entry { kind, details: EntryDetails { name, note: "" } }
 }
 
-fn tray(label: Str, hatched: Int = 70) -> Tray {
-  Tray {
-    flock_id: "north",
-    incubator_id: "one",
-    label,
-    hatched_on: time.date(Moment.epoch()),
-    counts: Counts { set: 100, infertile: 10, broken: 2, hatched },
-    remark: "",
-  }
-}
+// A sample tray has 70 hatched.
+const recount = counts(100, 10, 2, 71)
 
 fn step(user_id: Str, event: Event) -> Step { Step { event, user_id, at: Moment.epoch() } }
 
@@ -47,7 +39,7 @@ fn sample_state() -> State {
   db.register.put("north", entry(:flock, "North"))
   db.register.put("south", entry(:flock, "Southern"))
   db.register.put("one", entry(:incubator, "One"))
-  for id in ["waiting", "returned", "accepted"] { put_sheet(edit db, "nok", tray(id)) }
+  for id in ["waiting", "returned", "accepted"] { put_sheet(edit db, "nok", sample_tray(id)) }
   force(edit db, "returned", "malee", :returned("Count again"))
   force(edit db, "accepted", "malee", :accepted)
   db
@@ -84,15 +76,15 @@ test "no name is listed twice" {
 
 test "no two sheets hold the same tray" {
   rule = "no two sheets hold the same tray"
-  expect broken_rule("nok", db => put_sheet(edit db, "nok", tray("RETURNED"))) is none
-  taken = tray(each("WAITING", "ACCEPTED"))
+  expect broken_rule("nok", db => put_sheet(edit db, "nok", sample_tray("RETURNED"))) is none
+  taken = sample_tray(each("WAITING", "ACCEPTED"))
   expect broken_rule("nok", db => put_sheet(edit db, "nok", taken)) == rule
   expect broken_rule("nok", db => force(edit db, "returned", "nok", :handed_in(taken))) == rule
 }
 
 test "two sheets that an older release saved for one tray can still be accepted or returned" {
   var before = sample_state()
-  put_sheet(edit before, "nok", tray("waiting\u{200b}"))
+  put_sheet(edit before, "nok", sample_tray("waiting\u{200b}"))
   event: Event = each(:accepted, :returned("Counted twice"))
   expect broken_rule("malee", db => force(edit db, "waiting", "malee", event), before: before)
     is none
@@ -105,26 +97,31 @@ test "two flocks that an older release saved under one name can still be used, o
   before.register.put("south", twin)
   retired = Entry { ..twin, is_retired: true }
   expect broken_rule("malee", db => db.register.put("south", retired), before: before) is none
-  expect broken_rule("nok", db => put_sheet(edit db, "nok", tray("new")), before: before) is none
+  expect broken_rule("nok", db => put_sheet(edit db, "nok", sample_tray("new")), before: before)
+    is none
 }
 
 test "a sheet is in the name of whoever handed it in" {
   rule = "a sheet is in the name of whoever handed it in"
-  expect broken_rule("nok", db => put_sheet(edit db, "nok", tray("new"))) is none
+  expect broken_rule("nok", db => put_sheet(edit db, "nok", sample_tray("new"))) is none
   other = each("lek", "malee")
-  expect broken_rule(other, db => put_sheet(edit db, "nok", tray("new"))) == rule
-  expect broken_rule(other, db => force(edit db, "returned", other, :handed_in(tray("returned"))))
-    == rule
+  expect broken_rule(other, db => put_sheet(edit db, "nok", sample_tray("new"))) == rule
+  expect broken_rule(
+    other,
+    db => force(edit db, "returned", other, :handed_in(sample_tray("returned"))),
+  ) == rule
   expect broken_rule(other, db => {
-    force(edit db, "waiting", other, :handed_in(tray("waiting")))
+    force(edit db, "waiting", other, :handed_in(sample_tray("waiting")))
     give_to(edit db, "waiting", other)
   }) == rule
 }
 
 test "people change only their own unaccepted sheets" {
   (user_id, id) = (each("nok", "lek", "malee"), each("waiting", "returned", "accepted"))
-  correcting =
-    broken_rule(user_id, db => force(edit db, id, user_id, :handed_in(tray(id, hatched: 71))))
+  correcting = broken_rule(
+    user_id,
+    db => force(edit db, id, user_id, :handed_in(sample_tray(id, eggs: recount))),
+  )
   withdrawing = broken_rule(user_id, db => db.sheets.remove(id))
   expect broken_rule(user_id, db => force(edit db, id, user_id, :withdrawn)) == withdrawing
   if user_id == "nok" and id != "accepted" {
@@ -141,15 +138,17 @@ test "only a manager accepts or returns a sheet" {
   worker = each("nok", "lek")
   expect broken_rule("malee", db => force(edit db, "waiting", "malee", event)) is none
   expect broken_rule(worker, db => force(edit db, "waiting", worker, event)) == rule
-  expect broken_rule("nok", db => force(edit db, "accepted", "nok", :handed_in(tray("accepted"))))
-    == rule
+  expect broken_rule(
+    "nok",
+    db => force(edit db, "accepted", "nok", :handed_in(sample_tray("accepted"))),
+  ) == rule
 }
 
 test "a sheet is only accepted as it was handed in" {
   rule = "a sheet is only accepted as it was handed in"
   expect broken_rule("malee", db => force(edit db, "returned", "malee", :accepted)) == rule
   expect broken_rule("malee", db => {
-    put_sheet(edit db, "malee", tray("new"))
+    put_sheet(edit db, "malee", sample_tray("new"))
     force(edit db, "new", "malee", :accepted)
   }) == rule
 }
@@ -158,7 +157,7 @@ test "a sheet that has ever been accepted is never deleted" {
   var before = sample_state()
   force(edit before, "accepted", "malee", :returned("Count again"))
   if each(true, false) {
-    force(edit before, "accepted", "nok", :handed_in(tray("accepted")))
+    force(edit before, "accepted", "nok", :handed_in(sample_tray("accepted")))
   }
 
   expect broken_rule("nok", db => db.sheets.remove("accepted"), before: before)
@@ -169,7 +168,7 @@ test "a withdrawn sheet never changes again" {
   var before = sample_state()
   force(edit before, "returned", "nok", :withdrawn)
   (user_id, event) = each(
-    ("nok", Event.handed_in(tray("returned"))),
+    ("nok", Event.handed_in(sample_tray("returned"))),
     ("nok", Event.withdrawn),
     ("malee", Event.returned("Count again")),
   )
@@ -179,20 +178,20 @@ test "a withdrawn sheet never changes again" {
 
 test "each change adds one step to a sheet's history" {
   rule = "each change adds one step to a sheet's history"
-  expect broken_rule("nok", db => put_sheet(edit db, "nok", tray("returned"))) == rule
+  expect broken_rule("nok", db => put_sheet(edit db, "nok", sample_tray("returned"))) == rule
   expect broken_rule("nok", db => tamper(edit db, "waiting", it => it.tray.remark = "Wet")) == rule
 
   // This rewrites the first step of one sheet, and gives a new one two.
   id = each("waiting", "new")
   expect broken_rule("nok", db => {
-    put_sheet(edit db, "nok", tray(id, hatched: 5))
-    force(edit db, id, "nok", :handed_in(tray(id)))
+    put_sheet(edit db, "nok", sample_tray(id, eggs: counts(100, 10, 2, 5)))
+    force(edit db, id, "nok", :handed_in(sample_tray(id)))
   }) == rule
 
   // A forged step can't hide behind a true one.
   expect broken_rule("nok", db => {
     force(edit db, "waiting", "malee", :returned("Count again"))
-    force(edit db, "waiting", "nok", :handed_in(tray("waiting")))
+    force(edit db, "waiting", "nok", :handed_in(sample_tray("waiting")))
   }) == rule
 }
 
@@ -203,8 +202,8 @@ test "a sheet's history can't grow without end" {
     (Status.accepted, "malee", Event.returned("Count again"), true),
     (Status.returned, "nok", Event.withdrawn, true),
     (Status.returned, "malee", Event.returned("Count again"), false),
-    (Status.waiting, "nok", Event.handed_in(tray("waiting")), false),
-    (Status.returned, "nok", Event.handed_in(tray("returned")), false),
+    (Status.waiting, "nok", Event.handed_in(sample_tray("waiting")), false),
+    (Status.returned, "nok", Event.handed_in(sample_tray("returned")), false),
   )
   (id, size) = (status.name, each(49, 50, 1_000))
   var before = sample_state()
@@ -223,26 +222,28 @@ test "a step says who really took it, and when" {
 
 test "a step says what became of the sheet" {
   (user_id, event, status, hatched) = each(
-    ("nok", Event.handed_in(tray("waiting")), Status.waiting, 71),
-    ("nok", Event.handed_in(tray("waiting", hatched: 71)), Status.waiting, 70),
+    ("nok", Event.handed_in(sample_tray("waiting")), Status.waiting, 71),
+    ("nok", Event.handed_in(sample_tray("waiting", eggs: recount)), Status.waiting, 70),
     ("nok", Event.accepted, Status.waiting, 70),
     ("nok", Event.withdrawn, Status.waiting, 70),
     ("nok", Event.withdrawn, Status.withdrawn, 71),
     ("nok", Event.accepted, Status.withdrawn, 70),
     ("malee", Event.accepted, Status.returned, 70),
     ("malee", Event.returned("Count again"), Status.accepted, 70),
-    ("malee", Event.handed_in(tray("waiting")), Status.accepted, 70),
+    ("malee", Event.handed_in(sample_tray("waiting")), Status.accepted, 70),
   )
   expect broken_rule(user_id, db => tamper(edit db, "waiting", it => {
     it.history.push(step(user_id, event))
     it.status = status
-    it.tray = tray("waiting", hatched: hatched)
+    it.tray = sample_tray("waiting", eggs: counts(100, 10, 2, hatched))
   })) == "a step says what became of the sheet"
 }
 
 test "a sheet names a listed flock and incubator, which stay on their lists" {
-  unlisted =
-    each(Tray { ..tray("new"), flock_id: "one" }, Tray { ..tray("new"), incubator_id: "two" })
+  unlisted = each(
+    Tray { ..sample_tray("new"), flock_id: "one" },
+    Tray { ..sample_tray("new"), incubator_id: "two" },
+  )
   expect broken_rule("nok", db => put_sheet(edit db, "nok", unlisted))
     == "a sheet names a listed flock and incubator"
 
