@@ -6,6 +6,7 @@ import ../share/eggs { Counts }
 import ./account { manager, worker }
 import ./register
 import ./repairs
+import ./results
 import ./review
 import ./sheet { Status, Tray }
 import ./sheets
@@ -63,10 +64,22 @@ pub fn Hatchery.tray(
 
 pub fn Hatchery.hand_in(self, tray: Tray) -> Text { @nok.send(Server.sheets.hand_in(tray)) }
 
+// Their labels are T1, T2 and so on, in the order of the queue.
+pub fn Hatchery.hand_in_many(self, count: Size) -> List<Text> {
+  List.filled_by(count, i => @hand_in(@tray("T{i + 1}")))
+}
+
 pub fn Hatchery.correct(self, id: Str, tray: Tray) {
   saved = @nok.send(Server.sheets.one(id)).written.tray
   _ = @nok.send(Server.sheets.correct(id, Edit.of(saved, tray)))
 }
+
+// The tray turns out to have hatched 5 ducklings, and not 80.
+pub fn Hatchery.correct_to_five(self, id: Str, label: Str) {
+  @correct(id, @tray(label, eggs: counts(120, 20, 3, 5)))
+}
+
+pub fn Hatchery.withdraw(self, id: Str) { @nok.send(Server.sheets.withdraw(@seen(id))) }
 
 pub fn Hatchery.accept(self, id: Str) { @malee.send(Server.review.accept(@seen(id))) }
 
@@ -106,6 +119,10 @@ pub fn Hatchery.step_count(self, id: Str) -> Int { @malee.send(Server.sheets.one
 
 pub fn Hatchery.status(self, id: Str) -> Status { @malee.send(Server.sheets.one(id)).status }
 
+pub fn Hatchery.trays_in_results(self) -> Int {
+  @malee.send(Server.results.overview(:quarter)).total.trays
+}
+
 pub fn Hatchery.retire(self, kind: Kind, name: Str) {
   for listing in @malee.send(Server.register.list(kind)) {
     if listing.details.name == name {
@@ -141,5 +158,34 @@ pub fn with_results() -> Hatchery {
     _ = farm.accepted(farm.tray(label, flock, incubator, eggs, on: "2027-02-28"))
   }
 
+  farm
+}
+
+// M2 is 20 points behind M1 in January, and level with it in February.
+pub fn with_a_poor_january() -> Hatchery {
+  farm = open_hatchery()
+  hatch(farm, "North", "M1", "2027-01-05", 800)
+  hatch(farm, "North", "M2", "2027-01-05", 600)
+  hatch(farm, "North", "M1", "2027-02-20", 800)
+  hatch(farm, "North", "M2", "2027-02-20", 790)
+  farm
+}
+
+// M2 was repaired on 10 January, and has one poor tray.
+pub fn with_one_tray(on: Str) -> Hatchery {
+  farm = open_hatchery()
+  _ = farm.repair("M2", "2027-01-10")
+  hatch(farm, "North", "M1", "2027-01-05", 800)
+  hatch(farm, "North", "M1", "2027-02-05", 800)
+  hatch(farm, "North", "M2", on, 600)
+  farm
+}
+
+// M1 does better than M2 on 5 February, and these are repaired on the 20th.
+pub fn with_late_repairs(incubators: [Str]) -> Hatchery {
+  farm = open_hatchery()
+  hatch(farm, "North", "M1", "2027-02-05", 800)
+  hatch(farm, "North", "M2", "2027-02-05", 600)
+  for name in incubators { _ = farm.repair(name, "2027-02-20") }
   farm
 }

@@ -1,8 +1,9 @@
 import test_tabs { css }
 import server/scenarios { wait }
-import ./helpers { Hatchery, hatch, open_hatchery }
+import ./helpers {
+  Hatchery, hatch, open_hatchery, with_a_poor_january, with_late_repairs, with_one_tray,
+}
 import ./main { play }
-import ./spells { with_late_repairs, with_one_tray }
 
 with scenarios
 
@@ -13,11 +14,7 @@ fn listed(farm: Hatchery, period: Str = "quarter") -> List<Text> {
 
 test "a machine that was behind is keeping up since its repair" with test_tabs {
   play(() => {
-    farm = open_hatchery()
-    hatch(farm, "North", "M1", "2027-01-05", 800)
-    hatch(farm, "North", "M2", "2027-01-05", 600)
-    hatch(farm, "North", "M1", "2027-02-20", 800)
-    hatch(farm, "North", "M2", "2027-02-20", 790)
+    farm = with_a_poor_january()
     tab = farm.malee.open_tab("/results")
     expect not tab.is_visible("Did the repair work?")
 

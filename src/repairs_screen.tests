@@ -3,6 +3,7 @@ import server/scenarios { wait }
 import ./account { manager }
 import ./helpers { open_hatchery }
 import ./main { play }
+import ./presses { confirm }
 
 with scenarios
 
@@ -31,7 +32,7 @@ test "a manager records a repair from Setup, and another cancels it" with test_t
     other.click(in_row("New belt", "Cancel repair"))
     other.click("Keep it")
     other.click(in_row("New fan", "Cancel repair"))
-    other.click(css("dialog button", text: "Cancel repair"))
+    confirm(other, "Cancel repair")
     expect other.texts(css(".repairs :is(b, p, small, .badge, button)")) == [
       "Feb 20, 2027",
       "New fan",

@@ -25,7 +25,7 @@ test "an accepted sheet is locked until a manager returns it" {
     id = farm.accepted(farm.tray("A1"))
     locked = "This sheet has been accepted, so it can't be changed."
     expect farm.correct(id, farm.tray("A2")) fails e and e.message == locked
-    expect farm.nok.send(Server.sheets.withdraw(farm.seen(id))) fails e and e.message == locked
+    expect farm.withdraw(id) fails e and e.message == locked
     farm.send_back(id)
     farm.correct(id, farm.tray("A2"))
     expect farm.status(id) is :waiting
@@ -159,7 +159,7 @@ test "if one of the sheets has changed, none is accepted" {
         farm.send_back(ids[1])
         farm.correct(ids[1], farm.tray("A2"))
       }
-      :withdrawn => farm.nok.send(Server.sheets.withdraw(farm.seen(ids[1])))
+      :withdrawn => farm.withdraw(ids[1])
     }
 
     before = farm.seen_queue().value

@@ -1,7 +1,8 @@
-import test_tabs { BrowserTab, css, in_row }
+import test_tabs { css, in_row }
 import server/scenarios { becomes_true, wait }
 import ./helpers { Hatchery, counts, open_hatchery }
 import ./main { play }
+import ./presses { accept_all, confirm, is_warned, send_back }
 import ./results
 import ./sheet { Status }
 import ./sheets
@@ -42,7 +43,7 @@ test "Accept is stopped once if the counts have changed under the manager's eyes
     farm.correct(id, farm.tray("A1", eggs: counts(120, 0, 0, 120)))
     expect becomes_true(15s, () => tab.is_visible("Hatched 120"))
     tab.click("Accept")
-    expect tab.has_text(css("body"), "has changed since") and farm.status(id) is :waiting
+    expect is_warned(tab) and farm.status(id) is :waiting
     tab.click("Accept")
     expect farm.status(id) is :accepted
   })
@@ -57,23 +58,12 @@ test "an accepted sheet's screen offers only Return, and only to a manager" with
   })
 }
 
-fn confirm(tab: BrowserTab) { tab.click(css("dialog button", text: "Accept")) }
-
 fn hand_in_three(farm: Hatchery) -> List<Text> {
   [("North", "M1", 800), ("North", "M2", 600), ("South", "M1", 790)].map(
     ((flock, incubator, hatched)) => {
       farm.hand_in(farm.tray(flock, flock, incubator, counts(1_000, 0, 0, hatched), "2027-02-20"))
     }
   )
-}
-
-// Their labels are T1, T2 and so on, in the order of the queue.
-fn hand_in_many(farm: Hatchery, count: Size) -> List<Text> {
-  List.filled_by(count, i => farm.hand_in(farm.tray("T{i + 1}")))
-}
-
-fn trays_in_results(farm: Hatchery) -> Int {
-  farm.malee.send(Server.results.overview(:quarter)).total.trays
 }
 
 test "a manager accepts the whole queue, and each sheet then counts" with test_tabs {
@@ -84,7 +74,7 @@ test "a manager accepts the whole queue, and each sheet then counts" with test_t
     tab = farm.malee.open_tab("/review")
     tab.click("Accept all")
     expect tab.texts(css("dialog :is(h2, p)")) == ["Accept 3 sheets?"]
-    confirm(tab)
+    confirm(tab, "Accept")
     expect tab.is_visible("3 sheets are accepted.") and tab.count("Dismiss") == 1
     expect tab.has_text(css("main"), "Nothing is waiting.")
     expect not tab.is_visible("Accept all") and tab.count(css("nav .badge")) == 0
@@ -108,7 +98,7 @@ test "cancelling Accept all changes nothing" with test_tabs {
     tab.click("Accept all")
     tab.click("Cancel")
     expect ids.all(id => farm.status(id) == :waiting and farm.step_count(id) == 1)
-    expect tab.count(css(".queue > li")) == 3 and trays_in_results(farm) == 0
+    expect tab.count(css(".queue > li")) == 3 and farm.trays_in_results() == 0
   })
 }
 
@@ -116,7 +106,7 @@ test "Accept all is offered for two sheets or more, and never to a worker" with 
   (count, is_offered) = each<(Size, Bool)>((0, false), (1, false), (2, true))
   play(() => {
     farm = open_hatchery()
-    _ = hand_in_many(farm, count)
+    _ = farm.hand_in_many(count)
     tab = farm.malee.open_tab("/review")
     expect tab.is_visible("Accept all") == is_offered
     expect tab.count("Accept") == count and tab.count("Return") == count
@@ -138,15 +128,15 @@ test "Accept all takes the manager's own sheet, and leaves those that aren't wai
       farm.accepted(farm.tray("A3")), farm.hand_in(farm.tray("A4")), farm.accepted(farm.tray("A5")),
     ]
     for id in others[1..] { farm.send_back(id) }
-    farm.nok.send(Server.sheets.withdraw(farm.seen(others[2])))
+    farm.withdraw(others[2])
     before = others.map(id => farm.malee.send(Server.sheets.one(id)))
     expect before.map(it => it.status) == [:accepted, :returned, :withdrawn]
 
     tab = farm.malee.open_tab("/review")
     tab.click("Accept all")
     expect tab.is_visible("Accept 2 sheets?")
-    confirm(tab)
-    expect waiting.all(id => farm.status(id) == :accepted) and trays_in_results(farm) == 3
+    confirm(tab, "Accept")
+    expect waiting.all(id => farm.status(id) == :accepted) and farm.trays_in_results() == 3
     expect others.map(id => farm.malee.send(Server.sheets.one(id))) == before
   })
 }
@@ -166,8 +156,7 @@ test "Accept all takes a sheet that came back, a retired flock's, and one with 5
     }
 
     tab = farm.malee.open_tab("/review")
-    tab.click("Accept all")
-    confirm(tab)
+    accept_all(tab)
     expect [again, retired, long].map(id => (farm.status(id), farm.step_count(id)))
       == [(:accepted, 4), (:accepted, 2), (:accepted, 51)]
   })
@@ -176,16 +165,16 @@ test "Accept all takes a sheet that came back, a retired flock's, and one with 5
 test "thirty sheets are accepted at once, and one can still be returned by itself" with test_tabs {
   play(() => {
     farm = open_hatchery()
-    ids = hand_in_many(farm, 30)
+    ids = farm.hand_in_many(30)
     tab = farm.malee.open_tab("/review")
     tab.click("Accept all")
     expect tab.texts(css("dialog :is(h2, p)")) == ["Accept 30 sheets?"]
-    confirm(tab)
-    expect tab.is_visible("30 sheets are accepted.") and trays_in_results(farm) == 30
+    confirm(tab, "Accept")
+    expect tab.is_visible("30 sheets are accepted.") and farm.trays_in_results() == 30
 
     farm.send_back(ids[7])
-    expect trays_in_results(farm) == 29
-    farm.nok.send(Server.sheets.withdraw(farm.seen(ids[7])))
+    expect farm.trays_in_results() == 29
+    farm.withdraw(ids[7])
     expect farm.status(ids[7]) is :withdrawn
   })
 }
@@ -193,31 +182,28 @@ test "thirty sheets are accepted at once, and one can still be returned by itsel
 test "sheets that don't fit in the queue wait for the next press" with test_tabs {
   play(() => {
     farm = open_hatchery()
-    _ = hand_in_many(farm, 32)
+    _ = farm.hand_in_many(32)
     tab = farm.malee.open_tab("/review")
     tab.click("Accept all")
     expect tab.texts(css("dialog :is(h2, p)"))
       == ["Accept 30 sheets?", "2 more are waiting, and will appear here next."]
-    confirm(tab)
-    expect tab.texts(css(".queue h2")) == ["Tray T31", "Tray T32"] and trays_in_results(farm) == 30
-    tab.click("Accept all")
-    confirm(tab)
-    expect tab.is_visible("2 sheets are accepted.") and trays_in_results(farm) == 32
+    confirm(tab, "Accept")
+    expect tab.texts(css(".queue h2")) == ["Tray T31", "Tray T32"] and farm.trays_in_results() == 30
+    accept_all(tab)
+    expect tab.is_visible("2 sheets are accepted.") and farm.trays_in_results() == 32
   })
 }
 
 test "a manager returns the odd sheet, and accepts the rest with one press" with test_tabs {
   play(() => {
     farm = open_hatchery()
-    ids = hand_in_many(farm, 4)
+    ids = farm.hand_in_many(4)
     tab = farm.malee.open_tab("/review")
     tab.click(in_row("Tray T1", "Accept"))
-    tab.click(in_row("Tray T2", "Return"))
-    tab.type("What should nok check?", "Count again")
-    tab.click("Return the sheet")
+    send_back(tab, button: in_row("Tray T2", "Return"))
     tab.click("Accept all")
     expect tab.is_visible("Accept 2 sheets?")
-    confirm(tab)
+    confirm(tab, "Accept")
     expect ids.map(id => farm.status(id)) == [:accepted, :returned, :accepted, :accepted]
   })
 }
@@ -228,7 +214,7 @@ test "Accept all is stopped once if the queue has changed under the manager's ey
   (meanwhile, is_while_asking) = (each(Meanwhile.all), each(false, true))
   play(() => {
     farm = open_hatchery()
-    ids = hand_in_many(farm, 3)
+    ids = farm.hand_in_many(3)
     tab = farm.malee.open_tab("/review")
     if is_while_asking { tab.click("Accept all") }
     match meanwhile {
@@ -239,13 +225,12 @@ test "Accept all is stopped once if the queue has changed under the manager's ey
 
     wait(15s)
     if not is_while_asking { tab.click("Accept all") }
-    confirm(tab)
-    expect tab.has_text(css("body"), "has changed since") and trays_in_results(farm) == 0
+    confirm(tab, "Accept")
+    expect is_warned(tab) and farm.trays_in_results() == 0
 
     shown = tab.count(css(".queue > li"))
-    tab.click("Accept all")
-    confirm(tab)
-    expect tab.has_text(css("main"), "Nothing is waiting.") and trays_in_results(farm) == shown
+    accept_all(tab)
+    expect tab.has_text(css("main"), "Nothing is waiting.") and farm.trays_in_results() == shown
   })
 }
 
@@ -258,9 +243,8 @@ test "Accept all is stopped by a correction from before it was offered" with tes
     expect becomes_true(15s, () => tab.is_visible("Hatched 120"))
     _ = farm.hand_in(farm.tray("A2"))
     expect becomes_true(15s, () => tab.is_visible("Accept all"))
-    tab.click("Accept all")
-    confirm(tab)
-    expect tab.has_text(css("body"), "has changed since") and trays_in_results(farm) == 0
+    accept_all(tab)
+    expect is_warned(tab) and farm.trays_in_results() == 0
   })
 }
 
@@ -268,7 +252,7 @@ test "a sheet that the manager's own late save brings into the queue isn't accep
     with test_tabs {
   play(() => {
     farm = open_hatchery()
-    ids = hand_in_many(farm, 31)
+    ids = farm.hand_in_many(31)
     tab = farm.malee.open_tab("/review")
     tab.set_network(:late_request(5s))
     tab.click(in_row("Tray T30", "Accept"))
@@ -276,8 +260,8 @@ test "a sheet that the manager's own late save brings into the queue isn't accep
     tab.click("Accept all")
     expect farm.status(ids[29]) is :waiting
     wait(15s)
-    confirm(tab)
-    expect tab.has_text(css("body"), "has changed since") and trays_in_results(farm) == 1
+    confirm(tab, "Accept")
+    expect is_warned(tab) and farm.trays_in_results() == 1
   })
 }
 
@@ -286,39 +270,28 @@ test "Accept all is in Thai too" with test_tabs {
     farm = open_hatchery()
     ids = hand_in_three(farm)
     tab = farm.malee.open_tab("/review?lang=th")
-    correct_to_five(farm, ids[0], "T1")
+    farm.correct_to_five(ids[0], "T1")
     tab.click("อนุมัติทั้งหมด")
-    tab.click(css("dialog button", text: "อนุมัติ"))
+    confirm(tab, "อนุมัติ")
     expect tab.has_text(css("body"), "รายการรอตรวจเปลี่ยนไป")
 
     tab.click("อนุมัติทั้งหมด")
     expect tab.is_visible("อนุมัติใบบันทึก 3 ใบไหม?") and tab.is_visible("ยกเลิก")
-    tab.click(css("dialog button", text: "อนุมัติ"))
+    confirm(tab, "อนุมัติ")
     expect tab.is_visible("อนุมัติใบบันทึก 3 ใบแล้ว")
   })
 }
-
-fn correct_to_five(farm: Hatchery, id: Str, label: Str) {
-  farm.correct(id, farm.tray(label, eggs: counts(120, 20, 3, 5)))
-}
-
-fn accept_all(tab: BrowserTab) {
-  tab.click("Accept all")
-  confirm(tab)
-}
-
-fn is_warned(tab: BrowserTab) -> Bool { tab.has_text(css("body"), "has changed since") }
 
 test "Accept all is stopped by a change that came with the manager's own Accept" with test_tabs {
   (is_correction, is_offline) = (each(true, false), each(false, true))
   play(() => {
     farm = open_hatchery()
-    ids = hand_in_many(farm, 4)
+    ids = farm.hand_in_many(4)
     tab = farm.malee.open_tab("/review")
     tab.set_network(if is_offline { :offline } else { :late_request(1s) })
     if not is_offline { tab.click(in_row("Tray T2", "Accept")) }
     if is_correction {
-      correct_to_five(farm, ids[0], "T1")
+      farm.correct_to_five(ids[0], "T1")
     } else {
       _ = farm.hand_in(farm.tray("T5"))
     }
@@ -327,7 +300,7 @@ test "Accept all is stopped by a change that came with the manager's own Accept"
     tab.set_network(:ok)
     wait(15s)
     accept_all(tab)
-    expect is_warned(tab) and trays_in_results(farm) == 1
+    expect is_warned(tab) and farm.trays_in_results() == 1
 
     accept_all(tab)
     expect tab.is_visible("{if is_correction { 3 } else { 4 }} sheets are accepted.")
@@ -340,9 +313,9 @@ test "a correction stops the next try once, however long ago it was made" with t
   is_alone = each(true, false)
   play(() => {
     farm = open_hatchery()
-    ids = hand_in_many(farm, 4)
+    ids = farm.hand_in_many(4)
     tab = farm.malee.open_tab("/review")
-    correct_to_five(farm, ids[0], "T1")
+    farm.correct_to_five(ids[0], "T1")
     wait(12m)
     tab.click(in_row("Tray T2", "Accept"))
     expect farm.status(ids[1]) is :accepted
@@ -358,15 +331,13 @@ test "a correction stops the next try once, however long ago it was made" with t
 test "a sheet that moves up into the queue stops Accept all once" with test_tabs {
   play(() => {
     farm = open_hatchery()
-    _ = hand_in_many(farm, 32)
+    _ = farm.hand_in_many(32)
     tab = farm.malee.open_tab("/review")
-    tab.click(in_row("Tray T2", "Return"))
-    tab.type("What should nok check?", "Count again")
-    tab.click("Return the sheet")
+    send_back(tab, button: in_row("Tray T2", "Return"))
     accept_all(tab)
-    expect is_warned(tab) and trays_in_results(farm) == 0
+    expect is_warned(tab) and farm.trays_in_results() == 0
     accept_all(tab)
-    expect trays_in_results(farm) == 30 and tab.texts(css(".queue h2")) == ["Tray T32"]
+    expect farm.trays_in_results() == 30 and tab.texts(css(".queue h2")) == ["Tray T32"]
   })
 }
 
@@ -375,7 +346,7 @@ test "a double click on Accept doesn't get past the warning" with test_tabs {
     farm = open_hatchery()
     id = farm.hand_in(farm.tray("T1"))
     tab = farm.malee.open_tab("/review")
-    correct_to_five(farm, id, "T1")
+    farm.correct_to_five(id, "T1")
     wait(15s)
     tab.double_click("Accept")
     expect is_warned(tab) and farm.status(id) is :waiting
@@ -387,7 +358,7 @@ test "a try that doesn't reach the server isn't taken for a warning" with test_t
     farm = open_hatchery()
     id = farm.hand_in(farm.tray("T1"))
     tab = farm.malee.open_tab("/review")
-    correct_to_five(farm, id, "T1")
+    farm.correct_to_five(id, "T1")
     wait(15s)
     tab.set_network(:offline)
     tab.click("Accept")

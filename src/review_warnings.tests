@@ -1,9 +1,10 @@
 // Plays any mix of a worker's changes and a manager's decisions against an open Review. Each press
 // has to be stopped exactly when there's something that the manager hasn't been told of.
-import test_tabs { BrowserTab, css, in_row }
+import test_tabs { BrowserTab, in_row }
 import server/scenarios { wait }
 import ./helpers { Hatchery, open_hatchery }
 import ./main { play }
+import ./presses { accept_all, is_warned, send_back }
 import ./sheet { Status, Tray }
 import ./sheets
 
@@ -41,7 +42,7 @@ data Sitting {
 fn sit_through(moves: [Move], waiting: Size) {
   play(() => {
     farm = open_hatchery()
-    ids = List.filled_by(waiting, i => farm.hand_in(farm.tray("T{i + 1}")))
+    ids = farm.hand_in_many(waiting)
     tab = farm.malee.open_tab("/review")
     var sitting = Sitting { queue: queue_of(farm), farm, tab, ids }
     for move in moves { sitting.make(move) }
@@ -77,9 +78,7 @@ fn Sitting.make(edit self, move: Move) {
     }
     :send_back(place) => {
       id = @at(place) else return
-      @tab.click(@button(id, "Return"))
-      @tab.type("What should nok check?", "Count again")
-      @tab.click("Return the sheet")
+      send_back(@tab, button: @button(id, "Return"))
       @expect_decision(id, :returned)
       if @farm.status(id) is :waiting { @tab.click("Cancel") }
     }
@@ -119,7 +118,7 @@ fn Sitting.let_worker(edit self, deed: Deed) {
     }
     :withdraws(place) => {
       id = @at(place) else return
-      @farm.nok.send(Server.sheets.withdraw(@farm.seen(id)))
+      @farm.withdraw(id)
       @ids.retain(it => it != id)
     }
   }
@@ -138,7 +137,7 @@ fn Sitting.expect_decision(edit self, id: Text, status: Status) {
   expect @farm.status(id) == if is_stopped { :waiting } else { status }
   @news.corrected.swap_remove(id)
   if is_stopped {
-    expect @tab.has_text(css("body"), "has changed since")
+    expect is_warned(@tab)
   } else {
     @queue.retain(it => it != id)
     @news.came.swap_remove(id)
@@ -147,12 +146,11 @@ fn Sitting.expect_decision(edit self, id: Text, status: Status) {
 }
 
 fn Sitting.accept_all(edit self) {
-  @tab.click("Accept all")
-  @tab.click(css("dialog button", text: "Accept"))
+  accept_all(@tab)
   is_stopped = @news.came.size + @news.went.size > 0 or @queue.any(id => @news.corrected.has(id))
   expect @queue.all(id => @farm.status(id) == if is_stopped { :waiting } else { :accepted })
   if is_stopped {
-    expect @tab.has_text(css("body"), "has changed since")
+    expect is_warned(@tab)
     @news = News { corrected: @news.corrected.filter(id => not @queue.has(id)) }
   } else {
     @start_afresh()

@@ -2,6 +2,7 @@ import test_tabs { css }
 import server/scenarios { becomes_true, wait }
 import ./helpers { open_hatchery }
 import ./main { play }
+import ./presses { confirm, is_warned, send_back }
 
 with scenarios
 
@@ -51,7 +52,7 @@ test "a worker withdraws a sheet, once they've confirmed" with test_tabs {
     tab.click("Cancel")
     expect farm.status(id) is :waiting
     tab.click("Withdraw")
-    tab.click(css("dialog button", text: "Withdraw"))
+    confirm(tab, "Withdraw")
     expect farm.status(id) fails e and e.kind is :not_found
     expect not tab.address().contains(id)
   })
@@ -67,7 +68,7 @@ test "a worker is told that a sheet that once counted will be kept, and can stil
     tab = farm.nok.open_tab("/sheets/{id}")
     tab.click("Withdraw")
     expect tab.has_text(css("dialog"), "it will be kept")
-    tab.click(css("dialog button", text: "Withdraw"))
+    confirm(tab, "Withdraw")
     expect tab.texts(css("td .badge")) == ["Waiting", "Withdrawn"] and tab.count(css(".alert")) == 0
 
     reader = each(farm.nok, farm.malee).open_tab("/sheets?filter=status:withdrawn")
@@ -95,7 +96,7 @@ test "a worker who was told that a sheet would be deleted is stopped if that has
     farm.accept(id)
     farm.send_back(id)
     wait(each(0s, 15s))
-    tab.click(css("dialog button", text: "Withdraw"))
+    confirm(tab, "Withdraw")
     expect farm.status(id) is :returned
   })
 }
@@ -112,14 +113,12 @@ test "on a sheet's own screen, a correction stops Accept once, unless it brought
     wait(15s)
     if not was_returned {
       tab.click("Accept")
-      expect tab.has_text(css("body"), "has changed since") and farm.status(id) is :waiting
+      expect is_warned(tab) and farm.status(id) is :waiting
     }
 
     tab.click("Accept")
     wait(1s)
-    tab.click("Return")
-    tab.type("What should nok check?", "Count again")
-    tab.click("Return the sheet")
+    send_back(tab)
     expect tab.texts(css("h3")).reversed()[..2] == ["malee returned it", "malee accepted it"]
   })
 }

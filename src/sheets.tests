@@ -144,7 +144,7 @@ test "a sheet can't be corrected without end, but can always be decided on or re
     farm.accept(id)
     farm.send_back(id)
     expect farm.correct(id, farm.tray("A1")) fails e and e.message == refusal
-    farm.nok.send(Server.sheets.withdraw(farm.seen(id)))
+    farm.withdraw(id)
     expect farm.nok.send(Server.sheets.one(id)).history.size == 53
     _ = farm.accepted(farm.tray("A1"))
   })
@@ -167,7 +167,7 @@ test "a sheet that once counted isn't deleted when it's withdrawn" {
     farm = open_hatchery()
     id = farm.accepted(farm.tray("A1"))
     farm.send_back(id)
-    farm.nok.send(Server.sheets.withdraw(farm.seen(id)))
+    farm.withdraw(id)
     expect farm.malee.send(Server.sheets.one(id)).history.size == 4
   })
 }
@@ -179,7 +179,7 @@ test "a withdrawn sheet holds no tray, is counted nowhere, and can't be changed 
     id = farm.accepted(farm.tray("A1"))
     farm.send_back(id)
     if is_handed_in_again { farm.correct(id, farm.tray("A1")) }
-    farm.nok.send(Server.sheets.withdraw(farm.seen(id)))
+    farm.withdraw(id)
     kill()
     start([])
 
@@ -202,7 +202,7 @@ test "a withdrawn sheet holds no tray, is counted nowhere, and can't be changed 
     expect farm.correct(id, farm.tray("A1")) fails e and e.message == refusal
     expect farm.accept(id) fails e and e.message == refusal
     expect farm.send_back(id) fails e and e.message == refusal
-    expect farm.nok.send(Server.sheets.withdraw(farm.seen(id))) fails e and e.message == refusal
+    expect farm.withdraw(id) fails e and e.message == refusal
     _ = each(lek, farm.nok).send(Server.sheets.hand_in(farm.tray("A1")))
   })
 }
@@ -212,7 +212,7 @@ test "a returned sheet that was never accepted is deleted when it's withdrawn" {
     farm = open_hatchery()
     id = farm.hand_in(farm.tray("A2"))
     farm.send_back(id)
-    farm.nok.send(Server.sheets.withdraw(farm.seen(id)))
+    farm.withdraw(id)
     expect each(farm.nok, farm.malee).send(Server.sheets.one(id)) fails e and e.kind is :not_found
   })
 }

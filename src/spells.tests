@@ -1,6 +1,8 @@
 import test_tabs { css }
 import server/scenarios
-import ./helpers { Hatchery, counts, hatch, open_hatchery }
+import ./helpers {
+  Hatchery, counts, hatch, open_hatchery, with_a_poor_january, with_late_repairs, with_one_tray,
+}
 import ./main { play }
 import ./matchups
 import ./results
@@ -9,11 +11,7 @@ with scenarios
 
 test "a repaired machine is judged afresh, until the repair is cancelled" with test_tabs {
   play(() => {
-    farm = open_hatchery()
-    hatch(farm, "North", "M1", "2027-01-05", 800)
-    hatch(farm, "North", "M2", "2027-01-05", 600)
-    hatch(farm, "North", "M1", "2027-02-20", 800)
-    hatch(farm, "North", "M2", "2027-02-20", 790)
+    farm = with_a_poor_january()
     at_first = farm.malee.send(Server.results.overview(:quarter))
     tab = farm.malee.open_tab("/results")
     expect tab.texts(css(".finding :is(b, a)")) == ["M2", "10.5 points behind M1"]
@@ -50,16 +48,6 @@ test "a repaired machine is judged afresh, until the repair is cancelled" with t
   })
 }
 
-// M2 was repaired on 10 January, and has one poor tray.
-pub fn with_one_tray(on: Str) -> Hatchery {
-  farm = open_hatchery()
-  _ = farm.repair("M2", "2027-01-10")
-  hatch(farm, "North", "M1", "2027-01-05", 800)
-  hatch(farm, "North", "M1", "2027-02-05", 800)
-  hatch(farm, "North", "M2", on, 600)
-  farm
-}
-
 test "only eggs that were set since its latest repair get a machine named" with test_tabs {
   (on, is_repaired_again, named) = each<(Text, Bool, Text?)>(
     ("2027-01-10", false, none),
@@ -79,15 +67,6 @@ test "only eggs that were set since its latest repair get a machine named" with 
       expect shown == []
     }
   })
-}
-
-// M1 does better than M2 on 5 February, and these are repaired on the 20th.
-pub fn with_late_repairs(incubators: [Str]) -> Hatchery {
-  farm = open_hatchery()
-  hatch(farm, "North", "M1", "2027-02-05", 800)
-  hatch(farm, "North", "M2", "2027-02-05", 600)
-  for name in incubators { _ = farm.repair(name, "2027-02-20") }
-  farm
 }
 
 test "a machine is still named when the one that it's behind is repaired" with test_tabs {
