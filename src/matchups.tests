@@ -38,6 +38,22 @@ test "a small gap is called level, and a wide one on few eggs isn't called at al
   })
 }
 
+test "a gap that chance could explain gets no machine blamed" with test_tabs {
+  (first, second, eggs, verdict) = each(
+    (480, 420, 600, "Too early to tell"),
+    (480, 419, 600, "M2 is behind"),
+    (80, 56, 100, "Too early to tell"),
+    (80, 55, 100, "M2 is behind"),
+    (2_000, 1_875, 2_500, "M2 is behind"),
+  )
+  play(() => {
+    farm = open_hatchery()
+    hatch(farm, "North", "M1", "2027-02-10", first, of: eggs)
+    hatch(farm, "North", "M2", "2027-02-10", second, of: eggs)
+    expect farm.malee.open_tab("/compare").texts(css("td .badge")) == [verdict]
+  })
+}
+
 test "with no accepted sheets, there are no pairs" with test_tabs {
   play(() => {
     expect open_hatchery().malee.open_tab("/compare").has_text(css("main"), "It takes two")
@@ -95,7 +111,7 @@ test "an incubator isn't compared with itself, or with a flock" {
   })
 }
 
-test "a machine that's been mended is behind for the quarter, but not for the month"
+test "a machine that did poorly only in January is behind for the quarter, but not for the month"
     with test_tabs {
   play(() => {
     farm = open_hatchery()
@@ -219,21 +235,5 @@ test "a pair's groups are in order of name and then of age, in Thai too" with te
 
     tab.click("ไทย")
     expect tab.texts(css(".pairing h3"))[0] == "F9 (ธันวาคม 2026)"
-  })
-}
-
-test "a gap that chance could explain gets no machine blamed" with test_tabs {
-  (first, second, eggs, verdict) = each(
-    (480, 420, 600, "Too early to tell"),
-    (480, 419, 600, "M2 is behind"),
-    (80, 56, 100, "Too early to tell"),
-    (80, 55, 100, "M2 is behind"),
-    (2_000, 1_875, 2_500, "M2 is behind"),
-  )
-  play(() => {
-    farm = open_hatchery()
-    hatch(farm, "North", "M1", "2027-02-10", first, of: eggs)
-    hatch(farm, "North", "M2", "2027-02-10", second, of: eggs)
-    expect farm.malee.open_tab("/compare").texts(css("td .badge")) == [verdict]
   })
 }

@@ -43,6 +43,15 @@ test "a flock isn't listed twice because its name was typed another way, or with
   })
 }
 
+test "a tone mark that's typed after ำ doesn't make another flock" with scenarios {
+  play(() => {
+    malee = manager("malee")
+    _ = malee.send(Server.register.add(:flock, named("หนอง\u{e19}\u{e49}\u{e33}ใส")))
+    expect malee.send(Server.register.add(:flock, named("หนอง\u{e19}\u{e33}\u{e49}ใส"))) fails e
+      and e.message == "That name is already on the list."
+  })
+}
+
 test "a manager renames a flock, but not to another's name, and retires it"
     with scenarios, test_tabs {
   play(() => {
@@ -74,14 +83,5 @@ test "a worker can read the register, but can't change it" with scenarios {
     expect nok.send(Server.register.add(:flock, named("South"))) fails e and e.kind is :forbidden
     expect nok.send(Server.register.update(id, renaming)) fails e and e.kind is :forbidden
     expect nok.send(Server.register.set_retired(north, true)) fails e and e.kind is :forbidden
-  })
-}
-
-test "a tone mark that's typed after ำ doesn't make another flock" with scenarios {
-  play(() => {
-    malee = manager("malee")
-    _ = malee.send(Server.register.add(:flock, named("หนอง\u{e19}\u{e49}\u{e33}ใส")))
-    expect malee.send(Server.register.add(:flock, named("หนอง\u{e19}\u{e33}\u{e49}ใส"))) fails e
-      and e.message == "That name is already on the list."
   })
 }

@@ -41,6 +41,23 @@ test "each color in the grid's key has its own range" with test_tabs {
   })
 }
 
+test "the grid's headings give each machine's latest repair, which changes no figure"
+    with test_tabs {
+  play(() => {
+    farm = with_results()
+    before = farm.malee.send(Server.results.overview(:quarter))
+    for on in ["2027-02-10", "2027-01-10"] { _ = farm.repair("M1", on) }
+    farm.cancel_repair(farm.repair("M1", "2027-02-25"))
+    _ = farm.repair("M3", "2020-05-05")
+    after = farm.malee.send(Server.results.overview(:quarter))
+    expect after.rows == before.rows and after.total == before.total
+
+    tab = farm.malee.open_tab("/results")
+    expect tab.texts(css(".hatch-grid thead th"))
+      == ["Flock", "M1 Repaired Feb 10, 2027", "M2", "M3 Repaired May 5, 2020"]
+  })
+}
+
 test "a sheet counts only while it's accepted" with test_tabs {
   play(() => {
     farm = open_hatchery()
@@ -131,32 +148,6 @@ test "a square opens its hatches in order of date, and leads on to its sheets" w
   })
 }
 
-test "changing the language keeps the period" with test_tabs {
-  play(() => {
-    tab = with_results().malee.open_tab("/results?period=year")
-    tab.click("ไทย")
-    tab.click("English")
-    expect tab.value("Period") == "year"
-  })
-}
-
-test "the grid's headings give each machine's latest repair, which changes no figure"
-    with test_tabs {
-  play(() => {
-    farm = with_results()
-    before = farm.malee.send(Server.results.overview(:quarter))
-    for on in ["2027-02-10", "2027-01-10"] { _ = farm.repair("M1", on) }
-    farm.cancel_repair(farm.repair("M1", "2027-02-25"))
-    _ = farm.repair("M3", "2020-05-05")
-    after = farm.malee.send(Server.results.overview(:quarter))
-    expect after.rows == before.rows and after.total == before.total
-
-    tab = farm.malee.open_tab("/results")
-    expect tab.texts(css(".hatch-grid thead th"))
-      == ["Flock", "M1 Repaired Feb 10, 2027", "M2", "M3 Repaired May 5, 2020"]
-  })
-}
-
 test "a square's hatches are marked with the repairs, and those that they set aside"
     with test_tabs {
   play(() => {
@@ -184,5 +175,14 @@ test "a square's hatches are marked with the repairs, and those that they set as
     expect tab.texts(css(".repair + small")) == ["Jan 10, 2027", "Feb 20, 2027"]
     tab.type("Period", "All time")
     expect tab.texts(css(".repair + small")) == ["Jun 1, 2026", "Jan 10, 2027", "Feb 20, 2027"]
+  })
+}
+
+test "changing the language keeps the period" with test_tabs {
+  play(() => {
+    tab = with_results().malee.open_tab("/results?period=year")
+    tab.click("ไทย")
+    tab.click("English")
+    expect tab.value("Period") == "year"
   })
 }

@@ -1,10 +1,9 @@
+// Review's queue and its buttons. review_warnings.tests has the presses that are stopped.
 import test_tabs { css, in_row }
 import server/scenarios { becomes_true, wait }
 import ./helpers { Hatchery, counts, open_hatchery }
 import ./main { play }
-import ./presses { accept_all, confirm, is_warned, send_back }
-import ./results
-import ./sheet { Status }
+import ./presses { accept_all, confirm, send_back }
 import ./sheets
 
 with scenarios
@@ -32,29 +31,6 @@ test "a manager works through the queue, from the earliest hatch on" with test_t
 
     farm.correct(earlier, farm.tray("B2"))
     expect becomes_true(15s, () => tab.is_visible("Returned before: Were 50 really infertile?"))
-  })
-}
-
-test "Accept is stopped once if the counts have changed under the manager's eyes" with test_tabs {
-  play(() => {
-    farm = open_hatchery()
-    id = farm.hand_in(farm.tray("A1"))
-    tab = farm.malee.open_tab("/review")
-    farm.correct(id, farm.tray("A1", eggs: counts(120, 0, 0, 120)))
-    expect becomes_true(15s, () => tab.is_visible("Hatched 120"))
-    tab.click("Accept")
-    expect is_warned(tab) and farm.status(id) is :waiting
-    tab.click("Accept")
-    expect farm.status(id) is :accepted
-  })
-}
-
-test "an accepted sheet's screen offers only Return, and only to a manager" with test_tabs {
-  play(() => {
-    farm = open_hatchery()
-    address = "/sheets/{farm.accepted(farm.tray("A1"))}"
-    expect farm.malee.open_tab(address).texts(css("main button")) == ["Return"]
-    expect farm.nok.open_tab(address).count(css("main button")) == 0
   })
 }
 
@@ -208,63 +184,6 @@ test "a manager returns the odd sheet, and accepts the rest with one press" with
   })
 }
 
-type Meanwhile = corrected | handed_in | returned
-
-test "Accept all is stopped once if the queue has changed under the manager's eyes" with test_tabs {
-  (meanwhile, is_while_asking) = (each(Meanwhile.all), each(false, true))
-  play(() => {
-    farm = open_hatchery()
-    ids = farm.hand_in_many(3)
-    tab = farm.malee.open_tab("/review")
-    if is_while_asking { tab.click("Accept all") }
-    match meanwhile {
-      :corrected => farm.correct(ids[0], farm.tray("T1", eggs: counts(120, 0, 0, 120)))
-      :handed_in => _ = farm.hand_in(farm.tray("T4"))
-      :returned => farm.send_back(ids[0])
-    }
-
-    wait(15s)
-    if not is_while_asking { tab.click("Accept all") }
-    confirm(tab, "Accept")
-    expect is_warned(tab) and farm.trays_in_results() == 0
-
-    shown = tab.count(css(".queue > li"))
-    accept_all(tab)
-    expect tab.has_text(css("main"), "Nothing is waiting.") and farm.trays_in_results() == shown
-  })
-}
-
-test "Accept all is stopped by a correction from before it was offered" with test_tabs {
-  play(() => {
-    farm = open_hatchery()
-    id = farm.hand_in(farm.tray("A1"))
-    tab = farm.malee.open_tab("/review")
-    farm.correct(id, farm.tray("A1", eggs: counts(120, 0, 0, 120)))
-    expect becomes_true(15s, () => tab.is_visible("Hatched 120"))
-    _ = farm.hand_in(farm.tray("A2"))
-    expect becomes_true(15s, () => tab.is_visible("Accept all"))
-    accept_all(tab)
-    expect is_warned(tab) and farm.trays_in_results() == 0
-  })
-}
-
-test "a sheet that the manager's own late save brings into the queue isn't accepted unseen"
-    with test_tabs {
-  play(() => {
-    farm = open_hatchery()
-    ids = farm.hand_in_many(31)
-    tab = farm.malee.open_tab("/review")
-    tab.set_network(:late_request(5s))
-    tab.click(in_row("Tray T30", "Accept"))
-    tab.set_network(:ok)
-    tab.click("Accept all")
-    expect farm.status(ids[29]) is :waiting
-    wait(15s)
-    confirm(tab, "Accept")
-    expect is_warned(tab) and farm.trays_in_results() == 1
-  })
-}
-
 test "Accept all is in Thai too" with test_tabs {
   play(() => {
     farm = open_hatchery()
@@ -279,94 +198,5 @@ test "Accept all is in Thai too" with test_tabs {
     expect tab.is_visible("อนุมัติใบบันทึก 3 ใบไหม?") and tab.is_visible("ยกเลิก")
     confirm(tab, "อนุมัติ")
     expect tab.is_visible("อนุมัติใบบันทึก 3 ใบแล้ว")
-  })
-}
-
-test "Accept all is stopped by a change that came with the manager's own Accept" with test_tabs {
-  (is_correction, is_offline) = (each(true, false), each(false, true))
-  play(() => {
-    farm = open_hatchery()
-    ids = farm.hand_in_many(4)
-    tab = farm.malee.open_tab("/review")
-    tab.set_network(if is_offline { :offline } else { :late_request(1s) })
-    if not is_offline { tab.click(in_row("Tray T2", "Accept")) }
-    if is_correction {
-      farm.correct_to_five(ids[0], "T1")
-    } else {
-      _ = farm.hand_in(farm.tray("T5"))
-    }
-
-    if is_offline { tab.click(in_row("Tray T2", "Accept")) }
-    tab.set_network(:ok)
-    wait(15s)
-    accept_all(tab)
-    expect is_warned(tab) and farm.trays_in_results() == 1
-
-    accept_all(tab)
-    expect tab.is_visible("{if is_correction { 3 } else { 4 }} sheets are accepted.")
-    expect farm.malee.send(Server.results.overview(:quarter)).total.hatched
-      == if is_correction { 245 } else { 400 }
-  })
-}
-
-test "a correction stops the next try once, however long ago it was made" with test_tabs {
-  is_alone = each(true, false)
-  play(() => {
-    farm = open_hatchery()
-    ids = farm.hand_in_many(4)
-    tab = farm.malee.open_tab("/review")
-    farm.correct_to_five(ids[0], "T1")
-    wait(12m)
-    tab.click(in_row("Tray T2", "Accept"))
-    expect farm.status(ids[1]) is :accepted
-
-    for status in [Status.waiting, :accepted] {
-      wait(1s)
-      if is_alone { tab.click(in_row("Tray T1", "Accept")) } else { accept_all(tab) }
-      expect farm.status(ids[0]) == status and is_warned(tab) == (status is :waiting)
-    }
-  })
-}
-
-test "a sheet that moves up into the queue stops Accept all once" with test_tabs {
-  play(() => {
-    farm = open_hatchery()
-    _ = farm.hand_in_many(32)
-    tab = farm.malee.open_tab("/review")
-    send_back(tab, button: in_row("Tray T2", "Return"))
-    accept_all(tab)
-    expect is_warned(tab) and farm.trays_in_results() == 0
-    accept_all(tab)
-    expect farm.trays_in_results() == 30 and tab.texts(css(".queue h2")) == ["Tray T32"]
-  })
-}
-
-test "a double click on Accept doesn't get past the warning" with test_tabs {
-  play(() => {
-    farm = open_hatchery()
-    id = farm.hand_in(farm.tray("T1"))
-    tab = farm.malee.open_tab("/review")
-    farm.correct_to_five(id, "T1")
-    wait(15s)
-    tab.double_click("Accept")
-    expect is_warned(tab) and farm.status(id) is :waiting
-  })
-}
-
-test "a try that doesn't reach the server isn't taken for a warning" with test_tabs {
-  play(() => {
-    farm = open_hatchery()
-    id = farm.hand_in(farm.tray("T1"))
-    tab = farm.malee.open_tab("/review")
-    farm.correct_to_five(id, "T1")
-    wait(15s)
-    tab.set_network(:offline)
-    tab.click("Accept")
-    wait(1m)
-    tab.set_network(:ok)
-    wait(15s)
-    expect not is_warned(tab)
-    tab.click("Accept")
-    expect is_warned(tab) and farm.status(id) is :waiting
   })
 }

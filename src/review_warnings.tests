@@ -1,14 +1,177 @@
-// Plays any mix of a worker's changes and a manager's decisions against an open Review. Each press
-// has to be stopped exactly when there's something that the manager hasn't been told of.
-import test_tabs { BrowserTab, in_row }
-import server/scenarios { wait }
-import ./helpers { Hatchery, open_hatchery }
+// When Review stops a manager's press. Single cases come first, and then a model.
+import test_tabs { BrowserTab, css, in_row }
+import server/scenarios { becomes_true, wait }
+import ./helpers { Hatchery, counts, open_hatchery }
 import ./main { play }
-import ./presses { accept_all, is_warned, send_back }
+import ./presses { accept_all, confirm, is_warned, send_back }
+import ./results
 import ./sheet { Status, Tray }
 import ./sheets
 
 with scenarios
+
+test "Accept is stopped once if the counts have changed under the manager's eyes" with test_tabs {
+  play(() => {
+    farm = open_hatchery()
+    id = farm.hand_in(farm.tray("A1"))
+    tab = farm.malee.open_tab("/review")
+    farm.correct(id, farm.tray("A1", eggs: counts(120, 0, 0, 120)))
+    expect becomes_true(15s, () => tab.is_visible("Hatched 120"))
+    tab.click("Accept")
+    expect is_warned(tab) and farm.status(id) is :waiting
+    tab.click("Accept")
+    expect farm.status(id) is :accepted
+  })
+}
+
+test "a double click on Accept doesn't get past the warning" with test_tabs {
+  play(() => {
+    farm = open_hatchery()
+    id = farm.hand_in(farm.tray("T1"))
+    tab = farm.malee.open_tab("/review")
+    farm.correct_to_five(id, "T1")
+    wait(15s)
+    tab.double_click("Accept")
+    expect is_warned(tab) and farm.status(id) is :waiting
+  })
+}
+
+test "an Accept that doesn't reach the server isn't taken for a warning" with test_tabs {
+  play(() => {
+    farm = open_hatchery()
+    id = farm.hand_in(farm.tray("T1"))
+    tab = farm.malee.open_tab("/review")
+    farm.correct_to_five(id, "T1")
+    wait(15s)
+    tab.set_network(:offline)
+    tab.click("Accept")
+    wait(1m)
+    tab.set_network(:ok)
+    wait(15s)
+    expect not is_warned(tab)
+    tab.click("Accept")
+    expect is_warned(tab) and farm.status(id) is :waiting
+  })
+}
+
+test "a correction stops Accept or Accept all once, however long ago it was made" with test_tabs {
+  is_alone = each(true, false)
+  play(() => {
+    farm = open_hatchery()
+    ids = farm.hand_in_many(4)
+    tab = farm.malee.open_tab("/review")
+    farm.correct_to_five(ids[0], "T1")
+    wait(12m)
+    tab.click(in_row("Tray T2", "Accept"))
+    expect farm.status(ids[1]) is :accepted
+
+    for status in [Status.waiting, :accepted] {
+      wait(1s)
+      if is_alone { tab.click(in_row("Tray T1", "Accept")) } else { accept_all(tab) }
+      expect farm.status(ids[0]) == status and is_warned(tab) == (status is :waiting)
+    }
+  })
+}
+
+type Meanwhile = corrected | handed_in | returned
+
+test "Accept all is stopped once if the queue has changed under the manager's eyes" with test_tabs {
+  (meanwhile, is_while_asking) = (each(Meanwhile.all), each(false, true))
+  play(() => {
+    farm = open_hatchery()
+    ids = farm.hand_in_many(3)
+    tab = farm.malee.open_tab("/review")
+    if is_while_asking { tab.click("Accept all") }
+    match meanwhile {
+      :corrected => farm.correct(ids[0], farm.tray("T1", eggs: counts(120, 0, 0, 120)))
+      :handed_in => _ = farm.hand_in(farm.tray("T4"))
+      :returned => farm.send_back(ids[0])
+    }
+
+    wait(15s)
+    if not is_while_asking { tab.click("Accept all") }
+    confirm(tab, "Accept")
+    expect is_warned(tab) and farm.trays_in_results() == 0
+
+    shown = tab.count(css(".queue > li"))
+    accept_all(tab)
+    expect tab.has_text(css("main"), "Nothing is waiting.") and farm.trays_in_results() == shown
+  })
+}
+
+test "Accept all is stopped by a correction from before it was offered" with test_tabs {
+  play(() => {
+    farm = open_hatchery()
+    id = farm.hand_in(farm.tray("A1"))
+    tab = farm.malee.open_tab("/review")
+    farm.correct(id, farm.tray("A1", eggs: counts(120, 0, 0, 120)))
+    expect becomes_true(15s, () => tab.is_visible("Hatched 120"))
+    _ = farm.hand_in(farm.tray("A2"))
+    expect becomes_true(15s, () => tab.is_visible("Accept all"))
+    accept_all(tab)
+    expect is_warned(tab) and farm.trays_in_results() == 0
+  })
+}
+
+test "Accept all is stopped by a change that came with the manager's own Accept" with test_tabs {
+  (is_correction, is_offline) = (each(true, false), each(false, true))
+  play(() => {
+    farm = open_hatchery()
+    ids = farm.hand_in_many(4)
+    tab = farm.malee.open_tab("/review")
+    tab.set_network(if is_offline { :offline } else { :late_request(1s) })
+    if not is_offline { tab.click(in_row("Tray T2", "Accept")) }
+    if is_correction {
+      farm.correct_to_five(ids[0], "T1")
+    } else {
+      _ = farm.hand_in(farm.tray("T5"))
+    }
+
+    if is_offline { tab.click(in_row("Tray T2", "Accept")) }
+    tab.set_network(:ok)
+    wait(15s)
+    accept_all(tab)
+    expect is_warned(tab) and farm.trays_in_results() == 1
+
+    accept_all(tab)
+    expect tab.is_visible("{if is_correction { 3 } else { 4 }} sheets are accepted.")
+    expect farm.malee.send(Server.results.overview(:quarter)).total.hatched
+      == if is_correction { 245 } else { 400 }
+  })
+}
+
+test "a sheet that moves up into the queue stops Accept all once" with test_tabs {
+  play(() => {
+    farm = open_hatchery()
+    _ = farm.hand_in_many(32)
+    tab = farm.malee.open_tab("/review")
+    send_back(tab, button: in_row("Tray T2", "Return"))
+    accept_all(tab)
+    expect is_warned(tab) and farm.trays_in_results() == 0
+    accept_all(tab)
+    expect farm.trays_in_results() == 30 and tab.texts(css(".queue h2")) == ["Tray T32"]
+  })
+}
+
+test "a sheet that the manager's own late save brings into the queue isn't accepted unseen"
+    with test_tabs {
+  play(() => {
+    farm = open_hatchery()
+    ids = farm.hand_in_many(31)
+    tab = farm.malee.open_tab("/review")
+    tab.set_network(:late_request(5s))
+    tab.click(in_row("Tray T30", "Accept"))
+    tab.set_network(:ok)
+    tab.click("Accept all")
+    expect farm.status(ids[29]) is :waiting
+    wait(15s)
+    confirm(tab, "Accept")
+    expect is_warned(tab) and farm.trays_in_results() == 1
+  })
+}
+
+// The model plays any mix of a worker's changes and a manager's decisions against an open Review.
+// Each press has to be stopped exactly when there's something that the manager hasn't been told of.
 
 type Place = first | second | last
 
@@ -172,12 +335,14 @@ fn Sitting.follow_the_queue(edit self) {
   @queue = queue
 }
 
-test "a press is stopped exactly when the manager has news" (moves: Moves) with test_tabs {
+test "a press on Review is stopped exactly when the manager hasn't been told of a change" (
+  moves: Moves,
+) with test_tabs {
   set_time_limit(3m)
   sit_through(moves, waiting: each(4, 31))
 }
 
-test "so it is in the sittings that chance seldom draws" with test_tabs {
+test "Review stops just the right presses in the sittings that chance seldom draws" with test_tabs {
   set_time_limit(3m)
   (waiting, moves) = each<(Size, List<Move>)>(
     // A returned sheet is corrected, in the sitting that returned it or in the next.

@@ -330,7 +330,7 @@ test "a sheet that's refused and then rubbed out carries nothing over" with test
   })
 }
 
-test "nor does a single entry that's sent by mistake and taken back" with test_tabs {
+test "a single entry that's sent by mistake and taken back carries nothing over" with test_tabs {
   play(() => {
     tab = open_hatchery().nok.open_tab("/new")
     tab.type("Incubator", "M2")

@@ -101,6 +101,15 @@ test "a worker who was told that a sheet would be deleted is stopped if that has
   })
 }
 
+test "an accepted sheet's screen offers only Return, and only to a manager" with test_tabs {
+  play(() => {
+    farm = open_hatchery()
+    address = "/sheets/{farm.accepted(farm.tray("A1"))}"
+    expect farm.malee.open_tab(address).texts(css("main button")) == ["Return"]
+    expect farm.nok.open_tab(address).count(css("main button")) == 0
+  })
+}
+
 test "on a sheet's own screen, a correction stops Accept once, unless it brought the button"
     with test_tabs {
   was_returned = each(false, true)

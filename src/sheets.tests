@@ -73,12 +73,36 @@ test "of three workers who hand in the same tray at once, one succeeds" {
   })
 }
 
+test "a sheet is saved once, even if it's sent again after the server is killed" {
+  play(() => {
+    farm = open_hatchery()
+    same_call = farm.nok.with_header("idempotency-key", "first-sheet")
+    id = same_call.send(Server.sheets.hand_in(farm.tray("A1")))
+    kill()
+    start([])
+    expect same_call.send(Server.sheets.hand_in(farm.tray("A1"))) == id
+    expect farm.nok.send(Server.sheets.one(id)).written.tray == farm.tray("A1")
+  })
+}
+
 test "a tray isn't counted twice because its label was typed another way" {
   (label, again) = each(("A1", "A1\u{200b}"), ("A 1", "A  1"), ("แถว 1", "เเถว 1"), ("ก1", "ก๑"))
   play(() => {
     farm = open_hatchery()
     _ = farm.accepted(farm.tray(label))
     expect farm.hand_in(farm.tray(again)) fails e and e.message.contains("already has a sheet")
+  })
+}
+
+test "a tone mark that's typed after ำ doesn't make another tray" {
+  play(() => {
+    farm = open_hatchery()
+    _ = farm.hand_in(farm.tray("\u{e19}\u{e49}\u{e33}1"))
+    expect farm.hand_in(farm.tray("\u{e19}\u{e33}\u{e49}1")) fails e
+      and e.message == "This tray already has a sheet, for that incubator and date."
+    for label in ["\u{e19}\u{e33}1", "\u{e19}\u{e48}\u{e33}1"] {
+      _ = farm.hand_in(farm.tray(label))
+    }
   })
 }
 
@@ -150,18 +174,6 @@ test "a sheet can't be corrected without end, but can always be decided on or re
   })
 }
 
-test "a sheet is saved once, even if it's sent again after the server is killed" {
-  play(() => {
-    farm = open_hatchery()
-    same_call = farm.nok.with_header("idempotency-key", "first-sheet")
-    id = same_call.send(Server.sheets.hand_in(farm.tray("A1")))
-    kill()
-    start([])
-    expect same_call.send(Server.sheets.hand_in(farm.tray("A1"))) == id
-    expect farm.nok.send(Server.sheets.one(id)).written.tray == farm.tray("A1")
-  })
-}
-
 test "a sheet that once counted isn't deleted when it's withdrawn" {
   play(() => {
     farm = open_hatchery()
@@ -214,17 +226,5 @@ test "a returned sheet that was never accepted is deleted when it's withdrawn" {
     farm.send_back(id)
     farm.withdraw(id)
     expect each(farm.nok, farm.malee).send(Server.sheets.one(id)) fails e and e.kind is :not_found
-  })
-}
-
-test "a tone mark that's typed after ำ doesn't make another tray" {
-  play(() => {
-    farm = open_hatchery()
-    _ = farm.hand_in(farm.tray("\u{e19}\u{e49}\u{e33}1"))
-    expect farm.hand_in(farm.tray("\u{e19}\u{e33}\u{e49}1")) fails e
-      and e.message == "This tray already has a sheet, for that incubator and date."
-    for label in ["\u{e19}\u{e33}1", "\u{e19}\u{e48}\u{e33}1"] {
-      _ = farm.hand_in(farm.tray(label))
-    }
   })
 }

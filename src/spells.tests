@@ -78,7 +78,7 @@ test "a machine is still named when the one that it's behind is repaired" with t
   })
 }
 
-test "a gap says which spell it's behind, and not since when" with test_tabs {
+test "a gap names the leader's spell by the repairs at its ends" with test_tabs {
   play(() => {
     farm = open_hatchery()
     _ = farm.repair("M2", "2027-01-10")
