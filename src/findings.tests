@@ -59,6 +59,23 @@ test "the machine that's behind the most others comes first, with its widest gap
   })
 }
 
+test "machines that are equally far behind go by name, with M2 before M10" with test_tabs {
+  play(() => {
+    var farm = open_hatchery()
+    farm.add(:incubator, "M10")
+    for (incubator, hatched) in [("M10", 600), ("M1", 800), ("M2", 600)] {
+      hatch(farm, "North", incubator, "2027-02-20", hatched)
+    }
+
+    tab = farm.malee.open_tab("/results")
+    expect tab.is_visible("Yes, 2 incubators are behind")
+    expect tab.texts(css(".finding li > *")) == [
+      "M2", "20.0 points behind M1", "Behind in 1 of its 2 comparisons",
+      "M10", "20.0 points behind M1", "Behind in 1 of its 2 comparisons",
+    ]
+  })
+}
+
 test "a flock is blamed for poor fertility, even with nothing to compare it to" with test_tabs {
   play(() => {
     farm = open_hatchery()
@@ -68,6 +85,23 @@ test "a flock is blamed for poor fertility, even with nothing to compare it to" 
     tab = farm.malee.open_tab("/results")
     expect tab.texts(css(".answer")) == ["Too early to tell", "Yes, 1 flock is behind"]
     expect tab.texts(css(".finding li > *")) == ["South", "Only 74.8% of its eggs were fertile"]
+  })
+}
+
+test "a flock that's behind another comes before one that's only less fertile" with test_tabs {
+  play(() => {
+    farm = open_hatchery()
+    hatch(farm, "North", "M1", "2027-02-20", 800)
+    hatch(farm, "South", "M1", "2027-02-20", 560, infertile: 300)
+    hatch(farm, "West", "M2", "2027-02-20", 80, infertile: 900)
+    expect farm.malee.open_tab("/results").texts(css(".flock-finding li > *")) == [
+      "South",
+      "24.0 points behind North",
+      "Behind in its only comparison",
+      "Only 70.0% of its eggs were fertile",
+      "West",
+      "Only 10.0% of its eggs were fertile",
+    ]
   })
 }
 

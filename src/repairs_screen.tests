@@ -1,6 +1,6 @@
-import test_tabs { css, in_row }
+import test_tabs { css, in_row, open_blank_tab }
 import server/scenarios { wait }
-import ./account { manager }
+import ./account { manager, sign_in_by_form }
 import ./helpers { open_hatchery }
 import ./main { play }
 import ./presses { confirm }
@@ -44,6 +44,23 @@ test "a manager records a repair from Setup, and another cancels it" with test_t
       "Recorded by malee, Mar 1, 2027, 4:00 PM",
       "Cancel repair",
     ]
+  })
+}
+
+test "a sheet's history and the list of repairs give Thailand's time, wherever they're read"
+    with test_tabs {
+  play(() => {
+    farm = open_hatchery()
+    wait(8h + 10m)
+    id = farm.hand_in(farm.tray("A1"))
+    _ = farm.repair("M1", "2027-03-02")
+    tab = open_blank_tab()
+    tab.set_time_zone(each("Asia/Bangkok", "America/New_York"))
+    tab.visit("/sheets/{id}")
+    sign_in_by_form(tab, "malee", "a-password")
+    expect tab.texts(css(".history li > small")) == ["Mar 2, 2027, 12:10 AM"]
+    tab.visit("/setup/{farm.id("M1")}/repairs")
+    expect tab.texts(css(".repairs small")) == ["Recorded by malee, Mar 2, 2027, 12:10 AM"]
   })
 }
 

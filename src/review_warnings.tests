@@ -1,10 +1,12 @@
 // When Review stops a manager's press. Single cases come first, and then a model.
 import test_tabs { BrowserTab, css, in_row }
 import server/scenarios { becomes_true, wait }
+import ./account { manager }
 import ./helpers { Hatchery, counts, open_hatchery }
 import ./main { play }
 import ./presses { accept_all, confirm, is_warned, send_back }
 import ./results
+import ./review
 import ./sheet { Status, Tray }
 import ./sheets
 
@@ -21,6 +23,23 @@ test "Accept is stopped once if the counts have changed under the manager's eyes
     expect is_warned(tab) and farm.status(id) is :waiting
     tab.click("Accept")
     expect farm.status(id) is :accepted
+  })
+}
+
+test "a correction stops Return once, and its dialog keeps the reason" with test_tabs {
+  play(() => {
+    farm = open_hatchery()
+    id = farm.hand_in(farm.tray("T1"))
+    tab = farm.malee.open_tab("/review")
+    tab.click("Return")
+    tab.type("What should nok check?", "Count again")
+    farm.correct_to_five(id, "T1")
+    wait(each(0s, 15s))
+    tab.click("Return the sheet")
+    expect is_warned(tab) and farm.status(id) is :waiting
+    expect tab.value("What should nok check?") == "Count again"
+    tab.click("Return the sheet")
+    expect farm.status(id) is :returned
   })
 }
 
@@ -96,6 +115,21 @@ test "Accept all is stopped once if the queue has changed under the manager's ey
     shown = tab.count(css(".queue > li"))
     accept_all(tab)
     expect tab.has_text(css("main"), "Nothing is waiting.") and farm.trays_in_results() == shown
+  })
+}
+
+test "Accept all is stopped once by another manager's Accept, which it doesn't repeat"
+    with test_tabs {
+  play(() => {
+    farm = open_hatchery()
+    ids = farm.hand_in_many(3)
+    tab = farm.malee.open_tab("/review")
+    manager("somchai").send(Server.review.accept(farm.seen(ids[0])))
+    wait(each(0s, 15s))
+    accept_all(tab)
+    expect tab.has_text(css("body"), "The queue has changed") and farm.trays_in_results() == 1
+    accept_all(tab)
+    expect tab.is_visible("2 sheets are accepted.") and farm.step_count(ids[0]) == 2
   })
 }
 

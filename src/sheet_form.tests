@@ -173,6 +173,25 @@ test "at any hour, the incubator and date are carried over for two hours, and no
   })
 }
 
+test "correcting a sheet doesn't change what the New sheet form offers" with test_tabs {
+  play(() => {
+    farm = open_hatchery()
+    tab = farm.nok.open_tab("/new")
+    fill_in(tab, hatched: "90")
+    tab.type("Hatch date", "2027-02-27")
+    tab.click("Hand in")
+    wait(1m)
+    id = farm.seen_queue().value[0].id
+    tab.visit("/sheets/{id}/correct")
+    tab.type("Incubator", "M3")
+    tab.type("Hatch date", "2027-02-28")
+    tab.click("Hand in again")
+    expect tab.is_visible("South in M3, hatched Feb 28, 2027")
+    tab.click(css("nav a", text: "New sheet"))
+    expect offered(tab) == (farm.id("M2"), "2027-02-27")
+  })
+}
+
 test "what a worker has entered outlasts both the two hours and midnight" with test_tabs {
   set_time_limit(2m)
   (field, entry, incubator, day) = each(
@@ -190,6 +209,24 @@ test "what a worker has entered outlasts both the two hours and midnight" with t
     entered = tab.value(field)
     wait(2h + 5m)
     expect tab.value(field) == entered and offered(tab) == (farm.id(incubator), day)
+  })
+}
+
+test "what an earlier release stored in the browser is still carried over" with test_tabs {
+  play(() => {
+    farm = open_hatchery()
+    last = """
+      \{"incubator_id":"{farm.id("M2")}","hatched_on":"2027-02-27",
+      "handed_in_at":"2027-03-01T07:05:00Z"}
+      """
+    (key, stored) =
+      each(("last sheet", last), ("sent sheet", "\{\"draft_id\":\"gone\",\"sheet\":{last}}"))
+    tab = farm.nok.open_tab("/sheets")
+    tab.store(:local, key, stored)
+    tab.visit("/new")
+    expect offered(tab) == (farm.id("M2"), "2027-02-27")
+    wait(7m)
+    expect offered(tab) == ("", "2027-03-01")
   })
 }
 
@@ -234,6 +271,41 @@ test "an entry that's taken back doesn't keep yesterday's date and incubator" wi
     } else {
       expect offered(tab) == ("", "2027-03-02")
     }
+  })
+}
+
+test "sheets that were begun in two tabs each follow the clock once they're taken back"
+    with test_tabs {
+  set_time_limit(2m)
+  play(() => {
+    farm = open_hatchery()
+    tab = farm.nok.open_tab("/new")
+    fill_in(tab, hatched: "90")
+    tab.click("Hand in")
+    tabs = [tab, farm.nok.open_tab("/new")]
+    for it in tabs { it.type("Tray label", "A") }
+    wait(2h + 5m)
+    for it in tabs {
+      expect offered(it) == (farm.id("M2"), "2027-03-01")
+      it.type("Tray label", "")
+      expect offered(it) == ("", "2027-03-01")
+    }
+  })
+}
+
+test "the form follows the clock again on a device that can't store anything" with test_tabs {
+  set_time_limit(2m)
+  play(() => {
+    farm = open_hatchery()
+    tab = farm.nok.open_tab("/new")
+    tab.set_storage_full(true)
+    fill_in(tab, hatched: "90")
+    tab.click("Hand in")
+    tab.type("Tray label", "A")
+    wait(2h + 5m)
+    expect offered(tab) == (farm.id("M2"), "2027-03-01")
+    tab.type("Tray label", "")
+    expect offered(tab) == ("", "2027-03-01")
   })
 }
 

@@ -57,6 +57,18 @@ test "the table is sorted, searched, filtered and paged" {
   })
 }
 
+test "an address gives the table's search, order and page, through a reload too" with test_tabs {
+  play(() => {
+    farm = open_hatchery()
+    _ = farm.hand_in_many(30)
+    _ = farm.hand_in(farm.tray("T31", "South"))
+    tab = farm.malee.open_tab("/sheets?search=north&sort=label&page=2")
+    expect tab.texts(css(".row-link")) == ["T26", "T27", "T28", "T29", "T30"]
+    tab.reload()
+    expect tab.texts(css(".row-link")) == ["T26", "T27", "T28", "T29", "T30"]
+  })
+}
+
 test "with no sheets, the table says so" with test_tabs {
   play(() => {
     expect worker("nok").open_tab("/sheets").is_visible("No sheets have been handed in yet.")

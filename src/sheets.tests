@@ -46,6 +46,23 @@ test "a hatch date can't be after today in Thailand, or long ago" {
   })
 }
 
+test "a sheet can be dated 1 January 2000, but not corrected to the day before, or to tomorrow" {
+  play(() => {
+    farm = open_hatchery()
+    id = farm.hand_in(farm.tray("A1", on: "2000-01-01"))
+    for (on, refusal) in [
+      ("1999-12-31", "That's too long ago. Check the year."),
+      ("2027-03-02", "The hatch date can't be after today."),
+    ] {
+      expect farm.correct(id, farm.tray("A1", on: on)) fails e
+        and e.message == refusal
+        and e.field == "hatched_on"
+    }
+
+    expect farm.step_count(id) == 1
+  })
+}
+
 test "a sheet can keep a retired flock, but can't choose one" {
   play(() => {
     farm = open_hatchery()
