@@ -1,7 +1,9 @@
 // The hatchery goes by the date in Thailand, wherever the server or the reader is.
 import time
 
-// Thailand doesn't change its clocks.
+// The page formats times by the zone's name. Thailand doesn't change its clocks, so an offset will
+// do for dates.
+pub const time_zone = "Asia/Bangkok"
 const utc_offset = 7h
 
 pub fn today(now: Moment) -> time.Date { time.date(now + utc_offset) }

@@ -209,7 +209,8 @@ test "an entry in any field holds the offer, until it's taken back" with test_ta
   ])
 }
 
-test "an entry holds the offer through a reload, before or after the offer has changed" with test_tabs {
+test "an entry holds the offer through a reload, before or after the offer has changed"
+    with test_tabs {
   set_time_limit(3m)
   meanwhile = each<List<Move>>([:reload, :sleep, :sleep], [:sleep, :sleep, :reload])
   work_through(

@@ -52,6 +52,14 @@
   "site/src/compare_screen.Say.title: Compare": "เปรียบเทียบ",
   "site/src/compare_screen.Say.verdict: Verdict": "ผลสรุป",
   "site/src/compare_screen.Say.versus: {first} vs {second}": "{first} กับ {second}",
+  "site/src/decision_buttons.Say.accept: Accept": "อนุมัติ",
+  "site/src/decision_buttons.Say.accepted: Tray {label} is accepted.": "อนุมัติถาด {label} แล้ว",
+  "site/src/decision_buttons.Say.ask_reason: What should {person} check?": "ต้องการให้ {person} ตรวจสอบอะไร?",
+  "site/src/decision_buttons.Say.cancel: Cancel": "ยกเลิก",
+  "site/src/decision_buttons.Say.confirm_return: Return the sheet": "ส่งใบบันทึกกลับ",
+  "site/src/decision_buttons.Say.leaves_results: The sheet will leave the results until it’s accepted again.": "ใบบันทึกนี้จะไม่นับรวมในผล จนกว่าจะอนุมัติอีกครั้ง",
+  "site/src/decision_buttons.Say.returned: Tray {label} is returned.": "ส่งถาด {label} กลับแล้ว",
+  "site/src/decision_buttons.Say.send_back: Return": "ส่งกลับ",
   "site/src/figures.Say.eggs_set: Eggs set": "ไข่เข้าฟัก",
   "site/src/figures.Say.fate: {fate, select, hatched {Hatched} unhatched {Didn’t hatch} broken {Broken} other {Infertile}}": "{fate, select, hatched {ฟักออก} unhatched {ฟักไม่ออก} broken {แตก} other {ไม่มีเชื้อ}}",
   "site/src/figures.Say.fertility: Fertile": "มีเชื้อ",
@@ -171,19 +179,12 @@
   "site/src/results_screen.Say.title: Results": "ผลการฟัก",
   "site/src/review_screen.Say.accept: Accept": "อนุมัติ",
   "site/src/review_screen.Say.accept_all: Accept all": "อนุมัติทั้งหมด",
-  "site/src/review_screen.Say.accepted: Tray {label} is accepted.": "อนุมัติถาด {label} แล้ว",
   "site/src/review_screen.Say.all_accepted: {count, number} sheets are accepted.": "อนุมัติใบบันทึก {count, number} ใบแล้ว",
-  "site/src/review_screen.Say.ask_reason: What should {person} check?": "ต้องการให้ {person} ตรวจสอบอะไร?",
-  "site/src/review_screen.Say.cancel: Cancel": "ยกเลิก",
   "site/src/review_screen.Say.confirm_all: Accept {count, number} sheets?": "อนุมัติใบบันทึก {count, number} ใบไหม?",
-  "site/src/review_screen.Say.confirm_return: Return the sheet": "ส่งใบบันทึกกลับ",
   "site/src/review_screen.Say.counted_by: Counted by {person}": "นับโดย {person}",
   "site/src/review_screen.Say.empty: Nothing is waiting. New sheets appear here as they’re handed in.": "ไม่มีรายการรอตรวจ ใบบันทึกใหม่จะแสดงที่นี่เมื่อมีคนส่ง",
-  "site/src/review_screen.Say.leaves_results: The sheet will leave the results until it’s accepted again.": "ใบบันทึกนี้จะไม่นับรวมในผล จนกว่าจะอนุมัติอีกครั้ง",
   "site/src/review_screen.Say.more_waiting: {count, plural, one {# more is} other {# more are}} waiting, and will appear here next.": "ยังมีอีก {count, number} ใบที่รอตรวจ ซึ่งจะแสดงที่นี่ต่อไป",
   "site/src/review_screen.Say.queue_changed: The queue has changed since you saw it, so nothing was accepted. Please check it and try again.": "รายการรอตรวจเปลี่ยนไปหลังจากที่คุณเห็น จึงยังไม่ได้อนุมัติใบใดเลย โปรดตรวจสอบแล้วลองอีกครั้ง",
-  "site/src/review_screen.Say.returned: Tray {label} is returned.": "ส่งถาด {label} กลับแล้ว",
-  "site/src/review_screen.Say.send_back: Return": "ส่งกลับ",
   "site/src/review_screen.Say.subtitle: A sheet counts in the results once you’ve accepted it. The earliest hatches come first.": "ใบบันทึกจะนับรวมในผลเมื่อคุณอนุมัติแล้ว ถาดที่ฟักออกก่อนจะแสดงก่อน",
   "site/src/review_screen.Say.title: Sheets to review": "ใบบันทึกที่รอตรวจ",
   "site/src/review_screen.Say.was_returned: Returned before: {reason}": "เคยถูกส่งกลับ: {reason}",

@@ -1,13 +1,13 @@
 // The lists of flocks and incubators, which managers keep.
 import calls
 import editing { Draft }
-import locale
 import messages
 import widgets/dialog
 import ../../src/account
 import ../../src/register { Listing }
 import ../../src/state { Kind }
 import ./layout { Field, Heading }
+import ./listings { by_name }
 import ./shell { Shell }
 
 table Say             | text: Literal? {
@@ -114,10 +114,4 @@ view ListingEditor(listing: Listing, on.close) {
       </footer>
     </form>
   </dialog.Dialog>
-}
-
-pub fn by_name(listings: [Listing]) -> List<Listing> {
-  var sorted: List<Listing> = listings
-  locale.sort_by(edit sorted, listing => listing.details.name)
-  sorted
 }

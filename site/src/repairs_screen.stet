@@ -2,6 +2,7 @@
 import locale
 import messages
 import widgets/dialog
+import ../../share/calendar
 import ../../src/repairs { ShownRepair, ShownSignature }
 import ./layout { Field, Heading }
 import ./shell { Shell }
@@ -79,4 +80,4 @@ view RepairRow(repair: ShownRepair) {
   </li>
 }
 
-fn time_of(signed: ShownSignature) -> Text { locale.date_time(signed.at, zone: "Asia/Bangkok") }
+fn time_of(signed: ShownSignature) -> Text { locale.date_time(signed.at, zone: calendar.time_zone) }

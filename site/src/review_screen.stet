@@ -1,4 +1,4 @@
-// The manager's queue of sheets, and the buttons that accept or return one.
+// The manager's queue of sheets.
 import calls { CallError, Seen }
 import messages
 import widgets/dialog
@@ -6,8 +6,8 @@ import widgets/toasts
 import ../../share/eggs { Tally }
 import ../../src/account
 import ../../src/review
-import ../../src/sheet { Reason }
 import ../../src/shown_sheet { Revision, ShownSheet }
+import ./decision_buttons { DecisionButtons }
 import ./figures { EggBar, Legend, Rates }
 import ./layout { Heading }
 import ./noticed { Noticed }
@@ -21,18 +21,11 @@ table Say                    | text: Literal? {
   counted_by(person: Text)   | `Counted by {person}`
   was_returned(reason: Text) | `Returned before: {reason}`
   accept                     | `Accept`
-  accepted(label: Text)      | `Tray {label} is accepted.`
   accept_all                 | `Accept all`
   confirm_all(count: Int)    | `Accept {count, number} sheets?`
   more_waiting(count: Int)   | `{count, plural, one {# more is} other {# more are}} waiting, and will appear here next.`
   all_accepted(count: Int)   | `{count, number} sheets are accepted.`
-  send_back                  | `Return`
-  ask_reason(person: Text)   | `What should {person} check?`
-  leaves_results             | `The sheet will leave the results until it’s accepted again.`
-  confirm_return             | `Return the sheet`
-  returned(label: Text)      | `Tray {label} is returned.`
   queue_changed              | `The queue has changed since you saw it, so nothing was accepted. Please check it and try again.`
-  cancel                     | `Cancel`
 }
 
 Say is translated
@@ -77,12 +70,12 @@ view ReviewScreen() at "/review" in Shell {
       accept: say(:accept),
     )
     if not is_sure { return }
-    if not @noticed.has_all(asked) or not @noticed.has_all(@queue) { warn_of_the_queue() }
+    if not @noticed.has_all(asked) or not @noticed.has_all(@queue) { fail warning_of_the_queue() }
 
     // allow(unchecked-edit): they've noticed all of these
     seen = Seen.of(asked.map(sheet => sheet.revision))
     count = await Server.review.accept_all(seen) catch e {
-      if e.code == changed { warn_of_the_queue() }
+      if e.code == changed { fail warning_of_the_queue() }
       fail e
     }
 
@@ -90,9 +83,10 @@ view ReviewScreen() at "/review" in Shell {
     toasts.show(say(:all_accepted(count)), kind: :success)
   }
 
-  fn warn_of_the_queue() {
+  // Returns the refusal that stops "Accept all", and takes the manager to have been warned by it.
+  fn warning_of_the_queue() -> CallError {
     @noticed.warned_of_all(@queue)
-    fail calls.invalid(say(:queue_changed))
+    calls.invalid(say(:queue_changed))
   }
 
   <Heading title={say(:title)} subtitle={say(:subtitle)}>
@@ -141,46 +135,4 @@ fn latest_reason(sheet: ShownSheet) -> Text? {
   }
 
   none
-}
-
-pub data Returning { reason: Reason }
-
-pub view DecisionButtons(sheet: ShownSheet, on.accept, on.send_back: Returning) {
-  var is_asking = false
-
-  if sheet.may_accept {
-    <button
-      class="primary"
-      on.click={
-        await on.accept()
-        toasts.show(say(:accepted(sheet.written.tray.label)), kind: :success)
-      }
-    >
-      {say(:accept)}
-    </button>
-  }
-  if sheet.may_send_back {
-    <button on.click={@is_asking = true}>{say(:send_back)}</button>
-  }
-  if @is_asking {
-    <dialog.Dialog aria-label={say(:confirm_return)} on.close={@is_asking = false}>
-      <form
-        on.submit={
-          await on.send_back(form)
-          toasts.show(say(:returned(sheet.written.tray.label)))
-          @is_asking = false
-        }
-      >
-        <h2>{tray_title(sheet.written.tray.label)}</h2>
-        <label>
-          {say(:ask_reason(sheet.author))}<textarea name="reason" required autofocus></textarea>
-        </label>
-        if sheet.status is :accepted { <p class="muted">{say(:leaves_results)}</p> }
-        <footer>
-          <button class="primary">{say(:confirm_return)}</button>
-          <button type="button" on.click={@is_asking = false}>{say(:cancel)}</button>
-        </footer>
-      </form>
-    </dialog.Dialog>
-  }
 }

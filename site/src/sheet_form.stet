@@ -17,7 +17,7 @@ import ../../src/sheet { Tray }
 import ../../src/sheets
 import ./figures { EggTray, Legend, Rates }
 import ./layout { Field, Heading }
-import ./register_screen { by_name }
+import ./listings { by_name }
 import ./sheet_parts { ReturnNotice }
 import ./shell { Shell }
 

@@ -4,13 +4,14 @@ import locale
 import messages
 import router
 import widgets/dialog
+import ../../share/calendar
 import ../../share/eggs { Tally }
 import ../../src/review
 import ../../src/sheets
 import ../../src/shown_sheet { ShownSheet, ShownStep }
+import ./decision_buttons { DecisionButtons }
 import ./figures { EggTray, Legend, Rates }
 import ./layout { Heading }
-import ./review_screen { DecisionButtons }
 import ./sheet_parts { ReturnNotice, StatusBadge, origin, tray_title }
 import ./shell { Shell }
 
@@ -85,7 +86,7 @@ view OwnerButtons(sheet: ShownSheet) {
 
 view HistoryStep(step: ShownStep) {
   <li>
-    <small class="muted">{locale.date_time(step.at, zone: "Asia/Bangkok")}</small>
+    <small class="muted">{locale.date_time(step.at, zone: calendar.time_zone)}</small>
     match step.event {
       :handed_in(written) => {
         <h3>{say(:handed_in(step.person))}</h3>

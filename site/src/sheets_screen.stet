@@ -9,7 +9,7 @@ import ../../src/sheet { Status }
 import ../../src/sheet_list { SheetRow }
 import ./figures { percent }
 import ./layout { Heading }
-import ./register_screen { by_name }
+import ./listings { by_name }
 import ./sheet_parts { StatusBadge, status_name }
 import ./shell { Shell }
 
@@ -44,22 +44,10 @@ view SheetsScreen(
   live flocks = await Server.register.list(:flock)
   live incubators = await Server.register.list(:incubator)
   live returned = await Server.sheet_list.returned()
-  live found = await Server.sheet_list.page(Query {
-    search: @search,
-    filter: @filter,
-    sort: @sort,
-    page: @page,
-    page_size: @page_size,
-  })
 
-  live query = Query {
-    search: @search,
-    filter: @filter,
-    sort: @sort,
-    page: @page,
-    page_size: @page_size,
-  }
-
+  // An awaited call can only use the screen's parameters, and so not `@query`.
+  live query = query_of(@search, @filter, @sort, @page, @page_size)
+  live found = await Server.sheet_list.page(query_of(@search, @filter, @sort, @page, @page_size))
   live table = data_table.table(
     @found.rows,
     row => row.id,
@@ -82,6 +70,10 @@ view SheetsScreen(
     </p>
   }
   <data_table.DataTable table={@table} label={@title} empty={say(:empty)} cell={Cell}/>
+}
+
+fn query_of(search: Str, filter: Str, sort: Str, page: Int, page_size: Int) -> Query {
+  Query { search, filter, sort, page, page_size }
 }
 
 fn columns(flocks: [Listing], incubators: [Listing], has_authors: Bool) -> List<Column> {
