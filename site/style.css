@@ -20,6 +20,8 @@
 .first-steps { display: grid; gap: .5rem; text-align: start }
 .flow > .alert { max-width: none }
 .slim { max-width: 26rem }
+.sheet-form { max-width: none }
+.sheet-form > footer button { min-width: 9rem; min-height: 2.75rem }
 
 /* What people type may have nowhere to break. A table scrolls instead. */
 main { overflow-wrap: anywhere }

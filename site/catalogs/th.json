@@ -52,6 +52,12 @@
   "site/src/compare_screen.Say.title: Compare": "เปรียบเทียบ",
   "site/src/compare_screen.Say.verdict: Verdict": "ผลสรุป",
   "site/src/compare_screen.Say.versus: {first} vs {second}": "{first} กับ {second}",
+  "site/src/correction_screen.Say.cancel: Cancel": "ยกเลิก",
+  "site/src/correction_screen.Say.correct_title: Correct tray {label}": "แก้ไขถาด {label}",
+  "site/src/correction_screen.Say.hand_in_again: Hand in again": "ส่งอีกครั้ง",
+  "site/src/correction_screen.Say.is_accepted: This sheet has been accepted. To change it, ask a manager to return it.": "ใบบันทึกนี้อนุมัติแล้ว หากต้องการแก้ไข โปรดขอให้ผู้จัดการส่งกลับ",
+  "site/src/correction_screen.Say.is_withdrawn: This sheet has been withdrawn, so it can’t be changed.": "ใบบันทึกนี้ถูกถอนแล้ว จึงแก้ไขไม่ได้",
+  "site/src/correction_screen.Say.not_yours: Only whoever handed in a sheet can change it.": "เฉพาะผู้ที่ส่งใบบันทึกเท่านั้นที่แก้ไขได้",
   "site/src/decision_buttons.Say.accept: Accept": "อนุมัติ",
   "site/src/decision_buttons.Say.accepted: Tray {label} is accepted.": "อนุมัติถาด {label} แล้ว",
   "site/src/decision_buttons.Say.ask_reason: What should {person} check?": "ต้องการให้ {person} ตรวจสอบอะไร?",
@@ -188,28 +194,11 @@
   "site/src/review_screen.Say.subtitle: A sheet counts in the results once you’ve accepted it. The earliest hatches come first.": "ใบบันทึกจะนับรวมในผลเมื่อคุณอนุมัติแล้ว ถาดที่ฟักออกก่อนจะแสดงก่อน",
   "site/src/review_screen.Say.title: Sheets to review": "ใบบันทึกที่รอตรวจ",
   "site/src/review_screen.Say.was_returned: Returned before: {reason}": "เคยถูกส่งกลับ: {reason}",
-  "site/src/sheet_form.Say.broken: Eggs broken": "ไข่แตก",
-  "site/src/sheet_form.Say.cancel: Cancel": "ยกเลิก",
-  "site/src/sheet_form.Say.choose: Choose…": "เลือก…",
-  "site/src/sheet_form.Say.correct_title: Correct tray {label}": "แก้ไขถาด {label}",
   "site/src/sheet_form.Say.hand_in: Hand in": "ส่งใบบันทึก",
-  "site/src/sheet_form.Say.hand_in_again: Hand in again": "ส่งอีกครั้ง",
   "site/src/sheet_form.Say.handed_in: Tray {label} is handed in.": "ส่งถาด {label} แล้ว",
-  "site/src/sheet_form.Say.hatched: Ducklings hatched": "ลูกเป็ดที่ฟักออก",
-  "site/src/sheet_form.Say.hatched_on: Hatch date": "วันที่ฟักออก",
-  "site/src/sheet_form.Say.incubator: Incubator": "ตู้ฟัก",
-  "site/src/sheet_form.Say.infertile: Infertile removed": "ไข่ไม่มีเชื้อที่คัดออก",
-  "site/src/sheet_form.Say.is_accepted: This sheet has been accepted. To change it, ask a manager to return it.": "ใบบันทึกนี้อนุมัติแล้ว หากต้องการแก้ไข โปรดขอให้ผู้จัดการส่งกลับ",
-  "site/src/sheet_form.Say.is_withdrawn: This sheet has been withdrawn, so it can’t be changed.": "ใบบันทึกนี้ถูกถอนแล้ว จึงแก้ไขไม่ได้",
-  "site/src/sheet_form.Say.label: Tray label": "รหัสถาด",
   "site/src/sheet_form.Say.new_subtitle: Fill in one for each tray, once its ducklings are counted.": "กรอกถาดละหนึ่งใบ หลังนับลูกเป็ดเสร็จ",
   "site/src/sheet_form.Say.new_title: New sheet": "ใบบันทึกใหม่",
-  "site/src/sheet_form.Say.no_counts: Fill in the four counts to see the tray.": "กรอกจำนวนทั้งสี่ช่องเพื่อดูภาพถาด",
-  "site/src/sheet_form.Say.not_yours: Only whoever handed in a sheet can change it.": "เฉพาะผู้ที่ส่งใบบันทึกเท่านั้นที่แก้ไขได้",
   "site/src/sheet_form.Say.nothing_listed: A manager has to add a flock and an incubator, under Setup, before sheets can be handed in.": "ผู้จัดการต้องเพิ่มฝูงเป็ดและตู้ฟักในหน้าตั้งค่าก่อน จึงจะส่งใบบันทึกได้",
-  "site/src/sheet_form.Say.remark: Remarks (optional)": "หมายเหตุ (ถ้ามี)",
-  "site/src/sheet_form.Say.set: Eggs set": "ไข่เข้าฟัก",
-  "site/src/sheet_form.Say.too_many: That’s {count, plural, one {# egg} other {# eggs}} more than were set.": "รวมแล้วเกินไข่เข้าฟัก {count, number} ฟอง",
   "site/src/sheet_parts.Say.origin: {flock} in {incubator}, hatched {day}": "{flock} ใน {incubator} ฟักออกวันที่ {day}",
   "site/src/sheet_parts.Say.returned_by: {person} returned this: {reason}": "{person} ส่งกลับ: {reason}",
   "site/src/sheet_parts.Say.status: {status, select, waiting {Waiting} returned {Returned} withdrawn {Withdrawn} other {Accepted}}": "{status, select, waiting {รอตรวจ} returned {ถูกส่งกลับ} withdrawn {ถอนแล้ว} other {อนุมัติแล้ว}}",
@@ -253,6 +242,17 @@
   "site/src/square_screen.Say.timeline: Hatch by hatch": "ผลแต่ละรอบ",
   "site/src/square_screen.Say.title: {flock} in {incubator}": "{flock} ใน {incubator}",
   "site/src/square_screen.Say.trays: {count, plural, one {# accepted tray} other {# accepted trays}}": "อนุมัติแล้ว {count, number} ถาด",
+  "site/src/tray_fields.Say.broken: Eggs broken": "ไข่แตก",
+  "site/src/tray_fields.Say.choose: Choose…": "เลือก…",
+  "site/src/tray_fields.Say.hatched: Ducklings hatched": "ลูกเป็ดที่ฟักออก",
+  "site/src/tray_fields.Say.hatched_on: Hatch date": "วันที่ฟักออก",
+  "site/src/tray_fields.Say.incubator: Incubator": "ตู้ฟัก",
+  "site/src/tray_fields.Say.infertile: Infertile removed": "ไข่ไม่มีเชื้อที่คัดออก",
+  "site/src/tray_fields.Say.label: Tray label": "รหัสถาด",
+  "site/src/tray_fields.Say.no_counts: Fill in the four counts to see the tray.": "กรอกจำนวนทั้งสี่ช่องเพื่อดูภาพถาด",
+  "site/src/tray_fields.Say.remark: Remarks (optional)": "หมายเหตุ (ถ้ามี)",
+  "site/src/tray_fields.Say.set: Eggs set": "ไข่เข้าฟัก",
+  "site/src/tray_fields.Say.too_many: That’s {count, plural, one {# egg} other {# eggs}} more than were set.": "รวมแล้วเกินไข่เข้าฟัก {count, number} ฟอง",
   "site/src/verdicts.Say.behind: {name} is behind": "{name} ต่ำกว่า",
   "site/src/verdicts.Say.between: {name} (between its repairs on {start} and {end})": "{name} (ระหว่างการซ่อมวันที่ {start} กับวันที่ {end})",
   "site/src/verdicts.Say.kept_apart: Kept apart by a repair": "เทียบไม่ได้เพราะมีการซ่อม",

@@ -7,6 +7,7 @@ import ../../src/account
 import ./layout { Doorway, Layout }
 import ./account_screen
 import ./compare_screen
+import ./correction_screen
 import ./matchup_screen
 import ./people_screen
 import ./register_screen

@@ -1,50 +1,27 @@
-// The screens on which a worker writes a sheet.
+// The New sheet screen.
 import browser
 import drafts
 import editing { Draft }
-import icons { Icon }
 import json { Json }
 import messages
-import router
 import storage
 import tab
 import time
 import widgets/toasts
 import ../../share/calendar
-import ../../share/eggs { Counts, Tally }
 import ../../src/register { Listing }
 import ../../src/sheet { Tray }
 import ../../src/sheets
-import ./figures { EggTray, Legend, Rates }
-import ./layout { Field, Heading }
-import ./listings { by_name }
-import ./sheet_parts { ReturnNotice }
+import ./layout { Heading }
 import ./shell { Shell }
+import ./tray_fields { TrayFields }
 
-table Say                    | text: Literal? {
-  new_title                  | `New sheet`
-  new_subtitle               | `Fill in one for each tray, once its ducklings are counted.`
-  nothing_listed             | `A manager has to add a flock and an incubator, under Setup, before sheets can be handed in.`
-  hand_in                    | `Hand in`
-  handed_in(label: Text)     | `Tray {label} is handed in.`
-  flock                      | `Flock`
-  incubator                  | `Incubator`
-  choose                     | `Choose…`
-  label                      | `Tray label`
-  hatched_on                 | `Hatch date`
-  set                        | `Eggs set`
-  infertile                  | `Infertile removed`
-  broken                     | `Eggs broken`
-  hatched                    | `Ducklings hatched`
-  remark                     | `Remarks (optional)`
-  no_counts                  | `Fill in the four counts to see the tray.`
-  too_many(count: Int)       | `That’s {count, plural, one {# egg} other {# eggs}} more than were set.`
-  correct_title(label: Text) | `Correct tray {label}`
-  is_accepted                | `This sheet has been accepted. To change it, ask a manager to return it.`
-  is_withdrawn               | `This sheet has been withdrawn, so it can’t be changed.`
-  not_yours                  | `Only whoever handed in a sheet can change it.`
-  hand_in_again              | `Hand in again`
-  cancel                     | `Cancel`
+table Say                | text: Literal? {
+  new_title              | `New sheet`
+  new_subtitle           | `Fill in one for each tray, once its ducklings are counted.`
+  nothing_listed         | `A manager has to add a flock and an incubator, under Setup, before sheets can be handed in.`
+  hand_in                | `Hand in`
+  handed_in(label: Text) | `Tray {label} is handed in.`
 }
 
 Say is translated
@@ -183,100 +160,4 @@ view NewSheetForm(flocks: [Listing], incubators: [Listing]) {
     <drafts.Autosave name="new sheet"/>
     <footer><button class="primary">{say(:hand_in)}</button></footer>
   </form>
-}
-
-view CorrectSheet(id: Text) at "/sheets/{id}/correct" in Shell {
-  live sheet = await Server.sheets.one(id)
-  live flocks = await Server.register.list(:flock)
-  live incubators = await Server.register.list(:incubator)
-  var draft = Draft.of(@sheet.written.tray)
-
-  <Heading title={say(:correct_title(@sheet.written.tray.label))}/>
-  <ReturnNotice sheet={@sheet}/>
-  if not @sheet.may_change {
-    <p class="alert warning">
-      match @sheet.status {
-        :accepted => "{say(:is_accepted)}"
-        :withdrawn => "{say(:is_withdrawn)}"
-        :waiting | :returned => "{say(:not_yours)}"
-      }
-    </p>
-  }
-  <form
-    class="sheet-form"
-    edits={edit @draft}
-    key={id}
-    on.submit={
-      await Server.sheets.correct(id, form)
-      router.return_to("/sheets/{id}")
-    }
-  >
-    <TrayFields tray={edit @draft} flocks={@flocks} incubators={@incubators}/>
-    <footer>
-      <button class="primary" disabled={not @sheet.may_change}>{say(:hand_in_again)}</button>
-      <button type="button" on.click={router.return_to("/sheets/{id}")}>{say(:cancel)}</button>
-    </footer>
-  </form>
-}
-
-view TrayFields(edit tray: Draft<Tray>, flocks: [Listing], incubators: [Listing]) {
-  <div class="columns">
-    <div class="tray-fields">
-      <Choice label={say(:flock)} id={edit @tray.flock_id} listings={flocks}/>
-      <Choice label={say(:incubator)} id={edit @tray.incubator_id} listings={incubators}/>
-      <Field label={say(:label)} value={edit @tray.label} required autocomplete="off"/>
-      <Field label={say(:hatched_on)} type="date" value={edit @tray.hatched_on} required/>
-      <CountField label={say(:set)} value={edit @tray.counts.set}/>
-      <CountField label={say(:infertile)} value={edit @tray.counts.infertile}/>
-      <CountField label={say(:broken)} value={edit @tray.counts.broken}/>
-      <CountField label={say(:hatched)} value={edit @tray.counts.hatched}/>
-      <div class="remark">
-        <label>{say(:remark)}<textarea value={edit @tray.remark}></textarea></label>
-      </div>
-    </div>
-    <Preview counts={@tray.counts}/>
-  </div>
-}
-
-view Choice(label: Str, edit id: Draft<Text>, listings: [Listing]) {
-  <div>
-    <label>
-      {label}
-      <select value={edit @id} required>
-        <option value="">{say(:choose)}</option>
-        for listing in by_name(listings) if not listing.is_retired or listing.id == @id.text() {
-          <option value={listing.id}>{listing.details.name}</option>
-        }
-      </select>
-    </label>
-  </div>
-}
-
-view CountField(label: Str, ...input) {
-  <div class="count">
-    <label>{label}<input inputmode="numeric" autocomplete="off" required .../></label>
-  </div>
-}
-
-// Shows the counts as they're typed, so that a slip stands out before it's handed in.
-view Preview(counts: Draft<Counts>) {
-  <aside class="card stack preview">
-    if counts.value() is some(valid) {
-      <Rates tally={Tally.of(valid)}/>
-      <EggTray tally={Tally.of(valid)}/>
-      <Legend tally={Tally.of(valid)}/>
-    } else if excess(counts) > 0 {
-      <p class="alert danger" role="alert">{say(:too_many(excess(counts)))}</p>
-    } else {
-      <div class="empty"><Icon name={icons.egg}/><p>{say(:no_counts)}</p></div>
-    }
-  </aside>
-}
-
-// How many more eggs have been accounted for so far than were set.
-fn excess(counts: Draft<Counts>) -> Int {
-  set = counts.set.value() else return 0
-  [counts.infertile.value(), counts.broken.value(), counts.hatched.value()].sum(
-    it => Int(it else 0)
-  ) - set
 }
