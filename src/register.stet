@@ -2,8 +2,8 @@
 // keep it.
 import calls { Edit, Seen }
 import server/backend { Staff, Tx, User }
-import ./spelling
-import ./state { Entry, EntryDetails, Kind, State }
+import ./state { Entry, EntryDetails, EntryName, Kind, State }
+import ./typed { check_shows_something, refusal_of_blank }
 
 pub data Listing { key id: Text, kind: Kind, details: EntryDetails, is_retired: Bool }
 
@@ -49,11 +49,10 @@ export mutation set_retired(_: Staff, edit db: State, seen: Seen<Listing>, is_re
   db.register.put(id, Entry { ..entry, is_retired })
 }
 
-fn check_name(db: State, id: Str, entry: Entry) {
-  if spelling.key(entry.details.name).is_empty() {
-    fail calls.invalid("Enter a name of up to 40 characters.", field: "name")
-  }
+const no_name = refusal_of_blank<EntryName>()
 
+fn check_name(db: State, id: Str, entry: Entry) {
+  check_shows_something(entry.details.name, field: "name", refusal: no_name)
   if db.register.all_with_key(it => it.name, entry.name_key()).keys().any(holder => holder != id) {
     fail calls.invalid("That name is already on the list.", field: "name")
   }

@@ -2,14 +2,13 @@
 import calls
 import time
 import server/backend { Tx, User }
-import ../share/calendar
 import ./access
 import ./account
 import ./grid { Named }
 import ./repair { Repair, RepairNote, Signature }
-import ./spelling
 import ./state { State }
 import ./study
+import ./typed { check_date, check_shows_something, refusal_of_blank }
 
 pub data ShownSignature { person: Text, at: Moment }
 
@@ -73,23 +72,15 @@ export mutation cancel(user: User, edit db: State, edit tx: Tx, id: Text) {
   db.repairs.put(id, Repair { ..saved, cancelled: signature(user, tx) })
 }
 
+const no_note = refusal_of_blank<RepairNote>()
+
 fn check_repair(db: State, incubator_id: Str, day: time.Date, note: Str, now: Moment) {
   if db.register.get(incubator_id)?.kind != :incubator {
     fail calls.invalid("Only an incubator can be repaired.")
   }
 
-  if day > calendar.today(now) {
-    fail calls.invalid("The repair date can't be after today.", field: "day")
-  }
-
-  if day.year < 2000 {
-    fail calls.invalid("That's too long ago. Check the year.", field: "day")
-  }
-
-  if spelling.key(note).is_empty() {
-    fail calls.invalid("Say what was done, in up to 200 characters.", field: "note")
-  }
-
+  check_date(day, now, field: :day)
+  check_shows_something(note, field: "note", refusal: no_note)
   if db.repairs.count_by(it => it.in_force, (incubator_id, day)) > 0 {
     fail calls.invalid("This incubator already has a repair on that date.", field: "day")
   }

@@ -99,6 +99,23 @@ test "a worker switches to Thai halfway through a sheet, and is refused in Thai"
   })
 }
 
+test "a date that's out of range, or a label that shows nothing, is refused in Thai too"
+    with test_tabs {
+  (field, entry, refusal) = each(
+    ("Hatch date", "2027-03-02", "วันที่ฟักออกต้องไม่เกินวันนี้ หากกรอกปี พ.ศ. ให้เปลี่ยนเป็น ค.ศ."),
+    ("Hatch date", "1999-12-31", "วันที่เก่าเกินไป โปรดตรวจสอบปี"),
+    ("Tray label", "\u{200e}", "กรอกรหัสถาด ไม่เกิน 20 ตัวอักษร"),
+  )
+  play(() => {
+    tab = open_hatchery().nok.open_tab("/new")
+    fill_in(tab, hatched: "90")
+    tab.type(field, entry)
+    tab.click("ไทย")
+    tab.click("ส่งใบบันทึก")
+    expect tab.texts(css(".field-error")) == [refusal]
+  })
+}
+
 test "a form that's left open overnight moves on to the new day" with test_tabs {
   set_time_limit(2m)
   play(() => {

@@ -2,12 +2,11 @@
 import calls { Edit, Seen }
 import server/backend { Tx, User }
 import server/private_rows { Private }
-import ../share/calendar
 import ./access { OpenSheet }
-import ./sheet { Event, Sheet, Step, Tray }
+import ./sheet { Event, Sheet, Step, Tray, TrayLabel }
 import ./shown_sheet { Revision, ShownSheet }
-import ./spelling
 import ./state { Kind, State }
+import ./typed { check_date, check_shows_something, refusal_of_blank }
 
 // No real sheet comes near this. Without it, one worker's corrections could fill the disk.
 const most_steps = 50
@@ -104,6 +103,8 @@ pub fn record(edit db: State, tx: Tx, take found: OpenSheet, event: Event) {
   db.sheets.put(found.id, Private(found.owner, found.sheet))
 }
 
+const no_label = refusal_of_blank<TrayLabel>()
+
 fn check_tray(db: State, id: Str, tray: Tray, earlier: Tray?, now: Moment) {
   if not can_choose(db, :flock, tray.flock_id, is_kept: earlier?.flock_id == tray.flock_id) {
     fail calls.invalid("Choose a flock that's still in use.", field: "flock_id")
@@ -118,18 +119,8 @@ fn check_tray(db: State, id: Str, tray: Tray, earlier: Tray?, now: Moment) {
     fail calls.invalid("Choose an incubator that's still in use.", field: "incubator_id")
   }
 
-  if tray.hatched_on > calendar.today(now) {
-    fail calls.invalid("The hatch date can't be after today.", field: "hatched_on")
-  }
-
-  if tray.hatched_on.year < 2000 {
-    fail calls.invalid("That's too long ago. Check the year.", field: "hatched_on")
-  }
-
-  if spelling.key(tray.label).is_empty() {
-    fail calls.invalid("Enter a label of up to 20 characters.", field: "label")
-  }
-
+  check_date(tray.hatched_on, now, field: :hatched_on)
+  check_shows_something(tray.label, field: "label", refusal: no_label)
   if has_another_sheet(db, id, tray) {
     fail calls.invalid(
       "This tray already has a sheet, for that incubator and date.",
