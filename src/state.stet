@@ -100,170 +100,100 @@ pub State is saved_state.Stored {
   keeps_jobs = true
   staff_role = Role.manager.rank()  // The lowest rank for an export that takes `Staff`.
 
-  // These run after every change. Those that say `keeps_rule` are also proved for every mutation.
+  // These run after every change. Those that say `keeps_rule` are also proved for every mutation,
+  // which only works if their `proved require` is in this function itself.
   fn rules(before: State, after: State, edit tx: saved_state.Tx) {
-    State { names, register, sheets, repairs, inviters: _ } = after
+    // A new table won't compile until it's listed here, so that its rules aren't forgotten.
+    State { names: _, register: _, sheets: _, repairs: _, inviters: _ } = after
     is_manager = tx.role >= Role.manager.rank()
 
-    only_own_name = names.all_changes(before.names, (member_id, _, _) => member_id == tx.user_id)
-    tx.guard_rule("only a manager can set someone else's name", only_own_name or is_manager)
+    // People's names.
+    tx.guard_rule(
+      "only a manager can set someone else's name",
+      sets_only_own_name(before, after, tx) or is_manager,
+    )
 
-    same_register = register.all_changes(before.register, (_, _, _) => false)
-    kept_register =
-      tx.keeps_rule("only a manager changes the register", same_register or is_manager)
+    // The register.
+    kept_register = tx.keeps_rule(
+      "only a manager changes the register",
+      leaves_the_register(before, after) or is_manager,
+    )
     proved require kept_register
 
-    // Unique indexes can't do these two jobs. They'd keep the server from starting if an older
-    // release had saved two spellings of one name.
-    are_names_free = register.all_new_values(
-      before.register,
-      entry => entry.name_key(),
-      key => register.count_by(it => it.name, key) <= 1,
+    tx.guard_rule("no name is listed twice", takes_free_names(before, after))
+
+    // Sheets: their trays, and who may change them.
+    tx.guard_rule("no two sheets hold the same tray", takes_free_trays(before, after))
+
+    kept_owners = tx.keeps_rule(
+      "a sheet is in the name of whoever handed it in",
+      is_in_own_name(before, after, tx),
     )
-    tx.guard_rule("no name is listed twice", are_names_free)
-
-    are_trays_free = sheets.all_new_values(
-      before.sheets,
-      saved => inside(saved).held_tray(),
-      key => sheets.count_by(it => it.tray, key else return true) <= 1,
-    )
-    tx.guard_rule("no two sheets hold the same tray", are_trays_free)
-
-    in_own_name = sheets.all_changes(before.sheets, (_, old_row, new_row) => {
-      saved = new_row else return true
-      if inside(saved).status == :waiting and saved.owner != tx.user_id { return false }
-      if old_row is some(earlier) {
-        saved.owner == earlier.owner
-      } else {
-        saved.owner == tx.user_id
-      }
-    })
-
-    kept_owners = tx.keeps_rule("a sheet is in the name of whoever handed it in", in_own_name)
     proved require kept_owners
 
-    only_own_unaccepted = sheets.all_changes(before.sheets, (_, old_row, new_row) => {
-      earlier = old_row else return true
-      if new_row is some(saved)
-          and inside(saved).tray == inside(earlier).tray
-          and inside(saved).status != :withdrawn {
-        return true
-      }
-
-      earlier.owner == tx.user_id and inside(earlier).status != :accepted
-    })
-
-    kept_trays =
-      tx.keeps_rule("people change only their own unaccepted sheets", only_own_unaccepted)
+    kept_trays = tx.keeps_rule(
+      "people change only their own unaccepted sheets",
+      edits_only_own_unaccepted(before, after, tx),
+    )
     proved require kept_trays
 
-    decides_nothing = sheets.all_changes(before.sheets, (_, old_row, new_row) => {
-      if old_row is some(earlier) and inside(earlier).status == :accepted { return false }
-      inside(new_row else return true).status is :waiting | :withdrawn
-    })
-
-    kept_decisions =
-      tx.keeps_rule("only a manager accepts or returns a sheet", decides_nothing or is_manager)
+    kept_decisions = tx.keeps_rule(
+      "only a manager accepts or returns a sheet",
+      decides_nothing(before, after) or is_manager,
+    )
     proved require kept_decisions
 
-    accepted_as_it_waited = sheets.all_changes(before.sheets, (_, old_row, new_row) => {
-      now = inside(new_row else return true)
-      if now.status != :accepted { return true }
-      was = inside(old_row else return false)
-      was.status == :waiting and was.tray == now.tray
-    })
-
-    kept_acceptance =
-      tx.keeps_rule("a sheet is only accepted as it was handed in", accepted_as_it_waited)
+    // Sheets: what may become of them.
+    kept_acceptance = tx.keeps_rule(
+      "a sheet is only accepted as it was handed in",
+      accepts_only_as_handed_in(before, after),
+    )
     proved require kept_acceptance
-
-    deletes_none_that_counted = sheets.all_changes(before.sheets, (_, old_row, new_row) => {
-      was = inside(old_row else return true)
-      new_row is not none or was.history.all(step => step.event is not :accepted)
-    })
 
     kept_counted = tx.keeps_rule(
       "a sheet that has ever been accepted is never deleted",
-      deletes_none_that_counted,
+      deletes_none_that_counted(before, after),
     )
     proved require kept_counted
 
-    leaves_withdrawn = sheets.all_old_rows(before.sheets, row => inside(row).status != :withdrawn)
-    kept_withdrawn = tx.keeps_rule("a withdrawn sheet never changes again", leaves_withdrawn)
+    kept_withdrawn =
+      tx.keeps_rule("a withdrawn sheet never changes again", leaves_the_withdrawn(before, after))
     proved require kept_withdrawn
 
-    adds_one_step = sheets.all_changes(before.sheets, (_, old_row, new_row) => {
-      now = inside(new_row else return true).history
-      was = inside(old_row else return now.size == 1).history
-      now.size == was.size + 1 and now[..was.size] == was
-    })
-
-    kept_history = tx.keeps_rule("each change adds one step to a sheet's history", adds_one_step)
+    // Sheets: their histories.
+    kept_history =
+      tx.keeps_rule("each change adds one step to a sheet's history", adds_one_step(before, after))
     proved require kept_history
 
-    // Each change saves the whole history again. A sheet that's past the limit can only be
-    // accepted, then returned and then withdrawn, so it never has more than 53 steps.
-    stays_short = sheets.all_changes(before.sheets, (_, old_row, new_row) => {
-      now = inside(new_row else return true)
-      was = inside(old_row else return true)
-      now.history.size <= 50
-        or now.status == :withdrawn
-        or (was.status, now.status) is (:waiting, :accepted) | (:waiting | :accepted, :returned)
-    })
-
-    kept_short = tx.keeps_rule("a sheet's history can't grow without end", stays_short)
+    kept_short = tx.keeps_rule(
+      "a sheet's history can't grow without end",
+      keeps_histories_short(before, after),
+    )
     proved require kept_short
 
-    is_signed = sheets.all_changes(before.sheets, (_, _, new_row) => {
-      step = inside(new_row else return true).history.last() else return false
-      step.user_id == tx.user_id and step.at == tx.now
-    })
-
-    kept_signed = tx.keeps_rule("a step says who really took it, and when", is_signed)
+    kept_signed =
+      tx.keeps_rule("a step says who really took it, and when", signs_its_steps(before, after, tx))
     proved require kept_signed
 
-    is_truthful = sheets.all_changes(before.sheets, (_, old_row, new_row) => {
-      saved = new_row else return true
-      Sheet { tray, status, history } = inside(saved)
-      step = history.last() else return false
-      is_same_tray = old_row is some(earlier) and inside(earlier).tray == tray
-      match step.event {
-        :handed_in(written) => status == :waiting and tray == written
-        :returned(_) => status == :returned and is_same_tray
-        :accepted => status == :accepted and is_same_tray
-        :withdrawn => status == :withdrawn and is_same_tray
-      }
-    })
-
-    kept_truthful = tx.keeps_rule("a step says what became of the sheet", is_truthful)
+    kept_truthful =
+      tx.keeps_rule("a step says what became of the sheet", adds_true_steps(before, after))
     proved require kept_truthful
 
-    same_repairs = repairs.all_changes(before.repairs, (_, _, _) => false)
-    kept_repairs =
-      tx.keeps_rule("only a manager records or cancels a repair", same_repairs or is_manager)
+    // Repairs.
+    kept_repairs = tx.keeps_rule(
+      "only a manager records or cancels a repair",
+      leaves_the_repairs(before, after) or is_manager,
+    )
     proved require kept_repairs
 
-    only_cancels = repairs.all_changes(before.repairs, (_, old_row, new_row) => {
-      was = old_row else return true
-      now = new_row else return false
-      now.cancelled is not none and was == Repair { ..now, cancelled: none }
-    })
-
-    kept_as_recorded = tx.keeps_rule("a repair is only ever cancelled, once", only_cancels)
+    kept_as_recorded =
+      tx.keeps_rule("a repair is only ever cancelled, once", only_adds_or_cancels(before, after))
     proved require kept_as_recorded
 
-    are_repairs_signed = repairs.all_changes(before.repairs, (_, old_row, new_row) => {
-      now = new_row else return true
-      caller = Signature { user_id: tx.user_id, at: tx.now }
-      if old_row is none {
-        now.recorded == caller and now.cancelled is none
-      } else {
-        now.cancelled == caller
-      }
-    })
-
-    kept_signatures =
-      tx.keeps_rule("a repair says who recorded or cancelled it, and when", are_repairs_signed)
+    kept_signatures = tx.keeps_rule(
+      "a repair says who recorded or cancelled it, and when",
+      signs_its_repairs(before, after, tx),
+    )
     proved require kept_signatures
   }
 
@@ -295,6 +225,163 @@ pub State is saved_state.Stored {
     kept_entries = checks.keeps_rule("a flock or an incubator stays on its list", entries_stay)
     proved require kept_entries
   }
+}
+
+// Each of these says whether a change keeps one rule. `old_row` is none for a row that's added, and
+// `new_row` for one that's deleted. What they hold is called `earlier` and `later`.
+
+// ---- People's names ----
+
+fn sets_only_own_name(before: State, after: State, tx: saved_state.Tx) -> Bool {
+  after.names.all_changes(before.names, (member_id, _, _) => member_id == tx.user_id)
+}
+
+// ---- The register ----
+
+fn leaves_the_register(before: State, after: State) -> Bool {
+  after.register.all_changes(before.register, (_, _, _) => false)
+}
+
+// A unique index can't do this. It would keep the server from starting if an older release had
+// saved two spellings of one name.
+fn takes_free_names(before: State, after: State) -> Bool {
+  after.register.all_new_values(
+    before.register,
+    entry => entry.name_key(),
+    key => after.register.count_by(it => it.name, key) <= 1,
+  )
+}
+
+// ---- Sheets: their trays, and who may change them ----
+
+// Like the rule for the register's names, this can't be a unique index.
+fn takes_free_trays(before: State, after: State) -> Bool {
+  after.sheets.all_new_values(
+    before.sheets,
+    row => inside(row).held_tray(),
+    key => after.sheets.count_by(it => it.tray, key else return true) <= 1,
+  )
+}
+
+fn is_in_own_name(before: State, after: State, tx: saved_state.Tx) -> Bool {
+  after.sheets.all_changes(before.sheets, (_, old_row, new_row) => {
+    later = new_row else return true
+    if inside(later).status == :waiting and later.owner != tx.user_id { return false }
+    if old_row is some(earlier) { later.owner == earlier.owner } else { later.owner == tx.user_id }
+  })
+}
+
+fn edits_only_own_unaccepted(before: State, after: State, tx: saved_state.Tx) -> Bool {
+  after.sheets.all_changes(before.sheets, (_, old_row, new_row) => {
+    earlier = old_row else return true
+    if new_row is some(later)
+        and inside(later).tray == inside(earlier).tray
+        and inside(later).status != :withdrawn {
+      return true
+    }
+
+    earlier.owner == tx.user_id and inside(earlier).status != :accepted
+  })
+}
+
+fn decides_nothing(before: State, after: State) -> Bool {
+  after.sheets.all_changes(before.sheets, (_, old_row, new_row) => {
+    if old_row is some(earlier) and inside(earlier).status == :accepted { return false }
+    inside(new_row else return true).status is :waiting | :withdrawn
+  })
+}
+
+// ---- Sheets: what may become of them ----
+
+fn accepts_only_as_handed_in(before: State, after: State) -> Bool {
+  after.sheets.all_changes(before.sheets, (_, old_row, new_row) => {
+    later = inside(new_row else return true)
+    if later.status != :accepted { return true }
+    earlier = inside(old_row else return false)
+    earlier.status == :waiting and earlier.tray == later.tray
+  })
+}
+
+fn deletes_none_that_counted(before: State, after: State) -> Bool {
+  after.sheets.all_changes(before.sheets, (_, old_row, new_row) => {
+    earlier = inside(old_row else return true)
+    new_row is not none or earlier.history.all(step => step.event is not :accepted)
+  })
+}
+
+fn leaves_the_withdrawn(before: State, after: State) -> Bool {
+  after.sheets.all_old_rows(before.sheets, row => inside(row).status != :withdrawn)
+}
+
+// ---- Sheets: their histories ----
+
+fn adds_one_step(before: State, after: State) -> Bool {
+  after.sheets.all_changes(before.sheets, (_, old_row, new_row) => {
+    later = inside(new_row else return true)
+    earlier = inside(old_row else return later.history.size == 1)
+    later.history.size == earlier.history.size + 1
+      and later.history[..earlier.history.size] == earlier.history
+  })
+}
+
+// Each change saves the whole history again. A sheet that's past the limit can only be
+// accepted, then returned and then withdrawn, so it never has more than 53 steps.
+fn keeps_histories_short(before: State, after: State) -> Bool {
+  after.sheets.all_changes(before.sheets, (_, old_row, new_row) => {
+    later = inside(new_row else return true)
+    earlier = inside(old_row else return true)
+    later.history.size <= 50
+      or later.status == :withdrawn
+      or (earlier.status, later.status) is (:waiting, :accepted) | (:waiting | :accepted, :returned)
+  })
+}
+
+fn signs_its_steps(before: State, after: State, tx: saved_state.Tx) -> Bool {
+  after.sheets.all_changes(before.sheets, (_, _, new_row) => {
+    step = inside(new_row else return true).history.last() else return false
+    step.user_id == tx.user_id and step.at == tx.now
+  })
+}
+
+fn adds_true_steps(before: State, after: State) -> Bool {
+  after.sheets.all_changes(before.sheets, (_, old_row, new_row) => {
+    later = new_row else return true
+    Sheet { tray, status, history } = inside(later)
+    step = history.last() else return false
+    is_same_tray = old_row is some(earlier) and inside(earlier).tray == tray
+    match step.event {
+      :handed_in(written) => status == :waiting and tray == written
+      :returned(_) => status == :returned and is_same_tray
+      :accepted => status == :accepted and is_same_tray
+      :withdrawn => status == :withdrawn and is_same_tray
+    }
+  })
+}
+
+// ---- Repairs ----
+
+fn leaves_the_repairs(before: State, after: State) -> Bool {
+  after.repairs.all_changes(before.repairs, (_, _, _) => false)
+}
+
+fn only_adds_or_cancels(before: State, after: State) -> Bool {
+  after.repairs.all_changes(before.repairs, (_, old_row, new_row) => {
+    earlier = old_row else return true
+    later = new_row else return false
+    later.cancelled is not none and earlier == Repair { ..later, cancelled: none }
+  })
+}
+
+fn signs_its_repairs(before: State, after: State, tx: saved_state.Tx) -> Bool {
+  after.repairs.all_changes(before.repairs, (_, old_row, new_row) => {
+    later = new_row else return true
+    caller = Signature { user_id: tx.user_id, at: tx.now }
+    if old_row is none {
+      later.recorded == caller and later.cancelled is none
+    } else {
+      later.cancelled == caller
+    }
+  })
 }
 
 // This is only for rules and claims, which show nothing to anyone.

@@ -264,11 +264,11 @@ fn cancelled(user_id: Str = "malee") -> Repair {
 }
 
 // The rule that's broken if this person turns one repair into another.
-fn broken_by_repair(user_id: Str, was: Repair?, now: Repair?) -> Text? {
+fn broken_by_repair(user_id: Str, earlier: Repair?, later: Repair?) -> Text? {
   var before = sample_state()
-  if was is some(saved) { before.repairs.put("fan", saved) }
+  if earlier is some(saved) { before.repairs.put("fan", saved) }
   broken_rule(user_id, before: before, db => {
-    if now is some(saved) { db.repairs.put("fan", saved) } else { db.repairs.remove("fan") }
+    if later is some(saved) { db.repairs.put("fan", saved) } else { db.repairs.remove("fan") }
   })
 }
 
