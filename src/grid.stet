@@ -2,9 +2,6 @@
 import ../share/eggs { Rate, Tally }
 import ./sheet { Tray }
 
-// A flock or an incubator.
-pub data Named { key id: Text, name: Text }
-
 // The key is the flock's id and the incubator's.
 pub type Grid { squares: Map<(Text, Text), Tally> = Map() }
 

@@ -9,8 +9,7 @@ import ../share/eggs { Rate }
 import ./access
 import ./comparison { Comparison, Group }
 import ./fairness
-import ./grid { Named }
-import ./register
+import ./register { Named }
 import ./spells { NamedSide, Side }
 import ./state { Kind, State }
 import ./study { Study }

@@ -7,8 +7,17 @@ import ./typed { check_shows_something, refusal_of_blank }
 
 pub data Listing { key id: Text, kind: Kind, details: EntryDetails, is_retired: Bool }
 
+// A flock or an incubator, as the results and the repairs give it.
+pub data Named { key id: Text, name: Text }
+
 pub fn name_of(db: State, id: Str) -> Text {
   (db.register.get(id) else panic("an entry is never removed")).details.name
+}
+
+// Looks up an id that came from an address.
+pub fn look_up(db: State, kind: Kind, id: Str) -> Named {
+  if db.register.get(id)?.kind != kind { fail calls.not_found() }
+  Named { id, name: name_of(db, id) }
 }
 
 export query list(_: User, db: State, kind: Kind) -> List<Listing> {

@@ -4,10 +4,9 @@ import time
 import server/backend { Tx, User }
 import ./access
 import ./account
-import ./grid { Named }
+import ./register { Named }
 import ./repair { Repair, RepairNote, Signature }
 import ./state { State }
-import ./study
 import ./typed { check_date, check_shows_something, refusal_of_blank }
 
 pub data ShownSignature { person: Text, at: Moment }
@@ -27,7 +26,7 @@ export query list(user: User, db: State, incubator_id: Text) -> RepairList {
   claim if succeeds { access.is_manager(user) }
 
   access.check_is_manager(user)
-  incubator = study.named(db, :incubator, incubator_id)
+  incubator = register.look_up(db, :incubator, incubator_id)
   rows = db.repairs.all_with_key(it => it.incubator, incubator_id)
   repairs = rows.map(row => shown(db, row.key(), row.value()))
   RepairList { incubator, repairs: repairs.sorted_by(it => it.day).reversed() }

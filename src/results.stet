@@ -6,8 +6,9 @@ import ../share/calendar { Period }
 import ../share/eggs { Tally }
 import ./access
 import ./findings { Finding, Suspect, are_the_suspects, suspects_in }
-import ./grid { Named, adds_up, total }
+import ./grid { adds_up, total }
 import ./recoveries { Recovery }
+import ./register { Named }
 import ./sheet { Tray }
 import ./spells { RepairDates, sets_aside }
 import ./state { State }
@@ -139,8 +140,8 @@ export query square(
   (days, all_repairs) = (period.dates(now), RepairDates(db))
   repairs = all_repairs.of(incubator_id)
   Square {
-    flock: study.named(db, :flock, flock_id),
-    incubator: study.named(db, :incubator, incubator_id),
+    flock: register.look_up(db, :flock, flock_id),
+    incubator: register.look_up(db, :incubator, incubator_id),
     total: Tally.sum(by_day.values()),
     hatches: by_day.map((day, tally) => {
       Hatch { day, tally, is_set_aside: repairs.any(it => sets_aside(it, day)) }

@@ -1,7 +1,7 @@
 // What repairs mean for the results. They cut each incubator's trays into spells, and set aside
 // those that were inside it at the time.
 import time
-import ./grid { Named }
+import ./register { Named }
 import ./repair { Repair }
 import ./sheet { Tray }
 import ./state { State }

@@ -7,9 +7,9 @@ import ../share/eggs { Tally }
 import ./access
 import ./comparison { Comparison, Group, Pairing }
 import ./fairness
-import ./grid { Grid, Named, adds_up }
+import ./grid { Grid, adds_up }
 import ./groups { Groups }
-import ./register
+import ./register { Named }
 import ./sheet { Tray }
 import ./spells { NamedSide, PlacedTray, RepairDates, Side }
 import ./state { Kind, State }
@@ -200,17 +200,11 @@ pub proof fn has_the_same_spells(studied: Study, changed: Study) {
   }
 }
 
-// Looks up an id that came from an address.
-pub fn named(db: State, kind: Kind, id: Str) -> Named {
-  if db.register.get(id)?.kind != kind { fail calls.not_found() }
-  Named { id, name: register.name_of(db, id) }
-}
-
 pub fn named_side(db: State, repairs: RepairDates, kind: Kind, side: Side) -> NamedSide {
   claim if succeeds { result.side() == side }
 
   if side.until is some(day) and not repairs.of(side.id).has(day) { fail calls.not_found() }
-  repairs.label(named(db, kind, side.id), side.until)
+  repairs.label(register.look_up(db, kind, side.id), side.until)
 }
 
 fn sides_of(db: State, repairs: RepairDates, trays: [PlacedTray], kind: Kind) -> List<NamedSide> {

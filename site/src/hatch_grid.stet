@@ -4,7 +4,7 @@ import messages
 import extra/data_table { Column, Query }
 import ../../share/calendar { Period }
 import ../../share/eggs { Rate, Tally }
-import ../../src/grid { Named }
+import ../../src/register { Named }
 import ../../src/results { Overview }
 import ./figures { percent }
 
