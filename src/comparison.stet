@@ -58,17 +58,17 @@ pub fn compare(pairings: [Pairing]) -> Comparison? {
   // There's a comparison exactly when the two have something in common, and only that is in it.
   claim (result is none) == every it in pairings { it.first.whole == 0 or it.second.whole == 0 }
   claim result == weigh(pairings.filter(it => it.first.whole > 0 and it.second.whole > 0))
-  claim if result is some(found) { found.averages(pairings) }
-  claim if result is some(found) { found.has_right_verdict() }
+  claim if result is some(compared) { compared.averages(pairings) }
+  claim if result is some(compared) { compared.has_right_verdict() }
 
   // A side that does at least as well in each shared group is never rated lower, however many of a
   // weak flock's eggs it was given.
-  claim if result is some(found) and every it in pairings { is_at_least(it.first, it.second) } {
-    found.first >= found.second and found.verdict != :first_behind
+  claim if result is some(compared) and every it in pairings { is_at_least(it.first, it.second) } {
+    compared.first >= compared.second and compared.verdict != :first_behind
   }
 
-  claim if result is some(found) and every it in pairings { is_at_least(it.second, it.first) } {
-    found.second >= found.first and found.verdict != :second_behind
+  claim if result is some(compared) and every it in pairings { is_at_least(it.second, it.first) } {
+    compared.second >= compared.first and compared.verdict != :second_behind
   }
 
   shared = pairings.filter(pairing => pairing.weight() > 0)
@@ -103,19 +103,19 @@ proof fn rounding_keeps_order(a: Rate, b: Rate) {
 pub fn Pairing.weight(self) -> Int { min(@first.whole, @second.whole) }
 
 fn weigh(shared: [Pairing]) -> Comparison? {
-  claim if result is some(found) and every it in shared { matched(it) > 0 } {
-    found.averages(shared)
+  claim if result is some(compared) and every it in shared { matched(it) > 0 } {
+    compared.averages(shared)
   }
 
-  claim if result is some(found) { found.has_right_verdict() }
-  claim if result is some(found)
+  claim if result is some(compared) { compared.has_right_verdict() }
+  claim if result is some(compared)
       and every it in shared { it.first.per_million() >= it.second.per_million() } {
-    found.first >= found.second
+    compared.first >= compared.second
   }
 
-  claim if result is some(found)
+  claim if result is some(compared)
       and every it in shared { it.second.per_million() >= it.first.per_million() } {
-    found.second >= found.first
+    compared.second >= compared.first
   }
 
   matched_eggs = shared.sum(it => it.weight())

@@ -12,19 +12,22 @@ expect compare([pairing((90, 100), (0, 0)), pairing((0, 0), (10, 100))]) is none
 
 test "the better machine wins, though it got most of the weak flock's eggs" {
   // By plain totals, the first has 690 of 1,100 and the second has 850.
-  found = compare([pairing((90, 100), (800, 1_000)), pairing((600, 1_000), (50, 100))]) else never
-  expect found.first == 750_000 and found.second == 650_000
-  expect found.matched_eggs == 200
+  compared =
+    compare([pairing((90, 100), (800, 1_000)), pairing((600, 1_000), (50, 100))]) else never
+  expect compared.first == 750_000 and compared.second == 650_000
+  expect compared.matched_eggs == 200
 }
 
 test "a flock counts for its smaller number of eggs, and one that isn't shared is left out" {
-  found = compare([
+  compared = compare([
     pairing((270, 300), (400, 500)),
     pairing((100, 200), (20, 100), flock: "south"),
     pairing((0, 900), (0, 0), flock: "west"),
   ]) else never
-  expect found.shared_count == 2 and found.matched_eggs == 400
-  expect found.first == 800_000 and found.second == 650_000 and found.verdict is :second_behind
+  expect compared.shared_count == 2 and compared.matched_eggs == 400
+  expect compared.first == 800_000
+    and compared.second == 650_000
+    and compared.verdict is :second_behind
 }
 
 test "a verdict takes a large enough gap, on enough eggs" {
@@ -58,12 +61,12 @@ test "the limits apply to all the shared flocks together, and to no other flock"
     ((1_750, 1_750, 2_000), (250, 374, 500), Verdict.level),
     ((1_750, 1_750, 2_000), (250, 375, 500), Verdict.first_behind),
   )
-  found = compare([
+  compared = compare([
     pairing((north.0, north.2), (north.1, north.2)),
     pairing((0, 5_000), (0, 0)),
     pairing((south.0 * 7, south.2 * 7), (south.1, south.2)),  // The extra eggs aren't matched.
   ])
-  expect found?.verdict == verdict
+  expect compared?.verdict == verdict
 }
 
 test "a gap that's exactly on a limit isn't rounded across it" {
@@ -97,11 +100,11 @@ test "the verdict is exact for each small lead, on up to 2,800 eggs from two flo
         :too_early
       }
 
-      found = compare([
+      compared = compare([
         pairing((north / 3, north), (north / 3 + lead / 3, north)),
         pairing((south / 2, south), (south / 2 + lead - lead / 3, south)),
       ])
-      expect found?.verdict == verdict
+      expect compared?.verdict == verdict
     }
   }
 }
@@ -128,11 +131,11 @@ test "the rates and the verdict match a plain weighted average" (drawn: List<(u8
   }
 
   expect (compare(pairings) is none) == (weights == 0.0)
-  found = compare(pairings) else return
+  compared = compare(pairings) else return
 
   // The code rounds down twice, by under one in a million each time.
-  expect (F64(found.first) - first / weights * 1e6).abs() < 2.0
-  expect (F64(found.second) - second / weights * 1e6).abs() < 2.0
+  expect (F64(compared.first) - first / weights * 1e6).abs() < 2.0
+  expect (F64(compared.second) - second / weights * 1e6).abs() < 2.0
 
   // That, and the allowance for it, can put a gap that's very near a limit on its other side.
   gap = (first - second) / weights * 100.0
@@ -141,5 +144,5 @@ test "the rates and the verdict match a plain weighted average" (drawn: List<(u8
   // On 2,400 eggs both limits are 5 points, so that one gap has a verdict that neither side of it
   // has.
   near = [low, high, -5.0, 5.0].filter(it => low <= it <= high)
-  expect near.any(it => found.verdict == plain_verdict(it, weights))
+  expect near.any(it => compared.verdict == plain_verdict(it, weights))
 }

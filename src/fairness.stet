@@ -99,25 +99,25 @@ pub spec fn did_worse(
 // With no shared group there's no comparison, and a weak or ageing flock never makes a good machine
 // look bad.
 pub spec fn is_fair(
-  compared: Comparison?,
+  comparison: Comparison?,
   trays: [PlacedTray],
   kind: Kind,
   first: Side,
   second: Side,
 ) -> Bool {
-  found = compared else return not share_a_group(trays, kind, first, second)
+  compared = comparison else return not share_a_group(trays, kind, first, second)
   share_a_group(trays, kind, first, second)
-    and (if found.first < found.second or found.verdict is :first_behind {
+    and (if compared.first < compared.second or compared.verdict is :first_behind {
       ever_did_worse(trays, kind, first, second)
     })
-    and (if found.second < found.first or found.verdict is :second_behind {
+    and (if compared.second < compared.first or compared.verdict is :second_behind {
       ever_did_worse(trays, kind, second, first)
     })
 }
 
 // Its figures and its verdict are the ones that NOTES.md calls for.
 pub spec fn is_exact(
-  compared: Comparison?,
+  comparison: Comparison?,
   studied: Study,
   kind: Kind,
   first: Side,
@@ -125,12 +125,12 @@ pub spec fn is_exact(
 ) -> Bool {
   either_way =
     (matched_eggs(studied, kind, first, second), matched_eggs(studied, kind, second, first))
-  found = compared else return either_way.0 == 0 and either_way.1 == 0
-  found.matched_eggs == either_way.0
-    and found.matched_eggs == either_way.1
-    and found.first == figure(studied, kind, first, second)
-    and found.second == figure(studied, kind, second, first)
-    and found.has_right_verdict()
+  compared = comparison else return either_way.0 == 0 and either_way.1 == 0
+  compared.matched_eggs == either_way.0
+    and compared.matched_eggs == either_way.1
+    and compared.first == figure(studied, kind, first, second)
+    and compared.second == figure(studied, kind, second, first)
+    and compared.has_right_verdict()
 }
 
 pub spec fn is_clearly_behind(studied: Study, kind: Kind, own: Side, rival: Side) -> Bool {

@@ -27,13 +27,13 @@ pub data Matchup {
 
 pub Matchup is fields.Fields
 
-fn Matchup.new(found: Study, kind: Kind, first: NamedSide, second: NamedSide) -> Matchup {
+fn Matchup.new(studied: Study, kind: Kind, first: NamedSide, second: NamedSide) -> Matchup {
   claim result.first == first and result.second == second
-  claim if first.id != second.id { result.is_right(found, kind) }
+  claim if first.id != second.id { result.is_right(studied, kind) }
 
-  comparison = found.compare(kind, first.side(), second.side())
+  comparison = studied.compare(kind, first.side(), second.side())
   obstacle = if comparison is none {
-    some(obstacle_between(found, kind, first.id, second.id))
+    some(obstacle_between(studied, kind, first.id, second.id))
   } else {
     none
   }
@@ -41,11 +41,11 @@ fn Matchup.new(found: Study, kind: Kind, first: NamedSide, second: NamedSide) ->
   Matchup { first, second, comparison, obstacle }
 }
 
-fn obstacle_between(found: Study, kind: Kind, first_id: Str, second_id: Str) -> Obstacle {
-  claim result.is_right(found, kind, first_id, second_id)
+fn obstacle_between(studied: Study, kind: Kind, first_id: Str, second_id: Str) -> Obstacle {
+  claim result.is_right(studied, kind, first_id, second_id)
 
-  if found.would_compare(kind, first_id, second_id) { return :repair }
-  if found.have_any_in_common(kind, first_id, second_id) {
+  if studied.would_compare(kind, first_id, second_id) { return :repair }
+  if studied.have_any_in_common(kind, first_id, second_id) {
     :different_months
   } else {
     :nothing_in_common
@@ -118,22 +118,22 @@ export query list(user: User, db: State, now: Now, period: Period, kind: Kind) -
   all(Study(db, user, period, now), kind).sorted_by(pair => rank(pair.comparison))
 }
 
-fn all(found: Study, kind: Kind) -> List<Matchup> {
-  claim are_all_right(result, found, kind)
+fn all(studied: Study, kind: Kind) -> List<Matchup> {
+  claim are_all_right(result, studied, kind)
 
-  sides = found.sides(kind)
+  sides = studied.sides(kind)
   var pairs = List<Matchup>()
   for i, first in sides {
     for j in i + 1..sides.size {
-      invariant every pair in pairs { pair.belongs(found, kind) }
+      invariant every pair in pairs { pair.belongs(studied, kind) }
       invariant every a in 0..i {
-        every b in a + 1..sides.size { has_pair(pairs, found, kind, sides[a], sides[b]) }
+        every b in a + 1..sides.size { has_pair(pairs, studied, kind, sides[a], sides[b]) }
       }
 
-      invariant every b in i + 1..j { has_pair(pairs, found, kind, first, sides[b]) }
+      invariant every b in i + 1..j { has_pair(pairs, studied, kind, first, sides[b]) }
 
-      if is_listed(found, kind, first, sides[j]) {
-        pairs.push(Matchup(found, kind, first, sides[j]))
+      if is_listed(studied, kind, first, sides[j]) {
+        pairs.push(Matchup(studied, kind, first, sides[j]))
       }
     }
   }
@@ -141,12 +141,12 @@ fn all(found: Study, kind: Kind) -> List<Matchup> {
   pairs
 }
 
-fn is_listed(found: Study, kind: Kind, first: NamedSide, second: NamedSide) -> Bool {
-  claim result == should_pair(found, kind, first, second)
+fn is_listed(studied: Study, kind: Kind, first: NamedSide, second: NamedSide) -> Bool {
+  claim result == should_pair(studied, kind, first, second)
 
   if first.id == second.id { return false }
   (first.is_current() and second.is_current())
-    or found.compare(kind, first.side(), second.side()) is not none
+    or studied.compare(kind, first.side(), second.side()) is not none
 }
 
 export query one(
@@ -166,27 +166,27 @@ export query one(
     result.matchup.is_right(studied, kind)
   }
 
-  found = Study(db, user, period, now)
+  studied = Study(db, user, period, now)
   if first.id == second.id { fail calls.not_found() }
 
-  named_first = study.named_side(db, found.repairs, kind, first)
-  named_second = study.named_side(db, found.repairs, kind, second)
-  shared = found.pairings(kind, first, second)
+  named_first = study.named_side(db, studied.repairs, kind, first)
+  named_second = study.named_side(db, studied.repairs, kind, second)
+  shared = studied.pairings(kind, first, second)
     .filter(it => it.weight() > 0)
     .sorted_by(it => place(db, it.group))
-  left_out = found.left_out(kind, first, second).sorted_by(group => place(db, group))
+  left_out = studied.left_out(kind, first, second).sorted_by(group => place(db, group))
   MatchupDetail {
-    matchup: Matchup(found, kind, named_first, named_second),
+    matchup: Matchup(studied, kind, named_first, named_second),
     shared: shared.map(it => {
-      SharedGroup { group: with_name(db, found, it.group), first: it.first, second: it.second }
+      SharedGroup { group: with_name(db, studied, it.group), first: it.first, second: it.second }
     }),
-    left_out: left_out.map(group => with_name(db, found, group)),
+    left_out: left_out.map(group => with_name(db, studied, group)),
   }
 }
 
-fn with_name(db: State, found: Study, group: Group) -> NamedGroup {
+fn with_name(db: State, studied: Study, group: Group) -> NamedGroup {
   source = Named { id: group.id, name: register.name_of(db, group.id) }
-  NamedGroup { source: found.repairs.label(source, group.until), month: group.month }
+  NamedGroup { source: studied.repairs.label(source, group.until), month: group.month }
 }
 
 // The id keeps two flocks apart if their names sort alike.
@@ -199,10 +199,10 @@ fn place(db: State, group: Group) -> (Text, Text, time.YearMonth, Int) {
   )
 }
 
-fn rank(compared: Comparison?) -> (Int, Int) {
-  found = compared else return (2, 0)
+fn rank(comparison: Comparison?) -> (Int, Int) {
+  compared = comparison else return (2, 0)
   (
-    if found.verdict is :first_behind | :second_behind { 0 } else { 1 },
-    -(found.first - found.second).abs(),
+    if compared.verdict is :first_behind | :second_behind { 0 } else { 1 },
+    -(compared.first - compared.second).abs(),
   )
 }

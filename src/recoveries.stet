@@ -19,27 +19,27 @@ pub data Recovery { before: SpellReport?, latest: SpellReport }
 
 pub Recovery is fields.Fields
 
-pub fn all(found: Study, today: time.Date) -> List<Recovery> {
-  sides = found.sides(:incubator)
-  sides.filter(it => it.is_current() and found.has_tray_outside_latest_spell(it.id)).map(latest => {
+pub fn all(studied: Study, today: time.Date) -> List<Recovery> {
+  sides = studied.sides(:incubator)
+  sides.filter(it => it.is_current() and studied.has_tray_outside_latest_spell(it.id)).map(latest => {
     earlier = sides.last_where(it => it.id == latest.id and not it.is_current())
     Recovery {
-      before: earlier.map(spell => SpellReport { spell, standing: standing(found, spell, today) }),
-      latest: SpellReport { spell: latest, standing: standing(found, latest, today) },
+      before: earlier.map(spell => SpellReport { spell, standing: standing(studied, spell, today) }),
+      latest: SpellReport { spell: latest, standing: standing(studied, latest, today) },
     }
   })
 }
 
-fn standing(found: Study, spell: NamedSide, today: time.Date) -> Standing {
+fn standing(studied: Study, spell: NamedSide, today: time.Date) -> Standing {
   if spell.is_current() and spell.since is some(repaired_on) {
     first_hatch = spells.first_fair_hatch(repaired_on)
     if today < first_hatch { return :waiting(first_hatch) }
   }
 
-  if findings.lag_of(found, :incubator, spell) is some(lag) { return :behind(lag) }
+  if findings.lag_of(studied, :incubator, spell) is some(lag) { return :behind(lag) }
 
-  rivals = found.sides(:incubator).filter(it => it.id != spell.id)
-  comparisons = rivals.filter_map(it => found.compare(:incubator, spell.side(), it.side()))
+  rivals = studied.sides(:incubator).filter(it => it.id != spell.id)
+  comparisons = rivals.filter_map(it => studied.compare(:incubator, spell.side(), it.side()))
   count = comparisons.count(it => it.verdict is :level | :second_behind)
   if count > 0 { :keeping_up(count, comparisons.size) } else { :too_early }
 }

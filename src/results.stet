@@ -20,15 +20,15 @@ pub data FlockRow { flock: Named, squares: List<Tally>, total: Tally }
 
 pub FlockRow is fields.Fields
 
-fn FlockRow.new(found: Study, flock: Named) -> FlockRow {
-  claim result.is_of(found, flock)
+fn FlockRow.new(studied: Study, flock: Named) -> FlockRow {
+  claim result.is_of(studied, flock)
 
-  squares = found.squares_of(flock.id)
+  squares = studied.squares_of(flock.id)
   FlockRow { flock, squares, total: Tally.sum(squares) }
 }
 
-spec fn FlockRow.is_of(self, found: Study, flock: Named) -> Bool {
-  @flock == flock and found.is_row(@squares, flock.id) and @total.is_sum_of(@squares)
+spec fn FlockRow.is_of(self, studied: Study, flock: Named) -> Bool {
+  @flock == flock and studied.is_row(@squares, flock.id) and @total.is_sum_of(@squares)
 }
 
 // A new fault can hide among the good weeks before it. These are the ones that the last 30 days
@@ -47,10 +47,10 @@ pub data Overview {
   recoveries: List<Recovery>,
 }
 
-spec fn Overview.has_grid_of(self, found: Study) -> Bool {
-  @incubators == found.incubators
-    and @rows.size == found.flocks.size
-    and every i, row in @rows { row.is_of(found, found.flocks[i]) }
+spec fn Overview.has_grid_of(self, studied: Study) -> Bool {
+  @incubators == studied.incubators
+    and @rows.size == studied.flocks.size
+    and every i, row in @rows { row.is_of(studied, studied.flocks[i]) }
     and @total.is_sum_of(@rows.map(row => row.total))
 }
 
@@ -79,8 +79,8 @@ export query overview(user: User, db: State, now: Now, period: Period) -> Overvi
       )
   }
 
-  found = Study(db, user, period, now)
-  (about_incubators, about_flocks) = (Finding(found, :incubator), Finding(found, :flock))
+  studied = Study(db, user, period, now)
+  (about_incubators, about_flocks) = (Finding(studied, :incubator), Finding(studied, :flock))
   var warnings = Warnings {}
   if period is not :month {
     recent = Study(db, user, :month, now)
@@ -88,23 +88,23 @@ export query overview(user: User, db: State, now: Now, period: Period) -> Overvi
     warnings.flocks = suspects_in(recent, :flock, except: about_flocks.suspects)
   }
 
-  rows = found.flocks.map(flock => FlockRow(found, flock))
+  rows = studied.flocks.map(flock => FlockRow(studied, flock))
   Overview {
-    incubators: found.incubators,
-    last_repairs: last_repairs(found),
+    incubators: studied.incubators,
+    last_repairs: last_repairs(studied),
     rows,
     total: Tally.sum(rows.map(row => row.total)),
     about_incubators,
     about_flocks,
     warnings,
-    recoveries: recoveries.all(found, calendar.today(now)),
+    recoveries: recoveries.all(studied, calendar.today(now)),
   }
 }
 
-fn last_repairs(found: Study) -> Map<Text, time.Date> {
+fn last_repairs(studied: Study) -> Map<Text, time.Date> {
   var latest = Map<Text, time.Date>()
-  for incubator in found.incubators {
-    if found.repairs.of(incubator.id).max() is some(day) { latest[incubator.id] = day }
+  for incubator in studied.incubators {
+    if studied.repairs.of(incubator.id).max() is some(day) { latest[incubator.id] = day }
   }
 
   latest

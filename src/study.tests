@@ -175,12 +175,12 @@ fn weight(group: PlainGroup) -> Int { min(group.first.whole, group.second.whole)
 
 fn check_figures(pair: Matchup, shared: [PlainGroup]) {
   expect (pair.comparison is none) == shared.is_empty()
-  found = pair.comparison else return
+  compared = pair.comparison else return
   eggs = shared.sum(it => weight(it))
-  expect found.matched_eggs == eggs
-    and found.shared_count == Set.of(shared.map(it => it.name.cut(' ').0)).size
-  expect found.first == shared.sum(it => weight(it) * it.first.per_million()) / eggs
-  expect found.second == shared.sum(it => weight(it) * it.second.per_million()) / eggs
+  expect compared.matched_eggs == eggs
+    and compared.shared_count == Set.of(shared.map(it => it.name.cut(' ').0)).size
+  expect compared.first == shared.sum(it => weight(it) * it.first.per_million()) / eggs
+  expect compared.second == shared.sum(it => weight(it) * it.second.per_million()) / eggs
 }
 
 // Why the two would have no comparison.
@@ -243,13 +243,13 @@ data PlainRecord { compared_with: Int = 0, keeps_up_with: Int = 0, gaps: List<In
 fn record_of(who: NamedSide, pairs: [Matchup]) -> PlainRecord {
   var record = PlainRecord {}
   for pair in pairs {
-    found = pair.comparison else continue
+    compared = pair.comparison else continue
     if pair.first != who and pair.second != who { continue }
     record.compared_with += 1
     behind: Verdict = if pair.first == who { :first_behind } else { :second_behind }
-    if found.verdict == behind {
-      record.gaps.push((found.first - found.second).abs())
-    } else if found.verdict != :too_early {
+    if compared.verdict == behind {
+      record.gaps.push((compared.first - compared.second).abs())
+    } else if compared.verdict != :too_early {
       record.keeps_up_with += 1
     }
   }

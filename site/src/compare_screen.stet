@@ -93,11 +93,11 @@ fn columns(kind: Kind) -> List<Column> {
   ]
 }
 
-fn figure(found: Comparison, field: Str) -> Text {
+fn figure(compared: Comparison, field: Str) -> Text {
   match field {
-    "hatched" => say(:versus(percent_of_million(found.first), percent_of_million(found.second)))
-    "gap" => points(found.first - found.second)
-    "shared" => locale.number(found.shared_count)
-    else => locale.number(found.matched_eggs)
+    "hatched" => say(:versus(percent_of_million(compared.first), percent_of_million(compared.second)))
+    "gap" => points(compared.first - compared.second)
+    "shared" => locale.number(compared.shared_count)
+    else => locale.number(compared.matched_eggs)
   }
 }

@@ -58,8 +58,8 @@ view MatchupScreen(
   >
     <PeriodPicker period={edit @period}/>
   </Heading>
-  if @matchup.comparison is some(found) {
-    <Outcome kind={kind} matchup={@matchup} found={found}/>
+  if @matchup.comparison is some(compared) {
+    <Outcome kind={kind} matchup={@matchup} compared={compared}/>
     <section>
       <h2>{say(:breakdown(kind))}</h2>
       for pairing in @detail.shared key title(pairing.group) {
@@ -94,13 +94,13 @@ view LeftOut(groups: [NamedGroup]) {
   if not groups.is_empty() { <p>{say(:left_out(locale.list(groups.map(title))))}</p> }
 }
 
-view Outcome(kind: Kind, matchup: Matchup, found: Comparison) {
+view Outcome(kind: Kind, matchup: Matchup, compared: Comparison) {
   <dl class="stats">
-    <div><dt>{label(matchup.first)}</dt><dd>{percent_of_million(found.first)}</dd></div>
-    <div><dt>{label(matchup.second)}</dt><dd>{percent_of_million(found.second)}</dd></div>
+    <div><dt>{label(matchup.first)}</dt><dd>{percent_of_million(compared.first)}</dd></div>
+    <div><dt>{label(matchup.second)}</dt><dd>{percent_of_million(compared.second)}</dd></div>
     <div>
       <dt>{say(:gap)}</dt>
-      <dd>{points(found.first - found.second)}</dd>
+      <dd>{points(compared.first - compared.second)}</dd>
       <dd><VerdictBadge kind={kind} matchup={matchup}/></dd>
     </div>
   </dl>
