@@ -352,8 +352,6 @@ proof fn sums_alike(these: [Group], those: [Group], amount: fn(Group) -> Int) {
 
   last = these.last() else return
   if those.find(last) is some(at) {
-    distinct_without(those, at, it => it)
-    sum_without(those, at, amount)
     sums_alike(these[..these.size - 1], those.without(at), amount)
   } else {
     sums_alike(these[..these.size - 1], those, amount)

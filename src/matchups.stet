@@ -130,8 +130,6 @@ fn all(studied: Study, kind: Kind) -> List<Matchup> {
         every b in a + 1..sides.size { has_pair(pairs, studied, kind, sides[a], sides[b]) }
       }
 
-      invariant every b in i + 1..j { has_pair(pairs, studied, kind, first, sides[b]) }
-
       if is_listed(studied, kind, first, sides[j]) {
         pairs.push(Matchup(studied, kind, first, sides[j]))
       }

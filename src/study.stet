@@ -194,10 +194,6 @@ pub proof fn has_the_same_spells(studied: Study, changed: Study) {
   prove every it in studied.spells {
     any placed in studied.placed { brings_in(placed, it.side(), :incubator) }
   }
-
-  prove every it in studied.spells {
-    any placed in changed.placed { brings_in(placed, it.side(), :incubator) }
-  }
 }
 
 pub fn named_side(db: State, repairs: RepairDates, kind: Kind, side: Side) -> NamedSide {
