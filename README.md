@@ -1,13 +1,36 @@
 # Flock or Incubator
 
-A web app that shows a duck hatchery whether its poor hatches follow the eggs or the machine. Workers hand in a sheet for each tray, and a manager accepts or returns it, or accepts the whole queue at once. The accepted sheets make a grid of flocks against incubators, and machines are compared only on the flocks that they've shared in the same month. A machine is judged afresh after each repair, and the last 30 days are watched for new faults. It's in English and Thai. NOTES.md has its rules.
+This web app shows a duck hatchery whether its poor hatches follow the eggs or the machine. Workers hand in a sheet of counts for each tray, and a manager accepts or returns it. The app compares the incubators only on the flocks that they've shared in the same month, so a weak flock doesn't make a good machine look bad. It's in English and Thai.
 
-A hatch rate is ducklings ÷ (eggs set − infertile eggs), so broken eggs count against an incubator. An egg that breaks before it's checked is taken as fertile.
+- A **flock** is a group of ducks that supplies the hatchery with eggs.
+- A **tray** is a batch of one flock's eggs that go into one incubator together. Its **sheet** says how many were set, removed as infertile, broken and hatched.
+- A **hatch rate** is the share of the fertile eggs that gave a duckling, which is ducklings ÷ (eggs set − infertile eggs). So infertile eggs don't count against an incubator, but broken ones do. An egg that breaks before it's checked is taken as fertile.
+
+NOTES.md has the rules in full.
+
+## From the build to a first verdict
+With Stet installed, run these in the project's folder. They start a server that only this machine can reach, and that saves its data in the folder data/.
 
     stet build
-    ADMIN_EMAIL=you@example.com ADMIN_PASSWORD=… SMTP=log tmp/main
+    ADMIN_EMAIL=admin@example.com ADMIN_PASSWORD=try-the-hatchery SMTP=log tmp/main
 
-Sign in at http://127.0.0.1:8080, add flocks and incubators under Setup, and invite workers from People, in the menu under your name. `SMTP=log` prints each invitation's link in place of mailing it. Any admin can demote or disable the others. To record a repair, choose Repairs beside its incubator under Setup. Cleaning and routine servicing aren't repairs.
+1. Open http://127.0.0.1:8080, and sign in with that address and password.
+2. Under **Setup**, add a flock called North, and two incubators called M1 and M2.
+3. Under **Sheets**, choose **New sheet**, and hand in these two. Leave the hatch date as today.
+
+   | Flock | Incubator | Tray label | Eggs set | Infertile removed | Eggs broken | Ducklings hatched |
+   |-|-|-|-|-|-|-|
+   | North | M1 | A1 | 1000 | 100 | 10 | 720 |
+   | North | M2 | A2 | 1000 | 100 | 10 | 540 |
+
+4. Under **Review**, press **Accept all**, and confirm with **Accept**. A sheet only counts once it's accepted.
+5. Open **Results**. Each tray had 900 fertile eggs, so the grid shows 80.0% for M1 and 60.0% for M2.
+
+The card "Is it the machine?" says "Yes, 1 incubator is behind", and names M2 as "20.0 points behind M1". The card "Is it the eggs?" says "Too early to tell", since there's no second flock to compare North with. Results covers the last 90 days at first, and also warns of any new fault that only the last 30 show.
+
+For real use, start again with an empty data folder, and an address and a password of your own. Invite the workers from **People**, in the menu under your name. `SMTP=log` prints each invitation's link in place of mailing it. Any admin can demote or disable the others.
+
+When an incubator is repaired, choose **Repairs** beside it under Setup, and the app will judge it afresh. That's only for work that should change how it hatches, so don't record cleaning or routine servicing.
 
 ## What a comparison can't tell you
 Machines are matched by *groups*, each of which is one flock's trays that hatched in one calendar month. So a hatch on 31 January doesn't match one on 1 February. And a flock still ages within a month, so a machine that always gets the end of the month can look a little worse than it is.
@@ -35,7 +58,21 @@ The verdicts have three more limits:
 - **A search of the sheets doesn't take เเ for แ,** so "เเม่กลอง" misses แม่กลอง.
 
 ## What's proved, and what's tested
-`stet prove` shows what's listed here, for any saved sheets. Each proof ends at the server's reply, so nothing that the page shows or sends is proved. Nor is anything about a call that panics. The proofs trust Stet's store, and that signing in finds the right person and role.
+Something that's *proved* has been shown to hold for any sheets that could be saved. Something that's *tested* has been tried on many examples. These things are proved of the server:
+
+- Workers can change only their own unaccepted sheets, and only a manager can accept or return one. Each change is added to the sheet's history, and a sheet that was ever accepted is never deleted.
+- An acceptance is refused if the sheet has changed since the version that it asks for. That the screen asks for the version which the manager saw is only tested.
+- The results come from just the period's accepted sheets, each counted once.
+- Infertile eggs never count against an incubator, and two machines with no flock in common get no comparison.
+- A machine is never called behind another unless it did worse with a flock that both had in the same month. Nor is it named under "Is it the machine?" for eggs that were set before its latest repair, taking eggs to hatch in 28 days.
+- Its answers about sheets, repairs and results tell a worker nothing of repairs or of a colleague's sheets, except that a tray is already taken.
+
+Two more rules aren't proved, but are checked whenever a sheet is saved. Its removed, broken and hatched eggs can't exceed the eggs set, and it can't take a tray that another sheet holds.
+
+Everything that the screens show or send is only tested. So are signing in, invitations, the "Did the repair work?" table and some of the figures on the cards.
+
+### In detail, for a programmer
+`stet prove` shows what's listed here. Each proof ends at the server's reply, and says nothing about a call that panics. The proofs trust Stet's store, and that signing in finds the right person and role.
 
 **Every change that the server can make** (src/state.stet)
 - Nobody hands in a sheet in someone else's name, and people change or withdraw only their own unaccepted sheets.
@@ -64,7 +101,7 @@ The rule is that what a manager accepts is what they saw. The server's half of t
 
 The page's half is only tested, against a model (src/review_warnings.tests). Review redraws a sheet when it changes, but doesn't ask for the new version until it has warned the manager.
 
-**The results** (src/fairness.stet has the definitions). In a comparison, each spell counts as a machine, and trays that are set aside are left out.
+**The results** (src/fairness.stet and blame.stet have the definitions). In a comparison, each spell counts as a machine, and trays that are set aside are left out.
 - They come from just the period's accepted sheets, each counted once.
 - Each square has its own trays' number, eggs, hatch rate, breakage and fertility, whatever the repairs, and each total is the sum of its squares.
 - Adding infertile eggs to a tray, or taking them away, changes none of the rates that two incubators are compared by.
@@ -107,12 +144,21 @@ With 10,000 sheets, 60 flocks, 20 incubators and up to 200 repairs, the results,
 "Accept all" takes under 0.01 s for a full queue of 30, with 10,000 sheets waiting.
 
 ## Reading the code
-- share/eggs.stet has the counts and the rates, src/sheet.stet has a sheet, and repair.stet a repair.
-- src/state.stet has the saved data and its rules, and src/access.stet says who may see and do what.
-- src/study.stet, grid.stet, spells.stet, groups.stet, comparison.stet, findings.stet and recoveries.stet work out the results.
-- src/fairness.stet and privacy.stet are only for proofs, and never run.
-- site/src/noticed.stet keeps track of what a manager has been told on Review.
-- site/src/ has the screens. Each file has its own English words, and site/catalogs/th.json has the Thai. `stet build` lists what's untranslated, apart from the table of refusals in src/access.stet.
+The server is in src/, and the page is in site/src/. Both use share/, which has the counts and rates in eggs.stet, and the hatchery's time zone and periods in calendar.stet.
+
+On the server:
+- state.stet has the saved data and its rules, sheet.stet has a sheet, and repair.stet a repair. access.stet says who may see and do what.
+- sheets.stet, review.stet, register.stet and repairs.stet change that data. typed.stet has the checks of input that they share.
+- study.stet, grid.stet, spells.stet, groups.stet, comparison.stet, findings.stet and recoveries.stet work out the results. results.stet and matchups.stet send them to the page.
+- fairness.stet, blame.stet and privacy.stet are only for proofs, and never run. The first defines a fair comparison, and the second says who deserves to be named.
+
+On the page:
+- app.stet imports every screen. What two screens share has a file of its own, such as tray_fields.stet or decision_buttons.stet.
+- sheet_form.stet is the New sheet screen, and offers.stet works out the incubator and date that it offers.
+- noticed.stet keeps track of what a manager has been told on Review.
+- Each file has its own English words, and site/catalogs/th.json has the Thai. `stet build` lists what's untranslated, apart from the table of refusals in src/access.stet.
+
+The tests of both are the .tests files in src/. They share the hatcheries in helpers.tests, and the steps on a screen in presses.tests. The scripts in test/ run the built server.
 
 The tables and the grid are Stet's data_table, and the dialogs, menus, tabs and toasts are its widgets. The combobox is left out, since a phone's own picker suits a worker's short lists better, and so are tooltips, since every figure is printed where a finger can't hover. Stet has no charts here, so those are drawn by hand.
 
