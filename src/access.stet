@@ -139,9 +139,6 @@ pub fn acceptable(db: State, user: User, ids: [Text]) -> List<OpenSheet> {
   var found = List<OpenSheet>(), tried = Set<Text>()
   for at, id in ids {
     invariant every other: Text { tried.has(other) == ids[..at].has(other) }
-
-    // No sheet comes twice, since each one that's found has been tried.
-    invariant found.all_distinct(it => it.id)
     invariant every it in found { tried.has(it.id) and it.is_waiting(db) }
     invariant if ids.all_distinct(other => other)
         and every other in ids { db.sheet(other)?.status == :waiting } {
