@@ -21,10 +21,11 @@ pub Recovery is fields.Fields
 
 pub fn all(studied: Study, today: time.Date) -> List<Recovery> {
   sides = studied.sides(:incubator)
-  sides.filter(it => it.is_current() and studied.has_tray_outside_latest_spell(it.id)).map(latest => {
+  repaired = sides.filter(it => it.is_current() and studied.has_tray_outside_latest_spell(it.id))
+  repaired.map(latest => {
     earlier = sides.last_where(it => it.id == latest.id and not it.is_current())
     Recovery {
-      before: earlier.map(spell => SpellReport { spell, standing: standing(studied, spell, today) }),
+      before: earlier.map(it => SpellReport { spell: it, standing: standing(studied, it, today) }),
       latest: SpellReport { spell: latest, standing: standing(studied, latest, today) },
     }
   })

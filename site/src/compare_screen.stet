@@ -95,7 +95,8 @@ fn columns(kind: Kind) -> List<Column> {
 
 fn figure(compared: Comparison, field: Str) -> Text {
   match field {
-    "hatched" => say(:versus(percent_of_million(compared.first), percent_of_million(compared.second)))
+    "hatched" =>
+      say(:versus(percent_of_million(compared.first), percent_of_million(compared.second)))
     "gap" => points(compared.first - compared.second)
     "shared" => locale.number(compared.shared_count)
     else => locale.number(compared.matched_eggs)
